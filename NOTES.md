@@ -1,0 +1,30 @@
+# Notes
+
+## Open questions
+SPEC.md is a brief, so these were decided without the owner.
+
+1. **What is a repost?** A posting with the same employer, title and location as an earlier one,
+   whatever their case, punctuation, pay or description. So a retitled repost counts as a new
+   vacancy, and two real openings with one title in one place count as one.
+2. **Is a vacancy ever new again?** No. "At most one digest" is taken to mean forever, even if the
+   job is advertised again years later.
+3. **Which postings are "new"?** Those that arrive after the search was first saved.
+4. **When is an applicant due?** Once in each UTC calendar day, so a mailer that runs at the same
+   time every day misses nobody. There are no time zones, and a digest that's confirmed just before
+   midnight can be followed by another just after.
+5. **What if a posting closes while its digest is held?** It stays in, since the digest isn't new
+   and a retry has to have the same contents.
+6. **What if an applicant unsubscribes while a digest is held?** It isn't handed out again, but it
+   can be confirmed, since it may have been sent. If they subscribe again before that, the same
+   digest is retried, however old it is.
+
+## Rules that must always hold
+1. I never see a vacancy in two digests, or twice in one, even if it's reposted or several of my
+   searches match it.
+2. A posting that has closed never enters a new digest.
+3. A digest that's retried has the same identifier and the same contents.
+4. Once I've unsubscribed, nothing more is handed out for me.
+5. I get at most one digest a day, with at most ten postings, and at most two from one employer.
+6. I miss nothing: a match that doesn't fit waits for a later digest, and a digest is held until
+   it's confirmed.
+7. Whatever the server has acknowledged survives a crash or a power failure.
