@@ -1,0 +1,4 @@
+# Job Digest Outbox
+
+A TCP server that matches new job postings to saved searches, and builds a daily digest for each
+applicant.

@@ -1,0 +1,36 @@
+// Carries out the requests, and replies only once their changes are on disk.
+import error
+import server/rules
+import server/saved_state { Tx }
+import ./protocol { problem, Reply, Request }
+import ./rejection { Rejection }
+import ./state { database, State }
+
+pub fn respond(request: Request) -> Reply {
+  run(request) catch e {
+    match e {
+      Rejection(reason) => problem(reason.name, reason.message)
+      error.Error(failure) => {
+        Log.line("the store failed: {failure}")
+        if failure.had_no_effect() {
+          problem("unavailable", "nothing was changed, so try again later")
+        } else {
+          problem("uncertain", "the change may have been saved, and it's safe to send it again")
+        }
+      }
+    }
+  }
+}
+
+fn run(request: Request) -> Reply {
+  match request {
+    :post(posting) => change((state, _) => state.postings.add(posting))
+  }
+
+  :ok
+}
+
+// Runs `apply` on a draft of the State, which is discarded if it fails.
+fn change<T: Copy + Owned>(apply: saved_state.Edit<State, T, Rejection>) -> T {
+  database.change(rules.no_caller(), (state, tx) => apply(edit state, edit tx))
+}

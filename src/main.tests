@@ -1,0 +1,71 @@
+// These tests run the real main on a simulated network, disk and clock.
+import json
+import server/scenarios { power_loss, start, write_bytes }
+
+with scenarios
+
+const ok = `{"reply":"ok"}`
+
+fn with_server(scenario: fn()) {
+  scenarios.run(main, settings: ["--listen", "127.0.0.1:8090"], scenario)
+}
+
+// Sends a request on the named connection, which stays open. Returns the reply, which is empty if
+// there wasn't one.
+fn send(connection: Str, request: Str) -> Text {
+  write_bytes(connection, "{request}\n", 10s).bytes().utf8_lossy().trim_end()
+}
+
+// Returns an error's code, or else the kind of reply.
+fn outcome(reply: Str) -> Text {
+  message = json.parse(reply) catch _ { return "no reply" }
+  message.at("code").as_text() else message.at("reply").as_text() else panic("not a reply")
+}
+
+fn posting(id: Str, employer: Str, title: Str) -> Text {
+  json.object()
+    .put("op", "post")
+    .put("id", id)
+    .put("employer", employer)
+    .put("title", title)
+    .put("location", "Leeds")
+    .finish()
+}
+
+test "a posting can be sent again, but not changed, even after a power failure" {
+  with_server(() => {
+    expect send("before", posting("p1", "Acme", "Baker")) == ok
+    power_loss()
+    start([])
+    expect outcome(send("after", posting("p1", "Acme", "Cook"))) == "conflict"
+    expect send("after", posting("p1", "Acme", "Baker")) == ok
+  })
+}
+
+test "an invalid request is told why, and the connection stays open" {
+  with_server(() => {
+    expect send("board", posting("p 1", "Acme", "Baker"))
+      == `{"reply":"error","code":"invalid","message":"\"id\": must be 1 to 128 ASCII characters, with no spaces"}`
+    for request in [
+      `{"op":"dance"}`,
+      `{"op":"post","id":"p1"`,
+      `{"op":"post","id":"p1","employer":"A","title":"B"}`,
+      `{"op":"post","id":"p1","employer":"A","title":"B","location":"C","pay":-1}`,
+      `{"op":"post","id":"p1","employer":"A","title":"B","location":"C","salary":1}`,
+    ] {
+      expect outcome(send("board", request)) == "invalid"
+    }
+
+    expect send("board", posting("p1", "Acme", "Baker")) == ok
+  })
+}
+
+test "a line that isn't an object, or is too long, closes the connection" {
+  with_server(() => {
+    line: Text = each("HELLO", "\{" + " ".repeat(128 << 10))
+    reply = write_bytes("stranger", "{line}\n{posting("p1", "Acme", "Baker")}\n", 1s)
+    expect outcome(reply.bytes().utf8_lossy()) == "invalid"
+    expect reply.is_closed()
+    expect send("board", posting("p1", "Acme", "Cook")) == ok
+  })
+}

@@ -1,0 +1,16 @@
+// The stored data.
+import server/saved_state
+import server/store
+import ./postings { Postings }
+
+pub type State { pub postings: Postings = Postings() }
+
+pub State is store.Tables
+
+pub const database = saved_state.Database<State>.new()
+
+pub fn State.new() -> State { State {} }
+
+pub State is saved_state.Stored {
+  fn rules(_before: State, _after: State, edit _tx: saved_state.Tx) {}
+}

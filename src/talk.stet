@@ -1,0 +1,48 @@
+// Handles one connection: it reads each line, parses it, and sends the reply.
+import json
+import net
+import tasks
+import server/listener
+import ./commands
+import ./protocol { problem, Reply, Request }
+
+// The largest posting fits, even if every character is written as a six-byte escape.
+const max_line_size = 128 << 10
+
+pub const options: listener.Options = listener.Options {
+  idle_timeout: 5m,
+  request_read_timeout: 30s,
+  shutdown_timeout: 4s,
+  files_per_connection: 0,
+  memory_per_connection: 4 * max_line_size,
+}
+
+pub fn handle_connection(edit connection: listener.Connection) {
+  loop {
+    connection.mark_idle()  // A shutdown doesn't wait for a connection that is between requests.
+    line = connection.read_line(max_line_size)
+    request = json.decode_strict<Request>(line) catch e {
+      send(edit connection, problem("invalid", "{e}"))
+
+      // The client may be speaking another protocol, so its later lines mustn't run as requests.
+      if not line.trim_start().starts_with("\{") { return }
+      continue
+    }
+
+    send(edit connection, commands.respond(request))
+  }
+}
+
+fn send(edit connection: listener.Connection, reply: Reply) { connection.send(line_of(reply)) }
+
+fn line_of(reply: Reply) -> Text { "{json.encode(reply)}\n" }
+
+pub fn send_goodbye(socket: net.Conn, reason: listener.EndReason) {
+  reply = match reason {
+    :full => problem("unavailable", "the server has no room for this connection")
+    :too_long => problem("invalid", "the line is too long")
+    :draining | :idle | :stopped(_) | :closed | :aborted => return
+  }
+
+  _ = Net.write(socket, line_of(reply))
+}
