@@ -2,7 +2,7 @@
 import error
 import server/rules
 import server/saved_state { Tx }
-import ./protocol { problem, Reply, Request }
+import ./protocol { Posted, problem, Reply, Request }
 import ./rejection { Rejection }
 import ./state { database, State }
 
@@ -24,8 +24,21 @@ pub fn respond(request: Request) -> Reply {
 
 fn run(request: Request) -> Reply {
   match request {
-    :post(posting) => change((state, _) => state.postings.add(posting))
+    :post(posting) => {
+      added = change((state, _) => state.postings.add(posting))
+      :posted(Posted { vacancy: added.vacancy, is_repost: Int(added.vacancy) != added.number })
+    }
+    :close(posting) => change_even_when_full((state, _) => state.postings.close(posting.id))
   }
+}
+
+// This is for the changes that stop unwanted mail, which mustn't wait for the operator to make
+// room.
+fn change_even_when_full(apply: saved_state.Edit<State, (), Rejection>) -> Reply {
+  change((state, tx) => {
+    tx.allow_when_full()
+    apply(edit state, edit tx)
+  })
 
   :ok
 }

@@ -34,11 +34,22 @@ fn posting(id: Str, employer: Str, title: Str) -> Text {
 
 test "a posting can be sent again, but not changed, even after a power failure" {
   with_server(() => {
-    expect send("before", posting("p1", "Acme", "Baker")) == ok
+    expect outcome(send("before", posting("p1", "Acme", "Baker"))) == "posted"
     power_loss()
     start([])
     expect outcome(send("after", posting("p1", "Acme", "Cook"))) == "conflict"
-    expect send("after", posting("p1", "Acme", "Baker")) == ok
+    expect outcome(send("after", posting("p1", "Acme", "Baker"))) == "posted"
+  })
+}
+
+test "the board is told of a repost, and can close a posting" {
+  with_server(() => {
+    expect send("board", posting("p1", "Acme", "Baker"))
+      == `{"reply":"posted","vacancy":1,"is_repost":false}`
+    expect send("board", `{"op":"close","id":"p1"}`) == ok
+    expect send("board", posting("p2", "ACME", "baker"))
+      == `{"reply":"posted","vacancy":1,"is_repost":true}`
+    expect outcome(send("board", `{"op":"close","id":"p3"}`)) == "no_posting"
   })
 }
 
@@ -48,6 +59,7 @@ test "an invalid request is told why, and the connection stays open" {
       == `{"reply":"error","code":"invalid","message":"\"id\": must be 1 to 128 ASCII characters, with no spaces"}`
     for request in [
       `{"op":"dance"}`,
+      `{"op":"post","id":"p1","employer":"A","title":"???","location":"C"}`,
       `{"op":"post","id":"p1"`,
       `{"op":"post","id":"p1","employer":"A","title":"B"}`,
       `{"op":"post","id":"p1","employer":"A","title":"B","location":"C","pay":-1}`,
@@ -56,7 +68,7 @@ test "an invalid request is told why, and the connection stays open" {
       expect outcome(send("board", request)) == "invalid"
     }
 
-    expect send("board", posting("p1", "Acme", "Baker")) == ok
+    expect outcome(send("board", posting("p1", "Acme", "Baker"))) == "posted"
   })
 }
 
@@ -66,6 +78,6 @@ test "a line that isn't an object, or is too long, closes the connection" {
     reply = write_bytes("stranger", "{line}\n{posting("p1", "Acme", "Baker")}\n", 1s)
     expect outcome(reply.bytes().utf8_lossy()) == "invalid"
     expect reply.is_closed()
-    expect send("board", posting("p1", "Acme", "Cook")) == ok
+    expect outcome(send("board", posting("p1", "Acme", "Cook"))) == "posted"
   })
 }

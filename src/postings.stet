@@ -1,15 +1,16 @@
 // The job postings. A posting is never edited or removed, so a digest only has to keep its id.
 import json { Json }
 import server/store
-import ./fields { Description, Id, Label, Link, Pay }
+import ./fields { Description, Id, Link, Pay }
 import ./rejection { Rejection }
+import ./words { Name }
 
 // A posting as the board sends it.
 pub data Posting is Json {
   id: Id,
-  employer: Label,
-  title: Label,
-  location: Label,
+  employer: Name,
+  title: Name,
+  location: Name,
   pay: Pay? = none,
   description: Description = "",
   link: Link = "",
@@ -18,20 +19,68 @@ pub data Posting is Json {
 // Postings are numbered from 1, in the order that they arrive.
 pub type PostingNumber = Int
 
-pub data Archived { number: PostingNumber, posting: Posting }
+// A posting and its reposts advertise one vacancy, which has the number of the first.
+pub type Vacancy = distinct Int
 
-pub type Postings { pub readonly archive: store.Table<Id, Archived, store.OnDisk> = store.Table() }
+pub data Archived { number: PostingNumber, vacancy: Vacancy, posting: Posting }
+
+// What matching and ranking need to know about an open posting.
+pub data Listing {
+  id: Id,
+  vacancy: Vacancy,
+  employer: Text,
+  pay: Pay?,
+  places: List<Text>,
+  title_words: Set<Text>,
+  words: Set<Text>,  // those of the title, the employer and the description
+}
+
+pub type Postings {
+  pub readonly archive: store.Table<Id, Archived, store.OnDisk> = store.Table(),
+  vacancies: store.Table<Text, Vacancy, store.OnDisk> = store.Table(),  // by `fingerprint`
+  pub readonly open: store.Table<PostingNumber, Listing> = store.Table(),
+}
 
 pub Postings is store.Tables
 
 pub fn Postings.new() -> Postings { Postings {} }
 
-// Sending the same posting again changes nothing, so the board can retry.
-pub fn Postings.add(edit self, posting: Posting) {
+// Postings with the same fingerprint are for the same vacancy.
+fn Posting.fingerprint(self) -> Text {
+  "{words.key(@employer)}|{words.key(@title)}|{words.key(@location)}"
+}
+
+pub fn Posting.listing(self, vacancy: Vacancy) -> Listing {
+  Listing {
+    id: @id,
+    vacancy,
+    employer: words.key(@employer),
+    pay: @pay,
+    places: words.places(@location),
+    title_words: Set.of(words.split(@title)),
+    words: Set.of(words.split("{@title} {@employer} {@description}")),
+  }
+}
+
+// Sending the same posting again changes nothing, so the board can retry. That doesn't reopen it.
+pub fn Postings.add(edit self, posting: Posting) -> Archived {
   if @archive.get(posting.id) is some(earlier) {
     if earlier.posting != posting { fail Rejection.conflict }
-    return
+    return earlier
   }
 
-  @archive.insert(posting.id, Archived { number: @archive.size() + 1, posting })
+  number = @archive.size() + 1
+  fingerprint = posting.fingerprint()
+  if not @vacancies.has(fingerprint) { @vacancies.insert(fingerprint, Vacancy(number)) }
+  vacancy = @vacancies.get(fingerprint) else panic("the vacancy was just added")
+
+  archived = Archived { number, vacancy, posting }
+  @archive.insert(posting.id, archived)
+  @open.insert(number, posting.listing(vacancy))
+  archived
+}
+
+pub fn Postings.close(edit self, id: Id) {
+  archived = @archive.get(id) else fail Rejection.no_posting
+  @open.remove(archived.number)
 }

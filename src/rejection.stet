@@ -1,4 +1,5 @@
 // Why a request was turned down. The client gets the case's name and its message.
 pub table Rejection | message: Str {
   conflict          | "a different posting already has that id"
+  no_posting        | "no posting has that id"
 }

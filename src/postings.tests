@@ -1,0 +1,37 @@
+fn baker(id: Id) -> Posting {
+  Posting { id, employer: "Acme Ltd", title: "Baker", location: "Leeds, UK" }
+}
+
+test "a repost is recognized, even after the first posting has closed" {
+  var postings = Postings()
+  first = postings.add(baker("p1"))
+  postings.close("p1")
+  repost = each(
+    baker("p2"),
+    Posting { id: "p2", employer: "ACME, Ltd.", title: " baker!", location: "leeds (UK)" },
+    Posting { ..baker("p2"), pay: 30_000, description: "Now with a pension", link: "/p2" },
+  )
+  expect postings.add(repost).vacancy == first.vacancy
+}
+
+test "another employer, title or location is another vacancy" {
+  var postings = Postings()
+  first = postings.add(baker("p1"))
+  other = each(
+    Posting { ..baker("p2"), employer: "Bolt Ltd" },
+    Posting { ..baker("p2"), title: "Senior Baker" },
+    Posting { ..baker("p2"), location: "York, UK" },
+    Posting { ..baker("p2"), employer: "Acme", title: "Ltd Baker" },
+  )
+  expect postings.add(other).vacancy != first.vacancy
+}
+
+test "closing is final, and closes only that posting" {
+  var postings = Postings()
+  for id in ["p1", "p2"] { _ = postings.add(baker(id)) }
+  postings.close("p1")
+  postings.close("p1")
+  _ = postings.add(baker("p1"))
+  expect postings.open.all().values().map(listing => listing.id) == ["p2"]
+  expect postings.close("p3") fails :no_posting
+}

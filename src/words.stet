@@ -1,0 +1,49 @@
+// Turns what people write into words and places that can be compared.
+import unicode
+import ./fields { Label }
+
+// An employer, a title or a location. It has a word, since one without any couldn't be compared.
+pub type Name = Label where not split(it).is_empty(), "must have a letter or a digit"
+
+// Returns the words of a text in order, with their case folded. A word is a run of letters and
+// digits, with any `+` or `#` that ends it, so that C, C++ and C# are different words.
+pub fn split(text: Str) -> List<Text> {
+  folded = unicode.nfkc(unicode.fold_full(unicode.nfkc(text)))
+  var found = List<Text>(), word = "", suffix = ""
+  for c in folded.chars {
+    if unicode.is_default_ignorable(c) { continue }  // A soft hyphen doesn't end a word.
+    if is_word_char(c) {
+      // In "sales+marketing", the plus only separates two words. In "C++17", it's part of one.
+      if not suffix.is_empty() {
+        if suffix == "+" { suffix.clear() }
+        end_word(edit found, edit word, edit suffix)
+      }
+
+      word.push_char(c)
+    } else if c is '+' | '#' and not word.is_empty() {
+      suffix.push_char(c)
+    } else {
+      end_word(edit found, edit word, edit suffix)
+    }
+  }
+
+  end_word(edit found, edit word, edit suffix)
+  found
+}
+
+fn end_word(edit found: List<Text>, edit word: Text, edit suffix: Text) {
+  if not word.is_empty() { found.push(word + suffix) }
+  word.clear()
+  suffix.clear()
+}
+
+// Marks count, since they're the vowels of scripts such as Devanagari.
+fn is_word_char(c: Char) -> Bool { unicode.category(c).label[0] is 'L' | 'M' | 'N' }
+
+// Two texts have the same key if they have the same words in the same order.
+pub fn key(text: Str) -> Text { split(text).join(" ") }
+
+// Returns the key of each part of a location, such as "Leeds, UK".
+pub fn places(location: Str) -> List<Text> {
+  unicode.nfkc(location).split(',').map(part => key(part)).filter(place => not place.is_empty())
+}
