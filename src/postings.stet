@@ -35,10 +35,20 @@ pub data Listing {
   words: Set<Text>,  // those of the title, the employer and the description
 }
 
+data ListingIndexes { word: store.Index<Text> }
+
+ListingIndexes is store.Indexes<PostingNumber, Listing> {
+  fn add_keys(edit self, _number: PostingNumber, listing: Listing) {
+    @word.add(words.any_word)
+    for word in listing.words { @word.add(words.index_key(word)) }
+  }
+}
+
 pub type Postings {
   pub readonly archive: store.Table<Id, Archived, store.OnDisk> = store.Table(),
   vacancies: store.Table<Text, Vacancy, store.OnDisk> = store.Table(),  // by `fingerprint`
-  pub readonly open: store.Table<PostingNumber, Listing> = store.Table(),
+  pub readonly open: store.Table<PostingNumber, Listing, store.InMemory, ListingIndexes> =
+    store.Table(),
 }
 
 pub Postings is store.Tables
@@ -83,4 +93,15 @@ pub fn Postings.add(edit self, posting: Posting) -> Archived {
 pub fn Postings.close(edit self, id: Id) {
   archived = @archive.get(id) else fail Rejection.no_posting
   @open.remove(archived.number)
+}
+
+// Walks the open postings that have the rarest of these words, or all of them if there are no
+// words.
+pub fn Postings.open_with_rarest(
+  self,
+  wanted: [Text],
+) -> store.Iter<PostingNumber, Listing, store.InMemory, store.ByIndex<PostingNumber>> {
+  keys = wanted.map(word => words.index_key(word))
+  rarest = keys.min_by(key => @open.count_by(it => it.word, key)) else words.any_word
+  @open.all_with_key(it => it.word, rarest)
 }

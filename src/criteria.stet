@@ -1,0 +1,63 @@
+// What a search asks for, and which postings meet it.
+import json { Json }
+import ./fields { Pay }
+import ./postings { Listing, PostingNumber, Postings }
+import ./words { Name }
+
+pub type SearchWords = Text where is_search_words(it), "must be up to 10 words, in 200 bytes"
+pub type Locations = List<Name> where it.size <= 10, "must have at most 10 locations"
+
+// Text that's only punctuation is refused, since it would match everything.
+fn is_search_words(text: Str) -> Bool {
+  text.is_empty() or (text.size <= 200 and 1 <= words.split(text).size <= 10)
+}
+
+// A search as the applicant wrote it. A part that's left out accepts any posting.
+pub data Search is Json { words: SearchWords = "", locations: Locations = [], min_pay: Pay? = none }
+
+// A search in the form that's compared with listings. Each location is a list of places.
+pub data Criteria { words: List<Text>, locations: List<List<Text>>, min_pay: Pay? }
+
+pub fn Search.criteria(self) -> Criteria {
+  Criteria {
+    words: words.split(@words),
+    locations: @locations.map(location => words.places(location)),
+    min_pay: @min_pay,
+  }
+}
+
+pub fn Criteria.matches(self, listing: Listing) -> Bool {
+  spec pays_enough = if @min_pay is some(least) { listing.pay is some(pay) and pay >= least }
+  spec has_every_word = every word in @words { listing.words.has(word) }
+  spec is_in_a_location = @locations.is_empty() or any location in @locations {
+    every place in location { listing.places.has(place) }
+  }
+
+  claim result == (pays_enough and has_every_word and is_in_a_location)
+
+  if @min_pay is some(least) {
+    pay = listing.pay else return false
+    if pay < least { return false }
+  }
+
+  is_near = @locations.is_empty()
+    or @locations.any(location => location.all(place => listing.places.has(place)))
+  is_near and @words.all(word => listing.words.has(word))
+}
+
+// Calls `found` with each open posting that matches, and that came later than posting `after`.
+// Returns how many postings it had to look at.
+pub fn Criteria.find(
+  self,
+  board: Postings,
+  after: PostingNumber,
+  found: fn(PostingNumber, Listing),
+) -> Int {
+  var looked_at = 0
+  for row in board.open_with_rarest(@words).after(after) {
+    looked_at += 1
+    if @matches(row.value()) { found(row.key(), row.value()) }
+  }
+
+  looked_at
+}
