@@ -2,6 +2,8 @@
 import error
 import server/rules
 import server/saved_state { Tx }
+import ./actions
+import ./queries
 import ./protocol { Posted, problem, Reply, Request }
 import ./rejection { Rejection }
 import ./state { database, State }
@@ -29,6 +31,22 @@ fn run(request: Request) -> Reply {
       :posted(Posted { vacancy: added.vacancy, is_repost: Int(added.vacancy) != added.number })
     }
     :close(posting) => change_even_when_full((state, _) => state.postings.close(posting.id))
+    :subscribe(asked) => {
+      change((state, _) => state.outbox.subscribe(asked.applicant))
+      :ok
+    }
+    :unsubscribe(asked) =>
+      change_even_when_full((state, _) => state.outbox.unsubscribe(asked.applicant))
+    :save_search(asked) => {
+      change(
+        (state, _) => actions.save_search(edit state, asked.applicant, asked.name, asked.search)
+      )
+      :ok
+    }
+    :remove_search(asked) => change_even_when_full(
+      (state, _) => actions.remove_search(edit state, asked.applicant, asked.name)
+    )
+    :profile(asked) => :profile(queries.profile(database.state(), asked.applicant))
   }
 }
 

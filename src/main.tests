@@ -32,6 +32,17 @@ fn posting(id: Str, employer: Str, title: Str) -> Text {
     .finish()
 }
 
+fn about(op: Str, applicant: Str) -> Text {
+  json.object().put("op", op).put("applicant", applicant).finish()
+}
+
+fn save_search(applicant: Str, name: Str, search: Str) -> Text {
+  `{"op":"save_search","applicant":"WHO","name":"NAME","search":SEARCH}`
+    .replace("WHO", applicant)
+    .replace("NAME", name)
+    .replace("SEARCH", search)
+}
+
 test "a posting can be sent again, but not changed, even after a power failure" {
   with_server(() => {
     expect outcome(send("before", posting("p1", "Acme", "Baker"))) == "posted"
@@ -50,6 +61,46 @@ test "the board is told of a repost, and can close a posting" {
     expect send("board", posting("p2", "ACME", "baker"))
       == `{"reply":"posted","vacancy":1,"is_repost":true}`
     expect outcome(send("board", `{"op":"close","id":"p3"}`)) == "no_posting"
+  })
+}
+
+test "an applicant's searches can be saved, replaced and removed, and outlast unsubscribing" {
+  with_server(() => {
+    expect send("board", about("subscribe", "ann")) == ok
+    expect send("board", about("unsubscribe", "ann")) == ok
+    expect send("board", save_search("ann", "any", `{}`)) == ok
+    expect send("board", save_search("ann", "near", `{"words":"cook"}`)) == ok
+    expect send("board", save_search("ann", "near", `{"locations":["Leeds"],"min_pay":5}`)) == ok
+    expect send("board", `{"op":"remove_search","applicant":"ann","name":"any"}`) == ok
+    expect send("board", about("profile", "ann"))
+      == `{"reply":"profile","is_subscribed":false,"searches":{"near":{"words":"","locations":["Leeds"],"min_pay":5}}}`
+  })
+}
+
+test "only subscribing adds an applicant" {
+  with_server(() => {
+    for request in [
+      save_search("ann", "any", `{}`),
+      `{"op":"remove_search","applicant":"ann","name":"any"}`,
+      about("unsubscribe", "ann"),
+      about("profile", "ann"),
+    ] {
+      expect outcome(send("board", request)) == "no_applicant"
+    }
+  })
+}
+
+test "each applicant has room for ten searches" {
+  with_server(() => {
+    for applicant in ["ann", "anne"] {
+      expect send("board", about("subscribe", applicant)) == ok
+      for n in 0..10 {
+        expect send("board", save_search(applicant, "s{n}", `{}`)) == ok
+      }
+    }
+
+    expect outcome(send("board", save_search("ann", "s10", `{}`))) == "too_many_searches"
+    expect send("board", save_search("ann", "s9", `{"words":"cook"}`)) == ok
   })
 }
 

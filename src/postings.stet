@@ -45,6 +45,7 @@ ListingIndexes is store.Indexes<PostingNumber, Listing> {
 }
 
 pub type Postings {
+  pub readonly latest: PostingNumber = 0,
   pub readonly archive: store.Table<Id, Archived, store.OnDisk> = store.Table(),
   vacancies: store.Table<Text, Vacancy, store.OnDisk> = store.Table(),  // by `fingerprint`
   pub readonly open: store.Table<PostingNumber, Listing, store.InMemory, ListingIndexes> =
@@ -79,7 +80,8 @@ pub fn Postings.add(edit self, posting: Posting) -> Archived {
     return earlier
   }
 
-  number = @archive.size() + 1
+  number = @latest + 1
+  @latest = number
   fingerprint = posting.fingerprint()
   if not @vacancies.has(fingerprint) { @vacancies.insert(fingerprint, Vacancy(number)) }
   vacancy = @vacancies.get(fingerprint) else panic("the vacancy was just added")

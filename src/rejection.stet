@@ -2,4 +2,6 @@
 pub table Rejection | message: Str {
   conflict          | "a different posting already has that id"
   no_posting        | "no posting has that id"
+  no_applicant      | "no applicant has that id"
+  too_many_searches | "the applicant has to remove a search first"
 }

@@ -1,9 +1,15 @@
 // The stored data.
 import server/saved_state
 import server/store
+import ./outbox { Outbox }
 import ./postings { Postings }
+import ./searches { Searches }
 
-pub type State { pub postings: Postings = Postings() }
+pub type State {
+  pub postings: Postings = Postings(),
+  pub searches: Searches = Searches(),
+  pub outbox: Outbox = Outbox(),
+}
 
 pub State is store.Tables
 
