@@ -32,7 +32,7 @@ fn run(request: Request) -> Reply {
     }
     :close(posting) => change_even_when_full((state, _) => state.postings.close(posting.id))
     :subscribe(asked) => {
-      change((state, _) => state.outbox.subscribe(asked.applicant))
+      change((state, tx) => state.outbox.subscribe(asked.applicant, tx.now))
       :ok
     }
     :unsubscribe(asked) =>

@@ -17,9 +17,9 @@ pub fn Outbox.applicant(self, id: Id) -> Applicant {
 }
 
 // Adds the applicant if they're new.
-pub fn Outbox.subscribe(edit self, id: Id) {
+pub fn Outbox.subscribe(edit self, id: Id, now: Moment) {
   if not @applicants.update(id, applicant => applicant.subscribe()) {
-    @applicants.insert(id, Applicant())
+    @applicants.insert(id, Applicant(now))
   }
 }
 
