@@ -2,7 +2,9 @@
 import error
 import server/rules
 import server/saved_state { Tx }
+import server/store
 import ./actions
+import ./handouts
 import ./queries
 import ./protocol { Posted, problem, Reply, Request }
 import ./rejection { Rejection }
@@ -47,6 +49,20 @@ fn run(request: Request) -> Reply {
       (state, _) => actions.remove_search(edit state, asked.applicant, asked.name)
     )
     :profile(asked) => :profile(queries.profile(database.state(), asked.applicant))
+    :next => hand_out_next()
+    :confirm(asked) =>
+      change_even_when_full((state, tx) => state.outbox.confirm(asked.digest, tx.now))
+  }
+}
+
+fn hand_out_next() -> Reply {
+  loop {
+    match change((state, tx) => handouts.hand_out_next(edit state, edit tx)) {
+      :handed_out(id) =>
+        return :digest(store.read_state(database.state(), state => queries.handout(state, id)))
+      :nobody_ready => return :nothing_due
+      :unfinished => {}
+    }
   }
 }
 

@@ -45,6 +45,11 @@ pub fn Criteria.matches(self, listing: Listing) -> Bool {
   is_near and @words.all(word => listing.words.has(word))
 }
 
+// Whether the search has words, and the title has all of them.
+pub fn Criteria.matches_title(self, listing: Listing) -> Bool {
+  not @words.is_empty() and @words.all(word => listing.title_words.has(word))
+}
+
 // Calls `found` with each open posting that matches, and that came later than posting `after`.
 // Returns how many postings it had to look at.
 pub fn Criteria.find(

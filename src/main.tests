@@ -1,6 +1,7 @@
 // These tests run the real main on a simulated network, disk and clock.
 import json
-import server/scenarios { power_loss, start, write_bytes }
+import server/scenarios { day, move_clock, power_loss, start, write_bytes }
+import ./protocol { Handout, Reply }
 
 with scenarios
 
@@ -42,6 +43,44 @@ fn save_search(applicant: Str, name: Str, search: Str) -> Text {
     .replace("NAME", name)
     .replace("SEARCH", search)
 }
+
+const next = `{"op":"next"}`
+const nothing_due = `{"reply":"nothing_due"}`
+
+fn about_digest(op: Str, digest: Str) -> Text {
+  json.object().put("op", op).put("digest", digest).finish()
+}
+
+// Subscribes an applicant who has one search, for bakers.
+fn add_baker(applicant: Str) {
+  expect send("board", about("subscribe", applicant)) == ok
+  expect send("board", save_search(applicant, "baking", `{"words":"baker"}`)) == ok
+}
+
+fn post(id: Str, employer: Str, title: Str) {
+  expect outcome(send("board", posting(id, employer, title))) == "posted"
+}
+
+fn close(id: Str) {
+  expect send("board", json.object().put("op", "close").put("id", id).finish()) == ok
+}
+
+fn handout_in(reply: Str) -> Handout {
+  expect outcome(reply) == "digest"
+  some(:digest(handout)) = json.try_decode<Reply>(reply) else panic("not a digest")
+  handout
+}
+
+fn Handout.ids(self) -> List<Text> { @items.map(item => item.posting.id) }
+
+// Takes the next digest and confirms it. Returns the ids of its postings.
+fn deliver() -> List<Text> {
+  handout = handout_in(send("mailer", next))
+  expect send("mailer", about_digest("confirm", handout.digest)) == ok
+  handout.ids()
+}
+
+// ## The job board
 
 test "a posting can be sent again, but not changed, even after a power failure" {
   with_server(() => {
@@ -130,5 +169,97 @@ test "a line that isn't an object, or is too long, closes the connection" {
     expect outcome(reply.bytes().utf8_lossy()) == "invalid"
     expect reply.is_closed()
     expect outcome(send("board", posting("p1", "Acme", "Cook"))) == "posted"
+  })
+}
+
+// ## Digests
+
+test "a vacancy comes once, whichever searches match it and however often it's posted" {
+  with_server(() => {
+    post("old", "Older", "Baker")
+    add_baker("ann")
+    expect send("board", save_search("ann", "local", `{"locations":["Leeds"]}`)) == ok
+    post("p1", "Acme", "Baker")
+    post("p2", "ACME", "baker")
+
+    handout = handout_in(send("mailer", next))
+    expect handout.applicant == "ann" and handout.ids() == ["p2"]
+    expect handout.items[0].searches == ["baking", "local"]
+    expect send("mailer", about_digest("confirm", handout.digest)) == ok
+
+    post("p3", "Acme", "Baker!")
+    move_clock(day)
+    expect send("mailer", next) == nothing_due
+  })
+}
+
+test "overflow waits for the next day, unless it closes first" {
+  with_server(() => {
+    add_baker("ann")
+    for n in 1..=5 { post("p{n}", "Acme", "Baker {n}") }
+    expect deliver() == ["p5", "p4"]
+    expect send("mailer", next) == nothing_due
+
+    close("p2")
+    move_clock(day)
+    expect deliver() == ["p3", "p1"]
+  })
+}
+
+test "a digest that isn't confirmed is retried unchanged, whatever has happened since" {
+  with_server(() => {
+    add_baker("ann")
+    post("p1", "Acme", "Baker")
+    first = send("mailer", next)
+    expect handout_in(first).ids() == ["p1"]
+
+    close("p1")
+    post("p2", "Bolt", "Baker")
+    expect send("board", `{"op":"remove_search","applicant":"ann","name":"baking"}`) == ok
+    move_clock(4m)
+    expect send("mailer", next) == nothing_due
+    move_clock(1m)
+    expect send("mailer", next) == first
+
+    power_loss()
+    start([])
+    move_clock(day * 3)
+    expect send("another mailer", next) == first
+  })
+}
+
+test "unsubscribing stops handouts, and subscribing again resumes them" {
+  with_server(() => {
+    add_baker("ann")
+    post("p1", "Acme", "Baker")
+    expect send("board", about("unsubscribe", "ann")) == ok
+    expect send("mailer", next) == nothing_due
+
+    expect send("board", about("subscribe", "ann")) == ok
+    first = send("mailer", next)
+    expect send("board", about("unsubscribe", "ann")) == ok
+    move_clock(day)
+    expect send("mailer", next) == nothing_due
+
+    expect send("board", about("subscribe", "ann")) == ok
+    expect send("mailer", next) == first
+    expect handout_in(first).ids() == ["p1"]
+  })
+}
+
+test "a late second confirmation doesn't confirm the next digest" {
+  with_server(() => {
+    add_baker("ann")
+    for n in 1..=3 { post("p{n}", "Acme", "Baker {n}") }
+    confirmation = about_digest("confirm", handout_in(send("mailer", next)).digest)
+    expect send("mailer", confirmation) == ok
+
+    move_clock(day)
+    second = send("mailer", next)
+    expect send("mailer", confirmation) == ok
+    move_clock(5m)
+    expect send("mailer", next) == second
+    expect handout_in(second).ids() == ["p1"]
+    expect outcome(send("mailer", about_digest("confirm", "made-up"))) == "no_digest"
   })
 }

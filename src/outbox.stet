@@ -1,10 +1,32 @@
-// The applicants' subscriptions.
+// The applicants and their digests. Only this module can edit them.
 import server/store
-import ./applicants { Applicant }
+import ./applicants { Applicant, DigestId }
 import ./fields { Id }
+import ./postings { PostingNumber, Vacancy }
 import ./rejection { Rejection }
 
-pub type Outbox { pub readonly applicants: store.Table<Id, Applicant> = store.Table() }
+// One posting in a digest, with the names of the searches that matched it.
+pub data Entry { posting: Id, number: PostingNumber, vacancy: Vacancy, searches: List<Id> }
+
+pub data Digest { applicant: Id, built: Moment, entries: List<Entry>, confirmed: Moment? = none }
+
+data ApplicantIndexes { ready_at: store.Index<Moment> }
+
+ApplicantIndexes is store.Indexes<Id, Applicant> {
+  fn add_keys(edit self, _id: Id, applicant: Applicant) {
+    if applicant.is_queued() { @ready_at.add(applicant.ready_at) }
+  }
+}
+
+pub type Outbox {
+  pub readonly applicants: store.Table<Id, Applicant, store.InMemory, ApplicantIndexes> =
+    store.Table(),
+  pub readonly digests: store.Table<DigestId, Digest, store.OnDisk> = store.Table(),
+
+  // The digest in which an applicant was given a vacancy. It counts from when the digest is built,
+  // since one that isn't confirmed may still have been sent.
+  pub readonly given: store.Table<(Id, Vacancy), DigestId, store.OnDisk> = store.Table(),
+}
 
 pub Outbox is store.Tables
 
@@ -16,15 +38,59 @@ pub fn Outbox.applicant(self, id: Id) -> Applicant {
   @applicants.get(id) else fail Rejection.no_applicant
 }
 
+fn Outbox.update_applicant(edit self, id: Id, make_edit: fn(edit Applicant)) {
+  if not @applicants.update(id, make_edit) { fail Rejection.no_applicant }
+}
+
 // Adds the applicant if they're new.
 pub fn Outbox.subscribe(edit self, id: Id, now: Moment) {
-  if not @applicants.update(id, applicant => applicant.subscribe()) {
-    @applicants.insert(id, Applicant(now))
-  }
+  if not @applicants.has(id) { @applicants.insert(id, Applicant(now)) }
+  @update_applicant(id, applicant => applicant.subscribe())
 }
 
 pub fn Outbox.unsubscribe(edit self, id: Id) {
-  if not @applicants.update(id, applicant => applicant.unsubscribe()) {
-    fail Rejection.no_applicant
-  }
+  @update_applicant(id, applicant => applicant.unsubscribe())
+}
+
+pub fn Outbox.catch_up(edit self, id: Id) {
+  @update_applicant(id, applicant => applicant.catch_up())
+}
+
+// Returns up to `limit` applicants who are due a digest or a retry, longest waiting first.
+pub fn Outbox.ready(self, now: Moment, limit: Int) -> List<Id> {
+  @applicants.all_by(it => it.ready_at).through(now).limit(limit).keys()
+}
+
+pub fn Outbox.vacancies_given_to(self, applicant: Id) -> Set<Vacancy> {
+  Set.of(@given.all().under(applicant).keys().map(key => key.1))
+}
+
+// ## Digests
+
+pub fn Outbox.digest(self, id: DigestId) -> Digest {
+  @digests.get(id) else fail Rejection.no_digest
+}
+
+// Saves a new digest, and records its first handout.
+pub fn Outbox.hold(edit self, id: DigestId, applicant: Id, entries: List<Entry>, now: Moment) {
+  for entry in entries { @given.insert((applicant, entry.vacancy), id) }
+  @digests.insert(id, Digest { applicant, built: now, entries })
+  @update_applicant(applicant, row => row.hand_out(id, now))
+}
+
+// Records another handout of a held digest.
+pub fn Outbox.retry(edit self, id: DigestId, now: Moment) {
+  digest = @digest(id)
+  @update_applicant(digest.applicant, applicant => applicant.hand_out(id, now))
+}
+
+// Confirming a digest again changes nothing, even if the applicant has a newer one by then.
+pub fn Outbox.confirm(edit self, id: DigestId, now: Moment) {
+  digest = @digest(id)
+  if digest.confirmed is not none { return }
+
+  // If the clock has been set back, the day that the digest was built is still used up.
+  at = max(now, digest.built)
+  @update_applicant(digest.applicant, applicant => applicant.confirm(at))
+  @digests.put(id, Digest { ..digest, confirmed: at })
 }

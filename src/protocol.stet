@@ -1,5 +1,6 @@
 // The requests and replies. Each is a JSON object on one line, and README.md describes them.
 import json { Json }
+import ./applicants { DigestId }
 import ./criteria { Search }
 import ./fields { Id }
 import ./postings { Posting, Vacancy }
@@ -14,22 +15,33 @@ pub type Request =
   | save_search(SaveSearch)
   | remove_search(ForSearch)
   | profile(ForApplicant)
+  | next
+  | confirm(ForDigest)
 
 pub Request is Json { tag = :member("op") }
 
 pub data ForPosting { id: Id }
 pub data ForApplicant { applicant: Id }
 pub data ForSearch { applicant: Id, name: Id }
+pub data ForDigest { digest: Id }
 pub data SaveSearch { applicant: Id, name: Id, search: Search }
 
 // ## Replies
 
-pub type Reply = ok | posted(Posted) | profile(Profile) | error(Problem)
+pub type Reply =
+  | ok
+  | posted(Posted)
+  | profile(Profile)
+  | digest(Handout)
+  | nothing_due
+  | error(Problem)
 
 pub Reply is Json { tag = :member("reply") }
 
 pub data Posted { vacancy: Vacancy, is_repost: Bool }
 pub data Profile { is_subscribed: Bool, searches: Map<Id, Search> }
+pub data Handout { digest: DigestId, applicant: Id, built: Moment, items: List<Item> }
+pub data Item { posting: Posting, searches: List<Id> }
 pub data Problem { code: Text, message: Text }
 
 pub fn problem(code: Str, message: Str) -> Reply { :error(Problem { code, message }) }

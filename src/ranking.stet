@@ -1,6 +1,6 @@
 // Chooses which of an applicant's matches go in a digest.
 import ./fields { Id, Pay }
-import ./postings { PostingNumber, Vacancy }
+import ./postings { Listing, PostingNumber, Vacancy }
 
 pub const max_postings = 10
 pub const max_per_employer = 2
@@ -14,6 +14,19 @@ pub data Match {
   pay: Pay?,
   searches: List<Id>,
   is_in_title: Bool,  // whether the title alone has the words of one of those searches
+}
+
+// Returns a Match that has no searches yet.
+pub fn Match.new(number: PostingNumber, listing: Listing) -> Match {
+  Match {
+    number,
+    id: listing.id,
+    vacancy: listing.vacancy,
+    employer: listing.employer,
+    pay: listing.pay,
+    searches: [],
+    is_in_title: false,
+  }
 }
 
 // A higher rank is better. Pay that isn't given comes last, and the newer posting wins a tie.

@@ -4,4 +4,5 @@ pub table Rejection | message: Str {
   no_posting        | "no posting has that id"
   no_applicant      | "no applicant has that id"
   too_many_searches | "the applicant has to remove a search first"
+  no_digest         | "no digest has that id"
 }
