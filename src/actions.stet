@@ -2,10 +2,23 @@
 // discarded if it fails, so it doesn't have to undo its earlier edits.
 import ./criteria { Search }
 import ./fields { Id }
+import ./postings { Archived, Posting }
 import ./state { State }
 
-pub fn save_search(edit state: State, applicant: Id, name: Id, search: Search) {
-  _ = state.outbox.applicant(applicant)
+pub fn post(edit state: State, posting: Posting, now: Moment) -> Archived {
+  added = state.postings.add(posting)
+  if state.postings.open.get(added.number) is some(listing) {
+    for applicant in state.searches.applicants_matching(listing) {
+      state.outbox.wake(applicant, now)
+    }
+  }
+
+  added
+}
+
+pub fn save_search(edit state: State, applicant: Id, name: Id, search: Search, now: Moment) {
+  // A search that replaces a narrower one may match postings that are already here.
+  state.outbox.wake(applicant, now)
   state.searches.save(applicant, name, search, latest: state.postings.latest)
 }
 

@@ -4,6 +4,7 @@ import server/rules
 import server/saved_state { Tx }
 import server/store
 import ./actions
+import ./applicants { DigestId }
 import ./handouts
 import ./queries
 import ./protocol { Posted, problem, Reply, Request }
@@ -29,7 +30,7 @@ pub fn respond(request: Request) -> Reply {
 fn run(request: Request) -> Reply {
   match request {
     :post(posting) => {
-      added = change((state, _) => state.postings.add(posting))
+      added = change((state, tx) => actions.post(edit state, posting, tx.now))
       :posted(Posted { vacancy: added.vacancy, is_repost: Int(added.vacancy) != added.number })
     }
     :close(posting) => change_even_when_full((state, _) => state.postings.close(posting.id))
@@ -41,7 +42,13 @@ fn run(request: Request) -> Reply {
       change_even_when_full((state, _) => state.outbox.unsubscribe(asked.applicant))
     :save_search(asked) => {
       change(
-        (state, _) => actions.save_search(edit state, asked.applicant, asked.name, asked.search)
+        (state, tx) => actions.save_search(
+          edit state,
+          asked.applicant,
+          asked.name,
+          asked.search,
+          tx.now,
+        )
       )
       :ok
     }
@@ -50,6 +57,10 @@ fn run(request: Request) -> Reply {
     )
     :profile(asked) => :profile(queries.profile(database.state(), asked.applicant))
     :next => hand_out_next()
+    :retry(asked) => {
+      change((state, tx) => state.outbox.retry(asked.digest, tx.now))
+      reply_with_digest(asked.digest)
+    }
     :confirm(asked) =>
       change_even_when_full((state, tx) => state.outbox.confirm(asked.digest, tx.now))
   }
@@ -58,12 +69,15 @@ fn run(request: Request) -> Reply {
 fn hand_out_next() -> Reply {
   loop {
     match change((state, tx) => handouts.hand_out_next(edit state, edit tx)) {
-      :handed_out(id) =>
-        return :digest(store.read_state(database.state(), state => queries.handout(state, id)))
+      :handed_out(id) => return reply_with_digest(id)
       :nobody_ready => return :nothing_due
       :unfinished => {}
     }
   }
+}
+
+fn reply_with_digest(id: DigestId) -> Reply {
+  :digest(store.read_state(database.state(), state => queries.handout(state, id)))
 }
 
 // This is for the changes that stop unwanted mail, which mustn't wait for the operator to make

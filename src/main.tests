@@ -1,6 +1,6 @@
 // These tests run the real main on a simulated network, disk and clock.
 import json
-import server/scenarios { day, move_clock, power_loss, start, write_bytes }
+import server/scenarios { day, move_clock, power_loss, start, write_bytes, write_bytes_until }
 import ./protocol { Handout, Reply }
 
 with scenarios
@@ -261,5 +261,67 @@ test "a late second confirmation doesn't confirm the next digest" {
     expect send("mailer", next) == second
     expect handout_in(second).ids() == ["p1"]
     expect outcome(send("mailer", about_digest("confirm", "made-up"))) == "no_digest"
+  })
+}
+
+test "an applicant who had nothing to send stays due, and gets a match that comes later that day" {
+  with_server(() => {
+    expect send("board", about("subscribe", "ann")) == ok
+    search: Text = each(`{}`, `{"words":"head baker"}`, `{"locations":["Leeds"]}`)
+    expect send("board", save_search("ann", "s", search)) == ok
+    expect send("mailer", next) == nothing_due
+    post("p1", "Acme", "Head Baker")
+    expect deliver() == ["p1"]
+  })
+}
+
+test "a search that's replaced keeps its starting point" {
+  with_server(() => {
+    post("old", "Acme", "Head Cook")
+    add_baker("ann")
+    post("p1", "Acme", "Cook")
+    expect send("mailer", next) == nothing_due
+    expect send("board", save_search("ann", "baking", `{"words":"cook"}`)) == ok
+    expect deliver() == ["p1"]
+  })
+}
+
+test "a mailer gets past more applicants with nothing to send than one change looks at" {
+  with_server(() => {
+    idle = List.filled_by(450, n => about("subscribe", "idle-{n}") + "\n").join("")
+    all_ok = "{ok}\n".repeat(450)
+    replies = write_bytes_until("board", idle, 10s, reply => reply.bytes().size >= all_ok.size)
+    expect replies.bytes() == all_ok
+    add_baker("zoe")
+    post("p1", "Acme", "Baker")
+    expect deliver() == ["p1"]
+    expect send("mailer", next) == nothing_due
+  })
+}
+
+test "a mailer can retry its digest at once, which keeps it from the others for longer" {
+  with_server(() => {
+    add_baker("ann")
+    post("p1", "Acme", "Baker")
+    first = send("mailer", next)
+    move_clock(4m)
+    expect send("mailer", about_digest("retry", handout_in(first).digest)) == first
+    move_clock(4m)
+    expect send("another mailer", next) == nothing_due
+  })
+}
+
+test "after unsubscribing, a digest can be confirmed but not retried" {
+  with_server(() => {
+    add_baker("ann")
+    post("p1", "Acme", "Baker")
+    id = handout_in(send("mailer", next)).digest
+    expect send("board", about("unsubscribe", "ann")) == ok
+    expect outcome(send("mailer", about_digest("retry", id))) == "unsubscribed"
+    expect send("mailer", about_digest("confirm", id)) == ok
+
+    expect send("board", about("subscribe", "ann")) == ok
+    expect outcome(send("mailer", about_digest("retry", id))) == "confirmed"
+    expect outcome(send("mailer", about_digest("retry", "made-up"))) == "no_digest"
   })
 }

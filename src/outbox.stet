@@ -56,6 +56,11 @@ pub fn Outbox.catch_up(edit self, id: Id) {
   @update_applicant(id, applicant => applicant.catch_up())
 }
 
+// Puts an applicant who had caught up back in the queue.
+pub fn Outbox.wake(edit self, id: Id, now: Moment) {
+  if @applicant(id).phase is :caught_up { @update_applicant(id, applicant => applicant.wake(now)) }
+}
+
 // Returns up to `limit` applicants who are due a digest or a retry, longest waiting first.
 pub fn Outbox.ready(self, now: Moment, limit: Int) -> List<Id> {
   @applicants.all_by(it => it.ready_at).through(now).limit(limit).keys()
@@ -81,6 +86,8 @@ pub fn Outbox.hold(edit self, id: DigestId, applicant: Id, entries: List<Entry>,
 // Records another handout of a held digest.
 pub fn Outbox.retry(edit self, id: DigestId, now: Moment) {
   digest = @digest(id)
+  if digest.confirmed is not none { fail Rejection.confirmed }
+  if not @applicant(digest.applicant).is_subscribed { fail Rejection.unsubscribed }
   @update_applicant(digest.applicant, applicant => applicant.hand_out(id, now))
 }
 

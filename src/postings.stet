@@ -35,12 +35,16 @@ pub data Listing {
   words: Set<Text>,  // those of the title, the employer and the description
 }
 
+// The keys by which a listing and the searches that may match it find each other.
+pub fn Listing.index_keys(self) -> Set<Text> {
+  Set.of(@words.map(word => words.index_key(word)) + [words.any_word])
+}
+
 data ListingIndexes { word: store.Index<Text> }
 
 ListingIndexes is store.Indexes<PostingNumber, Listing> {
   fn add_keys(edit self, _number: PostingNumber, listing: Listing) {
-    @word.add(words.any_word)
-    for word in listing.words { @word.add(words.index_key(word)) }
+    for key in listing.index_keys() { @word.add(key) }
   }
 }
 

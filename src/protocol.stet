@@ -16,6 +16,7 @@ pub type Request =
   | remove_search(ForSearch)
   | profile(ForApplicant)
   | next
+  | retry(ForDigest)
   | confirm(ForDigest)
 
 pub Request is Json { tag = :member("op") }

@@ -5,4 +5,6 @@ pub table Rejection | message: Str {
   no_applicant      | "no applicant has that id"
   too_many_searches | "the applicant has to remove a search first"
   no_digest         | "no digest has that id"
+  confirmed         | "the digest has already been confirmed"
+  unsubscribed      | "the applicant has unsubscribed"
 }

@@ -2,7 +2,8 @@
 import server/store
 import ./criteria { Criteria, Search }
 import ./fields { Id }
-import ./postings { PostingNumber }
+import ./postings { Listing, PostingNumber }
+import ./words
 import ./rejection { Rejection }
 
 const max_searches = 10  // for each applicant
@@ -10,8 +11,22 @@ const max_searches = 10  // for each applicant
 // Only the postings that came later than posting `after` are new to this search.
 pub data SavedSearch { search: Search, criteria: Criteria, after: PostingNumber }
 
-// A search's key is its applicant and its name.
-pub type Searches { saved: store.Table<(Id, Id), SavedSearch> = store.Table() }
+// The applicant, and the search's name.
+type Key = (Id, Id)
+
+data SearchIndexes { word: store.Index<Text> }
+
+SearchIndexes is store.Indexes<Key, SavedSearch> {
+  // A match has all of a search's words, so any one will do. The longest is likely to be rare.
+  fn add_keys(edit self, _key: Key, saved: SavedSearch) {
+    longest = saved.criteria.words.max_by(word => word.size)
+    @word.add(if longest is some(word) { words.index_key(word) } else { words.any_word })
+  }
+}
+
+pub type Searches {
+  saved: store.Table<Key, SavedSearch, store.InMemory, SearchIndexes> = store.Table(),
+}
 
 pub Searches is store.Tables
 
@@ -34,4 +49,16 @@ pub fn Searches.remove(edit self, applicant: Id, name: Id) { @saved.remove((appl
 // Returns an applicant's searches, in the order of their names.
 pub fn Searches.of(self, applicant: Id) -> List<(Id, SavedSearch)> {
   @saved.all().under(applicant).map(row => (row.key().1, row.value()))
+}
+
+// Returns the applicants who have a search that matches this listing.
+pub fn Searches.applicants_matching(self, listing: Listing) -> Set<Id> {
+  var found = Set<Id>()
+  for key in listing.index_keys() {
+    for row in @saved.all_with_key(it => it.word, key) {
+      if row.value().criteria.matches(listing) { found.add(row.key().0) }
+    }
+  }
+
+  found
 }
