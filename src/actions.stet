@@ -17,12 +17,14 @@ pub fn post(edit state: State, posting: Posting, now: Moment) -> Archived {
 }
 
 pub fn save_search(edit state: State, applicant: Id, name: Id, search: Search, now: Moment) {
+  state.outbox.check_known(applicant)
+
   // A search that replaces a narrower one may match postings that are already here.
   state.outbox.wake(applicant, now)
   state.searches.save(applicant, name, search, latest: state.postings.latest)
 }
 
 pub fn remove_search(edit state: State, applicant: Id, name: Id) {
-  _ = state.outbox.applicant(applicant)
+  state.outbox.check_known(applicant)
   state.searches.remove(applicant, name)
 }

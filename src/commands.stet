@@ -56,6 +56,12 @@ fn run(request: Request) -> Reply {
       (state, _) => actions.remove_search(edit state, asked.applicant, asked.name)
     )
     :profile(asked) => :profile(queries.profile(database.state(), asked.applicant))
+    :history(asked) => :history(
+      store.read_state(
+        database.state(),
+        state => queries.history(state, asked.applicant, asked.after),
+      )
+    )
     :next => hand_out_next()
     :retry(asked) => {
       change((state, tx) => state.outbox.retry(asked.digest, tx.now))

@@ -1,7 +1,7 @@
 // These tests run the real main on a simulated network, disk and clock.
 import json
 import server/scenarios { day, move_clock, power_loss, start, write_bytes, write_bytes_until }
-import ./protocol { Handout, Reply }
+import ./protocol { Handout, History, Reply }
 
 with scenarios
 
@@ -80,6 +80,16 @@ fn deliver() -> List<Text> {
   handout.ids()
 }
 
+fn history(applicant: Str, after: Text? = none) -> History {
+  var request = json.object().put("op", "history").put("applicant", applicant)
+  if after is some(digest) { request = request.put("after", digest) }
+  some(:history(page)) =
+    json.try_decode<Reply>(send("board", request.finish())) else panic("not a history")
+  page
+}
+
+fn History.ids(self) -> List<Text> { @digests.flat_map(digest => digest.postings) }
+
 // ## The job board
 
 test "a posting can be sent again, but not changed, even after a power failure" {
@@ -123,6 +133,7 @@ test "only subscribing adds an applicant" {
       `{"op":"remove_search","applicant":"ann","name":"any"}`,
       about("unsubscribe", "ann"),
       about("profile", "ann"),
+      about("history", "ann"),
     ] {
       expect outcome(send("board", request)) == "no_applicant"
     }
@@ -323,5 +334,39 @@ test "after unsubscribing, a digest can be confirmed but not retried" {
     expect send("board", about("subscribe", "ann")) == ok
     expect outcome(send("mailer", about_digest("retry", id))) == "confirmed"
     expect outcome(send("mailer", about_digest("retry", "made-up"))) == "no_digest"
+  })
+}
+
+// ## History
+
+test "an applicant's history has just their own confirmed digests" {
+  with_server(() => {
+    add_baker("ann")
+    add_baker("anne")
+    post("p1", "Acme", "Baker")
+    post("p2", "Bolt", "Baker")
+    expect deliver() == ["p2", "p1"]
+    expect handout_in(send("mailer", next)).applicant == "anne"
+    close("p1")
+
+    expect history("ann").ids() == ["p2", "p1"]
+    expect history("anne") == History { digests: [], has_more: false }
+  })
+}
+
+test "a history comes 100 digests at a time" {
+  with_server(() => {
+    add_baker("ann")
+    for n in 1..=101 {
+      post("p{n}", "Acme", "Baker {n}")
+      expect deliver() == ["p{n}"]
+      expect history("ann").has_more == (n == 101)
+      move_clock(day)
+    }
+
+    first = history("ann")
+    expect first.ids() == List.filled_by(100, i => "p{i + 1}")
+    rest = history("ann", after: first.digests[99].digest)
+    expect rest.ids() == ["p101"] and not rest.has_more
   })
 }

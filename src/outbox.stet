@@ -18,10 +18,18 @@ ApplicantIndexes is store.Indexes<Id, Applicant> {
   }
 }
 
+data DigestIndexes { confirmed_for: store.Index<Id> }
+
+DigestIndexes is store.Indexes<DigestId, Digest> {
+  fn add_keys(edit self, _id: DigestId, digest: Digest) {
+    if digest.confirmed is not none { @confirmed_for.add(digest.applicant) }
+  }
+}
+
 pub type Outbox {
   pub readonly applicants: store.Table<Id, Applicant, store.InMemory, ApplicantIndexes> =
     store.Table(),
-  pub readonly digests: store.Table<DigestId, Digest, store.OnDisk> = store.Table(),
+  pub readonly digests: store.Table<DigestId, Digest, store.OnDisk, DigestIndexes> = store.Table(),
 
   // The digest in which an applicant was given a vacancy. It counts from when the digest is built,
   // since one that isn't confirmed may still have been sent.
@@ -36,6 +44,10 @@ pub fn Outbox.new() -> Outbox { Outbox {} }
 
 pub fn Outbox.applicant(self, id: Id) -> Applicant {
   @applicants.get(id) else fail Rejection.no_applicant
+}
+
+pub fn Outbox.check_known(self, id: Id) {
+  if not @applicants.has(id) { fail Rejection.no_applicant }
 }
 
 fn Outbox.update_applicant(edit self, id: Id, make_edit: fn(edit Applicant)) {
@@ -74,6 +86,20 @@ pub fn Outbox.vacancies_given_to(self, applicant: Id) -> Set<Vacancy> {
 
 pub fn Outbox.digest(self, id: DigestId) -> Digest {
   @digests.get(id) else fail Rejection.no_digest
+}
+
+// Returns up to `limit` of an applicant's confirmed digests, oldest first.
+pub fn Outbox.confirmed_digests(
+  self,
+  applicant: Id,
+  after: DigestId?,
+  limit: Int,
+) -> List<(DigestId, Digest)> {
+  @digests
+    .all_with_key(it => it.confirmed_for, applicant)
+    .after(after else "")
+    .limit(limit)
+    .to_list()
 }
 
 // Saves a new digest, and records its first handout.

@@ -15,6 +15,7 @@ pub type Request =
   | save_search(SaveSearch)
   | remove_search(ForSearch)
   | profile(ForApplicant)
+  | history(HistoryAfter)
   | next
   | retry(ForDigest)
   | confirm(ForDigest)
@@ -25,6 +26,7 @@ pub data ForPosting { id: Id }
 pub data ForApplicant { applicant: Id }
 pub data ForSearch { applicant: Id, name: Id }
 pub data ForDigest { digest: Id }
+pub data HistoryAfter { applicant: Id, after: Id? = none }
 pub data SaveSearch { applicant: Id, name: Id, search: Search }
 
 // ## Replies
@@ -33,6 +35,7 @@ pub type Reply =
   | ok
   | posted(Posted)
   | profile(Profile)
+  | history(History)
   | digest(Handout)
   | nothing_due
   | error(Problem)
@@ -41,6 +44,8 @@ pub Reply is Json { tag = :member("reply") }
 
 pub data Posted { vacancy: Vacancy, is_repost: Bool }
 pub data Profile { is_subscribed: Bool, searches: Map<Id, Search> }
+pub data History { digests: List<Delivered>, has_more: Bool }
+pub data Delivered { digest: DigestId, confirmed: Moment, postings: List<Id> }
 pub data Handout { digest: DigestId, applicant: Id, built: Moment, items: List<Item> }
 pub data Item { posting: Posting, searches: List<Id> }
 pub data Problem { code: Text, message: Text }
