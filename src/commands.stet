@@ -3,6 +3,7 @@ import error
 import server/rules
 import server/saved_state { Tx }
 import server/store
+import ./access { Role }
 import ./actions
 import ./applicants { DigestId }
 import ./handouts
@@ -11,8 +12,8 @@ import ./protocol { Posted, problem, Reply, Request }
 import ./rejection { Rejection }
 import ./state { database, State }
 
-pub fn respond(request: Request) -> Reply {
-  run(request) catch e {
+pub fn respond(role: Role, request: Request) -> Reply {
+  run(role, request) catch e {
     match e {
       Rejection(reason) => problem(reason.name, reason.message)
       error.Error(failure) => {
@@ -27,7 +28,9 @@ pub fn respond(request: Request) -> Reply {
   }
 }
 
-fn run(request: Request) -> Reply {
+fn run(role: Role, request: Request) -> Reply {
+  if role != access.role_for(request) { fail Rejection.forbidden }
+
   match request {
     :post(posting) => {
       added = change((state, tx) => actions.post(edit state, posting, tx.now))

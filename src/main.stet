@@ -1,4 +1,4 @@
-// outbox --listen HOST:PORT
+// TOKENS=board:TOKEN,mailer:TOKEN outbox --listen HOST:PORT
 //
 // Matches job postings to saved searches, and hands out daily digests to mailers. The data is kept
 // in the folder that DATA names, or in ./data.
@@ -6,9 +6,11 @@ import cli
 import net
 import system
 import tasks
+import server/config
 import server/listener
 import server/saved_state
 import server/saved_state_disk
+import ./access
 import ./state { database }
 import ./talk
 
@@ -16,13 +18,13 @@ data Options is cli.Cli {
   listen: net.Address,  // where the job board and the mailers connect
 }
 
-fn run_listener(address: net.Address) {
+fn run_listener(address: net.Address, tokens: config.Tokens) {
   has_listened = listener.serve(
     address.host,
     address.port,
     talk.options,
     port => Console.line("listening on {address.line_with_port(port)}"),
-    connection => talk.handle_connection(edit connection),
+    connection => talk.handle_connection(edit connection, tokens),
     talk.send_goodbye,
   )
   if not has_listened { tasks.quit(1) }
@@ -33,7 +35,8 @@ fn run_listener(address: net.Address) {
 fn main() {
   system.private_file_modes()  // so that this machine's other users can't read what it saves
   options = cli.read<Options>("outbox")
+  tokens = access.read_tokens()
   with saved_state.Store = saved_state_disk.open(database) {
-    database.upkeep().run(() => run_listener(options.listen))
+    database.upkeep().run(() => run_listener(options.listen, tokens))
   }
 }

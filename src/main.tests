@@ -8,7 +8,36 @@ with scenarios
 const ok = `{"reply":"ok"}`
 
 fn with_server(scenario: fn()) {
-  scenarios.run(main, settings: ["--listen", "127.0.0.1:8090"], scenario)
+  settings: [Str] = [
+    "--listen", "127.0.0.1:8090", "TOKENS=board:token-of-the-board,mailer:token-of-the-mailer",
+  ]
+  scenarios.run(main, settings: settings, () => {
+    connect_clients()
+    scenario()
+  })
+}
+
+// Opens the named connection, and signs it in.
+fn connect(connection: Str, role: Str) {
+  greeting = json.object().put("op", "sign_in").put("token", "token-of-the-{role}").finish()
+  expect send(connection, greeting) == ok
+}
+
+fn reconnect() {
+  for connection in ["board", "mailer", "another mailer"] { scenarios.close(connection) }
+  connect_clients()
+}
+
+fn connect_clients() {
+  connect("board", "board")
+  connect("mailer", "mailer")
+  connect("another mailer", "mailer")
+}
+
+fn restart_after_power_loss() {
+  power_loss()
+  start([])
+  reconnect()
 }
 
 // Sends a request on the named connection, which stays open. Returns the reply, which is empty if
@@ -90,15 +119,48 @@ fn history(applicant: Str, after: Text? = none) -> History {
 
 fn History.ids(self) -> List<Text> { @digests.flat_map(digest => digest.postings) }
 
+// ## Signing in
+
+test "a client without a valid token is turned away, and its later lines aren't run" {
+  with_server(() => {
+    first: Text = each(
+      `{"op":"sign_in","token":"token-of-a-stranger"}`,
+      `{"op":"sign_in","token":""}`,
+      about("subscribe", "ann"),
+    )
+    reply = write_bytes("stranger", "{first}\n{about("subscribe", "ann")}\n", 1s)
+    expect outcome(reply.bytes().utf8_lossy()) == "unauthorized"
+    expect reply.is_closed()
+    expect outcome(send("board", about("profile", "ann"))) == "no_applicant"
+  })
+}
+
+test "the board and the mailers can't make each other's requests" {
+  with_server(() => {
+    for request in [next, about_digest("retry", "d"), about_digest("confirm", "d")] {
+      expect outcome(send("board", request)) == "forbidden"
+    }
+
+    for request in ["subscribe", "unsubscribe", "profile", "history"].map(op => about(op, "ann"))
+        + [
+          posting("p1", "Acme", "Baker"),
+          `{"op":"close","id":"p1"}`,
+          save_search("ann", "any", `{}`),
+          `{"op":"remove_search","applicant":"ann","name":"any"}`,
+        ] {
+      expect outcome(send("mailer", request)) == "forbidden"
+    }
+  })
+}
+
 // ## The job board
 
 test "a posting can be sent again, but not changed, even after a power failure" {
   with_server(() => {
-    expect outcome(send("before", posting("p1", "Acme", "Baker"))) == "posted"
-    power_loss()
-    start([])
-    expect outcome(send("after", posting("p1", "Acme", "Cook"))) == "conflict"
-    expect outcome(send("after", posting("p1", "Acme", "Baker"))) == "posted"
+    expect outcome(send("board", posting("p1", "Acme", "Baker"))) == "posted"
+    restart_after_power_loss()
+    expect outcome(send("board", posting("p1", "Acme", "Cook"))) == "conflict"
+    expect outcome(send("board", posting("p1", "Acme", "Baker"))) == "posted"
   })
 }
 
@@ -175,6 +237,7 @@ test "an invalid request is told why, and the connection stays open" {
 
 test "a line that isn't an object, or is too long, closes the connection" {
   with_server(() => {
+    connect("stranger", "board")
     line: Text = each("HELLO", "\{" + " ".repeat(128 << 10))
     reply = write_bytes("stranger", "{line}\n{posting("p1", "Acme", "Baker")}\n", 1s)
     expect outcome(reply.bytes().utf8_lossy()) == "invalid"
@@ -232,8 +295,7 @@ test "a digest that isn't confirmed is retried unchanged, whatever has happened 
     move_clock(1m)
     expect send("mailer", next) == first
 
-    power_loss()
-    start([])
+    restart_after_power_loss()
     move_clock(day * 3)
     expect send("another mailer", next) == first
   })

@@ -7,6 +7,13 @@ import ./postings { Posting, Vacancy }
 
 // ## Requests
 
+// The first line on a connection.
+pub type Greeting = sign_in(Credentials)
+
+pub Greeting is Json { tag = :member("op") }
+
+pub data Credentials { token: Text }
+
 pub type Request =
   | post(Posting)
   | close(ForPosting)

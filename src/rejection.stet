@@ -7,4 +7,5 @@ pub table Rejection | message: Str {
   no_digest         | "no digest has that id"
   confirmed         | "the digest has already been confirmed"
   unsubscribed      | "the applicant has unsubscribed"
+  forbidden         | "that request is for another role"
 }

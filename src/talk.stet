@@ -2,12 +2,16 @@
 import json
 import net
 import tasks
+import server/auth_throttle
+import server/config
 import server/listener
+import ./access { Role }
 import ./commands
-import ./protocol { problem, Reply, Request }
+import ./protocol { Greeting, problem, Reply, Request }
 
 // The largest posting fits, even if every character is written as a six-byte escape.
 const max_line_size = 128 << 10
+const max_greeting_size = 4 << 10
 
 pub const options: listener.Options = listener.Options {
   idle_timeout: 5m,
@@ -17,7 +21,8 @@ pub const options: listener.Options = listener.Options {
   memory_per_connection: 4 * max_line_size,
 }
 
-pub fn handle_connection(edit connection: listener.Connection) {
+pub fn handle_connection(edit connection: listener.Connection, tokens: config.Tokens) {
+  role = sign_in(edit connection, tokens) else return
   loop {
     connection.mark_idle()  // A shutdown doesn't wait for a connection that is between requests.
     line = connection.read_line(max_line_size)
@@ -29,8 +34,26 @@ pub fn handle_connection(edit connection: listener.Connection) {
       continue
     }
 
-    send(edit connection, commands.respond(request))
+    send(edit connection, commands.respond(role, request))
   }
+}
+
+// Reads the first line and answers it. Returns none if the client was turned away.
+fn sign_in(edit connection: listener.Connection, tokens: config.Tokens) -> Role? {
+  connection.mark_idle()
+  line = connection.read_line(max_greeting_size)
+  outcome: auth_throttle.Outcome<Role> = match json.try_decode<Greeting>(line.utf8_lossy()) {
+    some(:sign_in(credentials)) => access.sign_in(connection.socket, credentials.token, tokens)
+    none => :invalid
+  }
+
+  send(edit connection, match outcome {
+    :valid(_) => :ok
+    :invalid => problem("unauthorized", "the first line must be sign_in, with a valid token")
+    :try_later => problem("unavailable", "there have been too many wrong tokens")
+  })
+
+  if outcome is :valid(role) { role } else { none }
 }
 
 fn send(edit connection: listener.Connection, reply: Reply) { connection.send(line_of(reply)) }
