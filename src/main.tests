@@ -1,10 +1,14 @@
 // These tests run the real main on a simulated network, disk and clock.
 import json
-import server/scenarios { day, move_clock, power_loss, start, write_bytes, write_bytes_until }
+import tasks
+import server/scenarios {
+  day, move_clock, power_loss, set_disk_fault, start, write_bytes, write_bytes_until,
+}
 import ./protocol { Handout, History, Reply }
 
 with scenarios
 
+const mailers = ["mailer", "another mailer"]
 const ok = `{"reply":"ok"}`
 
 fn with_server(scenario: fn()) {
@@ -430,5 +434,129 @@ test "a history comes 100 digests at a time" {
     expect first.ids() == List.filled_by(100, i => "p{i + 1}")
     rest = history("ann", after: first.digests[99].digest)
     expect rest.ids() == ["p101"] and not rest.has_more
+  })
+}
+
+// ## Races
+
+test "two mailers that call at once get different applicants' digests" {
+  with_server(() => {
+    for applicant in ["ann", "bob"] { add_baker(applicant) }
+    post("p1", "Acme", "Baker")
+    replies = simulate(only: [], () => tasks.map(mailers, mailer => send(mailer, next)))
+    expect replies.map(reply => handout_in(reply).applicant).sorted() == ["ann", "bob"]
+  })
+}
+
+test "when two mailers race each other and a close, just one digest is built" {
+  with_server(() => {
+    add_baker("ann")
+    post("p1", "Acme", "Baker")
+    post("p2", "Bolt", "Baker")
+    (replies, _) = simulate(
+      only: [],
+      () => tasks.all(() => tasks.map(mailers, mailer => send(mailer, next)), () => close("p2")),
+    )
+
+    expect replies.count(reply => reply == nothing_due) == 1
+    reply = replies.first_where(reply => reply != nothing_due) else panic("no digest")
+    expect handout_in(reply).ids()[..] is ["p2", "p1"] | ["p1"]
+    move_clock(5m)
+    expect send("mailer", next) == reply
+  })
+}
+
+test "a posting that arrives while a mailer finds nothing isn't missed" {
+  with_server(() => {
+    add_baker("ann")
+    (first, _) = simulate(
+      only: [],
+      () => tasks.all(() => send("mailer", next), () => post("p1", "Acme", "Baker")),
+    )
+    second = send("mailer", next)
+    expect handout_in(if first == nothing_due { second } else { first }).ids() == ["p1"]
+  })
+}
+
+test "an unsubscribe that races a confirmation isn't undone" {
+  with_server(() => {
+    add_baker("ann")
+    for n in 1..=3 { post("p{n}", "Acme", "Baker {n}") }
+    id = handout_in(send("mailer", next)).digest
+    replies = simulate(
+      only: [],
+      () => tasks.all(
+        () => send("mailer", about_digest("confirm", id)),
+        () => send("board", about("unsubscribe", "ann")),
+      ),
+    )
+
+    expect replies.0 == ok and replies.1 == ok
+    move_clock(day)
+    expect send("mailer", next) == nothing_due
+  })
+}
+
+// ## Failures
+//
+// These run many times, with a crash, a power loss or a bad disk at each step inside `simulate`.
+
+test "whatever fails during a handout, the retry is the same digest, and nothing is lost" {
+  with_server(() => {
+    add_baker("ann")
+    for n in 1..=3 { post("p{n}", "Acme", "Baker {n}") }
+    first = simulate(() => send("mailer", next))
+
+    reconnect()
+    move_clock(5m)
+    second = send("mailer", next)
+    if outcome(first) == "digest" { expect second == first }
+    expect handout_in(second).ids() == ["p3", "p2"]
+    expect send("mailer", about_digest("confirm", handout_in(second).digest)) == ok
+
+    restart_after_power_loss()
+    move_clock(day)
+    expect deliver() == ["p1"]
+  })
+}
+
+test "whatever fails during a confirmation, the digest is either remembered or retried" {
+  with_server(() => {
+    add_baker("ann")
+    post("p1", "Acme", "Baker")
+    first = send("mailer", next)
+    reply = simulate(() => send("mailer", about_digest("confirm", handout_in(first).digest)))
+
+    reconnect()
+    move_clock(day)
+    was_saved = history("ann").ids() == ["p1"]
+    if reply == ok { expect was_saved }
+    if outcome(reply) == "unavailable" { expect not was_saved }
+    expect send("mailer", next) == if was_saved { nothing_due } else { first }
+  })
+}
+
+test "whatever fails, a close or an unsubscribe that was acknowledged holds" {
+  with_server(() => {
+    add_baker("ann")
+    post("p1", "Acme", "Baker")
+    request: Text = each(about("unsubscribe", "ann"), `{"op":"close","id":"p1"}`)
+    reply = simulate(() => send("board", request))
+
+    reconnect()
+    if reply != ok { expect send("board", request) == ok }
+    restart_after_power_loss()
+    expect send("mailer", next) == nothing_due
+  })
+}
+
+test "a digest that can't be saved isn't handed out" {
+  with_server(() => {
+    add_baker("ann")
+    post("p1", "Acme", "Baker")
+    set_disk_fault(:full)
+    expect outcome(send("mailer", next)) == "unavailable"
+    set_disk_fault(:ok)
+    expect deliver() == ["p1"]
   })
 }
