@@ -1,3 +1,6 @@
+import server/saved_state
+import ./state { State }
+
 fn baker(id: Id) -> Posting {
   Posting { id, employer: "Acme Ltd", title: "Baker", location: "Leeds, UK" }
 }
@@ -34,4 +37,23 @@ test "closing is final, and closes only that posting" {
   _ = postings.add(baker("p1"))
   expect postings.open.all().values().map(listing => listing.id) == ["p2"]
   expect postings.close("p3") fails :no_posting
+}
+
+test "the store's rules refuse to reopen or rewrite a posting" {
+  var before = State()
+  first = before.postings.add(baker("p1"))
+  before.postings.close("p1")
+
+  var after = copy before, tx = saved_state.fake_tx("", Moment.epoch())
+  if each(true, false) {
+    after.postings.open.put(first.number, first.posting.listing(first.vacancy))
+  } else {
+    after.postings.archive.put("p1", Archived {
+      ..first,
+      posting: Posting { ..first.posting, pay: 1 },
+    })
+  }
+
+  saved_state.run_rules(before, after, edit tx)
+  expect tx.broken_rule is not none
 }

@@ -1,7 +1,8 @@
-// The stored data.
+// The stored data, and the rules that every change to it has to follow.
 import server/saved_state
 import server/store
-import ./outbox { Outbox }
+import ./applicants { DigestId }
+import ./outbox { Digest, Outbox }
 import ./postings { Postings }
 import ./searches { Searches }
 
@@ -18,5 +19,80 @@ pub const database = saved_state.Database<State>.new()
 pub fn State.new() -> State { State {} }
 
 pub State is saved_state.Stored {
-  fn rules(_before: State, _after: State, edit _tx: saved_state.Tx) {}
+  // This runs after every change, and nothing is saved if a rule is broken.
+  fn rules(before: State, after: State, edit tx: saved_state.Tx) {
+    postings_are_fixed = after.postings.archive.all_old_rows(before.postings.archive, _ => false)
+    tx.guard_rule("a posting is never changed or removed", postings_are_fixed)
+
+    only_new_postings_open = after.postings.latest >= before.postings.latest
+      and after.postings.open.all_changes(
+        before.postings.open,
+        (number, _, listing) => listing is none
+          or before.postings.latest < number <= after.postings.latest,
+      )
+    tx.guard_rule("a closed posting never opens again", only_new_postings_open)
+
+    nothing_is_forgotten = after.outbox.given.all_old_rows(before.outbox.given, _ => false)
+    tx.guard_rule("a vacancy that was given is never forgotten", nothing_is_forgotten)
+
+    digests_are_fixed = after.outbox.digests.all_changes(
+      before.outbox.digests,
+      (_, was, now) => if was is some(earlier) {
+        now is some(later) and is_confirmation(earlier, later)
+      } else {
+        true
+      },
+    )
+    tx.guard_rule("a digest is never changed, except to confirm it", digests_are_fixed)
+
+    postings_are_open =
+      all_new_digests(before, after, (_, digest) => has_only_open_postings(digest, before))
+    tx.guard_rule("a new digest has only open postings", postings_are_open)
+
+    vacancies_are_new = all_new_digests(
+      before,
+      after,
+      (id, digest) => has_only_new_vacancies(id, digest, before, after),
+    )
+    tx.guard_rule("an applicant is given each vacancy once", vacancies_are_new)
+
+    now: Moment = tx.now
+    applicants_are_due =
+      all_new_digests(before, after, (_, digest) => is_for_due_applicant(digest, before, now))
+    tx.guard_rule("a new digest is for a subscriber who is due", applicants_are_due)
+  }
+}
+
+fn all_new_digests(before: State, after: State, rule: fn(DigestId, Digest) -> Bool) -> Bool {
+  after.outbox.digests.all_changes(before.outbox.digests, (id, was, now) => {
+    if was is none and now is some(digest) { rule(id, digest) } else { true }
+  })
+}
+
+fn is_confirmation(earlier: Digest, later: Digest) -> Bool {
+  earlier.confirmed is none and later == Digest { ..earlier, confirmed: later.confirmed }
+}
+
+fn has_only_open_postings(digest: Digest, before: State) -> Bool {
+  digest.entries.all(entry => {
+    before.postings.open.get(entry.number) is some(listing)
+      and listing.id == entry.posting
+      and listing.vacancy == entry.vacancy
+  })
+}
+
+fn has_only_new_vacancies(id: DigestId, digest: Digest, before: State, after: State) -> Bool {
+  digest.entries.all(entry => {
+    key = (digest.applicant, entry.vacancy)
+    not before.outbox.given.has(key)
+      and after.outbox.given.get(key) == some(id)
+      and digest.entries.count(other => other.vacancy == entry.vacancy) == 1
+  })
+}
+
+fn is_for_due_applicant(digest: Digest, before: State, now: Moment) -> Bool {
+  before.outbox.applicants.get(digest.applicant) is some(applicant)
+    and applicant.is_subscribed
+    and applicant.phase is :waiting
+    and applicant.ready_at <= now
 }
