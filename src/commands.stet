@@ -77,7 +77,7 @@ fn run(role: Role, request: Request) -> Reply {
 
 fn hand_out_next() -> Reply {
   loop {
-    match change((state, tx) => handouts.hand_out_next(edit state, edit tx)) {
+    match change((state, tx) => handouts.hand_out_next(edit state, tx.now, () => tx.new_id())) {
       :handed_out(id) => return reply_with_digest(id)
       :nobody_ready => return :nothing_due
       :unfinished => {}

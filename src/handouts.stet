@@ -1,5 +1,4 @@
 // Finds the next digest for a mailer, and builds it if it's new.
-import server/saved_state { Tx }
 import ./applicants { DigestId }
 import ./fields { Id }
 import ./outbox { Entry }
@@ -16,21 +15,21 @@ pub type Outcome =
   | nobody_ready
   | unfinished  // The applicants so far had nothing to send. Call again, in another change.
 
-pub fn hand_out_next(edit state: State, edit tx: Tx) -> Outcome {
-  ready = state.outbox.ready(tx.now, applicants_per_change)
+pub fn hand_out_next(edit state: State, now: Moment, new_id: fn() -> DigestId) -> Outcome {
+  ready = state.outbox.ready(now, applicants_per_change)
   if ready.is_empty() { return :nobody_ready }
 
   var looked_at = 0
   for applicant in ready {
     if state.outbox.applicant(applicant).phase is :holding(held) {
-      state.outbox.retry(held, tx.now)
+      state.outbox.retry(held, now)
       return :handed_out(held)
     }
 
     picks = ranking.choose(unsent_matches(state, applicant, edit looked_at))
     if not picks.is_empty() {
-      id = tx.new_id()
-      state.outbox.hold(id, applicant, picks.map(pick => entry_for(pick)), tx.now)
+      id = new_id()
+      state.outbox.hold(id, applicant, picks.map(pick => entry_for(pick)), now)
       return :handed_out(id)
     }
 
