@@ -1,0 +1,83 @@
+#!/usr/bin/env python3
+"""Tries the built server on the largest requests, a kill, racing mailers and its exit codes."""
+import pathlib
+import subprocess
+import sys
+
+sys.path.insert(0, str(pathlib.Path(__file__).parent / "support"))
+from client import COMMAND, ENVIRONMENT, Client, deliver_all, in_parallel, server
+
+# Control characters take the most room in JSON, and these two grow the most when they're
+# normalized: the first into four words, and the second into part of one long word.
+ESCAPED, MANY_WORDS, LONG_WORD = "\x01", "\ufdfa", "\u3316"
+
+
+def largest_posting(n):
+    descriptions = [ESCAPED * 10_000, LONG_WORD * 3_333, " ".join(f"{i:03x}" for i in range(2_500))]
+    return {
+        "id": str(n).rjust(128, "p"),
+        "employer": f"{n:02}" + MANY_WORDS * 66,
+        "title": "a " + MANY_WORDS * 66,
+        "location": "b," + MANY_WORDS * 66,
+        "pay": 2**63 - 1,
+        "description": descriptions[n % 3],
+        "link": ESCAPED * 2_000,
+    }
+
+
+def largest_digest_outlasts_a_kill():
+    applicant = "a" * 128
+    search = {"words": "a " * 10, "locations": ["b".ljust(200)] * 10, "min_pay": 2**63 - 1}
+    postings = [largest_posting(n) for n in range(11)]
+    with server():
+        board = Client("board")
+        board.expect("ok", "subscribe", applicant=applicant)
+        for n in range(10):
+            board.expect("ok", "save_search", applicant=applicant, name=str(n) * 128, search=search)
+        for posting in postings:
+            board.expect("posted", "post", **posting)
+        digest = Client("mailer").expect("digest", "next")
+        assert [item["posting"] for item in digest["items"]] == postings[:0:-1]
+
+    with server():
+        board, mailer = Client("board"), Client("mailer")
+        assert mailer.ask("retry", digest=digest["digest"]) == digest
+        mailer.expect("ok", "confirm", digest=digest["digest"])
+        assert len(board.expect("profile", "profile", applicant=applicant)["searches"]) == 10
+        [remembered] = board.expect("history", "history", applicant=applicant)["digests"]
+        assert remembered["postings"] == [posting["id"] for posting in postings[:0:-1]]
+        board.expect("ok", "unsubscribe", applicant=applicant)
+
+
+def racing_mailers_deliver_each_digest_once():
+    def join(board, applicant):
+        board.expect("ok", "subscribe", applicant=applicant)
+        board.expect("ok", "save_search", applicant=applicant, name="s", search={"words": "baker"})
+
+    applicants = [f"applicant-{n:03}" for n in range(300)]
+    with server():
+        in_parallel("board", applicants, join)
+        board = Client("board")
+        for n in range(3):
+            board.expect("posted", "post", id=f"p{n}", employer="Acme", title="Baker", location="Ely")
+        digests = deliver_all()
+        assert sorted(digest["applicant"] for digest in digests) == applicants
+        assert all([item["posting"]["id"] for item in d["items"]] == ["p2"] for d in digests)
+
+
+def exit_codes():
+    def run(**settings):
+        return subprocess.run(COMMAND, env={**ENVIRONMENT, **settings}, timeout=30).returncode
+
+    assert run(TOKENS="admin:0123456789abcdef") == 2
+    with server() as process:
+        assert run() == 3, "a second server on the same data"
+        idle = Client("board")
+        process.terminate()
+        assert process.wait(30) == 0
+        assert idle.stream.read() == b""
+
+
+largest_digest_outlasts_a_kill()
+racing_mailers_deliver_each_digest_once()
+exit_codes()
