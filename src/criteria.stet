@@ -2,6 +2,7 @@
 import json { Json }
 import ./fields { Pay }
 import ./postings { Listing, PostingNumber, Postings }
+import ./terms { Term }
 import ./words { Name }
 
 pub type SearchWords = Text where is_search_words(it), "must be up to 10 words, in 200 bytes"
@@ -50,7 +51,20 @@ pub fn Criteria.matches_title(self, listing: Listing) -> Bool {
   not @words.is_empty() and @words.all(word => listing.title_words.has(word))
 }
 
-// Calls `found` with each open posting that matches, and that came later than posting `after`.
+// Returns the ways to narrow down the listings, with the likely best first. Each way is a list of
+// terms, and any listing that matches has at least one of them.
+pub fn Criteria.ways_to_find(self) -> List<List<Term>> {
+  // A long word is likely to be rare, and a location's first part to be its smallest.
+  var ways: List<List<Term>> =
+    @words.sorted_by(word => -word.size).map(word => [terms.for_word(word)])
+  if not @locations.is_empty() {
+    ways.push(@locations.map(location => terms.for_place(location[0])))
+  }
+
+  ways + [[terms.anything]]
+}
+
+// Calls `found` once with each open posting that matches, and that came later than posting `after`.
 // Returns how many postings it had to look at.
 pub fn Criteria.find(
   self,
@@ -58,10 +72,15 @@ pub fn Criteria.find(
   after: PostingNumber,
   found: fn(PostingNumber, Listing),
 ) -> Int {
-  var looked_at = 0
-  for row in board.open_with_rarest(@words).after(after) {
-    looked_at += 1
-    if @matches(row.value()) { found(row.key(), row.value()) }
+  cheapest = @ways_to_find().min_by(way => way.sum(term => board.count_open_with(term)))
+    else panic("there's always a way")
+
+  var looked_at = 0, reported = Set<PostingNumber>()
+  for term in cheapest {
+    for row in board.open_with(term).after(after) {
+      looked_at += 1
+      if @matches(row.value()) and reported.add(row.key()) { found(row.key(), row.value()) }
+    }
   }
 
   looked_at

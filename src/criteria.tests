@@ -71,3 +71,15 @@ test "long words that start alike are told apart" {
 
   expect found_ids(board, Search { words: stem + "b" }) == ["b"]
 }
+
+test "a search by location looks only there, and finds a posting once" {
+  var board = Postings()
+  _ = board.add(baker)
+  for n in 0..5 {
+    _ = board.add(Posting { ..baker, id: "far-{n}", location: "Leeds" })
+  }
+
+  search = Search { words: "baker", locations: ["New York", "NY"] }
+  expect found_ids(board, search) == ["baker"]
+  expect search.criteria().find(board, 0, (_, _) => {}) == 2
+}

@@ -3,6 +3,7 @@ import json { Json }
 import server/store
 import ./fields { Description, Id, Link, Pay }
 import ./rejection { Rejection }
+import ./terms { Term }
 import ./words { Name }
 
 // A posting as the board sends it.
@@ -35,16 +36,18 @@ pub data Listing {
   words: Set<Text>,  // those of the title, the employer and the description
 }
 
-// The keys by which a listing and the searches that may match it find each other.
-pub fn Listing.index_keys(self) -> Set<Text> {
-  Set.of(@words.map(word => words.index_key(word)) + [words.any_word])
+pub fn Listing.terms(self) -> Set<Term> {
+  var found = Set.of([terms.anything])
+  for word in @words { found.add(terms.for_word(word)) }
+  for place in @places { found.add(terms.for_place(place)) }
+  found
 }
 
-data ListingIndexes { word: store.Index<Text> }
+data ListingIndexes { term: store.Index<Term> }
 
 ListingIndexes is store.Indexes<PostingNumber, Listing> {
   fn add_keys(edit self, _number: PostingNumber, listing: Listing) {
-    for key in listing.index_keys() { @word.add(key) }
+    for term in listing.terms() { @term.add(term) }
   }
 }
 
@@ -101,13 +104,11 @@ pub fn Postings.close(edit self, id: Id) {
   @open.remove(archived.number)
 }
 
-// Walks the open postings that have the rarest of these words, or all of them if there are no
-// words.
-pub fn Postings.open_with_rarest(
+pub fn Postings.count_open_with(self, term: Term) -> Int { @open.count_by(it => it.term, term) }
+
+pub fn Postings.open_with(
   self,
-  wanted: [Text],
+  term: Term,
 ) -> store.Iter<PostingNumber, Listing, store.InMemory, store.ByIndex<PostingNumber>> {
-  keys = wanted.map(word => words.index_key(word))
-  rarest = keys.min_by(key => @open.count_by(it => it.word, key)) else words.any_word
-  @open.all_with_key(it => it.word, rarest)
+  @open.all_with_key(it => it.term, term)
 }

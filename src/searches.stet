@@ -3,7 +3,7 @@ import server/store
 import ./criteria { Criteria, Search }
 import ./fields { Id }
 import ./postings { Listing, PostingNumber }
-import ./words
+import ./terms { Term }
 import ./rejection { Rejection }
 
 const max_searches = 10  // for each applicant
@@ -14,13 +14,11 @@ pub data SavedSearch { search: Search, criteria: Criteria, after: PostingNumber 
 // The applicant, and the search's name.
 type Key = (Id, Id)
 
-data SearchIndexes { word: store.Index<Text> }
+data SearchIndexes { term: store.Index<Term> }
 
 SearchIndexes is store.Indexes<Key, SavedSearch> {
-  // A match has all of a search's words, so any one will do. The longest is likely to be rare.
   fn add_keys(edit self, _key: Key, saved: SavedSearch) {
-    longest = saved.criteria.words.max_by(word => word.size)
-    @word.add(if longest is some(word) { words.index_key(word) } else { words.any_word })
+    for term in saved.criteria.ways_to_find()[0] { @term.add(term) }
   }
 }
 
@@ -54,8 +52,8 @@ pub fn Searches.of(self, applicant: Id) -> List<(Id, SavedSearch)> {
 // Returns the applicants who have a search that matches this listing.
 pub fn Searches.applicants_matching(self, listing: Listing) -> Set<Id> {
   var found = Set<Id>()
-  for key in listing.index_keys() {
-    for row in @saved.all_with_key(it => it.word, key) {
+  for term in listing.terms() {
+    for row in @saved.all_with_key(it => it.term, term) {
       if row.value().criteria.matches(listing) { found.add(row.key().0) }
     }
   }

@@ -47,9 +47,3 @@ pub fn key(text: Str) -> Text { split(text).join(" ") }
 pub fn places(location: Str) -> List<Text> {
   unicode.nfkc(location).split(',').map(part => key(part)).filter(place => not place.is_empty())
 }
-
-// An index's keys have a size limit, so it keeps only the start of a long word.
-pub fn index_key(word: Str) -> Text { word.first_bytes(64) }
-
-// The index key that stands for a search with no words. No word has it.
-pub const any_word: Text = ""
