@@ -79,7 +79,9 @@ pub fn Criteria.find(
   for term in cheapest {
     for row in board.open_with(term).after(after) {
       looked_at += 1
-      if @matches(row.value()) and reported.add(row.key()) { found(row.key(), row.value()) }
+      number = row.key()
+      listing = row.value()
+      if @matches(listing) and reported.add(number) { found(number, listing) }
     }
   }
 

@@ -4,7 +4,7 @@ import server/store
 import ./fields { Description, Id, Link, Pay }
 import ./rejection { Rejection }
 import ./terms { Term }
-import ./words { Name }
+import ./words { Name, WordSet }
 
 // A posting as the board sends it.
 pub data Posting is Json {
@@ -32,13 +32,13 @@ pub data Listing {
   employer: Text,
   pay: Pay?,
   places: List<Text>,
-  title_words: Set<Text>,
-  words: Set<Text>,  // those of the title, the employer and the description
+  title_words: WordSet,
+  words: WordSet,  // those of the title, the employer and the description
 }
 
 pub fn Listing.terms(self) -> Set<Term> {
   var found = Set.of([terms.anything])
-  for word in @words { found.add(terms.for_word(word)) }
+  for word in @words.list() { found.add(terms.for_word(word)) }
   for place in @places { found.add(terms.for_place(place)) }
   found
 }
@@ -75,8 +75,8 @@ pub fn Posting.listing(self, vacancy: Vacancy) -> Listing {
     employer: words.key(@employer),
     pay: @pay,
     places: words.places(@location),
-    title_words: Set.of(words.split(@title)),
-    words: Set.of(words.split("{@title} {@employer} {@description}")),
+    title_words: WordSet(@title),
+    words: WordSet("{@title} {@employer} {@description}"),
   }
 }
 

@@ -1,5 +1,6 @@
 // Turns what people write into words and places that can be compared.
 import unicode
+import server/store
 import ./fields { Label }
 
 // An employer, a title or a location. It has a word, since one without any couldn't be compared.
@@ -47,3 +48,17 @@ pub fn key(text: Str) -> Text { split(text).join(" ") }
 pub fn places(location: Str) -> List<Text> {
   unicode.nfkc(location).split(',').map(part => key(part)).filter(place => not place.is_empty())
 }
+
+// The different words of a text. They're kept in one string, with a space on each side of each,
+// since the store copies a row to read it, and a Set would take an allocation for each word.
+pub type WordSet { spaced: Text }
+
+pub WordSet is store.Row
+
+pub fn WordSet.new(text: Str) -> WordSet {
+  WordSet { spaced: " {Set.of(split(text)).keys().join(" ")} " }
+}
+
+pub fn WordSet.has(self, word: Str) -> Bool { @spaced.contains(" {word} ") }
+
+pub fn WordSet.list(self) -> List<Str> { @spaced.words().list() }

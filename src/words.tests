@@ -25,3 +25,9 @@ test "whatever the text, no word is empty or has a separator" (text: Text) {
   expect split(text).all(word => not word.is_empty() and not word.has(' ') and not word.has('|'))
   expect places(text).is_empty() == split(text).is_empty()
 }
+
+test "a WordSet has just its text's words" (text: Text, other: Text) {
+  set = WordSet(text)
+  for word in split(text) + split(other) { expect set.has(word) == split(text).has(word) }
+  expect set.list().size == Set.of(split(text)).size
+}
