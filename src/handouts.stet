@@ -2,7 +2,7 @@
 import ./applicants { DigestId }
 import ./fields { Id }
 import ./outbox { Entry }
-import ./postings { PostingNumber }
+import ./postings { PostingNumber, Vacancy }
 import ./ranking { Match }
 import ./state { State }
 
@@ -15,29 +15,84 @@ pub type Outcome =
   | nobody_ready
   | unfinished  // The applicants so far had nothing to send. Call again, in another change.
 
+// What to do for the first ready applicant who has something to send.
+type Turn = retry(DigestId) | build(applicant: Id, entries: List<Entry>)
+
 pub fn hand_out_next(edit state: State, now: Moment, new_id: fn() -> DigestId) -> Outcome {
-  ready = state.outbox.ready(now, applicants_per_change)
-  if ready.is_empty() { return :nobody_ready }
+  claim if succeeds and result is :handed_out(id) { state.outbox.may_hand_out(id) }
+
+  var caught_up = List<Id>()
+  outcome: Outcome = match find_turn(state, now, edit caught_up) {
+    some(:retry(id)) => {
+      state.outbox.retry(id, now)
+      :handed_out(id)
+    }
+    some(:build(applicant, entries)) => {
+      id = new_id()
+      state.outbox.hold(id, applicant, entries, now)
+      :handed_out(id)
+    }
+    none => if caught_up.is_empty() { :nobody_ready } else { :unfinished }
+  }
+
+  state.outbox.catch_up(caught_up)
+  outcome
+}
+
+// Adds the applicants that it passes over, who have nothing to send, to `caught_up`.
+fn find_turn(state: State, now: Moment, edit caught_up: List<Id>) -> Turn? {
+  claim if succeeds and result is some(:build(applicant, _)) {
+    state.outbox.applicants.row(applicant) is some(row)
+      and row.is_subscribed
+      and row.phase is :waiting
+      and row.ready_at <= now
+  }
+
+  claim if succeeds and result is some(:build(applicant, entries)) {
+    are_fit_to_send(state, applicant, entries)
+  }
 
   var looked_at = 0
-  for applicant in ready {
-    if state.outbox.applicant(applicant).phase is :holding(held) {
-      state.outbox.retry(held, now)
-      return :handed_out(held)
-    }
+  for applicant in state.outbox.ready(now, applicants_per_change) {
+    if state.outbox.applicant(applicant).phase is :holding(held) { return :retry(held) }
 
-    picks = ranking.choose(unsent_matches(state, applicant, edit looked_at))
-    if not picks.is_empty() {
-      id = new_id()
-      state.outbox.hold(id, applicant, picks.map(pick => entry_for(pick)), now)
-      return :handed_out(id)
-    }
+    entries = entries_for(state, applicant, edit looked_at)
+    if not entries.is_empty() { return :build(applicant, entries) }
 
-    state.outbox.catch_up(applicant)
+    caught_up.push(applicant)
     if looked_at >= postings_per_change { break }
   }
 
-  :unfinished
+  none
+}
+
+// Each posting is open, and is for a vacancy that the applicant hasn't been given, here or earlier.
+spec fn are_fit_to_send(state: State, applicant: Id, entries: [Entry]) -> Bool {
+  every entry in entries {
+    is_open_and_new(state, applicant, entry.number, entry.posting, entry.vacancy)
+  }
+    and every j in 0..entries.size {
+      every i in 0..j { entries[i].vacancy != entries[j].vacancy }
+    }
+}
+
+spec fn is_open_and_new(
+  state: State,
+  applicant: Id,
+  number: PostingNumber,
+  id: Id,
+  vacancy: Vacancy,
+) -> Bool {
+  state.postings.open.row(number) is some(listing)
+    and listing.id == id
+    and listing.vacancy == vacancy
+    and state.outbox.given.row((applicant, vacancy)) is none
+}
+
+fn entries_for(state: State, applicant: Id, edit looked_at: Int) -> List<Entry> {
+  claim are_fit_to_send(state, applicant, result)
+
+  ranking.choose(unsent_matches(state, applicant, edit looked_at)).map(pick => entry_for(pick))
 }
 
 fn entry_for(pick: Match) -> Entry {
@@ -48,12 +103,24 @@ fn entry_for(pick: Match) -> Entry {
 // they've been given. Nothing is saved about a match that's left out of a digest, since it's found
 // again for the next one.
 fn unsent_matches(state: State, applicant: Id, edit looked_at: Int) -> List<Match> {
+  claim every found in result {
+    is_open_and_new(state, applicant, found.number, found.id, found.vacancy)
+  }
+
   given = state.outbox.vacancies_given_to(applicant)
   looked_at += given.size
 
   var matches = Map<PostingNumber, Match>()
   for (name, saved) in state.searches.of(applicant) {
+    invariant every _, found in matches {
+      is_open_and_new(state, applicant, found.number, found.id, found.vacancy)
+    }
+
     looked_at += saved.criteria.find(state.postings, saved.after, (number, listing) => {
+      invariant every _, found in matches {
+        is_open_and_new(state, applicant, found.number, found.id, found.vacancy)
+      }
+
       if given.has(listing.vacancy) { return }
       edit found = matches.get_or_insert_by(number, () => Match(number, listing))
       found.searches.push(name)

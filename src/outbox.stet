@@ -64,8 +64,8 @@ pub fn Outbox.unsubscribe(edit self, id: Id) {
   @update_applicant(id, applicant => applicant.unsubscribe())
 }
 
-pub fn Outbox.catch_up(edit self, id: Id) {
-  @update_applicant(id, applicant => applicant.catch_up())
+pub fn Outbox.catch_up(edit self, ids: [Id]) {
+  for id in ids { @update_applicant(id, applicant => applicant.catch_up()) }
 }
 
 // Puts an applicant who had caught up back in the queue.
@@ -75,10 +75,21 @@ pub fn Outbox.wake(edit self, id: Id, now: Moment) {
 
 // Returns up to `limit` applicants who are due a digest or a retry, longest waiting first.
 pub fn Outbox.ready(self, now: Moment, limit: Int) -> List<Id> {
+  claim every id in result {
+    @applicants.row(id) is some(applicant)
+      and applicant.is_subscribed
+      and applicant.phase is not :caught_up
+      and applicant.ready_at <= now
+  }
+
   @applicants.all_by(it => it.ready_at).through(now).limit(limit).keys()
 }
 
 pub fn Outbox.vacancies_given_to(self, applicant: Id) -> Set<Vacancy> {
+  claim every vacancy: Vacancy {
+    result.has(vacancy) == (@given.row((applicant, vacancy)) is not none)
+  }
+
   Set.of(@given.all().under(applicant).keys().map(key => key.1))
 }
 
@@ -104,13 +115,28 @@ pub fn Outbox.confirmed_digests(
 
 // Saves a new digest, and records its first handout.
 pub fn Outbox.hold(edit self, id: DigestId, applicant: Id, entries: List<Entry>, now: Moment) {
+  claim every entry in entries { @given.row((applicant, entry.vacancy)) == some(id) }
+  claim every key: (Id, Vacancy) {
+    (old @given).row(key) is none or @given.row(key) == (old @given).row(key)
+  }
+
   for entry in entries { @given.insert((applicant, entry.vacancy), id) }
   @digests.insert(id, Digest { applicant, built: now, entries })
   @update_applicant(applicant, row => row.hand_out(id, now))
 }
 
+// The digest isn't confirmed, and its applicant is subscribed.
+pub spec fn Outbox.may_hand_out(self, id: DigestId) -> Bool {
+  @digests.row(id) is some(digest)
+    and digest.confirmed is none
+    and @applicants.row(digest.applicant) is some(applicant)
+    and applicant.is_subscribed
+}
+
 // Records another handout of a held digest.
 pub fn Outbox.retry(edit self, id: DigestId, now: Moment) {
+  claim succeeds == (old self).may_hand_out(id)
+
   digest = @digest(id)
   if digest.confirmed is not none { fail Rejection.confirmed }
   if not @applicant(digest.applicant).is_subscribed { fail Rejection.unsubscribed }

@@ -22,7 +22,9 @@ pub State is saved_state.Stored {
   // This runs after every change, and nothing is saved if a rule is broken.
   fn rules(before: State, after: State, edit tx: saved_state.Tx) {
     postings_are_fixed = after.postings.archive.all_old_rows(before.postings.archive, _ => false)
-    tx.guard_rule("a posting is never changed or removed", postings_are_fixed)
+    kept_postings_are_fixed =
+      tx.keeps_rule("a posting is never changed or removed", postings_are_fixed)
+    proved require kept_postings_are_fixed
 
     only_new_postings_open = after.postings.latest >= before.postings.latest
       and after.postings.open.all_changes(
@@ -30,10 +32,14 @@ pub State is saved_state.Stored {
         (number, _, listing) => listing is none
           or before.postings.latest < number <= after.postings.latest,
       )
-    tx.guard_rule("a closed posting never opens again", only_new_postings_open)
+    kept_only_new_postings_open =
+      tx.keeps_rule("a closed posting never opens again", only_new_postings_open)
+    proved require kept_only_new_postings_open
 
     nothing_is_forgotten = after.outbox.given.all_old_rows(before.outbox.given, _ => false)
-    tx.guard_rule("a vacancy that was given is never forgotten", nothing_is_forgotten)
+    kept_nothing_is_forgotten =
+      tx.keeps_rule("a vacancy that was given is never forgotten", nothing_is_forgotten)
+    proved require kept_nothing_is_forgotten
 
     digests_are_fixed = after.outbox.digests.all_changes(
       before.outbox.digests,
@@ -43,23 +49,30 @@ pub State is saved_state.Stored {
         true
       },
     )
-    tx.guard_rule("a digest is never changed, except to confirm it", digests_are_fixed)
+    kept_digests_are_fixed =
+      tx.keeps_rule("a digest is never changed, except to confirm it", digests_are_fixed)
+    proved require kept_digests_are_fixed
 
     postings_are_open =
       all_new_digests(before, after, (_, digest) => has_only_open_postings(digest, before))
-    tx.guard_rule("a new digest has only open postings", postings_are_open)
+    kept_postings_are_open = tx.keeps_rule("a new digest has only open postings", postings_are_open)
+    proved require kept_postings_are_open
 
     vacancies_are_new = all_new_digests(
       before,
       after,
       (id, digest) => has_only_new_vacancies(id, digest, before, after),
     )
-    tx.guard_rule("an applicant is given each vacancy once", vacancies_are_new)
+    kept_vacancies_are_new =
+      tx.keeps_rule("an applicant is given each vacancy once", vacancies_are_new)
+    proved require kept_vacancies_are_new
 
     now: Moment = tx.now
     applicants_are_due =
       all_new_digests(before, after, (_, digest) => is_for_due_applicant(digest, before, now))
-    tx.guard_rule("a new digest is for a subscriber who is due", applicants_are_due)
+    kept_applicants_are_due =
+      tx.keeps_rule("a new digest is for a subscriber who is due", applicants_are_due)
+    proved require kept_applicants_are_due
   }
 }
 
@@ -84,10 +97,11 @@ fn has_only_open_postings(digest: Digest, before: State) -> Bool {
 fn has_only_new_vacancies(id: DigestId, digest: Digest, before: State, after: State) -> Bool {
   digest.entries.all(entry => {
     key = (digest.applicant, entry.vacancy)
-    not before.outbox.given.has(key)
-      and after.outbox.given.get(key) == some(id)
-      and digest.entries.count(other => other.vacancy == entry.vacancy) == 1
+    not before.outbox.given.has(key) and after.outbox.given.get(key) == some(id)
   })
+    and every j in 0..digest.entries.size {
+      every i in 0..j { digest.entries[i].vacancy != digest.entries[j].vacancy }
+    }
 }
 
 fn is_for_due_applicant(digest: Digest, before: State, now: Moment) -> Bool {
