@@ -18,8 +18,10 @@ pub fn respond(role: Role, request: Request) -> Reply {
       Rejection(reason) => problem(reason.name, reason.message)
       error.Error(failure) => {
         Log.line("the store failed: {failure}")
-        if failure.had_no_effect() {
-          problem("unavailable", "nothing was changed, so try again later")
+        if failure.cause is :rejected {
+          problem("internal", "the store refused the change, and the server's log says why")
+        } else if failure.had_no_effect() {
+          problem("unavailable", "the store can't do that now, so try again later")
         } else {
           problem("uncertain", "the change may have been saved, and it's safe to send it again")
         }

@@ -36,7 +36,10 @@ fn main() {
   system.private_file_modes()  // so that this machine's other users can't read what it saves
   options = cli.read<Options>("outbox")
   tokens = access.read_tokens()
-  with saved_state.Store = saved_state_disk.open(database) {
+
+  // One posting may wake every applicant, and mustn't be refused for that.
+  store_options = saved_state.Options { max_change_bytes: system.no_limit }
+  with saved_state.Store = saved_state_disk.open(database, store_options) {
     database.upkeep().run(() => run_listener(options.listen, tokens))
   }
 }

@@ -6,6 +6,9 @@ import ./rejection { Rejection }
 import ./terms { Term }
 import ./words { Name, WordSet }
 
+// A broad search is compared with every open posting, so this bounds the work of one digest.
+const max_open_postings = 200_000
+
 // A posting as the board sends it.
 pub data Posting is Json {
   id: Id,
@@ -81,11 +84,13 @@ pub fn Posting.listing(self, vacancy: Vacancy) -> Listing {
 }
 
 // Sending the same posting again changes nothing, so the board can retry. That doesn't reopen it.
-pub fn Postings.add(edit self, posting: Posting) -> Archived {
+pub fn Postings.add(edit self, posting: Posting, max_open: Int = max_open_postings) -> Archived {
   if @archive.get(posting.id) is some(earlier) {
     if earlier.posting != posting { fail Rejection.conflict }
     return earlier
   }
+
+  if @open.size() >= max_open { fail Rejection.too_many_postings }
 
   number = @latest + 1
   @latest = number

@@ -39,6 +39,14 @@ test "closing is final, and closes only that posting" {
   expect postings.close("p3") fails :no_posting
 }
 
+test "only open postings count toward the quota, and a retry is let through" {
+  var postings = Postings()
+  for id in ["p1", "p2", "p2"] { _ = postings.add(baker(id), max_open: 2) }
+  expect postings.add(baker("p3"), max_open: 2) fails :too_many_postings
+  postings.close("p1")
+  expect postings.add(baker("p3"), max_open: 2).number == 3
+}
+
 test "the store's rules refuse to reopen or rewrite a posting" {
   var before = State()
   first = before.postings.add(baker("p1"))

@@ -3,6 +3,7 @@ pub table Rejection | message: Str {
   conflict          | "a different posting already has that id"
   no_posting        | "no posting has that id"
   no_applicant      | "no applicant has that id"
+  too_many_postings | "the board has to close a posting first"
   too_many_searches | "the applicant has to remove a search first"
   no_digest         | "no digest has that id"
   confirmed         | "the digest has already been confirmed"

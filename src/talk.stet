@@ -18,6 +18,8 @@ pub const options: listener.Options = listener.Options {
   request_read_timeout: 30s,
   shutdown_timeout: 4s,
   files_per_connection: 0,
+  // If the slowest digest were stopped, its applicant would stay at the head of the queue.
+  limits: tasks.Limits { cpu: :per_slice(2m) },
   memory_per_connection: 4 * max_line_size,
 }
 
