@@ -1,5 +1,5 @@
 #!/usr/bin/env python3
-"""Tries the built server on the largest requests, a kill, racing mailers and its exit codes."""
+"""Tries the built server on the largest requests, a kill, races, full memory and exit codes."""
 import pathlib
 import subprocess
 import sys
@@ -65,6 +65,28 @@ def racing_mailers_deliver_each_digest_once():
         assert all([item["posting"]["id"] for item in d["items"]] == ["p2"] for d in digests)
 
 
+def unwanted_mail_can_be_stopped_when_memory_is_full():
+    job = {"employer": "Acme", "title": "Baker", "location": "Ely"}
+    with server(DATA="full", STET_MEMORY="64M"):
+        board, mailer = Client("board"), Client("mailer")
+        board.expect("ok", "subscribe", applicant="ann")
+        board.expect("ok", "save_search", applicant="ann", name="s", search={})
+        board.expect("posted", "post", id="first", **job)
+        digest = mailer.expect("digest", "next")["digest"]
+
+        description = " ".join(f"{i:03x}" for i in range(2_500))
+        for n in range(10_000):
+            reply = board.ask("post", id=f"p{n}", description=description, **job)
+            if reply["reply"] != "posted":
+                break
+        assert reply.get("code") == "unavailable", reply
+
+        mailer.expect("ok", "confirm", digest=digest)
+        board.expect("ok", "unsubscribe", applicant="ann")
+        board.expect("ok", "remove_search", applicant="ann", name="s")
+        board.expect("ok", "close", id="first")
+
+
 def exit_codes():
     def run(**settings):
         return subprocess.run(COMMAND, env={**ENVIRONMENT, **settings}, timeout=30).returncode
@@ -80,4 +102,5 @@ def exit_codes():
 
 largest_digest_outlasts_a_kill()
 racing_mailers_deliver_each_digest_once()
+unwanted_mail_can_be_stopped_when_memory_is_full()
 exit_codes()

@@ -13,9 +13,9 @@ ENVIRONMENT = {**os.environ, "TOKENS": ",".join(f"{role}:{TOKENS[role]}" for rol
 
 
 @contextlib.contextmanager
-def server():
+def server(**settings):
     """Runs the server on ./data, and kills it at the end of the block."""
-    process = subprocess.Popen(COMMAND, env=ENVIRONMENT, stdout=subprocess.PIPE)
+    process = subprocess.Popen(COMMAND, env={**ENVIRONMENT, **settings}, stdout=subprocess.PIPE)
     try:
         assert process.stdout.readline().startswith(b"listening"), "the server didn't start"
         yield process
