@@ -28,3 +28,23 @@ SPEC.md is a brief, so these were decided without the owner.
 6. I miss nothing: a match that doesn't fit waits for a later digest, and a digest is held until
    it's confirmed.
 7. Whatever the server has acknowledged survives a crash or a power failure.
+
+## Other rules
+- A word is a run of letters and digits, with any `+` or `#` that ends it, so C, C++ and C# differ.
+  Accents count, and there's no stemming, so "baker" doesn't match "bakers". Text that's written
+  without spaces, such as Chinese, matches only from one punctuation mark to the next.
+- "Remote" is a location like any other.
+- No digest is empty. An applicant with nothing to send stays due, and is offered to the next mailer
+  that calls after a match arrives.
+- `next` serves whoever has been ready longest. A digest that's never confirmed is retried forever,
+  and its applicant gets no other.
+- Of several open postings for one vacancy, the best ranked is sent.
+- A search that's replaced under the same name keeps its starting point. Removing it drops its
+  waiting matches, and removing one that doesn't exist succeeds.
+- Unsubscribing keeps an applicant's searches and history. If they subscribe again, they can be sent
+  what was posted meanwhile and is still open.
+- Sending a closed posting again doesn't reopen it. Its repost under a new id can go to anyone who
+  hasn't been given that vacancy.
+- Closing, unsubscribing, removing a search and confirming still work when memory is full.
+- Applicants, postings and digests are never deleted.
+- A connection is closed after five idle minutes.

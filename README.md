@@ -1,4 +1,112 @@
 # Job Digest Outbox
 
-A TCP server that matches new job postings to saved searches, and builds a daily digest for each
-applicant.
+A TCP server that matches new job postings to applicants' saved searches, and builds each applicant
+one varied digest a day. A job board sends it the postings and searches. Mailers take the digests,
+send them and confirm them. It holds no addresses, and sends no mail itself.
+
+## Running it
+
+    stet build
+    export BOARD=$(od -An -N16 -tx1 /dev/urandom | tr -d ' ')
+    export MAILER=$(od -An -N16 -tx1 /dev/urandom | tr -d ' ')
+    TOKENS=board:$BOARD,mailer:$MAILER tmp/main --listen 127.0.0.1:7400 &
+
+The data is kept in the folder that `DATA` names, or in ./data. There's no TLS, so keep the port on
+a network that you trust. Once it prints `listening`, try this in bash:
+
+    say() { echo "$1" >&3; head -n 1 <&3; }
+
+    exec 3<>/dev/tcp/127.0.0.1/7400
+    say '{"op":"sign_in","token":"'$BOARD'"}'
+    say '{"op":"subscribe","applicant":"ann"}'
+    say '{"op":"save_search","applicant":"ann","name":"baking","search":{"words":"baker","locations":["Leeds"]}}'
+    say '{"op":"post","id":"p1","employer":"Acme","title":"Head Baker","location":"Leeds, UK","pay":32000}'
+
+    exec 3<>/dev/tcp/127.0.0.1/7400
+    say '{"op":"sign_in","token":"'$MAILER'"}'
+    digest=$(say '{"op":"next"}'); echo "$digest"
+    say '{"op":"confirm","digest":"'$(echo "$digest" | cut -d '"' -f 8)'"}'
+
+The digest looks like this, on one line:
+
+    {"reply":"digest","digest":"…","applicant":"ann","built":"…","items":[{"posting":{"id":"p1",
+     "employer":"Acme","title":"Head Baker","location":"Leeds, UK","pay":32000,"description":"",
+     "link":""},"searches":["baking"]}]}
+
+## The protocol
+Each request is a JSON object on one line, with its name in `op`. Each reply is too, with its kind
+in `reply`. The first request is `sign_in`, whose `token` decides the role. Fields in brackets are
+optional.
+
+| The board's `op` | Fields | `reply` |
+|-|-|-|
+| `post` | `id`, `employer`, `title`, `location`, [`pay`, `description`, `link`] | `posted`, with `vacancy` and `is_repost` |
+| `close` | `id` | `ok` |
+| `subscribe`, `unsubscribe` | `applicant` | `ok` |
+| `save_search` | `applicant`, `name`, and a `search` of [`words`, `locations`, `min_pay`] | `ok` |
+| `remove_search` | `applicant`, `name` | `ok` |
+| `profile` | `applicant` | `profile`, with `is_subscribed` and `searches` |
+| `history` | `applicant`, [`after`, a digest's id] | `history`, with `has_more` and up to 100 confirmed `digests`, oldest first. Each has `digest`, `confirmed` and its `postings`' ids |
+
+| A mailer's `op` | Fields | `reply` |
+|-|-|-|
+| `next` | | `digest` or `nothing_due` |
+| `retry` | `digest` | the same `digest` again |
+| `confirm` | `digest` | `ok` |
+
+A mailer calls `next`, sends the mail and calls `confirm`, until it gets `nothing_due`. Several can
+run at once. A digest that isn't confirmed within five minutes of its last handout comes from `next`
+again. It may have been sent already, so **use the digest's id as the mail's idempotency key.**
+
+An `error` reply has a `code` and a `message`. It's safe to send any request again.
+
+| `code` | Meaning |
+|-|-|
+| `invalid` | The request is malformed. If it isn't an object or is too long, the connection is closed |
+| `unauthorized`, `forbidden` | Signing in failed, which closes the connection, or the request is for the other role |
+| `no_posting`, `no_applicant`, `no_digest` | The id is unknown. Only `subscribe` adds an applicant |
+| `conflict` | A different posting has that id. To edit one, close it and post it under a new id |
+| `confirmed`, `unsubscribed` | The digest can't be retried |
+| `too_many_postings`, `too_many_searches` | There are 200,000 open postings, or the applicant has 10 searches |
+| `unavailable`, `uncertain`, `internal` | The server couldn't do it now, may have done it, or has a bug |
+
+An id or a name is 1 to 128 ASCII characters, with no spaces. An employer, a title, a location or a
+search's words may take 200 bytes, a link 2,000, a description 10,000 and a line 128 KiB. A search
+has up to 10 words and 10 locations. Pay is a whole number, in one unit that the board chooses.
+
+## What goes in a digest
+- **Matching.** A search sees the postings that arrive after it's first saved. Each of its words has
+  to be in the title, the employer or the description, in any case. One of its locations has to fit:
+  "Leeds" and "UK" fit "Leeds, UK", but "York" doesn't fit "New York". With `min_pay`, the posting
+  has to state at least that much.
+- **Reposts.** Postings with the same employer, title and location are one vacancy.
+- **Ranking.** First come the postings whose title has all of a matching search's words. Ties go to
+  the one that more searches match, then to the higher pay, and then to the newer posting.
+- **Variety.** A digest has up to ten postings, and two from one employer. The rest compete again
+  for the next one, which is due from the midnight (UTC) after this one is confirmed.
+
+## What's proved, and what's tested
+**Proved of every change to the stored data,** and checked again before each is saved:
+- A vacancy is in at most one of an applicant's digests, and only once in that one.
+- A new digest has only open postings, and a closed posting never opens again.
+- A stored digest never changes except to be confirmed, and a stored posting never changes.
+- A digest is built only for a subscriber whose next turn has come.
+
+**Proved of single functions:**
+- `next` and `retry` never pick a digest that's confirmed, or whose applicant has unsubscribed.
+- The choice from an applicant's matches has at most ten postings and two from an employer, with the
+  best first. A match is left out only because ones that rank at least as high took its room.
+- A posting matches a search exactly when the words, pay and location do, once they're normalized.
+- A confirmation sets the applicant's next turn to the following midnight.
+
+The proofs take the store library's word for how its tables work.
+
+**Only tested:** normalizing words, recognizing reposts, the order of the ranking, finding every
+match and every due applicant, that an applicant has one digest held at a time and one a day, that
+each request makes the right change, that a retry's reply is the same to the byte, signing in, and
+surviving races, crashes and a bad disk. Random histories are compared with a plain model, in
+src/handouts.tests.
+
+slow/load.py times a board with 50,000 applicants and 50,000 postings. On four cores, that took
+335 MB, and about 550 postings or confirmed digests a second. Other writes wait while a digest is
+built, which took four seconds for ten searches that each matched 200,000 postings.
