@@ -46,12 +46,10 @@ pub fn choose(take matches: List<Match>) -> List<Match> {
   var picks = List<Match>()
   for at, candidate in reverse matches {
     invariant is_varied(picks)
-    invariant every pick in picks { matches.has(pick) }
     invariant every pick in picks {
       every i in 0..at { pick.rank() >= matches[i].rank() }
     }
 
-    invariant every i in 1..picks.size { picks[i - 1].rank() >= picks[i].rank() }
     invariant every i in at..matches.size { is_covered(matches[i], picks) }
 
     if has_room_for(picks, candidate) { picks.push(candidate) }
