@@ -1,9 +1,43 @@
-// The changes that involve more than one part of the State. Each one edits a draft, which is
-// discarded if it fails, so it doesn't have to undo its earlier edits.
+// What each request does to the State. It edits a draft, which is discarded if it fails, so it
+// doesn't have to undo its earlier edits.
+import ./applicants { DigestId }
 import ./criteria { Search }
 import ./fields { Id }
+import ./handouts
 import ./postings { Archived, Posting }
+import ./protocol { Posted, Request }
 import ./state { State }
+
+pub type Outcome = done | posted(Posted) | handout(handouts.Outcome)
+
+pub fn apply(
+  edit state: State,
+  request: Request,
+  now: Moment,
+  new_id: fn() -> DigestId,
+) -> Outcome {
+  match request {
+    :post(posting) => {
+      added = post(edit state, posting, now)
+      is_repost = Int(added.vacancy) != added.number
+      return :posted(Posted { vacancy: added.vacancy, is_repost })
+    }
+    :close(asked) => state.postings.close(asked.id)
+    :subscribe(asked) => state.outbox.subscribe(asked.applicant, now)
+    :unsubscribe(asked) => state.outbox.unsubscribe(asked.applicant)
+    :save_search(asked) => save_search(edit state, asked.applicant, asked.name, asked.search, now)
+    :remove_search(asked) => remove_search(edit state, asked.applicant, asked.name)
+    :profile(_) | :history(_) => {}
+    :next => return :handout(handouts.hand_out_next(edit state, now, new_id))
+    :retry(asked) => {
+      state.outbox.retry(asked.digest, now)
+      return :handout(:handed_out(asked.digest))
+    }
+    :confirm(asked) => state.outbox.confirm(asked.digest, now)
+  }
+
+  :done
+}
 
 pub fn post(edit state: State, posting: Posting, now: Moment) -> Archived {
   added = state.postings.add(posting)

@@ -1,16 +1,14 @@
 // Carries out the requests, and replies only once their changes are on disk.
 import error
 import server/rules
-import server/saved_state { Tx }
 import server/store
 import ./access { Role }
-import ./actions
+import ./actions { Outcome }
 import ./applicants { DigestId }
-import ./handouts
 import ./queries
-import ./protocol { Posted, problem, Reply, Request }
+import ./protocol { problem, Reply, Request }
 import ./rejection { Rejection }
-import ./state { database, State }
+import ./state { database }
 
 pub fn respond(role: Role, request: Request) -> Reply {
   run(role, request) catch e {
@@ -31,35 +29,16 @@ pub fn respond(role: Role, request: Request) -> Reply {
 }
 
 fn run(role: Role, request: Request) -> Reply {
+  // The only change that's made is the one that was asked for, and `ok` means that it was saved.
+  claim before change(made) {
+    identical(made, request) and role == access.role_for(request)
+  }
+
+  claim if succeeds and result is :ok { change returned :done }
+
   if role != access.role_for(request) { fail Rejection.forbidden }
 
   match request {
-    :post(posting) => {
-      added = change((state, tx) => actions.post(edit state, posting, tx.now))
-      :posted(Posted { vacancy: added.vacancy, is_repost: Int(added.vacancy) != added.number })
-    }
-    :close(posting) => change_even_when_full((state, _) => state.postings.close(posting.id))
-    :subscribe(asked) => {
-      change((state, tx) => state.outbox.subscribe(asked.applicant, tx.now))
-      :ok
-    }
-    :unsubscribe(asked) =>
-      change_even_when_full((state, _) => state.outbox.unsubscribe(asked.applicant))
-    :save_search(asked) => {
-      change(
-        (state, tx) => actions.save_search(
-          edit state,
-          asked.applicant,
-          asked.name,
-          asked.search,
-          tx.now,
-        )
-      )
-      :ok
-    }
-    :remove_search(asked) => change_even_when_full(
-      (state, _) => actions.remove_search(edit state, asked.applicant, asked.name)
-    )
     :profile(asked) => :profile(queries.profile(database.state(), asked.applicant))
     :history(asked) => :history(
       store.read_state(
@@ -67,22 +46,18 @@ fn run(role: Role, request: Request) -> Reply {
         state => queries.history(state, asked.applicant, asked.after),
       )
     )
-    :next => hand_out_next()
-    :retry(asked) => {
-      change((state, tx) => state.outbox.retry(asked.digest, tx.now))
-      reply_with_digest(asked.digest)
-    }
-    :confirm(asked) =>
-      change_even_when_full((state, tx) => state.outbox.confirm(asked.digest, tx.now))
+    else => change_and_reply(request)
   }
 }
 
-fn hand_out_next() -> Reply {
+fn change_and_reply(request: Request) -> Reply {
   loop {
-    match change((state, tx) => handouts.hand_out_next(edit state, tx.now, () => tx.new_id())) {
-      :handed_out(id) => return reply_with_digest(id)
-      :nobody_ready => return :nothing_due
-      :unfinished => {}
+    match change(request) {
+      :done => return :ok
+      :posted(posted) => return :posted(posted)
+      :handout(:handed_out(id)) => return reply_with_digest(id)
+      :handout(:nobody_ready) => return :nothing_due
+      :handout(:unfinished) => {}
     }
   }
 }
@@ -91,18 +66,15 @@ fn reply_with_digest(id: DigestId) -> Reply {
   :digest(store.read_state(database.state(), state => queries.handout(state, id)))
 }
 
-// This is for the changes that stop unwanted mail, which mustn't wait for the operator to make
-// room.
-fn change_even_when_full(apply: saved_state.Edit<State, (), Rejection>) -> Reply {
-  change((state, tx) => {
-    tx.allow_when_full()
-    apply(edit state, edit tx)
+// Applies a request to a draft of the State, which is discarded if it fails.
+fn change(request: Request) -> Outcome {
+  database.change(rules.no_caller(), (state, tx) => {
+    if stops_unwanted_mail(request) { tx.allow_when_full() }
+    actions.apply(edit state, request, tx.now, () => tx.new_id())
   })
-
-  :ok
 }
 
-// Runs `apply` on a draft of the State, which is discarded if it fails.
-fn change<T: Copy + Owned>(apply: saved_state.Edit<State, T, Rejection>) -> T {
-  database.change(rules.no_caller(), (state, tx) => apply(edit state, edit tx))
+// These mustn't wait for the operator to make room.
+fn stops_unwanted_mail(request: Request) -> Bool {
+  request is :close(_) | :unsubscribe(_) | :remove_search(_) | :confirm(_)
 }

@@ -11,8 +11,12 @@ import server/listener
 import server/saved_state
 import server/saved_state_disk
 import ./access
+import ./commands
 import ./state { database }
 import ./talk
+
+// Every change to the data is a request, so the claims on `actions.apply` cover them all.
+claim never uses saved_state.Database.change except [commands.change]
 
 data Options is cli.Cli {
   listen: net.Address,  // where the job board and the mailers connect
