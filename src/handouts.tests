@@ -1,25 +1,37 @@
 // Compares the real code with a slow, plain model that's written from README.md, and calls none of
 // that code. The model has no indexes and no queue, and never sets an applicant aside.
-import sim
+import random
 import time
+import server/saved_state
 import ./actions
 import ./criteria { Search }
 import ./postings { Posting }
+import ./protocol { ForApplicant, ForDigest, ForPosting, ForSearch, Item, Request, SaveSearch }
 import ./queries
+import ./rejection { Rejection }
 
-const people = ["ann", "bob"]
-const employers = ["acme", "bolt", "cogs", "dyne", "echo", "flux"]
-const titles = ["baker", "cook", "head baker", "head cook"]
-const towns = ["leeds", "york"]
-const descriptions = ["", "nights", "baker wanted"]
-const wanted_words = ["", "", "baker", "head", "cook nights", "acme"]
+// Some of these ids begin with others, since rows are looked up by the start of their keys.
+const people: List<Text> = ["an", "ann", "anne", "bob", "cy"]
+const employers: List<Text> = ["acme", "bolt", "cogs", "dyne", "echo", "flux"]
+const titles: List<Text> = ["baker", "cook", "head baker", "head cook"]
+
+const towns: List<Text> = [
+  "leeds", "york", "Leeds, UK", "leeds uk", "York, UK", "New York, NY", "Leeds, NY",
+]
+
+const wanted_towns: List<Text> = [
+  "leeds", "york", "uk", "new york", "leeds, uk", "UK, York", "york, ny",
+]
+
+const descriptions: List<Text> = ["", "nights", "baker wanted"]
+const wanted_words: List<Text> = ["", "", "baker", "head", "cook nights", "acme"]
 const pays: [Int?] = [none, none, 10, 20]
 
 // ## The model
 
 data Advert { posting: Posting, is_open: Bool = true }
 data Alert { search: Search, adverts_before: Int }
-data Held { id: Text, postings: List<Id>, handed_out: Moment }
+data Held { id: Text, items: List<Item>, handed_out: Moment }
 
 data Person {
   is_subscribed: Bool = true,
@@ -30,46 +42,64 @@ data Person {
   history: List<List<Id>> = [],
 }
 
-type Model { adverts: List<Advert> = [], persons: Map<Text, Person> = Map() }
+type Model {
+  adverts: List<Advert> = [],
+  persons: Map<Text, Person> = Map(),
+  digests: List<(Text, Text)> = [],  // each digest's id and applicant
+}
 
 fn day_of(now: Moment) -> Int { now.seconds() / 86_400 }
 
 fn vacancy_of(posting: Posting) -> Text {
-  "{posting.employer}/{posting.title}/{posting.location}".lower_ascii()
+  "{posting.employer}/{posting.title}/{posting.location}".lower_ascii().replace(",", "")
 }
 
 fn has_words(text: Str, search: Search) -> Bool {
   search.words.words().all(word => " {text} ".lower_ascii().contains(" {word} "))
 }
 
+fn is_within(location: Str, wanted: Str) -> Bool {
+  wanted.split_text(", ")
+    .all(part => ", {location},".lower_ascii().contains(", {part},".lower_ascii()))
+}
+
 fn fits(search: Search, posting: Posting) -> Bool {
   has_words("{posting.title} {posting.employer} {posting.description}", search)
-    and (search.locations.is_empty() or search.locations.has(posting.location))
+    and (search.locations.is_empty()
+      or search.locations.any(wanted => is_within(posting.location, wanted)))
     and (search.min_pay else -1) <= (posting.pay else -1)
 }
 
-// Returns the postings that a new digest should have.
-fn Model.digest_for(self, person: Person) -> List<Posting> {
+// Returns the names of the searches that match an advert, in order.
+fn Model.hits(self, person: Person, at: Int) -> List<Id> {
+  var names = List<Id>()
+  for name, alert in person.alerts {
+    if at >= alert.adverts_before and fits(alert.search, @adverts[at].posting) { names.push(name) }
+  }
+
+  names.sorted()
+}
+
+// Returns the items that a new digest should have.
+fn Model.digest_for(self, person: Person) -> List<Item> {
   var ranked = List<(Bool, Int, Int, Int)>()
   for at, advert in @adverts {
     posting = advert.posting
     if not advert.is_open or person.seen.has(vacancy_of(posting)) { continue }
-    hits = person.alerts.values()
-      .filter(alert => at >= alert.adverts_before and fits(alert.search, posting))
-    in_title =
-      hits.any(alert => alert.search.words != "" and has_words(posting.title, alert.search))
+    hits = @hits(person, at).map(name => person.alerts[name].search)
+    in_title = hits.any(search => search.words != "" and has_words(posting.title, search))
     if hits.size > 0 { ranked.push((in_title, hits.size, posting.pay else -1, at)) }
   }
 
-  var digest = List<Posting>()
+  var digest = List<Item>()
   for (_, _, _, at) in ranked.sorted().reversed() {
     posting = @adverts[at].posting
-    if digest.any(other => vacancy_of(other) == vacancy_of(posting)) { continue }
-    if digest.count(other => other.employer.equals_no_case_ascii(posting.employer)) == 2 {
+    if digest.any(other => vacancy_of(other.posting) == vacancy_of(posting)) { continue }
+    if digest.count(other => other.posting.employer.equals_no_case_ascii(posting.employer)) == 2 {
       continue
     }
 
-    if digest.size < 10 { digest.push(posting) }
+    if digest.size < 10 { digest.push(Item { posting, searches: @hits(person, at) }) }
   }
 
   digest
@@ -83,113 +113,189 @@ fn Model.is_owed(self, person: Person, now: Moment) -> Bool {
 
 // ## Steps on both
 
-type World { state: State = State(), model: Model = Model {}, now: Moment }
+type World { state: State = State(), model: Model = Model {}, now: Moment, rng: random.Rng }
+
+fn pick<T: Copy + Owned>(edit rng: random.Rng, choices: [T]) -> T {
+  choices[rng.below(choices.size)]
+}
+
+// Does what the store does with a change: it edits a draft, and keeps that if the rules allow it.
+fn World.ask(edit self, request: Request) -> actions.Outcome {
+  new_id = @model.digests.size.zero_pad(4)
+  var draft = copy @state, tx = saved_state.fake_tx("", @now)
+  outcome = actions.apply(edit draft, request, @now, () => copy new_id)
+  saved_state.run_rules(@state, draft, edit tx)
+  expect tx.broken_rule is none
+  @state = draft
+  outcome
+}
+
+fn World.tell(edit self, request: Request) { expect @ask(request) is :done }
 
 fn World.post(edit self) {
-  employer: Text = sim.one_of(employers)
-  posting = Posting {
-    id: "p{@model.adverts.size}",
-    employer: if Sim.below(4) == 0 { employer.upper_ascii() } else { employer },
-    title: sim.one_of(titles),
-    location: sim.one_of(towns),
-    pay: sim.one_of(pays),
-    description: sim.one_of(descriptions),
-  }
+  employer: Text = pick(edit @rng, employers)
+  @model.adverts.push(Advert {
+    posting: Posting {
+      id: "p{@model.adverts.size}",
+      employer: if @rng.below(4) == 0 { employer.upper_ascii() } else { employer },
+      title: pick(edit @rng, titles),
+      location: pick(edit @rng, towns),
+      pay: pick(edit @rng, pays),
+      description: pick(edit @rng, descriptions),
+    },
+  })
 
-  _ = actions.post(edit @state, posting, @now)
-  @model.adverts.push(Advert { posting })
+  @send_advert(@model.adverts.size - 1)
+}
+
+fn World.send_advert(edit self, at: Int) {
+  posting = copy @model.adverts[at].posting
+  first = @model.adverts.find_where(other => vacancy_of(other.posting) == vacancy_of(posting))
+    else panic("it has its own vacancy")
+  :posted(posted) = @ask(:post(posting)) else panic("not posted")
+  expect Int(posted.vacancy) == first + 1 and posted.is_repost == (first != at)
+}
+
+fn World.post_again(edit self) {
+  if @model.adverts.is_empty() { return }
+  at = @rng.below(@model.adverts.size)
+  expect @ask(:post(Posting { ..@model.adverts[at].posting, link: "/edited" })) fails :conflict
+  @send_advert(at)
 }
 
 fn World.close(edit self) {
   if @model.adverts.is_empty() { return }
-  at = Sim.below(@model.adverts.size)
-  @state.postings.close("p{at}")
+  at = @rng.below(@model.adverts.size)
+  @tell(:close(ForPosting { id: "p{at}" }))
   @model.adverts[at].is_open = false
 }
 
 fn World.set_subscribed(edit self, who: Id, is_subscribed: Bool) {
-  if is_subscribed { @state.outbox.subscribe(who, @now) } else { @state.outbox.unsubscribe(who) }
+  asked = ForApplicant { applicant: who }
+  @tell(if is_subscribed { :subscribe(asked) } else { :unsubscribe(asked) })
   @model.persons.get_or_insert(who, Person {}).is_subscribed = is_subscribed
 }
 
 fn World.save_search(edit self, who: Id, name: Id) {
   search = Search {
-    words: sim.one_of(wanted_words),
-    locations: if Sim.below(3) == 0 { [sim.one_of(towns)] } else { [] },
-    min_pay: sim.one_of(pays),
+    words: pick(edit @rng, wanted_words),
+    locations: List.filled_by(
+      pick(edit @rng, [0, 0, 0, 1, 1, 2]),
+      _ => pick(edit @rng, wanted_towns),
+    ),
+    min_pay: pick(edit @rng, pays),
   }
 
-  actions.save_search(edit @state, who, name, search, @now)
+  @tell(:save_search(SaveSearch { applicant: who, name, search }))
   adverts_before = @model.persons[who].alerts.get(name)?.adverts_before else @model.adverts.size
   @model.persons[who].alerts[name] = Alert { search, adverts_before }
 }
 
 fn World.remove_search(edit self, who: Id, name: Id) {
-  actions.remove_search(edit @state, who, name)
+  @tell(:remove_search(ForSearch { applicant: who, name }))
   _ = @model.persons[who].alerts.swap_remove(name)
 }
 
 fn World.next(edit self) {
-  new_id = @state.outbox.digests.size().zero_pad(4)
-  var outcome = Outcome.unfinished
-  while outcome is :unfinished {
-    outcome = hand_out_next(edit @state, @now, () => copy new_id)
-  }
+  var outcome = actions.Outcome.handout(:unfinished)
+  while outcome is :handout(:unfinished) { outcome = @ask(:next) }
 
-  :handed_out(id) = outcome else {
+  :handout(:handed_out(id)) = outcome else {
+    expect outcome is :handout(:nobody_ready)
     expect not @model.persons.any((_, person) => @model.is_owed(person, @now))
     return
   }
 
   handout = queries.handout(@state, id)
-  postings: List<Id> = handout.items.map(item => item.posting.id)
   var person = copy @model.persons[handout.applicant]
   expect @model.is_owed(person, @now)
   if person.held is some(held) {
-    expect id == held.id and postings == held.postings
+    expect id == held.id and handout.items == held.items
   } else {
-    expected = @model.digest_for(person)
-    expect handout.items.map(item => item.posting) == expected
-    person.seen.append(expected.map(posting => vacancy_of(posting)))
+    expect handout.items == @model.digest_for(person) and handout.built == @now
+    person.seen.append(handout.items.map(item => vacancy_of(item.posting)))
+    @model.digests.push((id, handout.applicant))
   }
 
-  person.held = Held { id, postings, handed_out: @now }
+  person.held = Held { id, items: handout.items, handed_out: @now }
   @model.persons[handout.applicant] = person
 }
 
-fn World.confirm(edit self, who: Id) {
-  edit person = @model.persons[who]
-  held = person.held.take() else return
-  @state.outbox.confirm(held.id, @now)
-  person.last_day = day_of(@now)
-  person.history.push(held.postings)
-  expect queries.history(@state, who, none).digests.map(digest => digest.postings) == person.history
-}
-
-fn World.step(edit self) {
-  who: Id = sim.one_of(people)
-  name: Id = "s{Sim.below(3)}"
-  match Sim.below(20) {
-    0..=3 => @post()
-    4 => for _ in 0..15 { @post() }
-    5 => @close()
-    6 => @set_subscribed(who, Sim.below(3) > 0)
-    7..=8 => @save_search(who, name)
-    9 => @remove_search(who, name)
-    10..=13 => @next()
-    14..=16 => @confirm(who)
-    else => @now += sim.one_of([1m, 5m, 9h, 24h])
+// Retries or confirms the applicant's held digest, or now and then any digest so far.
+fn World.answer(edit self, who: Id, is_retry: Bool) {
+  if @rng.below(4) == 0 and not @model.digests.is_empty() {
+    (id, owner) = copy @model.digests[@rng.below(@model.digests.size)]
+    if is_retry { @retry(owner, id) } else { @confirm(owner, id) }
+  } else if copy @model.persons[who].held is some(held) {
+    if is_retry { @retry(who, held.id) } else { @confirm(who, held.id) }
   }
 }
 
-test "every handout is what the model expects, and none is missed" {
-  simulate(only: [], () => {
-    var world = World { now: time.Date { year: 2027, month: 3, day: 1 }.start_of_day() }
-    for who in people {
-      world.set_subscribed(who, true)
-      world.save_search(who, "s0")
+fn World.retry(edit self, who: Id, id: Id) {
+  request = Request.retry(ForDigest { digest: id })
+  person = copy @model.persons[who]
+  if person.held is some(held) and held.id == id {
+    if not person.is_subscribed {
+      expect @ask(request) fails :unsubscribed
+      return
     }
 
-    for _ in 0..120 { world.step() }
-  })
+    expect @ask(request) == :handout(:handed_out(id))
+    expect queries.handout(@state, id).items == held.items
+    @model.persons[who].held = Held { ..held, handed_out: @now }
+  } else {
+    expect @ask(request) fails :confirmed
+  }
+}
+
+fn World.confirm(edit self, who: Id, id: Id) {
+  @tell(:confirm(ForDigest { digest: id }))
+  edit person = @model.persons[who]
+  if copy person.held is some(held) and held.id == id {
+    person.held = none
+    person.last_day = day_of(@now)
+    person.history.push(held.items.map(item => item.posting.id))
+  }
+}
+
+fn World.compare_records(self, who: Id) {
+  person = @model.persons[who]
+  expect queries.history(@state, who, none).digests.map(digest => digest.postings) == person.history
+
+  profile = queries.profile(@state, who)
+  expect profile.is_subscribed == person.is_subscribed
+  expect profile.searches.size == person.alerts.size
+  expect person.alerts.all((name, alert) => profile.searches.get(name) == alert.search)
+}
+
+fn World.step(edit self) {
+  who: Id = pick(edit @rng, people)
+  name: Id = "s{@rng.below(3)}"
+  match @rng.below(30) {
+    0..=3 => @post()
+    4 => for _ in 0..15 { @post() }
+    5 => @post_again()
+    6 => @close()
+    7..=8 => @set_subscribed(who, @rng.below(3) > 0)
+    9..=11 => @save_search(who, name)
+    12 => @remove_search(who, name)
+    13..=19 => @next()
+    20..=21 => @answer(who, is_retry: true)
+    22..=26 => @answer(who, is_retry: false)
+    else => @now += pick(edit @rng, [1m, 4m, 5m, 9h, 24h, 24h])
+  }
+
+  @compare_records(who)
+}
+
+test "every handout is what the model expects, and none is missed" (seed: Int) {
+  start = time.Date { year: 2027, month: 3, day: 1 }.start_of_day()
+  var world = World { now: start, rng: random.new(seed) }
+  for who in people {
+    world.set_subscribed(who, true)
+    world.save_search(who, "s0")
+  }
+
+  for _ in 0..250 { world.step() }
+  for who in people { world.compare_records(who) }
 }
