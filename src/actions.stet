@@ -16,6 +16,8 @@ pub fn apply(
   now: Moment,
   new_id: fn() -> DigestId,
 ) -> Outcome {
+  claim if succeeds and (old state).is_valid() { state.is_valid() }
+
   match request {
     :post(posting) => {
       added = post(edit state, posting, now)

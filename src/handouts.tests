@@ -8,7 +8,6 @@ import ./criteria { Search }
 import ./postings { Posting }
 import ./protocol { ForApplicant, ForDigest, ForPosting, ForSearch, Item, Request, SaveSearch }
 import ./queries
-import ./rejection { Rejection }
 
 // Some of these ids begin with others, since rows are looked up by the start of their keys.
 const people: List<Text> = ["an", "ann", "anne", "bob", "cy"]

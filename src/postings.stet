@@ -57,7 +57,8 @@ ListingIndexes is store.Indexes<PostingNumber, Listing> {
 pub type Postings {
   pub readonly latest: PostingNumber = 0,
   pub readonly archive: store.Table<Id, Archived, store.OnDisk> = store.Table(),
-  vacancies: store.Table<Text, Vacancy, store.OnDisk> = store.Table(),  // by `fingerprint`
+  // by `fingerprint`
+  pub readonly vacancies: store.Table<Text, Vacancy, store.OnDisk> = store.Table(),
   pub readonly open: store.Table<PostingNumber, Listing, store.InMemory, ListingIndexes> =
     store.Table(),
 }
@@ -65,6 +66,73 @@ pub type Postings {
 pub Postings is store.Tables
 
 pub fn Postings.new() -> Postings { Postings {} }
+
+// ## What always holds
+
+pub spec fn Postings.is_valid(self) -> Bool {
+  @latest >= 0 and @has_valid_archive() and @has_valid_listings() and @has_valid_vacancies()
+}
+
+// Each posting has a number of its own, and the vacancy that's recorded for its fingerprint.
+spec fn Postings.has_valid_archive(self) -> Bool {
+  every id: Id {
+    if @archive.row(id) is some(stored) {
+      stored.posting.id == id
+        and 1 <= stored.number <= @latest
+        and stored.posting.fingerprint() returns _
+        and @vacancies.row(stored.posting.fingerprint()) == some(stored.vacancy)
+        and every other: Id {
+          if @archive.row(other) is some(second) and second.number == stored.number { other == id }
+        }
+    }
+  }
+}
+
+// An open listing is what its stored posting makes.
+spec fn Postings.has_valid_listings(self) -> Bool {
+  every number: PostingNumber {
+    if @open.row(number) is some(listing) {
+      @archive.row(listing.id) is some(stored)
+        and stored.number == number
+        and stored.posting.listing(stored.vacancy) returns _
+        and listing == stored.posting.listing(stored.vacancy)
+    }
+  }
+}
+
+// No two fingerprints share a vacancy.
+spec fn Postings.has_valid_vacancies(self) -> Bool {
+  every fingerprint: Text {
+    if @vacancies.row(fingerprint) is some(vacancy) {
+      Int(vacancy) <= @latest and every other: Text {
+        if @vacancies.row(other) == some(vacancy) { other == fingerprint }
+      }
+    }
+  }
+}
+
+pub spec fn Postings.is_open(self, id: Id) -> Bool {
+  any number: PostingNumber { @open.row(number) is some(listing) and listing.id == id }
+}
+
+pub spec fn is_same_job(a: Posting, b: Posting) -> Bool {
+  words.key(a.employer) == words.key(b.employer)
+    and words.key(a.title) == words.key(b.title)
+    and words.key(a.location) == words.key(b.location)
+}
+
+// A repost has the vacancy of the posting that it repeats, however long ago that closed.
+pub proof fn reposts_share_a_vacancy(postings: Postings, a: Id, b: Id) {
+  require postings.is_valid()
+
+  claim if postings.archive.row(a) is some(first)
+      and postings.archive.row(b) is some(second)
+      and is_same_job(first.posting, second.posting) {
+    first.vacancy == second.vacancy
+  }
+}
+
+// ## Postings
 
 // Postings with the same fingerprint are for the same vacancy.
 fn Posting.fingerprint(self) -> Text {
@@ -85,6 +153,8 @@ pub fn Posting.listing(self, vacancy: Vacancy) -> Listing {
 
 // Sending the same posting again changes nothing, so the board can retry. That doesn't reopen it.
 pub fn Postings.add(edit self, posting: Posting, max_open: Int = max_open_postings) -> Archived {
+  claim if succeeds and (old self).is_valid() { @is_valid() }
+
   if @archive.get(posting.id) is some(earlier) {
     if earlier.posting != posting { fail Rejection.conflict }
     return earlier
@@ -105,6 +175,9 @@ pub fn Postings.add(edit self, posting: Posting, max_open: Int = max_open_postin
 }
 
 pub fn Postings.close(edit self, id: Id) {
+  claim succeeds == ((old @archive).row(id) is not none)
+  claim if succeeds and (old self).is_valid() { @is_valid() and not @is_open(id) }
+
   archived = @archive.get(id) else fail Rejection.no_posting
   @open.remove(archived.number)
 }

@@ -65,3 +65,19 @@ test "the store's rules refuse to reopen or rewrite a posting" {
   saved_state.run_rules(before, after, edit tx)
   expect tx.broken_rule is not none
 }
+
+test "the store's rules refuse to forget or renumber a vacancy" {
+  var before = State()
+  _ = before.postings.add(baker("p1"))
+
+  var after = copy before, tx = saved_state.fake_tx("", Moment.epoch())
+  if each(true, false) {
+    after.postings.vacancies.remove(baker("p1").fingerprint())
+  } else {
+    after.postings.vacancies.put(baker("p1").fingerprint(), Vacancy(2))
+  }
+
+  saved_state.run_rules(before, after, edit tx)
+  expect tx.broken_rule.map(failure => "{failure}")
+    == "a vacancy's number is never changed or forgotten"
+}

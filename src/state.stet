@@ -18,6 +18,11 @@ pub const database = saved_state.Database<State>.new()
 
 pub fn State.new() -> State { State {} }
 
+// What's true of the data after any series of changes. It's proved, and never runs.
+pub spec fn State.is_valid(self) -> Bool { @postings.is_valid() }
+
+pub proof fn new_state_is_valid() { claim State().is_valid() }
+
 pub State is saved_state.Stored {
   // This runs after every change, and nothing is saved if a rule is broken.
   fn rules(before: State, after: State, edit tx: saved_state.Tx) {
@@ -25,6 +30,12 @@ pub State is saved_state.Stored {
     kept_postings_are_fixed =
       tx.keeps_rule("a posting is never changed or removed", postings_are_fixed)
     proved require kept_postings_are_fixed
+
+    vacancies_are_fixed =
+      after.postings.vacancies.all_old_rows(before.postings.vacancies, _ => false)
+    kept_vacancies_are_fixed =
+      tx.keeps_rule("a vacancy's number is never changed or forgotten", vacancies_are_fixed)
+    proved require kept_vacancies_are_fixed
 
     only_new_postings_open = after.postings.latest >= before.postings.latest
       and after.postings.open.all_changes(
@@ -73,6 +84,11 @@ pub State is saved_state.Stored {
     kept_applicants_are_due =
       tx.keeps_rule("a new digest is for a subscriber who is due", applicants_are_due)
     proved require kept_applicants_are_due
+
+    // Only the tests that break rules on purpose skip this.
+    if not tx.skips_proof {
+      proved require if before.is_valid() { after.is_valid() }
+    }
   }
 }
 
