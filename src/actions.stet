@@ -17,6 +17,20 @@ pub fn apply(
   new_id: fn() -> DigestId,
 ) -> Outcome {
   claim if succeeds and (old state).is_valid() { state.is_valid() }
+  claim if succeeds { changes_subscriptions_as_asked(old state, state, request) }
+  claim if succeeds { changes_searches_as_asked(old state, state, request) }
+  claim if succeeds and (old state).is_valid() {
+    changes_postings_as_asked(old state, state, request)
+  }
+
+  // Nothing keeps the board from stopping unwanted mail.
+  claim if request is :close(asked) {
+    succeeds == ((old state).postings.archive.row(asked.id) is not none)
+  }
+
+  claim if request is :unsubscribe(asked) {
+    succeeds == ((old state).outbox.applicants.row(asked.applicant) is not none)
+  }
 
   match request {
     :post(posting) => {
@@ -41,7 +55,47 @@ pub fn apply(
   :done
 }
 
-pub fn post(edit state: State, posting: Posting, now: Moment) -> Archived {
+// `subscribe` and `unsubscribe` take effect, and nothing else changes anyone's subscription.
+spec fn changes_subscriptions_as_asked(before: State, after: State, request: Request) -> Bool {
+  every id: Id {
+    after.outbox.is_subscribed(id) == match request {
+      :subscribe(asked) if asked.applicant == id => true
+      :unsubscribe(asked) if asked.applicant == id => false
+      else => before.outbox.is_subscribed(id)
+    }
+  }
+}
+
+// A search is saved or removed when that's asked, and otherwise stays as it is. It starts from the
+// latest posting when it's first saved.
+spec fn changes_searches_as_asked(before: State, after: State, request: Request) -> Bool {
+  every key: (Id, Id) {
+    was = before.searches.saved.row(key)
+    now = after.searches.saved.row(key)
+    match request {
+      :save_search(asked) if (asked.applicant, asked.name) == key => now is some(saved)
+        and saved.search == asked.search
+        and saved.after == (was?.after else before.postings.latest)
+      :remove_search(asked) if (asked.applicant, asked.name) == key => now is none
+      else => now == was
+    }
+  }
+}
+
+// A new posting is stored as it was sent, and is open from then until it's closed.
+spec fn changes_postings_as_asked(before: State, after: State, request: Request) -> Bool {
+  every id: Id {
+    match request {
+      :post(posting) if posting.id == id => after.postings.archive.row(id)?.posting == some(posting)
+        and after.postings.is_open(id)
+          == (before.postings.is_open(id) or before.postings.archive.row(id) is none)
+      :close(asked) if asked.id == id => not after.postings.is_open(id)
+      else => after.postings.is_open(id) == before.postings.is_open(id)
+    }
+  }
+}
+
+fn post(edit state: State, posting: Posting, now: Moment) -> Archived {
   added = state.postings.add(posting)
   if state.postings.open.get(added.number) is some(listing) {
     for applicant in state.searches.applicants_matching(listing) {
@@ -52,7 +106,7 @@ pub fn post(edit state: State, posting: Posting, now: Moment) -> Archived {
   added
 }
 
-pub fn save_search(edit state: State, applicant: Id, name: Id, search: Search, now: Moment) {
+fn save_search(edit state: State, applicant: Id, name: Id, search: Search, now: Moment) {
   state.outbox.check_known(applicant)
 
   // A search that replaces a narrower one may match postings that are already here.
@@ -60,7 +114,7 @@ pub fn save_search(edit state: State, applicant: Id, name: Id, search: Search, n
   state.searches.save(applicant, name, search, latest: state.postings.latest)
 }
 
-pub fn remove_search(edit state: State, applicant: Id, name: Id) {
+fn remove_search(edit state: State, applicant: Id, name: Id) {
   state.outbox.check_known(applicant)
   state.searches.remove(applicant, name)
 }

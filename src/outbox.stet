@@ -46,6 +46,10 @@ pub fn Outbox.applicant(self, id: Id) -> Applicant {
   @applicants.get(id) else fail Rejection.no_applicant
 }
 
+pub spec fn Outbox.is_subscribed(self, id: Id) -> Bool {
+  @applicants.row(id) is some(applicant) and applicant.is_subscribed
+}
+
 pub fn Outbox.check_known(self, id: Id) {
   if not @applicants.has(id) { fail Rejection.no_applicant }
 }

@@ -23,7 +23,7 @@ SearchIndexes is store.Indexes<Key, SavedSearch> {
 }
 
 pub type Searches {
-  saved: store.Table<Key, SavedSearch, store.InMemory, SearchIndexes> = store.Table(),
+  pub readonly saved: store.Table<Key, SavedSearch, store.InMemory, SearchIndexes> = store.Table(),
 }
 
 pub Searches is store.Tables
