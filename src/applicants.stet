@@ -6,6 +6,9 @@ pub const retry_after = 5m
 
 const ms_per_day = 86_400_000
 
+// The number of the UTC day that a moment is in.
+pub spec fn day(moment: Moment) -> Int { moment.ms().floor_div(86_400_000) }
+
 pub type DigestId = Text
 
 pub type Phase =

@@ -20,6 +20,13 @@ type Turn = retry(DigestId) | build(applicant: Id, entries: List<Entry>)
 
 pub fn hand_out_next(edit state: State, now: Moment, new_id: fn() -> DigestId) -> Outcome {
   claim if succeeds and result is :handed_out(id) { state.outbox.may_hand_out(id) }
+  claim if succeeds {
+    every id: Id {
+      state.outbox.is_subscribed(id) == (old state).outbox.is_subscribed(id)
+    }
+  }
+
+  claim if succeeds and (old state).is_valid() { state.is_valid() }
 
   var caught_up = List<Id>()
   outcome: Outcome = match find_turn(state, now, edit caught_up) {
@@ -41,12 +48,7 @@ pub fn hand_out_next(edit state: State, now: Moment, new_id: fn() -> DigestId) -
 
 // Adds the applicants that it passes over, who have nothing to send, to `caught_up`.
 fn find_turn(state: State, now: Moment, edit caught_up: List<Id>) -> Turn? {
-  claim if succeeds and result is some(:build(applicant, _)) {
-    state.outbox.applicants.row(applicant) is some(row)
-      and row.is_subscribed
-      and row.phase is :waiting
-      and row.ready_at <= now
-  }
+  claim if succeeds and result is some(:build(applicant, _)) { state.outbox.is_due(applicant, now) }
 
   claim if succeeds and result is some(:build(applicant, entries)) {
     are_fit_to_send(state, applicant, entries)

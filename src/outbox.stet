@@ -1,6 +1,6 @@
 // The applicants and their digests. Only this module can edit them.
 import server/store
-import ./applicants { Applicant, DigestId }
+import ./applicants { Applicant, day, DigestId }
 import ./fields { Id }
 import ./postings { PostingNumber, Vacancy }
 import ./rejection { Rejection }
@@ -40,6 +40,83 @@ pub Outbox is store.Tables
 
 pub fn Outbox.new() -> Outbox { Outbox {} }
 
+// ## What always holds
+
+pub spec fn Outbox.is_valid(self) -> Bool {
+  @holds_unconfirmed_digests() and @keeps_days_apart() and @records_what_was_given()
+}
+
+// A digest is held by its applicant, and by nobody else, for as long as it's unconfirmed.
+spec fn Outbox.holds_unconfirmed_digests(self) -> Bool {
+  every id: DigestId {
+    if @digests.row(id) is some(digest) {
+      @applicants.row(digest.applicant) is some(applicant)
+        and (digest.confirmed is none) == (applicant.phase == :holding(id))
+    }
+  }
+    and every who: Id {
+      if @applicants.row(who) is some(applicant) and applicant.phase is :holding(id) {
+        @digests.row(id) is some(digest) and digest.applicant == who
+      }
+    }
+}
+
+// After a digest is confirmed, the applicant's next turn is on a later day, and so is any later
+// digest.
+spec fn Outbox.keeps_days_apart(self) -> Bool {
+  every id: DigestId {
+    if @digests.row(id) is some(digest) and digest.confirmed is some(at) {
+      digest.built <= at
+        and if @applicants.row(digest.applicant) is some(applicant) {
+          applicant.phase is :holding(_) or day(at) < day(applicant.ready_at)
+        }
+    }
+  }
+    and every a: DigestId {
+      every b: DigestId {
+        if a != b
+            and @digests.row(a) is some(first)
+            and @digests.row(b) is some(second)
+            and first.applicant == second.applicant {
+          ends_before(first, second) or ends_before(second, first)
+        }
+      }
+    }
+}
+
+spec fn ends_before(earlier: Digest, later: Digest) -> Bool {
+  earlier.confirmed is some(at) and day(at) < day(later.built)
+}
+
+// `given` has just the vacancies that are in digests, so it neither repeats nor withholds one.
+spec fn Outbox.records_what_was_given(self) -> Bool {
+  every id: DigestId {
+    if @digests.row(id) is some(digest) {
+      every entry in digest.entries { @given.row((digest.applicant, entry.vacancy)) == some(id) }
+    }
+  }
+    and every key: (Id, Vacancy) {
+      if @given.row(key) is some(id) {
+        @digests.row(id) is some(digest)
+          and digest.applicant == key.0
+          and any entry in digest.entries { entry.vacancy == key.1 }
+      }
+    }
+}
+
+// Two of an applicant's digests are never built on one day, confirmed on one day, or held at once.
+pub proof fn one_digest_a_day(outbox: Outbox, a: DigestId, b: DigestId) {
+  require outbox.is_valid(), a != b
+
+  claim if outbox.digests.row(a) is some(first)
+      and outbox.digests.row(b) is some(second)
+      and first.applicant == second.applicant {
+    day(first.built) != day(second.built)
+      and (first.confirmed is not none or second.confirmed is not none)
+      and if first.confirmed is some(x) and second.confirmed is some(y) { day(x) != day(y) }
+  }
+}
+
 // ## Applicants
 
 pub fn Outbox.applicant(self, id: Id) -> Applicant {
@@ -48,6 +125,14 @@ pub fn Outbox.applicant(self, id: Id) -> Applicant {
 
 pub spec fn Outbox.is_subscribed(self, id: Id) -> Bool {
   @applicants.row(id) is some(applicant) and applicant.is_subscribed
+}
+
+// Whether a new digest may be built for this applicant.
+pub spec fn Outbox.is_due(self, id: Id, now: Moment) -> Bool {
+  @applicants.row(id) is some(applicant)
+    and applicant.is_subscribed
+    and applicant.phase is :waiting
+    and applicant.ready_at <= now
 }
 
 pub fn Outbox.check_known(self, id: Id) {
@@ -60,20 +145,29 @@ fn Outbox.update_applicant(edit self, id: Id, make_edit: fn(edit Applicant)) {
 
 // Adds the applicant if they're new.
 pub fn Outbox.subscribe(edit self, id: Id, now: Moment) {
+  claim if succeeds and (old self).is_valid() { @is_valid() }
+
   if not @applicants.has(id) { @applicants.insert(id, Applicant(now)) }
   @update_applicant(id, applicant => applicant.subscribe())
 }
 
 pub fn Outbox.unsubscribe(edit self, id: Id) {
+  claim if succeeds and (old self).is_valid() { @is_valid() }
+
   @update_applicant(id, applicant => applicant.unsubscribe())
 }
 
 pub fn Outbox.catch_up(edit self, ids: [Id]) {
+  claim every id: Id { @is_subscribed(id) == (old self).is_subscribed(id) }
+  claim if succeeds and (old self).is_valid() { @is_valid() }
+
   for id in ids { @update_applicant(id, applicant => applicant.catch_up()) }
 }
 
 // Puts an applicant who had caught up back in the queue.
 pub fn Outbox.wake(edit self, id: Id, now: Moment) {
+  claim if succeeds and (old self).is_valid() { @is_valid() }
+
   if @applicant(id).phase is :caught_up { @update_applicant(id, applicant => applicant.wake(now)) }
 }
 
@@ -119,12 +213,23 @@ pub fn Outbox.confirmed_digests(
 
 // Saves a new digest, and records its first handout.
 pub fn Outbox.hold(edit self, id: DigestId, applicant: Id, entries: List<Entry>, now: Moment) {
+  claim if succeeds and (old self).is_valid() and (old self).is_due(applicant, now) { @is_valid() }
   claim every entry in entries { @given.row((applicant, entry.vacancy)) == some(id) }
   claim every key: (Id, Vacancy) {
     (old @given).row(key) is none or @given.row(key) == (old @given).row(key)
   }
 
-  for entry in entries { @given.insert((applicant, entry.vacancy), id) }
+  for done, entry in entries {
+    invariant every key: (Id, Vacancy) {
+      @given.row(key) == (old @given).row(key)
+        or (@given.row(key) == some(id)
+          and key.0 == applicant
+          and any i in 0..done { entries[i].vacancy == key.1 })
+    }
+
+    @given.insert((applicant, entry.vacancy), id)
+  }
+
   @digests.insert(id, Digest { applicant, built: now, entries })
   @update_applicant(applicant, row => row.hand_out(id, now))
 }
@@ -139,6 +244,7 @@ pub spec fn Outbox.may_hand_out(self, id: DigestId) -> Bool {
 
 // Records another handout of a held digest.
 pub fn Outbox.retry(edit self, id: DigestId, now: Moment) {
+  claim if succeeds and (old self).is_valid() { @is_valid() }
   claim succeeds == (old self).may_hand_out(id)
 
   digest = @digest(id)
@@ -149,6 +255,8 @@ pub fn Outbox.retry(edit self, id: DigestId, now: Moment) {
 
 // Confirming a digest again changes nothing, even if the applicant has a newer one by then.
 pub fn Outbox.confirm(edit self, id: DigestId, now: Moment) {
+  claim if succeeds and (old self).is_valid() { @is_valid() }
+
   digest = @digest(id)
   if digest.confirmed is not none { return }
 

@@ -19,7 +19,7 @@ pub const database = saved_state.Database<State>.new()
 pub fn State.new() -> State { State {} }
 
 // What's true of the data after any series of changes. It's proved, and never runs.
-pub spec fn State.is_valid(self) -> Bool { @postings.is_valid() }
+pub spec fn State.is_valid(self) -> Bool { @postings.is_valid() and @outbox.is_valid() }
 
 pub proof fn new_state_is_valid() { claim State().is_valid() }
 
