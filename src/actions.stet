@@ -1,6 +1,6 @@
 // What each request does to the State. It edits a draft, which is discarded if it fails, so it
 // doesn't have to undo its earlier edits.
-import ./applicants { DigestId }
+import ./applicants { day, DigestId, keeps_place }
 import ./criteria { Search }
 import ./fields { Id }
 import ./handouts
@@ -21,6 +21,11 @@ pub fn apply(
   claim if succeeds { changes_searches_as_asked(old state, state, request) }
   claim if succeeds and (old state).is_valid() {
     changes_postings_as_asked(old state, state, request)
+  }
+
+  claim if succeeds { changes_digests_as_asked(old state, state, request, result) }
+  claim if succeeds and (old state).is_valid() {
+    changes_turns_as_asked(old state, state, request, result, now)
   }
 
   // Nothing keeps the board from stopping unwanted mail.
@@ -95,7 +100,62 @@ spec fn changes_postings_as_asked(before: State, after: State, request: Request)
   }
 }
 
+// A digest is confirmed only by `confirm`, and a new one is stored only to be handed out by `next`.
+spec fn changes_digests_as_asked(
+  before: State,
+  after: State,
+  request: Request,
+  outcome: Outcome,
+) -> Bool {
+  every id: DigestId {
+    if request is :confirm(asked) and asked.digest == id {
+      after.outbox.digests.row(id) is some(digest) and digest.confirmed is not none
+    } else if outcome is :handout(:handed_out(handed)) and handed == id {
+      after.outbox.may_hand_out(id)
+        and (request is :next or request is :retry(asked) and asked.digest == id)
+    } else {
+      after.outbox.digests.row(id) == before.outbox.digests.row(id)
+    }
+  }
+}
+
+// An applicant's turn is put off only by a handout, for five minutes, or by a confirmation, until
+// midnight. It's never brought forward.
+spec fn changes_turns_as_asked(
+  before: State,
+  after: State,
+  request: Request,
+  outcome: Outcome,
+  now: Moment,
+) -> Bool {
+  every id: Id {
+    was = before.outbox.applicants.row(id)
+    later = after.outbox.applicants.row(id)
+    if was is none and later is some(joined) {
+      joined.phase is :waiting and joined.ready_at == now
+    } else if outcome is :handout(:handed_out(handed))
+        and later is some(holder)
+        and holder.phase == :holding(handed) {
+      holder.ready_at == now + 5m
+        and was is some(earlier)
+        and (earlier.phase is :waiting or earlier.phase == holder.phase)
+        and (request is :retry(_) or earlier.ready_at <= now)
+    } else if request is :confirm(asked) and was?.phase == some(:holding(asked.digest)) {
+      before.outbox.digests.row(asked.digest) is some(digest)
+        and later is some(freed)
+        and freed.phase is :waiting
+        and freed.ready_at.ms() == (day(max(now, digest.built)) + 1) * 86_400_000
+    } else {
+      keeps_place(was, later, now)
+    }
+  }
+}
+
 fn post(edit state: State, posting: Posting, now: Moment) -> Archived {
+  claim every id: Id {
+    keeps_place((old state).outbox.applicants.row(id), state.outbox.applicants.row(id), now)
+  }
+
   added = state.postings.add(posting)
   if state.postings.open.get(added.number) is some(listing) {
     for applicant in state.searches.applicants_matching(listing) {

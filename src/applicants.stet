@@ -67,3 +67,15 @@ pub fn Applicant.confirm(edit self, at: Moment) {
   @phase = :waiting
   @ready_at = Moment.from_ms((at.ms().floor_div(ms_per_day) + 1) * ms_per_day)
 }
+
+// A held digest and its retry time stay as they are. Any other applicant's turn stays too, unless
+// it's overdue and moves up to the present.
+pub spec fn keeps_place(was: Applicant?, later: Applicant?, now: Moment) -> Bool {
+  before = was else return later is none
+  after = later else return false
+  if before.phase is :holding(_) {
+    return after.phase == before.phase and after.ready_at == before.ready_at
+  }
+
+  after.phase is not :holding(_) and before.ready_at <= after.ready_at <= max(before.ready_at, now)
+}

@@ -1,5 +1,5 @@
 // Finds the next digest for a mailer, and builds it if it's new.
-import ./applicants { DigestId }
+import ./applicants { DigestId, keeps_place }
 import ./fields { Id }
 import ./outbox { Entry }
 import ./postings { PostingNumber, Vacancy }
@@ -27,6 +27,26 @@ pub fn hand_out_next(edit state: State, now: Moment, new_id: fn() -> DigestId) -
   }
 
   claim if succeeds and (old state).is_valid() { state.is_valid() }
+  claim every id: DigestId {
+    if succeeds and result != :handed_out(id) {
+      state.outbox.digests.row(id) == (old state).outbox.digests.row(id)
+    }
+  }
+
+  claim if succeeds and (old state).is_valid() {
+    every who: Id {
+      was = (old state).outbox.applicants.row(who)
+      later = state.outbox.applicants.row(who)
+      if result is :handed_out(id) and later is some(holder) and holder.phase == :holding(id) {
+        holder.ready_at == now + 5m
+          and was is some(earlier)
+          and (earlier.phase is :waiting or earlier.phase == holder.phase)
+          and earlier.ready_at <= now
+      } else {
+        keeps_place(was, later, now)
+      }
+    }
+  }
 
   var caught_up = List<Id>()
   outcome: Outcome = match find_turn(state, now, edit caught_up) {
@@ -48,6 +68,14 @@ pub fn hand_out_next(edit state: State, now: Moment, new_id: fn() -> DigestId) -
 
 // Adds the applicants that it passes over, who have nothing to send, to `caught_up`.
 fn find_turn(state: State, now: Moment, edit caught_up: List<Id>) -> Turn? {
+  claim if succeeds and result is some(:retry(id)) {
+    any who: Id {
+      state.outbox.applicants.row(who) is some(holder)
+        and holder.phase == :holding(id)
+        and holder.ready_at <= now
+    }
+  }
+
   claim if succeeds and result is some(:build(applicant, _)) { state.outbox.is_due(applicant, now) }
 
   claim if succeeds and result is some(:build(applicant, entries)) {

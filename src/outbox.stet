@@ -158,7 +158,17 @@ pub fn Outbox.unsubscribe(edit self, id: Id) {
 }
 
 pub fn Outbox.catch_up(edit self, ids: [Id]) {
-  claim every id: Id { @is_subscribed(id) == (old self).is_subscribed(id) }
+  claim every id: Id {
+    @applicants.row(id) == (old @applicants).row(id)
+      or (ids.has(id)
+        and (old @applicants).row(id) is some(was)
+        and @applicants.row(id) is some(now)
+        and was.phase is :waiting
+        and now.phase is :caught_up
+        and now.is_subscribed == was.is_subscribed
+        and now.ready_at == was.ready_at)
+  }
+
   claim if succeeds and (old self).is_valid() { @is_valid() }
 
   for id in ids { @update_applicant(id, applicant => applicant.catch_up()) }

@@ -89,3 +89,26 @@ test "what was given can't be forgotten or rewritten" {
     _ = state.outbox.digests.update("first", digest => { digest.confirmed = none })
   }) == is_fixed
 }
+
+test "a held digest can't be dropped, or swapped for another" {
+  stays_held = "a digest is held until it's confirmed"
+  expect broken_rule(tuesday, state => state.outbox.applicants.remove("cy")) == stays_held
+  expect broken_rule(tuesday, state => {
+    state.outbox.update_applicant("cy", applicant => applicant.confirm(tuesday))
+  }) == stays_held
+
+  expect broken_rule(tuesday, state => {
+    state.outbox.update_applicant("cy", applicant => {
+      applicant.confirm(tuesday)
+      applicant.hand_out("first", tuesday)
+    })
+  }) == stays_held
+}
+
+test "an applicant's turn can't be brought forward, or left on the day of a confirmation" {
+  is_not_early = "an applicant's next digest never comes early"
+  expect broken_rule(monday, state => state.outbox.applicants.put("ann", Applicant(monday)))
+    == is_not_early
+  expect broken_rule(monday, state => state.outbox.applicants.remove("ann")) == is_not_early
+  expect broken_rule(tuesday, state => state.outbox.confirm("held", monday)) == is_not_early
+}

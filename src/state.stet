@@ -1,7 +1,7 @@
 // The stored data, and the rules that every change to it has to follow.
 import server/saved_state
 import server/store
-import ./applicants { DigestId }
+import ./applicants { Applicant, DigestId }
 import ./outbox { Digest, Outbox }
 import ./postings { Postings }
 import ./searches { Searches }
@@ -85,9 +85,35 @@ pub State is saved_state.Stored {
       tx.keeps_rule("a new digest is for a subscriber who is due", applicants_are_due)
     proved require kept_applicants_are_due
 
-    // Only the tests that break rules on purpose skip this.
+    digests_stay_held = after.outbox.applicants.all_changes(
+      before.outbox.applicants,
+      (_, was, row) => {
+        if was?.phase is some(:holding(id)) {
+          row?.phase == some(:holding(id)) or after.outbox.digests.get(id)?.confirmed is not none
+        } else {
+          true
+        }
+      },
+    )
+    tx.guard_rule("a digest is held until it's confirmed", digests_stay_held)
+
+    turns_are_kept = after.outbox.applicants.all_changes(
+      before.outbox.applicants,
+      (_, was, row) => {
+        if was is some(earlier) {
+          row is some(later) and keeps_turn(earlier, later, now)
+        } else {
+          true
+        }
+      },
+    )
+    tx.guard_rule("an applicant's next digest never comes early", turns_are_kept)
+
+    // Only the tests that break rules on purpose skip these.
     if not tx.skips_proof {
       proved require if before.is_valid() { after.is_valid() }
+      proved require if before.is_valid() { digests_stay_held }
+      proved require if before.is_valid() { turns_are_kept }
     }
   }
 }
@@ -125,4 +151,11 @@ fn is_for_due_applicant(digest: Digest, before: State, now: Moment) -> Bool {
     and applicant.is_subscribed
     and applicant.phase is :waiting
     and applicant.ready_at <= now
+}
+
+// While a digest is held, `ready_at` is when it's retried. Afterward, it has to be on a later day.
+fn keeps_turn(earlier: Applicant, later: Applicant, now: Moment) -> Bool {
+  if later.phase is :holding(_) { return true }
+  if earlier.phase is not :holding(_) { return later.ready_at >= earlier.ready_at }
+  later.ready_at.ms().floor_div(86_400_000) > now.ms().floor_div(86_400_000)
 }
