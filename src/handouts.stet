@@ -4,7 +4,7 @@ import ./fields { Id }
 import ./outbox { Entry }
 import ./postings { PostingNumber, Vacancy }
 import ./ranking { Match }
-import ./state { State }
+import ./state { are_varied, State }
 
 // Other writers wait for a change, so one gives up its turn after looking at this many.
 const applicants_per_change = 200
@@ -82,6 +82,10 @@ fn find_turn(state: State, now: Moment, edit caught_up: List<Id>) -> Turn? {
     are_fit_to_send(state, applicant, entries)
   }
 
+  claim if succeeds and state.is_valid() and result is some(:build(_, entries)) {
+    are_varied(state.postings, entries)
+  }
+
   var looked_at = 0
   for applicant in state.outbox.ready(now, applicants_per_change) {
     if state.outbox.applicant(applicant).phase is :holding(held) { return :retry(held) }
@@ -119,10 +123,18 @@ spec fn is_open_and_new(
     and state.outbox.given.row((applicant, vacancy)) is none
 }
 
+spec fn is_unsent(state: State, applicant: Id, found: Match) -> Bool {
+  is_open_and_new(state, applicant, found.number, found.id, found.vacancy)
+    and state.postings.open.row(found.number)?.employer == some(found.employer)
+}
+
 fn entries_for(state: State, applicant: Id, edit looked_at: Int) -> List<Entry> {
   claim are_fit_to_send(state, applicant, result)
+  claim if state.is_valid() and not result.is_empty() { are_varied(state.postings, result) }
 
-  ranking.choose(unsent_matches(state, applicant, edit looked_at)).map(pick => entry_for(pick))
+  picks = ranking.choose(unsent_matches(state, applicant, edit looked_at))
+  proof ranking.no_three_share_an_employer(picks)
+  picks.map(pick => entry_for(pick))
 }
 
 fn entry_for(pick: Match) -> Entry {
@@ -133,23 +145,17 @@ fn entry_for(pick: Match) -> Entry {
 // they've been given. Nothing is saved about a match that's left out of a digest, since it's found
 // again for the next one.
 fn unsent_matches(state: State, applicant: Id, edit looked_at: Int) -> List<Match> {
-  claim every found in result {
-    is_open_and_new(state, applicant, found.number, found.id, found.vacancy)
-  }
+  claim every found in result { is_unsent(state, applicant, found) }
 
   given = state.outbox.vacancies_given_to(applicant)
   looked_at += given.size
 
   var matches = Map<PostingNumber, Match>()
   for (name, saved) in state.searches.of(applicant) {
-    invariant every _, found in matches {
-      is_open_and_new(state, applicant, found.number, found.id, found.vacancy)
-    }
+    invariant every _, found in matches { is_unsent(state, applicant, found) }
 
     looked_at += saved.criteria.find(state.postings, saved.after, (number, listing) => {
-      invariant every _, found in matches {
-        is_open_and_new(state, applicant, found.number, found.id, found.vacancy)
-      }
+      invariant every _, found in matches { is_unsent(state, applicant, found) }
 
       if given.has(listing.vacancy) { return }
       edit found = matches.get_or_insert_by(number, () => Match(number, listing))

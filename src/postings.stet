@@ -115,6 +115,14 @@ pub spec fn Postings.is_open(self, id: Id) -> Bool {
   any number: PostingNumber { @open.row(number) is some(listing) and listing.id == id }
 }
 
+pub spec fn Postings.employer_of(self, id: Id) -> Text? {
+  stored = @archive.row(id) else return none
+  stored.posting.employer_key()
+}
+
+// To a proof, this is none if working out the key runs out of memory.
+pub fn Posting.employer_key(self) -> Text? { words.key(@employer) }
+
 pub spec fn is_same_job(a: Posting, b: Posting) -> Bool {
   words.key(a.employer) == words.key(b.employer)
     and words.key(a.title) == words.key(b.title)

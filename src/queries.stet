@@ -27,6 +27,31 @@ pub fn history(state: State, applicant: Id, after: DigestId?) -> History {
 
 // This reads only what never changes, so a retry is the same to the byte.
 pub fn handout(state: State, id: DigestId) -> Handout {
+  claim succeeds == (state.outbox.digests.row(id) is not none)
+  claim if succeeds and state.outbox.digests.row(id) is some(digest) {
+    result.digest == id
+      and result.applicant == digest.applicant
+      and result.built == digest.built
+      and result.items.size == digest.entries.size
+      and every i, entry in digest.entries {
+        state.postings.archive.row(entry.posting)?.posting == some(result.items[i].posting)
+          and result.items[i].searches == entry.searches
+      }
+  }
+
+  // What a mailer gets has one to ten postings, and no three are from one employer.
+  claim if succeeds and state.is_valid() {
+    items = result.items
+    1 <= items.size <= 10 and every k in 0..items.size {
+      every j in 0..k {
+        every i in 0..j {
+          items[i].posting.employer_key() != items[k].posting.employer_key()
+            or items[j].posting.employer_key() != items[k].posting.employer_key()
+        }
+      }
+    }
+  }
+
   digest = state.outbox.digest(id)
   items = digest.entries.map(entry => {
     archived = state.postings.archive.get(entry.posting) else panic("a posting is never removed")

@@ -73,6 +73,18 @@ pub spec fn is_varied(picks: [Match]) -> Bool {
     }
 }
 
+pub proof fn no_three_share_an_employer(picks: [Match]) {
+  require is_varied(picks)
+
+  claim every k in 0..picks.size {
+    every j in 0..k {
+      every i in 0..j {
+        picks[i].employer != picks[k].employer or picks[j].employer != picks[k].employer
+      }
+    }
+  }
+}
+
 // A match is left out only for picks that are at least as good: one for the same vacancy, two from
 // its employer, or ten in all.
 spec fn is_covered(candidate: Match, picks: [Match]) -> Bool {

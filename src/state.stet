@@ -2,7 +2,7 @@
 import server/saved_state
 import server/store
 import ./applicants { Applicant, DigestId }
-import ./outbox { Digest, Outbox }
+import ./outbox { Digest, Entry, Outbox }
 import ./postings { Postings }
 import ./searches { Searches }
 
@@ -19,7 +19,46 @@ pub const database = saved_state.Database<State>.new()
 pub fn State.new() -> State { State {} }
 
 // What's true of the data after any series of changes. It's proved, and never runs.
-pub spec fn State.is_valid(self) -> Bool { @postings.is_valid() and @outbox.is_valid() }
+pub spec fn State.is_valid(self) -> Bool {
+  @postings.is_valid() and @outbox.is_valid() and @has_valid_digests()
+}
+
+pub spec fn State.has_valid_digests(self) -> Bool {
+  every id: DigestId {
+    if @outbox.digests.row(id) is some(digest) { are_varied(@postings, digest.entries) }
+  }
+}
+
+// There are one to ten stored postings, for different vacancies, and no three have one employer.
+pub spec fn are_varied(board: Postings, entries: [Entry]) -> Bool {
+  1 <= entries.size <= 10
+    and every entry in entries {
+      board.archive.row(entry.posting) is some(stored) and stored.vacancy == entry.vacancy
+    }
+    and every k in 0..entries.size {
+      every j in 0..k {
+        entries[j].vacancy != entries[k].vacancy and every i in 0..j {
+          board.employer_of(entries[i].posting) != board.employer_of(entries[k].posting)
+            or board.employer_of(entries[j].posting) != board.employer_of(entries[k].posting)
+        }
+      }
+    }
+}
+
+// No applicant gets the same employer, title and location in two digests, or twice in one.
+pub proof fn no_job_comes_twice(state: State, a: DigestId, i: Size, b: DigestId, j: Size) {
+  require state.is_valid(), a != b or i != j
+
+  claim if state.outbox.digests.row(a) is some(first)
+      and state.outbox.digests.row(b) is some(second)
+      and first.applicant == second.applicant
+      and i < first.entries.size
+      and j < second.entries.size {
+    state.postings.archive.row(first.entries[i].posting) is some(x)
+      and state.postings.archive.row(second.entries[j].posting) is some(y)
+      and not postings.is_same_job(x.posting, y.posting)
+  }
+}
 
 pub proof fn new_state_is_valid() { claim State().is_valid() }
 
