@@ -129,15 +129,43 @@ pub spec fn is_same_job(a: Posting, b: Posting) -> Bool {
     and words.key(a.location) == words.key(b.location)
 }
 
-// A repost has the vacancy of the posting that it repeats, however long ago that closed.
-pub proof fn reposts_share_a_vacancy(postings: Postings, a: Id, b: Id) {
+// Two postings have one vacancy just if they're for the same job, however long ago either closed.
+pub proof fn just_reposts_share_a_vacancy(postings: Postings, a: Id, b: Id) {
   require postings.is_valid()
 
-  claim if postings.archive.row(a) is some(first)
-      and postings.archive.row(b) is some(second)
-      and is_same_job(first.posting, second.posting) {
-    first.vacancy == second.vacancy
+  claim if postings.archive.row(a) is some(first) and postings.archive.row(b) is some(second) {
+    (first.vacancy == second.vacancy) == is_same_job(first.posting, second.posting)
   }
+
+  if postings.archive.row(a) is some(first) and postings.archive.row(b) is some(second) {
+    fingerprints_tell_jobs_apart(first.posting, second.posting)
+  }
+}
+
+proof fn fingerprints_tell_jobs_apart(a: Posting, b: Posting) {
+  require a.fingerprint() returns _, b.fingerprint() returns _
+  claim (a.fingerprint() == b.fingerprint()) == is_same_job(a, b)
+
+  splits_one_way(
+    words.key(a.employer),
+    words.key(a.title).bytes + ['|'] + words.key(a.location).bytes,
+    words.key(b.employer),
+    words.key(b.title).bytes + ['|'] + words.key(b.location).bytes,
+  )
+  splits_one_way(
+    words.key(a.title),
+    words.key(a.location),
+    words.key(b.title),
+    words.key(b.location),
+  )
+}
+
+proof fn splits_one_way(a: [u8], a_rest: [u8], b: [u8], b_rest: [u8]) {
+  require not a.has('|'), not b.has('|')
+  claim if a + ['|'] + a_rest == b + ['|'] + b_rest { a == b and a_rest == b_rest }
+
+  prove (a + ['|'] + a_rest)[a.size] == '|'
+  prove (b + ['|'] + b_rest)[b.size] == '|'
 }
 
 // ## Postings

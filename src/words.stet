@@ -6,12 +6,24 @@ import ./fields { Label }
 // An employer, a title or a location. It has a word, since one without any couldn't be compared.
 pub type Name = Label where not split(it).is_empty(), "must have a letter or a digit"
 
+// A word has neither of the separators that join words, in a WordSet and in a fingerprint.
+pub spec fn is_word(word: [u8]) -> Bool { word.size > 0 and has_no_separator(word) }
+
+spec fn has_no_separator(text: [u8]) -> Bool {
+  every byte in text { byte > ' ' and byte != '|' }
+}
+
 // Returns the words of a text in order, with their case folded. A word is a run of letters and
 // digits, with any `+` or `#` that ends it, so that C, C++ and C# are different words.
 pub fn split(text: Str) -> List<Text> {
+  claim every word in result { is_word(word) }
+
   folded = unicode.nfkc(unicode.fold_full(unicode.nfkc(text)))
   var found = List<Text>(), word = "", suffix = ""
   for c in folded.chars {
+    invariant every earlier in found { is_word(earlier) }
+    invariant has_no_separator(word) and has_no_separator(suffix)
+
     if unicode.is_default_ignorable(c) { continue }  // A soft hyphen doesn't end a word.
     if is_word_char(c) {
       // In "sales+marketing", the plus only separates two words. In "C++17", it's part of one.
@@ -42,7 +54,11 @@ fn end_word(edit found: List<Text>, edit word: Text, edit suffix: Text) {
 fn is_word_char(c: Char) -> Bool { unicode.category(c).label[0] is 'L' | 'M' | 'N' }
 
 // Two texts have the same key if they have the same words in the same order.
-pub fn key(text: Str) -> Text { split(text).join(" ") }
+pub fn key(text: Str) -> Text {
+  claim not result.bytes.has('|')
+
+  split(text).join(" ")
+}
 
 // Returns the key of each part of a location, such as "Leeds, UK".
 pub fn places(location: Str) -> List<Text> {
@@ -59,6 +75,57 @@ pub fn WordSet.new(text: Str) -> WordSet {
   WordSet { spaced: " {Set.of(split(text)).keys().join(" ")} " }
 }
 
-pub fn WordSet.has(self, word: Str) -> Bool { @spaced.contains(" {word} ") }
+pub spec fn WordSet.holds(self, word: [u8]) -> Bool { @spaced.bytes.contains([' '] + word + [' ']) }
 
-pub fn WordSet.list(self) -> List<Str> { @spaced.words().list() }
+pub fn WordSet.has(self, word: Str) -> Bool {
+  claim result == @holds(word)
+
+  @spaced.contains(" {word} ")
+}
+
+pub fn WordSet.list(self) -> List<Str> {
+  claim every word: Text {
+    if is_word(word) and @holds(word) { result.has(word) }
+  } by {
+    lists_every_word(@spaced)
+  }
+
+  @spaced.words().list()
+}
+
+proof fn lists_every_word(text: [u8]) {
+  claim every word: List<u8> {
+    if is_word(word) and text.contains([' '] + word + [' ']) { text.word_list().has(word) }
+  }
+
+  prove every word: List<u8> {
+    every at in 0..text.size + 1 {
+      if is_word(word) and appears_at(text, [' '] + word + [' '], at) { text.word_list().has(word) }
+    }
+  } by {
+    lists_word_at(text, word, at)
+  }
+}
+
+proof fn lists_word_at(text: [u8], word: [u8], at: Int) {
+  require is_word(word), appears_at(text, [' '] + word + [' '], at)
+  decreases text.size
+  claim text.word_list().has(word)
+
+  spaced = [' '] + word + [' ']
+  prove text[at] == spaced[0] and text[at + word.size + 1] == spaced[word.size + 1]
+  prove every k in 0..word.size { text[at + 1 + k] == spaced[k + 1] }
+  prove text[at + 1..at + 1 + word.size] == word
+  prove text[at + 1] == word[0]
+  start = text.word_start(0)
+  prove start <= at + 1
+  end = text.word_end(start + 1)
+  if start < at {
+    prove end <= at
+    prove appears_at(text[end..], spaced, at - end)
+    lists_word_at(text[end..], word, at - end)
+  } else {
+    prove start == at + 1
+    prove end == at + 1 + word.size
+  }
+}
