@@ -20,6 +20,8 @@ pub data Search is Json { words: SearchWords = "", locations: Locations = [], mi
 pub data Criteria { words: List<Text>, locations: List<List<Text>>, min_pay: Pay? }
 
 pub fn Search.criteria(self) -> Criteria {
+  claim result.is_valid()
+
   Criteria {
     words: words.split(@words),
     locations: @locations.map(location => words.places(location)),
@@ -27,14 +29,23 @@ pub fn Search.criteria(self) -> Criteria {
   }
 }
 
-pub fn Criteria.matches(self, listing: Listing) -> Bool {
-  spec pays_enough = if @min_pay is some(least) { listing.pay is some(pay) and pay >= least }
-  spec has_every_word = every word in @words { listing.words.has(word) }
-  spec is_in_a_location = @locations.is_empty() or any location in @locations {
+// The index only finds whole words.
+pub spec fn Criteria.is_valid(self) -> Bool {
+  every word in @words { words.is_word(word) }
+}
+
+pub spec fn Criteria.accepts(self, listing: Listing) -> Bool {
+  pays_enough = if @min_pay is some(least) { listing.pay is some(pay) and pay >= least }
+  has_every_word = every word in @words { listing.words.holds(word) }
+  is_in_a_location = @locations.is_empty() or any location in @locations {
     every place in location { listing.places.has(place) }
   }
 
-  claim result == (pays_enough and has_every_word and is_in_a_location)
+  pays_enough and has_every_word and is_in_a_location
+}
+
+pub fn Criteria.matches(self, listing: Listing) -> Bool {
+  claim result == @accepts(listing)
 
   if @min_pay is some(least) {
     pay = listing.pay else return false
@@ -51,9 +62,20 @@ pub fn Criteria.matches_title(self, listing: Listing) -> Bool {
   not @words.is_empty() and @words.all(word => listing.title_words.has(word))
 }
 
-// Returns the ways to narrow down the listings, with the likely best first. Each way is a list of
-// terms, and any listing that matches has at least one of them.
+// Any listing that matches has at least one of this way's terms.
+pub spec fn Criteria.is_found_by(self, way: [Term]) -> Bool {
+  every listing: Listing {
+    if @is_valid() and @accepts(listing) {
+      any term in way { listing.has_term(term) }
+    }
+  }
+}
+
+// Returns the ways to narrow down the listings, with the likely best first.
 pub fn Criteria.ways_to_find(self) -> List<List<Term>> {
+  claim not result.is_empty()
+  claim every way in result { @is_found_by(way) }
+
   // A long word is likely to be rare, and a location's first part to be its smallest.
   var ways: List<List<Term>> =
     @words.sorted_by(word => -word.size).map(word => [terms.for_word(word)])

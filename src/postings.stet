@@ -39,10 +39,48 @@ pub data Listing {
   words: WordSet,  // those of the title, the employer and the description
 }
 
+// The terms that a search may look for this listing by.
+pub spec fn Listing.has_term(self, term: Term) -> Bool {
+  term == terms.anything
+    or any word: Text {
+      words.is_word(word) and @words.holds(word) and terms.is_for_word(term, word)
+    }
+    or any place in @places { terms.is_for_place(term, place) }
+}
+
 pub fn Listing.terms(self) -> Set<Term> {
+  claim every term: Term {
+    if @has_term(term) { result.has(term) }
+  }
+
   var found = Set.of([terms.anything])
-  for word in @words.list() { found.add(terms.for_word(word)) }
-  for place in @places { found.add(terms.for_place(place)) }
+  listed = @words.list()
+  for done, word in listed {
+    invariant found.has(terms.anything)
+    invariant every i in 0..done {
+      every term: Term {
+        if terms.is_for_word(term, listed[i]) { found.has(term) }
+      }
+    }
+
+    found.add(terms.for_word(word))
+  }
+
+  spec for_words = found
+  for done, place in @places {
+    invariant every term: Term {
+      if for_words.has(term) { found.has(term) }
+    }
+
+    invariant every i in 0..done {
+      every term: Term {
+        if terms.is_for_place(term, @places[i]) { found.has(term) }
+      }
+    }
+
+    found.add(terms.for_place(place))
+  }
+
   found
 }
 
@@ -50,6 +88,10 @@ data ListingIndexes { term: store.Index<Term> }
 
 ListingIndexes is store.Indexes<PostingNumber, Listing> {
   fn add_keys(edit self, _number: PostingNumber, listing: Listing) {
+    claim every term: Term {
+      if listing.has_term(term) { @term.has(term) }
+    }
+
     for term in listing.terms() { @term.add(term) }
   }
 }

@@ -18,6 +18,10 @@ data SearchIndexes { term: store.Index<Term> }
 
 SearchIndexes is store.Indexes<Key, SavedSearch> {
   fn add_keys(edit self, _key: Key, saved: SavedSearch) {
+    claim every term: Term {
+      @term.has(term) == ((old @term).has(term) or saved.criteria.ways_to_find()[0].has(term))
+    }
+
     for term in saved.criteria.ways_to_find()[0] { @term.add(term) }
   }
 }
@@ -30,30 +34,86 @@ pub Searches is store.Tables
 
 pub fn Searches.new() -> Searches { Searches {} }
 
+// Each search's criteria are what its text makes, and can be looked up in an index.
+pub spec fn Searches.is_valid(self) -> Bool {
+  every key: Key {
+    if @saved.row(key) is some(saved) {
+      saved.search.criteria() returns _
+        and saved.criteria == saved.search.criteria()
+        and saved.criteria.is_valid()
+        and saved.criteria.ways_to_find() returns _
+    }
+  }
+}
+
 // Adds or replaces a search. `latest` is the last posting so far. A search that's replaced keeps
 // its starting point, so that the matches that are waiting aren't lost.
 pub fn Searches.save(edit self, applicant: Id, name: Id, search: Search, latest: PostingNumber) {
+  claim if succeeds and (old self).is_valid() { @is_valid() }
+
   earlier = @saved.get((applicant, name))
   if earlier is none and @saved.count_under(applicant) >= max_searches {
     fail Rejection.too_many_searches
   }
 
   after = earlier?.after else latest
-  @saved.put((applicant, name), SavedSearch { search, criteria: search.criteria(), after })
+  criteria = search.criteria()
+
+  // The index does this too, but proofs can't see that it didn't panic.
+  _ = criteria.ways_to_find()
+  @saved.put((applicant, name), SavedSearch { search, criteria, after })
 }
 
 pub fn Searches.remove(edit self, applicant: Id, name: Id) { @saved.remove((applicant, name)) }
 
 // Returns an applicant's searches, in the order of their names.
 pub fn Searches.of(self, applicant: Id) -> List<(Id, SavedSearch)> {
-  @saved.all().under(applicant).map(row => (row.key().1, row.value()))
+  claim every found in result { @saved.row((applicant, found.0)) == some(found.1) }
+  claim every name: Id {
+    if @saved.row((applicant, name)) is some(saved) { result.has((name, saved)) }
+  }
+
+  @saved.all().under(applicant).to_list().map(((key, saved)) => (key.1, saved))
 }
 
 // Returns the applicants who have a search that matches this listing.
 pub fn Searches.applicants_matching(self, listing: Listing) -> Set<Id> {
+  claim if @is_valid() {
+    every key: Key {
+      if @saved.row(key) is some(saved) and saved.criteria.accepts(listing) { result.has(key.0) }
+    }
+  }
+
   var found = Set<Id>()
-  for term in listing.terms() {
+  listed = listing.terms()
+  for term in listed {
+    // Each match that's indexed by a term so far has been found.
+    invariant every done: Term {
+      every key: Key {
+        if listed.has(done)
+            and not _rest.has(done)
+            and @saved.row(key) is some(saved)
+            and saved.criteria.accepts(listing) {
+          if saved.criteria.ways_to_find() returns ways {
+            found.has(key.0) or not ways[0].has(done)
+          }
+        }
+      }
+    }
+
+    spec earlier = found
     for row in @saved.all_with_key(it => it.term, term) {
+      invariant every id: Id {
+        if earlier.has(id) { found.has(id) }
+      }
+
+      invariant every key: Key {
+        if @saved.rows_with(it => it.term, term).get(key) is some(saved)
+            and saved.criteria.accepts(listing) {
+          found.has(key.0) or _rest.rows_left().get(key) is not none
+        }
+      }
+
       if row.value().criteria.matches(listing) { found.add(row.key().0) }
     }
   }

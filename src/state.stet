@@ -20,7 +20,7 @@ pub fn State.new() -> State { State {} }
 
 // What's true of the data after any series of changes. It's proved, and never runs.
 pub spec fn State.is_valid(self) -> Bool {
-  @postings.is_valid() and @outbox.is_valid() and @has_valid_digests()
+  @postings.is_valid() and @searches.is_valid() and @outbox.is_valid() and @has_valid_digests()
 }
 
 pub spec fn State.has_valid_digests(self) -> Bool {
