@@ -86,26 +86,10 @@ pub fn Criteria.ways_to_find(self) -> List<List<Term>> {
   ways + [[terms.anything]]
 }
 
-// Calls `found` once with each open posting that matches, and that came later than posting `after`.
-// Returns how many postings it had to look at.
-pub fn Criteria.find(
-  self,
-  board: Postings,
-  after: PostingNumber,
-  found: fn(PostingNumber, Listing),
-) -> Int {
-  cheapest = @ways_to_find().min_by(way => way.sum(term => board.count_open_with(term)))
+// Returns the way to find the matches that has the fewest open postings to look at.
+pub fn Criteria.cheapest_way(self, board: Postings) -> List<Term> {
+  claim @is_found_by(result)
+
+  @ways_to_find().min_by(way => way.sum(term => board.count_open_with(term)))
     else panic("there's always a way")
-
-  var looked_at = 0, reported = Set<PostingNumber>()
-  for term in cheapest {
-    for row in board.open_with(term).after(after) {
-      looked_at += 1
-      number = row.key()
-      listing = row.value()
-      if @matches(listing) and reported.add(number) { found(number, listing) }
-    }
-  }
-
-  looked_at
 }

@@ -1,6 +1,7 @@
 // Finds the next digest for a mailer, and builds it if it's new.
 import ./applicants { DigestId, keeps_place }
 import ./fields { Id }
+import ./matching
 import ./outbox { Entry }
 import ./postings { PostingNumber, Vacancy }
 import ./ranking { Match }
@@ -123,46 +124,15 @@ spec fn is_open_and_new(
     and state.outbox.given.row((applicant, vacancy)) is none
 }
 
-spec fn is_unsent(state: State, applicant: Id, found: Match) -> Bool {
-  is_open_and_new(state, applicant, found.number, found.id, found.vacancy)
-    and state.postings.open.row(found.number)?.employer == some(found.employer)
-}
-
 fn entries_for(state: State, applicant: Id, edit looked_at: Int) -> List<Entry> {
   claim are_fit_to_send(state, applicant, result)
   claim if state.is_valid() and not result.is_empty() { are_varied(state.postings, result) }
 
-  picks = ranking.choose(unsent_matches(state, applicant, edit looked_at))
+  picks = ranking.choose(matching.unsent_matches(state, applicant, edit looked_at))
   proof ranking.no_three_share_an_employer(picks)
   picks.map(pick => entry_for(pick))
 }
 
 fn entry_for(pick: Match) -> Entry {
   Entry { posting: pick.id, number: pick.number, vacancy: pick.vacancy, searches: pick.searches }
-}
-
-// Returns the open postings that match an applicant's searches, apart from the vacancies that
-// they've been given. Nothing is saved about a match that's left out of a digest, since it's found
-// again for the next one.
-fn unsent_matches(state: State, applicant: Id, edit looked_at: Int) -> List<Match> {
-  claim every found in result { is_unsent(state, applicant, found) }
-
-  given = state.outbox.vacancies_given_to(applicant)
-  looked_at += given.size
-
-  var matches = Map<PostingNumber, Match>()
-  for (name, saved) in state.searches.of(applicant) {
-    invariant every _, found in matches { is_unsent(state, applicant, found) }
-
-    looked_at += saved.criteria.find(state.postings, saved.after, (number, listing) => {
-      invariant every _, found in matches { is_unsent(state, applicant, found) }
-
-      if given.has(listing.vacancy) { return }
-      edit found = matches.get_or_insert_by(number, () => Match(number, listing))
-      found.searches.push(name)
-      if saved.criteria.matches_title(listing) { found.is_in_title = true }
-    })
-  }
-
-  matches.values()
 }

@@ -2,8 +2,9 @@
 import server/saved_state
 import server/store
 import ./applicants { Applicant, DigestId }
+import ./fields { Id }
 import ./outbox { Digest, Entry, Outbox }
-import ./postings { Postings }
+import ./postings { PostingNumber, Postings }
 import ./searches { Searches }
 
 pub type State {
@@ -27,6 +28,16 @@ pub spec fn State.has_valid_digests(self) -> Bool {
   every id: DigestId {
     if @outbox.digests.row(id) is some(digest) { are_varied(@postings, digest.entries) }
   }
+}
+
+// The applicant's search of this name matches this open posting, which came after the search was
+// first saved, and they haven't been given its vacancy.
+pub spec fn State.is_owed(self, applicant: Id, name: Id, number: PostingNumber) -> Bool {
+  @searches.saved.row((applicant, name)) is some(saved)
+    and @postings.open.row(number) is some(listing)
+    and number > saved.after
+    and saved.criteria.accepts(listing)
+    and @outbox.given.row((applicant, listing.vacancy)) is none
 }
 
 // There are one to ten stored postings, for different vacancies, and no three have one employer.

@@ -1,0 +1,61 @@
+import ./criteria { Search }
+import ./postings { Posting, Postings }
+
+const baker = Posting {
+  id: "baker",
+  employer: "Acme",
+  title: "Senior Baker",
+  location: "New York, NY",
+  pay: 30_000,
+  description: "Night shifts, making sourdough.",
+}
+
+// Returns the matches of an applicant's only search, and how many postings were looked at.
+fn search_once(board: Postings, search: Search, after: PostingNumber = 0) -> (List<Match>, Int) {
+  var state = State(), looked_at = 0
+  state.postings = copy board
+  state.searches.save("ann", "only", search, latest: after)
+  matches = unsent_matches(state, "ann", edit looked_at)
+  expect matches.all(found => found.searches == ["only"])
+  (matches, looked_at)
+}
+
+fn found_ids(board: Postings, search: Search, after: PostingNumber = 0) -> List<Id> {
+  search_once(board, search, after).0.map(found => found.id)
+}
+
+test "a search finds the open matches after a given posting" {
+  var board = Postings()
+  _ = board.add(baker)
+  _ = board.add(Posting { ..baker, id: "cook", title: "Cook" })
+  _ = board.add(Posting { ..baker, id: "closed" })
+  _ = board.add(Posting { ..baker, id: "junior", title: "Junior Baker" })
+  board.close("closed")
+
+  expect found_ids(board, Search {}) == ["baker", "cook", "junior"]
+  expect found_ids(board, Search { words: "night baker" }) == ["baker", "junior"]
+  expect found_ids(board, Search { words: "night baker" }, after: 1) == ["junior"]
+  expect found_ids(board, Search { words: "plumber" }) == []
+}
+
+test "long words that start alike are told apart" {
+  var board = Postings()
+  stem = "x".repeat(150)
+  for id in ["a", "b"] {
+    _ = board.add(Posting { ..baker, id, description: stem + id })
+  }
+
+  expect found_ids(board, Search { words: stem + "b" }) == ["b"]
+}
+
+test "a search by location looks only there, and finds a posting once" {
+  var board = Postings()
+  _ = board.add(baker)
+  for n in 0..5 {
+    _ = board.add(Posting { ..baker, id: "far-{n}", location: "Leeds" })
+  }
+
+  search = Search { words: "baker", locations: ["New York", "NY"] }
+  expect found_ids(board, search) == ["baker"]
+  expect search_once(board, search).1 == 2
+}
