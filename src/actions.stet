@@ -28,6 +28,22 @@ pub fn apply(
     changes_turns_as_asked(old state, state, request, result, now)
   }
 
+  // A new digest has just what its applicant's own searches match.
+  claim if succeeds and (old state).is_valid() and result is :handout(:handed_out(id)) {
+    handouts.is_held_or_owed(old state, state, id)
+  }
+
+  // A mailer hears that nothing is due only if no subscriber whose turn has come is owed anything.
+  claim if succeeds and (old state).is_valid() and result is :handout(:nobody_ready) {
+    every id: Id {
+      if state.outbox.applicants.row(id) is some(applicant)
+          and applicant.is_subscribed
+          and applicant.ready_at <= now {
+        applicant.phase is not :holding(_) and state.is_owed_nothing(id)
+      }
+    }
+  }
+
   // Nothing keeps the board from stopping unwanted mail.
   claim if request is :close(asked) {
     succeeds == ((old state).postings.archive.row(asked.id) is not none)
@@ -152,13 +168,21 @@ spec fn changes_turns_as_asked(
 }
 
 fn post(edit state: State, posting: Posting, now: Moment) -> Archived {
+  claim if succeeds and (old state).is_valid() { state.is_valid() }
   claim every id: Id {
     keeps_place((old state).outbox.applicants.row(id), state.outbox.applicants.row(id), now)
   }
 
   added = state.postings.add(posting)
   if state.postings.open.get(added.number) is some(listing) {
-    for applicant in state.searches.applicants_matching(listing) {
+    matched = state.searches.applicants_matching(listing)
+    for applicant in matched {
+      invariant every id: Id {
+        if state.outbox.is_caught_up(id) {
+          (old state).outbox.is_caught_up(id) and (not matched.has(id) or _rest.has(id))
+        }
+      }
+
       state.outbox.wake(applicant, now)
     }
   }
@@ -167,11 +191,16 @@ fn post(edit state: State, posting: Posting, now: Moment) -> Archived {
 }
 
 fn save_search(edit state: State, applicant: Id, name: Id, search: Search, now: Moment) {
+  claim if succeeds and (old state).is_valid() { state.is_valid() }
+
   state.outbox.check_known(applicant)
 
   // A search that replaces a narrower one may match postings that are already here.
   state.outbox.wake(applicant, now)
   state.searches.save(applicant, name, search, latest: state.postings.latest)
+  prove every id: Id {
+    if id != applicant and (old state).is_owed_nothing(id) { state.is_owed_nothing(id) }
+  }
 }
 
 fn remove_search(edit state: State, applicant: Id, name: Id) {

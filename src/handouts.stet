@@ -28,6 +28,11 @@ pub fn hand_out_next(edit state: State, now: Moment, new_id: fn() -> DigestId) -
   }
 
   claim if succeeds and (old state).is_valid() { state.is_valid() }
+  claim if succeeds and result is :nobody_ready { state.outbox.has_nobody_ready(now) }
+  claim if succeeds and (old state).is_valid() and result is :handed_out(id) {
+    is_held_or_owed(old state, state, id)
+  }
+
   claim every id: DigestId {
     if succeeds and result != :handed_out(id) {
       state.outbox.digests.row(id) == (old state).outbox.digests.row(id)
@@ -69,6 +74,18 @@ pub fn hand_out_next(edit state: State, now: Moment, new_id: fn() -> DigestId) -
 
 // Adds the applicants that it passes over, who have nothing to send, to `caught_up`.
 fn find_turn(state: State, now: Moment, edit caught_up: List<Id>) -> Turn? {
+  claim if succeeds and state.is_valid() {
+    every id in caught_up { (old caught_up).has(id) or state.is_owed_nothing(id) }
+  }
+
+  claim if succeeds and result is none and caught_up.is_empty() {
+    state.outbox.has_nobody_ready(now)
+  }
+
+  claim if succeeds and state.is_valid() and result is some(:build(applicant, entries)) {
+    are_owed(state, applicant, entries)
+  }
+
   claim if succeeds and result is some(:retry(id)) {
     any who: Id {
       state.outbox.applicants.row(who) is some(holder)
@@ -124,13 +141,89 @@ spec fn is_open_and_new(
     and state.outbox.given.row((applicant, vacancy)) is none
 }
 
+// A digest that's handed out was already stored, or else has what its applicant was owed.
+pub spec fn is_held_or_owed(before: State, after: State, id: DigestId) -> Bool {
+  after.outbox.digests.row(id) is some(digest)
+    and (before.outbox.digests.row(id) is not none
+      or are_owed(before, digest.applicant, digest.entries))
+}
+
+// Each entry names just the applicant's searches that match it, and there's at least one. A match
+// is left out only if there are ten entries, two from its employer or one for its vacancy.
+spec fn are_owed(state: State, applicant: Id, entries: [Entry]) -> Bool {
+  every entry in entries {
+    not entry.searches.is_empty() and every name: Id {
+      entry.searches.has(name) == state.is_owed(applicant, name, entry.number)
+    }
+  }
+    and every name: Id {
+      every number: PostingNumber {
+        if state.is_owed(applicant, name, number)
+            and state.postings.open.row(number) is some(listing) {
+          entries.size == 10
+            or any entry in entries { entry.vacancy == listing.vacancy }
+            or has_two_from(state, entries, listing.employer)
+        }
+      }
+    }
+}
+
+spec fn has_two_from(state: State, entries: [Entry], employer: Text) -> Bool {
+  any j in 0..entries.size {
+    any i in 0..j {
+      state.postings.open.row(entries[i].number)?.employer == some(employer)
+        and state.postings.open.row(entries[j].number)?.employer == some(employer)
+    }
+  }
+}
+
 fn entries_for(state: State, applicant: Id, edit looked_at: Int) -> List<Entry> {
   claim are_fit_to_send(state, applicant, result)
-  claim if state.is_valid() and not result.is_empty() { are_varied(state.postings, result) }
+  claim if state.searches.is_valid() { are_owed(state, applicant, result) }
+  claim if state.searches.is_valid() and result.is_empty() { state.is_owed_nothing(applicant) }
+  claim if state.postings.is_valid() and not result.is_empty() {
+    are_varied(state.postings, result)
+  }
 
-  picks = ranking.choose(matching.unsent_matches(state, applicant, edit looked_at))
+  picks = picks_for(state, applicant, edit looked_at)
+  entries = picks.map(pick => entry_for(pick))
   proof ranking.no_three_share_an_employer(picks)
-  picks.map(pick => entry_for(pick))
+  prove if state.postings.is_valid() {
+    every i in 0..picks.size {
+      state.postings.employer_of(entries[i].posting) == some(picks[i].employer)
+    }
+  }
+
+  prove every employer: Text {
+    if ranking.has_two_from(picks, employer) { has_two_from(state, entries, employer) }
+  }
+
+  entries
+}
+
+fn picks_for(state: State, applicant: Id, edit looked_at: Int) -> List<Match> {
+  claim ranking.is_varied(result)
+  claim every pick in result { matching.is_unsent(state, applicant, pick) }
+  claim if state.searches.is_valid() {
+    every pick in result {
+      every name: Id {
+        if state.is_owed(applicant, name, pick.number) { pick.searches.has(name) }
+      }
+    }
+  }
+
+  claim if state.searches.is_valid() {
+    every name: Id {
+      every number: PostingNumber {
+        if state.is_owed(applicant, name, number)
+            and state.postings.open.row(number) is some(listing) {
+          ranking.has_no_room(result, listing.vacancy, listing.employer)
+        }
+      }
+    }
+  }
+
+  ranking.choose(matching.unsent_matches(state, applicant, edit looked_at))
 }
 
 fn entry_for(pick: Match) -> Entry {

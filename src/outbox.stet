@@ -127,6 +127,10 @@ pub spec fn Outbox.is_subscribed(self, id: Id) -> Bool {
   @applicants.row(id) is some(applicant) and applicant.is_subscribed
 }
 
+pub spec fn Outbox.is_caught_up(self, id: Id) -> Bool {
+  @applicants.row(id) is some(applicant) and applicant.phase is :caught_up
+}
+
 // Whether a new digest may be built for this applicant.
 pub spec fn Outbox.is_due(self, id: Id, now: Moment) -> Bool {
   @applicants.row(id) is some(applicant)
@@ -176,9 +180,22 @@ pub fn Outbox.catch_up(edit self, ids: [Id]) {
 
 // Puts an applicant who had caught up back in the queue.
 pub fn Outbox.wake(edit self, id: Id, now: Moment) {
+  claim if succeeds { not @is_caught_up(id) }
+  claim every other: Id {
+    if @is_caught_up(other) { (old self).is_caught_up(other) }
+  }
+
   claim if succeeds and (old self).is_valid() { @is_valid() }
 
   if @applicant(id).phase is :caught_up { @update_applicant(id, applicant => applicant.wake(now)) }
+}
+
+pub spec fn Outbox.has_nobody_ready(self, now: Moment) -> Bool {
+  every id: Id {
+    if @applicants.row(id) is some(applicant) and applicant.is_subscribed {
+      applicant.phase is :caught_up or applicant.ready_at > now
+    }
+  }
 }
 
 // Returns up to `limit` applicants who are due a digest or a retry, longest waiting first.
@@ -189,6 +206,8 @@ pub fn Outbox.ready(self, now: Moment, limit: Int) -> List<Id> {
       and applicant.phase is not :caught_up
       and applicant.ready_at <= now
   }
+
+  claim if result.is_empty() and limit > 0 { @has_nobody_ready(now) }
 
   @applicants.all_by(it => it.ready_at).through(now).limit(limit).keys()
 }

@@ -40,6 +40,11 @@ pub fn choose(take matches: List<Match>) -> List<Match> {
   claim every pick in result { (old matches).has(pick) }
   claim every i in 1..result.size { result[i - 1].rank() >= result[i].rank() }
   claim every candidate in old matches { is_covered(candidate, result) }
+  claim every candidate in old matches {
+    has_no_room(result, candidate.vacancy, candidate.employer)
+  } by {
+    covering_takes_room(candidate, result)
+  }
 
   matches.sort_by(candidate => candidate.rank())
 
@@ -92,4 +97,32 @@ spec fn is_covered(candidate: Match, picks: [Match]) -> Bool {
     or picks.count(pick => pick.employer == candidate.employer and pick.rank() >= candidate.rank())
       >= 2
     or (picks.size == 10 and every pick in picks { pick.rank() >= candidate.rank() })
+}
+
+pub spec fn has_no_room(picks: [Match], vacancy: Vacancy, employer: Text) -> Bool {
+  picks.size == 10 or has_two_from(picks, employer) or any pick in picks { pick.vacancy == vacancy }
+}
+
+pub spec fn has_two_from(picks: [Match], employer: Text) -> Bool {
+  any j in 0..picks.size {
+    any i in 0..j {
+      picks[i].employer == employer and picks[j].employer == employer
+    }
+  }
+}
+
+proof fn covering_takes_room(candidate: Match, picks: [Match]) {
+  require is_covered(candidate, picks)
+
+  claim has_no_room(picks, candidate.vacancy, candidate.employer)
+
+  two_are_counted(candidate, picks)
+}
+
+proof fn two_are_counted(candidate: Match, picks: [Match]) {
+  claim if picks.count(
+    pick => pick.employer == candidate.employer and pick.rank() >= candidate.rank()
+  ) >= 2 {
+    has_two_from(picks, candidate.employer)
+  }
 }

@@ -50,6 +50,15 @@ pub spec fn Searches.is_valid(self) -> Bool {
 // its starting point, so that the matches that are waiting aren't lost.
 pub fn Searches.save(edit self, applicant: Id, name: Id, search: Search, latest: PostingNumber) {
   claim if succeeds and (old self).is_valid() { @is_valid() }
+  claim every key: Key {
+    key == (applicant, name) or @saved.row(key) == (old @saved).row(key)
+  }
+
+  claim if succeeds {
+    @saved.row((applicant, name)) is some(saved)
+      and saved.search == search
+      and saved.after == ((old @saved).row((applicant, name))?.after else latest)
+  }
 
   earlier = @saved.get((applicant, name))
   if earlier is none and @saved.count_under(applicant) >= max_searches {

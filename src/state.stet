@@ -21,7 +21,11 @@ pub fn State.new() -> State { State {} }
 
 // What's true of the data after any series of changes. It's proved, and never runs.
 pub spec fn State.is_valid(self) -> Bool {
-  @postings.is_valid() and @searches.is_valid() and @outbox.is_valid() and @has_valid_digests()
+  @postings.is_valid()
+    and @searches.is_valid()
+    and @outbox.is_valid()
+    and @has_valid_digests()
+    and @sets_aside_fairly()
 }
 
 pub spec fn State.has_valid_digests(self) -> Bool {
@@ -38,6 +42,19 @@ pub spec fn State.is_owed(self, applicant: Id, name: Id, number: PostingNumber) 
     and number > saved.after
     and saved.criteria.accepts(listing)
     and @outbox.given.row((applicant, listing.vacancy)) is none
+}
+
+pub spec fn State.is_owed_nothing(self, applicant: Id) -> Bool {
+  every name: Id {
+    every number: PostingNumber { not @is_owed(applicant, name, number) }
+  }
+}
+
+// An applicant is out of the mailers' queue only while there's nothing to send them.
+pub spec fn State.sets_aside_fairly(self) -> Bool {
+  every id: Id {
+    if @outbox.is_caught_up(id) { @is_owed_nothing(id) }
+  }
 }
 
 // There are one to ten stored postings, for different vacancies, and no three have one employer.
