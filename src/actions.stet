@@ -67,7 +67,7 @@ pub fn apply(
     :profile(_) | :history(_) => {}
     :next => return :handout(handouts.hand_out_next(edit state, now, new_id))
     :retry(asked) => {
-      state.outbox.retry(asked.digest, now)
+      handouts.retry(edit state, asked.digest, now)
       return :handout(:handed_out(asked.digest))
     }
     :confirm(asked) => state.outbox.confirm(asked.digest, now)

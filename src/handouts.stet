@@ -57,19 +57,53 @@ pub fn hand_out_next(edit state: State, now: Moment, new_id: fn() -> DigestId) -
   var caught_up = List<Id>()
   outcome: Outcome = match find_turn(state, now, edit caught_up) {
     some(:retry(id)) => {
-      state.outbox.retry(id, now)
+      retry(edit state, id, now)
       :handed_out(id)
     }
     some(:build(applicant, entries)) => {
       id = new_id()
-      state.outbox.hold(id, applicant, entries, now)
+      hold(edit state, id, applicant, entries, now)
       :handed_out(id)
     }
     none => if caught_up.is_empty() { :nobody_ready } else { :unfinished }
   }
 
-  state.outbox.catch_up(caught_up)
+  set_aside(edit state, caught_up)
   outcome
+}
+
+pub fn retry(edit state: State, id: DigestId, now: Moment) {
+  claim if succeeds and (old state).is_valid() { state.is_valid() }
+  claim every who: Id {
+    if (old state).is_owed_nothing(who) { state.is_owed_nothing(who) }
+  }
+
+  state.outbox.retry(id, now)
+}
+
+fn hold(edit state: State, id: DigestId, applicant: Id, entries: List<Entry>, now: Moment) {
+  claim if succeeds
+      and (old state).is_valid()
+      and (old state).outbox.is_due(applicant, now)
+      and are_varied(state.postings, entries) {
+    state.is_valid()
+  }
+
+  claim every who: Id {
+    if (old state).is_owed_nothing(who) { state.is_owed_nothing(who) }
+  }
+
+  state.outbox.hold(id, applicant, entries, now)
+}
+
+fn set_aside(edit state: State, ids: [Id]) {
+  claim if succeeds
+      and (old state).is_valid()
+      and every id in ids { (old state).is_owed_nothing(id) } {
+    state.is_valid()
+  }
+
+  state.outbox.catch_up(ids)
 }
 
 // Adds the applicants that it passes over, who have nothing to send, to `caught_up`.
@@ -151,6 +185,7 @@ pub spec fn is_held_or_owed(before: State, after: State, id: DigestId) -> Bool {
 // Each entry names just the applicant's searches that match it, and there's at least one. A match
 // is left out only if there are ten entries, two from its employer or one for its vacancy.
 spec fn are_owed(state: State, applicant: Id, entries: [Entry]) -> Bool {
+  opaque
   every entry in entries {
     not entry.searches.is_empty() and every name: Id {
       entry.searches.has(name) == state.is_owed(applicant, name, entry.number)
