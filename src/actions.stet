@@ -44,14 +44,8 @@ pub fn apply(
     }
   }
 
-  // Nothing keeps the board from stopping unwanted mail.
-  claim if request is :close(asked) {
-    succeeds == ((old state).postings.archive.row(asked.id) is not none)
-  }
-
-  claim if request is :unsubscribe(asked) {
-    succeeds == ((old state).outbox.applicants.row(asked.applicant) is not none)
-  }
+  // A server that refused everything would keep all of the above.
+  claim if (old state).is_valid() { succeeds == is_acceptable(old state, request) }
 
   match request {
     :post(posting) => {
@@ -74,6 +68,26 @@ pub fn apply(
   }
 
   :done
+}
+
+// The requests that README.md gives no error for.
+spec fn is_acceptable(state: State, request: Request) -> Bool {
+  match request {
+    :post(posting) => if state.postings.archive.row(posting.id) is some(earlier) {
+      earlier.posting == posting
+    } else {
+      state.postings.open.count_in(:all) < 200_000
+    }
+    :close(asked) => state.postings.archive.row(asked.id) is not none
+    :unsubscribe(asked) => state.outbox.is_known(asked.applicant)
+    :save_search(asked) => state.outbox.is_known(asked.applicant)
+      and (state.searches.saved.row((asked.applicant, asked.name)) is not none
+        or state.searches.saved.count_in(:under(asked.applicant)) < 10)
+    :remove_search(asked) => state.outbox.is_known(asked.applicant)
+    :retry(asked) => state.outbox.may_hand_out(asked.digest)
+    :confirm(asked) => state.outbox.digests.row(asked.digest) is not none
+    :subscribe(_) | :next | :profile(_) | :history(_) => true
+  }
 }
 
 // `subscribe` and `unsubscribe` take effect, and nothing else changes anyone's subscription.
@@ -168,6 +182,7 @@ spec fn changes_turns_as_asked(
 }
 
 fn post(edit state: State, posting: Posting, now: Moment) -> Archived {
+  claim if (old state).is_valid() { succeeds == is_acceptable(old state, :post(posting)) }
   claim if succeeds and (old state).is_valid() { state.is_valid() }
   claim every id: Id {
     keeps_place((old state).outbox.applicants.row(id), state.outbox.applicants.row(id), now)

@@ -35,6 +35,12 @@ fn run(role: Role, request: Request) -> Reply {
   }
 
   claim if succeeds and result is :ok { change returned :done }
+  claim if succeeds and result is :nothing_due { last change returned :handout(:nobody_ready) }
+
+  // A digest is shown only once its handout has been saved.
+  claim before queries.handout(_, id) {
+    last change returned :handout(:handed_out(saved)) and saved == id
+  }
 
   if role != access.role_for(request) { fail Rejection.forbidden }
 
@@ -68,6 +74,11 @@ fn reply_with_digest(id: DigestId) -> Reply {
 
 // Applies a request to a draft of the State, which is discarded if it fails.
 fn change(request: Request) -> Outcome {
+  claim before actions.apply(_, applied, _, _) { identical(applied, request) }
+  claim if succeeds {
+    any actions.apply(_, _, _, _) returned outcome { outcome == result }
+  }
+
   database.change(rules.no_caller(), (state, tx) => {
     if stops_unwanted_mail(request) { tx.allow_when_full() }
     actions.apply(edit state, request, tx.now, () => tx.new_id())

@@ -28,6 +28,7 @@ pub fn hand_out_next(edit state: State, now: Moment, new_id: fn() -> DigestId) -
   }
 
   claim if succeeds and (old state).is_valid() { state.is_valid() }
+  claim if (old state).is_valid() { succeeds }
   claim if succeeds and result is :nobody_ready { state.outbox.has_nobody_ready(now) }
   claim if succeeds and (old state).is_valid() and result is :handed_out(id) {
     is_held_or_owed(old state, state, id)
@@ -108,6 +109,8 @@ fn set_aside(edit state: State, ids: [Id]) {
 
 // Adds the applicants that it passes over, who have nothing to send, to `caught_up`.
 fn find_turn(state: State, now: Moment, edit caught_up: List<Id>) -> Turn? {
+  claim succeeds
+  claim every id in caught_up { (old caught_up).has(id) or state.outbox.is_known(id) }
   claim if succeeds and state.is_valid() {
     every id in caught_up { (old caught_up).has(id) or state.is_owed_nothing(id) }
   }
@@ -125,6 +128,7 @@ fn find_turn(state: State, now: Moment, edit caught_up: List<Id>) -> Turn? {
       state.outbox.applicants.row(who) is some(holder)
         and holder.phase == :holding(id)
         and holder.ready_at <= now
+        and holder.is_subscribed
     }
   }
 

@@ -123,6 +123,8 @@ pub fn Outbox.applicant(self, id: Id) -> Applicant {
   @applicants.get(id) else fail Rejection.no_applicant
 }
 
+pub spec fn Outbox.is_known(self, id: Id) -> Bool { @applicants.row(id) is not none }
+
 pub spec fn Outbox.is_subscribed(self, id: Id) -> Bool {
   @applicants.row(id) is some(applicant) and applicant.is_subscribed
 }
@@ -162,6 +164,7 @@ pub fn Outbox.unsubscribe(edit self, id: Id) {
 }
 
 pub fn Outbox.catch_up(edit self, ids: [Id]) {
+  claim if every id in ids { (old self).is_known(id) } { succeeds }
   claim every id: Id {
     @applicants.row(id) == (old @applicants).row(id)
       or (ids.has(id)

@@ -87,6 +87,10 @@ pub fn Searches.of(self, applicant: Id) -> List<(Id, SavedSearch)> {
 
 // Returns the applicants who have a search that matches this listing.
 pub fn Searches.applicants_matching(self, listing: Listing) -> Set<Id> {
+  claim every id in result {
+    any name: Id { @saved.row((id, name)) is not none }
+  }
+
   claim if @is_valid() {
     every key: Key {
       if @saved.row(key) is some(saved) and saved.criteria.accepts(listing) { result.has(key.0) }

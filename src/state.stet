@@ -26,6 +26,13 @@ pub spec fn State.is_valid(self) -> Bool {
     and @outbox.is_valid()
     and @has_valid_digests()
     and @sets_aside_fairly()
+    and @has_owners_of_searches()
+}
+
+pub spec fn State.has_owners_of_searches(self) -> Bool {
+  every key: (Id, Id) {
+    if @searches.saved.row(key) is not none { @outbox.is_known(key.0) }
+  }
 }
 
 pub spec fn State.has_valid_digests(self) -> Bool {
