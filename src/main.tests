@@ -403,6 +403,51 @@ test "after unsubscribing, a digest can be confirmed but not retried" {
   })
 }
 
+test "setting the clock back doesn't bring a second digest for a day" {
+  with_server(() => {
+    add_baker("ann")
+    for n in 1..=3 { post("p{n}", "Acme", "Baker {n}") }
+    first = handout_in(send("mailer", next))
+    move_clock(-day)
+    expect send("mailer", about_digest("confirm", first.digest)) == ok
+
+    move_clock(day)
+    expect send("mailer", next) == nothing_due
+    move_clock(day)
+    expect deliver() == ["p1"]
+    expect history("ann").ids() == ["p3", "p2", "p1"]
+  })
+}
+
+test "a digest that's confirmed days late uses up the day of its confirmation" {
+  with_server(() => {
+    add_baker("ann")
+    for n in 1..=3 { post("p{n}", "Acme", "Baker {n}") }
+    expect handout_in(send("mailer", next)).ids() == ["p3", "p2"]
+    move_clock(day * 400)
+    expect deliver() == ["p3", "p2"]
+    expect send("mailer", next) == nothing_due
+    move_clock(day)
+    expect deliver() == ["p1"]
+  })
+}
+
+test "after a power failure, a repost is still known, and a new match still wakes its applicant" {
+  with_server(() => {
+    add_baker("ann")
+    post("p1", "Acme", "Baker")
+    expect deliver() == ["p1"]
+    close("p1")
+    move_clock(day)
+    expect send("mailer", next) == nothing_due
+
+    restart_after_power_loss()
+    post("p2", "ACME", "Baker")
+    post("p3", "Bolt", "Baker")
+    expect deliver() == ["p3"]
+  })
+}
+
 // ## History
 
 test "an applicant's history has just their own confirmed digests" {
@@ -547,6 +592,27 @@ test "whatever fails, a close or an unsubscribe that was acknowledged holds" {
     if reply != ok { expect send("board", request) == ok }
     restart_after_power_loss()
     expect send("mailer", next) == nothing_due
+  })
+}
+
+test "whatever fails, a request that was acknowledged brings its digest" {
+  with_server(() => {
+    add_baker("ann")
+    post("p1", "Acme", "Cook")
+    expect send("mailer", next) == nothing_due
+    (request, expected) = each(
+      (posting("p2", "Acme", "Baker"), "p2"),
+      (save_search("ann", "baking", `{"words":"cook"}`), "p1"),
+    )
+    reply = simulate(() => send("board", request))
+
+    reconnect()
+    if outcome(reply) is not "ok" | "posted" {
+      expect outcome(send("board", request)) is "ok" | "posted"
+    }
+
+    restart_after_power_loss()
+    expect deliver() == [expected]
   })
 }
 
