@@ -187,27 +187,6 @@ pub proof fn just_reposts_share_a_vacancy(postings: Postings, a: Id, b: Id) {
 proof fn fingerprints_tell_jobs_apart(a: Posting, b: Posting) {
   require a.fingerprint() returns _, b.fingerprint() returns _
   claim (a.fingerprint() == b.fingerprint()) == is_same_job(a, b)
-
-  splits_one_way(
-    words.key(a.employer),
-    words.key(a.title).bytes + ['|'] + words.key(a.location).bytes,
-    words.key(b.employer),
-    words.key(b.title).bytes + ['|'] + words.key(b.location).bytes,
-  )
-  splits_one_way(
-    words.key(a.title),
-    words.key(a.location),
-    words.key(b.title),
-    words.key(b.location),
-  )
-}
-
-proof fn splits_one_way(a: [u8], a_rest: [u8], b: [u8], b_rest: [u8]) {
-  require not a.has('|'), not b.has('|')
-  claim if a + ['|'] + a_rest == b + ['|'] + b_rest { a == b and a_rest == b_rest }
-
-  prove (a + ['|'] + a_rest)[a.size] == '|'
-  prove (b + ['|'] + b_rest)[b.size] == '|'
 }
 
 // ## Postings

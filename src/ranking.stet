@@ -115,14 +115,4 @@ proof fn covering_takes_room(candidate: Match, picks: [Match]) {
   require is_covered(candidate, picks)
 
   claim has_no_room(picks, candidate.vacancy, candidate.employer)
-
-  two_are_counted(candidate, picks)
-}
-
-proof fn two_are_counted(candidate: Match, picks: [Match]) {
-  claim if picks.count(
-    pick => pick.employer == candidate.employer and pick.rank() >= candidate.rank()
-  ) >= 2 {
-    has_two_from(picks, candidate.employer)
-  }
 }

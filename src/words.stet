@@ -97,35 +97,4 @@ proof fn lists_every_word(text: [u8]) {
   claim every word: List<u8> {
     if is_word(word) and text.contains([' '] + word + [' ']) { text.word_list().has(word) }
   }
-
-  prove every word: List<u8> {
-    every at in 0..text.size + 1 {
-      if is_word(word) and appears_at(text, [' '] + word + [' '], at) { text.word_list().has(word) }
-    }
-  } by {
-    lists_word_at(text, word, at)
-  }
-}
-
-proof fn lists_word_at(text: [u8], word: [u8], at: Int) {
-  require is_word(word), appears_at(text, [' '] + word + [' '], at)
-  decreases text.size
-  claim text.word_list().has(word)
-
-  spaced = [' '] + word + [' ']
-  prove text[at] == spaced[0] and text[at + word.size + 1] == spaced[word.size + 1]
-  prove every k in 0..word.size { text[at + 1 + k] == spaced[k + 1] }
-  prove text[at + 1..at + 1 + word.size] == word
-  prove text[at + 1] == word[0]
-  start = text.word_start(0)
-  prove start <= at + 1
-  end = text.word_end(start + 1)
-  if start < at {
-    prove end <= at
-    prove appears_at(text[end..], spaced, at - end)
-    lists_word_at(text[end..], word, at - end)
-  } else {
-    prove start == at + 1
-    prove end == at + 1 + word.size
-  }
 }
