@@ -46,6 +46,7 @@ pub fn apply(
 
   // A server that refused everything would keep all of the above.
   claim if (old state).is_valid() { succeeds == is_acceptable(old state, request) }
+  claim if succeeds { (result is :handout(_)) == (request is :next | :retry(_)) }
 
   match request {
     :post(posting) => {
@@ -53,7 +54,7 @@ pub fn apply(
       is_repost = Int(added.vacancy) != added.number
       return :posted(Posted { vacancy: added.vacancy, is_repost })
     }
-    :close(asked) => state.postings.close(asked.id)
+    :close(asked) => close(edit state, asked.id)
     :subscribe(asked) => state.outbox.subscribe(asked.applicant, now)
     :unsubscribe(asked) => state.outbox.unsubscribe(asked.applicant)
     :save_search(asked) => save_search(edit state, asked.applicant, asked.name, asked.search, now)
@@ -64,13 +65,13 @@ pub fn apply(
       handouts.retry(edit state, asked.digest, now)
       return :handout(:handed_out(asked.digest))
     }
-    :confirm(asked) => state.outbox.confirm(asked.digest, now)
+    :confirm(asked) => confirm(edit state, asked.digest, now)
   }
 
   :done
 }
 
-// The requests that README.md gives no error for.
+// The changes that README.md gives no error for. `profile` and `history` are answered elsewhere.
 spec fn is_acceptable(state: State, request: Request) -> Bool {
   match request {
     :post(posting) => if state.postings.archive.row(posting.id) is some(earlier) {
@@ -192,6 +193,10 @@ fn post(edit state: State, posting: Posting, now: Moment) -> Archived {
   if state.postings.open.get(added.number) is some(listing) {
     matched = state.searches.applicants_matching(listing)
     for applicant in matched {
+      invariant if (old state).is_valid() {
+        every id in matched { state.outbox.is_known(id) }
+      }
+
       invariant every id: Id {
         if state.outbox.is_caught_up(id) {
           (old state).outbox.is_caught_up(id) and (not matched.has(id) or _rest.has(id))
@@ -219,6 +224,20 @@ fn save_search(edit state: State, applicant: Id, name: Id, search: Search, now: 
 }
 
 fn remove_search(edit state: State, applicant: Id, name: Id) {
+  claim if succeeds and (old state).is_valid() { state.is_valid() }
+
   state.outbox.check_known(applicant)
   state.searches.remove(applicant, name)
+}
+
+fn close(edit state: State, id: Id) {
+  claim if succeeds and (old state).is_valid() { state.is_valid() }
+
+  state.postings.close(id)
+}
+
+fn confirm(edit state: State, id: DigestId, now: Moment) {
+  claim if succeeds and (old state).is_valid() { state.is_valid() }
+
+  state.outbox.confirm(id, now)
 }

@@ -73,7 +73,13 @@ pub fn hand_out_next(edit state: State, now: Moment, new_id: fn() -> DigestId) -
   outcome
 }
 
+// This and the next two only pass an edit on. Their claims split the proof into smaller ones.
 pub fn retry(edit state: State, id: DigestId, now: Moment) {
+  claim succeeds == (old state).outbox.may_hand_out(id)
+  claim every who: Id {
+    state.outbox.is_known(who) == (old state).outbox.is_known(who)
+  }
+
   claim if succeeds and (old state).is_valid() { state.is_valid() }
   claim every who: Id {
     if (old state).is_owed_nothing(who) { state.is_owed_nothing(who) }
@@ -83,6 +89,11 @@ pub fn retry(edit state: State, id: DigestId, now: Moment) {
 }
 
 fn hold(edit state: State, id: DigestId, applicant: Id, entries: List<Entry>, now: Moment) {
+  claim succeeds == (old state).outbox.is_known(applicant)
+  claim every who: Id {
+    state.outbox.is_known(who) == (old state).outbox.is_known(who)
+  }
+
   claim if succeeds
       and (old state).is_valid()
       and (old state).outbox.is_due(applicant, now)
@@ -110,6 +121,10 @@ fn set_aside(edit state: State, ids: [Id]) {
 // Adds the applicants that it passes over, who have nothing to send, to `caught_up`.
 fn find_turn(state: State, now: Moment, edit caught_up: List<Id>) -> Turn? {
   claim succeeds
+  claim if succeeds and state.is_valid() and result is some(:retry(id)) {
+    state.outbox.may_hand_out(id)
+  }
+
   claim every id in caught_up { (old caught_up).has(id) or state.outbox.is_known(id) }
   claim if succeeds and state.is_valid() {
     every id in caught_up { (old caught_up).has(id) or state.is_owed_nothing(id) }

@@ -183,6 +183,8 @@ pub fn Outbox.catch_up(edit self, ids: [Id]) {
 
 // Puts an applicant who had caught up back in the queue.
 pub fn Outbox.wake(edit self, id: Id, now: Moment) {
+  claim succeeds == (old self).is_known(id)
+  claim every other: Id { @is_known(other) == (old self).is_known(other) }
   claim if succeeds { not @is_caught_up(id) }
   claim every other: Id {
     if @is_caught_up(other) { (old self).is_caught_up(other) }

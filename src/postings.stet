@@ -184,6 +184,7 @@ pub proof fn just_reposts_share_a_vacancy(postings: Postings, a: Id, b: Id) {
   }
 }
 
+// This holds because no key has a `|`.
 proof fn fingerprints_tell_jobs_apart(a: Posting, b: Posting) {
   require a.fingerprint() returns _, b.fingerprint() returns _
   claim (a.fingerprint() == b.fingerprint()) == is_same_job(a, b)
@@ -210,6 +211,13 @@ pub fn Posting.listing(self, vacancy: Vacancy) -> Listing {
 
 // Sending the same posting again changes nothing, so the board can retry. That doesn't reopen it.
 pub fn Postings.add(edit self, posting: Posting, max_open: Int = max_open_postings) -> Archived {
+  claim succeeds
+    == if (old @archive).row(posting.id) is some(earlier) {
+      earlier.posting == posting
+    } else {
+      (old @open).count_in(:all) < max_open
+    }
+
   claim if succeeds and (old self).is_valid() { @is_valid() }
 
   if @archive.get(posting.id) is some(earlier) {
