@@ -38,6 +38,8 @@ SPEC.md is a brief, so these were decided without the owner.
   that calls after a match arrives.
 - `next` serves whoever has been ready longest. A digest that's never confirmed is retried forever,
   and its applicant gets no other.
+- If the server's clock is set back, nobody's turn comes sooner. So after a clock that ran days ahead
+  is put right, those who were served or woken meanwhile wait until it catches up.
 - Of several open postings for one vacancy, the best ranked is sent.
 - A search that's replaced under the same name keeps its starting point. Removing it drops its
   waiting matches, and removing one that doesn't exist succeeds.

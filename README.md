@@ -86,25 +86,62 @@ has up to 10 words and 10 locations. Pay is a whole number, in one unit that the
   for the next one, which is due from the midnight (UTC) after this one is confirmed.
 
 ## What's proved, and what's tested
-**Proved of every change to the stored data,** and checked again before each is saved:
-- A vacancy is in at most one of an applicant's digests, and only once in that one.
-- A new digest has only open postings, and a closed posting never opens again.
-- A stored digest never changes except to be confirmed, and a stored posting never changes.
-- A digest is built only for a subscriber whose next turn has come.
+Every change to the data goes through `actions.apply`. The proofs cover any series of requests from
+an empty store, with the clock at any time.
+
+**Proved of the stored data** (`State.is_valid`, which never runs):
+- Two postings have the same vacancy just if their normalized employer, title and location are the
+  same. An open posting's listing, which searches are compared with, is made from the stored
+  posting.
+- No applicant has a vacancy in two digests, or twice in one. A vacancy counts as given only if it's
+  in one of their digests.
+- A digest has one to ten postings, and at most two from one employer.
+- An applicant has at most one unconfirmed digest, and it stays held. No two of their digests are
+  built on one day, or confirmed on one day.
+- An applicant is set aside as caught up only while none of their searches has an unsent match. So
+  every new match wakes them.
+
+**Proved of what each request does** (mostly the claims on `actions.apply`):
+- A posting is open from its first `post` until its `close`. An applicant is subscribed from
+  `subscribe` until `unsubscribe`. Only `save_search` and `remove_search` change a search, and only
+  `confirm` confirms a digest.
+- `next` and `retry` never pick a digest that's confirmed, or whose applicant has unsubscribed.
+- Each posting in a new digest matches one of that applicant's own searches, and names just the ones
+  that match. An unsent match is left out only if the digest has ten postings, two from its employer
+  or one for its vacancy.
+- A handout puts an applicant's turn off by five minutes, and a confirmation puts it at the next
+  midnight. Nothing else puts it in the future.
+- `next` answers `nothing_due` only if no subscriber whose turn has come has a held digest or an
+  unsent match.
+- A well-formed change from the right role is turned down just in the cases that the table of errors
+  gives, unless the store fails or the code panics.
+- `ok`, `nothing_due` and a digest are answered only after the store has accepted their change. A
+  digest is rendered with its stored postings and names of searches.
+
+**Proved of every change, and checked again before it's saved** (`State.rules`):
+- A stored posting, a vacancy's number and the record of what was given never change. A stored
+  digest never changes, except to be confirmed.
+- A closed posting never opens again.
+- A new digest has only open postings and vacancies that are new to its applicant, and is for a
+  subscriber whose turn has come.
+- A digest is held until it's confirmed, and the turn for the next one is never brought forward.
 
 **Proved of single functions:**
-- `next` and `retry` never pick a digest that's confirmed, or whose applicant has unsubscribed.
-- The choice from an applicant's matches has at most ten postings and two from an employer, with the
-  best first. A match is left out only because ones that rank at least as high took its room.
+- The choice from an applicant's matches has the best first. A match is left out only because ones
+  that rank at least as high took its room.
 - A posting matches a search exactly when the words, pay and location do, once they're normalized.
-- A confirmation sets the applicant's next turn to the following midnight.
 
-The proofs take the store library's word for how its tables work.
+**Where the proofs stop.** They take the store library's word for how its tables work, and that a
+change which fails is discarded. They say nothing about a request that panics, runs out of memory or
+never ends. They share the code that normalizes text, and that turns a posting or a search into
+words, places and pay (`Posting.listing` and `Search.criteria`), so they wouldn't notice a mistake
+in it.
 
-**Only tested:** normalizing words, recognizing reposts, the order of the ranking, finding every
-match and every due applicant, that an applicant has one digest held at a time and one a day, that
-each request makes the right change, that a retry's reply is the same to the byte, signing in, and
-surviving races, crashes and a bad disk. Random histories are compared with a plain model, in
+**Only tested:** that shared code, the order of the ranking, the order in which applicants are
+served, that `next` comes to an end, that the rendered digest is what's sent and is the same to the
+byte on a retry, the replies to `post`, `profile` and `history`, which code an error has, parsing,
+signing in, that src/commands.stet adds no edit or refusal of its own, and surviving races, crashes
+and a bad disk. Random histories of all the requests are compared with a plain model, in
 src/handouts.tests.
 
 slow/load.py times a board with 50,000 applicants and 50,000 postings. On four cores, that took
