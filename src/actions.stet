@@ -184,6 +184,10 @@ spec fn changes_turns_as_asked(
 
 fn post(edit state: State, posting: Posting, now: Moment) -> Archived {
   claim if (old state).is_valid() { succeeds == is_acceptable(old state, :post(posting)) }
+  claim if succeeds and (old state).is_valid() {
+    changes_postings_as_asked(old state, state, :post(posting))
+  }
+
   claim if succeeds and (old state).is_valid() { state.is_valid() }
   claim every id: Id {
     keeps_place((old state).outbox.applicants.row(id), state.outbox.applicants.row(id), now)
@@ -231,6 +235,12 @@ fn remove_search(edit state: State, applicant: Id, name: Id) {
 }
 
 fn close(edit state: State, id: Id) {
+  claim if succeeds and (old state).is_valid() {
+    every other: Id {
+      state.postings.is_open(other) == (other != id and (old state).postings.is_open(other))
+    }
+  }
+
   claim if succeeds and (old state).is_valid() { state.is_valid() }
 
   state.postings.close(id)

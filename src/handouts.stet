@@ -69,6 +69,12 @@ pub fn hand_out_next(edit state: State, now: Moment, new_id: fn() -> DigestId) -
     none => if caught_up.is_empty() { :nobody_ready } else { :unfinished }
   }
 
+  // These are what `set_aside` needs. The proof is much slower if it has to find them.
+  prove if (old state).is_valid() { state.is_valid() }
+  prove if (old state).is_valid() {
+    every id in caught_up { state.is_owed_nothing(id) }
+  }
+
   set_aside(edit state, caught_up)
   outcome
 }
