@@ -87,6 +87,23 @@ def unwanted_mail_can_be_stopped_when_memory_is_full():
         board.expect("ok", "close", id="first")
 
 
+def broad_searches_dont_stop_other_applicants_digests():
+    def post(board, n):
+        board.expect("posted", "post", id=f"p{n}", employer=f"e{n}", title=f"t{n}", location="Ely")
+
+    with server(DATA="broad", STET_MEMORY="64M"):
+        board = Client("board")
+        for applicant in ["ann", "bob"]:
+            board.expect("ok", "subscribe", applicant=applicant)
+        for n in range(10):
+            board.expect("ok", "save_search", applicant="ann", name=str(n) * 128, search={})
+        board.expect("ok", "save_search", applicant="bob", name="s", search={"words": "t1"})
+        in_parallel("board", range(30_000), post)
+
+        sizes = {digest["applicant"]: len(digest["items"]) for digest in deliver_all()}
+        assert sizes == {"ann": 10, "bob": 1}
+
+
 def exit_codes():
     def run(**settings):
         return subprocess.run(COMMAND, env={**ENVIRONMENT, **settings}, timeout=30).returncode
@@ -103,4 +120,5 @@ def exit_codes():
 largest_digest_outlasts_a_kill()
 racing_mailers_deliver_each_digest_once()
 unwanted_mail_can_be_stopped_when_memory_is_full()
+broad_searches_dont_stop_other_applicants_digests()
 exit_codes()
