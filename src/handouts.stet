@@ -239,8 +239,10 @@ spec fn has_two_from(state: State, entries: [Entry], employer: Text) -> Bool {
 
 fn entries_for(state: State, applicant: Id, edit looked_at: Int) -> List<Entry> {
   claim are_fit_to_send(state, applicant, result)
-  claim if state.searches.is_valid() { are_owed(state, applicant, result) }
-  claim if state.searches.is_valid() and result.is_empty() { state.is_owed_nothing(applicant) }
+  claim if state.searches.is_valid() and state.postings.is_valid() {
+    are_owed(state, applicant, result) and if result.is_empty() { state.is_owed_nothing(applicant) }
+  }
+
   claim if state.postings.is_valid() and not result.is_empty() {
     are_varied(state.postings, result)
   }
@@ -262,17 +264,10 @@ fn entries_for(state: State, applicant: Id, edit looked_at: Int) -> List<Entry> 
 }
 
 fn picks_for(state: State, applicant: Id, edit looked_at: Int) -> List<Match> {
-  claim ranking.is_varied(result)
+  claim result.size <= 10 and ranking.are_different_vacancies(result)
+  claim if state.postings.is_valid() { ranking.has_at_most_two_per_employer(result) }
   claim every pick in result { matching.is_unsent(state, applicant, pick) }
-  claim if state.searches.is_valid() {
-    every pick in result {
-      every name: Id {
-        if state.is_owed(applicant, name, pick.number) { pick.searches.has(name) }
-      }
-    }
-  }
-
-  claim if state.searches.is_valid() {
+  claim if state.searches.is_valid() and state.postings.is_valid() {
     every name: Id {
       every number: PostingNumber {
         if state.is_owed(applicant, name, number)
@@ -283,7 +278,16 @@ fn picks_for(state: State, applicant: Id, edit looked_at: Int) -> List<Match> {
     }
   }
 
-  ranking.choose(matching.unsent_matches(state, applicant, edit looked_at))
+  shortlist = matching.shortlist_for(state, applicant, edit looked_at)
+  prove every a in shortlist.offered {
+    every b in shortlist.offered {
+      if state.postings.is_valid() and a.vacancy == b.vacancy { a.employer == b.employer }
+    }
+  } by {
+    postings.reposts_share_an_employer(state.postings, a.number, b.number)
+  }
+
+  shortlist.picks
 }
 
 fn entry_for(pick: Match) -> Entry {

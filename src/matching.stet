@@ -1,110 +1,144 @@
 // Finds the open postings that an applicant's searches match.
 import ./fields { Id }
-import ./postings { PostingNumber, Vacancy }
-import ./ranking { Match }
+import ./postings { Listing, PostingNumber, Vacancy }
+import ./ranking { Match, Shortlist }
 import ./searches { SavedSearch }
 import ./state { State }
 
-// Returns the open postings that match an applicant's searches, apart from the vacancies that
-// they've been given. Nothing is saved about a match that's left out of a digest, since it's found
-// again for the next one.
-pub fn unsent_matches(state: State, applicant: Id, edit looked_at: Int) -> List<Match> {
-  claim every found in result { is_unsent(state, applicant, found) }
+// Offers a shortlist the open postings that match an applicant's searches, apart from the vacancies
+// that they've been given. Nothing is saved about a match that's left out of a digest, since it's
+// found again for the next one.
+pub fn shortlist_for(state: State, applicant: Id, edit looked_at: Int) -> Shortlist {
+  claim are_unsent(state, applicant, result.offered)
   claim if state.searches.is_valid() {
-    every name: Id {
-      every number: PostingNumber {
-        if state.is_owed(applicant, name, number) {
-          any found in result { found.number == number }
-        }
-      }
-    }
-  }
-
-  claim if state.searches.is_valid() {
-    every found in result {
-      every name: Id {
-        if state.is_owed(applicant, name, found.number) { found.searches.has(name) }
-      }
-    }
+    every name: Id { has_all_of(state, applicant, name, result.offered) }
   }
 
   given = state.outbox.vacancies_given_to(applicant)
   looked_at += given.size
 
-  var matches = Map<PostingNumber, Match>()
+  var shortlist = Shortlist()
   searches = state.searches.of(applicant)
-  for done, (name, saved) in searches {
-    invariant are_unsent(state, applicant, matches)
+  for at in 0..searches.size {
+    invariant are_unsent(state, applicant, shortlist.offered)
     invariant if state.searches.is_valid() {
-      every i in 0..done { has_all_of(state, applicant, searches[i].0, matches) }
+      every i in 0..at {
+        has_all_of(state, applicant, searches[i].0, shortlist.offered)
+      }
     }
 
-    looked_at += add_matches(state, applicant, name, saved, given, edit matches)
+    looked_at += offer_matches(state, applicant, searches, at, given, edit shortlist)
   }
 
-  matches.values()
+  shortlist
 }
 
-// Adds what one search matches. Returns how many postings it had to look at.
-fn add_matches(
+// Offers what one search matches, unless an earlier one did. Returns how many postings it had to
+// look at.
+fn offer_matches(
   state: State,
   applicant: Id,
-  name: Id,
-  saved: SavedSearch,
+  searches: [(Id, SavedSearch)],
+  at: Size,
   given: Set<Vacancy>,
-  edit matches: Map<PostingNumber, Match>,
+  edit shortlist: Shortlist,
 ) -> Int {
-  proved require state.searches.saved.row((applicant, name)) == some(saved)
+  proved require at < searches.size and state.searches.are_all_of(applicant, searches)
   proved require every vacancy: Vacancy {
     given.has(vacancy) == (state.outbox.given.row((applicant, vacancy)) is not none)
   }
 
-  proved require are_unsent(state, applicant, matches)
-  claim are_unsent(state, applicant, matches)
-  claim loses_nothing(old matches, matches)
-  claim if saved.criteria.is_valid() { has_all_of(state, applicant, name, matches) }
+  proved require are_unsent(state, applicant, shortlist.offered)
+  proved require if state.searches.is_valid() {
+    every i in 0..at {
+      has_all_of(state, applicant, searches[i].0, shortlist.offered)
+    }
+  }
 
+  claim are_unsent(state, applicant, shortlist.offered)
+  claim if state.searches.is_valid() {
+    every i in 0..=at {
+      has_all_of(state, applicant, searches[i].0, shortlist.offered)
+    }
+  }
+
+  (name, saved) = searches[at]
   var looked_at = 0
   way = saved.criteria.cheapest_way(state.postings)
   for done, term in way {
-    invariant are_unsent(state, applicant, matches) and loses_nothing(old matches, matches)
-    invariant every i in 0..done {
-      every number: PostingNumber {
-        if state.is_owed(applicant, name, number)
-            and state.postings.open.row(number) is some(listing)
-            and listing.has_term(way[i]) {
-          lists(matches, number, name)
+    invariant are_unsent(state, applicant, shortlist.offered)
+    invariant loses_nothing((old shortlist).offered, shortlist.offered)
+    invariant if state.searches.is_valid() {
+      every i in 0..done {
+        every number: PostingNumber {
+          if state.is_owed(applicant, name, number)
+              and state.postings.open.row(number) is some(listing)
+              and listing.has_term(way[i]) {
+            lists(shortlist.offered, number)
+          }
         }
       }
     }
 
-    spec earlier = matches
+    spec earlier = shortlist.offered
     for row in state.postings.open_with(term).after(saved.after) {
-      invariant are_unsent(state, applicant, matches) and loses_nothing(earlier, matches)
-      invariant every number: PostingNumber {
-        if state.is_owed(applicant, name, number)
-            and state.postings.open.row(number) is some(listing)
-            and listing.has_term(term) {
-          lists(matches, number, name) or _rest.rows_left().get(number) is not none
+      invariant are_unsent(state, applicant, shortlist.offered)
+      invariant loses_nothing(earlier, shortlist.offered)
+      invariant if state.searches.is_valid() {
+        every number: PostingNumber {
+          if state.is_owed(applicant, name, number)
+              and state.postings.open.row(number) is some(listing)
+              and listing.has_term(term) {
+            lists(shortlist.offered, number) or _rest.rows_left().get(number) is not none
+          }
         }
       }
 
       looked_at += 1
       number = row.key()
       listing = row.value()
-      if given.has(listing.vacancy) or not saved.criteria.matches(listing) { continue }
+      if given.has(listing.vacancy) or not saved.finds(number, listing) { continue }
+      if searches[..at].any(((_, other)) => other.finds(number, listing)) { continue }
 
-      // A posting comes once for each of the way's terms that it has.
-      edit found = matches.get_or_insert_by(number, () => Match(number, listing))
-      found.searches.push_unique(name)
-      if saved.criteria.matches_title(listing) { found.is_in_title = true }
+      // A posting comes once for each of the way's terms that it has, and is picked at most once.
+      found = match_for(searches, number, listing)
+      prove is_unsent(state, applicant, found)
+      shortlist.offer(found)
     }
   }
 
   looked_at
 }
 
-// It agrees with its open listing, and names at least one search, and only ones that it's owed to.
+fn match_for(searches: [(Id, SavedSearch)], number: PostingNumber, listing: Listing) -> Match {
+  claim result.number == number
+    and result.id == listing.id
+    and result.vacancy == listing.vacancy
+    and result.employer == listing.employer
+    and result.pay == listing.pay
+  claim every name: Id {
+    result.searches.has(name) == any i in 0..searches.size {
+      searches[i].0 == name and searches[i].1.accepts(number, listing)
+    }
+  }
+
+  var found = Match(number, listing)
+  for done, (name, saved) in searches {
+    invariant every other: Id {
+      found.searches.has(other) == any i in 0..done {
+        searches[i].0 == other and searches[i].1.accepts(number, listing)
+      }
+    }
+
+    if not saved.finds(number, listing) { continue }
+    found.searches.push(name)
+    if saved.criteria.matches_title(listing) { found.is_in_title = true }
+  }
+
+  found
+}
+
+// It agrees with its open listing, and names just the searches that it's owed to, at least one.
 pub spec fn is_unsent(state: State, applicant: Id, found: Match) -> Bool {
   state.postings.open.row(found.number) is some(listing)
     and listing.id == found.id
@@ -112,34 +146,27 @@ pub spec fn is_unsent(state: State, applicant: Id, found: Match) -> Bool {
     and listing.employer == found.employer
     and listing.pay == found.pay
     and not found.searches.is_empty()
-    and every name in found.searches { state.is_owed(applicant, name, found.number) }
-}
-
-spec fn are_unsent(state: State, applicant: Id, matches: Map<PostingNumber, Match>) -> Bool {
-  every number, found in matches {
-    found.number == number and is_unsent(state, applicant, found)
-  }
-}
-
-spec fn lists(matches: Map<PostingNumber, Match>, number: PostingNumber, name: Id) -> Bool {
-  matches.get(number) is some(found) and found.searches.has(name)
-}
-
-spec fn has_all_of(
-  state: State,
-  applicant: Id,
-  name: Id,
-  matches: Map<PostingNumber, Match>,
-) -> Bool {
-  every number: PostingNumber {
-    if state.is_owed(applicant, name, number) { lists(matches, number, name) }
-  }
-}
-
-spec fn loses_nothing(before: Map<PostingNumber, Match>, after: Map<PostingNumber, Match>) -> Bool {
-  every number: PostingNumber {
-    every name: Id {
-      if lists(before, number, name) { lists(after, number, name) }
+    and every name: Id {
+      found.searches.has(name) == state.is_owed(applicant, name, found.number)
     }
+}
+
+spec fn are_unsent(state: State, applicant: Id, matches: [Match]) -> Bool {
+  every found in matches { is_unsent(state, applicant, found) }
+}
+
+spec fn lists(matches: [Match], number: PostingNumber) -> Bool {
+  any found in matches { found.number == number }
+}
+
+spec fn has_all_of(state: State, applicant: Id, name: Id, matches: [Match]) -> Bool {
+  every number: PostingNumber {
+    if state.is_owed(applicant, name, number) { lists(matches, number) }
+  }
+}
+
+spec fn loses_nothing(before: [Match], after: [Match]) -> Bool {
+  every number: PostingNumber {
+    if lists(before, number) { lists(after, number) }
   }
 }

@@ -10,25 +10,25 @@ const baker = Posting {
   description: "Night shifts, making sourdough.",
 }
 
-// Returns the matches of an applicant's only search, and how many postings were looked at.
+// Returns the picks for an applicant's only search, and how many postings were looked at.
 fn search_once(board: Postings, search: Search, after: PostingNumber = 0) -> (List<Match>, Int) {
   var state = State(), looked_at = 0
   state.postings = copy board
   state.searches.save("ann", "only", search, latest: after)
-  matches = unsent_matches(state, "ann", edit looked_at)
+  matches = shortlist_for(state, "ann", edit looked_at).picks
   expect matches.all(found => found.searches == ["only"])
   (matches, looked_at)
 }
 
 fn found_ids(board: Postings, search: Search, after: PostingNumber = 0) -> List<Id> {
-  search_once(board, search, after).0.map(found => found.id)
+  search_once(board, search, after).0.map(found => found.id).sorted()
 }
 
 test "a search finds the open matches after a given posting" {
   var board = Postings()
   _ = board.add(baker)
-  _ = board.add(Posting { ..baker, id: "cook", title: "Cook" })
-  _ = board.add(Posting { ..baker, id: "closed" })
+  _ = board.add(Posting { ..baker, id: "cook", employer: "Bolt", title: "Cook" })
+  _ = board.add(Posting { ..baker, id: "closed", employer: "Cogs" })
   _ = board.add(Posting { ..baker, id: "junior", title: "Junior Baker" })
   board.close("closed")
 
@@ -42,7 +42,7 @@ test "long words that start alike are told apart" {
   var board = Postings()
   stem = "x".repeat(150)
   for id in ["a", "b"] {
-    _ = board.add(Posting { ..baker, id, description: stem + id })
+    _ = board.add(Posting { ..baker, id, employer: id, description: stem + id })
   }
 
   expect found_ids(board, Search { words: stem + "b" }) == ["b"]

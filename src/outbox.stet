@@ -222,7 +222,21 @@ pub fn Outbox.vacancies_given_to(self, applicant: Id) -> Set<Vacancy> {
     result.has(vacancy) == (@given.row((applicant, vacancy)) is not none)
   }
 
-  Set.of(@given.all().under(applicant).keys().map(key => key.1))
+  var vacancies = Set<Vacancy>()
+  for row in @given.all().under(applicant) {
+    invariant every vacancy: Vacancy {
+      (vacancies.has(vacancy) or _rest.rows_left().get((applicant, vacancy)) is not none)
+        == (@given.row((applicant, vacancy)) is not none)
+    }
+
+    invariant every key: (Id, Vacancy) {
+      if _rest.rows_left().get(key) is not none { key.0 == applicant }
+    }
+
+    vacancies.add(row.key().1)
+  }
+
+  vacancies
 }
 
 // ## Digests

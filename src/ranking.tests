@@ -11,7 +11,12 @@ fn plain(number: Int) -> Match {
   }
 }
 
-fn chosen(matches: List<Match>) -> List<Int> { choose(matches).map(pick => pick.number) }
+fn chosen(matches: List<Match>) -> List<Int> {
+  var shortlist = Shortlist()
+  for candidate in matches { shortlist.offer(candidate) }
+
+  shortlist.picks.map(pick => pick.number)
+}
 
 test "the title counts most, then the number of searches, the pay and the newer posting" {
   expect chosen([

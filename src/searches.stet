@@ -11,6 +11,16 @@ const max_searches = 10  // for each applicant
 // Only the postings that came later than posting `after` are new to this search.
 pub data SavedSearch { search: Search, criteria: Criteria, after: PostingNumber }
 
+pub spec fn SavedSearch.accepts(self, number: PostingNumber, listing: Listing) -> Bool {
+  number > @after and @criteria.accepts(listing)
+}
+
+pub fn SavedSearch.finds(self, number: PostingNumber, listing: Listing) -> Bool {
+  claim result == @accepts(number, listing)
+
+  number > @after and @criteria.matches(listing)
+}
+
 // The applicant, and the search's name.
 type Key = (Id, Id)
 
@@ -75,12 +85,15 @@ pub fn Searches.save(edit self, applicant: Id, name: Id, search: Search, latest:
 
 pub fn Searches.remove(edit self, applicant: Id, name: Id) { @saved.remove((applicant, name)) }
 
+pub spec fn Searches.are_all_of(self, applicant: Id, listed: [(Id, SavedSearch)]) -> Bool {
+  every found in listed { @saved.row((applicant, found.0)) == some(found.1) } and every name: Id {
+    if @saved.row((applicant, name)) is some(saved) { listed.has((name, saved)) }
+  }
+}
+
 // Returns an applicant's searches, in the order of their names.
 pub fn Searches.of(self, applicant: Id) -> List<(Id, SavedSearch)> {
-  claim every found in result { @saved.row((applicant, found.0)) == some(found.1) }
-  claim every name: Id {
-    if @saved.row((applicant, name)) is some(saved) { result.has((name, saved)) }
-  }
+  claim @are_all_of(applicant, result)
 
   @saved.all().under(applicant).to_list().map(((key, saved)) => (key.1, saved))
 }
