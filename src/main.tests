@@ -482,6 +482,20 @@ test "a history comes 100 digests at a time" {
   })
 }
 
+test "a history can't start after a digest that isn't the applicant's" {
+  with_server(() => {
+    add_baker("ann")
+    add_baker("bob")
+    post("p1", "Acme", "Baker")
+    expect deliver() == ["p1"]
+    bobs = handout_in(send("mailer", next)).digest
+    for after in ["made-up", "0", bobs] {
+      request = json.object().put("op", "history").put("applicant", "ann").put("after", after)
+      expect outcome(send("board", request.finish())) == "no_digest"
+    }
+  })
+}
+
 // ## Races
 
 test "two mailers that call at once get different applicants' digests" {
