@@ -7,6 +7,8 @@ import ./state { State }
 const digests_per_page = 100
 
 pub fn profile(state: State, applicant: Id) -> Profile {
+  claim succeeds == state.outbox.is_known(applicant)
+
   Profile {
     is_subscribed: state.outbox.applicant(applicant).is_subscribed,
     searches: Map.of(state.searches.of(applicant), ((name, saved)) => (name, saved.search)),
@@ -14,6 +16,11 @@ pub fn profile(state: State, applicant: Id) -> Profile {
 }
 
 pub fn history(state: State, applicant: Id, after: DigestId?) -> History {
+  // It's answered just if every id in the request is known, and is this applicant's.
+  claim succeeds
+    == (state.outbox.is_known(applicant)
+      and if after is some(id) { state.outbox.digests.row(id)?.applicant == some(applicant) })
+
   state.outbox.check_known(applicant)
   found = state.outbox.confirmed_digests(applicant, after, digests_per_page + 1)
   digests = found.first_items(digests_per_page).map(((id, digest)) => Delivered {
