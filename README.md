@@ -46,7 +46,7 @@ optional.
 | `save_search` | `applicant`, `name`, and a `search` of [`words`, `locations`, `min_pay`] | `ok` |
 | `remove_search` | `applicant`, `name` | `ok` |
 | `profile` | `applicant` | `profile`, with `is_subscribed` and `searches` |
-| `history` | `applicant`, [`after`, a digest's id] | `history`, with `has_more` and up to 100 confirmed `digests`, oldest first. Each has `digest`, `confirmed` and its `postings`' ids |
+| `history` | `applicant`, [`after`, the id of one of their digests] | `history`, with `has_more` and up to 100 confirmed `digests`, oldest first. Each has `digest`, `confirmed` and its `postings`' ids |
 
 | A mailer's `op` | Fields | `reply` |
 |-|-|-|

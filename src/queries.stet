@@ -2,6 +2,7 @@
 import ./applicants { DigestId }
 import ./fields { Id }
 import ./protocol { Delivered, Handout, History, Item, Profile }
+import ./rejection { Rejection }
 import ./state { State }
 
 const digests_per_page = 100
@@ -22,6 +23,10 @@ pub fn history(state: State, applicant: Id, after: DigestId?) -> History {
       and if after is some(id) { state.outbox.digests.row(id)?.applicant == some(applicant) })
 
   state.outbox.check_known(applicant)
+  if after is some(id) and state.outbox.digest(id).applicant != applicant {
+    fail Rejection.no_digest
+  }
+
   found = state.outbox.confirmed_digests(applicant, after, digests_per_page + 1)
   digests = found.first_items(digests_per_page).map(((id, digest)) => Delivered {
     digest: id,
