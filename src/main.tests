@@ -271,6 +271,26 @@ test "a vacancy comes once, whichever searches match it and however often it's p
   })
 }
 
+test "a repost doesn't come again because its punctuation has changed" {
+  with_server(() => {
+    add_baker("ann")
+    post("p1", "Sainsbury's", "Baker")
+    expect deliver() == ["p1"]
+
+    post("p2", "Sainsburys", "Baker")
+    move_clock(day)
+    expect send("mailer", next) == nothing_due
+  })
+}
+
+test "an employer gets no more room by changing its punctuation" {
+  with_server(() => {
+    add_baker("ann")
+    for n, employer in ["Acme S.A.", "Acme SA", "Acme S.A"] { post("p{n}", employer, "Baker {n}") }
+    expect deliver() == ["p2", "p1"]
+  })
+}
+
 test "overflow waits for the next day, unless it closes first" {
   with_server(() => {
     add_baker("ann")
