@@ -17,6 +17,49 @@ test "a repost is recognized, even after the first posting has closed" {
   expect postings.add(repost).vacancy == first.vacancy
 }
 
+const punctuation = "'’.,-–/&()!:|_ ".char_list()
+
+// Puts each of the chosen marks at its own place in an ASCII text.
+fn punctuated(plain: Str, marks: [(u8, u8)]) -> Text {
+  var pieces: List<Text> = plain.char_list().map(c => "{c}")
+  for (at, mark) in marks {
+    pieces.insert(Int(at) % (pieces.size + 1), "{punctuation[Int(mark) % punctuation.size]}")
+  }
+
+  pieces.join("")
+}
+
+test "no punctuation, wherever it's put, makes another vacancy or employer" (
+  employer: [(u8, u8); 3],
+  title: [(u8, u8); 3],
+  location: [(u8, u8); 3],
+) {
+  var postings = Postings()
+  first = postings.add(baker("p1"))
+  repost = postings.add(Posting {
+    id: "p2",
+    employer: punctuated("Acme Ltd", employer),
+    title: punctuated("Baker", title),
+    location: punctuated("Leeds, UK", location),
+  })
+
+  expect repost.vacancy == first.vacancy
+  expect postings.open.get(2)?.employer == postings.open.get(1)?.employer
+}
+
+test "punctuation that separates numbers, or names a language, tells jobs apart" {
+  (one, other) = each(
+    ("Teacher, Grade 1-2", "Teacher, Grade 12"),
+    ("Driver B1/2", "Driver B12"),
+    ("Engineer I/II", "Engineer III"),
+    ("C++ Developer", "C Developer"),
+  )
+
+  var postings = Postings()
+  first = postings.add(Posting { ..baker("p1"), title: one })
+  expect postings.add(Posting { ..baker("p2"), title: other }).vacancy != first.vacancy
+}
+
 test "another employer, title or location is another vacancy" {
   var postings = Postings()
   first = postings.add(baker("p1"))
