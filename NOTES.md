@@ -4,8 +4,8 @@
 SPEC.md is a brief, so these were decided without the owner.
 
 1. **What is a repost?** A posting with the same employer, title and location as an earlier one,
-   whatever their case, punctuation, pay or description. So a retitled repost counts as a new
-   vacancy, and two real openings with one title in one place count as one.
+   whatever their case, spacing, punctuation, pay or description. So a retitled repost counts as a
+   new vacancy, and two real openings with one title in one place count as one.
 2. **Is a vacancy ever new again?** No. "At most one digest" is taken to mean forever, even if the
    job is advertised again years later.
 3. **Which postings are "new"?** Those that arrive after the search was first saved.
@@ -33,6 +33,10 @@ SPEC.md is a brief, so these were decided without the owner.
 - A word is a run of letters and digits, with any `+` or `#` that ends it, so C, C++ and C# differ.
   Accents count, and there's no stemming, so "baker" doesn't match "bakers". Text that's written
   without spaces, such as Chinese, matches only from one punctuation mark to the next.
+- In telling reposts and employers apart, punctuation counts only between two numbers, so that
+  "Grade 1-2" isn't "Grade 12" and "I/II" isn't "III", or as the `+` or `#` that ends a word.
+- A vacancy in `old_vacancies`, which an earlier release saved, is recognized by its exact words,
+  and by its other spellings only once it has been reposted with those words.
 - "Remote" is a location like any other.
 - No digest is empty. An applicant with nothing to send stays due, and is offered to the next mailer
   that calls after a match arrives.

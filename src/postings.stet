@@ -39,6 +39,35 @@ pub data Listing {
   words: WordSet,  // those of the title, the employer and the description
 }
 
+pub Listing is store.Row {
+  version = 2
+
+  fn upgrade(take old: ListingV1) -> Listing {
+    Listing {
+      id: old.id,
+      vacancy: old.vacancy,
+      employer: words.run_together(old.employer.words().map(word => copy word)),
+      pay: old.pay,
+      places: old.places,
+      title_words: old.title_words,
+      words: old.words,
+    }
+  }
+}
+
+// Its employer is a key, and not a spelling.
+data ListingV1 {
+  id: Id,
+  vacancy: Vacancy,
+  employer: Text,
+  pay: Pay?,
+  places: List<Text>,
+  title_words: WordSet,
+  words: WordSet,
+}
+
+pub ListingV1 is store.Row
+
 // The terms that a search may look for this listing by.
 pub spec fn Listing.has_term(self, term: Term) -> Bool {
   term == terms.anything
@@ -99,13 +128,14 @@ ListingIndexes is store.Indexes<PostingNumber, Listing> {
 pub type Postings {
   pub readonly latest: PostingNumber = 0,
   pub readonly archive: store.Table<Id, Archived, store.OnDisk> = store.Table(),
-  // by `fingerprint`
-  pub readonly vacancies: store.Table<Text, Vacancy, store.OnDisk> = store.Table(),
+  pub readonly fingerprints: store.Table<Text, Vacancy, store.OnDisk> = store.Table(),
+  // By `old_fingerprint`, as earlier releases saved them. Nothing adds to it.
+  pub readonly old_vacancies: store.Table<Text, Vacancy, store.OnDisk> = store.Table(),
   pub readonly open: store.Table<PostingNumber, Listing, store.InMemory, ListingIndexes> =
     store.Table(),
 }
 
-pub Postings is store.Tables
+pub Postings is store.Tables { old_vacancies as "vacancies" }
 
 pub fn Postings.new() -> Postings { Postings {} }
 
@@ -122,7 +152,7 @@ spec fn Postings.has_valid_archive(self) -> Bool {
       stored.posting.id == id
         and 1 <= stored.number <= @latest
         and stored.posting.fingerprint() returns _
-        and @vacancies.row(stored.posting.fingerprint()) == some(stored.vacancy)
+        and @fingerprints.row(stored.posting.fingerprint()) == some(stored.vacancy)
         and every other: Id {
           if @archive.row(other) is some(second) and second.number == stored.number { other == id }
         }
@@ -142,14 +172,15 @@ spec fn Postings.has_valid_listings(self) -> Bool {
   }
 }
 
-// No two fingerprints share a vacancy.
+// No two fingerprints share a vacancy, and none comes from an earlier release.
 spec fn Postings.has_valid_vacancies(self) -> Bool {
   every fingerprint: Text {
-    if @vacancies.row(fingerprint) is some(vacancy) {
-      Int(vacancy) <= @latest and every other: Text {
-        if @vacancies.row(other) == some(vacancy) { other == fingerprint }
+    @old_vacancies.row(fingerprint) is none
+      and if @fingerprints.row(fingerprint) is some(vacancy) {
+        Int(vacancy) <= @latest and every other: Text {
+          if @fingerprints.row(other) == some(vacancy) { other == fingerprint }
+        }
       }
-    }
   }
 }
 
@@ -163,12 +194,12 @@ pub spec fn Postings.employer_of(self, id: Id) -> Text? {
 }
 
 // To a proof, this is none if working out the key runs out of memory.
-pub fn Posting.employer_key(self) -> Text? { words.key(@employer) }
+pub fn Posting.employer_key(self) -> Text? { words.spelling(@employer) }
 
 pub spec fn is_same_job(a: Posting, b: Posting) -> Bool {
-  words.key(a.employer) == words.key(b.employer)
-    and words.key(a.title) == words.key(b.title)
-    and words.key(a.location) == words.key(b.location)
+  words.spelling(a.employer) == words.spelling(b.employer)
+    and words.spelling(a.title) == words.spelling(b.title)
+    and words.spelling(a.location) == words.spelling(b.location)
 }
 
 // Two postings have one vacancy just if they're for the same job, however long ago either closed.
@@ -199,7 +230,7 @@ pub proof fn reposts_share_an_employer(postings: Postings, a: PostingNumber, b: 
   }
 }
 
-// This holds because no key has a `|`.
+// This holds because no spelling has a `|`.
 proof fn fingerprints_tell_jobs_apart(a: Posting, b: Posting) {
   require a.fingerprint() returns _, b.fingerprint() returns _
   claim (a.fingerprint() == b.fingerprint()) == is_same_job(a, b)
@@ -209,6 +240,10 @@ proof fn fingerprints_tell_jobs_apart(a: Posting, b: Posting) {
 
 // Postings with the same fingerprint are for the same vacancy.
 fn Posting.fingerprint(self) -> Text {
+  "{words.spelling(@employer)}|{words.spelling(@title)}|{words.spelling(@location)}"
+}
+
+fn Posting.old_fingerprint(self) -> Text {
   "{words.key(@employer)}|{words.key(@title)}|{words.key(@location)}"
 }
 
@@ -216,7 +251,7 @@ pub fn Posting.listing(self, vacancy: Vacancy) -> Listing {
   Listing {
     id: @id,
     vacancy,
-    employer: words.key(@employer),
+    employer: words.spelling(@employer),
     pay: @pay,
     places: words.places(@location),
     title_words: WordSet(@title),
@@ -245,8 +280,12 @@ pub fn Postings.add(edit self, posting: Posting, max_open: Int = max_open_postin
   number = @latest + 1
   @latest = number
   fingerprint = posting.fingerprint()
-  if not @vacancies.has(fingerprint) { @vacancies.insert(fingerprint, Vacancy(number)) }
-  vacancy = @vacancies.get(fingerprint) else panic("the vacancy was just added")
+
+  // An old vacancy comes first, since two of them may now have one fingerprint.
+  vacancy = @old_vacancies.get(posting.old_fingerprint())
+    else @fingerprints.get(fingerprint)
+    else Vacancy(number)
+  if not @fingerprints.has(fingerprint) { @fingerprints.insert(fingerprint, vacancy) }
 
   archived = Archived { number, vacancy, posting }
   @archive.insert(posting.id, archived)

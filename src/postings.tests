@@ -72,6 +72,15 @@ test "another employer, title or location is another vacancy" {
   expect postings.add(other).vacancy != first.vacancy
 }
 
+test "the vacancies that an earlier release saved keep their numbers" {
+  var postings = Postings { latest: 2 }
+  postings.old_vacancies.put("sainsbury s|baker|leeds uk", Vacancy(1))
+  postings.old_vacancies.put("sainsburys|baker|leeds uk", Vacancy(2))
+  for n, (employer, vacancy) in [("Sainsbury's", 1), ("Sainsburys", 2), ("Sains-burys", 1)] {
+    expect postings.add(Posting { ..baker("p{n}"), employer }).vacancy == Vacancy(vacancy)
+  }
+}
+
 test "closing is final, and closes only that posting" {
   var postings = Postings()
   for id in ["p1", "p2"] { _ = postings.add(baker(id)) }
@@ -115,9 +124,9 @@ test "the store's rules refuse to forget or renumber a vacancy" {
 
   var after = copy before, tx = saved_state.fake_tx("", Moment.epoch())
   if each(true, false) {
-    after.postings.vacancies.remove(baker("p1").fingerprint())
+    after.postings.fingerprints.remove(baker("p1").fingerprint())
   } else {
-    after.postings.vacancies.put(baker("p1").fingerprint(), Vacancy(2))
+    after.postings.fingerprints.put(baker("p1").fingerprint(), Vacancy(2))
   }
 
   saved_state.run_rules(before, after, edit tx)

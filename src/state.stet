@@ -105,8 +105,7 @@ pub State is saved_state.Stored {
       tx.keeps_rule("a posting is never changed or removed", postings_are_fixed)
     proved require kept_postings_are_fixed
 
-    vacancies_are_fixed =
-      after.postings.vacancies.all_old_rows(before.postings.vacancies, _ => false)
+    vacancies_are_fixed = keeps_vacancies(before.postings, after.postings)
     kept_vacancies_are_fixed =
       tx.keeps_rule("a vacancy's number is never changed or forgotten", vacancies_are_fixed)
     proved require kept_vacancies_are_fixed
@@ -190,6 +189,11 @@ pub State is saved_state.Stored {
       proved require if before.is_valid() { turns_are_kept }
     }
   }
+}
+
+fn keeps_vacancies(before: Postings, after: Postings) -> Bool {
+  after.fingerprints.all_old_rows(before.fingerprints, _ => false)
+    and after.old_vacancies.all_old_rows(before.old_vacancies, _ => false)
 }
 
 fn all_new_digests(before: State, after: State, rule: fn(DigestId, Digest) -> Bool) -> Bool {

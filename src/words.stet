@@ -54,11 +54,37 @@ fn end_word(edit found: List<Text>, edit word: Text, edit suffix: Text) {
 fn is_word_char(c: Char) -> Bool { unicode.category(c).label[0] is 'L' | 'M' | 'N' }
 
 // Two texts have the same key if they have the same words in the same order.
-pub fn key(text: Str) -> Text {
+pub fn key(text: Str) -> Text { split(text).join(" ") }
+
+// Two names have the same spelling if they differ only in case, spacing and punctuation.
+pub fn spelling(name: Str) -> Text {
   claim not result.bytes.has('|')
 
-  split(text).join(" ")
+  run_together(split(name))
 }
+
+// Joins words with nothing between them, except that "1-2" isn't "12" and "I/II" isn't "III".
+pub fn run_together(parts: [Text]) -> Text {
+  claim if every part in parts { not part.bytes.has('|') } { not result.bytes.has('|') }
+
+  var joined = ""
+  for at, part in parts {
+    if at > 0 and would_make_one_number(parts[at - 1], part) { joined.push(' ') }
+    joined.add(part)
+  }
+
+  joined
+}
+
+fn would_make_one_number(left: Str, right: Str) -> Bool {
+  are_digits = left.chars.last() is some(a)
+    and right.chars.first() is some(b)
+    and unicode.is_digit(a)
+    and unicode.is_digit(b)
+  are_digits or (is_roman_numeral(left) and is_roman_numeral(right))
+}
+
+fn is_roman_numeral(word: Str) -> Bool { word.bytes.all(c => c is 'i' | 'v' | 'x') }
 
 // Returns the key of each part of a location, such as "Leeds, UK".
 pub fn places(location: Str) -> List<Text> {
