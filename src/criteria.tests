@@ -21,6 +21,16 @@ test "every word has to be in the title, the employer or the description, as a w
   expect not is_match(Search { words: "york" })
 }
 
+test "a trademark sign, or an accent that's typed for an apostrophe, isn't part of a word" {
+  expect is_match(Search { words: "java" }, Posting { ..baker, title: "Java™ Developer" })
+  expect is_match(Search { words: "Java™" }, Posting { ..baker, title: "Java Developer" })
+  expect is_match(Search { words: "McDonald's" }, Posting { ..baker, employer: "McDonald´s" })
+  expect is_match(
+    Search { locations: ["King's Lynn"] },
+    Posting { ..baker, location: "King´s Lynn" },
+  )
+}
+
 test "a minimum pay leaves out a posting that pays less, or doesn't say" {
   expect is_match(Search { min_pay: 30_000 })
   expect not is_match(Search { min_pay: 30_001 })
