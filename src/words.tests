@@ -19,6 +19,23 @@ test "C, C++ and C# are different words" {
   expect split("sales+marketing #1") == ["sales", "marketing", "1"]
 }
 
+// These are read as the letters that they show, such as Ⓐ, ㈱ and №. Musical notes are left alone.
+fn shows_letters(c: Char) -> Bool {
+  Int(c) is 0x2460..=0x24ff | 0x2e80..=0x2fff | 0x3036 | 0x3192..=0x33ff | 0x1ccd6..=0x1ccef
+      | 0x1d100..=0x1d1ff | 0x1f110..=0x1f169 | 0x1f190..=0x1f2ff
+    or "₨℀℁℃℅℆℉№℡℻﷼\u{2adc}".char_list().has(c)
+}
+
+test "every other symbol and punctuation mark ends a word, and adds nothing to the next" {
+  for code in 0..0x20000 {
+    c = Char.of(u32(code)) else continue
+    if not unicode.is_punctuation_or_symbol(c) or shows_letters(c) { continue }
+    if unicode.nfkc("{c}") is "+" | "#" { continue }
+    expect split("java{c}developer") == ["java", "developer"]
+    expect places("java{c}, {c}developer") == ["java", "developer"]
+  }
+}
+
 test "a location is split at its commas" { expect places("New York,  NY,") == ["new york", "ny"] }
 
 test "whatever the text, no word is empty or has a separator" (text: Text) {
