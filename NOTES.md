@@ -32,7 +32,8 @@ SPEC.md is a brief, so these were decided without the owner.
 ## Other rules
 - A word is a run of letters and digits, with any `+` or `#` that ends it, so C, C++ and C# differ.
   Accents count, and there's no stemming, so "baker" doesn't match "bakers". Text that's written
-  without spaces, such as Chinese, matches only from one punctuation mark to the next.
+  without spaces, such as Chinese, matches only from one punctuation mark to the next. A symbol that
+  shows letters, such as № or ㈱, is read as those letters, but a trademark sign isn't.
 - In telling reposts and employers apart, punctuation counts only between two numbers, so that
   "Grade 1-2" isn't "Grade 12" and "I/II" isn't "III", or as the `+` or `#` that ends a word.
 - A vacancy in `old_vacancies`, which an earlier release saved, is recognized by its exact words,

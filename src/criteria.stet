@@ -10,7 +10,7 @@ pub type Locations = List<Name> where it.size <= 10, "must have at most 10 locat
 
 // Text that's only punctuation is refused, since it would match everything.
 fn is_search_words(text: Str) -> Bool {
-  text.is_empty() or (text.size <= 200 and 1 <= words.split(text).size <= 10)
+  text.is_empty() or (text.size <= 200 and 1 <= words.split_as_written(text).size <= 10)
 }
 
 // A search as the applicant wrote it. A part that's left out accepts any posting.

@@ -244,7 +244,7 @@ fn Posting.fingerprint(self) -> Text {
 }
 
 fn Posting.old_fingerprint(self) -> Text {
-  "{words.key(@employer)}|{words.key(@title)}|{words.key(@location)}"
+  [@employer, @title, @location].map(name => words.split_as_written(name).join(" ")).join("|")
 }
 
 pub fn Posting.listing(self, vacancy: Vacancy) -> Listing {

@@ -73,12 +73,30 @@ test "another employer, title or location is another vacancy" {
 }
 
 test "the vacancies that an earlier release saved keep their numbers" {
-  var postings = Postings { latest: 2 }
+  var postings = Postings { latest: 3 }
   postings.old_vacancies.put("sainsbury s|baker|leeds uk", Vacancy(1))
   postings.old_vacancies.put("sainsburys|baker|leeds uk", Vacancy(2))
-  for n, (employer, vacancy) in [("Sainsbury's", 1), ("Sainsburys", 2), ("Sains-burys", 1)] {
+  postings.old_vacancies.put("bolttm|baker|leeds uk", Vacancy(3))
+  reposts = [("Sainsbury's", 1), ("Sainsburys", 2), ("Sains-burys", 1), ("Bolt™", 3), ("Bolt", 3)]
+  for n, (employer, vacancy) in reposts {
     expect postings.add(Posting { ..baker("p{n}"), employer }).vacancy == Vacancy(vacancy)
   }
+}
+
+test "a listing that an earlier release saved has the same employer as a new one" {
+  listing = Posting { ..baker("p1"), employer: "Acme 24-7 S.A." }.listing(Vacancy(1))
+  Listing { id, vacancy, pay, places, title_words, words: all_words, .. } = copy listing
+  saved = ListingV1 {
+    id,
+    vacancy,
+    employer: "acme 24 7 s a",
+    pay,
+    places,
+    title_words,
+    words: all_words,
+  }
+
+  expect Listing.upgrade(saved) == listing
 }
 
 test "closing is final, and closes only that posting" {

@@ -11,6 +11,20 @@ const max_searches = 10  // for each applicant
 // Only the postings that came later than posting `after` are new to this search.
 pub data SavedSearch { search: Search, criteria: Criteria, after: PostingNumber }
 
+pub SavedSearch is store.Row {
+  version = 2
+
+  fn upgrade(take old: SavedSearchV1) -> SavedSearch {
+    _ = old.criteria
+    SavedSearch { search: old.search, criteria: old.search.criteria(), after: old.after }
+  }
+}
+
+// Its criteria may have a sign such as ™ in a word.
+data SavedSearchV1 { search: Search, criteria: Criteria, after: PostingNumber }
+
+pub SavedSearchV1 is store.Row
+
 pub spec fn SavedSearch.accepts(self, number: PostingNumber, listing: Listing) -> Bool {
   number > @after and @criteria.accepts(listing)
 }

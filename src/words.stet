@@ -4,7 +4,7 @@ import server/store
 import ./fields { Label }
 
 // An employer, a title or a location. It has a word, since one without any couldn't be compared.
-pub type Name = Label where not split(it).is_empty(), "must have a letter or a digit"
+pub type Name = Label where not split_as_written(it).is_empty(), "must have a letter or a digit"
 
 // A word has neither of the separators that join words, in a WordSet and in a fingerprint.
 pub spec fn is_word(word: [u8]) -> Bool { word.size > 0 and has_no_separator(word) }
@@ -16,6 +16,34 @@ spec fn has_no_separator(text: [u8]) -> Bool {
 // Returns the words of a text in order, with their case folded. A word is a run of letters and
 // digits, with any `+` or `#` that ends it, so that C, C++ and C# are different words.
 pub fn split(text: Str) -> List<Text> {
+  claim every word in result { is_word(word) }
+
+  split_as_written(without_signs(text))
+}
+
+// Blanks out the signs that normalizing would make part of a word, as in "Java™" or "McDonald´s".
+// A text that has nothing else keeps them, since a Name has to have a word.
+fn without_signs(text: Str) -> Text {
+  if not text.chars.any(c => is_sign(c)) { return text }
+
+  var rest = ""
+  for c in text.chars {
+    rest.push_char(if is_sign(c) { ' ' } else { c })
+  }
+
+  if split_as_written(rest).is_empty() { text } else { rest }
+}
+
+// A trademark sign, or an accent that stands by itself.
+fn is_sign(c: Char) -> Bool {
+  c is '™' | '℠' | '🅪' | '🅫' | '🅬'
+    or (Int(c) > 127
+      and unicode.is_punctuation_or_symbol(c)
+      and unicode.nfkc("{c}").starts_with(" "))
+}
+
+// Like `split`, but it reads ™ as "tm". Saved data is checked with this, so it can't change.
+pub fn split_as_written(text: Str) -> List<Text> {
   claim every word in result { is_word(word) }
 
   folded = unicode.nfkc(unicode.fold_full(unicode.nfkc(text)))
@@ -88,7 +116,10 @@ fn is_roman_numeral(word: Str) -> Bool { word.bytes.all(c => c is 'i' | 'v' | 'x
 
 // Returns the key of each part of a location, such as "Leeds, UK".
 pub fn places(location: Str) -> List<Text> {
-  unicode.nfkc(location).split(',').map(part => key(part)).filter(place => not place.is_empty())
+  unicode.nfkc(without_signs(location))
+    .split(',')
+    .map(part => key(part))
+    .filter(place => not place.is_empty())
 }
 
 // The different words of a text. They're kept in one string, with a space on each side of each,

@@ -41,6 +41,12 @@ test "a location is split at its commas" { expect places("New York,  NY,") == ["
 test "whatever the text, no word is empty or has a separator" (text: Text) {
   expect split(text).all(word => not word.is_empty() and not word.has(' ') and not word.has('|'))
   expect places(text).is_empty() == split(text).is_empty()
+  expect split(text).is_empty() == split_as_written(text).is_empty()
+}
+
+test "a name that's only a sign still has a word and a place" {
+  name: Name = each("™", "´", "(™), ´", "™\u{fe0f}")
+  expect not split(name).is_empty() and not places(name).is_empty()
 }
 
 test "a WordSet has just its text's words" (text: Text, other: Text) {
