@@ -11,6 +11,10 @@ import ./rejection { Rejection }
 import ./state { database }
 
 pub fn respond(role: Role, request: Request) -> Reply {
+  // No failure is answered as a success.
+  claim result is :error(_) or any run(_, _) returned reply { reply == result }
+  claim before run(caller, asked) { caller == role and identical(asked, request) }
+
   run(role, request) catch e {
     match e {
       Rejection(reason) => problem(reason.name, reason.message)
@@ -41,6 +45,8 @@ fn run(role: Role, request: Request) -> Reply {
   claim before queries.handout(_, id) {
     last change returned :handout(:handed_out(saved)) and saved == id
   }
+
+  claim if succeeds and result is :digest(_) { last change returned :handout(:handed_out(_)) }
 
   if role != access.role_for(request) { fail Rejection.forbidden }
 
