@@ -452,6 +452,27 @@ test "a digest that's confirmed days late uses up the day of its confirmation" {
   })
 }
 
+test "after a clock that ran ahead is put right, whoever was served, woken or added waits for it" {
+  with_server(() => {
+    add_baker("served")
+    expect send("board", about("subscribe", "woken")) == ok
+    expect send("board", save_search("woken", "cooking", `{"words":"cook"}`)) == ok
+    expect send("mailer", next) == nothing_due
+
+    move_clock(day * 30)
+    post("p1", "Acme", "Baker")
+    expect deliver() == ["p1"]
+    add_baker("added")
+    post("p2", "Bolt", "Baker and Cook")
+
+    move_clock(-day * 30)
+    move_clock(day * 29)
+    expect send("mailer", next) == nothing_due
+    move_clock(day * 2)
+    for _ in 0..3 { expect deliver() == ["p2"] }
+  })
+}
+
 test "after a power failure, a repost is still known, and a new match still wakes its applicant" {
   with_server(() => {
     add_baker("ann")
