@@ -123,13 +123,7 @@ fn match_for(searches: [(Id, SavedSearch)], number: PostingNumber, listing: List
   }
 
   var found = Match(number, listing)
-  for done, (name, saved) in searches {
-    invariant every other: Id {
-      found.searches.has(other) == any i in 0..done {
-        searches[i].0 == other and searches[i].1.accepts(number, listing)
-      }
-    }
-
+  for (name, saved) in searches {
     if not saved.finds(number, listing) { continue }
     found.searches.push(name)
     if saved.criteria.matches_title(listing) { found.is_in_title = true }

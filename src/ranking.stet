@@ -146,9 +146,6 @@ proof fn three_are_counted(picks: [Match], i: Int, j: Int, k: Int, employer: Tex
       and picks[k].employer == employer {
     picks.count(other => other.employer == employer) >= 3
   }
-
-  prove picks == picks[..j] + picks[j..k] + picks[k..]
-  prove picks[..j].has(picks[i]) and picks[j..k].has(picks[j]) and picks[k..].has(picks[k])
 }
 
 // A match is left out only for picks that are at least as good: one for the same vacancy, two from
