@@ -628,6 +628,7 @@ test "whatever fails during a confirmation, the digest is either remembered or r
     reply = simulate(() => send("mailer", about_digest("confirm", handout_in(first).digest)))
 
     reconnect()
+    scenarios.wait(10s)  // A confirmation that lost its connection may still be on its way to disk.
     move_clock(day)
     was_saved = history("ann").ids() == ["p1"]
     if reply == ok { expect was_saved }
