@@ -79,7 +79,8 @@ has up to 10 words and 10 locations. Pay is a whole number, in one unit that the
   to be in the title, the employer or the description, in any case. One of its locations has to fit:
   "Leeds" and "UK" fit "Leeds, UK", but "York" doesn't fit "New York". With `min_pay`, the posting
   has to state at least that much.
-- **Reposts.** Postings with the same employer, title and location are one vacancy.
+- **Reposts.** Postings with the same employer, title and location are one vacancy, whatever their
+  case and spacing. "Sainsbury's" and "Sainsburys" are the same too.
 - **Ranking.** First come the postings whose title has all of a matching search's words. Ties go to
   the one that more searches match, then to the higher pay, and then to the newer posting.
 - **Variety.** A digest has up to ten postings, and two from one employer. The rest compete again
@@ -87,7 +88,7 @@ has up to 10 words and 10 locations. Pay is a whole number, in one unit that the
 
 ## What's proved, and what's tested
 Every change to the data goes through `actions.apply`. The proofs cover any series of requests from
-an empty store, with the clock at any time.
+an empty store, with the clock at any time. Upgrading an earlier release's data is only tested.
 
 **Proved of the stored data** (`State.is_valid`, which never runs):
 - Two postings have the same vacancy just if their normalized employer, title and location are the
@@ -130,6 +131,7 @@ an empty store, with the clock at any time.
 - The choice from an applicant's matches has the best first. A match is left out only because ones
   that rank at least as high took its room.
 - A posting matches a search exactly when the words, pay and location do, once they're normalized.
+- `profile` and `history` are answered just if the applicant is known, and `after` is their digest.
 
 **Where the proofs stop.** They take the store library's word for how its tables work, and that a
 change which fails is discarded. They say nothing about a request that panics, runs out of memory or
@@ -139,11 +141,11 @@ in it.
 
 **Only tested:** that shared code, the order of the ranking, the order in which applicants are
 served, that `next` comes to an end, that the rendered digest is what's sent and is the same to the
-byte on a retry, the replies to `post`, `profile` and `history`, which code an error has, parsing,
-signing in, that src/commands.stet adds no edit or refusal of its own, and surviving races, crashes
-and a bad disk. Random histories of all the requests are compared with a plain model, in
-src/handouts.tests.
+byte on a retry, what's in the replies to `post`, `profile` and `history`, the memory that a digest
+needs, which code an error has, parsing, signing in, that src/commands.stet adds no edit or refusal
+of its own, and surviving races, crashes and a bad disk. Random histories of all the requests are
+compared with a plain model, in src/handouts.tests.
 
 slow/load.py times a board with 50,000 applicants and 50,000 postings. On four cores, that took
-335 MB, and about 550 postings or confirmed digests a second. Other writes wait while a digest is
-built, which took four seconds for ten searches that each matched 200,000 postings.
+265 MB, and about 580 postings or confirmed digests a second. Other writes wait while a digest is
+built, which took a second for ten searches that each matched 200,000 short postings.
