@@ -5,7 +5,7 @@ import ./criteria { Search }
 import ./fields { Id }
 import ./handouts
 import ./postings { Archived, Posting }
-import ./protocol { Posted, Request }
+import ./protocol { Posted, Request, SaveSearch }
 import ./state { State }
 
 pub type Outcome = done | posted(Posted) | handout(handouts.Outcome)
@@ -215,6 +215,7 @@ fn post(edit state: State, posting: Posting, now: Moment) -> Archived {
 }
 
 fn save_search(edit state: State, applicant: Id, name: Id, search: Search, now: Moment) {
+  claim succeeds == is_acceptable(old state, :save_search(SaveSearch { applicant, name, search }))
   claim if succeeds and (old state).is_valid() { state.is_valid() }
 
   state.outbox.check_known(applicant)
