@@ -33,6 +33,14 @@ The digest looks like this, on one line:
      "employer":"Acme","title":"Head Baker","location":"Leeds, UK","pay":32000,"description":"",
      "link":""},"searches":["baking"]}]}
 
+**Three things to watch for:**
+- **A clock that runs ahead delays digests until that date,** even once it's put right. That's for
+  whoever was served, woken by a new match or added meanwhile, and no request can reset it.
+- **A mailer's run shouldn't cross midnight (UTC).** Those confirmed just before it can get another
+  digest just after, and those confirmed after it are skipped by the next evening's run.
+- **Very broad searches hold up other writes.** On a full board, a digest for ten searches that
+  match everything takes about a second, and an `unsubscribe` behind 24 of them waited 26 seconds.
+
 ## The protocol
 Each request is a JSON object on one line, with its name in `op`. Each reply is too, with its kind
 in `reply`. The first request is `sign_in`, whose `token` decides the role. Fields in brackets are
