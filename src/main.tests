@@ -1,6 +1,7 @@
 // These tests run the real main on a simulated network, disk and clock.
 import json
 import tasks
+import time
 import server/scenarios {
   day, move_clock, power_loss, set_disk_fault, start, write_bytes, write_bytes_until,
 }
@@ -11,10 +12,11 @@ with scenarios
 const mailers = ["mailer", "another mailer"]
 const ok = `{"reply":"ok"}`
 
+const settings: [Str] = [
+  "--listen", "127.0.0.1:8090", "TOKENS=board:token-of-the-board,mailer:token-of-the-mailer",
+]
+
 fn with_server(scenario: fn()) {
-  settings: [Str] = [
-    "--listen", "127.0.0.1:8090", "TOKENS=board:token-of-the-board,mailer:token-of-the-mailer",
-  ]
   scenarios.run(main, settings: settings, () => {
     connect_clients()
     scenario()
@@ -680,5 +682,43 @@ test "a digest that can't be saved isn't handed out" {
     expect outcome(send("mailer", next)) == "unavailable"
     set_disk_fault(:ok)
     expect deliver() == ["p1"]
+  })
+}
+
+// ## Upgrades
+
+// These are data folders that earlier builds wrote. make.py, beside them, says what's in each.
+const old_data = embed "../test/old/"
+
+// Puts one of them on the disk, and sets the clock to a day when they'd all been written.
+fn with_old_data(name: Str, scenario: fn()) {
+  scenarios.run(main, autostart: false, settings: settings, () => {
+    for (path, contents) in old_data {
+      if path.strip_prefix("{name}/") is some(file) {
+        scenarios.write_file("data/{file}", contents)
+      }
+    }
+
+    morning = time.Date { year: 2100, month: 1, day: 1 }.start_of_day() + 9h
+    move_clock(morning - Moment.from_ms(scenarios.checkpoint().at))
+    scenario()
+  })
+}
+
+fn with_upgraded_server(name: Str, scenario: fn()) {
+  with_old_data(name, () => {
+    start([])
+    connect_clients()
+    scenario()
+  })
+}
+
+test "an employer gets no more room because an earlier build saved some of its postings" {
+  with_upgraded_server("bolt", () => {
+    post("p3", "Bolt™", "Driver")
+    post("p4", "Bolt™", "Porter")
+    expect deliver() == ["p4", "p3"]
+    move_clock(day)
+    expect deliver() == ["p2", "p1"]
   })
 }

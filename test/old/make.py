@@ -1,0 +1,55 @@
+#!/usr/bin/env python3
+"""Makes the data folders beside this file, by running earlier builds of the server.
+
+usage: PORT=7400 make.py BUILDS [NAME...]
+
+BUILDS is a folder that has each build as COMMIT/tmp/main. The tests only read what this saved.
+"""
+import contextlib
+import json
+import os
+import pathlib
+import shutil
+import sys
+import tempfile
+
+HERE = pathlib.Path(__file__).resolve().parent
+os.environ["PROGRAM"] = ""
+sys.path.insert(0, str(HERE.parent / "support"))
+import client
+
+
+@contextlib.contextmanager
+def build(commit):
+    client.COMMAND[0] = f"{sys.argv[1]}/{commit}/tmp/main"
+    with client.server(DATA=data) as process:
+        yield client.Client("board"), client.Client("mailer")
+        process.terminate()
+        assert process.wait() == 0
+
+
+def join(board, applicant, **search):
+    board.expect("ok", "subscribe", applicant=applicant)
+    board.expect("ok", "save_search", applicant=applicant, name="s", search=search)
+
+
+def post(board, id, employer, title, location="Leeds"):
+    board.expect("posted", "post", id=id, employer=employer, title=title, location=location)
+
+
+def bolt():
+    with build("bfb6fad") as (board, _):
+        join(board, "ann")
+        post(board, "p1", "Bolt™", "Baker")
+        post(board, "p2", "Bolt™", "Cook")
+
+
+for make in [bolt]:
+    if sys.argv[2:] and make.__name__ not in sys.argv[2:]:
+        continue
+    with tempfile.TemporaryDirectory() as data:
+        make()
+        folder = HERE / make.__name__
+        shutil.rmtree(folder, ignore_errors=True)
+        # A start makes these again: the room that's held in reserve, and a key that we don't use.
+        shutil.copytree(data, folder, ignore=shutil.ignore_patterns("*room", "state.repeats"))
