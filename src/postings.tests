@@ -1,4 +1,5 @@
 import server/saved_state
+import ./outbox { Entry }
 import ./state { State }
 
 fn baker(id: Id) -> Posting {
@@ -150,4 +151,33 @@ test "the store's rules refuse to forget or renumber a vacancy" {
   saved_state.run_rules(before, after, edit tx)
   expect tx.broken_rule.map(failure => "{failure}")
     == "a vacancy's number is never changed or forgotten"
+}
+
+test "the store's rules refuse a digest with three from one employer, whatever its listings say" {
+  spellings = [["Bolt™", "BOLT"], ["McDonald´s", "McDonalds"]]
+  chosen = List.filled_by(4, _ => each(0, 1))
+
+  var before = State(), entries = List<Entry>()
+  before.outbox.subscribe("ann", Moment.epoch())
+  for n, which in chosen {
+    employer: Text = spellings[which][n % 2]
+    added = before.postings.add(Posting { ..baker("p{n}"), employer, title: "Job {n}" })
+    _ = before.postings.open.update(added.number, listing => { listing.employer = "stale {n}" })
+    entries.push(Entry {
+      posting: "p{n}",
+      number: added.number,
+      vacancy: added.vacancy,
+      searches: [],
+    })
+  }
+
+  var after = copy before, tx = saved_state.fake_tx("", Moment.epoch())
+  after.outbox.hold("new", "ann", entries, Moment.epoch())
+  saved_state.run_rules(before, after, edit tx)
+  if chosen.sum() == 2 {
+    expect tx.broken_rule is none
+  } else {
+    expect tx.broken_rule.map(failure => "{failure}")
+      == "a new digest has at most two postings from one employer"
+  }
 }

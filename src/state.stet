@@ -151,6 +151,10 @@ pub State is saved_state.Stored {
       tx.keeps_rule("an applicant is given each vacancy once", vacancies_are_new)
     proved require kept_vacancies_are_new
 
+    employers_are_limited =
+      all_new_digests(before, after, (_, digest) => limits_employers(digest, before.postings))
+    tx.guard_rule("a new digest has at most two postings from one employer", employers_are_limited)
+
     now: Moment = tx.now
     applicants_are_due =
       all_new_digests(before, after, (_, digest) => is_for_due_applicant(digest, before, now))
@@ -222,6 +226,16 @@ fn has_only_new_vacancies(id: DigestId, digest: Digest, before: State, after: St
     and every j in 0..digest.entries.size {
       every i in 0..j { digest.entries[i].vacancy != digest.entries[j].vacancy }
     }
+}
+
+// This goes by the postings as the board sent them, and not by what any build made of them.
+fn limits_employers(digest: Digest, board: Postings) -> Bool {
+  employers = digest.entries.map(entry => board.archive.get(entry.posting)?.posting.employer_key())
+  every k in 0..employers.size {
+    every j in 0..k {
+      every i in 0..j { employers[i] != employers[k] or employers[j] != employers[k] }
+    }
+  }
 }
 
 fn is_for_due_applicant(digest: Digest, before: State, now: Moment) -> Bool {
