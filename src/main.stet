@@ -14,9 +14,11 @@ import ./access
 import ./commands
 import ./state { database }
 import ./talk
+import ./upgrade
 
-// Every change to the data is a request, so the claims on `actions.apply` cover them all.
-claim never uses saved_state.Database.change except [commands.change]
+// Every change to the data is a request or a step of an upgrade, so the claims on `actions.apply`
+// and `upgrade.step` cover them all.
+claim never uses saved_state.Database.change except [commands.change, upgrade.run]
 
 data Options is cli.Cli {
   listen: net.Address,  // where the job board and the mailers connect
@@ -44,6 +46,9 @@ fn main() {
   // One posting may wake every applicant, and mustn't be refused for that.
   store_options = saved_state.Options { max_change_bytes: system.no_limit }
   with saved_state.Store = saved_state_disk.open(database, store_options) {
-    database.upkeep().run(() => run_listener(options.listen, tokens))
+    database.upkeep().run(() => {
+      upgrade.run()
+      run_listener(options.listen, tokens)
+    })
   }
 }

@@ -705,9 +705,21 @@ fn with_old_data(name: Str, scenario: fn()) {
   })
 }
 
+// Returns the reply to `next` that the earlier build sent.
+fn old_handout() -> Text {
+  (scenarios.read_file("data/handout.json") else panic("it handed nothing out")).trim_end()
+}
+
+// A start returns before the upgrade is over, and the server only listens after that.
+fn start_and_wait() {
+  since = scenarios.checkpoint()
+  start([])
+  scenarios.wait_for(1m, () => since.output().contains("listening"))
+}
+
 fn with_upgraded_server(name: Str, scenario: fn()) {
   with_old_data(name, () => {
-    start([])
+    start_and_wait()
     connect_clients()
     scenario()
   })
@@ -720,5 +732,45 @@ test "an employer gets no more room because an earlier build saved some of its p
     expect deliver() == ["p4", "p3"]
     move_clock(day)
     expect deliver() == ["p2", "p1"]
+  })
+}
+
+test "a held digest stays as it is, even if the earlier build broke the limit in it" {
+  with_upgraded_server("held_four", () => {
+    expect handout_in(old_handout()).ids() == ["p4", "p3", "p2", "p1"]
+    expect send("mailer", next) == old_handout()
+    move_clock(5m)
+    expect deliver() == ["p4", "p3", "p2", "p1"]
+    move_clock(day)
+    expect deliver() == ["p5"]
+  })
+}
+
+test "whatever fails during an upgrade, a match that's gained is offered, and nothing else is" {
+  set_time_limit(120s)
+  with_old_data("java", () => {
+    simulate(() => start_and_wait())
+
+    // A crash starts it again. If it can't save or listen, it exits, and the operator does.
+    scenarios.wait(10s)
+    if not scenarios.program_is_running() { start_and_wait() }
+
+    connect_clients()
+    expect history("ann").digests.map(sent => sent.digest) == [handout_in(old_handout()).digest]
+    handout = handout_in(send("mailer", next))
+    expect handout.applicant == "bob" and handout.ids() == ["p1"]
+    expect send("board", posting("p3", "Bolt™", "Java™ Developer"))
+      == `{"reply":"posted","vacancy":2,"is_repost":true}`
+    expect send("mailer", next) == nothing_due
+  })
+}
+
+test "a later start saves nothing, so it works on a full disk" {
+  with_upgraded_server("bolt", () => {
+    scenarios.send_sigterm()
+    set_disk_fault(:full)
+    start([])
+    reconnect()
+    expect outcome(send("board", about("profile", "ann"))) == "profile"
   })
 }

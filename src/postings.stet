@@ -301,6 +301,14 @@ pub fn Postings.close(edit self, id: Id) {
   @open.remove(archived.number)
 }
 
+// Makes an open posting's listing again, by the current rules.
+pub fn Postings.relist(edit self, number: PostingNumber) {
+  was = @open.get(number) else return
+  stored = @archive.get(was.id) else panic("a posting is never removed")
+  listing = stored.posting.listing(was.vacancy)
+  if listing != was { @open.put(number, listing) }
+}
+
 pub fn Postings.count_open_with(self, term: Term) -> Int { @open.count_by(it => it.term, term) }
 
 pub fn Postings.open_with(

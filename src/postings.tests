@@ -1,6 +1,7 @@
 import server/saved_state
 import ./outbox { Entry }
 import ./state { State }
+import ./upgrade
 
 fn baker(id: Id) -> Posting {
   Posting { id, employer: "Acme Ltd", title: "Baker", location: "Leeds, UK" }
@@ -180,4 +181,44 @@ test "the store's rules refuse a digest with three from one employer, whatever i
     expect tx.broken_rule.map(failure => "{failure}")
       == "a new digest has at most two postings from one employer"
   }
+}
+
+test "an upgrade makes every open listing again, in batches of any size, and keeps the rules" {
+  limit = each(1..=6)
+  var state = State()
+  for n in 1..=6 {
+    _ = state.postings.add(Posting { ..baker("p{n}"), title: "Job {n % 4}" })
+  }
+
+  state.postings.close("p3")
+  current = state.postings.open.all().to_list()
+  for (number, _) in current {
+    _ = state.postings.open.update(number, listing => {
+      listing.employer = "stale"
+      listing.places = ["stale"]
+      listing.words = WordSet("stale")
+      listing.title_words = WordSet("stale")
+    })
+  }
+
+  while state.progress.next_stage() is not :done {
+    var after = copy state, tx = saved_state.fake_tx("", Moment.epoch())
+    upgrade.step(edit after, Moment.epoch(), limit)
+    saved_state.run_rules(state, after, edit tx)
+    expect tx.broken_rule is none
+    state = after
+  }
+
+  expect state.postings.open.all().to_list() == current
+  expect state.postings.count_open_with("stale") == 0
+}
+
+test "the store's rules refuse to give an open listing another posting or vacancy" {
+  var before = State()
+  _ = before.postings.add(baker("p1"))
+
+  var after = copy before, tx = saved_state.fake_tx("", Moment.epoch())
+  after.postings.open.put(1, each(baker("p2").listing(Vacancy(1)), baker("p1").listing(Vacancy(2))))
+  saved_state.run_rules(before, after, edit tx)
+  expect tx.broken_rule is not none
 }

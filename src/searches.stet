@@ -36,7 +36,7 @@ pub fn SavedSearch.finds(self, number: PostingNumber, listing: Listing) -> Bool 
 }
 
 // The applicant, and the search's name.
-type Key = (Id, Id)
+pub type Key = (Id, Id)
 
 data SearchIndexes { term: store.Index<Term> }
 
@@ -98,6 +98,13 @@ pub fn Searches.save(edit self, applicant: Id, name: Id, search: Search, latest:
 }
 
 pub fn Searches.remove(edit self, applicant: Id, name: Id) { @saved.remove((applicant, name)) }
+
+// Makes a search's criteria again, by the current rules.
+pub fn Searches.remake_criteria(edit self, key: Key) {
+  was = @saved.get(key) else return
+  criteria = was.search.criteria()
+  if criteria != was.criteria { @saved.put(key, SavedSearch { ..was, criteria }) }
+}
 
 pub spec fn Searches.are_all_of(self, applicant: Id, listed: [(Id, SavedSearch)]) -> Bool {
   every found in listed { @saved.row((applicant, found.0)) == some(found.1) } and every name: Id {

@@ -5,12 +5,14 @@ import ./applicants { Applicant, DigestId }
 import ./fields { Id }
 import ./outbox { Digest, Entry, Outbox }
 import ./postings { PostingNumber, Postings }
+import ./progress { Progress }
 import ./searches { Searches }
 
 pub type State {
   pub postings: Postings = Postings(),
   pub searches: Searches = Searches(),
   pub outbox: Outbox = Outbox(),
+  pub progress: Progress = Progress {},
 }
 
 pub State is store.Tables
@@ -113,8 +115,9 @@ pub State is saved_state.Stored {
     only_new_postings_open = after.postings.latest >= before.postings.latest
       and after.postings.open.all_changes(
         before.postings.open,
-        (number, _, listing) => listing is none
-          or before.postings.latest < number <= after.postings.latest,
+        (number, was, listing) => listing is none
+          or before.postings.latest < number <= after.postings.latest
+          or (was?.id == listing?.id and was?.vacancy == listing?.vacancy),
       )
     kept_only_new_postings_open =
       tx.keeps_rule("a closed posting never opens again", only_new_postings_open)

@@ -37,6 +37,15 @@ def post(board, id, employer, title, location="Leeds"):
     board.expect("posted", "post", id=id, employer=employer, title=title, location=location)
 
 
+def hand_out(mailer):
+    """Takes a digest, and saves the reply as it came, for a test to compare with."""
+    mailer.stream.write(b'{"op":"next"}\n')
+    mailer.stream.flush()
+    reply = mailer.stream.readline()
+    pathlib.Path(data, "handout.json").write_bytes(reply)
+    return json.loads(reply)["digest"]
+
+
 def bolt():
     with build("bfb6fad") as (board, _):
         join(board, "ann")
@@ -44,7 +53,33 @@ def bolt():
         post(board, "p2", "Bolt™", "Cook")
 
 
-for make in [bolt]:
+# The second build's digest has all four of the employer's postings. It's held, and p5 waits.
+def held_four():
+    with build("bfb6fad") as (board, _):
+        join(board, "ann")
+        post(board, "p1", "McDonald´s", "Baker")
+        post(board, "p2", "McDonald´s", "Cook")
+    with build("bc2c433") as (board, mailer):
+        post(board, "p3", "McDonald´s", "Driver")
+        post(board, "p4", "McDonald´s", "Porter")
+        hand_out(mailer)
+        post(board, "p5", "McDonald´s", "Waiter")
+
+
+# Ann has been given p1. Bob's search missed it, and he's been set aside.
+def java():
+    with build("bfb6fad") as (board, mailer):
+        post(board, "p0", "Acme", "Java™ Tester")
+        join(board, "ann", words="developer")
+        join(board, "bob", words="java")
+        post(board, "p1", "Bolt™", "Java™ Developer")
+        post(board, "p2", "Cogs", "Java™ Architect")
+        board.expect("ok", "close", id="p2")
+        mailer.expect("ok", "confirm", digest=hand_out(mailer))
+        mailer.expect("nothing_due", "next")
+
+
+for make in [bolt, held_four, java]:
     if sys.argv[2:] and make.__name__ not in sys.argv[2:]:
         continue
     with tempfile.TemporaryDirectory() as data:

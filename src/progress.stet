@@ -1,0 +1,23 @@
+// How far the stored data has been brought up to this build's rules. src/upgrade.stet does that.
+import ./fields { Id }
+import ./postings { PostingNumber }
+
+// The edition of the rules that turn a posting into a listing, and a search into criteria. Add one
+// whenever `Posting.listing` or `Search.criteria` changes its answer for any input.
+pub const edition = 1
+
+// The tables are gone through in this order, and each case has the last key that's been done.
+pub type Stage =
+  | listings(PostingNumber?)
+  | searches((Id, Id)?)
+  | applicants(Id?)
+  | compaction
+  | done
+
+// The defaults are for the builds that didn't record this.
+pub data Progress { edition: Int = 0, stage: Stage = :done }
+
+// Whatever was done toward another edition has to be done again.
+pub fn Progress.next_stage(self) -> Stage {
+  if @edition == edition { @stage } else { :listings(none) }
+}

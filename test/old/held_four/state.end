@@ -1,0 +1,2 @@
+
+1645557871 14295 23 2 5121

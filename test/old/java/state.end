@@ -1,0 +1,2 @@
+
+37864434 7031 22 2 5123
