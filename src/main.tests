@@ -735,6 +735,16 @@ test "an employer gets no more room because an earlier build saved some of its p
   })
 }
 
+test "an employer gets no more room from an old vacancy that it shares with another" {
+  with_upgraded_server("split_vacancy", () => {
+    expect deliver() == ["p4", "p3"]
+    move_clock(day)
+    expect deliver() == ["p2"]
+    move_clock(day)
+    expect send("mailer", next) == nothing_due
+  })
+}
+
 test "a held digest stays as it is, even if the earlier build broke the limit in it" {
   with_upgraded_server("held_four", () => {
     expect handout_in(old_handout()).ids() == ["p4", "p3", "p2", "p1"]

@@ -79,7 +79,17 @@ def java():
         mailer.expect("nothing_due", "next")
 
 
-for make in [bolt, held_four, java]:
+# That build read ™ as "tm", so p1 and p4 are one vacancy. Today they're from two employers.
+def split_vacancy():
+    with build("bfb6fad") as (board, _):
+        join(board, "ann")
+        post(board, "p1", "Bolt (TM)", "Baker")
+        post(board, "p2", "Bolt ™", "Cook")
+        post(board, "p3", "Bolt ™", "Driver")
+        post(board, "p4", "Bolt ™", "Baker")
+
+
+for make in [bolt, held_four, java, split_vacancy]:
     if sys.argv[2:] and make.__name__ not in sys.argv[2:]:
         continue
     with tempfile.TemporaryDirectory() as data:

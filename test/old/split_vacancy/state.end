@@ -1,0 +1,2 @@
+
+2527168222 6340 17 2 5121
