@@ -265,7 +265,7 @@ fn entries_for(state: State, applicant: Id, edit looked_at: Int) -> List<Entry> 
 
 fn picks_for(state: State, applicant: Id, edit looked_at: Int) -> List<Match> {
   claim result.size <= 10 and ranking.are_different_vacancies(result)
-  claim if state.postings.is_valid() { ranking.has_at_most_two_per_employer(result) }
+  claim ranking.has_at_most_two_per_employer(result)
   claim every pick in result { matching.is_unsent(state, applicant, pick) }
   claim if state.searches.is_valid() and state.postings.is_valid() {
     every name: Id {

@@ -44,7 +44,7 @@ pub type Shortlist {
   claim every pick in @picks { @offered.has(pick) }
   claim are_different_vacancies(@picks)
   claim is_best_first(@picks)
-  claim if have_one_employer_each(@offered) { has_at_most_two_per_employer(@picks) }
+  claim has_at_most_two_per_employer(@picks)
   claim if have_one_employer_each(@offered) {
     every candidate in @offered { is_covered(candidate, @picks) }
   }
