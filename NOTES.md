@@ -74,6 +74,9 @@ None.
 - The first start may be slow, and has to survive a crash. Later starts are no slower for it.
 - A vacancy in `old_vacancies`, which an earlier release saved, is recognized by its exact words,
   and by its other spellings only once it has been reposted with those words.
+- Such a vacancy may have postings from what are now two employers, as "Bolt ™" and "Bolt (TM)". It
+  still comes once, and counts for the employer of the posting that's sent. A match that one of them
+  pushed out before being replaced by the other waits for the next digest.
 
 ### The server
 - Closing, unsubscribing, removing a search and confirming still work when memory is full.

@@ -54,21 +54,46 @@ pub fn Shortlist.new() -> Shortlist { Shortlist {} }
 pub fn Shortlist.offer(edit self, candidate: Match) {
   claim @offered == old @offered + [candidate]
 
-  spec before = @picks
   @offered = proof_only(@offered + [candidate])
-  if find_rival(@picks, candidate) is some(at) {
-    if @picks[at].rank() >= candidate.rank() { return }
+
+  // A vacancy that an earlier build numbered may have postings from two employers. Taking the
+  // other's place then makes no room at the candidate's own.
+  if @picks.find_where(pick => pick.vacancy == candidate.vacancy) is some(at)
+      and @picks[at].employer != candidate.employer {
+    ahead =
+      @picks.count(pick => pick.employer == candidate.employer and pick.rank() >= candidate.rank())
+    if @picks[at].rank() >= candidate.rank() or ahead >= max_per_employer { return }
     _ = @picks.remove(at)
   }
 
-  place = @picks.find_where(pick => pick.rank() < candidate.rank()) else @picks.size
-  @picks.insert(place, candidate)
-  prove takes_place_fairly(candidate, before, @picks)
+  spec before = @picks
+  if not compete(edit @picks, candidate) { return }
   prove every other in old @offered {
     if have_one_employer_each(@offered) { is_covered(other, @picks) }
   } by {
     stays_covered(other, candidate, before, @picks)
   }
+}
+
+// Adds the candidate if there's room, or if it beats its rival. Returns whether it did.
+fn compete(edit picks: List<Match>, candidate: Match) -> Bool {
+  proved require picks.size <= 10 and is_best_first(picks) and are_different_vacancies(picks)
+  proved require has_at_most_two_per_employer(picks)
+  proved require every pick in picks { is_consistent(pick, candidate) }
+
+  claim is_best_first(picks) and are_different_vacancies(picks)
+  claim has_at_most_two_per_employer(picks)
+  claim if result { takes_place_fairly(candidate, old picks, picks) }
+  claim if not result { picks == old picks and is_covered(candidate, picks) }
+
+  if find_rival(picks, candidate) is some(at) {
+    if picks[at].rank() >= candidate.rank() { return false }
+    _ = picks.remove(at)
+  }
+
+  place = picks.find_where(pick => pick.rank() < candidate.rank()) else picks.size
+  picks.insert(place, candidate)
+  true
 }
 
 // Returns the position of the pick that would have to make way, or none if there's room.

@@ -44,6 +44,23 @@ test "a repost takes none of its employer's room" {
   expect chosen(from_acme) == [3, 1]
 }
 
+test "a vacancy with two employers comes once, and counts for the employer of the one that's sent" {
+  bolts = [3, 5].map(number => Match { ..plain(number), employer: "bolt" })
+  cases: List<(Int, Int, List<Int>)> = [
+    (1, 6, [6, 5]),
+    (1, 4, [5, 4]),
+    (1, 2, [5, 3, 1]),
+    (7, 6, [7, 5, 3]),
+  ]
+  for (from_acme, from_bolt, expected) in cases {
+    shared = [(from_acme, "acme"), (from_bolt, "bolt")].map(((number, employer)) => {
+      Match { ..plain(number), employer, vacancy: Vacancy(9) }
+    })
+
+    expect chosen(bolts + shared) == expected
+  }
+}
+
 test "a digest has the ten best" {
   expect chosen(List.filled_by(12, i => plain(i + 1))) == [12, 11, 10, 9, 8, 7, 6, 5, 4, 3]
   expect chosen([]) == []
