@@ -24,7 +24,7 @@ pub fn Search.criteria(self) -> Criteria {
 
   Criteria {
     words: words.split(@words),
-    locations: @locations.map(location => words.places(location)),
+    locations: @locations.map(location => words.wanted_places(location)),
     min_pay: @min_pay,
   }
 }

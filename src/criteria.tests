@@ -45,6 +45,26 @@ test "one of the locations has to fit, in each of its parts" {
   expect not is_match(Search { locations: ["Albany, NY"] })
 }
 
+fn fits(wanted: Name, location: Name) -> Bool {
+  is_match(Search { locations: [wanted] }, Posting { ..baker, location })
+}
+
+test "a location fits a whole piece of a posting's, however either is punctuated" {
+  expect fits("London", "London (Hybrid)") and fits("UK", "Leeds, U.K.")
+  expect fits("York", "Leeds; York") and fits("York", "Leeds | York")
+  expect not fits("York", "New York (Hybrid)")
+  expect fits("Stoke on Trent", "Stoke-on-Trent [Hybrid]")
+  expect not fits("Stoke", "Stoke-on-Trent [Hybrid]")
+  expect fits("Washington, DC", "Washington, D.C.")
+  expect fits("東京", "東京、日本") and fits("東京", "東京（在宅）")
+  expect not fits("Zone 12", "Zone 1-2")
+}
+
+test "the limits that README.md gives for locations" {
+  expect not fits("Leeds", "Leeds LS1 4AP") and not fits("izmir", "İZMİR")
+  expect not fits("Leeds/York", "Leeds") and not fits("Remote (UK)", "Remote, UK")
+}
+
 test "a search's words can't be just punctuation, or too many" {
   expect SearchWords.of("???") is none
   expect SearchWords.of("a ".repeat(10)) is not none

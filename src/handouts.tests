@@ -17,10 +17,11 @@ const titles: List<Text> = ["baker", "cook", "head baker", "head cook"]
 
 const towns: List<Text> = [
   "leeds", "york", "Leeds, UK", "leeds uk", "York, UK", "New York, NY", "Leeds, NY",
+  "Leeds (U.K.)", "Leeds - UK", "Leeds/York", "New-York [NY]",
 ]
 
 const wanted_towns: List<Text> = [
-  "leeds", "york", "uk", "new york", "leeds, uk", "UK, York", "york, ny",
+  "leeds", "york", "uk", "new york", "leeds, uk", "UK, York", "york, ny", "Leeds (UK)",
 ]
 
 const descriptions: List<Text> = ["", "nights", "baker wanted"]
@@ -50,8 +51,12 @@ type Model {
 
 fn day_of(now: Moment) -> Int { now.seconds() / 86_400 }
 
+fn letters(text: Str) -> Text {
+  text.lower_ascii().bytes.filter(c => c.is_letter()).utf8_lossy()
+}
+
 fn vacancy_of(posting: Posting) -> Text {
-  "{posting.employer}/{posting.title}/{posting.location}".lower_ascii().replace(",", "")
+  "{letters(posting.employer)}/{letters(posting.title)}/{letters(posting.location)}"
 }
 
 fn has_words(text: Str, search: Search) -> Bool {
@@ -59,8 +64,11 @@ fn has_words(text: Str, search: Search) -> Bool {
 }
 
 fn is_within(location: Str, wanted: Str) -> Bool {
-  wanted.split_text(", ")
-    .all(part => ", {location},".lower_ascii().contains(", {part},".lower_ascii()))
+  var cut: Text = location
+  for mark in ["(", ")", "[", "]", "/", " - "] { cut = cut.replace(mark, ",") }
+
+  places = "{location},{cut}".split(',').map(place => letters(place))
+  wanted.split(',').all(part => places.has(letters(part)))
 }
 
 fn fits(search: Search, posting: Posting) -> Bool {

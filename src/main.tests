@@ -58,13 +58,13 @@ fn outcome(reply: Str) -> Text {
   message.at("code").as_text() else message.at("reply").as_text() else panic("not a reply")
 }
 
-fn posting(id: Str, employer: Str, title: Str) -> Text {
+fn posting(id: Str, employer: Str, title: Str, location: Str = "Leeds") -> Text {
   json.object()
     .put("op", "post")
     .put("id", id)
     .put("employer", employer)
     .put("title", title)
-    .put("location", "Leeds")
+    .put("location", location)
     .finish()
 }
 
@@ -86,14 +86,19 @@ fn about_digest(op: Str, digest: Str) -> Text {
   json.object().put("op", op).put("digest", digest).finish()
 }
 
+fn add_applicant(applicant: Str, search: Str) {
+  expect send("board", about("subscribe", applicant)) == ok
+  expect send("board", save_search(applicant, "s", search)) == ok
+}
+
 // Subscribes an applicant who has one search, for bakers.
 fn add_baker(applicant: Str) {
   expect send("board", about("subscribe", applicant)) == ok
   expect send("board", save_search(applicant, "baking", `{"words":"baker"}`)) == ok
 }
 
-fn post(id: Str, employer: Str, title: Str) {
-  expect outcome(send("board", posting(id, employer, title))) == "posted"
+fn post(id: Str, employer: Str, title: Str, location: Str = "Leeds") {
+  expect outcome(send("board", posting(id, employer, title, location))) == "posted"
 }
 
 fn close(id: Str) {
@@ -491,6 +496,47 @@ test "after a power failure, a repost is still known, and a new match still wake
   })
 }
 
+// ## Matching
+
+test "a location finds the ways of writing it" {
+  with_server(() => {
+    cases: List<(Text, List<Text>)> = [
+      (`{"locations":["Remote"]}`, ["p4", "p3", "p2", "p1"]),
+      (`{"locations":["UK"]}`, ["p5", "p2", "p1"]),
+      (`{"locations":["Remote, UK"]}`, ["p2", "p1"]),
+      (`{"locations":["Remote UK"]}`, ["p2", "p1"]),
+    ]
+    (search, expected) = cases[each(0..cases.size)]
+    add_applicant("ann", search)
+    expect send("mailer", next) == nothing_due
+    for n, location in [
+      "Remote (UK)",
+      "Remote - UK",
+      "United Kingdom (Remote)",
+      "Leeds/Remote",
+      "Remote Islands, UK",
+    ] {
+      post("p{n + 1}", "Employer {n}", "Baker", location)
+    }
+
+    expect deliver() == expected
+  })
+}
+
+test "sharing a place doesn't make a repost" {
+  with_server(() => {
+    add_applicant("ann", `{"locations":["Remote"]}`)
+    for n, location in ["Remote (UK)", "Remote - UK", "Remote"] {
+      reply = send("board", posting("p{n + 1}", "Acme", "Baker", location))
+      expect json.try_decode<Reply>(reply) is some(:posted(posted)) and posted.is_repost == (n == 1)
+    }
+
+    expect deliver() == ["p3", "p2"]
+    move_clock(day)
+    expect send("mailer", next) == nothing_due
+  })
+}
+
 // ## History
 
 test "an applicant's history has just their own confirmed digests" {
@@ -772,6 +818,26 @@ test "whatever fails during an upgrade, a match that's gained is offered, and no
     expect send("board", posting("p3", "Bolt™", "Java™ Developer"))
       == `{"reply":"posted","vacancy":2,"is_repost":true}`
     expect send("mailer", next) == nothing_due
+  })
+}
+
+test "an upgrade offers the open postings that a location gains, from the search's starting point" {
+  with_upgraded_server("remote", () => {
+    expect deliver() == ["p1"]
+    move_clock(day)
+    expect send("mailer", next) == nothing_due
+  })
+}
+
+test "an old search for a place of two words finds old postings and new, past the first batch" {
+  with_upgraded_server("crowd", () => {
+    handout = handout_in(send("mailer", next))
+    expect handout.applicant == "zoe" and handout.ids() == ["gained", "fitted"]
+    expect send("mailer", about_digest("confirm", handout.digest)) == ok
+    move_clock(day)
+    expect send("mailer", next) == nothing_due
+    post("new", "Cogs", "Baker", "New York")
+    expect deliver() == ["new"]
   })
 }
 

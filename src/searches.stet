@@ -15,12 +15,11 @@ pub SavedSearch is store.Row {
   version = 2
 
   fn upgrade(take old: SavedSearchV1) -> SavedSearch {
-    _ = old.criteria
-    SavedSearch { search: old.search, criteria: old.search.criteria(), after: old.after }
+    SavedSearch { search: old.search, criteria: old.criteria, after: old.after }
   }
 }
 
-// Its criteria may have a sign such as ™ in a word.
+// Its criteria are out of date, and src/upgrade.stet makes them again.
 data SavedSearchV1 { search: Search, criteria: Criteria, after: PostingNumber }
 
 pub SavedSearchV1 is store.Row

@@ -1,4 +1,5 @@
-// Turns what people write into words and places that can be compared.
+// Turns what people write into words and places that can be compared. Those are saved, so a change
+// to any of the answers needs a new `progress.edition`.
 import unicode
 import server/store
 import ./fields { Label }
@@ -28,7 +29,7 @@ fn without_signs(text: Str) -> Text {
 
   var rest = ""
   for c in text.chars {
-    rest.push_char(if is_sign(c) { ' ' } else { c })
+    rest.push_char(if is_sign(c) { '.' } else { c })  // A space could make a dash cut a place.
   }
 
   if split_as_written(rest).is_empty() { text } else { rest }
@@ -81,9 +82,6 @@ fn end_word(edit found: List<Text>, edit word: Text, edit suffix: Text) {
 // Marks count, since they're the vowels of scripts such as Devanagari.
 fn is_word_char(c: Char) -> Bool { unicode.category(c).label[0] is 'L' | 'M' | 'N' }
 
-// Two texts have the same key if they have the same words in the same order.
-pub fn key(text: Str) -> Text { split(text).join(" ") }
-
 // Two names have the same spelling if they differ only in case, spacing and punctuation.
 pub fn spelling(name: Str) -> Text {
   claim not result.bytes.has('|')
@@ -114,12 +112,33 @@ fn would_make_one_number(left: Str, right: Str) -> Bool {
 
 fn is_roman_numeral(word: Str) -> Bool { word.bytes.all(c => c is 'i' | 'v' | 'x') }
 
-// Returns the key of each part of a location, such as "Leeds, UK".
+// Returns the places that a search's location asks for, which are its parts between commas.
+pub fn wanted_places(location: Str) -> List<Text> { spell_places(parts_of(location)) }
+
+// Returns the places that a posting's location is in, which are its parts and their pieces.
 pub fn places(location: Str) -> List<Text> {
-  unicode.nfkc(without_signs(location))
-    .split(',')
-    .map(part => key(part))
-    .filter(place => not place.is_empty())
+  spell_places(parts_of(location).flat_map(part => [part] + pieces_of(part)))
+}
+
+// Normalizing turns full-width marks into the plain ones.
+fn parts_of(location: Str) -> List<Text> {
+  unicode.nfkc(without_signs(location)).split(',').map(part => copy part)
+}
+
+fn pieces_of(part: Str) -> List<Text> {
+  marked = part.replace(" - ", "|").replace(" – ", "|").replace(" — ", "|")
+  unicode
+    .split_where(marked, c => c is '(' | ')' | '[' | ']' | '/' | ';' | '|' | '،' | '、')
+    .map(piece => copy piece)
+}
+
+fn spell_places(written: [Text]) -> List<Text> {
+  var found = List<Text>()
+  for place in written.map(text => spelling(text)) {
+    if not place.is_empty() { found.push_unique(place) }
+  }
+
+  found
 }
 
 // The different words of a text. They're kept in one string, with a space on each side of each,

@@ -1,3 +1,5 @@
+fn key(text: Str) -> Text { split(text).join(" ") }
+
 test "case, punctuation and spacing don't matter" {
   expect key("  Senior  BAKER (Nights)!") == "senior baker nights"
   expect key("Full-time") == key("full time")
@@ -36,17 +38,74 @@ test "every other symbol and punctuation mark ends a word, and adds nothing to t
   }
 }
 
-test "a location is split at its commas" { expect places("New York,  NY,") == ["new york", "ny"] }
+test "a search's location is split only at its commas" {
+  expect wanted_places("New York,  NY,") == ["newyork", "ny"]
+  expect wanted_places("Remote (UK)/Leeds - York，日本、東京") == ["remoteukleedsyork", "日本東京"]
+}
+
+test "a posting's location is cut at brackets, separators and spaced dashes, of either width" {
+  marks: List<Text> = "()[]/;|،、（）［］\u{ff0f}；｜､".char_list().map(c => "{c}")
+  for mark in marks + [" - ", " – ", " — ", "\u{3000}－\u{3000}", "\u{a0}- ", " - – "] {
+    expect places("Ely{mark}York, UK") == ["elyyork", "ely", "york", "uk"]
+  }
+
+  for mark in ["-", "–", "—", " -", "- ", "™- ", " -- ", " ", ".", ":", " & ", "\\", "\{"] {
+    expect places("Ely{mark}York, UK") == ["elyyork", "uk"]
+  }
+}
+
+// The places of the builds up to bc2c433, which were the same for a search and a posting.
+fn old_places(location: Str) -> List<Text> {
+  unicode.nfkc(without_signs(location)).split(',').map(part => key(part)).filter(it => it != "")
+}
+
+const scraps: [Str] = [
+  "a",
+  "B",
+  "i",
+  "V",
+  "1",
+  "２",
+  "c++",
+  "#",
+  "'s",
+  "™",
+  "´",
+  "㈱",
+  "\u{301}",
+  "\u{ad}",
+  " ",
+  ",",
+  "，",
+  "、",
+  "(",
+  ")",
+  "/",
+  "-",
+  " - ",
+  ".",
+]
+
+test "a location that fitted a posting before still fits it" (picks: [u8; 9]) {
+  location = picks.map(pick => scraps[Int(pick) % scraps.size]).join("")
+  for wanted in [location, location.upper_ascii()] + parts_of(location) + old_places(location) {
+    if old_places(wanted).all(place => old_places(location).has(place)) {
+      expect wanted_places(wanted).all(place => places(location).has(place))
+    }
+  }
+}
 
 test "whatever the text, no word is empty or has a separator" (text: Text) {
   expect split(text).all(word => not word.is_empty() and not word.has(' ') and not word.has('|'))
   expect places(text).is_empty() == split(text).is_empty()
+  expect wanted_places(text).is_empty() == split(text).is_empty()
   expect split(text).is_empty() == split_as_written(text).is_empty()
 }
 
 test "a name that's only a sign still has a word and a place" {
   name: Name = each("™", "´", "(™), ´", "™\u{fe0f}")
   expect not split(name).is_empty() and not places(name).is_empty()
+  expect not wanted_places(name).is_empty()
 }
 
 test "a WordSet has just its text's words" (text: Text, other: Text) {

@@ -89,7 +89,29 @@ def split_vacancy():
         post(board, "p4", "Bolt ™", "Baker")
 
 
-for make in [bolt, held_four, java, split_vacancy]:
+def remote():
+    with build("bc2c433") as (board, mailer):
+        post(board, "p0", "Acme", "Baker", "Remote (US)")
+        join(board, "ann", locations=["Remote"])
+        post(board, "p1", "Bolt", "Baker", "Remote (UK)")
+        post(board, "p2", "Cogs", "Baker", "Remote (EU)")
+        board.expect("ok", "close", id="p2")
+        mailer.expect("nothing_due", "next")
+
+
+# Zoe, her search and her postings each come after more rows than one batch takes.
+def crowd():
+    with build("bc2c433") as (board, mailer):
+        for n in range(101):
+            join(board, f"a{n}", locations=["Las Vegas"])
+            post(board, f"p{n}", "Acme", "Baker", "San Diego")
+        join(board, "zoe", locations=["New York"])
+        mailer.expect("nothing_due", "next")
+        post(board, "fitted", "Acme", "Baker", "New York, NY")
+        post(board, "gained", "Bolt", "Baker", "New York (Hybrid)")
+
+
+for make in [bolt, held_four, java, split_vacancy, remote, crowd]:
     if sys.argv[2:] and make.__name__ not in sys.argv[2:]:
         continue
     with tempfile.TemporaryDirectory() as data:

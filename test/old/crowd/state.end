@@ -1,0 +1,2 @@
+
+3798040049 45842 320 2 5564
