@@ -23,7 +23,7 @@ pub fn Search.criteria(self) -> Criteria {
   claim result.is_valid()
 
   Criteria {
-    words: words.split(@words),
+    words: words.split_search(@words),
     locations: @locations.map(location => words.wanted_places(location)),
     min_pay: @min_pay,
   }

@@ -31,6 +31,13 @@ test "a trademark sign, or an accent that's typed for an apostrophe, isn't part 
   )
 }
 
+test "a name is found with or without its 's, but not without another apostrophe" {
+  expect is_match(Search { words: "mcdonalds" }, Posting { ..baker, employer: "McDonald´s" })
+  expect is_match(Search { words: "O'Brien" }, Posting { ..baker, employer: "O'Brien's" })
+  expect not is_match(Search { words: "loreal" }, Posting { ..baker, employer: "L'Oreal" })
+  expect not is_match(Search { words: "O'Brien's" }, Posting { ..baker, employer: "O'Brien" })
+}
+
 test "a minimum pay leaves out a posting that pays less, or doesn't say" {
   expect is_match(Search { min_pay: 30_000 })
   expect not is_match(Search { min_pay: 30_001 })
@@ -69,4 +76,6 @@ test "a search's words can't be just punctuation, or too many" {
   expect SearchWords.of("???") is none
   expect SearchWords.of("a ".repeat(10)) is not none
   expect SearchWords.of("a ".repeat(11)) is none
+  expect SearchWords.of("a's ".repeat(5)) is not none
+  expect SearchWords.of("a's ".repeat(5) + "b") is none
 }

@@ -24,8 +24,12 @@ const wanted_towns: List<Text> = [
   "leeds", "york", "uk", "new york", "leeds, uk", "UK, York", "york, ny", "Leeds (UK)",
 ]
 
-const descriptions: List<Text> = ["", "nights", "baker wanted"]
-const wanted_words: List<Text> = ["", "", "baker", "head", "cook nights", "acme"]
+const descriptions: List<Text> = ["", "nights", "baker wanted", "a baker's job", "bakers"]
+
+const wanted_words: List<Text> = [
+  "", "", "baker", "head", "cook nights", "acme", "baker's", "bakers",
+]
+
 const pays: [Int?] = [none, none, 10, 20]
 
 // ## The model
@@ -60,7 +64,8 @@ fn vacancy_of(posting: Posting) -> Text {
 }
 
 fn has_words(text: Str, search: Search) -> Bool {
-  search.words.words().all(word => " {text} ".lower_ascii().contains(" {word} "))
+  both_ways = " {text.replace("'s", " s")} {text.replace("'s", "s")} ".lower_ascii()
+  search.words.replace("'s", "s").words().all(word => both_ways.contains(" {word} "))
 }
 
 fn is_within(location: Str, wanted: Str) -> Bool {

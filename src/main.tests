@@ -537,6 +537,41 @@ test "sharing a place doesn't make a repost" {
   })
 }
 
+test "a search finds children's and childrens by either, and is shown as it was typed" {
+  with_server(() => {
+    cases: List<(Text, List<Text>)> = [
+      ("childrens nurse", ["p3", "p2", "p1"]),
+      ("children's nurse", ["p3", "p2", "p1"]),
+      ("children nurse", ["p4", "p2", "p1"]),
+    ]
+    (words, expected) = cases[each(0..cases.size)]
+    add_applicant("ann", json.object().put("words", words).finish())
+    expect send("mailer", next) == nothing_due
+    for n, title in [
+      "Children's Nurse", "CHILDREN’S NURSE", "Childrens Nurse", "Nurse for Children",
+    ] {
+      post("p{n + 1}", "Employer {n}", title)
+    }
+
+    expect deliver() == expected
+    expect send("board", about("profile", "ann")).contains("\"words\":\"{words}\"")
+  })
+}
+
+test "a title with children's ranks as one with childrens" {
+  with_server(() => {
+    add_applicant("ann", `{"words":"childrens nurse"}`)
+    for request in [
+      `{"op":"post","id":"p1","employer":"A","title":"Children's Nurse","location":"Ely","pay":20000}`,
+      `{"op":"post","id":"p2","employer":"B","title":"Nurse","location":"Ely","pay":30000,"description":"childrens ward"}`,
+    ] {
+      expect outcome(send("board", request)) == "posted"
+    }
+
+    expect deliver() == ["p1", "p2"]
+  })
+}
+
 // ## History
 
 test "an applicant's history has just their own confirmed digests" {
@@ -838,6 +873,18 @@ test "an old search for a place of two words finds old postings and new, past th
     expect send("mailer", next) == nothing_due
     post("new", "Cogs", "Baker", "New York")
     expect deliver() == ["new"]
+  })
+}
+
+test "an upgrade keeps a held digest to the byte, and then offers what the search's words gain" {
+  with_upgraded_server("childrens", () => {
+    held = handout_in(old_handout())
+    expect held.ids() == ["p1"]
+    expect send("mailer", about_digest("retry", held.digest)) == old_handout()
+    expect send("mailer", about_digest("confirm", held.digest)) == ok
+    expect send("mailer", next) == nothing_due
+    move_clock(day)
+    expect deliver() == ["p3", "p2"]
   })
 }
 

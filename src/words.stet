@@ -82,6 +82,42 @@ fn end_word(edit found: List<Text>, edit word: Text, edit suffix: Text) {
 // Marks count, since they're the vowels of scripts such as Devanagari.
 fn is_word_char(c: Char) -> Bool { unicode.category(c).label[0] is 'L' | 'M' | 'N' }
 
+// Like `split`, but "children's" is the one word "childrens".
+pub fn split_search(text: Str) -> List<Text> {
+  claim every word in result { is_word(word) }
+
+  split(join_possessives(text))
+}
+
+// Leaves out each apostrophe that comes between a letter and an s that ends its word.
+fn join_possessives(text: Str) -> Text {
+  var joined = "", from = 0
+  for (at, c) in unicode.char_indices(text) {
+    if not is_apostrophe(c) { continue }
+    next = at + c.utf8_size()
+    if ends_in_letter(text[..at]) and starts_with_lone_s(text[next..]) {
+      joined.add(text[from..at])
+      from = next
+    }
+  }
+
+  joined + text[from..]
+}
+
+// The last is the full-width form of the first.
+fn is_apostrophe(c: Char) -> Bool { c is '\'' | '’' | '´' | '\u{ff07}' }
+
+// A mark counts, as the accent or the vowel of the letter before it.
+fn ends_in_letter(text: Str) -> Bool {
+  shown = unicode.split_suffix_where(text, c => unicode.is_default_ignorable(c)).0
+  shown.chars.last() is some(c) and unicode.category(c).label[0] is 'L' | 'M'
+}
+
+fn starts_with_lone_s(text: Str) -> Bool {
+  run = unicode.split_prefix_where(text, c => not c.is_space() and not is_apostrophe(c)).0
+  run.chars.first() is some(c) and is_word_char(c) and split(run).first() == some("s")
+}
+
 // Two names have the same spelling if they differ only in case, spacing and punctuation.
 pub fn spelling(name: Str) -> Text {
   claim not result.bytes.has('|')
@@ -141,14 +177,18 @@ fn spell_places(written: [Text]) -> List<Text> {
   found
 }
 
-// The different words of a text. They're kept in one string, with a space on each side of each,
-// since the store copies a row to read it, and a Set would take an allocation for each word.
+// The different words of a text, where "Children's" has "childrens" as well as "children" and "s".
+// They're kept in one string, with a space on each side of each, since the store copies a row to
+// read it, and a Set would take an allocation for each word.
 pub type WordSet { spaced: Text }
 
 pub WordSet is store.Row
 
 pub fn WordSet.new(text: Str) -> WordSet {
-  WordSet { spaced: " {Set.of(split(text)).keys().join(" ")} " }
+  var found = Set.of(split(text))
+  joined = join_possessives(text)
+  if joined != text { found.extend(split(joined)) }
+  WordSet { spaced: " {found.keys().join(" ")} " }
 }
 
 pub spec fn WordSet.holds(self, word: [u8]) -> Bool { @spaced.bytes.contains([' '] + word + [' ']) }

@@ -100,16 +100,76 @@ test "whatever the text, no word is empty or has a separator" (text: Text) {
   expect places(text).is_empty() == split(text).is_empty()
   expect wanted_places(text).is_empty() == split(text).is_empty()
   expect split(text).is_empty() == split_as_written(text).is_empty()
+  expect split_search(text).is_empty() == split(text).is_empty()
 }
 
 test "a name that's only a sign still has a word and a place" {
   name: Name = each("™", "´", "(™), ´", "™\u{fe0f}")
   expect not split(name).is_empty() and not places(name).is_empty()
-  expect not wanted_places(name).is_empty()
+  expect not wanted_places(name).is_empty() and not split_search(name).is_empty()
 }
 
-test "a WordSet has just its text's words" (text: Text, other: Text) {
+test "a WordSet has just its text's words, and those of a search for it" (text: Text, other: Text) {
   set = WordSet(text)
-  for word in split(text) + split(other) { expect set.has(word) == split(text).has(word) }
-  expect set.list().size == Set.of(split(text)).size
+  own = split(text) + split_search(text)
+  for word in own + split(other) { expect set.has(word) == own.has(word) }
+  expect set.list().size == Set.of(own).size
+}
+
+test "a letter, an apostrophe and an s end one word in a search, and add one to a posting" {
+  text =
+    "Children{each("'", "’", "´", "\u{ff07}")}{each("s", "S", "ｓ")}{each("", ".", "™", "'", " ")}"
+  expect split_search(text) == ["childrens"]
+  expect WordSet(text).list() == ["children", "s", "childrens"]
+}
+
+test "only the apostrophe before a word's last s is left out" {
+  expect split_search("O'Brien's") == ["o", "briens"]
+  expect split_search("women's+men's/kid's-club") == ["womens", "mens", "kids", "club"]
+  expect split_search("Cafe\u{301}'s") == ["cafés"]
+  expect split_search("men\u{ad}'s") == ["mens"]
+  for text in [
+    "L'Oreal",
+    "O'Sullivan",
+    "nurses' station",
+    "1990's",
+    "C++'s",
+    "Java™'s",
+    "Java™s",
+    "'s",
+    "a 's",
+    "a' s",
+    "a''s",
+    "a'-s",
+    "a's2",
+    "a's#",
+    "a's\u{301}",
+    "a's\u{ad}b",
+    "a‘s",
+    "a`s",
+    "´",
+    "a´",
+  ] {
+    expect split_search(text) == split(text)
+  }
+}
+
+// The rule as it's worded, for a text that's just these characters.
+fn model_search_words(text: Str) -> List<Text> {
+  padded = " {text}  ".lower_ascii()
+  var plain = ""
+  for at in 1..padded.size - 2 {
+    is_dropped =
+      padded[at - 1].is_letter() and padded[at..].starts_with("'s") and padded[at + 2] is ' ' | '\''
+    if not is_dropped { plain.add(padded[at..at + 1]) }
+  }
+
+  plain.replace("'", " ").words().map(word => copy word)
+}
+
+test "a search's words are as the rule says, wherever the apostrophes are" (picks: [u8; 10]) {
+  text = picks.map(pick => ["a", "s", "S", "1", " ", "'", "'s"][Int(pick) % 7]).join("")
+  for apostrophe in ["'", "’"] {
+    expect split_search(text.replace("'", apostrophe)) == model_search_words(text)
+  }
 }

@@ -111,7 +111,16 @@ def crowd():
         post(board, "gained", "Bolt", "Baker", "New York (Hybrid)")
 
 
-for make in [bolt, held_four, java, split_vacancy, remote, crowd]:
+def childrens():
+    with build("bc2c433") as (board, mailer):
+        join(board, "bob", words="children's nurse")
+        post(board, "p1", "Acme", "Children's Nurse")
+        hand_out(mailer)
+        post(board, "p2", "Bolt", "Children's Nurse")
+        post(board, "p3", "Cogs", "Childrens Nurse")
+
+
+for make in [bolt, held_four, java, split_vacancy, remote, crowd, childrens]:
     if sys.argv[2:] and make.__name__ not in sys.argv[2:]:
         continue
     with tempfile.TemporaryDirectory() as data:

@@ -1,0 +1,2 @@
+
+1361213162 6972 18 2 5564
