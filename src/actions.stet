@@ -28,6 +28,12 @@ pub fn apply(
     changes_turns_as_asked(old state, state, request, result, now)
   }
 
+  // These two hold on an earlier build's data too.
+  claim if succeeds and (old state).has_true_progress() { state.has_true_progress() }
+  claim if succeeds and (old state).is_upgraded() and result is :handout(:handed_out(id)) {
+    handouts.is_held_or_limited(old state, state, id)
+  }
+
   // A new digest has just what its applicant's own searches match.
   claim if succeeds and (old state).is_valid() and result is :handout(:handed_out(id)) {
     handouts.is_held_or_owed(old state, state, id)

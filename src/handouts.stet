@@ -5,7 +5,7 @@ import ./matching
 import ./outbox { Entry }
 import ./postings { PostingNumber, Vacancy }
 import ./ranking { Match }
-import ./state { are_varied, State }
+import ./state { are_varied, no_three_share_an_employer, State }
 
 // Other writers wait for a change, so one gives up its turn after looking at this many.
 const applicants_per_change = 200
@@ -32,6 +32,10 @@ pub fn hand_out_next(edit state: State, now: Moment, new_id: fn() -> DigestId) -
   claim if succeeds and result is :nobody_ready { state.outbox.has_nobody_ready(now) }
   claim if succeeds and (old state).is_valid() and result is :handed_out(id) {
     is_held_or_owed(old state, state, id)
+  }
+
+  claim if succeeds and (old state).is_upgraded() and result is :handed_out(id) {
+    is_held_or_limited(old state, state, id)
   }
 
   claim every id: DigestId {
@@ -82,6 +86,7 @@ pub fn hand_out_next(edit state: State, now: Moment, new_id: fn() -> DigestId) -
 // This and the next two only pass an edit on. Their claims split the proof into smaller ones.
 pub fn retry(edit state: State, id: DigestId, now: Moment) {
   claim succeeds == (old state).outbox.may_hand_out(id)
+  claim if succeeds { state.outbox.may_hand_out(id) }
   claim every who: Id {
     state.outbox.is_known(who) == (old state).outbox.is_known(who)
   }
@@ -96,6 +101,10 @@ pub fn retry(edit state: State, id: DigestId, now: Moment) {
 
 fn hold(edit state: State, id: DigestId, applicant: Id, entries: List<Entry>, now: Moment) {
   claim succeeds == (old state).outbox.is_known(applicant)
+  claim if succeeds and (old state).outbox.is_subscribed(applicant) {
+    state.outbox.may_hand_out(id)
+  }
+
   claim every who: Id {
     state.outbox.is_known(who) == (old state).outbox.is_known(who)
   }
@@ -163,6 +172,10 @@ fn find_turn(state: State, now: Moment, edit caught_up: List<Id>) -> Turn? {
     are_varied(state.postings, entries)
   }
 
+  claim if succeeds and state.is_upgraded() and result is some(:build(_, entries)) {
+    no_three_share_an_employer(state.postings, entries)
+  }
+
   var looked_at = 0
   for applicant in state.outbox.ready(now, applicants_per_change) {
     if state.outbox.applicant(applicant).phase is :holding(held) { return :retry(held) }
@@ -207,6 +220,13 @@ pub spec fn is_held_or_owed(before: State, after: State, id: DigestId) -> Bool {
       or are_owed(before, digest.applicant, digest.entries))
 }
 
+// A digest that's handed out was already stored, or else has at most two from one employer.
+pub spec fn is_held_or_limited(before: State, after: State, id: DigestId) -> Bool {
+  after.outbox.digests.row(id) is some(digest)
+    and (before.outbox.digests.row(id) is not none
+      or no_three_share_an_employer(before.postings, digest.entries))
+}
+
 // Each entry names just the applicant's searches that match it, and there's at least one. A match
 // is left out only if there are ten entries, two from its employer or one for its vacancy.
 spec fn are_owed(state: State, applicant: Id, entries: [Entry]) -> Bool {
@@ -247,10 +267,12 @@ fn entries_for(state: State, applicant: Id, edit looked_at: Int) -> List<Entry> 
     are_varied(state.postings, result)
   }
 
+  claim if state.is_upgraded() { no_three_share_an_employer(state.postings, result) }
+
   picks = picks_for(state, applicant, edit looked_at)
   entries = picks.map(pick => entry_for(pick))
   proof ranking.no_three_share_an_employer(picks)
-  prove if state.postings.is_valid() {
+  prove if state.postings.is_valid() or state.is_upgraded() {
     every i in 0..picks.size {
       state.postings.employer_of(entries[i].posting) == some(picks[i].employer)
     }

@@ -184,6 +184,15 @@ spec fn Postings.has_valid_vacancies(self) -> Bool {
   }
 }
 
+// The posting isn't open, or its listing is what the current rules make of it.
+pub spec fn Postings.is_current(self, number: PostingNumber) -> Bool {
+  if @open.row(number) is some(listing) {
+    @archive.row(listing.id) is some(stored)
+      and stored.posting.listing(listing.vacancy) returns _
+      and listing == stored.posting.listing(listing.vacancy)
+  }
+}
+
 pub spec fn Postings.is_open(self, id: Id) -> Bool {
   any number: PostingNumber { @open.row(number) is some(listing) and listing.id == id }
 }
@@ -269,6 +278,9 @@ pub fn Postings.add(edit self, posting: Posting, max_open: Int = max_open_postin
     }
 
   claim if succeeds and (old self).is_valid() { @is_valid() }
+  claim every number: PostingNumber {
+    if succeeds and (old self).is_current(number) { @is_current(number) }
+  }
 
   if @archive.get(posting.id) is some(earlier) {
     if earlier.posting != posting { fail Rejection.conflict }
@@ -303,8 +315,16 @@ pub fn Postings.close(edit self, id: Id) {
 
 // Makes an open posting's listing again, by the current rules.
 pub fn Postings.relist(edit self, number: PostingNumber) {
+  claim @is_current(number)
+  claim @open.differs_only_at(old @open, number)
+  claim @open.row(number)?.id == (old @open).row(number)?.id
+  claim @open.row(number)?.vacancy == (old @open).row(number)?.vacancy
+  claim if (old self).is_valid() { identical(self, old self) }
+
   was = @open.get(number) else return
   stored = @archive.get(was.id) else panic("a posting is never removed")
+  if stored.posting.id != was.id { panic("a posting is stored under its own id") }
+
   listing = stored.posting.listing(was.vacancy)
   if listing != was { @open.put(number, listing) }
 }

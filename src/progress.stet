@@ -17,6 +17,26 @@ pub type Stage =
 // The defaults are for the builds that didn't record this.
 pub data Progress { edition: Int = 0, stage: Stage = :done }
 
+pub spec fn Stage.is_past_listing(self, number: PostingNumber) -> Bool {
+  if self is :listings(after) { after is some(last) and number <= last } else { true }
+}
+
+pub spec fn Stage.is_past_search(self, key: (Id, Id)) -> Bool {
+  match self {
+    :listings(_) => false
+    :searches(after) => after is some(last) and key <= last
+    :applicants(_) | :compaction | :done => true
+  }
+}
+
+pub spec fn Stage.is_past_applicant(self, id: Id) -> Bool {
+  match self {
+    :listings(_) | :searches(_) => false
+    :applicants(after) => after is some(last) and id <= last
+    :compaction | :done => true
+  }
+}
+
 // Whatever was done toward another edition has to be done again.
 pub fn Progress.next_stage(self) -> Stage {
   if @edition == edition { @stage } else { :listings(none) }

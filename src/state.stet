@@ -21,7 +21,7 @@ pub const database = saved_state.Database<State>.new()
 
 pub fn State.new() -> State { State {} }
 
-// What's true of the data after any series of changes. It's proved, and never runs.
+// What's true of a new store after any series of changes. It's proved, and never runs.
 pub spec fn State.is_valid(self) -> Bool {
   @postings.is_valid()
     and @searches.is_valid()
@@ -73,13 +73,20 @@ pub spec fn are_varied(board: Postings, entries: [Entry]) -> Bool {
       board.archive.row(entry.posting) is some(stored) and stored.vacancy == entry.vacancy
     }
     and every k in 0..entries.size {
-      every j in 0..k {
-        entries[j].vacancy != entries[k].vacancy and every i in 0..j {
-          board.employer_of(entries[i].posting) != board.employer_of(entries[k].posting)
-            or board.employer_of(entries[j].posting) != board.employer_of(entries[k].posting)
-        }
+      every j in 0..k { entries[j].vacancy != entries[k].vacancy }
+    }
+    and no_three_share_an_employer(board, entries)
+}
+
+pub spec fn no_three_share_an_employer(board: Postings, entries: [Entry]) -> Bool {
+  every k in 0..entries.size {
+    every j in 0..k {
+      every i in 0..j {
+        board.employer_of(entries[i].posting) != board.employer_of(entries[k].posting)
+          or board.employer_of(entries[j].posting) != board.employer_of(entries[k].posting)
       }
     }
+  }
 }
 
 // No applicant gets the same employer, title and location in two digests, or twice in one.
@@ -98,6 +105,27 @@ pub proof fn no_job_comes_twice(state: State, a: DigestId, i: Size, b: DigestId,
 }
 
 pub proof fn new_state_is_valid() { claim State().is_valid() }
+
+// The rows that the upgrade has passed follow the current rules. Unlike `is_valid`, this is true of
+// whatever an earlier build saved, and every change is proved to keep it.
+pub spec fn State.has_true_progress(self) -> Bool {
+  stage = @progress.next_stage()
+  every number: PostingNumber {
+    if stage.is_past_listing(number) { @postings.is_current(number) }
+  }
+    and every key: (Id, Id) {
+      if stage.is_past_search(key) { @searches.is_current(key) }
+    }
+}
+
+pub proof fn any_old_data_has_true_progress(state: State) {
+  claim if state.progress.edition < progress.edition { state.has_true_progress() }
+}
+
+// Every open posting and saved search follows the current rules.
+pub spec fn State.is_upgraded(self) -> Bool {
+  @has_true_progress() and @progress.next_stage() is :done
+}
 
 pub State is saved_state.Stored {
   // This runs after every change, and nothing is saved if a rule is broken.
@@ -194,6 +222,8 @@ pub State is saved_state.Stored {
       proved require if before.is_valid() { after.is_valid() }
       proved require if before.is_valid() { digests_stay_held }
       proved require if before.is_valid() { turns_are_kept }
+      proved require if before.has_true_progress() { after.has_true_progress() }
+      proved require if before.is_upgraded() { after.is_upgraded() and employers_are_limited }
     }
   }
 }
@@ -233,7 +263,11 @@ fn has_only_new_vacancies(id: DigestId, digest: Digest, before: State, after: St
 
 // This goes by the postings as the board sent them, and not by what any build made of them.
 fn limits_employers(digest: Digest, board: Postings) -> Bool {
+  claim if no_three_share_an_employer(board, digest.entries) { result }
+
   employers = digest.entries.map(entry => board.archive.get(entry.posting)?.posting.employer_key())
+  prove every i, entry in digest.entries { employers[i] == board.employer_of(entry.posting) }
+
   every k in 0..employers.size {
     every j in 0..k {
       every i in 0..j { employers[i] != employers[k] or employers[j] != employers[k] }

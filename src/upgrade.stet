@@ -1,7 +1,12 @@
 // Brings an earlier build's data up to the current rules, before the server answers any request.
 // Each batch is saved along with how far it got, so a start after a crash carries on from there.
 import server/rules
+import ./applicants { keeps_place }
+import ./fields { Id }
+import ./outbox { Outbox }
+import ./postings { PostingNumber, Postings }
 import ./progress { Progress, Stage }
+import ./searches { Searches }
 import ./state { database, State }
 
 // A batch's old and new rows are in memory together.
@@ -32,26 +37,137 @@ fn compact() {
 
 // Does the next batch, of up to `limit` rows.
 pub fn step(edit state: State, now: Moment, limit: Int) {
-  stage: Stage = match state.progress.next_stage() {
-    :listings(after) => {
-      numbers = state.postings.open.all().after(after).limit(limit).keys()
-      for number in numbers { state.postings.relist(number) }
-      if numbers.last() is some(last) { :listings(last) } else { :searches(none) }
-    }
-    :searches(after) => {
-      keys = state.searches.saved.all().after(after).limit(limit).keys()
-      for key in keys { state.searches.remake_criteria(key) }
-      if keys.last() is some(last) { :searches(last) } else { :applicants(none) }
-    }
+  proved require limit > 0
 
-    // Anyone may have gained a match. `next` sets aside again those who haven't.
-    :applicants(after) => {
-      ids = state.outbox.applicants.all().after(after).limit(limit).keys()
-      for id in ids { state.outbox.wake(id, now) }
-      if ids.last() is some(last) { :applicants(last) } else { :compaction }
-    }
+  claim if (old state).has_true_progress() { succeeds and state.has_true_progress() }
+  claim if succeeds and has_woken_so_far(old state) { has_woken_so_far(state) }
+  claim if succeeds { keeps_records(old state, state, now) }
+  claim if succeeds and (old state).is_valid() { state.is_valid() }
+  claim if (old state).progress.next_stage() is :done { state.progress.next_stage() is :done }
+
+  stage: Stage = match state.progress.next_stage() {
+    :listings(after) => relist(edit state.postings, after, limit)
+    :searches(after) => remake_criteria(edit state.searches, after, limit)
+    :applicants(after) => wake(edit state.outbox, after, limit, now)
     :compaction | :done => :done
   }
 
   state.progress = Progress { edition: progress.edition, stage }
+}
+
+fn relist(edit board: Postings, after: PostingNumber?, limit: Int) -> Stage {
+  proved require limit > 0
+
+  claim result is :listings(_) | :searches(none)
+  claim every number: PostingNumber {
+    if result.is_past_listing(number) {
+      board.is_current(number)
+        or (Stage.listings(after).is_past_listing(number) and not (old board).is_current(number))
+    }
+  }
+
+  claim keeps_postings(old board, board)
+  claim if (old board).is_valid() { identical(board, old board) }
+
+  numbers = board.open.all().after(after).limit(limit).keys()
+  for done, number in numbers {
+    invariant every i in 0..done { board.is_current(numbers[i]) }
+    invariant every other: PostingNumber {
+      if (old board).is_current(other) { board.is_current(other) }
+    }
+
+    board.relist(number)
+  }
+
+  if numbers.last() is some(last) { :listings(last) } else { :searches(none) }
+}
+
+fn remake_criteria(edit searches: Searches, after: (Id, Id)?, limit: Int) -> Stage {
+  proved require limit > 0
+
+  claim result is :searches(_) | :applicants(none)
+  claim every key: (Id, Id) {
+    if result.is_past_search(key) {
+      searches.is_current(key)
+        or (Stage.searches(after).is_past_search(key) and not (old searches).is_current(key))
+    }
+  }
+
+  claim keeps_searches(old searches, searches)
+  claim if (old searches).is_valid() { identical(searches, old searches) }
+
+  keys = searches.saved.all().after(after).limit(limit).keys()
+  for done, key in keys {
+    invariant every i in 0..done { searches.is_current(keys[i]) }
+    invariant every other: (Id, Id) {
+      if (old searches).is_current(other) { searches.is_current(other) }
+    }
+
+    searches.remake_criteria(key)
+  }
+
+  if keys.last() is some(last) { :searches(last) } else { :applicants(none) }
+}
+
+// Anyone may have gained a match. `next` sets aside again those who haven't.
+fn wake(edit outbox: Outbox, after: Id?, limit: Int, now: Moment) -> Stage {
+  proved require limit > 0
+
+  claim succeeds and result is :applicants(_) | :compaction
+  claim every id: Id {
+    if succeeds and outbox.is_caught_up(id) {
+      (old outbox).is_caught_up(id)
+        and (Stage.applicants(after).is_past_applicant(id) or not result.is_past_applicant(id))
+    }
+  }
+
+  claim keeps_outbox(old outbox, outbox, now)
+  claim if (old outbox).is_valid() { outbox.is_valid() }
+
+  ids = outbox.applicants.all().after(after).limit(limit).keys()
+  for id in ids { outbox.wake(id, now) }
+  if ids.last() is some(last) { :applicants(last) } else { :compaction }
+}
+
+// So nobody is set aside when the upgrade ends.
+spec fn has_woken_so_far(state: State) -> Bool {
+  every id: Id {
+    if state.progress.next_stage().is_past_applicant(id) { not state.outbox.is_caught_up(id) }
+  }
+}
+
+spec fn keeps_records(before: State, after: State, now: Moment) -> Bool {
+  keeps_postings(before.postings, after.postings)
+    and keeps_searches(before.searches, after.searches)
+    and keeps_outbox(before.outbox, after.outbox, now)
+}
+
+// The same postings are open, for the same vacancies, and nothing else about them changes.
+spec fn keeps_postings(before: Postings, after: Postings) -> Bool {
+  after.latest == before.latest
+    and identical(after.archive, before.archive)
+    and identical(after.fingerprints, before.fingerprints)
+    and identical(after.old_vacancies, before.old_vacancies)
+    and every number: PostingNumber {
+      after.open.row(number)?.id == before.open.row(number)?.id
+        and after.open.row(number)?.vacancy == before.open.row(number)?.vacancy
+    }
+}
+
+// Each search keeps its text and its starting point.
+spec fn keeps_searches(before: Searches, after: Searches) -> Bool {
+  every key: (Id, Id) {
+    after.saved.row(key)?.search == before.saved.row(key)?.search
+      and after.saved.row(key)?.after == before.saved.row(key)?.after
+  }
+}
+
+// Digests, what was given, subscriptions and turns all stay.
+spec fn keeps_outbox(before: Outbox, after: Outbox, now: Moment) -> Bool {
+  identical(after.digests, before.digests)
+    and identical(after.given, before.given)
+    and every id: Id {
+      after.is_subscribed(id) == before.is_subscribed(id)
+        and keeps_place(before.applicants.row(id), after.applicants.row(id), now)
+    }
 }
