@@ -4,7 +4,7 @@ import ./postings { PostingNumber }
 
 // The edition of the rules that turn a posting into a listing, and a search into criteria. Add one
 // whenever `Posting.listing` or `Search.criteria` changes its answer for any input.
-pub const edition = 3
+pub const edition = 4
 
 // The tables are gone through in this order, and each case has the last key that's been done.
 pub type Stage =

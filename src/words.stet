@@ -95,9 +95,9 @@ fn join_possessives(text: Str) -> Text {
   for (at, c) in unicode.char_indices(text) {
     if not is_apostrophe(c) { continue }
     next = at + c.utf8_size()
-    if ends_in_letter(text[..at]) and starts_with_lone_s(text[next..]) {
-      joined.add(text[from..at])
-      from = next
+    if ends_in_letter(text[from..at]) and lone_s_size(text[next..]) is some(size) {
+      joined.add("{text[from..at]}s")
+      from = next + size
     }
   }
 
@@ -113,9 +113,11 @@ fn ends_in_letter(text: Str) -> Bool {
   shown.chars.last() is some(c) and unicode.category(c).label[0] is 'L' | 'M'
 }
 
-fn starts_with_lone_s(text: Str) -> Bool {
+// If the text begins with an s that's a whole word, returns how many bytes it takes.
+fn lone_s_size(text: Str) -> Size? {
   run = unicode.split_prefix_where(text, c => not c.is_space() and not is_apostrophe(c)).0
-  run.chars.first() is some(c) and is_word_char(c) and split(run).first() == some("s")
+  first = try run.chars.first()
+  if is_word_char(first) and split(run).first() == some("s") { first.utf8_size() } else { none }
 }
 
 // Two names have the same spelling if they differ only in case, spacing and punctuation.

@@ -126,6 +126,7 @@ test "a letter, an apostrophe and an s end one word in a search, and add one to 
 test "only the apostrophe before a word's last s is left out" {
   expect split_search("O'Brien's") == ["o", "briens"]
   expect split_search("women's+men's/kid's-club") == ["womens", "mens", "kids", "club"]
+  expect split_search("McDonald's's") == ["mcdonalds", "s"]
   expect split_search("Cafe\u{301}'s") == ["cafés"]
   expect split_search("men\u{ad}'s") == ["mens"]
   for text in [
@@ -154,14 +155,19 @@ test "only the apostrophe before a word's last s is left out" {
   }
 }
 
-// The rule as it's worded, for a text that's just these characters.
+// The rule as it's worded, for a text that's just these characters. An s ends its word, so it isn't
+// the letter before another.
 fn model_search_words(text: Str) -> List<Text> {
   padded = " {text}  ".lower_ascii()
-  var plain = ""
+  var plain = "", dropped_at = -2
   for at in 1..padded.size - 2 {
     is_dropped =
       padded[at - 1].is_letter() and padded[at..].starts_with("'s") and padded[at + 2] is ' ' | '\''
-    if not is_dropped { plain.add(padded[at..at + 1]) }
+    if is_dropped and at != dropped_at + 2 {
+      dropped_at = at
+    } else {
+      plain.add(padded[at..at + 1])
+    }
   }
 
   plain.replace("'", " ").words().map(word => copy word)

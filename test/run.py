@@ -49,6 +49,21 @@ def largest_digest_outlasts_a_kill():
         board.expect("ok", "unsubscribe", applicant=applicant)
 
 
+def most_apostrophes_and_pieces():
+    pieces = [chr(0x100 + 2 * n) for n in range(66)]
+    descriptions = ["a's " * 2_500, "a" + "'s" * 4_999, "a" + "\u00ad" * 4_998 + "'s", "'" * 10_000]
+    with server(DATA="pieces"):
+        board = Client("board")
+        board.expect("ok", "subscribe", applicant="ann")
+        search = {"words": "A’s", "locations": [",".join(reversed(pieces))]}
+        board.expect("ok", "save_search", applicant="ann", name="s", search=search)
+        for n, description in enumerate(descriptions):
+            job = {"employer": f"e{n}", "title": "Baker", "location": "/".join(pieces)}
+            board.expect("posted", "post", id=f"p{n}", description=description, **job)
+        [digest] = deliver_all()
+        assert [item["posting"]["id"] for item in digest["items"]] == ["p2", "p1", "p0"]
+
+
 def racing_mailers_deliver_each_digest_once():
     def join(board, applicant):
         board.expect("ok", "subscribe", applicant=applicant)
@@ -118,6 +133,7 @@ def exit_codes():
 
 
 largest_digest_outlasts_a_kill()
+most_apostrophes_and_pieces()
 racing_mailers_deliver_each_digest_once()
 unwanted_mail_can_be_stopped_when_memory_is_full()
 broad_searches_dont_stop_other_applicants_digests()
