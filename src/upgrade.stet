@@ -19,9 +19,12 @@ pub fn run() {
     if stage is :compaction and not is_new(database.state()) { compact() }
 
     database.change(rules.no_caller(), (state, tx) => {
-      tx.allow_when_full()  // or a full server couldn't start, even to be told to make room
+      tx.allow_when_full()  // That's enough for a full store, unless many of its rows grow.
       step(edit state, tx.now, rows_per_change)
-    })
+    }) catch e {
+      Log.line("the upgrade will carry on at the next start. If memory is full, raise STET_MEMORY")
+      fail e
+    }
   }
 }
 

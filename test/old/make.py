@@ -1,7 +1,6 @@
-#!/usr/bin/env python3
 """Makes the data folders beside this file, by running earlier builds of the server.
 
-usage: PORT=7400 make.py BUILDS [NAME...]
+usage: PORT=7400 python3 make.py BUILDS [NAME...]
 
 BUILDS is a folder that has each build as COMMIT/tmp/main. The tests only read what this saved.
 """
