@@ -72,6 +72,7 @@ None.
 - Vacancy numbers, closed postings, searches' starting points, histories and held digests stay as
   they are.
 - The first start may be slow, and has to survive a crash. Later starts are no slower for it.
+- If that start runs out of memory or disk, the server exits, and answers nothing by the old rules.
 - A vacancy in `old_vacancies`, which an earlier release saved, is recognized by its exact words,
   and by its other spellings only once it has been reposted with those words.
 - Such a vacancy may have postings from what are now two employers, as "Bolt ™" and "Bolt (TM)". It
@@ -80,5 +81,6 @@ None.
 
 ### The server
 - Closing, unsubscribing, removing a search and confirming still work when memory is full.
+- A request that can't read a row from the disk has its connection closed, with no reply.
 - Applicants, postings and digests are never deleted.
 - A connection is closed after five idle minutes.

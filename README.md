@@ -41,6 +41,15 @@ The digest looks like this, on one line:
 - **Very broad searches hold up other writes.** On a full board, a digest for ten searches that
   match everything takes about a second, and an `unsubscribe` behind 24 of them waited 26 seconds.
 
+### Upgrading
+**Take a backup first,** since an earlier build won't start on the data afterward. The first start
+on an earlier build's data brings every open posting and saved search up to the current rules, and
+only then listens. If it crashes, the next start carries on. With 199,000 open postings it took
+about half a minute, and later starts took 5 seconds, as before.
+
+That start needs some spare memory. If the server was nearly full, it may exit with "memory is
+full". Raise `STET_MEMORY` by half, and start it again.
+
 ## The protocol
 Each request is a JSON object on one line, with its name in `op`. Each reply is too, with its kind
 in `reply`. The first request is `sign_in`, whose `token` decides the role. Fields in brackets are
@@ -80,13 +89,18 @@ An `error` reply has a `code` and a `message`. It's safe to send any request aga
 
 An id or a name is 1 to 128 ASCII characters, with no spaces. An employer, a title, a location or a
 search's words may take 200 bytes, a link 2,000, a description 10,000 and a line 128 KiB. A search
-has up to 10 words and 10 locations. Pay is a whole number, in one unit that the board chooses.
+has up to 10 words, of which "children's" takes two, and 10 locations. Pay is a whole number, in one
+unit that the board chooses.
 
 ## What goes in a digest
 - **Matching.** A search sees the postings that arrive after it's first saved. Each of its words has
-  to be in the title, the employer or the description, in any case. One of its locations has to fit:
-  "Leeds" and "UK" fit "Leeds, UK", but "York" doesn't fit "New York". With `min_pay`, the posting
-  has to state at least that much.
+  to be in the title, the employer or the description, in any case, and one of its locations has to
+  fit. With `min_pay`, the posting has to state at least that much.
+- **Words.** "children's" and "childrens" find each other, and "children" finds "Children's".
+- **Locations.** A posting's places are the parts of its location between commas, and the pieces
+  that brackets, `/ ; | ، 、` and spaced dashes cut those into. A search's location is cut only at
+  commas, and each part has to be one of those places, whatever its case, spacing and punctuation.
+  So "Remote" fits "Remote (UK)" and "Remote - UK", and "UK" fits "Leeds, U.K.".
 - **Reposts.** Postings with the same employer, title and location are one vacancy, whatever their
   case and spacing. "Sainsbury's" and "Sainsburys" are the same too.
 - **Ranking.** First come the postings whose title has all of a matching search's words. Ties go to
@@ -94,9 +108,28 @@ has up to 10 words and 10 locations. Pay is a whole number, in one unit that the
 - **Variety.** A digest has up to ten postings, and two from one employer. The rest compete again
   for the next one, which is due from the midnight (UTC) after this one is confirmed.
 
+**What a search still misses:**
+- A place has to be a whole part or piece. "Leeds" misses "Leeds LS1 4AP", "Stoke" misses
+  "Stoke-on-Trent", and "York" misses "New York". "Leeds/York" is one place in a search, so list
+  the two as separate locations.
+- Accents count, and so does the Turkish dot: "cafe" misses "café", and "izmir" misses "İZMİR".
+- There are no synonyms or plurals: "UK" misses "United Kingdom", and "baker" misses "bakers".
+- Only an apostrophe before a word's last s is left out, so "loreal" misses "L'Oreal".
+- A `#` belongs to the word before it, so "python" misses "#python#remote".
+
 ## What's proved, and what's tested
-Every change to the data goes through `actions.apply`. The proofs cover any series of requests from
-an empty store, with the clock at any time. Upgrading an earlier release's data is only tested.
+Every change to the data goes through `actions.apply` or `upgrade.step`. Unless it says otherwise, a
+proof covers any series of requests from an empty store, with the clock at any time.
+
+**Proved of any data, whichever build saved it** (`State.has_true_progress` and `upgrade.step`):
+- Once an upgrade is done, every open listing and every search's criteria are what the current rules
+  make of the stored text, and they stay so.
+- From then on, no new digest has three postings from one employer, going by the stored postings.
+  The store checks that again before it saves one, and would refuse it.
+- When an upgrade ends, no applicant is set aside as caught up.
+- An upgrade changes no vacancy's number, stored posting, digest, record of what was given,
+  subscription, or search's text or starting point. It opens and closes nothing, and never brings a
+  turn forward or puts one in the future.
 
 **Proved of the stored data** (`State.is_valid`, which never runs):
 - Two postings have the same vacancy just if their normalized employer, title and location are the
@@ -127,7 +160,7 @@ an empty store, with the clock at any time. Upgrading an earlier release's data 
 - `ok`, `nothing_due` and a digest are answered only after the store has accepted their change. A
   digest is rendered with its stored postings and names of searches.
 
-**Proved of every change, and checked again before it's saved** (`State.rules`):
+**Proved of every change, and checked again before it's saved** (`State.rules`, on any data):
 - A stored posting, a vacancy's number and the record of what was given never change. A stored
   digest never changes, except to be confirmed.
 - A closed posting never opens again.
@@ -136,8 +169,8 @@ an empty store, with the clock at any time. Upgrading an earlier release's data 
 - A digest is held until it's confirmed, and the turn for the next one is never brought forward.
 
 **Proved of single functions:**
-- The choice from an applicant's matches has the best first. A match is left out only because ones
-  that rank at least as high took its room.
+- The choice from an applicant's matches has the best first. If each vacancy has one employer, a
+  match is left out only because ones that rank at least as high took its room.
 - A posting matches a search exactly when the words, pay and location do, once they're normalized.
 - `profile` and `history` are answered just if the applicant is known, and `after` is their digest.
 
@@ -145,14 +178,18 @@ an empty store, with the clock at any time. Upgrading an earlier release's data 
 change which fails is discarded. They say nothing about a request that panics, runs out of memory or
 never ends. They share the code that normalizes text, and that turns a posting or a search into
 words, places and pay (`Posting.listing` and `Search.criteria`), so they wouldn't notice a mistake
-in it.
+in it. An earlier build's data doesn't meet `State.is_valid`, so on that, what rests on it is only
+tested, such as that a digest has all that its applicant is owed.
 
-**Only tested:** that shared code, the order of the ranking, the order in which applicants are
-served, that `next` comes to an end, that the rendered digest is what's sent and is the same to the
-byte on a retry, what's in the replies to `post`, `profile` and `history`, the memory that a digest
-needs, which code an error has, parsing, signing in, that src/commands.stet adds no edit or refusal
-of its own, and surviving races, crashes and a bad disk. Random histories of all the requests are
-compared with a plain model, in src/handouts.tests.
+**Only tested:** that shared code, that a location which fitted before still does, that an upgrade
+ends before the server listens, that the store refuses a third from one employer, the order of the
+ranking, the order in which applicants are served, that `next` comes to an end, that the rendered
+digest is what's sent and is the same to the byte on a retry, what's in the replies to `post`,
+`profile` and `history`, the memory that a digest needs, which code an error has, parsing, signing
+in, that src/commands.stet adds no edit or refusal of its own, and surviving races, crashes and a
+bad disk. Random histories of all the requests are compared with a plain model, in
+src/handouts.tests. Upgrades are tried on data that earlier builds wrote, in test/old/, and at full
+size by slow/upgrade.py.
 
 slow/load.py times a board with 50,000 applicants and 50,000 postings. On four cores, that took
 265 MB, and about 580 postings or confirmed digests a second. Other writes wait while a digest is
