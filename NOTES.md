@@ -1,7 +1,11 @@
 # Notes
 
 ## Open questions
-None.
+1. **Should two old vacancies that are one job by today's rules count as one?** Builds before
+   ac7085e gave "Sainsbury's" and "Sainsburys" Baker a number each. Vacancy numbers have to stay, so
+   they're still two vacancies, and someone who was given one can be sent the other, even if only
+   the looser matching finds it. Counting both as given would stop that, but would take a second
+   record of what each applicant has had.
 
 ## Rules that must always hold
 1. I never see a vacancy in two digests, or twice in one, even if it's reposted or several of my

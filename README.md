@@ -192,5 +192,5 @@ src/handouts.tests. Upgrades are tried on data that earlier builds wrote, in tes
 size by slow/upgrade.py.
 
 slow/load.py times a board with 50,000 applicants and 50,000 postings. On four cores, that took
-265 MB, and about 580 postings or confirmed digests a second. Other writes wait while a digest is
+265 MB, and about 500 postings or confirmed digests a second. Other writes wait while a digest is
 built, which took a second for ten searches that each matched 200,000 short postings.
