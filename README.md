@@ -160,7 +160,7 @@ proof covers any series of requests from an empty store, with the clock at any t
 - `ok`, `nothing_due` and a digest are answered only after the store has accepted their change. A
   digest is rendered with its stored postings and names of searches.
 
-**Proved of every change, and checked again before it's saved** (`State.rules`, on any data):
+**Proved of every change, and checked again before it's saved** (`State.rules`):
 - A stored posting, a vacancy's number and the record of what was given never change. A stored
   digest never changes, except to be confirmed.
 - A closed posting never opens again.
