@@ -1,26 +1,29 @@
 # Notes
 
 ## Open questions
-1. **Should two old vacancies that are one job by today's rules count as one?** Builds before
-   ac7085e gave "Sainsbury's" and "Sainsburys" Baker a number each. Vacancy numbers have to stay, so
-   they're still two vacancies, and someone who was given one can be sent the other, even if only
-   the looser matching finds it. Counting both as given would stop that, but would take a second
-   record of what each applicant has had.
+1. **Should a new posting still join an old vacancy that it matches only by an earlier build's
+   rules?** bfb6fad read "Bolt ™" as "Bolt (TM)", so the last build took a new "Bolt ™" Baker for a
+   repost of an old "Bolt (TM)" Baker. Today those are two employers, and vacancies become one only
+   as the rules say, so now it's a new vacancy. The board can merge the two.
 
 ## Rules that must always hold
 1. I never see a vacancy in two digests, or twice in one, even if it's reposted or several of my
-   searches match it.
+   searches match it. Once postings are one vacancy, no new digest has two of them, or has any if I
+   was given one, before the merge or after.
 2. A posting that has closed never enters a new digest.
 3. A digest that's retried has the same identifier and the same contents.
 4. Once I've unsubscribed, nothing more is handed out for me.
 5. I get at most one digest a day, with at most ten postings, and at most two from one employer,
-   whichever build saved them.
+   under all of the names that it has by then, whichever build saved them.
 6. I miss nothing: a match that doesn't fit waits for a later digest, and a digest is held until
    it's confirmed.
 7. Whatever the server has acknowledged survives a crash or a power failure.
 8. Nobody else's searches can stop my digests.
 9. A location that fitted a posting before an upgrade still fits it.
 10. An upgrade never sends me a vacancy that I've been given, or changes a digest that's held.
+11. A merge never costs me an unrelated job: vacancies become one only by their wording, by their
+    reference, or because the board merged them.
+12. No vacancy or employer is ever split, and a merge happens wholly or not at all.
 
 ## Other rules
 ### Words and places
@@ -42,9 +45,10 @@
 - "Remote" is a location like any other.
 
 ### Postings and searches
-- A repost has the same employer, title and location as an earlier posting, whatever its pay or
-  description. So a retitled repost is a new vacancy, two real openings with one title in one place
-  are one, and "Acme Ltd" and "Acme Limited" are two employers.
+- A repost has the same employer as an earlier posting, and either the same title and location or
+  the same reference, whatever its pay or description. Nothing else is guessed from the wording. So
+  a retitled repost with no reference is a new vacancy, two real openings with one title in one
+  place are one, and "Acme Ltd" and "Acme Limited" are two employers until they're merged.
 - A vacancy is never new again, even if the job is advertised years later.
 - Of several open postings for one vacancy, the best ranked is sent.
 - Sending a closed posting again doesn't reopen it. Its repost under a new id can go to anyone who
@@ -54,6 +58,13 @@
   doesn't exist succeeds.
 - An applicant may save ten searches that match everything, though their digest holds up other
   writes.
+
+### Merges
+- A merge opens and closes nothing, and changes no digest that's already built, even one that now
+  shows a job twice or an employer three times.
+- Each of a vacancy's postings is matched and ranked by its own words, pay and arrival, and counts
+  for its own employer. So if the best one's employer has had its two places, another's can be sent.
+- A posting has been given from when its digest is built, so one that's still held counts in a merge.
 
 ### Digests
 - An applicant is due from the midnight (UTC) after their last digest was confirmed. There are no
@@ -73,15 +84,14 @@
 ### An earlier build's data
 - Once the server answers requests, every open posting and saved search is matched, ranked and
   counted by the current rules. An applicant who gains a match that way is offered it at their turn.
-- Vacancy numbers, closed postings, searches' starting points, histories and held digests stay as
-  they are.
+- By then, stored postings that are one job by the current rules, open or closed, are one vacancy,
+  as if they'd been merged. A new posting is compared with them by the current rules alone.
+- Other vacancy numbers, closed postings, searches' starting points, histories and held digests stay
+  as they are.
 - The first start may be slow, and has to survive a crash. Later starts are no slower for it.
 - If that start runs out of memory or disk, the server exits, and answers nothing by the old rules.
-- A vacancy in `old_vacancies`, which an earlier release saved, is recognized by its exact words,
-  and by its other spellings only once it has been reposted with those words.
-- Such a vacancy may have postings from what are now two employers, as "Bolt ™" and "Bolt (TM)". It
-  still comes once, and counts for the employer of the posting that's sent. A match that one of them
-  pushed out before being replaced by the other waits for the next digest.
+- An old vacancy may have postings from what are now two employers, as "Bolt ™" and "Bolt (TM)". It
+  stays one vacancy, and they stay two employers.
 
 ### The server
 - Closing, unsubscribing, removing a search and confirming still work when memory is full.
