@@ -300,16 +300,7 @@ fn picks_for(state: State, applicant: Id, edit looked_at: Int) -> List<Match> {
     }
   }
 
-  shortlist = matching.shortlist_for(state, applicant, edit looked_at)
-  prove every a in shortlist.offered {
-    every b in shortlist.offered {
-      if state.postings.is_valid() and a.vacancy == b.vacancy { a.employer == b.employer }
-    }
-  } by {
-    postings.reposts_share_an_employer(state.postings, a.number, b.number)
-  }
-
-  shortlist.picks
+  matching.shortlist_for(state, applicant, edit looked_at).picks()
 }
 
 fn entry_for(pick: Match) -> Entry {

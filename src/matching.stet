@@ -81,7 +81,9 @@ fn offer_matches(
     }
 
     spec earlier = shortlist.offered
-    for row in state.postings.open_with(term).after(saved.after) {
+
+    // The newer posting wins a tie, so starting there lets the shortlist turn most away at once.
+    for row in state.postings.open_with(term).after(saved.after).reversed() {
       invariant are_unsent(state, applicant, shortlist.offered)
       invariant loses_nothing(earlier, shortlist.offered)
       invariant if state.searches.is_valid() {

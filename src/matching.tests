@@ -15,7 +15,7 @@ fn search_once(board: Postings, search: Search, after: PostingNumber = 0) -> (Li
   var state = State(), looked_at = 0
   state.postings = copy board
   state.searches.save("ann", "only", search, latest: after)
-  matches = shortlist_for(state, "ann", edit looked_at).picks
+  matches = shortlist_for(state, "ann", edit looked_at).picks()
   expect matches.all(found => found.searches == ["only"])
   (matches, looked_at)
 }

@@ -224,21 +224,6 @@ pub proof fn just_reposts_share_a_vacancy(postings: Postings, a: Id, b: Id) {
   }
 }
 
-pub proof fn reposts_share_an_employer(postings: Postings, a: PostingNumber, b: PostingNumber) {
-  claim if postings.is_valid()
-      and postings.open.row(a) is some(first)
-      and postings.open.row(b) is some(second)
-      and first.vacancy == second.vacancy {
-    first.employer == second.employer
-  }
-
-  if postings.is_valid()
-      and postings.open.row(a) is some(first)
-      and postings.open.row(b) is some(second) {
-    just_reposts_share_a_vacancy(postings, first.id, second.id)
-  }
-}
-
 // This holds because no spelling has a `|`.
 proof fn fingerprints_tell_jobs_apart(a: Posting, b: Posting) {
   require a.fingerprint() returns _, b.fingerprint() returns _

@@ -2,8 +2,18 @@
 import ./fields { Id, Pay }
 import ./postings { Listing, PostingNumber, Vacancy }
 
-pub const max_postings = 10
-pub const max_per_employer = 2
+// How many matches may be chosen.
+data Room { total: Int, per_vacancy: Int, per_employer: Int }
+
+const in_digest = Room { total: 10, per_vacancy: 1, per_employer: 2 }
+
+// A match that doesn't fit in this can't get into the digest, whatever else is offered. Nine picks
+// take nine vacancies and fill at most four and a half employers, so they shut out at most 4 of a
+// vacancy's matches, 9 of an employer's, and 9 * 5 + 4.5 * 10 in all.
+const in_shortlist = Room { total: 91, per_vacancy: 5, per_employer: 10 }
+
+// A shortlist is cut back when it gets this long.
+const max_contenders = 150
 
 // An open posting that one or more of an applicant's searches match.
 pub data Match {
@@ -29,108 +39,73 @@ pub fn Match.new(number: PostingNumber, listing: Listing) -> Match {
   }
 }
 
-// A higher rank is better. Pay that isn't given comes last, and the newer posting wins a tie.
-fn Match.rank(self) -> (Bool, Int, Int, Int) {
-  (@is_in_title, @searches.size, @pay else -1, @number)
-}
+type Rank = (Bool, Int, Int, Int)
 
-// The best varied digest that can be made from the matches so far. It keeps only the picks, so it
-// takes the same memory however many matches there are.
+// A higher rank is better. Pay that isn't given comes last, and the newer posting wins a tie.
+fn Match.rank(self) -> Rank { (@is_in_title, @searches.size, @pay else -1, @number) }
+
+// The matches so far that could still get into the digest, so it takes the same memory however many
+// there are. The best ten wouldn't do: if one gives way to another employer's posting for the same
+// vacancy, its own employer has room again for a match that had been left out.
 pub type Shortlist {
-  pub readonly picks: List<Match> = [],  // best first
+  contenders: List<Match> = [],
+  to_beat: Rank? = none,  // the worst rank that was kept, when there was last no room for more
   pub readonly offered: ProofOnly<List<Match>> = proof_only([]),
 }
-  claim @picks.size <= 10
-  claim every pick in @picks { @offered.has(pick) }
-  claim are_different_vacancies(@picks)
-  claim is_best_first(@picks)
-  claim has_at_most_two_per_employer(@picks)
-  claim if have_one_employer_each(@offered) {
-    every candidate in @offered { is_covered(candidate, @picks) }
-  }
 
 pub fn Shortlist.new() -> Shortlist { Shortlist {} }
 
-pub fn Shortlist.offer(edit self, candidate: Match) {
+pub fn Shortlist.offer(edit self, take candidate: Match) {
   claim @offered == old @offered + [candidate]
 
   @offered = proof_only(@offered + [candidate])
+  if @to_beat is some(rank) and candidate.rank() <= rank { return }
 
-  // A vacancy that an earlier build numbered may have postings from two employers. Taking the
-  // other's place then makes no room at the candidate's own.
-  if @picks.find_where(pick => pick.vacancy == candidate.vacancy) is some(at)
-      and @picks[at].employer != candidate.employer {
-    ahead =
-      @picks.count(pick => pick.employer == candidate.employer and pick.rank() >= candidate.rank())
-    if @picks[at].rank() >= candidate.rank() or ahead >= max_per_employer { return }
-    _ = @picks.remove(at)
-  }
-
-  spec before = @picks
-  if not compete(edit @picks, candidate) { return }
-  prove every other in old @offered {
-    if have_one_employer_each(@offered) { is_covered(other, @picks) }
-  } by {
-    stays_covered(other, candidate, before, @picks)
-  }
+  @contenders.push(candidate)
+  if @contenders.size >= max_contenders { @cut_back() }
 }
 
-// Adds the candidate if there's room, or if it beats its rival. Returns whether it did.
-fn compete(edit picks: List<Match>, candidate: Match) -> Bool {
-  proved require picks.size <= 10 and is_best_first(picks) and are_different_vacancies(picks)
-  proved require has_at_most_two_per_employer(picks)
-  proved require every pick in picks { is_consistent(pick, candidate) }
-
-  claim is_best_first(picks) and are_different_vacancies(picks)
-  claim has_at_most_two_per_employer(picks)
-  claim if result { takes_place_fairly(candidate, old picks, picks) }
-  claim if not result { picks == old picks and is_covered(candidate, picks) }
-
-  if find_rival(picks, candidate) is some(at) {
-    if picks[at].rank() >= candidate.rank() { return false }
-    _ = picks.remove(at)
-  }
-
-  place = picks.find_where(pick => pick.rank() < candidate.rank()) else picks.size
-  picks.insert(place, candidate)
-  true
+fn Shortlist.cut_back(edit self) {
+  @contenders = choose(replace(edit @contenders, []), in_shortlist)
+  if @contenders.get(in_shortlist.total - 1) is some(worst) { @to_beat = worst.rank() }
 }
 
-// Returns the position of the pick that would have to make way, or none if there's room.
-fn find_rival(picks: [Match], candidate: Match) -> Size? {
-  claim if result is some(at)
-      and picks.size <= 10
-      and is_best_first(picks)
-      and are_different_vacancies(picks) {
-    at < picks.size and is_rival(picks[at], candidate, picks)
-  }
+// Returns the matches that go in the digest.
+pub fn Shortlist.picks(self) -> List<Match> {
+  claim result.size <= 10
+  claim every pick in result { @offered.has(pick) }
+  claim are_different_vacancies(result)
+  claim is_best_first(result)
+  claim has_at_most_two_per_employer(result)
+  claim every candidate in @offered { is_covered(candidate, result) }
 
-  if picks.find_where(pick => pick.vacancy == candidate.vacancy) is some(at) { return at }
-  if picks.count(pick => pick.employer == candidate.employer) >= max_per_employer {
-    return picks.find_last_where(pick => pick.employer == candidate.employer)
-  }
-
-  if picks.size >= max_postings { picks.size - 1 } else { none }
+  choose(@contenders, in_digest)
 }
 
-// It's for the same vacancy, or is the worse of two from the same employer, or the worst of ten.
-spec fn is_rival(rival: Match, candidate: Match, picks: [Match]) -> Bool {
-  rival.vacancy == candidate.vacancy
-    or (rival.employer == candidate.employer and any other in picks {
-      other.vacancy != rival.vacancy and outranks_at_employer(other, rival)
-    })
-    or (picks.size == 10 and every pick in picks { pick.rank() >= rival.rank() })
-}
+// Goes down the ranking, and takes each match that there's still room for.
+fn choose(take matches: List<Match>, room: Room) -> List<Match> {
+  matches.sort_with((a, b) => a.rank() > b.rank())
 
-// Matches for one vacancy are from one employer.
-pub spec fn have_one_employer_each(matches: [Match]) -> Bool {
-  every a in matches {
-    every b in matches { is_consistent(a, b) }
+  var chosen = List<Match>()
+  for candidate in take matches {
+    if room.admits(candidate, chosen) { chosen.push(candidate) }
   }
+
+  chosen
 }
 
-spec fn is_consistent(a: Match, b: Match) -> Bool {
-  a.vacancy != b.vacancy or a.employer == b.employer
+// Of an employer's postings for one vacancy, only the best is ever worth having.
+fn Room.admits(self, candidate: Match, chosen: [Match]) -> Bool {
+  for_vacancy = chosen.count(other => other.vacancy == candidate.vacancy)
+  is_repeat = for_vacancy > 0
+    and chosen.any(
+      other => other.vacancy == candidate.vacancy and other.employer == candidate.employer
+    )
+
+  chosen.size < @total
+    and for_vacancy < @per_vacancy
+    and not is_repeat
+    and chosen.count(other => other.employer == candidate.employer) < @per_employer
 }
 
 pub spec fn are_different_vacancies(picks: [Match]) -> Bool {
@@ -191,32 +166,6 @@ spec fn is_covered(candidate: Match, picks: [Match]) -> Bool {
 
 spec fn outranks_at_employer(pick: Match, candidate: Match) -> Bool {
   pick.employer == candidate.employer and pick.rank() >= candidate.rank()
-}
-
-// The candidate joins the picks, and pushes out at most one, which is a worse rival.
-spec fn takes_place_fairly(candidate: Match, before: [Match], after: [Match]) -> Bool {
-  after.has(candidate)
-    and after.size <= 10
-    and every pick in after { pick == candidate or before.has(pick) }
-    and (after.size == before.size + 1 and every pick in before { after.has(pick) }
-      or after.size == before.size and any rival in before {
-        is_rival(rival, candidate, before)
-          and rival.rank() < candidate.rank()
-          and every pick in before { pick == rival or after.has(pick) }
-          and every pick in before { pick == rival or pick.vacancy != candidate.vacancy }
-      })
-}
-
-// So a match that has been left out never has to be looked at again.
-proof fn stays_covered(other: Match, candidate: Match, before: [Match], after: [Match]) {
-  claim if takes_place_fairly(candidate, before, after)
-      and is_covered(other, before)
-      and every pick in before {
-        is_consistent(pick, other) and is_consistent(pick, candidate)
-      }
-      and is_consistent(other, candidate) {
-    is_covered(other, after)
-  }
 }
 
 pub spec fn has_no_room(picks: [Match], vacancy: Vacancy, employer: Text) -> Bool {

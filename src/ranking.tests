@@ -1,3 +1,5 @@
+import random
+
 // Returns a match for a vacancy and an employer of its own.
 fn plain(number: Int) -> Match {
   Match {
@@ -15,7 +17,7 @@ fn chosen(matches: List<Match>) -> List<Int> {
   var shortlist = Shortlist()
   for candidate in matches { shortlist.offer(candidate) }
 
-  shortlist.picks.map(pick => pick.number)
+  shortlist.picks().map(pick => pick.number)
 }
 
 test "the title counts most, then the number of searches, the pay and the newer posting" {
@@ -64,4 +66,52 @@ test "a vacancy with two employers comes once, and counts for the employer of th
 test "a digest has the ten best" {
   expect chosen(List.filled_by(12, i => plain(i + 1))) == [12, 11, 10, 9, 8, 7, 6, 5, 4, 3]
   expect chosen([]) == []
+}
+
+fn advert(number: Int, vacancy: Int, employer: Int) -> Match {
+  Match { ..plain(number), vacancy: Vacancy(vacancy), employer: "e{employer}" }
+}
+
+test "an employer gets its place back if another's posting is sent for the vacancy" {
+  expect chosen([advert(3, 1, 1), advert(2, 2, 1), advert(1, 3, 1), advert(4, 2, 2)]) == [4, 3, 1]
+}
+
+test "the worst match gets in if nine that come last shut out all of the others" {
+  var crowd = List<Match>()
+  for n in 0..30 {
+    for vacancy in 0..9 {
+      crowd.push(advert(100 + crowd.size, vacancy, 100 + crowd.size))
+    }
+
+    for employer in 0..4 {
+      crowd.push(advert(100 + crowd.size, if n == 29 { 50 } else { 100 + crowd.size }, employer))
+    }
+  }
+
+  for vacancy in 0..9 { crowd.push(advert(100 + crowd.size, vacancy, 50)) }
+
+  best = List.filled_by(9, n => advert(1_000 - n, n, n / 2))
+  expect chosen([advert(1, 50, 50)] + crowd.reversed() + best + crowd)
+    == best.map(pick => pick.number) + [1]
+}
+
+test "the picks are what going down the whole ranking gives, in any order of offers" (seed: Int) {
+  var rng = random.new(seed)
+  spreads = [2, 5, 9, 12, 30, 500]
+  (vacancies, employers) = (spreads[rng.below(6)], spreads[rng.below(6)])
+  matches = List.filled_by(rng.below(500), n => Match {
+    ..advert(n, rng.below(1 + rng.below(vacancies)), rng.below(1 + rng.below(employers))),
+    pay: rng.below(100),
+  })
+
+  var expected = List<Match>()
+  for next in matches.sorted_by(found => (found.pay else 0, found.number)).reversed() {
+    if expected.size < 10
+        and not expected.any(pick => pick.vacancy == next.vacancy)
+        and expected.count(pick => pick.employer == next.employer) < 2 {
+      expected.push(next)
+    }
+  }
+
+  expect chosen(matches) == expected.map(pick => pick.number)
 }
