@@ -10,6 +10,7 @@ pub fn role_for(request: Request) -> Role {
   match request {
     :post(_)
       | :close(_)
+      | :merge_vacancies(_)
       | :subscribe(_)
       | :unsubscribe(_)
       | :save_search(_)

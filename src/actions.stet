@@ -5,10 +5,10 @@ import ./criteria { Search }
 import ./fields { Id }
 import ./handouts
 import ./postings { Archived, Posting }
-import ./protocol { Posted, Request, SaveSearch }
+import ./protocol { Merged, Posted, Request, SaveSearch }
 import ./state { State }
 
-pub type Outcome = done | posted(Posted) | handout(handouts.Outcome)
+pub type Outcome = done | posted(Posted) | merged(Merged) | handout(handouts.Outcome)
 
 pub fn apply(
   edit state: State,
@@ -57,10 +57,13 @@ pub fn apply(
   match request {
     :post(posting) => {
       added = post(edit state, posting, now)
-      is_repost = Int(added.vacancy) != added.number
-      return :posted(Posted { vacancy: added.vacancy, is_repost })
+      vacancy = state.postings.jobs.vacancies.lowest(added.vacancy)
+      return :posted(Posted { vacancy, is_repost: Int(vacancy) != added.number })
     }
     :close(asked) => close(edit state, asked.id)
+    :merge_vacancies(asked) => {
+      return :merged(Merged { vacancy: state.postings.merge_vacancies(asked.id, asked.other) })
+    }
     :subscribe(asked) => state.outbox.subscribe(asked.applicant, now)
     :unsubscribe(asked) => state.outbox.unsubscribe(asked.applicant)
     :save_search(asked) => save_search(edit state, asked.applicant, asked.name, asked.search, now)
@@ -86,6 +89,8 @@ spec fn is_acceptable(state: State, request: Request) -> Bool {
       state.postings.open.count_in(:all) < 200_000
     }
     :close(asked) => state.postings.archive.row(asked.id) is not none
+    :merge_vacancies(asked) => state.postings.archive.row(asked.id) is not none
+      and state.postings.archive.row(asked.other) is not none
     :unsubscribe(asked) => state.outbox.is_known(asked.applicant)
     :save_search(asked) => state.outbox.is_known(asked.applicant)
       and (state.searches.saved.row((asked.applicant, asked.name)) is not none

@@ -67,6 +67,7 @@ fn change_and_reply(request: Request) -> Reply {
     match change(request) {
       :done => return :ok
       :posted(posted) => return :posted(posted)
+      :merged(merged) => return :merged(merged)
       :handout(:handed_out(id)) => return reply_with_digest(id)
       :handout(:nobody_ready) => return :nothing_due
       :handout(:unfinished) => {}

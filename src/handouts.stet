@@ -196,7 +196,9 @@ spec fn are_fit_to_send(state: State, applicant: Id, entries: [Entry]) -> Bool {
     is_open_and_new(state, applicant, entry.number, entry.posting, entry.vacancy)
   }
     and every j in 0..entries.size {
-      every i in 0..j { entries[i].vacancy != entries[j].vacancy }
+      every i in 0..j {
+        not state.postings.are_one(entries[i].vacancy, entries[j].vacancy)
+      }
     }
 }
 
@@ -210,7 +212,7 @@ spec fn is_open_and_new(
   state.postings.open.row(number) is some(listing)
     and listing.id == id
     and listing.vacancy == vacancy
-    and state.outbox.given.row((applicant, vacancy)) is none
+    and not state.was_given(applicant, vacancy)
 }
 
 // A digest that's handed out was already stored, or else has what its applicant was owed.
@@ -241,7 +243,7 @@ spec fn are_owed(state: State, applicant: Id, entries: [Entry]) -> Bool {
         if state.is_owed(applicant, name, number)
             and state.postings.open.row(number) is some(listing) {
           entries.size == 10
-            or any entry in entries { entry.vacancy == listing.vacancy }
+            or any entry in entries { state.postings.are_one(entry.vacancy, listing.vacancy) }
             or has_two_from(state, entries, listing.employer)
         }
       }
@@ -294,7 +296,11 @@ fn picks_for(state: State, applicant: Id, edit looked_at: Int) -> List<Match> {
       every number: PostingNumber {
         if state.is_owed(applicant, name, number)
             and state.postings.open.row(number) is some(listing) {
-          ranking.has_no_room(result, listing.vacancy, listing.employer)
+          ranking.has_no_room(
+            result,
+            state.postings.jobs.vacancies.leader_of(listing.vacancy),
+            listing.employer,
+          )
         }
       }
     }
@@ -304,5 +310,10 @@ fn picks_for(state: State, applicant: Id, edit looked_at: Int) -> List<Match> {
 }
 
 fn entry_for(pick: Match) -> Entry {
-  Entry { posting: pick.id, number: pick.number, vacancy: pick.vacancy, searches: pick.searches }
+  Entry {
+    posting: pick.id,
+    number: pick.number,
+    vacancy: pick.stored_vacancy,
+    searches: pick.searches,
+  }
 }

@@ -7,7 +7,9 @@ import server/saved_state
 import ./actions
 import ./criteria { Search }
 import ./postings { Posting }
-import ./protocol { ForApplicant, ForDigest, ForPosting, ForSearch, Item, Request, SaveSearch }
+import ./protocol {
+  ForApplicant, ForDigest, ForPosting, ForSearch, Item, Request, SaveSearch, TwoPostings,
+}
 import ./queries
 
 // Some of these ids begin with others, since rows are looked up by the start of their keys.
@@ -34,14 +36,14 @@ const pays: [Int?] = [none, none, 10, 20]
 
 // ## The model
 
-data Advert { posting: Posting, is_open: Bool = true }
+data Advert { posting: Posting, vacancy: Int, is_open: Bool = true }
 data Alert { search: Search, adverts_before: Int }
 data Held { id: Text, items: List<Item>, handed_out: Moment }
 
 data Person {
   is_subscribed: Bool = true,
   alerts: Map<Text, Alert> = Map(),
-  seen: List<Text> = [],
+  seen: List<Posting> = [],
   held: Held? = none,
   last_day: Int = -1,
   history: List<List<Id>> = [],
@@ -59,8 +61,28 @@ fn letters(text: Str) -> Text {
   text.lower_ascii().bytes.filter(c => c.is_letter()).utf8_lossy()
 }
 
-fn vacancy_of(posting: Posting) -> Text {
-  "{letters(posting.employer)}/{letters(posting.title)}/{letters(posting.location)}"
+// The advert at each position has the id "p" and that position.
+fn Model.vacancy_of(self, posting: Posting) -> Int {
+  @adverts[posting.id[1..].to_int() else panic("not an advert's id")].vacancy
+}
+
+fn Model.merge(edit self, a: Int, b: Int) {
+  numbers = [@adverts[a].vacancy, @adverts[b].vacancy]
+  for edit advert in @adverts {
+    if numbers.has(advert.vacancy) { advert.vacancy = min(numbers[0], numbers[1]) }
+  }
+}
+
+fn is_repost(a: Posting, b: Posting) -> Bool {
+  letters(a.employer) == letters(b.employer)
+    and letters(a.title) == letters(b.title)
+    and letters(a.location) == letters(b.location)
+}
+
+fn Model.merge_with_reposts(edit self, at: Int) {
+  for earlier in 0..at {
+    if is_repost(@adverts[earlier].posting, @adverts[at].posting) { @merge(earlier, at) }
+  }
 }
 
 fn has_words(text: Str, search: Search) -> Bool {
@@ -95,10 +117,11 @@ fn Model.hits(self, person: Person, at: Int) -> List<Id> {
 
 // Returns the items that a new digest should have.
 fn Model.digest_for(self, person: Person) -> List<Item> {
+  seen = person.seen.map(posting => @vacancy_of(posting))
   var ranked = List<(Bool, Int, Int, Int)>()
   for at, advert in @adverts {
     posting = advert.posting
-    if not advert.is_open or person.seen.has(vacancy_of(posting)) { continue }
+    if not advert.is_open or seen.has(advert.vacancy) { continue }
     hits = @hits(person, at).map(name => person.alerts[name].search)
     in_title = hits.any(search => search.words != "" and has_words(posting.title, search))
     if hits.size > 0 { ranked.push((in_title, hits.size, posting.pay else -1, at)) }
@@ -107,7 +130,7 @@ fn Model.digest_for(self, person: Person) -> List<Item> {
   var digest = List<Item>()
   for (_, _, _, at) in ranked.sorted().reversed() {
     posting = @adverts[at].posting
-    if digest.any(other => vacancy_of(other.posting) == vacancy_of(posting)) { continue }
+    if digest.any(other => @vacancy_of(other.posting) == @vacancy_of(posting)) { continue }
     if digest.count(other => other.posting.employer.equals_no_case_ascii(posting.employer)) == 2 {
       continue
     }
@@ -156,14 +179,16 @@ fn World.post(edit self) {
       pay: pick(edit @rng, pays),
       description: pick(edit @rng, descriptions),
     },
+    vacancy: @model.adverts.size + 1,
   })
 
+  @model.merge_with_reposts(@model.adverts.size - 1)
   @send_advert(@model.adverts.size - 1)
 }
 
 fn World.send_advert(edit self, at: Int) {
   posting = copy @model.adverts[at].posting
-  first = @model.adverts.find_where(other => vacancy_of(other.posting) == vacancy_of(posting))
+  first = @model.adverts.find_where(other => other.vacancy == @model.vacancy_of(posting))
     else panic("it has its own vacancy")
   :posted(posted) = @ask(:post(posting)) else panic("not posted")
   expect Int(posted.vacancy) == first + 1 and posted.is_repost == (first != at)
@@ -181,6 +206,19 @@ fn World.close(edit self) {
   at = @rng.below(@model.adverts.size)
   @tell(:close(ForPosting { id: "p{at}" }))
   @model.adverts[at].is_open = false
+}
+
+fn World.merge_vacancies(edit self) {
+  count = @model.adverts.size
+  (a, b) = (@rng.below(count + 1), @rng.below(count + 1))
+  request = Request.merge_vacancies(TwoPostings { id: "p{a}", other: "p{b}" })
+  if max(a, b) == count {
+    expect @ask(request) fails :no_posting
+    return
+  }
+
+  @model.merge(a, b)
+  expect @ask(request) is :merged(merged) and Int(merged.vacancy) == @model.adverts[a].vacancy
 }
 
 fn World.set_subscribed(edit self, who: Id, is_subscribed: Bool) {
@@ -226,7 +264,7 @@ fn World.next(edit self) {
     expect id == held.id and handout.items == held.items
   } else {
     expect handout.items == @model.digest_for(person) and handout.built == @now
-    person.seen.append(handout.items.map(item => vacancy_of(item.posting)))
+    person.seen.append(handout.items.map(item => item.posting))
     @model.digests.push((id, handout.applicant))
   }
 
@@ -284,7 +322,7 @@ fn World.compare_records(self, who: Id) {
 fn World.step(edit self) {
   who: Id = pick(edit @rng, people)
   name: Id = "s{@rng.below(3)}"
-  match @rng.below(30) {
+  match @rng.below(33) {
     0..=3 => @post()
     4 => for _ in 0..15 { @post() }
     5 => @post_again()
@@ -295,6 +333,7 @@ fn World.step(edit self) {
     13..=19 => @next()
     20..=21 => @answer(who, is_retry: true)
     22..=26 => @answer(who, is_retry: false)
+    27..=29 => @merge_vacancies()
     else => @now += pick(edit @rng, [1m, 4m, 5m, 9h, 24h, 24h])
   }
 
@@ -309,7 +348,7 @@ test "every handout is what the model expects, and none is missed" (seed: Int) {
     world.save_search(who, "s0")
   }
 
-  for _ in 0..250 { world.step() }
+  for _ in 0..280 { world.step() }
   for who in people { world.compare_records(who) }
 }
 

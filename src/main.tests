@@ -156,6 +156,7 @@ test "the board and the mailers can't make each other's requests" {
         + [
           posting("p1", "Acme", "Baker"),
           `{"op":"close","id":"p1"}`,
+          merge_vacancies("p1", "p2"),
           save_search("ann", "any", `{}`),
           `{"op":"remove_search","applicant":"ann","name":"any"}`,
         ] {
@@ -572,6 +573,92 @@ test "a title with children's ranks as one with childrens" {
   })
 }
 
+// ## Merges
+
+fn merge_vacancies(id: Str, other: Str) -> Text {
+  json.object().put("op", "merge_vacancies").put("id", id).put("other", other).finish()
+}
+
+fn merged(vacancy: Int) -> Text {
+  json.object().put("reply", "merged").put("vacancy", vacancy).finish()
+}
+
+fn posted(vacancy: Int, is_repost: Bool) -> Text {
+  json.object().put("reply", "posted").put("vacancy", vacancy).put("is_repost", is_repost).finish()
+}
+
+fn paying(pay: Int, request: Str) -> Text { request.trim_suffix("}") + `,"pay":` + "{pay}}" }
+
+fn expect_nothing_tomorrow() {
+  move_clock(day)
+  expect send("mailer", next) == nothing_due
+}
+
+test "merged vacancies are one, with the lowest number, for whoever was given any part" {
+  with_server(() => {
+    add_applicant("ann", `{}`)
+    post("p1", "Acme", "Baker")
+    expect deliver() == ["p1"]
+    close("p1")
+
+    add_applicant("bob", `{}`)
+    expect send("board", paying(30_000, posting("p2", "Hays", "Bakery Operative")))
+      == posted(2, is_repost: false)
+    post("p3", "Reed", "Night Baker")
+    expect send("board", merge_vacancies("p3", "p2")) == merged(2)
+    for (id, other) in [("p3", "p1"), ("p3", "p1"), ("p2", "p2")] {
+      expect send("board", merge_vacancies(id, other)) == merged(1)
+    }
+
+    expect send("board", posting("p4", "Reed", "Night Baker")) == posted(1, is_repost: true)
+    expect deliver() == ["p2"] and history("bob").ids() == ["p2"]
+    expect_nothing_tomorrow()
+    for (id, other) in [("p1", "p9"), ("p9", "p1"), ("p9", "p9")] {
+      expect outcome(send("board", merge_vacancies(id, other))) == "no_posting"
+    }
+  })
+}
+
+test "a held digest counts in a merge and stays as it is, though it now shows a job twice" {
+  with_server(() => {
+    add_applicant("ann", `{}`)
+    post("p1", "Acme", "Baker")
+    close("p1")
+    post("p2", "Bolt", "Cook")
+    post("p3", "Cole", "Chef")
+    held = send("mailer", next)
+    expect send("board", merge_vacancies("p2", "p3")) == merged(2)
+    expect send("board", merge_vacancies("p3", "p1")) == merged(1)
+    post("p4", "Acme", "Baker")
+
+    restart_after_power_loss()
+    expect send("mailer", about_digest("retry", handout_in(held).digest)) == held
+    expect send("mailer", about_digest("confirm", handout_in(held).digest)) == ok
+    expect history("ann").ids() == ["p3", "p2"]
+    expect_nothing_tomorrow()
+  })
+}
+
+test "a vacancy with two employers takes a place from just the one whose posting is sent" {
+  with_server(() => {
+    cases: List<(Int, Int, List<Text>)> = [(60, 2, ["p4", "p1", "p3"]), (10, 3, ["p1", "p2", "p4"])]
+    (agency_pay, other, expected) = cases[each(0..cases.size)]
+    add_applicant("ann", `{}`)
+    for request in [
+      paying(50, posting("p1", "Acme", "Baker")),
+      paying(40, posting("p2", "Acme", "Cook")),
+      paying(30, posting("p3", "Acme", "Driver")),
+      paying(agency_pay, posting("p4", "Hays", "Chef")),
+    ] {
+      expect outcome(send("board", request)) == "posted"
+    }
+
+    expect send("board", merge_vacancies("p4", "p{other}")) == merged(other)
+    expect deliver() == expected
+    expect_nothing_tomorrow()
+  })
+}
+
 // ## History
 
 test "an applicant's history has just their own confirmed digests" {
@@ -677,6 +764,27 @@ test "an unsubscribe that races a confirmation isn't undone" {
     expect replies.0 == ok and replies.1 == ok
     move_clock(day)
     expect send("mailer", next) == nothing_due
+  })
+}
+
+test "a merge that races a mailer and a repost either comes before the digest or leaves it whole" {
+  with_server(() => {
+    add_baker("ann")
+    post("p1", "Acme", "Baker")
+    post("p2", "Hays", "Night Baker")
+    connect("another board", "board")
+    (merge, repost, given) = simulate(
+      only: [],
+      () => tasks.all(
+        () => send("board", merge_vacancies("p1", "p2")),
+        () => send("another board", posting("p3", "Acme", "Baker")),
+        () => deliver(),
+      ),
+    )
+
+    expect merge == merged(1) and repost == posted(1, is_repost: true)
+    expect given[..] is ["p2"] | ["p3"] | ["p2", "p1"] | ["p3", "p2"]
+    expect_nothing_tomorrow()
   })
 }
 

@@ -1,5 +1,6 @@
 // Finds the open postings that an applicant's searches match.
 import ./fields { Id }
+import ./jobs { Jobs }
 import ./postings { Listing, PostingNumber, Vacancy }
 import ./ranking { Match, Shortlist }
 import ./searches { SavedSearch }
@@ -14,7 +15,7 @@ pub fn shortlist_for(state: State, applicant: Id, edit looked_at: Int) -> Shortl
     every name: Id { has_all_of(state, applicant, name, result.offered) }
   }
 
-  given = state.outbox.vacancies_given_to(applicant)
+  given = state.outbox.vacancies_given_to(applicant, state.postings.jobs.vacancies)
   looked_at += given.size
 
   var shortlist = Shortlist()
@@ -45,7 +46,8 @@ fn offer_matches(
 ) -> Int {
   proved require at < searches.size and state.searches.are_all_of(applicant, searches)
   proved require every vacancy: Vacancy {
-    given.has(vacancy) == (state.outbox.given.row((applicant, vacancy)) is not none)
+    given.has(state.postings.jobs.vacancies.leader_of(vacancy))
+      == state.was_given(applicant, vacancy)
   }
 
   proved require are_unsent(state, applicant, shortlist.offered)
@@ -63,6 +65,7 @@ fn offer_matches(
   }
 
   (name, saved) = searches[at]
+  known = state.postings.jobs
   var looked_at = 0
   way = saved.criteria.cheapest_way(state.postings)
   for done, term in way {
@@ -99,11 +102,12 @@ fn offer_matches(
       looked_at += 1
       number = row.key()
       listing = row.value()
-      if given.has(listing.vacancy) or not saved.finds(number, listing) { continue }
+      if given.has(known.vacancies.leader(listing.vacancy)) { continue }
+      if not saved.finds(number, listing) { continue }
       if searches[..at].any(((_, other)) => other.finds(number, listing)) { continue }
 
       // A posting comes once for each of the way's terms that it has, and is picked at most once.
-      found = match_for(searches, number, listing)
+      found = match_for(searches, number, listing, known)
       prove is_unsent(state, applicant, found)
       shortlist.offer(found)
     }
@@ -112,10 +116,16 @@ fn offer_matches(
   looked_at
 }
 
-fn match_for(searches: [(Id, SavedSearch)], number: PostingNumber, listing: Listing) -> Match {
+fn match_for(
+  searches: [(Id, SavedSearch)],
+  number: PostingNumber,
+  listing: Listing,
+  known: Jobs,
+) -> Match {
   claim result.number == number
     and result.id == listing.id
-    and result.vacancy == listing.vacancy
+    and result.stored_vacancy == listing.vacancy
+    and result.vacancy == known.vacancies.leader_of(listing.vacancy)
     and result.employer == listing.employer
     and result.pay == listing.pay
   claim every name: Id {
@@ -124,7 +134,7 @@ fn match_for(searches: [(Id, SavedSearch)], number: PostingNumber, listing: List
     }
   }
 
-  var found = Match(number, listing)
+  var found = Match(number, listing, known)
   for (name, saved) in searches {
     if not saved.finds(number, listing) { continue }
     found.searches.push(name)
@@ -138,7 +148,8 @@ fn match_for(searches: [(Id, SavedSearch)], number: PostingNumber, listing: List
 pub spec fn is_unsent(state: State, applicant: Id, found: Match) -> Bool {
   state.postings.open.row(found.number) is some(listing)
     and listing.id == found.id
-    and listing.vacancy == found.vacancy
+    and listing.vacancy == found.stored_vacancy
+    and state.postings.jobs.vacancies.leader_of(listing.vacancy) == found.vacancy
     and listing.employer == found.employer
     and listing.pay == found.pay
     and not found.searches.is_empty()

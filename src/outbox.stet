@@ -2,6 +2,7 @@
 import server/store
 import ./applicants { Applicant, day, DigestId }
 import ./fields { Id }
+import ./groups { Groups }
 import ./postings { PostingNumber, Vacancy }
 import ./rejection { Rejection }
 
@@ -217,26 +218,28 @@ pub fn Outbox.ready(self, now: Moment, limit: Int) -> List<Id> {
   @applicants.all_by(it => it.ready_at).through(now).limit(limit).keys()
 }
 
-pub fn Outbox.vacancies_given_to(self, applicant: Id) -> Set<Vacancy> {
+// The applicant has been given some part of the vacancy.
+pub spec fn Outbox.was_given(
+  self,
+  applicant: Id,
+  vacancy: Vacancy,
+  merged: Groups<Vacancy>,
+) -> Bool {
+  any part: Vacancy {
+    @given.row((applicant, part)) is not none and merged.are_one(part, vacancy)
+  }
+}
+
+// Returns each one's leader.
+pub fn Outbox.vacancies_given_to(self, applicant: Id, merged: Groups<Vacancy>) -> Set<Vacancy> {
   claim every vacancy: Vacancy {
-    result.has(vacancy) == (@given.row((applicant, vacancy)) is not none)
+    result.has(merged.leader_of(vacancy)) == @was_given(applicant, vacancy, merged)
   }
 
-  var vacancies = Set<Vacancy>()
-  for row in @given.all().under(applicant) {
-    invariant every vacancy: Vacancy {
-      (vacancies.has(vacancy) or _rest.rows_left().get((applicant, vacancy)) is not none)
-        == (@given.row((applicant, vacancy)) is not none)
-    }
+  var leaders = Set<Vacancy>()
+  for row in @given.all().under(applicant) { leaders.add(merged.leader(row.key().1)) }
 
-    invariant every key: (Id, Vacancy) {
-      if _rest.rows_left().get(key) is not none { key.0 == applicant }
-    }
-
-    vacancies.add(row.key().1)
-  }
-
-  vacancies
+  leaders
 }
 
 // ## Digests

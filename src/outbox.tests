@@ -13,10 +13,14 @@ fn entry(number: Int) -> Entry {
 
 // Returns the rule that an edit breaks. Before it, Ann has confirmed a digest with posting 1 on
 // Monday, posting 2 is open and posting 3 is closed. Bob has unsubscribed, and Cy has a held
-// digest.
-fn broken_rule(now: Moment, make_edit: fn(edit State) fails Rejection) -> Text? {
+// digest. Posting 4 is open too, and its vacancy is one with that of `merged_with`.
+fn broken_rule(
+  now: Moment,
+  merged_with: Id = "p4",
+  make_edit: fn(edit State) fails Rejection,
+) -> Text? {
   var before = State()
-  for n in 1..=3 {
+  for n in 1..=4 {
     _ = before.postings.add(Posting {
       id: "p{n}",
       employer: "Acme",
@@ -26,6 +30,7 @@ fn broken_rule(now: Moment, make_edit: fn(edit State) fails Rejection) -> Text? 
   }
 
   before.postings.close("p3")
+  _ = before.postings.merge_vacancies("p4", merged_with)
   for applicant in ["ann", "bob", "cy"] { before.outbox.subscribe(applicant, monday) }
   before.outbox.unsubscribe("bob")
   before.outbox.hold("first", "ann", [entry(1)], monday)
@@ -73,6 +78,20 @@ test "a new digest can't repeat a vacancy, or leave one unrecorded" {
     state.outbox.digests.insert("new", Digest { applicant: "ann", built: tuesday, entries })
     if numbers == [2, 2] { state.outbox.given.insert(("ann", Vacancy(2)), "new") }
   }) == "an applicant is given each vacancy once"
+}
+
+test "a new digest can't have two parts of a merged vacancy, or one whose other part was given" {
+  merged_with: Id = each("p1", "p2", "p3")
+  broken = broken_rule(
+    tuesday,
+    merged_with,
+    state => state.outbox.hold("new", "ann", [entry(2), entry(4)], tuesday),
+  )
+  if merged_with == "p3" {
+    expect broken is none
+  } else {
+    expect broken == "an applicant is given each vacancy once"
+  }
 }
 
 test "what was given can't be forgotten or rewritten" {

@@ -2,6 +2,7 @@
 import json { Json }
 import server/store
 import ./fields { Description, Id, Link, Pay }
+import ./jobs { Jobs }
 import ./rejection { Rejection }
 import ./terms { Term }
 import ./words { Name, WordSet }
@@ -23,7 +24,8 @@ pub data Posting is Json {
 // Postings are numbered from 1, in the order that they arrive.
 pub type PostingNumber = Int
 
-// A posting and its reposts advertise one vacancy, which has the number of the first.
+// A posting and its reposts advertise one vacancy, which has the number of the first. A merge
+// doesn't rewrite the numbers that are stored, so compare them through `Jobs.vacancies`.
 pub type Vacancy = distinct Int
 
 pub data Archived { number: PostingNumber, vacancy: Vacancy, posting: Posting }
@@ -133,6 +135,7 @@ pub type Postings {
   pub readonly old_vacancies: store.Table<Text, Vacancy, store.OnDisk> = store.Table(),
   pub readonly open: store.Table<PostingNumber, Listing, store.InMemory, ListingIndexes> =
     store.Table(),
+  pub readonly jobs: Jobs = Jobs(),
 }
 
 pub Postings is store.Tables { old_vacancies as "vacancies" }
@@ -196,6 +199,8 @@ pub spec fn Postings.is_current(self, number: PostingNumber) -> Bool {
 pub spec fn Postings.is_open(self, id: Id) -> Bool {
   any number: PostingNumber { @open.row(number) is some(listing) and listing.id == id }
 }
+
+pub spec fn Postings.are_one(self, a: Vacancy, b: Vacancy) -> Bool { @jobs.vacancies.are_one(a, b) }
 
 pub spec fn Postings.employer_of(self, id: Id) -> Text? {
   stored = @archive.row(id) else return none
@@ -296,6 +301,14 @@ pub fn Postings.close(edit self, id: Id) {
 
   archived = @archive.get(id) else fail Rejection.no_posting
   @open.remove(archived.number)
+}
+
+// Returns the number of the vacancy that the two postings then share.
+pub fn Postings.merge_vacancies(edit self, id: Id, other: Id) -> Vacancy {
+  first = @archive.get(id) else fail Rejection.no_posting
+  second = @archive.get(other) else fail Rejection.no_posting
+  @jobs.merge_vacancies(first.vacancy, second.vacancy)
+  @jobs.vacancies.lowest(first.vacancy)
 }
 
 // Makes an open posting's listing again, by the current rules.

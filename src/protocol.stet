@@ -17,6 +17,7 @@ pub data Credentials { token: Text }
 pub type Request =
   | post(Posting)
   | close(ForPosting)
+  | merge_vacancies(TwoPostings)
   | subscribe(ForApplicant)
   | unsubscribe(ForApplicant)
   | save_search(SaveSearch)
@@ -30,6 +31,7 @@ pub type Request =
 pub Request is Json { tag = :member("op") }
 
 pub data ForPosting { id: Id }
+pub data TwoPostings { id: Id, other: Id }
 pub data ForApplicant { applicant: Id }
 pub data ForSearch { applicant: Id, name: Id }
 pub data ForDigest { digest: Id }
@@ -41,6 +43,7 @@ pub data SaveSearch { applicant: Id, name: Id, search: Search }
 pub type Reply =
   | ok
   | posted(Posted)
+  | merged(Merged)
   | profile(Profile)
   | history(History)
   | digest(Handout)
@@ -50,6 +53,7 @@ pub type Reply =
 pub Reply is Json { tag = :member("reply") }
 
 pub data Posted { vacancy: Vacancy, is_repost: Bool }
+pub data Merged { vacancy: Vacancy }
 pub data Profile { is_subscribed: Bool, searches: Map<Id, Search> }
 pub data History { digests: List<Delivered>, has_more: Bool }
 pub data Delivered { digest: DigestId, confirmed: Moment, postings: List<Id> }

@@ -1,5 +1,6 @@
 // Chooses which of an applicant's matches go in a digest.
 import ./fields { Id, Pay }
+import ./jobs { Jobs }
 import ./postings { Listing, PostingNumber, Vacancy }
 
 // How many matches may be chosen.
@@ -19,7 +20,8 @@ const max_contenders = 150
 pub data Match {
   number: PostingNumber,
   id: Id,
-  vacancy: Vacancy,
+  stored_vacancy: Vacancy,
+  vacancy: Vacancy,  // its leader, which is the same for all of a merged vacancy
   employer: Text,
   pay: Pay?,
   searches: List<Id>,
@@ -27,11 +29,12 @@ pub data Match {
 }
 
 // Returns a Match that has no searches yet.
-pub fn Match.new(number: PostingNumber, listing: Listing) -> Match {
+pub fn Match.new(number: PostingNumber, listing: Listing, known: Jobs) -> Match {
   Match {
     number,
     id: listing.id,
-    vacancy: listing.vacancy,
+    stored_vacancy: listing.vacancy,
+    vacancy: known.vacancies.leader(listing.vacancy),
     employer: listing.employer,
     pay: listing.pay,
     searches: [],

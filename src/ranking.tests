@@ -5,6 +5,7 @@ fn plain(number: Int) -> Match {
   Match {
     number,
     id: "p{number}",
+    stored_vacancy: Vacancy(number),
     vacancy: Vacancy(number),
     employer: "e{number}",
     pay: none,

@@ -4,7 +4,7 @@ import server/store
 import ./applicants { Applicant, DigestId }
 import ./fields { Id }
 import ./outbox { Digest, Entry, Outbox }
-import ./postings { PostingNumber, Postings }
+import ./postings { PostingNumber, Postings, Vacancy }
 import ./progress { Progress }
 import ./searches { Searches }
 
@@ -50,7 +50,11 @@ pub spec fn State.is_owed(self, applicant: Id, name: Id, number: PostingNumber) 
     and @postings.open.row(number) is some(listing)
     and number > saved.after
     and saved.criteria.accepts(listing)
-    and @outbox.given.row((applicant, listing.vacancy)) is none
+    and not @was_given(applicant, listing.vacancy)
+}
+
+pub spec fn State.was_given(self, applicant: Id, vacancy: Vacancy) -> Bool {
+  @outbox.was_given(applicant, vacancy, @postings.jobs.vacancies)
 }
 
 pub spec fn State.is_owed_nothing(self, applicant: Id) -> Bool {
@@ -256,9 +260,24 @@ fn has_only_new_vacancies(id: DigestId, digest: Digest, before: State, after: St
     key = (digest.applicant, entry.vacancy)
     not before.outbox.given.has(key) and after.outbox.given.get(key) == some(id)
   })
-    and every j in 0..digest.entries.size {
-      every i in 0..j { digest.entries[i].vacancy != digest.entries[j].vacancy }
-    }
+    and has_no_vacancy_twice(digest, before.postings)
+    and has_no_given_part(digest, before)
+}
+
+fn has_no_vacancy_twice(digest: Digest, board: Postings) -> Bool {
+  leaders = digest.entries.map(entry => board.jobs.vacancies.leader(entry.vacancy))
+  every j in 0..leaders.size {
+    every i in 0..j { leaders[i] != leaders[j] }
+  }
+}
+
+// Only a digest with a merged vacancy needs all of its applicant's history to be read again.
+fn has_no_given_part(digest: Digest, before: State) -> Bool {
+  merged = before.postings.jobs.vacancies
+  if digest.entries.all(entry => merged.size_of(entry.vacancy) == 1) { return true }
+
+  given = before.outbox.vacancies_given_to(digest.applicant, merged)
+  digest.entries.all(entry => not given.has(merged.leader(entry.vacancy)))
 }
 
 // This goes by the postings as the board sent them, and not by what any build made of them.
