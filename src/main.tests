@@ -996,6 +996,26 @@ test "an upgrade keeps a held digest to the byte, and then offers what the searc
   })
 }
 
+test "old postings that are one job by today's rules become one vacancy, even if they're closed" {
+  with_upgraded_server(each("sainsburys", "sainsburys_upgraded"), () => {
+    expect send("mailer", next) == nothing_due
+    expect send("board", posting("p3", "Sainsburys", "Baker")) == posted(1, is_repost: true)
+    expect send("board", posting("p4", "Sainsburys", "Cook")) == posted(2, is_repost: true)
+    expect_nothing_tomorrow()
+  })
+}
+
+test "an old vacancy isn't split, and a repost of either of its postings belongs to it" {
+  with_upgraded_server("split_vacancy", () => {
+    for (id, employer) in [("p4", "Bolt ™"), ("p5", "Bolt"), ("p6", "BoltTM")] {
+      expect send("board", posting(id, employer, "Baker")) == posted(1, is_repost: true)
+    }
+
+    // Only the earlier build's rules would make this a repost of "Bolt ™" Cook.
+    expect send("board", posting("p7", "Bolt (TM)", "Cook")) == posted(7, is_repost: false)
+  })
+}
+
 test "a later start saves nothing, so it works on a full disk" {
   with_upgraded_server("bolt", () => {
     scenarios.send_sigterm()

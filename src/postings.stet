@@ -2,7 +2,7 @@
 import json { Json }
 import server/store
 import ./fields { Description, Id, Link, Pay }
-import ./jobs { Jobs }
+import ./jobs { Fingerprint, Jobs }
 import ./rejection { Rejection }
 import ./terms { Term }
 import ./words { Name, WordSet }
@@ -130,22 +130,20 @@ ListingIndexes is store.Indexes<PostingNumber, Listing> {
 pub type Postings {
   pub readonly latest: PostingNumber = 0,
   pub readonly archive: store.Table<Id, Archived, store.OnDisk> = store.Table(),
-  pub readonly fingerprints: store.Table<Text, Vacancy, store.OnDisk> = store.Table(),
-  // By `old_fingerprint`, as earlier releases saved them. Nothing adds to it.
-  pub readonly old_vacancies: store.Table<Text, Vacancy, store.OnDisk> = store.Table(),
   pub readonly open: store.Table<PostingNumber, Listing, store.InMemory, ListingIndexes> =
     store.Table(),
   pub readonly jobs: Jobs = Jobs(),
 }
 
-pub Postings is store.Tables { old_vacancies as "vacancies" }
+// Earlier builds kept fingerprints in these. An upgrade makes them all again from the archive.
+pub Postings is store.Tables { removed = ["fingerprints", "vacancies"] }
 
 pub fn Postings.new() -> Postings { Postings {} }
 
 // ## What always holds
 
 pub spec fn Postings.is_valid(self) -> Bool {
-  @latest >= 0 and @has_valid_archive() and @has_valid_listings() and @has_valid_vacancies()
+  @latest >= 0 and @has_valid_archive() and @has_valid_listings()
 }
 
 // Each posting has a number of its own, and the vacancy that's recorded for its fingerprint.
@@ -155,7 +153,7 @@ spec fn Postings.has_valid_archive(self) -> Bool {
       stored.posting.id == id
         and 1 <= stored.number <= @latest
         and stored.posting.fingerprint() returns _
-        and @fingerprints.row(stored.posting.fingerprint()) == some(stored.vacancy)
+        and @jobs.fingerprints.row(stored.posting.fingerprint()) == some(stored.vacancy)
         and every other: Id {
           if @archive.row(other) is some(second) and second.number == stored.number { other == id }
         }
@@ -172,18 +170,6 @@ spec fn Postings.has_valid_listings(self) -> Bool {
         and stored.posting.listing(stored.vacancy) returns _
         and listing == stored.posting.listing(stored.vacancy)
     }
-  }
-}
-
-// No two fingerprints share a vacancy, and none comes from an earlier release.
-spec fn Postings.has_valid_vacancies(self) -> Bool {
-  every fingerprint: Text {
-    @old_vacancies.row(fingerprint) is none
-      and if @fingerprints.row(fingerprint) is some(vacancy) {
-        Int(vacancy) <= @latest and every other: Text {
-          if @fingerprints.row(other) == some(vacancy) { other == fingerprint }
-        }
-      }
   }
 }
 
@@ -216,34 +202,25 @@ pub spec fn is_same_job(a: Posting, b: Posting) -> Bool {
     and words.spelling(a.location) == words.spelling(b.location)
 }
 
-// Two postings have one vacancy just if they're for the same job, however long ago either closed.
-pub proof fn just_reposts_share_a_vacancy(postings: Postings, a: Id, b: Id) {
+// Postings for the same job have one vacancy, however long ago either closed.
+pub proof fn reposts_share_a_vacancy(postings: Postings, a: Id, b: Id) {
   require postings.is_valid()
 
-  claim if postings.archive.row(a) is some(first) and postings.archive.row(b) is some(second) {
-    (first.vacancy == second.vacancy) == is_same_job(first.posting, second.posting)
+  claim if postings.archive.row(a) is some(first)
+      and postings.archive.row(b) is some(second)
+      and is_same_job(first.posting, second.posting) {
+    postings.are_one(first.vacancy, second.vacancy)
   }
-
-  if postings.archive.row(a) is some(first) and postings.archive.row(b) is some(second) {
-    fingerprints_tell_jobs_apart(first.posting, second.posting)
-  }
-}
-
-// This holds because no spelling has a `|`.
-proof fn fingerprints_tell_jobs_apart(a: Posting, b: Posting) {
-  require a.fingerprint() returns _, b.fingerprint() returns _
-  claim (a.fingerprint() == b.fingerprint()) == is_same_job(a, b)
 }
 
 // ## Postings
 
-// Postings with the same fingerprint are for the same vacancy.
-fn Posting.fingerprint(self) -> Text {
-  "{words.spelling(@employer)}|{words.spelling(@title)}|{words.spelling(@location)}"
-}
-
-fn Posting.old_fingerprint(self) -> Text {
-  [@employer, @title, @location].map(name => words.split_as_written(name).join(" ")).join("|")
+fn Posting.fingerprint(self) -> Fingerprint {
+  Fingerprint {
+    employer: words.spelling(@employer),
+    title: words.spelling(@title),
+    location: words.spelling(@location),
+  }
 }
 
 pub fn Posting.listing(self, vacancy: Vacancy) -> Listing {
@@ -282,12 +259,8 @@ pub fn Postings.add(edit self, posting: Posting, max_open: Int = max_open_postin
   number = @latest + 1
   @latest = number
   fingerprint = posting.fingerprint()
-
-  // An old vacancy comes first, since two of them may now have one fingerprint.
-  vacancy = @old_vacancies.get(posting.old_fingerprint())
-    else @fingerprints.get(fingerprint)
-    else Vacancy(number)
-  if not @fingerprints.has(fingerprint) { @fingerprints.insert(fingerprint, vacancy) }
+  vacancy = @jobs.find(fingerprint) else Vacancy(number)
+  @jobs.record(fingerprint, vacancy)
 
   archived = Archived { number, vacancy, posting }
   @archive.insert(posting.id, archived)
@@ -309,6 +282,12 @@ pub fn Postings.merge_vacancies(edit self, id: Id, other: Id) -> Vacancy {
   second = @archive.get(other) else fail Rejection.no_posting
   @jobs.merge_vacancies(first.vacancy, second.vacancy)
   @jobs.vacancies.lowest(first.vacancy)
+}
+
+// Records a stored posting's fingerprint by the current rules, which may merge its vacancy.
+pub fn Postings.recognize(edit self, id: Id) {
+  stored = @archive.get(id) else return
+  @jobs.record(stored.posting.fingerprint(), stored.vacancy)
 }
 
 // Makes an open posting's listing again, by the current rules.

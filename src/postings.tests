@@ -74,14 +74,52 @@ test "another employer, title or location is another vacancy" {
   expect postings.add(other).vacancy != first.vacancy
 }
 
-test "the vacancies that an earlier release saved keep their numbers" {
-  var postings = Postings { latest: 3 }
-  postings.old_vacancies.put("sainsbury s|baker|leeds uk", Vacancy(1))
-  postings.old_vacancies.put("sainsburys|baker|leeds uk", Vacancy(2))
-  postings.old_vacancies.put("bolttm|baker|leeds uk", Vacancy(3))
-  reposts = [("Sainsbury's", 1), ("Sainsburys", 2), ("Sains-burys", 1), ("Bolt™", 3), ("Bolt", 3)]
+// Runs a whole upgrade, and checks the store's rules after each batch.
+fn run_upgrade(edit state: State, limit: Int) {
+  while state.progress.next_stage() is not :done {
+    var after = copy state, tx = saved_state.fake_tx("", Moment.epoch())
+    upgrade.step(edit after, Moment.epoch(), limit)
+    saved_state.run_rules(state, after, edit tx)
+    expect tx.broken_rule is none
+    state = after
+  }
+}
+
+test "an earlier release's vacancies keep their numbers, unless they're now one job" {
+  var state = State()
+  saved = [
+    ("Sainsbury's", 1),
+    ("Sainsburys", 2),
+    ("Bolt™", 3),
+    ("Cogs", 4),
+    ("CogsTM", 5),
+    ("Cogs ™", 6),
+    ("Cogs (TM)", 6),
+  ]
+  for (employer, vacancy) in saved {
+    state.postings.latest += 1
+    posting = Posting { ..baker("old{9 - state.postings.latest}"), employer }
+    state.postings.archive.insert(posting.id, Archived {
+      number: state.postings.latest,
+      vacancy: Vacancy(vacancy),
+      posting,
+    })
+  }
+
+  run_upgrade(edit state, each(1, 2, 7))
+  reposts = [
+    ("Sainsbury's", 1),
+    ("Sainsburys", 1),
+    ("Sains-burys", 1),
+    ("Bolt™", 3),
+    ("Bolt", 3),
+    ("Cogs", 4),
+    ("CogsTM", 4),
+    ("BoltTM", 15),
+  ]
   for n, (employer, vacancy) in reposts {
-    expect postings.add(Posting { ..baker("p{n}"), employer }).vacancy == Vacancy(vacancy)
+    added = state.postings.add(Posting { ..baker("p{n}"), employer })
+    expect state.postings.jobs.vacancies.lowest(added.vacancy) == Vacancy(vacancy)
   }
 }
 
@@ -143,10 +181,9 @@ test "the store's rules refuse to forget or renumber a vacancy" {
   _ = before.postings.add(baker("p1"))
 
   var after = copy before, tx = saved_state.fake_tx("", Moment.epoch())
+  after.postings.jobs = Jobs()
   if each(true, false) {
-    after.postings.fingerprints.remove(baker("p1").fingerprint())
-  } else {
-    after.postings.fingerprints.put(baker("p1").fingerprint(), Vacancy(2))
+    after.postings.jobs.record(baker("p1").fingerprint(), Vacancy(2))
   }
 
   saved_state.run_rules(before, after, edit tx)
@@ -201,14 +238,7 @@ test "an upgrade makes every open listing again, in batches of any size, and kee
     })
   }
 
-  while state.progress.next_stage() is not :done {
-    var after = copy state, tx = saved_state.fake_tx("", Moment.epoch())
-    upgrade.step(edit after, Moment.epoch(), limit)
-    saved_state.run_rules(state, after, edit tx)
-    expect tx.broken_rule is none
-    state = after
-  }
-
+  run_upgrade(edit state, limit)
   expect state.postings.open.all().to_list() == current
   expect state.postings.count_open_with("stale") == 0
 }

@@ -2,12 +2,13 @@
 import ./fields { Id }
 import ./postings { PostingNumber }
 
-// The edition of the rules that turn a posting into a listing, and a search into criteria. Add one
-// whenever `Posting.listing` or `Search.criteria` changes its answer for any input.
-pub const edition = 4
+// The edition of the rules that turn a posting into a listing and a fingerprint, and a search into
+// criteria. Add one whenever any of those changes for any input.
+pub const edition = 5
 
 // The tables are gone through in this order, and each case has the last key that's been done.
 pub type Stage =
+  | fingerprints(Id?)
   | listings(PostingNumber?)
   | searches((Id, Id)?)
   | applicants(Id?)
@@ -17,13 +18,21 @@ pub type Stage =
 // The defaults are for the builds that didn't record this.
 pub data Progress { edition: Int = 0, stage: Stage = :done }
 
+pub spec fn Stage.is_past_posting(self, id: Id) -> Bool {
+  if self is :fingerprints(after) { after is some(last) and id <= last } else { true }
+}
+
 pub spec fn Stage.is_past_listing(self, number: PostingNumber) -> Bool {
-  if self is :listings(after) { after is some(last) and number <= last } else { true }
+  match self {
+    :fingerprints(_) => false
+    :listings(after) => after is some(last) and number <= last
+    :searches(_) | :applicants(_) | :compaction | :done => true
+  }
 }
 
 pub spec fn Stage.is_past_search(self, key: (Id, Id)) -> Bool {
   match self {
-    :listings(_) => false
+    :fingerprints(_) | :listings(_) => false
     :searches(after) => after is some(last) and key <= last
     :applicants(_) | :compaction | :done => true
   }
@@ -31,7 +40,7 @@ pub spec fn Stage.is_past_search(self, key: (Id, Id)) -> Bool {
 
 pub spec fn Stage.is_past_applicant(self, id: Id) -> Bool {
   match self {
-    :listings(_) | :searches(_) => false
+    :fingerprints(_) | :listings(_) | :searches(_) => false
     :applicants(after) => after is some(last) and id <= last
     :compaction | :done => true
   }
@@ -39,5 +48,5 @@ pub spec fn Stage.is_past_applicant(self, id: Id) -> Bool {
 
 // Whatever was done toward another edition has to be done again.
 pub fn Progress.next_stage(self) -> Stage {
-  if @edition == edition { @stage } else { :listings(none) }
+  if @edition == edition { @stage } else { :fingerprints(none) }
 }

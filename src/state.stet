@@ -233,8 +233,7 @@ pub State is saved_state.Stored {
 }
 
 fn keeps_vacancies(before: Postings, after: Postings) -> Bool {
-  after.fingerprints.all_old_rows(before.fingerprints, _ => false)
-    and after.old_vacancies.all_old_rows(before.old_vacancies, _ => false)
+  after.jobs.fingerprints.all_old_rows(before.jobs.fingerprints, _ => false)
 }
 
 fn all_new_digests(before: State, after: State, rule: fn(DigestId, Digest) -> Bool) -> Bool {

@@ -49,6 +49,7 @@ pub fn step(edit state: State, now: Moment, limit: Int) {
   claim if (old state).progress.next_stage() is :done { state.progress.next_stage() is :done }
 
   stage: Stage = match state.progress.next_stage() {
+    :fingerprints(after) => recognize(edit state.postings, after, limit)
     :listings(after) => relist(edit state.postings, after, limit)
     :searches(after) => remake_criteria(edit state.searches, after, limit)
     :applicants(after) => wake(edit state.outbox, after, limit, now)
@@ -56,6 +57,12 @@ pub fn step(edit state: State, now: Moment, limit: Int) {
   }
 
   state.progress = Progress { edition: progress.edition, stage }
+}
+
+fn recognize(edit board: Postings, after: Id?, limit: Int) -> Stage {
+  ids = board.archive.all().after(after).limit(limit).keys()
+  for id in ids { board.recognize(id) }
+  if ids.last() is some(last) { :fingerprints(last) } else { :listings(none) }
 }
 
 fn relist(edit board: Postings, after: PostingNumber?, limit: Int) -> Stage {
@@ -145,12 +152,10 @@ spec fn keeps_records(before: State, after: State, now: Moment) -> Bool {
     and keeps_outbox(before.outbox, after.outbox, now)
 }
 
-// The same postings are open, for the same vacancies, and nothing else about them changes.
+// The same postings are stored and open, under the same numbers.
 spec fn keeps_postings(before: Postings, after: Postings) -> Bool {
   after.latest == before.latest
     and identical(after.archive, before.archive)
-    and identical(after.fingerprints, before.fingerprints)
-    and identical(after.old_vacancies, before.old_vacancies)
     and every number: PostingNumber {
       after.open.row(number)?.id == before.open.row(number)?.id
         and after.open.row(number)?.vacancy == before.open.row(number)?.vacancy

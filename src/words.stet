@@ -7,7 +7,7 @@ import ./fields { Label }
 // An employer, a title or a location. It has a word, since one without any couldn't be compared.
 pub type Name = Label where not split_as_written(it).is_empty(), "must have a letter or a digit"
 
-// A word has neither of the separators that join words, in a WordSet and in a fingerprint.
+// A word has no space, which is what joins words in a WordSet, and no `|`.
 pub spec fn is_word(word: [u8]) -> Bool { word.size > 0 and has_no_separator(word) }
 
 spec fn has_no_separator(text: [u8]) -> Bool {

@@ -119,7 +119,27 @@ def childrens():
         post(board, "p3", "Cogs", "Childrens Nurse")
 
 
-for make in [bolt, held_four, java, split_vacancy, remote, crowd, childrens]:
+# That build gave p3 a vacancy of its own.
+def sainsburys():
+    with build("bfb6fad") as (board, mailer):
+        join(board, "ann")
+        post(board, "p1", "Sainsbury's", "Baker")
+        post(board, "p2", "Sainsbury's", "Cook")
+        mailer.expect("ok", "confirm", digest=hand_out(mailer))
+        for id in ["p1", "p2"]:
+            board.expect("ok", "close", id=id)
+        post(board, "p3", "Sainsburys", "Baker")
+
+
+# The same, after the last build's own upgrade, which left them apart.
+def sainsburys_upgraded():
+    sainsburys()
+    with build("77b31a7"):
+        pass
+
+
+MAKERS = [bolt, held_four, java, split_vacancy, remote, crowd, childrens, sainsburys, sainsburys_upgraded]
+for make in MAKERS:
     if sys.argv[2:] and make.__name__ not in sys.argv[2:]:
         continue
     with tempfile.TemporaryDirectory() as data:
