@@ -32,6 +32,8 @@ const wanted_words: List<Text> = [
   "", "", "baker", "head", "cook nights", "acme", "baker's", "bakers",
 ]
 
+const references: List<Text> = ["R1", "r1", "R2"]
+
 const pays: [Int?] = [none, none, 10, 20]
 
 // ## The model
@@ -74,9 +76,9 @@ fn Model.merge(edit self, a: Int, b: Int) {
 }
 
 fn is_repost(a: Posting, b: Posting) -> Bool {
-  letters(a.employer) == letters(b.employer)
-    and letters(a.title) == letters(b.title)
-    and letters(a.location) == letters(b.location)
+  same_wording = letters(a.title) == letters(b.title) and letters(a.location) == letters(b.location)
+  same_reference = a.reference is not none and a.reference == b.reference
+  (same_wording or same_reference) and letters(a.employer) == letters(b.employer)
 }
 
 fn Model.merge_with_reposts(edit self, at: Int) {
@@ -178,6 +180,7 @@ fn World.post(edit self) {
       location: pick(edit @rng, towns),
       pay: pick(edit @rng, pays),
       description: pick(edit @rng, descriptions),
+      reference: if @rng.below(4) == 0 { pick(edit @rng, references) } else { none },
     },
     vacancy: @model.adverts.size + 1,
   })

@@ -3,8 +3,8 @@ import server/store
 import ./groups { Groups }
 import ./postings { Vacancy }
 
-// What a repost is recognized by. Each part is a spelling.
-pub data Fingerprint { employer: Text, title: Text, location: Text }
+// What a repost is recognized by: an employer, with either a title and a location or a reference.
+pub data Fingerprint { employer: Text, title: Text = "", location: Text = "", reference: Text = "" }
 
 pub Fingerprint is Ordered
 
@@ -17,13 +17,22 @@ pub Jobs is store.Tables
 
 pub fn Jobs.new() -> Jobs { Jobs {} }
 
-pub fn Jobs.find(self, fingerprint: Fingerprint) -> Vacancy? { @fingerprints.get(fingerprint) }
+// Returns a vacancy that has one of these fingerprints.
+pub fn Jobs.find(self, fingerprints: [Fingerprint]) -> Vacancy? {
+  for fingerprint in fingerprints {
+    if @fingerprints.get(fingerprint) is some(vacancy) { return vacancy }
+  }
 
-// Records that the vacancy has this fingerprint. If another has it already, they're merged.
-pub fn Jobs.record(edit self, fingerprint: Fingerprint, vacancy: Vacancy) {
-  match @fingerprints.get(fingerprint) {
-    some(other) => @merge_vacancies(vacancy, other)
-    none => @fingerprints.put(fingerprint, vacancy)
+  none
+}
+
+// Records that the vacancy has these fingerprints, and merges it with any that has one already.
+pub fn Jobs.record(edit self, fingerprints: [Fingerprint], vacancy: Vacancy) {
+  for fingerprint in fingerprints {
+    match @fingerprints.get(fingerprint) {
+      some(other) => @merge_vacancies(vacancy, other)
+      none => @fingerprints.put(fingerprint, vacancy)
+    }
   }
 }
 

@@ -589,9 +589,56 @@ fn posted(vacancy: Int, is_repost: Bool) -> Text {
 
 fn paying(pay: Int, request: Str) -> Text { request.trim_suffix("}") + `,"pay":` + "{pay}}" }
 
+fn with_reference(reference: Str, request: Str) -> Text {
+  request.trim_suffix("}") + `,"reference":"` + reference + `"}`
+}
+
 fn expect_nothing_tomorrow() {
   move_clock(day)
   expect send("mailer", next) == nothing_due
+}
+
+test "an employer's postings with one reference are one vacancy, whatever their wording" {
+  with_server(() => {
+    add_applicant("ann", `{}`)
+    first = posting("p1", "Acme", "Senior Baker")
+    expect send("board", with_reference("R1", first)) == posted(1, is_repost: false)
+    handout = handout_in(send("mailer", next))
+    expect handout.ids() == ["p1"] and handout.items[0].posting.reference == "R1"
+    expect send("mailer", about_digest("confirm", handout.digest)) == ok
+
+    for (reference, request, reply) in [
+      ("R1", posting("p2", "Acme", "URGENT: Sr. Baker", "York"), posted(1, is_repost: true)),
+      ("R1", posting("p3", "Bolt", "Cook"), posted(3, is_repost: false)),
+      ("r1", posting("p4", "Acme", "Driver"), posted(4, is_repost: false)),
+    ] {
+      expect send("board", with_reference(reference, request)) == reply
+    }
+
+    move_clock(day)
+    expect deliver() == ["p4", "p3"]
+    expect outcome(send("board", with_reference("R2", first))) == "conflict"
+    expect outcome(send("board", first)) == "conflict"
+    expect outcome(send("board", with_reference("R 1", first))) == "invalid"
+  })
+}
+
+test "a posting with one vacancy's reference and another's wording merges them" {
+  with_server(() => {
+    add_applicant("ann", `{}`)
+    for (id, title, reference, reply) in [
+      ("p1", "Baker", "R1", posted(1, is_repost: false)),
+      ("p2", "Head Baker", "R2", posted(2, is_repost: false)),
+      ("p3", "Head Baker", "R1", posted(1, is_repost: true)),
+      ("p2", "Head Baker", "R2", posted(1, is_repost: true)),
+      ("p1", "Baker", "R1", posted(1, is_repost: false)),
+      ("p4", "Pastry Chef", "R2", posted(1, is_repost: true)),
+    ] {
+      expect send("board", with_reference(reference, posting(id, "Acme", title))) == reply
+    }
+
+    expect deliver() == ["p4"]
+  })
 }
 
 test "merged vacancies are one, with the lowest number, for whoever was given any part" {

@@ -19,6 +19,7 @@ pub data Posting is Json {
   pay: Pay? = none,
   description: Description = "",
   link: Link = "",
+  reference: Id? = none,  // the employer's own code for the job
 }
 
 // Postings are numbered from 1, in the order that they arrive.
@@ -152,8 +153,10 @@ spec fn Postings.has_valid_archive(self) -> Bool {
     if @archive.row(id) is some(stored) {
       stored.posting.id == id
         and 1 <= stored.number <= @latest
-        and stored.posting.fingerprint() returns _
-        and @jobs.fingerprints.row(stored.posting.fingerprint()) == some(stored.vacancy)
+        and stored.posting.fingerprints() returns _
+        and every fingerprint in stored.posting.fingerprints() {
+          @jobs.fingerprints.row(fingerprint) is some(vacancy) and @are_one(vacancy, stored.vacancy)
+        }
         and every other: Id {
           if @archive.row(other) is some(second) and second.number == stored.number { other == id }
         }
@@ -198,8 +201,9 @@ pub fn Posting.employer_key(self) -> Text? { words.spelling(@employer) }
 
 pub spec fn is_same_job(a: Posting, b: Posting) -> Bool {
   words.spelling(a.employer) == words.spelling(b.employer)
-    and words.spelling(a.title) == words.spelling(b.title)
-    and words.spelling(a.location) == words.spelling(b.location)
+    and (words.spelling(a.title) == words.spelling(b.title)
+        and words.spelling(a.location) == words.spelling(b.location)
+      or a.reference is not none and a.reference == b.reference)
 }
 
 // Postings for the same job have one vacancy, however long ago either closed.
@@ -215,12 +219,13 @@ pub proof fn reposts_share_a_vacancy(postings: Postings, a: Id, b: Id) {
 
 // ## Postings
 
-fn Posting.fingerprint(self) -> Fingerprint {
-  Fingerprint {
-    employer: words.spelling(@employer),
-    title: words.spelling(@title),
-    location: words.spelling(@location),
-  }
+fn Posting.fingerprints(self) -> List<Fingerprint> {
+  employer = words.spelling(@employer)
+  var found: List<Fingerprint> = [
+    Fingerprint { employer, title: words.spelling(@title), location: words.spelling(@location) },
+  ]
+  if @reference is some(reference) { found.push(Fingerprint { employer, reference }) }
+  found
 }
 
 pub fn Posting.listing(self, vacancy: Vacancy) -> Listing {
@@ -258,9 +263,9 @@ pub fn Postings.add(edit self, posting: Posting, max_open: Int = max_open_postin
 
   number = @latest + 1
   @latest = number
-  fingerprint = posting.fingerprint()
-  vacancy = @jobs.find(fingerprint) else Vacancy(number)
-  @jobs.record(fingerprint, vacancy)
+  fingerprints = posting.fingerprints()
+  vacancy = @jobs.find(fingerprints) else Vacancy(number)
+  @jobs.record(fingerprints, vacancy)
 
   archived = Archived { number, vacancy, posting }
   @archive.insert(posting.id, archived)
@@ -284,10 +289,10 @@ pub fn Postings.merge_vacancies(edit self, id: Id, other: Id) -> Vacancy {
   @jobs.vacancies.lowest(first.vacancy)
 }
 
-// Records a stored posting's fingerprint by the current rules, which may merge its vacancy.
+// Records a stored posting's fingerprints by the current rules, which may merge its vacancy.
 pub fn Postings.recognize(edit self, id: Id) {
   stored = @archive.get(id) else return
-  @jobs.record(stored.posting.fingerprint(), stored.vacancy)
+  @jobs.record(stored.posting.fingerprints(), stored.vacancy)
 }
 
 // Makes an open posting's listing again, by the current rules.

@@ -74,6 +74,13 @@ test "another employer, title or location is another vacancy" {
   expect postings.add(other).vacancy != first.vacancy
 }
 
+test "a reference is never taken for a wording" {
+  var postings = Postings()
+  _ = postings.add(baker("p1"))
+  reference: Id = each("baker", "leedsuk", "baker|leedsuk")
+  expect postings.add(Posting { ..baker("p2"), title: "Cook", reference }).vacancy == Vacancy(2)
+}
+
 // Runs a whole upgrade, and checks the store's rules after each batch.
 fn run_upgrade(edit state: State, limit: Int) {
   while state.progress.next_stage() is not :done {
@@ -183,7 +190,7 @@ test "the store's rules refuse to forget or renumber a vacancy" {
   var after = copy before, tx = saved_state.fake_tx("", Moment.epoch())
   after.postings.jobs = Jobs()
   if each(true, false) {
-    after.postings.jobs.record(baker("p1").fingerprint(), Vacancy(2))
+    after.postings.jobs.record(baker("p1").fingerprints(), Vacancy(2))
   }
 
   saved_state.run_rules(before, after, edit tx)

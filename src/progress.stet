@@ -2,7 +2,7 @@
 import ./fields { Id }
 import ./postings { PostingNumber }
 
-// The edition of the rules that turn a posting into a listing and a fingerprint, and a search into
+// The edition of the rules that turn a posting into a listing and fingerprints, and a search into
 // criteria. Add one whenever any of those changes for any input.
 pub const edition = 5
 
