@@ -11,6 +11,7 @@ pub fn role_for(request: Request) -> Role {
     :post(_)
       | :close(_)
       | :merge_vacancies(_)
+      | :merge_employers(_)
       | :subscribe(_)
       | :unsubscribe(_)
       | :save_search(_)

@@ -64,6 +64,7 @@ pub fn apply(
     :merge_vacancies(asked) => {
       return :merged(Merged { vacancy: state.postings.merge_vacancies(asked.id, asked.other) })
     }
+    :merge_employers(asked) => state.postings.merge_employers(asked.employer, asked.other)
     :subscribe(asked) => state.outbox.subscribe(asked.applicant, now)
     :unsubscribe(asked) => state.outbox.unsubscribe(asked.applicant)
     :save_search(asked) => save_search(edit state, asked.applicant, asked.name, asked.search, now)
@@ -98,7 +99,7 @@ spec fn is_acceptable(state: State, request: Request) -> Bool {
     :remove_search(asked) => state.outbox.is_known(asked.applicant)
     :retry(asked) => state.outbox.may_hand_out(asked.digest)
     :confirm(asked) => state.outbox.digests.row(asked.digest) is not none
-    :subscribe(_) | :next | :profile(_) | :history(_) => true
+    :merge_employers(_) | :subscribe(_) | :next | :profile(_) | :history(_) => true
   }
 }
 

@@ -244,7 +244,11 @@ spec fn are_owed(state: State, applicant: Id, entries: [Entry]) -> Bool {
             and state.postings.open.row(number) is some(listing) {
           entries.size == 10
             or any entry in entries { state.postings.are_one(entry.vacancy, listing.vacancy) }
-            or has_two_from(state, entries, listing.employer)
+            or has_two_from(
+              state,
+              entries,
+              state.postings.jobs.employers.leader_of(listing.employer),
+            )
         }
       }
     }
@@ -253,8 +257,8 @@ spec fn are_owed(state: State, applicant: Id, entries: [Entry]) -> Bool {
 spec fn has_two_from(state: State, entries: [Entry], employer: Text) -> Bool {
   any j in 0..entries.size {
     any i in 0..j {
-      state.postings.open.row(entries[i].number)?.employer == some(employer)
-        and state.postings.open.row(entries[j].number)?.employer == some(employer)
+      state.postings.employer_of(entries[i].posting) == some(employer)
+        and state.postings.employer_of(entries[j].posting) == some(employer)
     }
   }
 }
@@ -299,7 +303,7 @@ fn picks_for(state: State, applicant: Id, edit looked_at: Int) -> List<Match> {
           ranking.has_no_room(
             result,
             state.postings.jobs.vacancies.leader_of(listing.vacancy),
-            listing.employer,
+            state.postings.jobs.employers.leader_of(listing.employer),
           )
         }
       }

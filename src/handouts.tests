@@ -8,7 +8,8 @@ import ./actions
 import ./criteria { Search }
 import ./postings { Posting }
 import ./protocol {
-  ForApplicant, ForDigest, ForPosting, ForSearch, Item, Request, SaveSearch, TwoPostings,
+  ForApplicant, ForDigest, ForPosting, ForSearch, Item, Request, SaveSearch, TwoEmployers,
+  TwoPostings,
 }
 import ./queries
 
@@ -53,6 +54,7 @@ data Person {
 
 type Model {
   adverts: List<Advert> = [],
+  firms: Map<Text, Text> = Map(),  // the firm of each name that has joined another's
   persons: Map<Text, Person> = Map(),
   digests: List<(Text, Text)> = [],  // each digest's id and applicant
 }
@@ -75,15 +77,17 @@ fn Model.merge(edit self, a: Int, b: Int) {
   }
 }
 
-fn is_repost(a: Posting, b: Posting) -> Bool {
+fn Model.firm_of(self, name: Str) -> Text { copy @firms.get(letters(name)) else letters(name) }
+
+fn Model.is_repost(self, a: Posting, b: Posting) -> Bool {
   same_wording = letters(a.title) == letters(b.title) and letters(a.location) == letters(b.location)
   same_reference = a.reference is not none and a.reference == b.reference
-  (same_wording or same_reference) and letters(a.employer) == letters(b.employer)
+  (same_wording or same_reference) and @firm_of(a.employer) == @firm_of(b.employer)
 }
 
 fn Model.merge_with_reposts(edit self, at: Int) {
   for earlier in 0..at {
-    if is_repost(@adverts[earlier].posting, @adverts[at].posting) { @merge(earlier, at) }
+    if @is_repost(@adverts[earlier].posting, @adverts[at].posting) { @merge(earlier, at) }
   }
 }
 
@@ -133,7 +137,7 @@ fn Model.digest_for(self, person: Person) -> List<Item> {
   for (_, _, _, at) in ranked.sorted().reversed() {
     posting = @adverts[at].posting
     if digest.any(other => @vacancy_of(other.posting) == @vacancy_of(posting)) { continue }
-    if digest.count(other => other.posting.employer.equals_no_case_ascii(posting.employer)) == 2 {
+    if digest.count(other => @firm_of(other.posting.employer) == @firm_of(posting.employer)) == 2 {
       continue
     }
 
@@ -222,6 +226,18 @@ fn World.merge_vacancies(edit self) {
 
   @model.merge(a, b)
   expect @ask(request) is :merged(merged) and Int(merged.vacancy) == @model.adverts[a].vacancy
+}
+
+fn World.merge_employers(edit self) {
+  (employer, other) = (pick(edit @rng, employers), pick(edit @rng, employers))
+  @tell(:merge_employers(TwoEmployers { employer, other: "{other.upper_ascii()}." }))
+
+  (firm, joining) = (@model.firm_of(employer), @model.firm_of(other))
+  for name in employers {
+    if @model.firm_of(name) == joining { @model.firms[name] = firm }
+  }
+
+  for at in 0..@model.adverts.size { @model.merge_with_reposts(at) }
 }
 
 fn World.set_subscribed(edit self, who: Id, is_subscribed: Bool) {
@@ -336,7 +352,7 @@ fn World.step(edit self) {
     13..=19 => @next()
     20..=21 => @answer(who, is_retry: true)
     22..=26 => @answer(who, is_retry: false)
-    27..=29 => @merge_vacancies()
+    27..=29 => if @rng.below(12) == 0 { @merge_employers() } else { @merge_vacancies() }
     else => @now += pick(edit @rng, [1m, 4m, 5m, 9h, 24h, 24h])
   }
 
@@ -353,6 +369,7 @@ test "every handout is what the model expects, and none is missed" (seed: Int) {
 
   for _ in 0..280 { world.step() }
   for who in people { world.compare_records(who) }
+  for at in 0..world.model.adverts.size { world.send_advert(at) }
 }
 
 // ## Memory

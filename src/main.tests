@@ -157,6 +157,7 @@ test "the board and the mailers can't make each other's requests" {
           posting("p1", "Acme", "Baker"),
           `{"op":"close","id":"p1"}`,
           merge_vacancies("p1", "p2"),
+          merge_employers("Acme", "Bolt"),
           save_search("ann", "any", `{}`),
           `{"op":"remove_search","applicant":"ann","name":"any"}`,
         ] {
@@ -234,6 +235,9 @@ test "an invalid request is told why, and the connection stays open" {
       == `{"reply":"error","code":"invalid","message":"\"id\": must be 1 to 128 ASCII characters, with no spaces"}`
     for request in [
       `{"op":"dance"}`,
+      merge_vacancies("p1", "p 2"),
+      merge_employers("Acme", "???"),
+      merge_employers("a".repeat(201), "Acme"),
       `{"op":"post","id":"p1","employer":"A","title":"???","location":"C"}`,
       `{"op":"post","id":"p1"`,
       `{"op":"post","id":"p1","employer":"A","title":"B"}`,
@@ -579,6 +583,10 @@ fn merge_vacancies(id: Str, other: Str) -> Text {
   json.object().put("op", "merge_vacancies").put("id", id).put("other", other).finish()
 }
 
+fn merge_employers(employer: Str, other: Str) -> Text {
+  json.object().put("op", "merge_employers").put("employer", employer).put("other", other).finish()
+}
+
 fn merged(vacancy: Int) -> Text {
   json.object().put("reply", "merged").put("vacancy", vacancy).finish()
 }
@@ -703,6 +711,51 @@ test "a vacancy with two employers takes a place from just the one whose posting
     expect send("board", merge_vacancies("p4", "p{other}")) == merged(other)
     expect deliver() == expected
     expect_nothing_tomorrow()
+  })
+}
+
+test "a merged employer's names share its places and its reposts, but not their words" {
+  with_server(() => {
+    add_applicant("ann", `{}`)
+    add_applicant("bob", `{"words":"limited"}`)
+    post("p1", "Acme Ltd", "Baker")
+    expect deliver() == ["p1"]
+    close("p1")
+    for n, title in ["Baker", "Cook", "Driver"] { post("p{n + 2}", "Acme Limited", title) }
+    post("p5", "Acme", "Porter")
+    for (employer, other) in [
+      ("ACME LTD.", "Acme Limited"),
+      ("Acme", "acme limited"),
+      ("Acme Group", "Acme"),
+    ] {
+      expect send("board", merge_employers(employer, other)) == ok
+    }
+
+    // Bob is served first, since he has been due for longer.
+    move_clock(day)
+    expect deliver() == ["p4", "p3"]
+    handout = handout_in(send("mailer", next))
+    expect handout.applicant == "ann" and handout.ids() == ["p5", "p4"]
+    expect handout.items.map(item => item.posting.employer) == ["Acme", "Acme Limited"]
+    expect send("mailer", about_digest("confirm", handout.digest)) == ok
+
+    move_clock(day)
+    expect deliver() == ["p3"]
+    expect deliver() == ["p2"] and history("bob").ids() == ["p4", "p3", "p2"]
+    expect send("board", posting("p6", "Acme Group", "Baker")) == posted(1, is_repost: true)
+    expect_nothing_tomorrow()
+  })
+}
+
+test "merging what's already one saves nothing, so it works on a full disk" {
+  with_server(() => {
+    post("p1", "Acme", "Baker")
+    post("p2", "Acme Ltd", "Baker")
+    expect send("board", merge_employers("Acme", "Acme Ltd")) == ok
+    set_disk_fault(:full)
+    expect send("board", merge_employers("Acme Ltd", "ACME")) == ok
+    expect send("board", merge_employers("Bolt", "Bolt")) == ok
+    expect send("board", merge_vacancies("p2", "p1")) == merged(1)
   })
 }
 
@@ -907,6 +960,37 @@ test "whatever fails, a request that was acknowledged brings its digest" {
 
     restart_after_power_loss()
     expect deliver() == [expected]
+  })
+}
+
+test "whatever fails, a merge happens wholly or not at all" {
+  with_server(() => {
+    adverts = [
+      with_reference("R1", posting("p1", "Acme", "Baker")),
+      posting("p2", "Acme", "Cook"),
+      with_reference("R1", posting("p3", "Acme Ltd", "Head Baker")),
+      posting("p4", "Acme Ltd", "Cook"),
+    ]
+    for request in adverts { expect outcome(send("board", request)) == "posted" }
+
+    (merge, whole) = each(
+      (merge_employers("Acme", "Acme Ltd"), [1, 2, 1, 2]),
+      (merge_vacancies("p4", "p1"), [1, 2, 3, 1]),
+    )
+    reply = simulate(() => send("board", merge))
+
+    scenarios.wait(10s)  // A merge that lost its connection may still be on its way to disk.
+    restart_after_power_loss()
+    numbers = adverts.map(request => {
+      some(:posted(found)) = json.try_decode<Reply>(send("board", request)) else panic("not posted")
+      Int(found.vacancy)
+    })
+
+    match outcome(reply) {
+      "ok" | "merged" => expect numbers == whole
+      "unavailable" => expect numbers == [1, 2, 3, 4]
+      else => expect numbers == whole or numbers == [1, 2, 3, 4]
+    }
   })
 }
 

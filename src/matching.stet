@@ -126,7 +126,7 @@ fn match_for(
     and result.id == listing.id
     and result.stored_vacancy == listing.vacancy
     and result.vacancy == known.vacancies.leader_of(listing.vacancy)
-    and result.employer == listing.employer
+    and result.employer == known.employers.leader_of(listing.employer)
     and result.pay == listing.pay
   claim every name: Id {
     result.searches.has(name) == any i in 0..searches.size {
@@ -150,7 +150,7 @@ pub spec fn is_unsent(state: State, applicant: Id, found: Match) -> Bool {
     and listing.id == found.id
     and listing.vacancy == found.stored_vacancy
     and state.postings.jobs.vacancies.leader_of(listing.vacancy) == found.vacancy
-    and listing.employer == found.employer
+    and state.postings.jobs.employers.leader_of(listing.employer) == found.employer
     and listing.pay == found.pay
     and not found.searches.is_empty()
     and every name: Id {

@@ -2,7 +2,7 @@
 import json { Json }
 import server/store
 import ./fields { Description, Id, Link, Pay }
-import ./jobs { Fingerprint, Jobs }
+import ./jobs { Clue, Fingerprint, Jobs }
 import ./rejection { Rejection }
 import ./terms { Term }
 import ./words { Name, WordSet }
@@ -191,9 +191,16 @@ pub spec fn Postings.is_open(self, id: Id) -> Bool {
 
 pub spec fn Postings.are_one(self, a: Vacancy, b: Vacancy) -> Bool { @jobs.vacancies.are_one(a, b) }
 
-pub spec fn Postings.employer_of(self, id: Id) -> Text? {
+// The employer's name that the posting came under.
+pub spec fn Postings.name_on(self, id: Id) -> Text? {
   stored = @archive.row(id) else return none
   stored.posting.employer_key()
+}
+
+// This is the same for all of an employer's names.
+pub spec fn Postings.employer_of(self, id: Id) -> Text? {
+  name = @name_on(id) else return none
+  @jobs.employers.leader_of(name)
 }
 
 // To a proof, this is none if working out the key runs out of memory.
@@ -221,11 +228,9 @@ pub proof fn reposts_share_a_vacancy(postings: Postings, a: Id, b: Id) {
 
 fn Posting.fingerprints(self) -> List<Fingerprint> {
   employer = words.spelling(@employer)
-  var found: List<Fingerprint> = [
-    Fingerprint { employer, title: words.spelling(@title), location: words.spelling(@location) },
-  ]
-  if @reference is some(reference) { found.push(Fingerprint { employer, reference }) }
-  found
+  wording = Clue { title: words.spelling(@title), location: words.spelling(@location) }
+  reference = @reference else return [(employer, wording)]
+  [(employer, wording), (employer, Clue { reference })]
 }
 
 pub fn Posting.listing(self, vacancy: Vacancy) -> Listing {
@@ -287,6 +292,10 @@ pub fn Postings.merge_vacancies(edit self, id: Id, other: Id) -> Vacancy {
   second = @archive.get(other) else fail Rejection.no_posting
   @jobs.merge_vacancies(first.vacancy, second.vacancy)
   @jobs.vacancies.lowest(first.vacancy)
+}
+
+pub fn Postings.merge_employers(edit self, employer: Name, other: Name) {
+  @jobs.merge_employers(words.spelling(employer), words.spelling(other))
 }
 
 // Records a stored posting's fingerprints by the current rules, which may merge its vacancy.

@@ -199,11 +199,12 @@ test "the store's rules refuse to forget or renumber a vacancy" {
 }
 
 test "the store's rules refuse a digest with three from one employer, whatever its listings say" {
-  spellings = [["Bolt™", "BOLT"], ["McDonald´s", "McDonalds"]]
+  spellings = [["Bolt™", each("BOLT", "Bolt Group")], ["McDonald´s", "McDonalds"]]
   chosen = List.filled_by(4, _ => each(0, 1))
 
   var before = State(), entries = List<Entry>()
   before.outbox.subscribe("ann", Moment.epoch())
+  before.postings.merge_employers("Bolt", "Bolt Group")
   for n, which in chosen {
     employer: Text = spellings[which][n % 2]
     added = before.postings.add(Posting { ..baker("p{n}"), employer, title: "Job {n}" })

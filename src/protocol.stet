@@ -4,6 +4,7 @@ import ./applicants { DigestId }
 import ./criteria { Search }
 import ./fields { Id }
 import ./postings { Posting, Vacancy }
+import ./words { Name }
 
 // ## Requests
 
@@ -18,6 +19,7 @@ pub type Request =
   | post(Posting)
   | close(ForPosting)
   | merge_vacancies(TwoPostings)
+  | merge_employers(TwoEmployers)
   | subscribe(ForApplicant)
   | unsubscribe(ForApplicant)
   | save_search(SaveSearch)
@@ -32,6 +34,7 @@ pub Request is Json { tag = :member("op") }
 
 pub data ForPosting { id: Id }
 pub data TwoPostings { id: Id, other: Id }
+pub data TwoEmployers { employer: Name, other: Name }
 pub data ForApplicant { applicant: Id }
 pub data ForSearch { applicant: Id, name: Id }
 pub data ForDigest { digest: Id }

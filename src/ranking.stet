@@ -22,7 +22,7 @@ pub data Match {
   id: Id,
   stored_vacancy: Vacancy,
   vacancy: Vacancy,  // its leader, which is the same for all of a merged vacancy
-  employer: Text,
+  employer: Text,    // likewise
   pay: Pay?,
   searches: List<Id>,
   is_in_title: Bool,  // whether the title alone has the words of one of those searches
@@ -35,7 +35,7 @@ pub fn Match.new(number: PostingNumber, listing: Listing, known: Jobs) -> Match 
     id: listing.id,
     stored_vacancy: listing.vacancy,
     vacancy: known.vacancies.leader(listing.vacancy),
-    employer: listing.employer,
+    employer: known.employers.leader(listing.employer),
     pay: listing.pay,
     searches: [],
     is_in_title: false,

@@ -70,7 +70,8 @@ pub spec fn State.sets_aside_fairly(self) -> Bool {
   }
 }
 
-// There are one to ten stored postings, for different vacancies, and no three have one employer.
+// What no later merge can change: there are one to ten stored postings, no two were stored with one
+// vacancy, and no three came under one name.
 pub spec fn are_varied(board: Postings, entries: [Entry]) -> Bool {
   1 <= entries.size <= 10
     and every entry in entries {
@@ -79,7 +80,18 @@ pub spec fn are_varied(board: Postings, entries: [Entry]) -> Bool {
     and every k in 0..entries.size {
       every j in 0..k { entries[j].vacancy != entries[k].vacancy }
     }
-    and no_three_share_an_employer(board, entries)
+    and no_three_share_a_name(board, entries)
+}
+
+spec fn no_three_share_a_name(board: Postings, entries: [Entry]) -> Bool {
+  every k in 0..entries.size {
+    every j in 0..k {
+      every i in 0..j {
+        board.name_on(entries[i].posting) != board.name_on(entries[k].posting)
+          or board.name_on(entries[j].posting) != board.name_on(entries[k].posting)
+      }
+    }
+  }
 }
 
 pub spec fn no_three_share_an_employer(board: Postings, entries: [Entry]) -> Bool {
@@ -279,11 +291,15 @@ fn has_no_given_part(digest: Digest, before: State) -> Bool {
   digest.entries.all(entry => not given.has(merged.leader(entry.vacancy)))
 }
 
-// This goes by the postings as the board sent them, and not by what any build made of them.
+// This goes by the postings and merges that the board sent, and not by any build's listings.
 fn limits_employers(digest: Digest, board: Postings) -> Bool {
   claim if no_three_share_an_employer(board, digest.entries) { result }
 
-  employers = digest.entries.map(entry => board.archive.get(entry.posting)?.posting.employer_key())
+  employers = digest.entries.map(entry => {
+    name = board.archive.get(entry.posting)?.posting.employer_key()
+    name.map(spelling => board.jobs.employers.leader(spelling))
+  })
+
   prove every i, entry in digest.entries { employers[i] == board.employer_of(entry.posting) }
 
   every k in 0..employers.size {
