@@ -102,9 +102,9 @@ fn offer_matches(
       looked_at += 1
       number = row.key()
       listing = row.value()
-      if given.has(known.vacancies.leader(listing.vacancy)) { continue }
       if not saved.finds(number, listing) { continue }
       if searches[..at].any(((_, other)) => other.finds(number, listing)) { continue }
+      if given.has(known.vacancies.leader(listing.vacancy)) { continue }
 
       // A posting comes once for each of the way's terms that it has, and is picked at most once.
       found = match_for(searches, number, listing, known)

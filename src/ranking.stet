@@ -89,26 +89,27 @@ pub fn Shortlist.picks(self) -> List<Match> {
 fn choose(take matches: List<Match>, room: Room) -> List<Match> {
   matches.sort_with((a, b) => a.rank() > b.rank())
 
-  var chosen = List<Match>()
+  var chosen = List<Match>(), by_employer = Map<Text, Int>()
   for candidate in take matches {
-    if room.admits(candidate, chosen) { chosen.push(candidate) }
+    if chosen.size >= room.total { continue }
+    if (by_employer.get(candidate.employer) else 0) >= room.per_employer { continue }
+    if not room.admits_to_vacancy(candidate, chosen) { continue }
+
+    by_employer.increment(candidate.employer)
+    chosen.push(candidate)
   }
 
   chosen
 }
 
 // Of an employer's postings for one vacancy, only the best is ever worth having.
-fn Room.admits(self, candidate: Match, chosen: [Match]) -> Bool {
-  for_vacancy = chosen.count(other => other.vacancy == candidate.vacancy)
-  is_repeat = for_vacancy > 0
-    and chosen.any(
-      other => other.vacancy == candidate.vacancy and other.employer == candidate.employer
-    )
+fn Room.admits_to_vacancy(self, candidate: Match, chosen: [Match]) -> Bool {
+  rivals = chosen.count(other => other.vacancy == candidate.vacancy)
+  rivals < @per_vacancy and (rivals == 0 or not chosen.any(other => other.is_twin_of(candidate)))
+}
 
-  chosen.size < @total
-    and for_vacancy < @per_vacancy
-    and not is_repeat
-    and chosen.count(other => other.employer == candidate.employer) < @per_employer
+fn Match.is_twin_of(self, other: Match) -> Bool {
+  @vacancy == other.vacancy and @employer == other.employer
 }
 
 pub spec fn are_different_vacancies(picks: [Match]) -> Bool {
