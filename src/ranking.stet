@@ -1,4 +1,6 @@
 // Chooses which of an applicant's matches go in a digest.
+part proofs/ranking
+
 import ./fields { Id, Pay }
 import ./jobs { Jobs }
 import ./postings { Listing, PostingNumber, Vacancy }
@@ -55,6 +57,11 @@ pub type Shortlist {
   to_beat: Rank? = none,  // the worst rank that was kept, when there was last no room for more
   pub readonly offered: ProofOnly<List<Match>> = proof_only([]),
 }
+  claim every contender in @contenders { @offered.has(contender) }
+  claim every candidate in @offered { stand_in_for(@contenders, candidate) }
+  claim every candidate: Match {
+    if @to_beat is some(rank) and candidate.rank() <= rank { stand_in_for(@contenders, candidate) }
+  }
 
 pub fn Shortlist.new() -> Shortlist { Shortlist {} }
 
@@ -70,7 +77,21 @@ pub fn Shortlist.offer(edit self, take candidate: Match) {
 
 fn Shortlist.cut_back(edit self) {
   @contenders = choose(replace(edit @contenders, []), in_shortlist)
-  if @contenders.get(in_shortlist.total - 1) is some(worst) { @to_beat = worst.rank() }
+  prove every candidate: Match {
+    if in_shortlist.covers(@contenders, candidate) { stand_in_for(@contenders, candidate) }
+  } by {
+    shortlist_stands_in(@contenders, candidate)
+  }
+
+  if @contenders.get(in_shortlist.total - 1) is some(worst) {
+    prove every candidate: Match {
+      if candidate.rank() <= worst.rank() { in_shortlist.covers(@contenders, candidate) }
+    } by {
+      prove every other in @contenders { other.rank() >= candidate.rank() }
+    }
+
+    @to_beat = worst.rank()
+  }
 }
 
 // Returns the matches that go in the digest.
@@ -82,18 +103,46 @@ pub fn Shortlist.picks(self) -> List<Match> {
   claim has_at_most_two_per_employer(result)
   claim every candidate in @offered { is_covered(candidate, result) }
 
-  choose(@contenders, in_digest)
+  picks = choose(@contenders, in_digest)
+  prove every candidate in @offered { in_digest.covers(picks, candidate) }
+  prove every candidate in @offered { is_covered(candidate, picks) } by {
+    digest_covers_plainly(picks, candidate)
+  }
+
+  picks
 }
 
 // Goes down the ranking, and takes each match that there's still room for.
 fn choose(take matches: List<Match>, room: Room) -> List<Match> {
+  proved require room.total >= 0 and room.per_vacancy >= 0 and room.per_employer >= 0
+
+  claim room.holds(result) and is_best_first(result)
+  claim every pick in result { (old matches).has(pick) }
+  claim room.covers_all(result, old matches)
+
   matches.sort_with((a, b) => a.rank() > b.rank())
 
   var chosen = List<Match>(), by_employer = Map<Text, Int>()
-  for candidate in take matches {
+  spec ranked = matches
+  for done, candidate in take matches {
+    invariant room.holds(chosen) and is_best_first(chosen)
+    invariant every pick in chosen {
+      any i in 0..done { ranked[i] == pick }
+    }
+
+    invariant every i in 0..done { room.covers(chosen, ranked[i]) }
+    invariant every employer: Text {
+      (by_employer.get(employer) else 0) == from_employer(chosen, employer)
+    }
+
+    prove ahead_of(candidate, chosen) == chosen
     if chosen.size >= room.total { continue }
     if (by_employer.get(candidate.employer) else 0) >= room.per_employer { continue }
     if not room.admits_to_vacancy(candidate, chosen) { continue }
+
+    prove every i in 0..=done { room.covers(chosen + [candidate], ranked[i]) } by {
+      stays_covered(room, chosen, candidate, ranked[i])
+    }
 
     by_employer.increment(candidate.employer)
     chosen.push(candidate)
@@ -104,12 +153,57 @@ fn choose(take matches: List<Match>, room: Room) -> List<Match> {
 
 // Of an employer's postings for one vacancy, only the best is ever worth having.
 fn Room.admits_to_vacancy(self, candidate: Match, chosen: [Match]) -> Bool {
+  claim result
+    == (for_vacancy(chosen, candidate.vacancy) < @per_vacancy
+      and twins(chosen, candidate.vacancy, candidate.employer) == 0)
+
   rivals = chosen.count(other => other.vacancy == candidate.vacancy)
   rivals < @per_vacancy and (rivals == 0 or not chosen.any(other => other.is_twin_of(candidate)))
 }
 
 fn Match.is_twin_of(self, other: Match) -> Bool {
   @vacancy == other.vacancy and @employer == other.employer
+}
+
+spec fn Room.holds(self, chosen: [Match]) -> Bool {
+  chosen.size <= @total
+    and every vacancy: Vacancy { for_vacancy(chosen, vacancy) <= @per_vacancy }
+    and every employer: Text { from_employer(chosen, employer) <= @per_employer }
+    and every vacancy: Vacancy {
+      every employer: Text { twins(chosen, vacancy, employer) <= 1 }
+    }
+}
+
+spec fn Room.shuts_out(self, chosen: [Match], candidate: Match) -> Bool {
+  chosen.size >= @total
+    or for_vacancy(chosen, candidate.vacancy) >= @per_vacancy
+    or from_employer(chosen, candidate.employer) >= @per_employer
+    or any other in chosen { other.is_twin_of(candidate) }
+}
+
+// The match was chosen, or ones that rank at least as high left no room for it.
+spec fn Room.covers(self, chosen: [Match], candidate: Match) -> Bool {
+  @shuts_out(ahead_of(candidate, chosen), candidate)
+}
+
+spec fn Room.covers_all(self, chosen: [Match], matches: [Match]) -> Bool {
+  every candidate in matches { @covers(chosen, candidate) }
+}
+
+spec fn ahead_of(candidate: Match, matches: [Match]) -> [Match] {
+  matches.filter(other => other.rank() >= candidate.rank())
+}
+
+spec fn for_vacancy(matches: [Match], vacancy: Vacancy) -> Int {
+  matches.count(other => other.vacancy == vacancy)
+}
+
+spec fn from_employer(matches: [Match], employer: Text) -> Int {
+  matches.count(other => other.employer == employer)
+}
+
+spec fn twins(matches: [Match], vacancy: Vacancy, employer: Text) -> Int {
+  matches.count(other => other.vacancy == vacancy and other.employer == employer)
 }
 
 pub spec fn are_different_vacancies(picks: [Match]) -> Bool {

@@ -1,0 +1,171 @@
+// Why a match that doesn't fit in the shortlist can't get into the digest.
+part of ranking
+
+// Picks that have no room for any of the contenders have none for this match either.
+spec fn stand_in_for(contenders: [Match], candidate: Match) -> Bool {
+  every picks: List<Match> {
+    if in_digest.covers_all(picks, contenders) { in_digest.covers(picks, candidate) }
+  }
+}
+
+proof fn shortlist_stands_in(kept: [Match], candidate: Match) {
+  require in_shortlist.holds(kept), in_shortlist.covers(kept, candidate)
+
+  claim stand_in_for(kept, candidate)
+
+  prove every picks: List<Match> {
+    if in_digest.covers_all(picks, kept) { in_digest.covers(picks, candidate) }
+  } by {
+    is_covered_through(kept, picks, candidate)
+  }
+}
+
+proof fn is_covered_through(kept: [Match], picks: [Match], candidate: Match) {
+  require in_shortlist.holds(kept), in_shortlist.covers(kept, candidate)
+  require in_digest.covers_all(picks, kept)
+
+  claim in_digest.covers(picks, candidate)
+
+  rivals = ahead_of(candidate, kept)
+  taken = ahead_of(candidate, picks)
+  prove every rival in rivals { in_digest.shuts_out(taken, rival) } by {
+    stays_shut_out(picks, rival, candidate)
+  }
+
+  prove in_shortlist.holds(rivals)
+  if not in_digest.shuts_out(taken, candidate) {
+    few_for_one_vacancy(rivals, taken, candidate)
+    few_from_one_employer(rivals, taken, candidate)
+    few_in_all(rivals, taken)
+  }
+}
+
+proof fn stays_shut_out(picks: [Match], better: Match, worse: Match) {
+  require better.rank() >= worse.rank(), in_digest.covers(picks, better)
+
+  claim in_digest.shuts_out(ahead_of(worse, picks), better)
+
+  more_are_ahead(picks, better, worse)
+}
+
+proof fn more_are_ahead(picks: [Match], better: Match, worse: Match) {
+  require better.rank() >= worse.rank()
+
+  claim ahead_of(better, picks).size <= ahead_of(worse, picks).size
+  claim for_vacancy(ahead_of(better, picks), better.vacancy)
+    <= for_vacancy(ahead_of(worse, picks), better.vacancy)
+  claim from_employer(ahead_of(better, picks), better.employer)
+    <= from_employer(ahead_of(worse, picks), better.employer)
+}
+
+// Each was shut out by two picks from an employer of its own.
+proof fn few_for_one_vacancy(rivals: [Match], taken: [Match], candidate: Match) {
+  require in_shortlist.holds(rivals), not in_digest.shuts_out(taken, candidate)
+  require every rival in rivals { in_digest.shuts_out(taken, rival) }
+
+  claim 2 * for_vacancy(rivals, candidate.vacancy) <= taken.size
+
+  alike = rivals.filter(rival => rival.vacancy == candidate.vacancy)
+  prove every employer: Text {
+    from_employer(alike, employer) == twins(rivals, candidate.vacancy, employer)
+  }
+
+  count_shared_employers(alike, taken, 1)
+  prove every rival in alike { from_employer(taken, rival.employer) >= 2 }
+  prove 2 * alike.size <= alike.sum(rival => from_employer(taken, rival.employer))
+}
+
+// Each was shut out by a pick for a vacancy of its own.
+proof fn few_from_one_employer(rivals: [Match], taken: [Match], candidate: Match) {
+  require in_shortlist.holds(rivals), not in_digest.shuts_out(taken, candidate)
+  require every rival in rivals { in_digest.shuts_out(taken, rival) }
+
+  claim from_employer(rivals, candidate.employer) <= taken.size
+
+  alike = rivals.filter(rival => rival.employer == candidate.employer)
+  prove every vacancy: Vacancy {
+    for_vacancy(alike, vacancy) == twins(rivals, vacancy, candidate.employer)
+  }
+
+  count_shared_vacancies(alike, taken, 1)
+  prove every rival in alike { for_vacancy(taken, rival.vacancy) >= 1 }
+  prove alike.size <= alike.sum(rival => for_vacancy(taken, rival.vacancy))
+}
+
+proof fn few_in_all(rivals: [Match], taken: [Match]) {
+  require in_shortlist.holds(rivals), taken.size < 10
+  require every rival in rivals { in_digest.shuts_out(taken, rival) }
+
+  claim rivals.size <= 90
+
+  count_shared_vacancies(rivals, taken, 5)
+  count_shared_employers(rivals, taken, 10)
+  prove every rival in rivals {
+    2 * for_vacancy(taken, rival.vacancy) + from_employer(taken, rival.employer) >= 2
+  }
+
+  prove 2 * rivals.size <= rivals.sum(
+    rival => 2 * for_vacancy(taken, rival.vacancy) + from_employer(taken, rival.employer)
+  )
+}
+
+// This and the next count the pairs of a rival and a pick that have something in common.
+proof fn count_shared_vacancies(rivals: [Match], taken: [Match], most: Int) {
+  require every vacancy: Vacancy { for_vacancy(rivals, vacancy) <= most }
+
+  claim rivals.sum(rival => for_vacancy(taken, rival.vacancy)) <= most * taken.size
+
+  if taken.last() is some(last) {
+    rest = taken[..taken.size - 1]
+    count_shared_vacancies(rivals, rest, most)
+    prove every rival in rivals {
+      for_vacancy(taken, rival.vacancy)
+        == for_vacancy(rest, rival.vacancy) + Int(rival.vacancy == last.vacancy)
+    }
+
+    prove rivals.sum(rival => for_vacancy(taken, rival.vacancy))
+      == rivals.sum(rival => for_vacancy(rest, rival.vacancy)) + for_vacancy(rivals, last.vacancy)
+  }
+}
+
+proof fn count_shared_employers(rivals: [Match], taken: [Match], most: Int) {
+  require every employer: Text { from_employer(rivals, employer) <= most }
+
+  claim rivals.sum(rival => from_employer(taken, rival.employer)) <= most * taken.size
+
+  if taken.last() is some(last) {
+    rest = taken[..taken.size - 1]
+    count_shared_employers(rivals, rest, most)
+    prove every rival in rivals {
+      from_employer(taken, rival.employer)
+        == from_employer(rest, rival.employer) + Int(rival.employer == last.employer)
+    }
+
+    prove rivals.sum(rival => from_employer(taken, rival.employer))
+      == rivals.sum(rival => from_employer(rest, rival.employer))
+        + from_employer(rivals, last.employer)
+  }
+}
+
+proof fn stays_covered(room: Room, chosen: [Match], added: Match, other: Match) {
+  claim if room.covers(chosen, other) or other == added { room.covers(chosen + [added], other) }
+
+  prove ahead_of(other, chosen + [added])
+    == if added.rank() >= other.rank() {
+      ahead_of(other, chosen) + [added]
+    } else {
+      ahead_of(other, chosen)
+    }
+}
+
+proof fn digest_covers_plainly(picks: [Match], candidate: Match) {
+  require picks.size <= 10, are_different_vacancies(picks), in_digest.covers(picks, candidate)
+
+  claim is_covered(candidate, picks)
+
+  ahead = ahead_of(candidate, picks)
+  prove every pick in ahead { picks.has(pick) and pick.rank() >= candidate.rank() }
+  prove if ahead.size >= 10 { ahead == picks }
+  prove are_different_vacancies(ahead)
+  prove if from_employer(ahead, candidate.employer) >= 2 { has_two_from(ahead, candidate.employer) }
+}
