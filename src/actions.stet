@@ -4,9 +4,11 @@ import ./applicants { day, DigestId, keeps_place }
 import ./criteria { Search }
 import ./fields { Id }
 import ./handouts
-import ./postings { Archived, Posting }
-import ./protocol { Merged, Posted, Request, SaveSearch }
+import ./postings { Archived, Posting, Postings, Vacancy }
+import ./protocol { ForDigest, Merged, Posted, Request, SaveSearch, TwoEmployers, TwoPostings }
 import ./state { State }
+import ./truth { Truth }
+import ./words { Name }
 
 pub type Outcome = done | posted(Posted) | merged(Merged) | handout(handouts.Outcome)
 
@@ -28,7 +30,19 @@ pub fn apply(
     changes_turns_as_asked(old state, state, request, result, now)
   }
 
-  // These two hold on an earlier build's data too.
+  // These five hold on an earlier build's data too.
+  claim if succeeds {
+    merges_as_asked((old state).postings, state.postings, request)
+  }
+
+  claim if succeeds {
+    merges_no_more((old state).postings, state.postings, request)
+  }
+
+  claim if succeeds and result is :handout(:handed_out(id)) {
+    handouts.is_held_or_new(old state, state, id)
+  }
+
   claim if succeeds and (old state).has_true_progress() { state.has_true_progress() }
   claim if succeeds and (old state).is_upgraded() and result is :handout(:handed_out(id)) {
     handouts.is_held_or_limited(old state, state, id)
@@ -62,9 +76,9 @@ pub fn apply(
     }
     :close(asked) => close(edit state, asked.id)
     :merge_vacancies(asked) => {
-      return :merged(Merged { vacancy: state.postings.merge_vacancies(asked.id, asked.other) })
+      return :merged(Merged { vacancy: merge_vacancies(edit state, asked.id, asked.other) })
     }
-    :merge_employers(asked) => state.postings.merge_employers(asked.employer, asked.other)
+    :merge_employers(asked) => merge_employers(edit state, asked.employer, asked.other)
     :subscribe(asked) => state.outbox.subscribe(asked.applicant, now)
     :unsubscribe(asked) => state.outbox.unsubscribe(asked.applicant)
     :save_search(asked) => save_search(edit state, asked.applicant, asked.name, asked.search, now)
@@ -143,6 +157,45 @@ spec fn changes_postings_as_asked(before: State, after: State, request: Request)
   }
 }
 
+// A merge joins just the two that it names, and nothing is ever split. Only `post` and
+// `merge_employers` may join other vacancies.
+spec fn merges_as_asked(before: Postings, after: Postings, request: Request) -> Bool {
+  after.jobs.keeps(before.jobs) and match request {
+    :post(_) => identical(after.jobs.employers, before.jobs.employers)
+    :merge_vacancies(asked) => identical(after.jobs.employers, before.jobs.employers)
+      and before.archive.row(asked.id) is some(first)
+      and before.archive.row(asked.other) is some(second)
+      and after.jobs.vacancies.joins(before.jobs.vacancies, first.vacancy, second.vacancy)
+    :merge_employers(asked) => after.jobs.employers.joins(
+      before.jobs.employers,
+      words.spelling(asked.employer),
+      words.spelling(asked.other),
+    )
+    else => identical(after.jobs, before.jobs)
+  }
+}
+
+// So long as the board is right, no two different jobs are ever taken for one.
+spec fn merges_no_more(before: Postings, after: Postings, request: Request) -> Bool {
+  every truth: Truth {
+    if before.agrees_with(truth) and is_true(request, truth, after) { after.agrees_with(truth) }
+  }
+}
+
+// What the request says is one job, or one employer, really is.
+spec fn is_true(request: Request, truth: Truth, board: Postings) -> Bool {
+  match request {
+    :post(posting) =>
+      board.archive.row(posting.id) is some(stored) and posting.fits(truth, stored.number)
+    :merge_vacancies(asked) => board.archive.row(asked.id) is some(first)
+      and board.archive.row(asked.other) is some(second)
+      and truth.are_one_job(Vacancy(first.number), Vacancy(second.number))
+    :merge_employers(asked) =>
+      truth.are_one_employer(words.spelling(asked.employer), words.spelling(asked.other))
+    else => true
+  }
+}
+
 // A digest is confirmed only by `confirm`, and a new one is stored only to be handed out by `next`.
 spec fn changes_digests_as_asked(
   before: State,
@@ -202,8 +255,19 @@ fn post(edit state: State, posting: Posting, now: Moment) -> Archived {
 
   claim if succeeds and (old state).is_valid() { state.is_valid() }
   claim every id: Id {
-    keeps_place((old state).outbox.applicants.row(id), state.outbox.applicants.row(id), now)
+    state.outbox.is_subscribed(id) == (old state).outbox.is_subscribed(id)
+      and keeps_place((old state).outbox.applicants.row(id), state.outbox.applicants.row(id), now)
   }
+
+  claim if succeeds {
+    merges_as_asked((old state).postings, state.postings, :post(posting))
+  }
+
+  claim if succeeds {
+    merges_no_more((old state).postings, state.postings, :post(posting))
+  }
+
+  claim if succeeds and (old state).has_true_progress() { state.has_true_progress() }
 
   added = state.postings.add(posting)
   if state.postings.open.get(added.number) is some(listing) {
@@ -226,9 +290,41 @@ fn post(edit state: State, posting: Posting, now: Moment) -> Archived {
   added
 }
 
+fn merge_vacancies(edit state: State, id: Id, other: Id) -> Vacancy {
+  claim if succeeds and (old state).is_valid() { state.is_valid() }
+  spec request = Request.merge_vacancies(TwoPostings { id, other })
+  claim succeeds == is_acceptable(old state, request)
+  claim if succeeds {
+    merges_as_asked((old state).postings, state.postings, request)
+  }
+
+  claim if succeeds {
+    merges_no_more((old state).postings, state.postings, request)
+  }
+
+  claim if (old state).has_true_progress() { state.has_true_progress() }
+
+  state.postings.merge_vacancies(id, other)
+}
+
+fn merge_employers(edit state: State, employer: Name, other: Name) {
+  claim if (old state).is_valid() { state.is_valid() }
+  spec request = Request.merge_employers(TwoEmployers { employer, other })
+  claim merges_as_asked((old state).postings, state.postings, request)
+  claim merges_no_more((old state).postings, state.postings, request)
+  claim if (old state).has_true_progress() { state.has_true_progress() }
+
+  state.postings.merge_employers(employer, other)
+}
+
 fn save_search(edit state: State, applicant: Id, name: Id, search: Search, now: Moment) {
   claim succeeds == is_acceptable(old state, :save_search(SaveSearch { applicant, name, search }))
   claim if succeeds and (old state).is_valid() { state.is_valid() }
+  claim if succeeds and (old state).has_true_progress() { state.has_true_progress() }
+  claim every id: Id {
+    state.outbox.is_subscribed(id) == (old state).outbox.is_subscribed(id)
+      and keeps_place((old state).outbox.applicants.row(id), state.outbox.applicants.row(id), now)
+  }
 
   state.outbox.check_known(applicant)
 
@@ -242,6 +338,7 @@ fn save_search(edit state: State, applicant: Id, name: Id, search: Search, now: 
 
 fn remove_search(edit state: State, applicant: Id, name: Id) {
   claim if succeeds and (old state).is_valid() { state.is_valid() }
+  claim succeeds == (old state).outbox.is_known(applicant)
 
   state.outbox.check_known(applicant)
   state.searches.remove(applicant, name)
@@ -255,12 +352,21 @@ fn close(edit state: State, id: Id) {
   }
 
   claim if succeeds and (old state).is_valid() { state.is_valid() }
+  claim succeeds == ((old state).postings.archive.row(id) is not none)
+  claim if (old state).has_true_progress() { state.has_true_progress() }
 
   state.postings.close(id)
 }
 
-fn confirm(edit state: State, id: DigestId, now: Moment) {
+fn confirm(edit state: State, id: Id, now: Moment) {
   claim if succeeds and (old state).is_valid() { state.is_valid() }
+  spec request = Request.confirm(ForDigest { digest: id })
+  claim if (old state).is_valid() { succeeds == is_acceptable(old state, request) }
+  claim if succeeds { changes_subscriptions_as_asked(old state, state, request) }
+  claim if succeeds { changes_digests_as_asked(old state, state, request, :done) }
+  claim if succeeds and (old state).is_valid() {
+    changes_turns_as_asked(old state, state, request, :done, now)
+  }
 
   state.outbox.confirm(id, now)
 }

@@ -3,7 +3,7 @@ import ./applicants { DigestId, keeps_place }
 import ./fields { Id }
 import ./matching
 import ./outbox { Entry }
-import ./postings { PostingNumber, Vacancy }
+import ./postings { Listing, PostingNumber, Vacancy }
 import ./ranking { Match }
 import ./state { are_varied, no_three_share_an_employer, State }
 
@@ -38,6 +38,7 @@ pub fn hand_out_next(edit state: State, now: Moment, new_id: fn() -> DigestId) -
     is_held_or_limited(old state, state, id)
   }
 
+  claim if succeeds and result is :handed_out(id) { is_held_or_new(old state, state, id) }
   claim every id: DigestId {
     if succeeds and result != :handed_out(id) {
       state.outbox.digests.row(id) == (old state).outbox.digests.row(id)
@@ -96,6 +97,20 @@ pub fn retry(edit state: State, id: DigestId, now: Moment) {
     if (old state).is_owed_nothing(who) { state.is_owed_nothing(who) }
   }
 
+  claim every who: Id {
+    state.outbox.is_subscribed(who) == (old state).outbox.is_subscribed(who)
+  }
+
+  claim every who: Id {
+    if succeeds and state.outbox.digests.row(id)?.applicant == some(who) {
+      state.outbox.applicants.row(who) is some(holder)
+        and holder.phase == :holding(id)
+        and holder.ready_at == now + 5m
+    } else {
+      state.outbox.applicants.row(who) == (old state).outbox.applicants.row(who)
+    }
+  }
+
   state.outbox.retry(id, now)
 }
 
@@ -112,6 +127,7 @@ fn hold(edit state: State, id: DigestId, applicant: Id, entries: List<Entry>, no
   claim if succeeds
       and (old state).is_valid()
       and (old state).outbox.is_due(applicant, now)
+      and are_fit_to_send(old state, applicant, entries)
       and are_varied(state.postings, entries) {
     state.is_valid()
   }
@@ -120,7 +136,34 @@ fn hold(edit state: State, id: DigestId, applicant: Id, entries: List<Entry>, no
     if (old state).is_owed_nothing(who) { state.is_owed_nothing(who) }
   }
 
+  prove every a: Id {
+    every b: Id {
+      if state.is_valid() and state.postings.are_same_job(a, b) {
+        state.postings.archive.row(a) is some(first)
+          and state.postings.archive.row(b) is some(second)
+          and state.postings.are_one(first.vacancy, second.vacancy)
+      }
+    }
+  } by {
+    postings.reposts_share_a_vacancy(state.postings, a, b)
+  }
+
+  prove every posting: Id {
+    if state.is_valid() and state.outbox.was_sent(applicant, posting) {
+      state.postings.archive.row(posting) is some(stored)
+        and state.outbox.given.row((applicant, stored.vacancy)) is not none
+    }
+  }
+
   state.outbox.hold(id, applicant, entries, now)
+  prove every who: Id {
+    every posting: Id {
+      if state.outbox.was_sent(who, posting) {
+        (old state).outbox.was_sent(who, posting)
+          or (who == applicant and any entry in entries { entry.posting == posting })
+      }
+    }
+  }
 }
 
 fn set_aside(edit state: State, ids: [Id]) {
@@ -222,6 +265,14 @@ pub spec fn is_held_or_owed(before: State, after: State, id: DigestId) -> Bool {
       or are_owed(before, digest.applicant, digest.entries))
 }
 
+// A digest that's handed out was already stored, or else has no vacancy twice, and no part of one
+// that its applicant had been given.
+pub spec fn is_held_or_new(before: State, after: State, id: DigestId) -> Bool {
+  after.outbox.digests.row(id) is some(digest)
+    and (before.outbox.digests.row(id) is not none
+      or are_fit_to_send(before, digest.applicant, digest.entries))
+}
+
 // A digest that's handed out was already stored, or else has at most two from one employer.
 pub spec fn is_held_or_limited(before: State, after: State, id: DigestId) -> Bool {
   after.outbox.digests.row(id) is some(digest)
@@ -242,25 +293,30 @@ spec fn are_owed(state: State, applicant: Id, entries: [Entry]) -> Bool {
       every number: PostingNumber {
         if state.is_owed(applicant, name, number)
             and state.postings.open.row(number) is some(listing) {
-          entries.size == 10
-            or any entry in entries { state.postings.are_one(entry.vacancy, listing.vacancy) }
-            or has_two_from(
-              state,
-              entries,
-              state.postings.jobs.employers.leader_of(listing.employer),
-            )
+          has_no_room(state, entries, listing)
         }
       }
     }
 }
 
+spec fn has_no_room(state: State, entries: [Entry], listing: Listing) -> Bool {
+  opaque
+  entries.size == 10
+    or any entry in entries { state.postings.are_one(entry.vacancy, listing.vacancy) }
+    or has_two_from(state, entries, state.postings.jobs.employers.leader_of(listing.employer))
+}
+
 spec fn has_two_from(state: State, entries: [Entry], employer: Text) -> Bool {
   any j in 0..entries.size {
     any i in 0..j {
-      state.postings.employer_of(entries[i].posting) == some(employer)
-        and state.postings.employer_of(entries[j].posting) == some(employer)
+      is_from(state, entries[i], employer) and is_from(state, entries[j], employer)
     }
   }
+}
+
+spec fn is_from(state: State, entry: Entry, employer: Text) -> Bool {
+  state.postings.open.row(entry.number) is some(listing)
+    and state.postings.jobs.employers.leader_of(listing.employer) == employer
 }
 
 fn entries_for(state: State, applicant: Id, edit looked_at: Int) -> List<Entry> {
@@ -286,6 +342,24 @@ fn entries_for(state: State, applicant: Id, edit looked_at: Int) -> List<Entry> 
 
   prove every employer: Text {
     if ranking.has_two_from(picks, employer) { has_two_from(state, entries, employer) }
+  }
+
+  spec known = state.postings.jobs
+  prove every vacancy: Vacancy {
+    if any pick in picks { pick.vacancy == known.vacancies.leader_of(vacancy) } {
+      any entry in entries { state.postings.are_one(entry.vacancy, vacancy) }
+    }
+  }
+
+  prove every listing: Listing {
+    if state.postings.is_valid()
+        and ranking.has_no_room(
+          picks,
+          known.vacancies.leader_of(listing.vacancy),
+          known.employers.leader_of(listing.employer),
+        ) {
+      has_no_room(state, entries, listing)
+    }
   }
 
   entries

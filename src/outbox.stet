@@ -142,6 +142,11 @@ pub spec fn Outbox.is_due(self, id: Id, now: Moment) -> Bool {
     and applicant.ready_at <= now
 }
 
+spec fn Outbox.has_same_turn(self, before: Outbox, id: Id) -> Bool {
+  @applicants.row(id)?.phase == before.applicants.row(id)?.phase
+    and @applicants.row(id)?.ready_at == before.applicants.row(id)?.ready_at
+}
+
 pub fn Outbox.check_known(self, id: Id) {
   if not @applicants.has(id) { fail Rejection.no_applicant }
 }
@@ -153,6 +158,18 @@ fn Outbox.update_applicant(edit self, id: Id, make_edit: fn(edit Applicant)) {
 // Adds the applicant if they're new.
 pub fn Outbox.subscribe(edit self, id: Id, now: Moment) {
   claim if succeeds and (old self).is_valid() { @is_valid() }
+  claim succeeds
+  claim every other: Id {
+    @is_subscribed(other) == (other == id or (old self).is_subscribed(other))
+  }
+
+  claim every other: Id {
+    if other == id and not (old self).is_known(id) {
+      @applicants.row(id) is some(joined) and joined.phase is :waiting and joined.ready_at == now
+    } else {
+      @has_same_turn(old self, other)
+    }
+  }
 
   if not @applicants.has(id) { @applicants.insert(id, Applicant(now)) }
   @update_applicant(id, applicant => applicant.subscribe())
@@ -160,6 +177,11 @@ pub fn Outbox.subscribe(edit self, id: Id, now: Moment) {
 
 pub fn Outbox.unsubscribe(edit self, id: Id) {
   claim if succeeds and (old self).is_valid() { @is_valid() }
+  claim succeeds == (old self).is_known(id)
+  claim every other: Id {
+    @is_subscribed(other) == (other != id and (old self).is_subscribed(other))
+      and @has_same_turn(old self, other)
+  }
 
   @update_applicant(id, applicant => applicant.unsubscribe())
 }
@@ -218,6 +240,15 @@ pub fn Outbox.ready(self, now: Moment, limit: Int) -> List<Id> {
   @applicants.all_by(it => it.ready_at).through(now).limit(limit).keys()
 }
 
+// The posting is in one of the applicant's digests.
+pub spec fn Outbox.was_sent(self, applicant: Id, posting: Id) -> Bool {
+  any id: DigestId {
+    @digests.row(id) is some(digest)
+      and digest.applicant == applicant
+      and any entry in digest.entries { entry.posting == posting }
+  }
+}
+
 // The applicant has been given some part of the vacancy.
 pub spec fn Outbox.was_given(
   self,
@@ -237,7 +268,25 @@ pub fn Outbox.vacancies_given_to(self, applicant: Id, merged: Groups<Vacancy>) -
   }
 
   var leaders = Set<Vacancy>()
-  for row in @given.all().under(applicant) { leaders.add(merged.leader(row.key().1)) }
+  for row in @given.all().under(applicant) {
+    invariant every part: Vacancy {
+      if @given.row((applicant, part)) is not none {
+        leaders.has(merged.leader_of(part)) or _rest.rows_left().get((applicant, part)) is not none
+      }
+    }
+
+    invariant every vacancy: Vacancy {
+      if leaders.has(merged.leader_of(vacancy)) { @was_given(applicant, vacancy, merged) }
+    }
+
+    invariant every key: (Id, Vacancy) {
+      if _rest.rows_left().get(key) is not none {
+        key.0 == applicant and @given.row(key) is not none
+      }
+    }
+
+    leaders.add(merged.leader(row.key().1))
+  }
 
   leaders
 }

@@ -5,6 +5,7 @@ import ./fields { Description, Id, Link, Pay }
 import ./jobs { Clue, Fingerprint, Jobs }
 import ./rejection { Rejection }
 import ./terms { Term }
+import ./truth { Truth }
 import ./words { Name, WordSet }
 
 // A broad search is compared with every open posting, so this bounds the work of one digest.
@@ -144,22 +145,19 @@ pub fn Postings.new() -> Postings { Postings {} }
 // ## What always holds
 
 pub spec fn Postings.is_valid(self) -> Bool {
-  @latest >= 0 and @has_valid_archive() and @has_valid_listings()
+  @latest >= 0
+    and @has_valid_archive()
+    and @has_valid_listings()
+    and every id: Id { @is_recognized(id) }
 }
 
-// Each posting has a number of its own, and the vacancy that's recorded for its fingerprint.
+// Each posting has a number of its own.
 spec fn Postings.has_valid_archive(self) -> Bool {
   every id: Id {
     if @archive.row(id) is some(stored) {
-      stored.posting.id == id
-        and 1 <= stored.number <= @latest
-        and stored.posting.fingerprints() returns _
-        and every fingerprint in stored.posting.fingerprints() {
-          @jobs.fingerprints.row(fingerprint) is some(vacancy) and @are_one(vacancy, stored.vacancy)
-        }
-        and every other: Id {
-          if @archive.row(other) is some(second) and second.number == stored.number { other == id }
-        }
+      stored.posting.id == id and 1 <= stored.number <= @latest and every other: Id {
+        if @archive.row(other) is some(second) and second.number == stored.number { other == id }
+      }
     }
   }
 }
@@ -173,6 +171,32 @@ spec fn Postings.has_valid_listings(self) -> Bool {
         and stored.posting.listing(stored.vacancy) returns _
         and listing == stored.posting.listing(stored.vacancy)
     }
+  }
+}
+
+// There's no such posting, or its reposts belong to its vacancy.
+pub spec fn Postings.is_recognized(self, id: Id) -> Bool {
+  if @archive.row(id) is some(stored) {
+    stored.posting.fingerprints() returns _ and every fingerprint in stored.posting.fingerprints() {
+      @jobs.knows(fingerprint, stored.vacancy)
+    }
+  }
+}
+
+// Each posting really is for the job of its vacancy, and whatever is taken for one job is one.
+pub spec fn Postings.agrees_with(self, truth: Truth) -> Bool {
+  @jobs.agrees_with(truth) and every id: Id {
+    if @archive.row(id) is some(stored) {
+      truth.are_one_job(stored.vacancy, Vacancy(stored.number))
+        and stored.posting.fits(truth, stored.number)
+    }
+  }
+}
+
+// The posting's wording and its reference both describe the job that it's really for.
+pub spec fn Posting.fits(self, truth: Truth, number: PostingNumber) -> Bool {
+  if @fingerprints() returns fingerprints {
+    every fingerprint in fingerprints { truth.describes(fingerprint, Vacancy(number)) }
   }
 }
 
@@ -206,23 +230,62 @@ pub spec fn Postings.employer_of(self, id: Id) -> Text? {
 // To a proof, this is none if working out the key runs out of memory.
 pub fn Posting.employer_key(self) -> Text? { words.spelling(@employer) }
 
+// They're for one job, whatever has been merged.
 pub spec fn is_same_job(a: Posting, b: Posting) -> Bool {
-  words.spelling(a.employer) == words.spelling(b.employer)
-    and (words.spelling(a.title) == words.spelling(b.title)
-        and words.spelling(a.location) == words.spelling(b.location)
-      or a.reference is not none and a.reference == b.reference)
+  words.spelling(a.employer) == words.spelling(b.employer) and are_alike(a, b)
 }
 
-// Postings for the same job have one vacancy, however long ago either closed.
+pub spec fn Postings.are_same_job(self, a: Id, b: Id) -> Bool {
+  @archive.row(a) is some(first)
+    and @archive.row(b) is some(second)
+    and is_same_job(first.posting, second.posting)
+}
+
+// They have the same title and location, or the same reference.
+spec fn are_alike(a: Posting, b: Posting) -> Bool {
+  (words.spelling(a.title) == words.spelling(b.title)
+      and words.spelling(a.location) == words.spelling(b.location))
+    or (a.reference is not none and a.reference == b.reference)
+}
+
+// An employer's postings that are alike have one vacancy, under any of its names, and however long
+// ago either closed. Every posting is recognized in a valid store, and in one that's been upgraded.
 pub proof fn reposts_share_a_vacancy(postings: Postings, a: Id, b: Id) {
-  require postings.is_valid()
+  require postings.is_recognized(a), postings.is_recognized(b)
 
   claim if postings.archive.row(a) is some(first)
       and postings.archive.row(b) is some(second)
-      and is_same_job(first.posting, second.posting) {
+      and postings.jobs.employers.are_one(
+        words.spelling(first.posting.employer),
+        words.spelling(second.posting.employer),
+      )
+      and are_alike(first.posting, second.posting) {
     postings.are_one(first.vacancy, second.vacancy)
   }
 }
+
+// So fitting a Truth asks no more of two postings than the rules for reposts do.
+pub proof fn fingerprints_tell_jobs_apart(a: Posting, b: Posting) {
+  claim if a.fingerprints() returns first and b.fingerprints() returns second {
+    every (employer, clue) in first {
+      employer == words.spelling(a.employer)
+        and every other in second { other.1 != clue or are_alike(a, b) }
+    }
+  }
+}
+
+// Postings have one vacancy only if they really are for one job.
+pub proof fn no_job_hides_another(postings: Postings, truth: Truth, a: Id, b: Id) {
+  require postings.agrees_with(truth)
+
+  claim if postings.archive.row(a) is some(first)
+      and postings.archive.row(b) is some(second)
+      and postings.are_one(first.vacancy, second.vacancy) {
+    truth.are_one_job(Vacancy(first.number), Vacancy(second.number))
+  }
+}
+
+pub proof fn new_postings_agree_with_any_truth(truth: Truth) { claim Postings().agrees_with(truth) }
 
 // ## Postings
 
@@ -259,6 +322,17 @@ pub fn Postings.add(edit self, posting: Posting, max_open: Int = max_open_postin
     if succeeds and (old self).is_current(number) { @is_current(number) }
   }
 
+  claim @jobs.keeps(old @jobs) and identical(@jobs.employers, old @jobs.employers)
+  claim every id: Id {
+    if succeeds and (old self).is_recognized(id) { @is_recognized(id) }
+  }
+
+  claim every truth: Truth {
+    if succeeds and (old self).agrees_with(truth) and posting.fits(truth, result.number) {
+      @agrees_with(truth)
+    }
+  }
+
   if @archive.get(posting.id) is some(earlier) {
     if earlier.posting != posting { fail Rejection.conflict }
     return earlier
@@ -288,6 +362,9 @@ pub fn Postings.close(edit self, id: Id) {
 
 // Returns the number of the vacancy that the two postings then share.
 pub fn Postings.merge_vacancies(edit self, id: Id, other: Id) -> Vacancy {
+  claim @jobs.keeps(old @jobs)
+  claim if (old self).is_valid() { @is_valid() }
+
   first = @archive.get(id) else fail Rejection.no_posting
   second = @archive.get(other) else fail Rejection.no_posting
   @jobs.merge_vacancies(first.vacancy, second.vacancy)
@@ -295,11 +372,22 @@ pub fn Postings.merge_vacancies(edit self, id: Id, other: Id) -> Vacancy {
 }
 
 pub fn Postings.merge_employers(edit self, employer: Name, other: Name) {
+  claim @jobs.keeps(old @jobs)
+  claim if (old self).is_valid() { @is_valid() }
+
   @jobs.merge_employers(words.spelling(employer), words.spelling(other))
 }
 
 // Records a stored posting's fingerprints by the current rules, which may merge its vacancy.
 pub fn Postings.recognize(edit self, id: Id) {
+  claim @is_recognized(id)
+    and @jobs.keeps(old @jobs)
+    and identical(@jobs.employers, old @jobs.employers)
+  claim if (old self).is_recognized(id) { identical(self, old self) }
+  claim every truth: Truth {
+    if (old self).agrees_with(truth) { @agrees_with(truth) }
+  }
+
   stored = @archive.get(id) else return
   @jobs.record(stored.posting.fingerprints(), stored.vacancy)
 }

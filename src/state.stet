@@ -27,6 +27,7 @@ pub spec fn State.is_valid(self) -> Bool {
     and @searches.is_valid()
     and @outbox.is_valid()
     and @has_valid_digests()
+    and @repeats_no_job()
     and @sets_aside_fairly()
     and @has_owners_of_searches()
 }
@@ -40,6 +41,18 @@ pub spec fn State.has_owners_of_searches(self) -> Bool {
 pub spec fn State.has_valid_digests(self) -> Bool {
   every id: DigestId {
     if @outbox.digests.row(id) is some(digest) { are_varied(@postings, digest.entries) }
+  }
+}
+
+pub spec fn State.repeats_no_job(self) -> Bool {
+  every applicant: Id {
+    every a: Id {
+      every b: Id {
+        if a != b and @outbox.was_sent(applicant, a) and @outbox.was_sent(applicant, b) {
+          not @postings.are_same_job(a, b)
+        }
+      }
+    }
   }
 }
 
@@ -105,7 +118,8 @@ pub spec fn no_three_share_an_employer(board: Postings, entries: [Entry]) -> Boo
   }
 }
 
-// No applicant gets the same employer, title and location in two digests, or twice in one.
+// No applicant gets the same employer's name with the same wording or reference in two digests, or
+// twice in one.
 pub proof fn no_job_comes_twice(state: State, a: DigestId, i: Size, b: DigestId, j: Size) {
   require state.is_valid(), a != b or i != j
 
@@ -126,9 +140,12 @@ pub proof fn new_state_is_valid() { claim State().is_valid() }
 // whatever an earlier build saved, and every change is proved to keep it.
 pub spec fn State.has_true_progress(self) -> Bool {
   stage = @progress.next_stage()
-  every number: PostingNumber {
-    if stage.is_past_listing(number) { @postings.is_current(number) }
+  every id: Id {
+    if stage.is_past_posting(id) { @postings.is_recognized(id) }
   }
+    and every number: PostingNumber {
+      if stage.is_past_listing(number) { @postings.is_current(number) }
+    }
     and every key: (Id, Id) {
       if stage.is_past_search(key) { @searches.is_current(key) }
     }
@@ -276,6 +293,14 @@ fn has_only_new_vacancies(id: DigestId, digest: Digest, before: State, after: St
 }
 
 fn has_no_vacancy_twice(digest: Digest, board: Postings) -> Bool {
+  claim if every j in 0..digest.entries.size {
+    every i in 0..j {
+      not board.are_one(digest.entries[i].vacancy, digest.entries[j].vacancy)
+    }
+  } {
+    result
+  }
+
   leaders = digest.entries.map(entry => board.jobs.vacancies.leader(entry.vacancy))
   every j in 0..leaders.size {
     every i in 0..j { leaders[i] != leaders[j] }
@@ -284,6 +309,10 @@ fn has_no_vacancy_twice(digest: Digest, board: Postings) -> Bool {
 
 // Only a digest with a merged vacancy needs all of its applicant's history to be read again.
 fn has_no_given_part(digest: Digest, before: State) -> Bool {
+  claim if every entry in digest.entries { not before.was_given(digest.applicant, entry.vacancy) } {
+    result
+  }
+
   merged = before.postings.jobs.vacancies
   if digest.entries.all(entry => merged.size_of(entry.vacancy) == 1) { return true }
 

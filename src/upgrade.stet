@@ -8,6 +8,7 @@ import ./postings { PostingNumber, Postings }
 import ./progress { Progress, Stage }
 import ./searches { Searches }
 import ./state { database, State }
+import ./truth { Truth }
 
 // A batch's old and new rows are in memory together.
 const rows_per_change = 100
@@ -47,6 +48,9 @@ pub fn step(edit state: State, now: Moment, limit: Int) {
   claim if succeeds { keeps_records(old state, state, now) }
   claim if succeeds and (old state).is_valid() { state.is_valid() }
   claim if (old state).progress.next_stage() is :done { state.progress.next_stage() is :done }
+  claim every truth: Truth {
+    if succeeds and (old state).postings.agrees_with(truth) { state.postings.agrees_with(truth) }
+  }
 
   stage: Stage = match state.progress.next_stage() {
     :fingerprints(after) => recognize(edit state.postings, after, limit)
@@ -60,8 +64,30 @@ pub fn step(edit state: State, now: Moment, limit: Int) {
 }
 
 fn recognize(edit board: Postings, after: Id?, limit: Int) -> Stage {
+  proved require limit > 0
+
+  claim result is :fingerprints(_) | :listings(none)
+  claim every id: Id {
+    if result.is_past_posting(id) {
+      board.is_recognized(id)
+        or (Stage.fingerprints(after).is_past_posting(id) and not (old board).is_recognized(id))
+    }
+  }
+
+  claim keeps_postings(old board, board)
+  claim if (old board).is_valid() { identical(board, old board) }
+  claim every truth: Truth {
+    if (old board).agrees_with(truth) { board.agrees_with(truth) }
+  }
+
   ids = board.archive.all().after(after).limit(limit).keys()
-  for id in ids { board.recognize(id) }
+  for done, id in ids {
+    invariant board.jobs.keeps((old board).jobs)
+    invariant every i in 0..done { board.is_recognized(ids[i]) }
+
+    board.recognize(id)
+  }
+
   if ids.last() is some(last) { :fingerprints(last) } else { :listings(none) }
 }
 
@@ -152,10 +178,12 @@ spec fn keeps_records(before: State, after: State, now: Moment) -> Bool {
     and keeps_outbox(before.outbox, after.outbox, now)
 }
 
-// The same postings are stored and open, under the same numbers.
+// The same postings are stored and open, no vacancy is split, and no employer is merged.
 spec fn keeps_postings(before: Postings, after: Postings) -> Bool {
   after.latest == before.latest
     and identical(after.archive, before.archive)
+    and after.jobs.keeps(before.jobs)
+    and identical(after.jobs.employers, before.jobs.employers)
     and every number: PostingNumber {
       after.open.row(number)?.id == before.open.row(number)?.id
         and after.open.row(number)?.vacancy == before.open.row(number)?.vacancy
