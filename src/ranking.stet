@@ -86,8 +86,6 @@ fn Shortlist.cut_back(edit self) {
   if @contenders.get(in_shortlist.total - 1) is some(worst) {
     prove every candidate: Match {
       if candidate.rank() <= worst.rank() { in_shortlist.covers(@contenders, candidate) }
-    } by {
-      prove every other in @contenders { other.rank() >= candidate.rank() }
     }
 
     @to_beat = worst.rank()
@@ -104,7 +102,6 @@ pub fn Shortlist.picks(self) -> List<Match> {
   claim every candidate in @offered { is_covered(candidate, result) }
 
   picks = choose(@contenders, in_digest)
-  prove every candidate in @offered { in_digest.covers(picks, candidate) }
   prove every candidate in @offered { is_covered(candidate, picks) } by {
     digest_covers_plainly(picks, candidate)
   }

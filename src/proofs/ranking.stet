@@ -72,7 +72,6 @@ proof fn few_for_one_vacancy(rivals: [Match], taken: [Match], candidate: Match) 
 
   count_shared_employers(alike, taken, 1)
   prove every rival in alike { from_employer(taken, rival.employer) >= 2 }
-  prove 2 * alike.size <= alike.sum(rival => from_employer(taken, rival.employer))
 }
 
 // Each was shut out by a pick for a vacancy of its own.
@@ -89,7 +88,6 @@ proof fn few_from_one_employer(rivals: [Match], taken: [Match], candidate: Match
 
   count_shared_vacancies(alike, taken, 1)
   prove every rival in alike { for_vacancy(taken, rival.vacancy) >= 1 }
-  prove alike.size <= alike.sum(rival => for_vacancy(taken, rival.vacancy))
 }
 
 proof fn few_in_all(rivals: [Match], taken: [Match]) {
@@ -100,9 +98,6 @@ proof fn few_in_all(rivals: [Match], taken: [Match]) {
 
   count_shared_vacancies(rivals, taken, 5)
   count_shared_employers(rivals, taken, 10)
-  prove every rival in rivals {
-    2 * for_vacancy(taken, rival.vacancy) + from_employer(taken, rival.employer) >= 2
-  }
 
   prove 2 * rivals.size <= rivals.sum(
     rival => 2 * for_vacancy(taken, rival.vacancy) + from_employer(taken, rival.employer)
@@ -118,10 +113,6 @@ proof fn count_shared_vacancies(rivals: [Match], taken: [Match], most: Int) {
   if taken.last() is some(last) {
     rest = taken[..taken.size - 1]
     count_shared_vacancies(rivals, rest, most)
-    prove every rival in rivals {
-      for_vacancy(taken, rival.vacancy)
-        == for_vacancy(rest, rival.vacancy) + Int(rival.vacancy == last.vacancy)
-    }
 
     prove rivals.sum(rival => for_vacancy(taken, rival.vacancy))
       == rivals.sum(rival => for_vacancy(rest, rival.vacancy)) + for_vacancy(rivals, last.vacancy)
@@ -136,10 +127,6 @@ proof fn count_shared_employers(rivals: [Match], taken: [Match], most: Int) {
   if taken.last() is some(last) {
     rest = taken[..taken.size - 1]
     count_shared_employers(rivals, rest, most)
-    prove every rival in rivals {
-      from_employer(taken, rival.employer)
-        == from_employer(rest, rival.employer) + Int(rival.employer == last.employer)
-    }
 
     prove rivals.sum(rival => from_employer(taken, rival.employer))
       == rivals.sum(rival => from_employer(rest, rival.employer))
@@ -164,8 +151,5 @@ proof fn digest_covers_plainly(picks: [Match], candidate: Match) {
   claim is_covered(candidate, picks)
 
   ahead = ahead_of(candidate, picks)
-  prove every pick in ahead { picks.has(pick) and pick.rank() >= candidate.rank() }
-  prove if ahead.size >= 10 { ahead == picks }
-  prove are_different_vacancies(ahead)
   prove if from_employer(ahead, candidate.employer) >= 2 { has_two_from(ahead, candidate.employer) }
 }
