@@ -287,6 +287,15 @@ fn post(edit state: State, posting: Posting, now: Moment) -> Archived {
     }
   }
 
+  // The proof is much slower if it has to find these.
+  prove if (old state).is_valid() { state.has_valid_digests() }
+  prove if (old state).is_valid() { state.repeats_no_job() }
+  prove every who: Id {
+    every vacancy: Vacancy {
+      if (old state).was_given(who, vacancy) { state.was_given(who, vacancy) }
+    }
+  }
+
   added
 }
 

@@ -116,6 +116,10 @@ pub fn retry(edit state: State, id: DigestId, now: Moment) {
 
 fn hold(edit state: State, id: DigestId, applicant: Id, entries: List<Entry>, now: Moment) {
   claim succeeds == (old state).outbox.is_known(applicant)
+  claim every who: Id {
+    state.outbox.is_subscribed(who) == (old state).outbox.is_subscribed(who)
+  }
+
   claim if succeeds and (old state).outbox.is_subscribed(applicant) {
     state.outbox.may_hand_out(id)
   }
@@ -167,6 +171,10 @@ fn hold(edit state: State, id: DigestId, applicant: Id, entries: List<Entry>, no
 }
 
 fn set_aside(edit state: State, ids: [Id]) {
+  claim every who: Id {
+    state.outbox.is_subscribed(who) == (old state).outbox.is_subscribed(who)
+  }
+
   claim if succeeds
       and (old state).is_valid()
       and every id in ids { (old state).is_owed_nothing(id) } {
