@@ -1136,6 +1136,29 @@ test "old postings that are one job by today's rules become one vacancy, even if
   })
 }
 
+test "whatever fails during an upgrade, old vacancies are merged before a request is answered" {
+  set_time_limit(120s)
+  with_old_data("sainsburys", () => {
+    simulate(() => start_and_wait())
+    scenarios.wait(10s)
+    if not scenarios.program_is_running() { start_and_wait() }
+
+    connect_clients()
+    expect send("mailer", next) == nothing_due
+    expect send("board", posting("p3", "Sainsburys", "Baker")) == posted(1, is_repost: true)
+    expect send("board", posting("p4", "Sainsburys", "Cook")) == posted(2, is_repost: true)
+  })
+}
+
+test "an employer that an earlier build saved can be merged, closed postings and all" {
+  with_upgraded_server("sainsburys", () => {
+    post("p4", "JS plc", "Cook")
+    expect send("board", merge_employers("JS plc", "Sainsbury's")) == ok
+    expect send("board", posting("p4", "JS plc", "Cook")) == posted(2, is_repost: true)
+    expect send("mailer", next) == nothing_due
+  })
+}
+
 test "an old vacancy isn't split, and a repost of either of its postings belongs to it" {
   with_upgraded_server("split_vacancy", () => {
     for (id, employer) in [("p4", "Bolt ™"), ("p5", "Bolt"), ("p6", "BoltTM")] {
