@@ -64,7 +64,7 @@
   shows a job twice or an employer three times.
 - Each of a vacancy's postings is matched and ranked by its own words, pay and arrival, and counts
   for its own employer. So if the best one's employer has had its two places, another's can be sent.
-- A posting has been given from when its digest is built, so one that's still held counts in a merge.
+- A posting is given from when its digest is built, so one that's still held counts in a merge.
 
 ### Digests
 - An applicant is due from the midnight (UTC) after their last digest was confirmed. There are no

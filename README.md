@@ -33,7 +33,11 @@ The digest looks like this, on one line:
      "employer":"Acme","title":"Head Baker","location":"Leeds, UK","pay":32000,"description":"",
      "link":""},"searches":["baking"]}]}
 
-**Three things to watch for:**
+**Things to watch for:**
+- **A merge can't be undone.** If two different jobs are merged, whoever is given one never gets the
+  other, or any repost of it. Two employers that are merged share their two places for good.
+- **Reusing a reference for another job hides that job** from whoever was given the first, however
+  long ago that closed. Merging two employers who each had an "R1" does the same.
 - **A clock that runs ahead delays digests until that date,** even once it's put right. That's for
   whoever was served, woken by a new match or added meanwhile, and no request can reset it.
 - **A mailer's run shouldn't cross midnight (UTC).** Those confirmed just before it can get another
@@ -44,8 +48,9 @@ The digest looks like this, on one line:
 ### Upgrading
 **Take a backup first,** since an earlier build won't start on the data afterward. The first start
 on an earlier build's data brings every open posting and saved search up to the current rules, and
-only then listens. If it crashes, the next start carries on. With 199,000 open postings it took
-about half a minute, and later starts took 5 seconds, as before.
+merges the vacancies that are one job by those rules, open or closed. Only then does it listen. If
+it crashes, the next start carries on. With 199,000 open postings it took about 20 seconds, and
+later starts took 3, as before.
 
 That start needs some spare memory. If the server was nearly full, it may exit with "memory is
 full". Raise `STET_MEMORY` by half, and start it again.
@@ -57,8 +62,10 @@ optional.
 
 | The board's `op` | Fields | `reply` |
 |-|-|-|
-| `post` | `id`, `employer`, `title`, `location`, [`pay`, `description`, `link`] | `posted`, with `vacancy` and `is_repost` |
+| `post` | `id`, `employer`, `title`, `location`, [`pay`, `description`, `link`, `reference`] | `posted`, with `vacancy` and `is_repost` |
 | `close` | `id` | `ok` |
+| `merge_vacancies` | `id` and `other`, the ids of two postings, open or closed | `merged`, with `vacancy` |
+| `merge_employers` | `employer` and `other`, two names, which needn't have posted yet | `ok` |
 | `subscribe`, `unsubscribe` | `applicant` | `ok` |
 | `save_search` | `applicant`, `name`, and a `search` of [`words`, `locations`, `min_pay`] | `ok` |
 | `remove_search` | `applicant`, `name` | `ok` |
@@ -87,10 +94,10 @@ An `error` reply has a `code` and a `message`. It's safe to send any request aga
 | `too_many_postings`, `too_many_searches` | There are 200,000 open postings, or the applicant has 10 searches |
 | `unavailable`, `uncertain`, `internal` | The server couldn't do it now, may have done it, or has a bug |
 
-An id or a name is 1 to 128 ASCII characters, with no spaces. An employer, a title, a location or a
-search's words may take 200 bytes, a link 2,000, a description 10,000 and a line 128 KiB. A search
-has up to 10 words, of which "children's" takes two, and 10 locations. Pay is a whole number, in one
-unit that the board chooses.
+An id, a reference or a search's name is 1 to 128 ASCII characters, with no spaces. An employer, a
+title, a location or a search's words may take 200 bytes, a link 2,000, a description 10,000 and a
+line 128 KiB. A search has up to 10 words, of which "children's" takes two, and 10 locations. Pay is
+a whole number, in one unit that the board chooses.
 
 ## What goes in a digest
 - **Matching.** A search sees the postings that arrive after it's first saved. Each of its words has
@@ -102,11 +109,14 @@ unit that the board chooses.
   commas, and each part has to be one of those places, whatever its case, spacing and punctuation.
   So "Remote" fits "Remote (UK)" and "Remote - UK", and "UK" fits "Leeds, U.K.".
 - **Reposts.** Postings with the same employer, title and location are one vacancy, whatever their
-  case and spacing. "Sainsbury's" and "Sainsburys" are the same too.
+  case and spacing. "Sainsbury's" and "Sainsburys" are the same too. So are an employer's postings
+  with exactly the same `reference`, its own code for the job, whatever their wording. A digest
+  shows a reference if it was given.
 - **Ranking.** First come the postings whose title has all of a matching search's words. Ties go to
   the one that more searches match, then to the higher pay, and then to the newer posting.
-- **Variety.** A digest has up to ten postings, and two from one employer. The rest compete again
-  for the next one, which is due from the midnight (UTC) after this one is confirmed.
+- **Variety.** Going down the ranking, a digest takes each posting unless it already has ten, one
+  for that vacancy, or two from that posting's own employer. The other vacancies compete again for
+  the next one, which is due from the midnight (UTC) after this one is confirmed.
 
 **What a search still misses:**
 - A place has to be a whole part or piece. "Leeds" misses "Leeds LS1 4AP", "Stoke" misses
@@ -117,6 +127,26 @@ unit that the board chooses.
 - Only an apostrophe before a word's last s is left out, so "loreal" misses "L'Oreal".
 - A `#` belongs to the word before it, so "python" misses "#python#remote".
 
+## Merges
+Nothing else is guessed from the wording, so "Sr. Baker" isn't "Senior Baker", and "Acme Limited"
+isn't "Acme Ltd", until the board says so.
+- `merge_vacancies` makes two postings' vacancies one. They may be from different employers, such as
+  a firm and its agency, who stay different. A posting that has one vacancy's reference and
+  another's wording merges those too.
+- `merge_employers` makes two names one employer, for the limit of two and in telling reposts, among
+  the stored postings as well as later ones. A posting is still shown with, and found by, just the
+  name that it was posted under.
+- Merges chain, and merging what's already one changes nothing. A merged vacancy has the lowest of
+  its numbers. `post` answers with the current one, also when a posting is sent again, and
+  `is_repost` says whether the vacancy now has an earlier posting.
+- Whoever was given any part of a vacancy has been given all of it. Digests that are already built
+  stay as they are.
+
+A merge is one change, so other writes wait for it, and it has to fit in memory. Two employers with
+20,000 jobs each took 0.2 seconds, with `STET_MEMORY=64M`. With 100,000 each, it took 1.4 seconds,
+and worked with 256M but not 128M. One that doesn't fit changes nothing, and its connection is
+closed with no reply.
+
 ## What's proved, and what's tested
 Every change to the data goes through `actions.apply` or `upgrade.step`. Unless it says otherwise, a
 proof covers any series of requests from an empty store, with the clock at any time.
@@ -124,20 +154,26 @@ proof covers any series of requests from an empty store, with the clock at any t
 **Proved of any data, whichever build saved it** (`State.has_true_progress` and `upgrade.step`):
 - Once an upgrade is done, every open listing and every search's criteria are what the current rules
   make of the stored text, and they stay so.
-- From then on, no new digest has three postings from one employer, going by the stored postings.
-  The store checks that again before it saves one, and would refuse it.
+- From then on, no new digest has three postings from one employer, under all of its names, going
+  by the stored postings. The store checks that again before it saves one, and would refuse it.
+- From then on too, an employer's postings with the same normalized title and location, or the same
+  reference, are one vacancy, under any of its names, open or closed.
+- No new digest has two parts of one vacancy, or any part of one that its applicant was given.
+- `merge_vacancies` joins just the two vacancies that it names, and `merge_employers` just the two
+  employers. No vacancy or employer is ever split.
+- A merge costs nobody an unrelated job. If the stored vacancies, and the wordings, references and
+  merges that the board sends, are right about which postings are one job, then no request or
+  upgrade puts two different jobs in one vacancy (src/truth.stet).
 - When an upgrade ends, no applicant is set aside as caught up.
-- An upgrade changes no vacancy's number, stored posting, digest, record of what was given,
-  subscription, or search's text or starting point. It opens and closes nothing, and never brings a
-  turn forward or puts one in the future.
+- An upgrade changes no stored posting, digest, record of what was given, subscription, or search's
+  text or starting point. It opens and closes nothing, merges no employers, and never brings a turn
+  forward or puts one in the future.
 
 **Proved of the stored data** (`State.is_valid`, which never runs):
-- Two postings have the same vacancy just if their normalized employer, title and location are the
-  same. An open posting's listing, which searches are compared with, is made from the stored
-  posting.
-- No applicant has a vacancy in two digests, or twice in one. A vacancy counts as given only if it's
-  in one of their digests.
-- A digest has one to ten postings, and at most two from one employer.
+- An open posting's listing, which searches are compared with, is made from the stored posting.
+- No applicant has one employer's name with the same wording or reference in two digests, or twice
+  in one. A vacancy counts as given only if some part of it is in one of their digests.
+- A digest has one to ten postings, and at most two under one employer's name.
 - An applicant has at most one unconfirmed digest, and it stays held. No two of their digests are
   built on one day, or confirmed on one day.
 - An applicant is set aside as caught up only while none of their searches has an unsent match. So
@@ -161,16 +197,16 @@ proof covers any series of requests from an empty store, with the clock at any t
   digest is rendered with its stored postings and names of searches.
 
 **Proved of every change, and checked again before it's saved** (`State.rules`):
-- A stored posting, a vacancy's number and the record of what was given never change. A stored
-  digest never changes, except to be confirmed.
+- A stored posting, what its reposts are recognized by and the record of what was given never
+  change. A stored digest never changes, except to be confirmed.
 - A closed posting never opens again.
 - A new digest has only open postings and vacancies that are new to its applicant, and is for a
   subscriber whose turn has come.
 - A digest is held until it's confirmed, and the turn for the next one is never brought forward.
 
 **Proved of single functions:**
-- The choice from an applicant's matches has the best first. If each vacancy has one employer, a
-  match is left out only because ones that rank at least as high took its room.
+- The choice from an applicant's matches has the best first. A match is left out only because ones
+  that rank at least as high took its room, even where a vacancy has several employers.
 - A posting matches a search exactly when the words, pay and location do, once they're normalized.
 - `profile` and `history` are answered just if the applicant is known, and `after` is their digest.
 
@@ -185,11 +221,12 @@ tested, such as that a digest has all that its applicant is owed.
 ends before the server listens, that the store refuses a third from one employer, the order of the
 ranking, the order in which applicants are served, that `next` comes to an end, that the rendered
 digest is what's sent and is the same to the byte on a retry, what's in the replies to `post`,
-`profile` and `history`, the memory that a digest needs, which code an error has, parsing, signing
-in, that src/commands.stet adds no edit or refusal of its own, and surviving races, crashes and a
-bad disk. Random histories of all the requests are compared with a plain model, in
-src/handouts.tests. Upgrades are tried on data that earlier builds wrote, in test/old/, and at full
-size by slow/upgrade.py.
+`merge_vacancies`, `profile` and `history` (such as that a vacancy has the lowest of its numbers),
+the memory that a digest needs, which code an error has, parsing, signing in, which role a request
+is for, that src/commands.stet adds no edit or refusal of its own, and surviving races, crashes and
+a bad disk (such as that a merge is never half made). Random histories of all the requests are
+compared with a plain model, in src/handouts.tests. Upgrades are tried on data that earlier builds
+wrote, in test/old/, and at full size by slow/upgrade.py. test/merges.py tries large merges.
 
 slow/load.py times a board with 50,000 applicants and 50,000 postings. On four cores, that took
 265 MB, and about 500 postings or confirmed digests a second. Other writes wait while a digest is

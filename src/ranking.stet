@@ -23,7 +23,7 @@ pub data Match {
   number: PostingNumber,
   id: Id,
   stored_vacancy: Vacancy,
-  vacancy: Vacancy,  // its leader, which is the same for all of a merged vacancy
+  vacancy: Vacancy,  // the leader of its group, so that merged ones are equal
   employer: Text,    // likewise
   pay: Pay?,
   searches: List<Id>,
