@@ -1,10 +1,7 @@
 # Notes
 
 ## Open questions
-1. **Should a new posting still join an old vacancy that it matches only by an earlier build's
-   rules?** bfb6fad read "Bolt ™" as "Bolt (TM)", so the last build took a new "Bolt ™" Baker for a
-   repost of an old "Bolt (TM)" Baker. Today those are two employers, and vacancies become one only
-   as the rules say, so now it's a new vacancy. The board can merge the two.
+None.
 
 ## Rules that must always hold
 1. I never see a vacancy in two digests, or twice in one, even if it's reposted or several of my
@@ -24,6 +21,9 @@
 11. A merge never costs me an unrelated job: vacancies become one only by their wording, by their
     reference, or because the board merged them.
 12. No vacancy or employer is ever split, and a merge happens wholly or not at all.
+13. A change of pay never sends me a vacancy that I've already been given.
+14. If a change of pay makes an open posting match my search, I don't miss it, even if I had nothing
+    waiting.
 
 ## Other rules
 ### Words and places
@@ -65,6 +65,13 @@
 - Each of a vacancy's postings is matched and ranked by its own words, pay and arrival, and counts
   for its own employer. So if the best one's employer has had its two places, another's can be sent.
 - A posting is given from when its digest is built, so one that's still held counts in a merge.
+
+### Changes of pay
+- A posting is matched, ranked and shown with the pay that it has when a digest is built. A digest
+  that's already built keeps its postings and their pay, by rule 3, even if one no longer matches.
+- A change of pay isn't an arrival, so it wins no tie, and a search that was first saved after the
+  posting arrived still doesn't see it. It applies to that posting alone, open or closed.
+- A posting that's sent again may have its first pay or its current one, and changes nothing.
 
 ### Digests
 - An applicant is due from the midnight (UTC) after their last digest was confirmed. There are no
