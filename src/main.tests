@@ -1170,6 +1170,13 @@ test "an old vacancy isn't split, and a repost of either of its postings belongs
   })
 }
 
+test "an earlier build's held digest shows the pay that it showed then" {
+  with_upgraded_server("underpaid", () => {
+    expect handout_in(old_handout()).items[0].posting.pay == 3_200
+    expect send("mailer", next) == old_handout()
+  })
+}
+
 test "a later start saves nothing, so it works on a full disk" {
   with_upgraded_server("bolt", () => {
     scenarios.send_sigterm()

@@ -32,8 +32,8 @@ def join(board, applicant, **search):
     board.expect("ok", "save_search", applicant=applicant, name="s", search=search)
 
 
-def post(board, id, employer, title, location="Leeds"):
-    board.expect("posted", "post", id=id, employer=employer, title=title, location=location)
+def post(board, id, employer, title, location="Leeds", **more):
+    board.expect("posted", "post", id=id, employer=employer, title=title, location=location, **more)
 
 
 def hand_out(mailer):
@@ -138,7 +138,20 @@ def sainsburys_upgraded():
         pass
 
 
-MAKERS = [bolt, held_four, java, split_vacancy, remote, crowd, childrens, sainsburys, sainsburys_upgraded]
+# Ann's digest is held, and that build's digests kept no pay. Bob has been set aside.
+def underpaid():
+    with build("bd8c95d") as (board, mailer):
+        join(board, "ann")
+        join(board, "bob", min_pay=30_000)
+        post(board, "p1", "Acme", "Baker", pay=3_200)
+        hand_out(mailer)
+        mailer.expect("nothing_due", "next")
+
+
+MAKERS = [
+    bolt, held_four, java, split_vacancy, remote, crowd, childrens, sainsburys, sainsburys_upgraded,
+    underpaid,
+]
 for make in MAKERS:
     if sys.argv[2:] and make.__name__ not in sys.argv[2:]:
         continue

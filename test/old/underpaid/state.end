@@ -1,0 +1,2 @@
+
+2358153655 7912 23 2 6671
