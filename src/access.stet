@@ -10,6 +10,7 @@ pub fn role_for(request: Request) -> Role {
   match request {
     :post(_)
       | :close(_)
+      | :set_pay(_)
       | :merge_vacancies(_)
       | :merge_employers(_)
       | :subscribe(_)

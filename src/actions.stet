@@ -2,9 +2,9 @@
 // doesn't have to undo its earlier edits.
 import ./applicants { day, DigestId, keeps_place }
 import ./criteria { Search }
-import ./fields { Id }
+import ./fields { Id, Pay }
 import ./handouts
-import ./postings { Archived, Posting, Postings, Vacancy }
+import ./postings { Archived, Listing, Posting, Postings, Vacancy }
 import ./protocol { ForDigest, Merged, Posted, Request, SaveSearch, TwoEmployers, TwoPostings }
 import ./state { State }
 import ./truth { Truth }
@@ -75,6 +75,7 @@ pub fn apply(
       return :posted(Posted { vacancy, is_repost: Int(vacancy) != added.number })
     }
     :close(asked) => close(edit state, asked.id)
+    :set_pay(asked) => set_pay(edit state, asked.id, asked.pay, now)
     :merge_vacancies(asked) => {
       return :merged(Merged { vacancy: merge_vacancies(edit state, asked.id, asked.other) })
     }
@@ -104,6 +105,7 @@ spec fn is_acceptable(state: State, request: Request) -> Bool {
       state.postings.open.count_in(:all) < 200_000
     }
     :close(asked) => state.postings.archive.row(asked.id) is not none
+    :set_pay(asked) => state.postings.archive.row(asked.id) is not none
     :merge_vacancies(asked) => state.postings.archive.row(asked.id) is not none
       and state.postings.archive.row(asked.other) is not none
     :unsubscribe(asked) => state.outbox.is_known(asked.applicant)
@@ -271,20 +273,7 @@ fn post(edit state: State, posting: Posting, now: Moment) -> Archived {
 
   added = state.postings.add(posting)
   if state.postings.open.get(added.number) is some(listing) {
-    matched = state.searches.applicants_matching(listing)
-    for applicant in matched {
-      invariant if (old state).is_valid() {
-        every id in matched { state.outbox.is_known(id) }
-      }
-
-      invariant every id: Id {
-        if state.outbox.is_caught_up(id) {
-          (old state).outbox.is_caught_up(id) and (not matched.has(id) or _rest.has(id))
-        }
-      }
-
-      state.outbox.wake(applicant, now)
-    }
+    wake_matching(edit state, listing, now)
   }
 
   // The proof is much slower if it has to find these.
@@ -297,6 +286,27 @@ fn post(edit state: State, posting: Posting, now: Moment) -> Archived {
   }
 
   added
+}
+
+fn set_pay(edit state: State, id: Id, pay: Pay?, now: Moment) {
+  if state.postings.set_pay(id, pay) is some(listing) { wake_matching(edit state, listing, now) }
+}
+
+fn wake_matching(edit state: State, listing: Listing, now: Moment) {
+  matched = state.searches.applicants_matching(listing)
+  for applicant in matched {
+    invariant if (old state).has_owners_of_searches() {
+      every id in matched { state.outbox.is_known(id) }
+    }
+
+    invariant every id: Id {
+      if state.outbox.is_caught_up(id) {
+        (old state).outbox.is_caught_up(id) and (not matched.has(id) or _rest.has(id))
+      }
+    }
+
+    state.outbox.wake(applicant, now)
+  }
 }
 
 fn merge_vacancies(edit state: State, id: Id, other: Id) -> Vacancy {

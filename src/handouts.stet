@@ -401,5 +401,6 @@ fn entry_for(pick: Match) -> Entry {
     number: pick.number,
     vacancy: pick.stored_vacancy,
     searches: pick.searches,
+    pay: :set_to(pick.pay),
   }
 }

@@ -156,6 +156,7 @@ test "the board and the mailers can't make each other's requests" {
         + [
           posting("p1", "Acme", "Baker"),
           `{"op":"close","id":"p1"}`,
+          set_pay("p1", 32_000),
           merge_vacancies("p1", "p2"),
           merge_employers("Acme", "Bolt"),
           save_search("ann", "any", `{}`),
@@ -759,6 +760,136 @@ test "merging what's already one saves nothing, so it works on a full disk" {
   })
 }
 
+// ## Changes of pay
+
+fn set_pay(id: Str, pay: Int?) -> Text {
+  request = json.object().put("op", "set_pay").put("id", id).finish()
+  if pay is some(amount) { paying(amount, request) } else { request }
+}
+
+fn post_paying(pay: Int, id: Str, employer: Str, title: Str) {
+  expect outcome(send("board", paying(pay, posting(id, employer, title)))) == "posted"
+}
+
+// Ann wants anything, and Bob at least 30000.
+fn with_ann_and_bob(scenario: fn()) {
+  with_server(() => {
+    add_applicant("ann", `{}`)
+    add_applicant("bob", `{"min_pay":30000}`)
+    scenario()
+  })
+}
+
+fn Handout.pays(self) -> List<(Text, Int?)> {
+  @items.map(item => (item.posting.id, item.posting.pay))
+}
+
+// Takes the next digest, checks its applicant and its postings' ids and pay, and confirms it.
+fn expect_digest(applicant: Str, pays: List<(Text, Int?)>) {
+  handout = handout_in(send("mailer", next))
+  expect handout.applicant == applicant and handout.pays() == pays
+  expect send("mailer", about_digest("confirm", handout.digest)) == ok
+}
+
+test "a corrected pay reaches whoever it now matches, and nobody who was given the posting" {
+  with_ann_and_bob(() => {
+    post_paying(3_200, "p1", "Acme", "Baker")
+    expect_digest("ann", [("p1", 3_200)])
+    expect send("mailer", next) == nothing_due
+
+    for _ in 0..2 { expect send("board", set_pay("p1", 32_000)) == ok }
+    expect_digest("bob", [("p1", 32_000)])
+    expect_nothing_tomorrow()
+  })
+}
+
+test "a posting is matched, ranked and shown with its new pay, or with none, after a kill" {
+  with_ann_and_bob(() => {
+    post_paying(40_000, "p1", "Acme", "Baker")
+    post_paying(35_000, "p2", "Bolt", "Cook")
+    post_paying(50_000, "p3", "Cole", "Chef")
+    expect send("board", set_pay("p1", 35_000)) == ok
+    expect send("board", set_pay("p3", none)) == ok
+
+    scenarios.kill()
+    start([])
+    reconnect()
+    expect_digest("ann", [("p2", 35_000), ("p1", 35_000), ("p3", none)])
+    expect_digest("bob", [("p2", 35_000), ("p1", 35_000)])
+  })
+}
+
+test "a change of pay isn't an arrival, so a later search doesn't see the posting" {
+  with_ann_and_bob(() => {
+    post("p1", "Acme", "Baker")
+    add_applicant("cy", `{}`)
+    expect send("board", set_pay("p1", 30_000)) == ok
+    for applicant in ["ann", "bob"] { expect_digest(applicant, [("p1", 30_000)]) }
+    expect send("mailer", next) == nothing_due
+    expect send("board", posting("p2", "Bolt", "Cook")) == posted(2, is_repost: false)
+  })
+}
+
+test "a closed posting's pay can be set, and it stays closed" {
+  with_ann_and_bob(() => {
+    post_paying(3_200, "p1", "Acme", "Baker")
+    close("p1")
+    expect send("board", set_pay("p1", 32_000)) == ok
+    expect send("mailer", next) == nothing_due
+
+    expect outcome(send("board", set_pay("p9", 32_000))) == "no_posting"
+    expect outcome(send("board", set_pay("p1", -1))) == "invalid"
+    expect outcome(send("mailer", set_pay("p1", 32_000))) == "forbidden"
+  })
+}
+
+test "a vacancy's other postings keep their own pay, and a raise doesn't send it again" {
+  with_ann_and_bob(() => {
+    post_paying(31_000, "p1", "Acme", "Baker")
+    post_paying(33_000, "p2", "Hays", "Bakery Operative")
+    expect send("board", merge_vacancies("p2", "p1")) == merged(1)
+    expect send("board", set_pay("p2", 29_000)) == ok
+    for applicant in ["ann", "bob"] { expect_digest(applicant, [("p1", 31_000)]) }
+
+    expect send("board", set_pay("p2", 40_000)) == ok
+    expect_nothing_tomorrow()
+  })
+}
+
+test "a held digest keeps the pay that it was built with, even if the posting no longer matches" {
+  with_ann_and_bob(() => {
+    post("p1", "Acme", "Baker")
+    anns = send("mailer", next)
+    expect send("board", set_pay("p1", 32_000)) == ok
+    bobs = send("mailer", next)
+    expect handout_in(anns).pays() == [("p1", none)]
+    expect handout_in(bobs).pays() == [("p1", 32_000)]
+
+    expect send("board", set_pay("p1", 100)) == ok
+    restart_after_power_loss()
+    move_clock(5m)
+    for held in [anns, bobs] {
+      expect send("mailer", next) == held
+      expect send("mailer", about_digest("retry", handout_in(held).digest)) == held
+    }
+  })
+}
+
+test "setting the pay that a posting has saves nothing, so it works on a full disk" {
+  with_ann_and_bob(() => {
+    post_paying(100, "p1", "Acme", "Baker")
+    post_paying(100, "p2", "Bolt", "Cook")
+    expect send("board", set_pay("p2", none)) == ok
+    expect_digest("ann", [("p1", 100), ("p2", none)])
+    expect_nothing_tomorrow()
+
+    set_disk_fault(:full)
+    expect send("board", set_pay("p1", 100)) == ok
+    expect send("board", set_pay("p2", none)) == ok
+    expect outcome(send("board", set_pay("p1", 200))) == "unavailable"
+  })
+}
+
 // ## History
 
 test "an applicant's history has just their own confirmed digests" {
@@ -1170,10 +1301,14 @@ test "an old vacancy isn't split, and a repost of either of its postings belongs
   })
 }
 
-test "an earlier build's held digest shows the pay that it showed then" {
+test "an earlier build's held digest shows the pay that it showed then, even once that's changed" {
   with_upgraded_server("underpaid", () => {
     expect handout_in(old_handout()).items[0].posting.pay == 3_200
     expect send("mailer", next) == old_handout()
+
+    expect send("board", set_pay("p1", 32_000)) == ok
+    expect send("mailer", about_digest("retry", handout_in(old_handout()).digest)) == old_handout()
+    expect_digest("bob", [("p1", 32_000)])
   })
 }
 

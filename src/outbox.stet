@@ -3,11 +3,17 @@ import server/store
 import ./applicants { Applicant, day, DigestId }
 import ./fields { Id }
 import ./groups { Groups }
-import ./postings { PostingNumber, Vacancy }
+import ./postings { PostingNumber, StatedPay, Vacancy }
 import ./rejection { Rejection }
 
 // One posting in a digest, with the names of the searches that matched it.
-pub data Entry { posting: Id, number: PostingNumber, vacancy: Vacancy, searches: List<Id> }
+pub data Entry {
+  posting: Id,
+  number: PostingNumber,
+  vacancy: Vacancy,
+  searches: List<Id>,
+  pay: StatedPay = :as_posted,  // as it was when the digest was built
+}
 
 pub data Digest { applicant: Id, built: Moment, entries: List<Entry>, confirmed: Moment? = none }
 

@@ -1,4 +1,5 @@
-// The job postings. A posting is never edited or removed, so a digest only has to keep its id.
+// The job postings. A posting is never removed, and only its pay can change, so a digest just has
+// to keep its id and its pay.
 import json { Json }
 import server/store
 import ./fields { Description, Id, Link, Pay }
@@ -30,7 +31,15 @@ pub type PostingNumber = Int
 // doesn't rewrite the numbers that are stored, so compare them through `Jobs.vacancies`.
 pub type Vacancy = distinct Int
 
-pub data Archived { number: PostingNumber, vacancy: Vacancy, posting: Posting }
+// The pay to show a posting with. All that earlier builds saved is read as `as_posted`.
+pub type StatedPay = as_posted | set_to(Pay?)
+
+pub data Archived {
+  number: PostingNumber,
+  vacancy: Vacancy,
+  posting: Posting,  // as it was first sent
+  pay: StatedPay = :as_posted,
+}
 
 // What matching and ranking need to know about an open posting.
 pub data Listing {
@@ -168,8 +177,8 @@ spec fn Postings.has_valid_listings(self) -> Bool {
     if @open.row(number) is some(listing) {
       @archive.row(listing.id) is some(stored)
         and stored.number == number
-        and stored.posting.listing(stored.vacancy) returns _
-        and listing == stored.posting.listing(stored.vacancy)
+        and stored.corrected().listing(stored.vacancy) returns _
+        and listing == stored.corrected().listing(stored.vacancy)
     }
   }
 }
@@ -204,8 +213,8 @@ pub spec fn Posting.fits(self, truth: Truth, number: PostingNumber) -> Bool {
 pub spec fn Postings.is_current(self, number: PostingNumber) -> Bool {
   if @open.row(number) is some(listing) {
     @archive.row(listing.id) is some(stored)
-      and stored.posting.listing(listing.vacancy) returns _
-      and listing == stored.posting.listing(listing.vacancy)
+      and stored.corrected().listing(listing.vacancy) returns _
+      and listing == stored.corrected().listing(listing.vacancy)
   }
 }
 
@@ -296,6 +305,16 @@ fn Posting.fingerprints(self) -> List<Fingerprint> {
   [(employer, wording), (employer, Clue { reference })]
 }
 
+pub fn Posting.stating(self, pay: StatedPay) -> Posting {
+  match pay {
+    :as_posted => self
+    :set_to(amount) => Posting { ..self, pay: amount }
+  }
+}
+
+// Returns the posting with the pay that it has now.
+pub fn Archived.corrected(self) -> Posting { @posting.stating(@pay) }
+
 pub fn Posting.listing(self, vacancy: Vacancy) -> Listing {
   Listing {
     id: @id,
@@ -360,6 +379,16 @@ pub fn Postings.close(edit self, id: Id) {
   @open.remove(archived.number)
 }
 
+// Returns the posting's new listing, or none if it's closed or already has that pay.
+pub fn Postings.set_pay(edit self, id: Id, pay: Pay?) -> Listing? {
+  stored = @archive.get(id) else fail Rejection.no_posting
+  if stored.corrected().pay == pay { return none }
+
+  @archive.put(id, Archived { ..stored, pay: :set_to(pay) })
+  @relist(stored.number)
+  @open.get(stored.number)
+}
+
 // Returns the number of the vacancy that the two postings then share.
 pub fn Postings.merge_vacancies(edit self, id: Id, other: Id) -> Vacancy {
   claim @jobs.keeps(old @jobs)
@@ -392,7 +421,7 @@ pub fn Postings.recognize(edit self, id: Id) {
   @jobs.record(stored.posting.fingerprints(), stored.vacancy)
 }
 
-// Makes an open posting's listing again, by the current rules.
+// Makes an open posting's listing again, by the current rules and with its current pay.
 pub fn Postings.relist(edit self, number: PostingNumber) {
   claim @is_current(number)
   claim @open.differs_only_at(old @open, number)
@@ -404,7 +433,7 @@ pub fn Postings.relist(edit self, number: PostingNumber) {
   stored = @archive.get(was.id) else panic("a posting is never removed")
   if stored.posting.id != was.id { panic("a posting is stored under its own id") }
 
-  listing = stored.posting.listing(was.vacancy)
+  listing = stored.corrected().listing(was.vacancy)
   if listing != was { @open.put(number, listing) }
 }
 

@@ -251,6 +251,15 @@ test "an upgrade makes every open listing again, in batches of any size, and kee
   expect state.postings.count_open_with("stale") == 0
 }
 
+test "an upgrade keeps a pay that was changed" {
+  var state = State()
+  _ = state.postings.add(Posting { ..baker("p1"), pay: 3_200 })
+  pay: Pay? = each(none, some(32_000))
+  _ = state.postings.set_pay("p1", pay)
+  run_upgrade(edit state, 1)
+  expect state.postings.open.get(1) is some(listing) and listing.pay == pay
+}
+
 test "the store's rules refuse to give an open listing another posting or vacancy" {
   var before = State()
   _ = before.postings.add(baker("p1"))

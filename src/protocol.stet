@@ -2,7 +2,7 @@
 import json { Json }
 import ./applicants { DigestId }
 import ./criteria { Search }
-import ./fields { Id }
+import ./fields { Id, Pay }
 import ./postings { Posting, Vacancy }
 import ./words { Name }
 
@@ -18,6 +18,7 @@ pub data Credentials { token: Text }
 pub type Request =
   | post(Posting)
   | close(ForPosting)
+  | set_pay(SetPay)
   | merge_vacancies(TwoPostings)
   | merge_employers(TwoEmployers)
   | subscribe(ForApplicant)
@@ -33,6 +34,7 @@ pub type Request =
 pub Request is Json { tag = :member("op") }
 
 pub data ForPosting { id: Id }
+pub data SetPay { id: Id, pay: Pay? = none }
 pub data TwoPostings { id: Id, other: Id }
 pub data TwoEmployers { employer: Name, other: Name }
 pub data ForApplicant { applicant: Id }

@@ -46,7 +46,8 @@ pub fn handout(state: State, id: DigestId) -> Handout {
       and result.built == digest.built
       and result.items.size == digest.entries.size
       and every i, entry in digest.entries {
-        state.postings.archive.row(entry.posting)?.posting == some(result.items[i].posting)
+        state.postings.archive.row(entry.posting) is some(stored)
+          and result.items[i].posting == stored.posting.stating(entry.pay)
           and result.items[i].searches == entry.searches
       }
   }
@@ -67,7 +68,7 @@ pub fn handout(state: State, id: DigestId) -> Handout {
   digest = state.outbox.digest(id)
   items = digest.entries.map(entry => {
     archived = state.postings.archive.get(entry.posting) else panic("a posting is never removed")
-    Item { posting: archived.posting, searches: entry.searches }
+    Item { posting: archived.posting.stating(entry.pay), searches: entry.searches }
   })
 
   Handout { digest: id, applicant: digest.applicant, built: digest.built, items }

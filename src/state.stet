@@ -4,7 +4,7 @@ import server/store
 import ./applicants { Applicant, DigestId }
 import ./fields { Id }
 import ./outbox { Digest, Entry, Outbox }
-import ./postings { PostingNumber, Postings, Vacancy }
+import ./postings { Archived, PostingNumber, Postings, Vacancy }
 import ./progress { Progress }
 import ./searches { Searches }
 
@@ -163,9 +163,16 @@ pub spec fn State.is_upgraded(self) -> Bool {
 pub State is saved_state.Stored {
   // This runs after every change, and nothing is saved if a rule is broken.
   fn rules(before: State, after: State, edit tx: saved_state.Tx) {
-    postings_are_fixed = after.postings.archive.all_old_rows(before.postings.archive, _ => false)
+    postings_are_fixed = after.postings.archive.all_changes(
+      before.postings.archive,
+      (_, was, now) => if was is some(earlier) {
+        now is some(later) and later == Archived { ..earlier, pay: later.pay }
+      } else {
+        true
+      },
+    )
     kept_postings_are_fixed =
-      tx.keeps_rule("a posting is never changed or removed", postings_are_fixed)
+      tx.keeps_rule("a posting is never removed, and only its pay changes", postings_are_fixed)
     proved require kept_postings_are_fixed
 
     vacancies_are_fixed = keeps_vacancies(before.postings, after.postings)
