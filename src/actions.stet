@@ -100,7 +100,7 @@ pub fn apply(
 spec fn is_acceptable(state: State, request: Request) -> Bool {
   match request {
     :post(posting) => if state.postings.archive.row(posting.id) is some(earlier) {
-      earlier.posting == posting
+      earlier.is_repeated_by(posting)
     } else {
       state.postings.open.count_in(:all) < 200_000
     }
@@ -150,7 +150,8 @@ spec fn changes_searches_as_asked(before: State, after: State, request: Request)
 spec fn changes_postings_as_asked(before: State, after: State, request: Request) -> Bool {
   every id: Id {
     match request {
-      :post(posting) if posting.id == id => after.postings.archive.row(id)?.posting == some(posting)
+      :post(posting) if posting.id == id => after.postings.archive.row(id)?.posting
+          == some(before.postings.archive.row(id)?.posting else posting)
         and after.postings.is_open(id)
           == (before.postings.is_open(id) or before.postings.archive.row(id) is none)
       :close(asked) if asked.id == id => not after.postings.is_open(id)
@@ -271,8 +272,9 @@ fn post(edit state: State, posting: Posting, now: Moment) -> Archived {
 
   claim if succeeds and (old state).has_true_progress() { state.has_true_progress() }
 
+  latest = state.postings.latest
   added = state.postings.add(posting)
-  if state.postings.open.get(added.number) is some(listing) {
+  if added.number > latest and state.postings.open.get(added.number) is some(listing) {
     wake_matching(edit state, listing, now)
   }
 

@@ -830,11 +830,30 @@ test "a change of pay isn't an arrival, so a later search doesn't see the postin
   })
 }
 
+test "a posting can be sent again with its first pay or its current one, which changes nothing" {
+  with_ann_and_bob(() => {
+    baker = posting("p1", "Acme", "Baker")
+    post_paying(100, "p1", "Acme", "Baker")
+    for pay in [200, 300] { expect send("board", set_pay("p1", pay)) == ok }
+    for pay in [300, 100] {
+      expect send("board", paying(pay, baker)) == posted(1, is_repost: false)
+    }
+
+    for request in [paying(200, baker), baker, paying(300, posting("p1", "Acme", "Cook"))] {
+      expect outcome(send("board", request)) == "conflict"
+    }
+
+    expect_digest("ann", [("p1", 300)])
+  })
+}
+
 test "a closed posting's pay can be set, and it stays closed" {
   with_ann_and_bob(() => {
     post_paying(3_200, "p1", "Acme", "Baker")
     close("p1")
     expect send("board", set_pay("p1", 32_000)) == ok
+    expect send("mailer", next) == nothing_due
+    post_paying(32_000, "p1", "Acme", "Baker")
     expect send("mailer", next) == nothing_due
 
     expect outcome(send("board", set_pay("p9", 32_000))) == "no_posting"
@@ -875,7 +894,7 @@ test "a held digest keeps the pay that it was built with, even if the posting no
   })
 }
 
-test "setting the pay that a posting has saves nothing, so it works on a full disk" {
+test "repeating a pay or a posting saves nothing, so it works on a full disk" {
   with_ann_and_bob(() => {
     post_paying(100, "p1", "Acme", "Baker")
     post_paying(100, "p2", "Bolt", "Cook")
@@ -886,6 +905,8 @@ test "setting the pay that a posting has saves nothing, so it works on a full di
     set_disk_fault(:full)
     expect send("board", set_pay("p1", 100)) == ok
     expect send("board", set_pay("p2", none)) == ok
+    post("p2", "Bolt", "Cook")
+    post_paying(100, "p2", "Bolt", "Cook")
     expect outcome(send("board", set_pay("p1", 200))) == "unavailable"
   })
 }

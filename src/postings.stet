@@ -327,11 +327,18 @@ pub fn Posting.listing(self, vacancy: Vacancy) -> Listing {
   }
 }
 
-// Sending the same posting again changes nothing, so the board can retry. That doesn't reopen it.
+// They differ in nothing but pay, and that's the first pay or the current one.
+pub spec fn Archived.is_repeated_by(self, posting: Posting) -> Bool {
+  Posting { ..posting, pay: @posting.pay } == @posting
+    and (posting.pay == @posting.pay or posting.pay == @corrected().pay)
+}
+
+// Sending the same posting again changes nothing, so the board can retry. That doesn't reopen it,
+// or undo a change of pay.
 pub fn Postings.add(edit self, posting: Posting, max_open: Int = max_open_postings) -> Archived {
   claim succeeds
     == if (old @archive).row(posting.id) is some(earlier) {
-      earlier.posting == posting
+      earlier.is_repeated_by(posting)
     } else {
       (old @open).count_in(:all) < max_open
     }
@@ -353,7 +360,7 @@ pub fn Postings.add(edit self, posting: Posting, max_open: Int = max_open_postin
   }
 
   if @archive.get(posting.id) is some(earlier) {
-    if earlier.posting != posting { fail Rejection.conflict }
+    if posting != earlier.posting and posting != earlier.corrected() { fail Rejection.conflict }
     return earlier
   }
 
