@@ -8,7 +8,7 @@ import ./actions
 import ./criteria { Search }
 import ./postings { Posting }
 import ./protocol {
-  ForApplicant, ForDigest, ForPosting, ForSearch, Item, Request, SaveSearch, TwoEmployers,
+  ForApplicant, ForDigest, ForPosting, ForSearch, Item, Request, SaveSearch, SetPay, TwoEmployers,
   TwoPostings,
 }
 import ./queries
@@ -36,10 +36,11 @@ const wanted_words: List<Text> = [
 const references: List<Text> = ["R1", "r1", "R2"]
 
 const pays: [Int?] = [none, none, 10, 20]
+const new_pays: [Int?] = [none, 0, 10, 20, 30]
 
 // ## The model
 
-data Advert { posting: Posting, vacancy: Int, is_open: Bool = true }
+data Advert { posting: Posting, first_pay: Int?, vacancy: Int, is_open: Bool = true }
 data Alert { search: Search, adverts_before: Int }
 data Held { id: Text, items: List<Item>, handed_out: Moment }
 
@@ -176,25 +177,24 @@ fn World.tell(edit self, request: Request) { expect @ask(request) is :done }
 
 fn World.post(edit self) {
   employer: Text = pick(edit @rng, employers)
-  @model.adverts.push(Advert {
-    posting: Posting {
-      id: "p{@model.adverts.size}",
-      employer: if @rng.below(4) == 0 { employer.upper_ascii() } else { employer },
-      title: pick(edit @rng, titles),
-      location: pick(edit @rng, towns),
-      pay: pick(edit @rng, pays),
-      description: pick(edit @rng, descriptions),
-      reference: if @rng.below(4) == 0 { pick(edit @rng, references) } else { none },
-    },
-    vacancy: @model.adverts.size + 1,
-  })
+  posting = Posting {
+    id: "p{@model.adverts.size}",
+    employer: if @rng.below(4) == 0 { employer.upper_ascii() } else { employer },
+    title: pick(edit @rng, titles),
+    location: pick(edit @rng, towns),
+    pay: pick(edit @rng, pays),
+    description: pick(edit @rng, descriptions),
+    reference: if @rng.below(4) == 0 { pick(edit @rng, references) } else { none },
+  }
 
+  @model.adverts.push(Advert { posting, first_pay: posting.pay, vacancy: @model.adverts.size + 1 })
   @model.merge_with_reposts(@model.adverts.size - 1)
   @send_advert(@model.adverts.size - 1)
 }
 
-fn World.send_advert(edit self, at: Int) {
-  posting = copy @model.adverts[at].posting
+fn World.send_advert(edit self, at: Int, with_first_pay: Bool = false) {
+  var posting = copy @model.adverts[at].posting
+  if with_first_pay { posting.pay = @model.adverts[at].first_pay }
   first = @model.adverts.find_where(other => other.vacancy == @model.vacancy_of(posting))
     else panic("it has its own vacancy")
   :posted(posted) = @ask(:post(posting)) else panic("not posted")
@@ -206,6 +206,25 @@ fn World.post_again(edit self) {
   at = @rng.below(@model.adverts.size)
   expect @ask(:post(Posting { ..@model.adverts[at].posting, link: "/edited" })) fails :conflict
   @send_advert(at)
+  @send_advert(at, with_first_pay: true)
+
+  advert = copy @model.adverts[at]
+  for pay in new_pays {
+    if pay == advert.first_pay or pay == advert.posting.pay { continue }
+    expect @ask(:post(Posting { ..advert.posting, pay })) fails :conflict
+  }
+}
+
+fn World.set_pay(edit self, at: Int) {
+  pay = pick(edit @rng, new_pays)
+  request = Request.set_pay(SetPay { id: "p{at}", pay })
+  if at == @model.adverts.size {
+    expect @ask(request) fails :no_posting
+    return
+  }
+
+  @tell(request)
+  @model.adverts[at].posting.pay = pay
 }
 
 fn World.close(edit self) {
@@ -341,7 +360,7 @@ fn World.compare_records(self, who: Id) {
 fn World.step(edit self) {
   who: Id = pick(edit @rng, people)
   name: Id = "s{@rng.below(3)}"
-  match @rng.below(33) {
+  match @rng.below(37) {
     0..=3 => @post()
     4 => for _ in 0..15 { @post() }
     5 => @post_again()
@@ -353,6 +372,7 @@ fn World.step(edit self) {
     20..=21 => @answer(who, is_retry: true)
     22..=26 => @answer(who, is_retry: false)
     27..=29 => if @rng.below(12) == 0 { @merge_employers() } else { @merge_vacancies() }
+    30..=33 => @set_pay(@rng.below(@model.adverts.size + 1))
     else => @now += pick(edit @rng, [1m, 4m, 5m, 9h, 24h, 24h])
   }
 
@@ -367,7 +387,7 @@ test "every handout is what the model expects, and none is missed" (seed: Int) {
     world.save_search(who, "s0")
   }
 
-  for _ in 0..280 { world.step() }
+  for _ in 0..315 { world.step() }
   for who in people { world.compare_records(who) }
   for at in 0..world.model.adverts.size { world.send_advert(at) }
 }
