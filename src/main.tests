@@ -236,6 +236,10 @@ test "an invalid request is told why, and the connection stays open" {
       == `{"reply":"error","code":"invalid","message":"\"id\": must be 1 to 128 ASCII characters, with no spaces"}`
     for request in [
       `{"op":"dance"}`,
+      set_pay("p 1", 1),
+      `{"op":"set_pay","id":"p1","pay":1.5}`,
+      `{"op":"set_pay","id":"p1","pay":9223372036854775808}`,
+      `{"op":"set_pay","id":"p1","salary":1}`,
       merge_vacancies("p1", "p 2"),
       merge_employers("Acme", "???"),
       merge_employers("a".repeat(201), "Acme"),
@@ -1040,6 +1044,28 @@ test "a merge that races a mailer and a repost either comes before the digest or
   })
 }
 
+test "a raise that races a mailer and a resent posting is delivered once, and isn't undone" {
+  with_server(() => {
+    add_applicant("bob", `{"min_pay":30000}`)
+    post_paying(3_200, "p1", "Acme", "Baker")
+    connect("another board", "board")
+    (first, raise, resent) = simulate(
+      only: [],
+      () => tasks.all(
+        () => send("mailer", next),
+        () => send("board", set_pay("p1", 32_000)),
+        () => send("another board", paying(3_200, posting("p1", "Acme", "Baker"))),
+      ),
+    )
+
+    expect raise == ok and resent == posted(1, is_repost: false)
+    handout = handout_in(if first == nothing_due { send("mailer", next) } else { first })
+    expect handout.pays() == [("p1", 32_000)]
+    expect send("mailer", about_digest("confirm", handout.digest)) == ok
+    expect_nothing_tomorrow()
+  })
+}
+
 // ## Failures
 //
 // These run many times, with a crash, a power loss or a bad disk at each step inside `simulate`.
@@ -1143,6 +1169,23 @@ test "whatever fails, a merge happens wholly or not at all" {
       "unavailable" => expect numbers == [1, 2, 3, 4]
       else => expect numbers == whole or numbers == [1, 2, 3, 4]
     }
+  })
+}
+
+test "whatever fails, a change of pay and the match that it brings are saved together" {
+  with_server(() => {
+    add_applicant("bob", `{"min_pay":30000}`)
+    post_paying(3_200, "p1", "Acme", "Baker")
+    expect send("mailer", next) == nothing_due
+    reply = simulate(() => send("board", set_pay("p1", 32_000)))
+
+    scenarios.wait(10s)  // A change that lost its connection may still be on its way to disk.
+    restart_after_power_loss()
+    was_saved = outcome(send("board", paying(32_000, posting("p1", "Acme", "Baker")))) == "posted"
+    if reply == ok { expect was_saved }
+    if outcome(reply) == "unavailable" { expect not was_saved }
+    if was_saved { expect_digest("bob", [("p1", 32_000)]) }
+    expect send("mailer", next) == nothing_due
   })
 }
 

@@ -49,6 +49,30 @@ def largest_digest_outlasts_a_kill():
         board.expect("ok", "unsubscribe", applicant=applicant)
 
 
+def raising_the_largest_postings_wakes_everyone():
+    def join(board, applicant):
+        board.expect("ok", "subscribe", applicant=applicant)
+        board.expect("ok", "save_search", applicant=applicant, name="s", search={"min_pay": 1})
+
+    applicants = [f"applicant-{n:03}" for n in range(300)]
+    postings = [largest_posting(n) for n in range(3)]
+    with server(DATA="raised"):
+        in_parallel("board", applicants, join)
+        board = Client("board")
+        for posting in postings:
+            board.expect("posted", "post", **{**posting, "pay": 0})
+        Client("mailer").expect("nothing_due", "next")
+        for posting in postings:
+            board.expect("ok", "set_pay", id=posting["id"], pay=posting["pay"])
+
+    with server(DATA="raised"):
+        digests = deliver_all()
+        assert sorted(digest["applicant"] for digest in digests) == applicants
+        assert all([item["posting"] for item in d["items"]] == postings[::-1] for d in digests)
+        for posting in postings:
+            Client("board").expect("posted", "post", **posting)
+
+
 def most_apostrophes_and_pieces():
     pieces = [chr(0x100 + 2 * n) for n in range(66)]
     descriptions = ["a's " * 2_500, "a" + "'s" * 4_999, "a" + "\u00ad" * 4_998 + "'s", "'" * 10_000]
@@ -133,6 +157,7 @@ def exit_codes():
 
 
 largest_digest_outlasts_a_kill()
+raising_the_largest_postings_wakes_everyone()
 most_apostrophes_and_pieces()
 racing_mailers_deliver_each_digest_once()
 unwanted_mail_can_be_stopped_when_memory_is_full()
