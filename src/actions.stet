@@ -4,8 +4,12 @@ import ./applicants { day, DigestId, keeps_place }
 import ./criteria { Search }
 import ./fields { Id, Pay }
 import ./handouts
+import ./outbox { Entry }
 import ./postings { Archived, Listing, Posting, Postings, Vacancy }
-import ./protocol { ForDigest, Merged, Posted, Request, SaveSearch, TwoEmployers, TwoPostings }
+import ./protocol {
+  ForDigest, Merged, Posted, Request, SaveSearch, SetPay, TwoEmployers, TwoPostings,
+}
+import ./queries
 import ./state { State }
 import ./truth { Truth }
 import ./words { Name }
@@ -30,7 +34,11 @@ pub fn apply(
     changes_turns_as_asked(old state, state, request, result, now)
   }
 
-  // These five hold on an earlier build's data too.
+  // These six hold on an earlier build's data too.
+  claim if succeeds {
+    changes_pay_as_asked((old state).postings, state.postings, request)
+  }
+
   claim if succeeds {
     merges_as_asked((old state).postings, state.postings, request)
   }
@@ -46,6 +54,7 @@ pub fn apply(
   claim if succeeds and (old state).has_true_progress() { state.has_true_progress() }
   claim if succeeds and (old state).is_upgraded() and result is :handout(:handed_out(id)) {
     handouts.is_held_or_limited(old state, state, id)
+      and handouts.is_held_or_current(old state, state, id)
   }
 
   // A new digest has just what its applicant's own searches match.
@@ -160,6 +169,24 @@ spec fn changes_postings_as_asked(before: State, after: State, request: Request)
   }
 }
 
+// A posting has the pay that was last set, or else the one that it came with. Nothing else about it
+// changes.
+spec fn changes_pay_as_asked(before: Postings, after: Postings, request: Request) -> Bool {
+  every id: Id {
+    was = before.archive.row(id)
+    now = after.archive.row(id)
+    match request {
+      :set_pay(asked) if asked.id == id => was is some(earlier)
+        and now is some(later)
+        and later == Archived { ..earlier, pay: later.pay }
+        and later.corrected() == Posting { ..earlier.posting, pay: asked.pay }
+      :post(posting) if posting.id == id and was is none =>
+        now is some(added) and added.corrected() == posting
+      else => now == was
+    }
+  }
+}
+
 // A merge joins just the two that it names, and nothing is ever split. Only `post` and
 // `merge_employers` may join other vacancies.
 spec fn merges_as_asked(before: Postings, after: Postings, request: Request) -> Bool {
@@ -250,6 +277,13 @@ spec fn changes_turns_as_asked(
   }
 }
 
+spec fn keeps_applicants(before: State, after: State, now: Moment) -> Bool {
+  every id: Id {
+    after.outbox.is_subscribed(id) == before.outbox.is_subscribed(id)
+      and keeps_place(before.outbox.applicants.row(id), after.outbox.applicants.row(id), now)
+  }
+}
+
 fn post(edit state: State, posting: Posting, now: Moment) -> Archived {
   claim if (old state).is_valid() { succeeds == is_acceptable(old state, :post(posting)) }
   claim if succeeds and (old state).is_valid() {
@@ -257,10 +291,7 @@ fn post(edit state: State, posting: Posting, now: Moment) -> Archived {
   }
 
   claim if succeeds and (old state).is_valid() { state.is_valid() }
-  claim every id: Id {
-    state.outbox.is_subscribed(id) == (old state).outbox.is_subscribed(id)
-      and keeps_place((old state).outbox.applicants.row(id), state.outbox.applicants.row(id), now)
-  }
+  claim keeps_applicants(old state, state, now)
 
   claim if succeeds {
     merges_as_asked((old state).postings, state.postings, :post(posting))
@@ -271,6 +302,15 @@ fn post(edit state: State, posting: Posting, now: Moment) -> Archived {
   }
 
   claim if succeeds and (old state).has_true_progress() { state.has_true_progress() }
+
+  claim if succeeds {
+    changes_pay_as_asked((old state).postings, state.postings, :post(posting))
+  }
+
+  // Sending a posting again changes nothing.
+  claim if (old state).is_valid() and (old state).postings.archive.row(posting.id) is not none {
+    identical(state, old state)
+  }
 
   latest = state.postings.latest
   added = state.postings.add(posting)
@@ -291,10 +331,67 @@ fn post(edit state: State, posting: Posting, now: Moment) -> Archived {
 }
 
 fn set_pay(edit state: State, id: Id, pay: Pay?, now: Moment) {
+  spec request = Request.set_pay(SetPay { id, pay })
+  claim if (old state).is_valid() { succeeds == is_acceptable(old state, request) }
+  claim if succeeds and (old state).is_valid() { state.is_valid() }
+  claim if succeeds { changes_postings_as_asked(old state, state, request) }
+  claim if succeeds {
+    changes_pay_as_asked((old state).postings, state.postings, request)
+  }
+
+  claim if succeeds {
+    merges_no_more((old state).postings, state.postings, request)
+  }
+
+  claim if succeeds and (old state).has_true_progress() { state.has_true_progress() }
+  claim keeps_applicants(old state, state, now)
+
+  // Setting the pay that it has changes nothing.
+  claim if (old state).postings.archive.row(id) is some(stored) and stored.corrected().pay == pay {
+    identical(state, old state)
+  }
+
+  // Nobody comes to be owed a vacancy that they'd been given.
+  claim every who: Id {
+    every vacancy: Vacancy {
+      state.was_given(who, vacancy) == (old state).was_given(who, vacancy)
+    }
+  }
+
+  // A digest that may have been sent already still reads the same.
+  claim every entry: Entry {
+    queries.shown(state, entry) == queries.shown(old state, entry)
+  }
+
   if state.postings.set_pay(id, pay) is some(listing) { wake_matching(edit state, listing, now) }
+  prove every other: Id {
+    state.postings.archive.row(other)?.posting == (old state).postings.archive.row(other)?.posting
+  }
+
+  prove every other: Id {
+    state.postings.name_on(other) == (old state).postings.name_on(other)
+  }
+
+  prove if (old state).is_valid() { state.has_valid_digests() }
+  prove if (old state).is_valid() { state.repeats_no_job() }
 }
 
 fn wake_matching(edit state: State, listing: Listing, now: Moment) {
+  claim if (old state).has_owners_of_searches() { succeeds and state.has_owners_of_searches() }
+  claim if succeeds and (old state).outbox.is_valid() { state.outbox.is_valid() }
+  claim keeps_applicants(old state, state, now)
+  claim every id: Id {
+    if state.outbox.is_caught_up(id) { (old state).outbox.is_caught_up(id) }
+  }
+
+  claim if succeeds and state.searches.is_valid() {
+    every key: (Id, Id) {
+      if state.searches.saved.row(key) is some(saved) and saved.criteria.accepts(listing) {
+        not state.outbox.is_caught_up(key.0)
+      }
+    }
+  }
+
   matched = state.searches.applicants_matching(listing)
   for applicant in matched {
     invariant if (old state).has_owners_of_searches() {
@@ -342,10 +439,7 @@ fn save_search(edit state: State, applicant: Id, name: Id, search: Search, now: 
   claim succeeds == is_acceptable(old state, :save_search(SaveSearch { applicant, name, search }))
   claim if succeeds and (old state).is_valid() { state.is_valid() }
   claim if succeeds and (old state).has_true_progress() { state.has_true_progress() }
-  claim every id: Id {
-    state.outbox.is_subscribed(id) == (old state).outbox.is_subscribed(id)
-      and keeps_place((old state).outbox.applicants.row(id), state.outbox.applicants.row(id), now)
-  }
+  claim keeps_applicants(old state, state, now)
 
   state.outbox.check_known(applicant)
 

@@ -3,7 +3,7 @@ import ./applicants { DigestId, keeps_place }
 import ./fields { Id }
 import ./matching
 import ./outbox { Entry }
-import ./postings { Listing, PostingNumber, Vacancy }
+import ./postings { Listing, PostingNumber, Postings, Vacancy }
 import ./ranking { Match }
 import ./state { are_varied, no_three_share_an_employer, State }
 
@@ -35,7 +35,7 @@ pub fn hand_out_next(edit state: State, now: Moment, new_id: fn() -> DigestId) -
   }
 
   claim if succeeds and (old state).is_upgraded() and result is :handed_out(id) {
-    is_held_or_limited(old state, state, id)
+    is_held_or_limited(old state, state, id) and is_held_or_current(old state, state, id)
   }
 
   claim if succeeds and result is :handed_out(id) { is_held_or_new(old state, state, id) }
@@ -224,7 +224,7 @@ fn find_turn(state: State, now: Moment, edit caught_up: List<Id>) -> Turn? {
   }
 
   claim if succeeds and state.is_upgraded() and result is some(:build(_, entries)) {
-    no_three_share_an_employer(state.postings, entries)
+    no_three_share_an_employer(state.postings, entries) and are_current(state.postings, entries)
   }
 
   var looked_at = 0
@@ -288,6 +288,19 @@ pub spec fn is_held_or_limited(before: State, after: State, id: DigestId) -> Boo
       or no_three_share_an_employer(before.postings, digest.entries))
 }
 
+// A digest that's handed out was already stored, or else shows the pay that each posting has now.
+pub spec fn is_held_or_current(before: State, after: State, id: DigestId) -> Bool {
+  after.outbox.digests.row(id) is some(digest)
+    and (before.outbox.digests.row(id) is not none or are_current(before.postings, digest.entries))
+}
+
+spec fn are_current(board: Postings, entries: [Entry]) -> Bool {
+  every entry in entries {
+    board.archive.row(entry.posting) is some(stored)
+      and entry.pay == :set_to(stored.corrected().pay)
+  }
+}
+
 // Each entry names just the applicant's searches that match it, and there's at least one. A match
 // is left out only if there are ten entries, two from its employer or one for its vacancy.
 spec fn are_owed(state: State, applicant: Id, entries: [Entry]) -> Bool {
@@ -338,6 +351,7 @@ fn entries_for(state: State, applicant: Id, edit looked_at: Int) -> List<Entry> 
   }
 
   claim if state.is_upgraded() { no_three_share_an_employer(state.postings, result) }
+  claim if state.is_upgraded() { are_current(state.postings, result) }
 
   picks = picks_for(state, applicant, edit looked_at)
   entries = picks.map(pick => entry_for(pick))

@@ -213,6 +213,7 @@ pub spec fn Posting.fits(self, truth: Truth, number: PostingNumber) -> Bool {
 pub spec fn Postings.is_current(self, number: PostingNumber) -> Bool {
   if @open.row(number) is some(listing) {
     @archive.row(listing.id) is some(stored)
+      and stored.number == number
       and stored.corrected().listing(listing.vacancy) returns _
       and listing == stored.corrected().listing(listing.vacancy)
   }
@@ -388,6 +389,26 @@ pub fn Postings.close(edit self, id: Id) {
 
 // Returns the posting's new listing, or none if it's closed or already has that pay.
 pub fn Postings.set_pay(edit self, id: Id, pay: Pay?) -> Listing? {
+  claim succeeds == ((old @archive).row(id) is not none)
+  claim if (old self).is_valid() { @is_valid() }
+  claim every number: PostingNumber {
+    if (old self).is_current(number) { @is_current(number) }
+  }
+
+  claim every number: PostingNumber {
+    if succeeds {
+      @open.row(number) == (old @open).row(number) or @open.row(number) == result
+    }
+  }
+
+  claim every number: PostingNumber { @open.row(number)?.id == (old @open).row(number)?.id }
+  claim @archive.differs_only_at(old @archive, id)
+  claim if (old @archive).row(id) is some(was) and was.corrected().pay != pay {
+    @archive.row(id) == some(Archived { ..was, pay: :set_to(pay) })
+  } else {
+    identical(self, old self) and if succeeds { result is none }
+  }
+
   stored = @archive.get(id) else fail Rejection.no_posting
   if stored.corrected().pay == pay { return none }
 
@@ -439,6 +460,7 @@ pub fn Postings.relist(edit self, number: PostingNumber) {
   was = @open.get(number) else return
   stored = @archive.get(was.id) else panic("a posting is never removed")
   if stored.posting.id != was.id { panic("a posting is stored under its own id") }
+  if stored.number != number { panic("a posting is listed under its own number") }
 
   listing = stored.corrected().listing(was.vacancy)
   if listing != was { @open.put(number, listing) }

@@ -1,6 +1,8 @@
 // Builds the replies that show what's stored.
 import ./applicants { DigestId }
 import ./fields { Id }
+import ./outbox { Entry }
+import ./postings { Posting }
 import ./protocol { Delivered, Handout, History, Item, Profile }
 import ./rejection { Rejection }
 import ./state { State }
@@ -37,6 +39,12 @@ pub fn history(state: State, applicant: Id, after: DigestId?) -> History {
   History { digests, has_more: found.size > digests_per_page }
 }
 
+// The posting as its digest shows it.
+pub spec fn shown(state: State, entry: Entry) -> Posting? {
+  stored = state.postings.archive.row(entry.posting) else return none
+  stored.posting.stating(entry.pay)
+}
+
 // This reads only what never changes, so a retry is the same to the byte.
 pub fn handout(state: State, id: DigestId) -> Handout {
   claim succeeds == (state.outbox.digests.row(id) is not none)
@@ -46,8 +54,7 @@ pub fn handout(state: State, id: DigestId) -> Handout {
       and result.built == digest.built
       and result.items.size == digest.entries.size
       and every i, entry in digest.entries {
-        state.postings.archive.row(entry.posting) is some(stored)
-          and result.items[i].posting == stored.posting.stating(entry.pay)
+        shown(state, entry) == some(result.items[i].posting)
           and result.items[i].searches == entry.searches
       }
   }
