@@ -34,7 +34,7 @@ def join(board, n):
     board.expect("ok", "subscribe", applicant=f"a{n}")
     save(board, f"a{n}", "trade", words=f"trade{n % 200}", min_pay=40_000)
     save(board, f"a{n}", "local", locations=[f"town{n % 500}"])
-    save(board, f"a{n}", "rare", words="astronaut")
+    save(board, f"a{n}", "rare", words="astronaut", min_pay=1)
 
 
 def post(board, n):
@@ -53,7 +53,11 @@ with server() as process:
     with timed("finding that nobody has a match"):
         Client("mailer").expect("nothing_due", "next")
     with timed("one posting that wakes everybody"):
-        Client("board").expect("posted", "post", id="x", employer="x", title="Astronaut", location="x")
+        Client("board").expect("posted", "post", id="x", employer="x", title="Astronaut", location="x", pay=1)
+    Client("board").expect("ok", "set_pay", id="x")
+    Client("mailer").expect("nothing_due", "next")
+    with timed("one change of pay that wakes everybody"):
+        Client("board").expect("ok", "set_pay", id="x", pay=2)
 
     board = Client("board")
     board.expect("ok", "subscribe", applicant="broad")
