@@ -183,6 +183,22 @@ test "the store's rules refuse to reopen or rewrite a posting" {
   expect tx.broken_rule is not none
 }
 
+test "the store's rules refuse to remove a posting, or to renumber one as its pay changes" {
+  var before = State()
+  raised = Archived { ..before.postings.add(baker("p1")), pay: :set_to(1) }
+
+  var after = copy before, tx = saved_state.fake_tx("", Moment.epoch())
+  match each(0..3) {
+    0 => after.postings.archive.remove("p1")
+    1 => after.postings.archive.put("p1", Archived { ..raised, number: 2 })
+    else => after.postings.archive.put("p1", Archived { ..raised, vacancy: Vacancy(2) })
+  }
+
+  saved_state.run_rules(before, after, edit tx)
+  expect tx.broken_rule.map(failure => "{failure}")
+    == "a posting is never removed, and only its pay changes"
+}
+
 test "the store's rules refuse to forget or renumber a vacancy" {
   var before = State()
   _ = before.postings.add(baker("p1"))
