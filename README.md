@@ -50,7 +50,8 @@ The digest looks like this, on one line:
 on an earlier build's data brings every open posting and saved search up to the current rules, and
 merges the vacancies that are one job by those rules, open or closed. Only then does it listen. If
 it crashes, the next start carries on. With 199,000 open postings it took about 20 seconds, and
-later starts took 3, as before.
+later starts took 3, as before. Data from bd8c95d needs none of that, but that build too won't start
+on it once a digest has been built or a pay set.
 
 That start needs some spare memory. If the server was nearly full, it may exit with "memory is
 full". Raise `STET_MEMORY` by half, and start it again.
@@ -64,6 +65,7 @@ optional.
 |-|-|-|
 | `post` | `id`, `employer`, `title`, `location`, [`pay`, `description`, `link`, `reference`] | `posted`, with `vacancy` and `is_repost` |
 | `close` | `id` | `ok` |
+| `set_pay` | `id` of a posting, open or closed, [`pay`] | `ok` |
 | `merge_vacancies` | `id` and `other`, the ids of two postings, open or closed | `merged`, with `vacancy` |
 | `merge_employers` | `employer` and `other`, two names, which needn't have posted yet | `ok` |
 | `subscribe`, `unsubscribe` | `applicant` | `ok` |
@@ -89,7 +91,7 @@ An `error` reply has a `code` and a `message`. It's safe to send any request aga
 | `invalid` | The request is malformed. If it isn't an object or is too long, the connection is closed |
 | `unauthorized`, `forbidden` | Signing in failed, which closes the connection, or the request is for the other role |
 | `no_posting`, `no_applicant`, `no_digest` | The id is unknown. Only `subscribe` adds an applicant |
-| `conflict` | A different posting has that id. To edit one, close it and post it under a new id |
+| `conflict` | A different posting has that id. To edit more than its pay, close it and post it under a new id |
 | `confirmed`, `unsubscribed` | The digest can't be retried |
 | `too_many_postings`, `too_many_searches` | There are 200,000 open postings, or the applicant has 10 searches |
 | `unavailable`, `uncertain`, `internal` | The server couldn't do it now, may have done it, or has a bug |
@@ -127,6 +129,18 @@ a whole number, in one unit that the board chooses.
 - Only an apostrophe before a word's last s is left out, so "loreal" misses "L'Oreal".
 - A `#` belongs to the word before it, so "python" misses "#python#remote".
 
+## Correcting pay
+`set_pay` changes one posting's pay, as often as the board likes. With no `pay`, it states none.
+- The posting is then matched, ranked and shown with that pay. Whoever it now matches is offered it
+  at their turn, unless they've been given its vacancy.
+- **A digest that's already built keeps the old pay,** since it may have been sent, and a retry has
+  to be the same. Its applicant isn't sent the correction.
+- The posting keeps its vacancy and its place in the order of arrival. A closed one stays closed.
+- A `post` that's sent again may have its first pay or its current one, and changes nothing. Any
+  other pay is a `conflict`.
+
+A change of pay that woke 50,000 applicants took 0.15 seconds, as a new posting does.
+
 ## Merges
 Nothing else is guessed from the wording, so "Sr. Baker" isn't "Senior Baker", and "Acme Limited"
 isn't "Acme Ltd", until the board says so.
@@ -159,6 +173,10 @@ proof covers any series of requests from an empty store, with the clock at any t
 - From then on too, an employer's postings with the same normalized title and location, or the same
   reference, are one vacancy, under any of its names, open or closed.
 - No new digest has two parts of one vacancy, or any part of one that its applicant was given.
+- A stored posting has the pay that was last set for it, or else the one that it came with. Once an
+  upgrade is done, its listing and any new digest have that pay.
+- `set_pay` changes nothing else about any posting, nothing that a stored digest shows, and nobody's
+  record of what they were given. Setting the pay that it has changes nothing at all.
 - `merge_vacancies` joins just the two vacancies that it names, and `merge_employers` just the two
   employers. No vacancy or employer is ever split.
 - A merge costs nobody an unrelated job. If the stored vacancies, and the wordings, references and
@@ -177,12 +195,14 @@ proof covers any series of requests from an empty store, with the clock at any t
 - An applicant has at most one unconfirmed digest, and it stays held. No two of their digests are
   built on one day, or confirmed on one day.
 - An applicant is set aside as caught up only while none of their searches has an unsent match. So
-  every new match wakes them.
+  every new match wakes them, including one that a change of pay brings.
 
 **Proved of what each request does** (mostly the claims on `actions.apply`):
 - A posting is open from its first `post` until its `close`. An applicant is subscribed from
   `subscribe` until `unsubscribe`. Only `save_search` and `remove_search` change a search, and only
   `confirm` confirms a digest.
+- A `post` that's sent again succeeds just if it's the same apart from its pay, and that's the first
+  or the current one. It changes nothing.
 - `next` and `retry` never pick a digest that's confirmed, or whose applicant has unsubscribed.
 - Each posting in a new digest matches one of that applicant's own searches, and names just the ones
   that match. An unsent match is left out only if the digest has ten postings, two from its employer
@@ -197,8 +217,8 @@ proof covers any series of requests from an empty store, with the clock at any t
   digest is rendered with its stored postings and names of searches.
 
 **Proved of every change, and checked again before it's saved** (`State.rules`):
-- A stored posting, what its reposts are recognized by and the record of what was given never
-  change. A stored digest never changes, except to be confirmed.
+- A stored posting never changes, except for its pay, nor a stored digest, except to be confirmed.
+  What reposts are recognized by and the record of what was given never change.
 - A closed posting never opens again.
 - A new digest has only open postings and vacancies that are new to its applicant, and is for a
   subscriber whose turn has come.
