@@ -162,91 +162,89 @@ and worked with 256M but not 128M. One that doesn't fit changes nothing, and its
 closed with no reply.
 
 ## What's proved, and what's tested
-Every change to the data goes through `actions.apply` or `upgrade.step`. Unless it says otherwise, a
-proof covers any series of requests from an empty store, with the clock at any time.
+The proofs cover any series of requests, with the clock at any time. **A rule with a † is proved
+only for data that this build began from empty.** On an earlier build's data it's only tested. The
+others hold on any data, once its upgrade is done. An applicant is *given* a vacancy when a digest
+with it is built, and their *turn* is the time from which `next` may serve them.
 
-**Proved of any data, whichever build saved it** (`State.has_true_progress` and `upgrade.step`):
-- Once an upgrade is done, every open listing and every search's criteria are what the current rules
-  make of the stored text, and they stay so.
-- From then on, no new digest has three postings from one employer, under all of its names, going
-  by the stored postings. The store checks that again before it saves one, and would refuse it.
-- From then on too, an employer's postings with the same normalized title and location, or the same
-  reference, are one vacancy, under any of its names, open or closed.
-- No new digest has two parts of one vacancy, or any part of one that its applicant was given.
-- A stored posting has the pay that was last set for it, or else the one that it came with. Once an
-  upgrade is done, its listing and any new digest have that pay.
-- `set_pay` changes nothing else about any posting, nothing that a stored digest shows, and nobody's
-  record of what they were given. Setting the pay that it has changes nothing at all.
-- `merge_vacancies` joins just the two vacancies that it names, and `merge_employers` just the two
-  employers. No vacancy or employer is ever split.
-- A merge costs nobody an unrelated job. If the stored vacancies, and the wordings, references and
-  merges that the board sends, are right about which postings are one job, then no request or
-  upgrade puts two different jobs in one vacancy (src/truth.stet).
-- When an upgrade ends, no applicant is set aside as caught up.
-- An upgrade changes no stored posting, digest, record of what was given, subscription, or search's
-  text or starting point. It opens and closes nothing, merges no employers, and never brings a turn
-  forward or puts one in the future.
+**Nothing comes twice.**
+- A new digest has no vacancy twice, and none that its applicant was given, even after a merge or a
+  change of pay.
+- An employer's postings with the same title and location, or the same reference, are one vacancy,
+  open or closed, under any of the employer's names.
+- What an applicant was given is never forgotten.
+- A vacancy counts as given only if one of its postings is in one of their digests. †
 
-**Proved of the stored data** (`State.is_valid`, which never runs):
-- An open posting's listing, which searches are compared with, is made from the stored posting.
-- No applicant has one employer's name with the same wording or reference in two digests, or twice
-  in one. A vacancy counts as given only if some part of it is in one of their digests.
-- A digest has one to ten postings, and at most two under one employer's name.
-- An applicant has at most one unconfirmed digest, and it stays held. No two of their digests are
-  built on one day, or confirmed on one day.
-- An applicant is set aside as caught up only while none of their searches has an unsent match. So
-  every new match wakes them, including one that a change of pay brings.
+**A new digest has the right postings.**
+- They're all open, and show the pay that they have then. At most two are from one employer, under
+  all of its names.
+- There are one to ten. Each matches one of the applicant's own searches, by its words, pay and
+  location, and names just the searches that match. †
+- A match that they haven't been given is left out only if the digest has ten postings, two from its
+  employer or one for its vacancy. †
+- The best ranked matches get the places. That's proved of the function that chooses them. How a
+  match's rank is worked out, and the order in the digest, are only tested.
 
-**Proved of what each request does** (mostly the claims on `actions.apply`):
-- A posting is open from its first `post` until its `close`. An applicant is subscribed from
-  `subscribe` until `unsubscribe`. Only `save_search` and `remove_search` change a search, and only
-  `confirm` confirms a digest.
-- A `post` that's sent again succeeds just if it's the same apart from its pay, and that's the first
-  or the current one. It changes nothing.
+**Digests come at the right time.**
+- A new digest is for a subscriber whose turn has come.
+- `next` answers `nothing_due` only if no subscriber whose turn has come has a held digest or a
+  match to be sent, including a match that a change of pay brought. †
+- An applicant has at most one unconfirmed digest. No two of theirs are built on one day, or
+  confirmed on one day. †
+- A handout puts their turn five minutes ahead, and a confirmation puts it at the next midnight.
+  Nothing else puts it in the future. †
+- A digest is held until it's confirmed, and the turn for the next one never comes early. The server
+  also checks both before it saves any change, on any data. †
 - `next` and `retry` never pick a digest that's confirmed, or whose applicant has unsubscribed.
-- Each posting in a new digest matches one of that applicant's own searches, and names just the ones
-  that match. An unsent match is left out only if the digest has ten postings, two from its employer
-  or one for its vacancy.
-- A handout puts an applicant's turn off by five minutes, and a confirmation puts it at the next
-  midnight. Nothing else puts it in the future.
-- `next` answers `nothing_due` only if no subscriber whose turn has come has a held digest or an
-  unsent match.
-- A well-formed change from the right role is turned down just in the cases that the table of errors
-  gives, unless the store fails or the code panics.
-- `ok`, `nothing_due` and a digest are answered only after the store has accepted their change. A
-  digest is rendered with its stored postings and names of searches.
+- A stored digest never changes, except that `confirm` confirms it. It keeps the pay that it showed.
 
-**Proved of every change, and checked again before it's saved** (`State.rules`):
-- A stored posting never changes, except for its pay, nor a stored digest, except to be confirmed.
-  What reposts are recognized by and the record of what was given never change.
+**A request does just what it asks.**
+- A posting is open from its first `post` until its `close`. †
 - A closed posting never opens again.
-- A new digest has only open postings and vacancies that are new to its applicant, and is for a
-  subscriber whose turn has come.
-- A digest is held until it's confirmed, and the turn for the next one is never brought forward.
+- Only a posting's pay ever changes, and only by `set_pay`. Setting the same pay changes nothing.
+- A `post` that's sent again changes nothing. It succeeds just if it's the same posting, with its
+  first pay or its current one. †
+- Only `subscribe` and `unsubscribe` change a subscription, and only `save_search` and
+  `remove_search` change a search.
+- A well-formed change from the right role is refused only in the cases in the table of errors. †
+- `profile` and `history` are refused only if the applicant is unknown, or `after` isn't theirs.
+- `ok`, `nothing_due` and a digest are answered only after the store has accepted their change.
 
-**Proved of single functions:**
-- The choice from an applicant's matches has the best first. A match is left out only because ones
-  that rank at least as high took its room, even where a vacancy has several employers.
-- A posting matches a search exactly when the words, pay and location do, once they're normalized.
-- `profile` and `history` are answered just if the applicant is known, and `after` is their digest.
+**Merges go no further than they should.**
+- `merge_vacancies` joins just the two vacancies that it names. `merge_employers` joins no other
+  employers, though it does join the jobs that the two share. Nothing is ever split.
+- No request or upgrade puts two different jobs in one vacancy, so long as the board's merges are
+  right, and no two of an employer's jobs have the same title and location, or the same reference.
 
-**Where the proofs stop.** They take the store library's word for how its tables work, and that a
-change which fails is discarded. They say nothing about a request that panics, runs out of memory or
-never ends. They share the code that normalizes text, and that turns a posting or a search into
-words, places and pay (`Posting.listing` and `Search.criteria`), so they wouldn't notice a mistake
-in it. An earlier build's data doesn't meet `State.is_valid`, so on that, what rests on it is only
-tested, such as that a digest has all that its applicant is owed.
+**An upgrade keeps the records.**
+- It brings every open posting and saved search up to the current rules, and has `next` look at
+  every subscriber again.
+- It changes no stored posting, digest, subscription or record of what was given, and no search's
+  text or starting point. It opens and closes nothing, and merges no employers.
+- It never brings a turn forward, or puts one in the future.
 
-**Only tested:** that shared code, that a location which fitted before still does, that an upgrade
-ends before the server listens, that the store refuses a third from one employer, the order of the
-ranking, the order in which applicants are served, that `next` comes to an end, that the rendered
-digest is what's sent and is the same to the byte on a retry, what's in the replies to `post`,
-`merge_vacancies`, `profile` and `history` (such as that a vacancy has the lowest of its numbers),
-the memory that a digest needs, which code an error has, parsing, signing in, which role a request
-is for, that src/commands.stet adds no edit or refusal of its own, and surviving races, crashes and
-a bad disk (such as that a merge is never half made). Random histories of all the requests are
-compared with a plain model, in src/handouts.tests. Upgrades are tried on data that earlier builds
-wrote, in test/old/, and at full size by slow/upgrade.py. test/merges.py tries large merges.
+**Where the proofs stop.**
+- **That a digest ever goes out isn't proved.** The proofs say nothing about a request that runs out
+  of memory, panics or never ends, or that the store can't save. When memory is full, `next` can
+  answer `unavailable` while digests are due, as in REVIEWS.md.
+- **Reading text is only tested.** The proofs rely on the program's own code for what a posting or a
+  search says: its words, places and pay, and which names and titles are the same. That code takes
+  "Years 1-3" and "Years 1 & 3" for one title, and "Store #12" and "Store#12" for two.
+- They trust the store library to keep what it accepts, and to discard a change that fails.
+
+**Also only tested:**
+- Parsing, signing in, which role a request is for, and which code an error has.
+- That the code between a connection and the proved rules adds no change or refusal of its own.
+- That the digest is sent as it's stored, and is the same to the byte on a retry.
+- What's in the replies to `post`, `merge_vacancies`, `profile` and `history`.
+- The order in which applicants are served, and the memory that a digest needs.
+- That an upgrade ends before the server listens, and that a location which fitted still does.
+- Surviving races, crashes and a bad disk, so that a merge, say, is never half made.
+
+Most of the claims are on `actions.apply`, `upgrade.step` and `State.rules`, and a † marks those
+that rest on `State.is_valid`. Random histories of all the requests are compared with a plain model,
+in src/handouts.tests. Upgrades are tried on data that earlier builds wrote, in test/old/, and at
+full size by slow/upgrade.py. test/merges.py tries large merges.
 
 slow/load.py times a board with 50,000 applicants and 50,000 postings. On four cores, that took
 265 MB, and about 500 postings or confirmed digests a second. Other writes wait while a digest is
