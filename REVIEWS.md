@@ -49,3 +49,67 @@ These follow README.md or NOTES.md, but could hurt a user.
    KB, a digest for ten searches of ten words that all matched took 1.3 seconds. README.md gives
    about a second for a full board, which is ten times as many, but short. I didn't try a full board
    of long ones.
+
+## 2027-01-07, a second review of the same code
+**Tried, on the built program, with nothing wrong:** 36 kills, SIGTERMs and take-overs
+(`STET_TAKE_OVER`) under a busy board and three mailers, after which 18,350 applicants' histories
+were exact. Restarting with full memory, and then closing every posting. Requests sent a byte at a
+time or on a half-closed connection, and mailers that hang up or stop reading. Each of 40,737
+characters as a name and as a search. A full board of 10 KB postings. I didn't move the clock, so
+months of history are untried. The numbers carry on from the first review, whose bugs are still open.
+
+Bugs 3 and 4 begin with this board. Ann subscribes, and saves a search for "baker". Then 5,000
+applicants each save one search, `{"min_pay":100000}`, and then Zed saves one for "baker". 100,000
+postings arrive, each "Job {n}" in Leeds, paying 30000, with no description. Then Acme posts a Baker.
+
+### Bug 3: a mailer that asks for two digests at once can get one after its applicant has unsubscribed
+- **Input.** A mailer sends two `next` lines in one write. A second later the board unsubscribes Ann
+  and closes the Baker, and both are answered `ok` at once.
+- **Right answer.** Ann's digest reaches the mailer straight away, as it does for a single `next`,
+  or not at all. SPEC.md says "unsubscribing stops further handouts", as does rule 4. Nothing tells
+  a client to wait for one reply before it sends another request.
+- **What it did.** It sent the mailer nothing until 206 seconds after the `ok`, and then sent Ann's
+  digest, with the Baker. It doesn't need bug 4: with ten `next` lines, nine broad applicants behind
+  Ann and 50,000 postings, hers came over a second after her `ok`, in three runs of three.
+
+### Bug 4: searches by pay that match nothing hold up other people's digests for minutes
+- **Input.** A mailer calls `next`, gets Ann's digest, and calls `next` again.
+- **Right answer.** Zed's digest, within seconds. No posting pays enough for any of the 5,000, and
+  the board is half full. README.md warns only of searches that match everything, and gives about
+  500 digests a second.
+- **What it did.** That one `next` took 207 seconds. With the word "director" added to the 5,000
+  searches, which still match nothing, it took 0.04. On a full board, 1,000 such applicants were
+  enough for 209 seconds.
+
+### Bug 5: "V.I.P." isn't "VIP", so a job comes twice and an employer gets four places
+- **Input.** With a search for anything, Acme posts "V.I.P. Host" and "VIP Host", both in Leeds.
+  Separately, "V.I.P. Cars" posts a Driver and a Valet, and "VIP Cars" a Clerk and a Cook.
+- **Right answer.** One Host, and two of the other four, as happens with "I.T.V." and "ITV".
+  NOTES.md says that punctuation counts only between two numbers, and these are initials.
+- **What it did.** The Hosts were vacancies 1 and 2, and one digest had both. Another had all four of
+  the employer's jobs. "H.I.V. Nurse" and "HIV Nurse" are two vacancies as well, and the location
+  "BVI" misses "Tortola, B.V.I.", though README.md has "UK" fit "Leeds, U.K.".
+
+### Bug 6, minor: after a restart with full memory, `confirm` can get no reply
+- **Input.** With `STET_MEMORY=64M`, 10,000 applicants each hold a digest of ten postings. About
+  36,000 more, with UUIDs for ids, each save three searches of five towns, until the reply has been
+  `unavailable` several times. Kill the server, restart it, and have 16 mailers confirm the digests.
+- **Right answer.** `ok` for each. NOTES.md says that confirming still works when memory is full.
+- **What it did.** In two runs of five, 16 confirmations had their connections closed with no reply.
+  Where I read the log, it said "task stopped: Memory". They worked when sent again two seconds
+  later. Without the restart, none failed.
+
+### For the owner to decide
+7. **Should `<` and `>` count in a title?** "Driver <3.5t" and "Driver >3.5t" are one vacancy, so
+   whoever is given one never gets the other.
+8. **Should a repost in Turkish or Greek capitals be recognized?** "Satış Danışmanı" and "SATIŞ
+   DANIŞMANI" came in one digest, and "Οδηγός" and "ΟΔΗΓΟΣ" are two vacancies too. README.md names
+   that gap for searches, but says that reposts are one "whatever their case".
+9. **Should a posting with several locations keep them apart?** "Portland, ME" finds "Portland, OR;
+   Augusta, ME", and "Remote (UK)" misses "Leeds / Remote (UK)".
+10. **Should a zero-width space end a word?** "baker" misses a title that has one, U+200B, between
+    "Head" and "Baker".
+
+For question 6: with 200,000 postings of 10 KB, a digest for ten searches of ten words that all
+matched took 12 to 16 seconds, and an `unsubscribe` behind four of them waited 49. The server used
+2.3 GB, and took about 45 seconds to start.
