@@ -267,6 +267,21 @@ test "a line that isn't an object, or is too long, closes the connection" {
   })
 }
 
+test "each reply leaves as soon as its request is done, though more were sent with it" {
+  with_server(() => {
+    applicants = ["ann", "bob", "cy"]
+    for applicant in applicants { add_baker(applicant) }
+    post("p1", "Acme", "Baker")
+
+    set_disk_fault(:slow(1s))
+    var lines = "{next}\n".repeat(applicants.size)
+    for applicant in applicants {
+      arrived = write_bytes("mailer", replace(edit lines, ""), 10s).bytes().utf8_lossy()
+      expect arrived.lines().map(reply => handout_in(reply).applicant) == [applicant]
+    }
+  })
+}
+
 // ## Digests
 
 test "a vacancy comes once, whichever searches match it and however often it's posted" {
