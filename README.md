@@ -36,6 +36,8 @@ The digest looks like this, on one line:
 **Things to watch for:**
 - **A merge can't be undone.** If two different jobs are merged, whoever is given one never gets the
   other, or any repost of it. Two employers that are merged share their two places for good.
+- **A digest that's already on its way can't be called back.** Nothing is handed out after an
+  `unsubscribe`, but a digest from just before it may still reach its mailer, and be sent.
 - **Reusing a reference for another job hides that job** from whoever was given the first, however
   long ago that closed. Merging two employers who each had an "R1" does the same.
 - **A clock that runs ahead delays digests until that date,** even once it's put right. That's for
@@ -59,7 +61,8 @@ full". Raise `STET_MEMORY` by half, and start it again.
 ## The protocol
 Each request is a JSON object on one line, with its name in `op`. Each reply is too, with its kind
 in `reply`. The first request is `sign_in`, whose `token` decides the role. Fields in brackets are
-optional.
+optional. A client may send several requests without waiting. Each reply leaves, in order, as soon
+as its own request is done.
 
 | The board's `op` | Fields | `reply` |
 |-|-|-|

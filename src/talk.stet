@@ -58,7 +58,10 @@ fn sign_in(edit connection: listener.Connection, tokens: config.Tokens) -> Role?
   if outcome is :valid(role) { role } else { none }
 }
 
-fn send(edit connection: listener.Connection, reply: Reply) { connection.send(line_of(reply)) }
+fn send(edit connection: listener.Connection, reply: Reply) {
+  connection.send(line_of(reply))
+  connection.flush()  // Otherwise it would wait for the requests that have already arrived.
+}
 
 fn line_of(reply: Reply) -> Text { "{json.encode(reply)}\n" }
 
