@@ -6,7 +6,7 @@ import sys
 import time
 
 sys.path.insert(0, str(pathlib.Path(__file__).parent / "support"))
-from client import Client, in_parallel, server
+from client import Client, deliver_all, in_parallel, server
 
 
 def join(board, applicant, name="s", **search):
@@ -40,4 +40,40 @@ def digests_that_are_asked_for_together_come_one_by_one():
         print(*[f"{wait:.2f}" for wait in waits.values()])
 
 
+def expect_soon(postings_by_applicant):
+    start = time.monotonic()
+    digests = deliver_all()
+    took = time.monotonic() - start
+    print(f"{len(digests)} digests: {took:.2f} s")
+    sent = {d["applicant"]: [item["posting"]["id"] for item in d["items"]] for d in digests}
+    assert sent == postings_by_applicant
+    assert took < 5 + len(digests) / 100
+
+
+def searches_for_too_much_pay_hold_up_nobody():
+    picky = [f"picky{n}" for n in range(5_000)]
+
+    def replace_searches(**search):
+        in_parallel("board", picky, lambda board, applicant: join(board, applicant, **search))
+
+    with server(DATA="pay"):
+        board = Client("board")
+        join(board, "ann", words="baker")
+        # These set the starting points, without being compared with each posting as it arrives.
+        replace_searches(words="astronaut")
+        join(board, "zed", words="baker")
+        in_parallel("board", range(100_000), lambda b, n: post(b, f"p{n}", "Bolt", f"Job {n}", pay=30_000))
+        post(board, "baker", "Acme", "Baker")
+
+        replace_searches(min_pay=100_000)
+        expect_soon({"ann": ["baker"], "zed": ["baker"]})
+        for more in [{"min_pay": 30_001}, {"words": "job"}, {"locations": ["Leeds"]}]:
+            replace_searches(**{"min_pay": 100_000, **more})
+            expect_soon({})
+
+        Client("board").expect("ok", "set_pay", id="p7", pay=100_000)
+        expect_soon({applicant: ["p7"] for applicant in picky})
+
+
 digests_that_are_asked_for_together_come_one_by_one()
+searches_for_too_much_pay_hold_up_nobody()
