@@ -59,3 +59,39 @@ test "a search by location looks only there, and finds a posting once" {
   expect found_ids(board, search) == ["baker"]
   expect search_once(board, search).1 == 2
 }
+
+test "a search looks at no more postings than any one of its conditions lets through" (
+  drawn: [(Bool, Bool, u8?); 12],
+  wanted: (Bool, Bool, u8?),
+  starting_point: u8,
+) {
+  var board = Postings()
+  for n, (is_baker, is_in_leeds, pay) in drawn {
+    _ = board.add(Posting {
+      id: "p{n}",
+      employer: "e{n}",
+      title: if is_baker { "Baker" } else { "Cook" },
+      location: if is_in_leeds { "Leeds" } else { "York" },
+      pay: pay.map(amount => Int(amount)),
+    })
+  }
+
+  search = Search {
+    words: if wanted.0 { "baker" } else { "" },
+    locations: if wanted.1 { ["Leeds"] } else { [] },
+    min_pay: wanted.2.map(amount => Int(amount)),
+  }
+
+  after = Int(starting_point) % (drawn.size + 1)
+  (matches, looked_at) = search_once(board, search, after)
+  expect matches.size == min(count_matches(board, search, after), 10)
+  expect looked_at <= count_matches(board, Search { words: search.words }, after)
+  expect looked_at <= count_matches(board, Search { locations: search.locations }, after)
+
+  // Those that pay enough aren't in order of arrival, so the earlier ones count too.
+  expect looked_at <= count_matches(board, Search { min_pay: search.min_pay }, after: 0)
+}
+
+fn count_matches(board: Postings, search: Search, after: PostingNumber) -> Int {
+  board.open.all().after(after).values().count(listing => search.criteria().matches(listing))
+}
