@@ -46,6 +46,12 @@ The digest looks like this, on one line:
   digest just after, and those confirmed after it are skipped by the next evening's run.
 - **Very broad searches hold up other writes.** On a full board, a digest for ten searches that
   match everything takes about a second, and an `unsubscribe` behind 24 of them waited 26 seconds.
+- **Some searches that match nothing hold up other people's digests.** A search reads the postings
+  that its narrowest part lets through: one word, its places or its pay. So 5,000 that ask for more
+  than anyone pays take 0.1 seconds in all. But a common word with a common place, or either with a
+  pay that many postings meet, stays slow even if no posting has both. Where each part fits 50,000
+  postings, 5,000 such searches take about a minute. For pay, postings from before the search count
+  too. Such an applicant isn't looked at again until a match arrives or they save a search.
 
 ### Upgrading
 **Take a backup first,** since an earlier build won't start on the data afterward. The first start

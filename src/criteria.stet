@@ -1,7 +1,7 @@
 // What a search asks for, and which postings meet it.
 import json { Json }
 import ./fields { Pay }
-import ./postings { Listing, PostingNumber, Postings }
+import ./postings { Listing, Lookup, PostingNumber, Postings }
 import ./terms { Term }
 import ./words { Name }
 
@@ -86,10 +86,16 @@ pub fn Criteria.ways_to_find(self) -> List<List<Term>> {
   ways + [[terms.anything]]
 }
 
-// Returns the way to find the matches that has the fewest open postings to look at.
-pub fn Criteria.cheapest_way(self, board: Postings) -> List<Term> {
-  claim @is_found_by(result)
+// Returns the way to find the matches after this posting that has the fewest listings to look at.
+pub fn Criteria.cheapest_way(self, board: Postings, after: PostingNumber) -> List<Lookup> {
+  claim every listing: Listing {
+    if @is_valid() and @accepts(listing) {
+      any lookup in result { lookup.finds(listing) }
+    }
+  }
 
-  @ways_to_find().min_by(way => way.sum(term => board.count_open_with(term)))
+  var ways = @ways_to_find().map(way => way.map(term => Lookup.with_term(term)))
+  if @min_pay is some(least) { ways.push([:paying_at_least(least)]) }
+  ways.min_by(way => way.sum(lookup => board.look_up(lookup, after).count()))
     else panic("there's always a way")
 }

@@ -67,8 +67,8 @@ fn offer_matches(
   (name, saved) = searches[at]
   known = state.postings.jobs
   var looked_at = 0
-  way = saved.criteria.cheapest_way(state.postings)
-  for done, term in way {
+  way = saved.criteria.cheapest_way(state.postings, saved.after)
+  for done, lookup in way {
     invariant are_unsent(state, applicant, shortlist.offered)
     invariant loses_nothing((old shortlist).offered, shortlist.offered)
     invariant if state.searches.is_valid() {
@@ -76,7 +76,7 @@ fn offer_matches(
         every number: PostingNumber {
           if state.is_owed(applicant, name, number)
               and state.postings.open.row(number) is some(listing)
-              and listing.has_term(way[i]) {
+              and way[i].finds(listing) {
             lists(shortlist.offered, number)
           }
         }
@@ -86,14 +86,14 @@ fn offer_matches(
     spec earlier = shortlist.offered
 
     // The newer posting wins a tie, so starting there lets the shortlist turn most away at once.
-    for row in state.postings.open_with(term).after(saved.after).reversed() {
+    for row in state.postings.look_up(lookup, saved.after).reversed() {
       invariant are_unsent(state, applicant, shortlist.offered)
       invariant loses_nothing(earlier, shortlist.offered)
       invariant if state.searches.is_valid() {
         every number: PostingNumber {
           if state.is_owed(applicant, name, number)
               and state.postings.open.row(number) is some(listing)
-              and listing.has_term(term) {
+              and lookup.finds(listing) {
             lists(shortlist.offered, number) or _rest.rows_left().get(number) is not none
           }
         }
@@ -106,7 +106,8 @@ fn offer_matches(
       if searches[..at].any(((_, other)) => other.finds(number, listing)) { continue }
       if given.has(known.vacancies.leader(listing.vacancy)) { continue }
 
-      // A posting comes once for each of the way's terms that it has, and is picked at most once.
+      // A posting comes once for each of the way's lookups that finds it, and is picked at most
+      // once.
       found = match_for(searches, number, listing, known)
       prove is_unsent(state, applicant, found)
       shortlist.offer(found)

@@ -126,7 +126,17 @@ pub fn Listing.terms(self) -> Set<Term> {
   found
 }
 
-data ListingIndexes { term: store.Index<Term> }
+// Some of the open listings, which an index can find without looking at the others.
+pub type Lookup = with_term(Term) | paying_at_least(Pay)
+
+pub spec fn Lookup.finds(self, listing: Listing) -> Bool {
+  match self {
+    :with_term(term) => listing.has_term(term)
+    :paying_at_least(least) => listing.pay is some(pay) and pay >= least
+  }
+}
+
+data ListingIndexes { term: store.Index<Term>, pay: store.Index<Int> }
 
 ListingIndexes is store.Indexes<PostingNumber, Listing> {
   fn add_keys(edit self, _number: PostingNumber, listing: Listing) {
@@ -134,7 +144,12 @@ ListingIndexes is store.Indexes<PostingNumber, Listing> {
       if listing.has_term(term) { @term.has(term) }
     }
 
+    claim every pay: Int {
+      @pay.has(pay) == ((old @pay).has(pay) or listing.pay == some(pay))
+    }
+
     for term in listing.terms() { @term.add(term) }
+    if listing.pay is some(pay) { @pay.add(pay) }
   }
 }
 
@@ -466,11 +481,31 @@ pub fn Postings.relist(edit self, number: PostingNumber) {
   if listing != was { @open.put(number, listing) }
 }
 
-pub fn Postings.count_open_with(self, term: Term) -> Int { @open.count_by(it => it.term, term) }
-
-pub fn Postings.open_with(
+// Returns the open listings that a lookup finds, from after this posting. A lookup by pay has the
+// earlier ones too.
+pub fn Postings.look_up(
   self,
-  term: Term,
-) -> store.Iter<PostingNumber, Listing, store.InMemory, store.ByIndex<PostingNumber>> {
-  @open.all_with_key(it => it.term, term)
+  lookup: Lookup,
+  after: PostingNumber,
+) -> store.Iter<PostingNumber, Listing, store.InMemory, store.ByIndex<Int>> {
+  claim if lookup is :with_term(term) {
+    every number: PostingNumber {
+      if number > after and @open.row(number) is some(listing) and listing.has_term(term) {
+        result.rows_left().get(number) is not none
+      }
+    }
+  }
+
+  claim if lookup is :paying_at_least(least) {
+    every number: PostingNumber {
+      if @open.row(number) is some(listing) and listing.pay is some(pay) and pay >= least {
+        result.rows_left().get(number) is not none
+      }
+    }
+  }
+
+  match lookup {
+    :with_term(term) => @open.all_with_key(it => it.term, term).after(after)
+    :paying_at_least(least) => @open.all_by(it => it.pay).from(least)
+  }
 }

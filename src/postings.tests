@@ -264,7 +264,7 @@ test "an upgrade makes every open listing again, in batches of any size, and kee
 
   run_upgrade(edit state, limit)
   expect state.postings.open.all().to_list() == current
-  expect state.postings.count_open_with("stale") == 0
+  expect state.postings.look_up(:with_term("stale"), after: 0).count() == 0
 }
 
 test "an upgrade keeps a pay that was changed" {
