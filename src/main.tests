@@ -323,6 +323,37 @@ test "an employer gets no more room by changing its punctuation" {
   })
 }
 
+test "two single letters in a row are initials, and never two numbers" {
+  with_server(() => {
+    add_applicant("ann", `{}`)
+    (first, second, are_one) = each(
+      ("V.I.P. Host", "VIP Host", true),
+      ("H.I.V. Nurse", "HIV Nurse", true),
+      ("I. V. Nurse", "IV Nurse", true),
+      ("Nurse I/V", "Nurse IV", true),
+      ("Nurse I/II", "Nurse III", false),
+      ("Grade 1.2", "Grade 12", false),
+    )
+    expect send("board", posting("p1", "Acme", first)) == posted(1, is_repost: false)
+    expect send("board", posting("p2", "Acme", second))
+      == posted(if are_one { 1 } else { 2 }, are_one)
+    expect deliver() == if are_one { ["p2"] } else { ["p2", "p1"] }
+  })
+}
+
+test "an employer or a place is the same with or without stops between its initials" {
+  with_server(() => {
+    add_applicant("ann", `{"locations":["BVI"]}`)
+    for n, title in ["Driver", "Valet", "Clerk", "Cook"] {
+      post("p{n + 1}", if n < 2 { "V.I.P. Cars" } else { "VIP Cars" }, title, "Tortola, B.V.I.")
+    }
+
+    expect deliver() == ["p4", "p3"]
+    move_clock(day)
+    expect deliver() == ["p2", "p1"]
+  })
+}
+
 test "overflow waits for the next day, unless it closes first" {
   with_server(() => {
     add_baker("ann")
@@ -1388,6 +1419,24 @@ test "an earlier build's held digest shows the pay that it showed then, even onc
     expect send("board", set_pay("p1", 32_000)) == ok
     expect send("mailer", about_digest("retry", handout_in(old_handout()).digest)) == old_handout()
     expect_digest("bob", [("p1", 32_000)])
+  })
+}
+
+test "an upgrade reads initials in what's stored, and keeps a merge of names that hadn't posted" {
+  with_upgraded_server("vip", () => {
+    held = handout_in(old_handout())
+    expect send("mailer", about_digest("retry", held.digest)) == old_handout()
+    expect send("board", posting("p2", "Acme", "VIP Host")) == posted(1, is_repost: true)
+    post("p3", "V.I.P. Cars", "Driver")
+    post("p4", "VIP Cars", "Clerk")
+    post("p5", "Bolt", "Cook")
+    expect send("mailer", about_digest("confirm", held.digest)) == ok
+
+    move_clock(day)
+    expect deliver() == ["p5", "p4"]
+    move_clock(day)
+    expect deliver() == ["p3"]
+    expect_nothing_tomorrow()
   })
 }
 

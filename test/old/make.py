@@ -148,9 +148,19 @@ def underpaid():
         mailer.expect("nothing_due", "next")
 
 
+# That build read "V.I" as two numbers. Ann's digest is held, and the merged names haven't posted.
+def vip():
+    with build("ce7f37c") as (board, mailer):
+        join(board, "ann")
+        post(board, "p1", "Acme", "V.I.P. Host")
+        hand_out(mailer)
+        post(board, "p2", "Acme", "VIP Host")
+        board.expect("ok", "merge_employers", employer="V.I.P. Cars", other="Bolt")
+
+
 MAKERS = [
     bolt, held_four, java, split_vacancy, remote, crowd, childrens, sainsburys, sainsburys_upgraded,
-    underpaid,
+    underpaid, vip,
 ]
 for make in MAKERS:
     if sys.argv[2:] and make.__name__ not in sys.argv[2:]:

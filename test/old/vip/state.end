@@ -1,0 +1,2 @@
+
+797243947 8254 22 2 6868
