@@ -20,11 +20,11 @@ const titles: List<Text> = ["baker", "cook", "head baker", "head cook"]
 
 const towns: List<Text> = [
   "leeds", "york", "Leeds, UK", "leeds uk", "York, UK", "New York, NY", "Leeds, NY",
-  "Leeds (U.K.)", "Leeds - UK", "Leeds/York", "New-York [NY]",
+  "Leeds (U.K.)", "Leeds - UK", "Leeds/York", "New-York [NY]", "Tortola, B.V.I.", "Tortola (BVI)",
 ]
 
 const wanted_towns: List<Text> = [
-  "leeds", "york", "uk", "new york", "leeds, uk", "UK, York", "york, ny", "Leeds (UK)",
+  "leeds", "york", "uk", "new york", "leeds, uk", "UK, York", "york, ny", "Leeds (UK)", "BVI",
 ]
 
 const descriptions: List<Text> = ["", "nights", "baker wanted", "a baker's job", "bakers"]

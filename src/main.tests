@@ -1440,6 +1440,42 @@ test "an upgrade reads initials in what's stored, and keeps a merge of names tha
   })
 }
 
+test "whatever fails during an upgrade, merges hold for the stored postings, and chain" {
+  set_time_limit(120s)
+  with_old_data("merged_initials", () => {
+    simulate(() => start_and_wait())
+    scenarios.wait(10s)
+    if not scenarios.program_is_running() { start_and_wait() }
+
+    connect_clients()
+    expect deliver() == ["p5", "p4", "p2"]
+    expect send("board", posting("p6", "Echo", "Cook")) == posted(3, is_repost: true)
+  })
+}
+
+test "an earlier build's merge holds for the name that the board gave, and for no other" {
+  with_upgraded_server("merged_initials", () => {
+    (name, partner, are_one) = each(
+      ("V.I.P. Services", 0, true),
+      ("VIPServices", 0, true),
+      ("Taxi V.I.P.", 1, true),
+      ("Taxi VIP", 1, true),
+      ("C.I.I. Insurance", 2, true),
+      ("CII Insurance", 2, true),
+      ("Phase I/II Trials", 3, true),
+      ("Phase III Trials", 3, false),
+      ("XIT II/III Ltd", 4, true),
+      ("XIT III/II Ltd", 4, false),
+    )
+    is_merged_again = each(false, true)
+    if is_merged_again { expect send("board", merge_employers("Flux", name)) == ok }
+
+    post("p6", "Partner {partner}", "Baker")
+    expect send("board", posting("p7", if is_merged_again { "Flux" } else { name }, "Baker"))
+      == posted(if are_one { 6 } else { 7 }, are_one)
+  })
+}
+
 test "a later start saves nothing, so it works on a full disk" {
   with_upgraded_server("bolt", () => {
     scenarios.send_sigterm()

@@ -21,6 +21,18 @@ test "C, C++ and C# are different words" {
   expect split("sales+marketing #1") == ["sales", "marketing", "1"]
 }
 
+test "any three initials are the word that they spell, whatever is between them" {
+  mark: Text = each(".", ". ", " ", "/", "-")
+  alphabet = "ABCDEFGHIJKLMNOPQRSTUVWXYZ".char_list()
+  for a in alphabet {
+    for b in alphabet {
+      for c in alphabet {
+        expect spelling("Taxi {a}{mark}{b}{mark}{c}{mark}Inc") == spelling("Taxi {a}{b}{c} Inc")
+      }
+    }
+  }
+}
+
 // These are read as the letters that they show, such as Ⓐ, ㈱ and №. Musical notes are left alone.
 fn shows_letters(c: Char) -> Bool {
   Int(c) is 0x2460..=0x24ff | 0x2e80..=0x2fff | 0x3036 | 0x3192..=0x33ff | 0x1ccd6..=0x1ccef

@@ -158,9 +158,26 @@ def vip():
         board.expect("ok", "merge_employers", employer="V.I.P. Cars", other="Bolt")
 
 
+# That build saved a merged name only by its spelling, which may not show whether it had initials.
+def merged_initials():
+    names = [
+        "V.I.P. Services", "Taxi V.I.P.", "C.I.I. Insurance", "Phase I/II Trials", "X.I.T. II/III Ltd",
+    ]
+    pairs = [("H.I.V. Care", "Cogs"), ("HIV Care", "Dyne"), ("B.V.I. Ventures", "Echo")]
+    with build("ce7f37c") as (board, _):
+        join(board, "ann")
+        for name, other in pairs + [(name, f"Partner {n}") for n, name in enumerate(names)]:
+            board.expect("ok", "merge_employers", employer=name, other=other)
+        post(board, "p1", "Cogs", "Baker")
+        post(board, "p2", "Dyne", "Baker")
+        post(board, "p3", "B.V.I. Ventures", "Cook")
+        post(board, "p4", "Echo", "Driver")
+        post(board, "p5", "Echo", "Porter")
+
+
 MAKERS = [
     bolt, held_four, java, split_vacancy, remote, crowd, childrens, sainsburys, sainsburys_upgraded,
-    underpaid, vip,
+    underpaid, vip, merged_initials,
 ]
 for make in MAKERS:
     if sys.argv[2:] and make.__name__ not in sys.argv[2:]:
