@@ -41,7 +41,8 @@ None.
 - Full-width marks count as the plain ones, in words as well as in places.
 - In telling reposts, employers and places apart, case and spacing don't count. Punctuation counts
   only between two numbers, so that "Grade 1-2" isn't "Grade 12" and "I/II" isn't "III", or as the
-  `+` or `#` that ends a word.
+  `+` or `#` that ends a word. Two single letters in a row are initials, never two numbers. A search's
+  words don't follow that rule, so "VIP" misses "V.I.P.".
 - "Remote" is a location like any other.
 
 ### Postings and searches
@@ -93,6 +94,10 @@ None.
   counted by the current rules. An applicant who gains a match that way is offered it at their turn.
 - By then, stored postings that are one job by the current rules, open or closed, are one vacancy,
   as if they'd been merged. A new posting is compared with them by the current rules alone.
+- Every merge that the board made still holds. An earlier build saved only the spelling of a merged
+  name, which may not show whether it had initials, as "Taxi V.I.P." does, or numbers, as "Phase I/II
+  Trials" does. That isn't guessed. The name joins its group once a posting has it, whether stored or
+  new, or a `merge_employers` does.
 - Other vacancy numbers, closed postings, searches' starting points, histories and held digests stay
   as they are.
 - The first start may be slow, and has to survive a crash. Later starts are no slower for it.

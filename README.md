@@ -123,6 +123,8 @@ a whole number, in one unit that the board chooses.
   case and spacing. "Sainsbury's" and "Sainsburys" are the same too. So are an employer's postings
   with exactly the same `reference`, its own code for the job, whatever their wording. A digest
   shows a reference if it was given.
+- **Initials.** In telling reposts, employers and places apart, two single letters in a row are
+  initials, never two numbers. So "V.I.P." is "VIP", and "I/II" isn't "III", but "I/V" is "IV".
 - **Ranking.** First come the postings whose title has all of a matching search's words. Ties go to
   the one that more searches match, then to the higher pay, and then to the newer posting.
 - **Variety.** Going down the ranking, a digest takes each posting unless it already has ten, one

@@ -9,6 +9,7 @@ import ./queries
 import ./protocol { problem, Reply, Request }
 import ./rejection { Rejection }
 import ./state { database }
+import ./upgrade
 
 pub fn respond(role: Role, request: Request) -> Reply {
   // No failure is answered as a success.
@@ -63,6 +64,7 @@ fn run(role: Role, request: Request) -> Reply {
 }
 
 fn change_and_reply(request: Request) -> Reply {
+  for name in employers_in(request) { upgrade.finish_for(name) }
   loop {
     match change(request) {
       :done => return :ok
@@ -72,6 +74,14 @@ fn change_and_reply(request: Request) -> Reply {
       :handout(:nobody_ready) => return :nothing_due
       :handout(:unfinished) => {}
     }
+  }
+}
+
+fn employers_in(request: Request) -> List<Text> {
+  match request {
+    :post(posting) => [posting.employer]
+    :merge_employers(asked) => [asked.employer, asked.other]
+    else => []
   }
 }
 

@@ -53,6 +53,11 @@ pub fn Groups.size_of(self, member: K) -> Int {
   max(@leaders.count_by(it => it.leader, @leader(member)), 1)
 }
 
+// Returns up to `limit` of the members that have been merged, in order.
+pub fn Groups.merged_after(self, after: K?, limit: Int) -> List<K> {
+  @leaders.all().after(after).limit(limit).keys()
+}
+
 // Moves one member's group into another's. That writes a row for each that moves, so move the
 // smaller group, or a chain of merges takes quadratic time.
 pub fn Groups.move(edit self, moving: K, staying: K) {

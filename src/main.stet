@@ -16,9 +16,13 @@ import ./state { database }
 import ./talk
 import ./upgrade
 
-// Every change to the data is a request or a step of an upgrade, so the claims on `actions.apply`
-// and `upgrade.step` cover them all.
-claim never uses saved_state.Database.change except [commands.change, upgrade.run]
+// Every change to the data is a request or a step of an upgrade, so the claims on `actions.apply`,
+// `upgrade.step` and `upgrade.carry_merges` cover them all.
+claim never uses saved_state.Database.change except [
+  commands.change,
+  upgrade.run,
+  upgrade.finish_for,
+]
 
 data Options is cli.Cli {
   listen: net.Address,  // where the job board and the mailers connect

@@ -2,6 +2,7 @@
 // to keep its id and its pay.
 import json { Json }
 import server/store
+import ./respelling
 import ./fields { Description, Id, Link, Pay }
 import ./jobs { Clue, Fingerprint, Jobs }
 import ./rejection { Rejection }
@@ -59,7 +60,7 @@ pub Listing is store.Row {
     Listing {
       id: old.id,
       vacancy: old.vacancy,
-      employer: words.run_together(old.employer.words().map(word => copy word)),
+      employer: respelling.earlier_spelling(old.employer.words().map(word => copy word)),
       pay: old.pay,
       places: old.places,
       title_words: old.title_words,
@@ -214,6 +215,13 @@ pub spec fn Postings.agrees_with(self, truth: Truth) -> Bool {
       truth.are_one_job(stored.vacancy, Vacancy(stored.number))
         and stored.posting.fits(truth, stored.number)
     }
+  }
+}
+
+// An employer really is the same one under its earlier spelling and its current one.
+pub spec fn Postings.can_be_respelled(self, truth: Truth) -> Bool {
+  truth.ignores_gaps_in_initials() and every id: Id {
+    if @archive.row(id) is some(stored) { truth.fits_spellings_of(stored.posting.employer) }
   }
 }
 
@@ -450,17 +458,35 @@ pub fn Postings.merge_employers(edit self, employer: Name, other: Name) {
   @jobs.merge_employers(words.spelling(employer), words.spelling(other))
 }
 
+// This and the next make an earlier build's merge hold for the current spelling too.
+pub fn Postings.respell_employer(edit self, saved: Text) {
+  claim @jobs.keeps(old @jobs)
+  claim every truth: Truth {
+    if (old self).agrees_with(truth) and truth.ignores_gaps_in_initials() { @agrees_with(truth) }
+  }
+
+  @jobs.merge_employers(saved, respelling.close_initials(saved))
+}
+
+pub fn Postings.carry_merges(edit self, name: Text) {
+  claim @jobs.keeps(old @jobs)
+  claim if (old self).is_valid() { @is_valid() }
+  claim every truth: Truth {
+    if (old self).agrees_with(truth) and truth.fits_spellings_of(name) { @agrees_with(truth) }
+  }
+
+  @jobs.carry_merges(name)
+}
+
 // Records a stored posting's fingerprints by the current rules, which may merge its vacancy.
 pub fn Postings.recognize(edit self, id: Id) {
-  claim @is_recognized(id)
-    and @jobs.keeps(old @jobs)
-    and identical(@jobs.employers, old @jobs.employers)
-  claim if (old self).is_recognized(id) { identical(self, old self) }
+  claim @is_recognized(id) and @jobs.keeps(old @jobs)
   claim every truth: Truth {
-    if (old self).agrees_with(truth) { @agrees_with(truth) }
+    if (old self).agrees_with(truth) and (old self).can_be_respelled(truth) { @agrees_with(truth) }
   }
 
   stored = @archive.get(id) else return
+  @carry_merges(stored.posting.employer)
   @jobs.record(stored.posting.fingerprints(), stored.vacancy)
 }
 

@@ -4,10 +4,11 @@ import ./postings { PostingNumber }
 
 // The edition of the rules that turn a posting into a listing and fingerprints, and a search into
 // criteria. Add one whenever any of those changes for any input.
-pub const edition = 5
+pub const edition = 6
 
 // The tables are gone through in this order, and each case has the last key that's been done.
 pub type Stage =
+  | employers(Text?)
   | fingerprints(Id?)
   | listings(PostingNumber?)
   | searches((Id, Id)?)
@@ -19,12 +20,16 @@ pub type Stage =
 pub data Progress { edition: Int = 0, stage: Stage = :done }
 
 pub spec fn Stage.is_past_posting(self, id: Id) -> Bool {
-  if self is :fingerprints(after) { after is some(last) and id <= last } else { true }
+  match self {
+    :employers(_) => false
+    :fingerprints(after) => after is some(last) and id <= last
+    :listings(_) | :searches(_) | :applicants(_) | :compaction | :done => true
+  }
 }
 
 pub spec fn Stage.is_past_listing(self, number: PostingNumber) -> Bool {
   match self {
-    :fingerprints(_) => false
+    :employers(_) | :fingerprints(_) => false
     :listings(after) => after is some(last) and number <= last
     :searches(_) | :applicants(_) | :compaction | :done => true
   }
@@ -32,7 +37,7 @@ pub spec fn Stage.is_past_listing(self, number: PostingNumber) -> Bool {
 
 pub spec fn Stage.is_past_search(self, key: (Id, Id)) -> Bool {
   match self {
-    :fingerprints(_) | :listings(_) => false
+    :employers(_) | :fingerprints(_) | :listings(_) => false
     :searches(after) => after is some(last) and key <= last
     :applicants(_) | :compaction | :done => true
   }
@@ -40,7 +45,7 @@ pub spec fn Stage.is_past_search(self, key: (Id, Id)) -> Bool {
 
 pub spec fn Stage.is_past_applicant(self, id: Id) -> Bool {
   match self {
-    :fingerprints(_) | :listings(_) | :searches(_) => false
+    :employers(_) | :fingerprints(_) | :listings(_) | :searches(_) => false
     :applicants(after) => after is some(last) and id <= last
     :compaction | :done => true
   }
@@ -48,5 +53,5 @@ pub spec fn Stage.is_past_applicant(self, id: Id) -> Bool {
 
 // Whatever was done toward another edition has to be done again.
 pub fn Progress.next_stage(self) -> Stage {
-  if @edition == edition { @stage } else { :fingerprints(none) }
+  if @edition == edition { @stage } else { :employers(none) }
 }

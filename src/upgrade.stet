@@ -29,6 +29,26 @@ pub fn run() {
   }
 }
 
+// An earlier build's spelling doesn't always show whether a name had initials. If such a name was
+// merged and never posted, its upgrade has to wait until a request brings the name itself.
+pub fn finish_for(name: Text) {
+  if database.state().postings.jobs.merges_to_carry(name).is_empty() { return }
+  database.change(rules.no_caller(), (state, _) => carry_merges(edit state, name))
+}
+
+fn carry_merges(edit state: State, name: Text) {
+  claim keeps_postings((old state).postings, state.postings)
+  claim if (old state).is_valid() { state.is_valid() }
+  claim if (old state).has_true_progress() { state.has_true_progress() }
+  claim every truth: Truth {
+    if (old state).postings.agrees_with(truth) and truth.fits_spellings_of(name) {
+      state.postings.agrees_with(truth)
+    }
+  }
+
+  state.postings.carry_merges(name)
+}
+
 fn is_new(state: State) -> Bool {
   state.postings.latest == 0 and state.outbox.applicants.size() == 0
 }
@@ -49,10 +69,15 @@ pub fn step(edit state: State, now: Moment, limit: Int) {
   claim if succeeds and (old state).is_valid() { state.is_valid() }
   claim if (old state).progress.next_stage() is :done { state.progress.next_stage() is :done }
   claim every truth: Truth {
-    if succeeds and (old state).postings.agrees_with(truth) { state.postings.agrees_with(truth) }
+    if succeeds
+        and (old state).postings.agrees_with(truth)
+        and (old state).postings.can_be_respelled(truth) {
+      state.postings.agrees_with(truth)
+    }
   }
 
   stage: Stage = match state.progress.next_stage() {
+    :employers(after) => respell_employers(edit state.postings, after, limit)
     :fingerprints(after) => recognize(edit state.postings, after, limit)
     :listings(after) => relist(edit state.postings, after, limit)
     :searches(after) => remake_criteria(edit state.searches, after, limit)
@@ -61,6 +86,26 @@ pub fn step(edit state: State, now: Moment, limit: Int) {
   }
 
   state.progress = Progress { edition: progress.edition, stage }
+}
+
+fn respell_employers(edit board: Postings, after: Text?, limit: Int) -> Stage {
+  claim result is :employers(_) | :fingerprints(none)
+  claim keeps_postings(old board, board)
+  claim if (old board).is_valid() { board.is_valid() }
+  claim every truth: Truth {
+    if (old board).agrees_with(truth) and truth.ignores_gaps_in_initials() {
+      board.agrees_with(truth)
+    }
+  }
+
+  spellings = board.jobs.employers.merged_after(after, limit)
+  for saved in spellings {
+    invariant board.jobs.keeps((old board).jobs)
+
+    board.respell_employer(saved)
+  }
+
+  if spellings.last() is some(last) { :employers(last) } else { :fingerprints(none) }
 }
 
 fn recognize(edit board: Postings, after: Id?, limit: Int) -> Stage {
@@ -75,9 +120,11 @@ fn recognize(edit board: Postings, after: Id?, limit: Int) -> Stage {
   }
 
   claim keeps_postings(old board, board)
-  claim if (old board).is_valid() { identical(board, old board) }
+  claim if (old board).is_valid() { board.is_valid() }
   claim every truth: Truth {
-    if (old board).agrees_with(truth) { board.agrees_with(truth) }
+    if (old board).agrees_with(truth) and (old board).can_be_respelled(truth) {
+      board.agrees_with(truth)
+    }
   }
 
   ids = board.archive.all().after(after).limit(limit).keys()
@@ -178,12 +225,11 @@ spec fn keeps_records(before: State, after: State, now: Moment) -> Bool {
     and keeps_outbox(before.outbox, after.outbox, now)
 }
 
-// The same postings are stored and open, no vacancy is split, and no employer is merged.
+// The same postings are stored and open, and no vacancy or employer is split.
 spec fn keeps_postings(before: Postings, after: Postings) -> Bool {
   after.latest == before.latest
     and identical(after.archive, before.archive)
     and after.jobs.keeps(before.jobs)
-    and identical(after.jobs.employers, before.jobs.employers)
     and every number: PostingNumber {
       after.open.row(number)?.id == before.open.row(number)?.id
         and after.open.row(number)?.vacancy == before.open.row(number)?.vacancy

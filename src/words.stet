@@ -133,14 +133,19 @@ pub fn run_together(parts: [Text]) -> Text {
 
   var joined = ""
   for at, part in parts {
-    if at > 0 and would_make_one_number(parts[at - 1], part) { joined.push(' ') }
+    if at > 0
+        and would_make_one_number(parts[at - 1], part)
+        and not are_initials(parts[at - 1], part) {
+      joined.push(' ')
+    }
+
     joined.add(part)
   }
 
   joined
 }
 
-fn would_make_one_number(left: Str, right: Str) -> Bool {
+pub fn would_make_one_number(left: Str, right: Str) -> Bool {
   are_digits = left.chars.last() is some(a)
     and right.chars.first() is some(b)
     and unicode.is_digit(a)
@@ -148,7 +153,13 @@ fn would_make_one_number(left: Str, right: Str) -> Bool {
   are_digits or (is_roman_numeral(left) and is_roman_numeral(right))
 }
 
-fn is_roman_numeral(word: Str) -> Bool { word.bytes.all(c => c is 'i' | 'v' | 'x') }
+fn are_initials(left: Str, right: Str) -> Bool {
+  [left, right].all(word => word.size == 1 and word[0].is_letter())
+}
+
+pub const roman_letters = ascii_set("ivx")
+
+fn is_roman_numeral(word: Str) -> Bool { word.bytes.all(c => roman_letters.has(c)) }
 
 // Returns the places that a search's location asks for, which are its parts between commas.
 pub fn wanted_places(location: Str) -> List<Text> { spell_places(parts_of(location)) }

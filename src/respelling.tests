@@ -1,0 +1,24 @@
+const scraps: [Str] = ["I", "V", "X", "P", "II", "XIV", "1", "Taxi", "Inc", "Cars"]
+
+test "a name is found from its earlier spelling, which is never read as another name" (
+  picks: [u8; 6],
+) {
+  name = picks.map(pick => scraps[Int(pick) % scraps.size]).join(".")
+  (saved, current) = (earlier_spelling(words.split(name)), words.spelling(name))
+  expect saved == current or earlier_spellings(name).has(saved)
+
+  // It may keep a gap that has gone, but loses none that the name still has.
+  expect close_initials(saved).replace(" ", "") == current.replace(" ", "")
+  expect gaps_in(current).all(gap => gaps_in(close_initials(saved)).has(gap))
+  expect close_initials(current) == current
+}
+
+// Returns how many letters and digits come before each space.
+fn gaps_in(spelling: Str) -> List<Int> {
+  var gaps = List<Int>()
+  for at, c in spelling.bytes {
+    if c == ' ' { gaps.push(at - gaps.size) }
+  }
+
+  gaps
+}
