@@ -1,0 +1,54 @@
+#!/usr/bin/env python3
+"""Tests that the built server goes on delivering digests when its memory is full."""
+import pathlib
+import sys
+import uuid
+
+sys.path.insert(0, str(pathlib.Path(__file__).parent / "support"))
+from client import Client, deliver_all, in_parallel, server
+from filling import add_bakers, fill, many_searches, post_bakers, save
+
+
+def everyone_is_served_after(requests):
+    with server(DATA=requests.__name__, STET_MEMORY="64M"):
+        applicants = add_bakers(20_000)
+        post_bakers(range(12))
+        fill(requests)
+        digests = deliver_all()
+        assert sorted(digest["applicant"] for digest in digests) == applicants
+        assert all(len(digest["items"]) == 10 for digest in digests)
+
+
+def mail_can_be_confirmed_and_stopped_after_a_restart():
+    def newcomers(n):
+        applicant = str(uuid.uuid4())
+        yield {"op": "subscribe", "applicant": applicant}
+        for j in range(3):
+            yield save(applicant, f"s{j}", locations=[f"town {n} {j} {i}" for i in range(5)])
+
+    def confirm(mailer, digest):
+        mailer.expect("ok", "confirm", digest=digest["digest"])
+
+    def leave(board, digest):
+        board.expect("ok", "unsubscribe", applicant=digest["applicant"])
+        board.expect("ok", "remove_search", applicant=digest["applicant"], name="s")
+
+    settings = {"DATA": "restarts", "STET_MEMORY": "64M"}
+    with server(**settings):
+        applicants = add_bakers(10_000)
+        post_bakers(range(10))
+        held = in_parallel("mailer", applicants, lambda mailer, _: mailer.expect("digest", "next"))
+        fill(newcomers, refusals=20)
+
+    for n in range(5):
+        share = held[n::5]
+        with server(**settings):
+            in_parallel("mailer", share, confirm)
+            for digest in held[n + 1:5]:
+                assert Client("mailer").ask("retry", digest=digest["digest"]) == digest
+            in_parallel("board", share[:200], leave)
+            Client("board").expect("ok", "close", id=f"p{n}")
+
+
+everyone_is_served_after(many_searches)
+mail_can_be_confirmed_and_stopped_after_a_restart()

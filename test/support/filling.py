@@ -1,0 +1,45 @@
+"""Sets up applicants who are owed digests, and fills the server's memory."""
+import itertools
+
+from client import Client, in_parallel
+
+
+def save(applicant, name, **search):
+    return {"op": "save_search", "applicant": applicant, "name": name, "search": search}
+
+
+def add_bakers(count):
+    def join(board, applicant):
+        board.expect("ok", "subscribe", applicant=applicant)
+        board.expect("ok", **save(applicant, "s", words="baker"))
+
+    applicants = [f"baker{n:05}" for n in range(count)]
+    in_parallel("board", applicants, join)
+    return applicants
+
+
+def post_bakers(numbers):
+    board = Client("board")
+    for n in numbers:
+        board.expect("posted", "post", id=f"p{n}", employer=f"e{n}", title="Baker", location="Leeds")
+
+
+def fill(requests, refusals=1):
+    """Sends requests(0), requests(1) and so on, until that many of them have met `unavailable`."""
+    board = Client("board")
+    for n in itertools.count():
+        for request in requests(n):
+            reply = board.ask(**request)
+            if reply["reply"] == "error":
+                assert reply["code"] == "unavailable", reply
+                refusals -= 1
+                break
+        if refusals == 0:
+            return n
+
+
+def many_searches(n):
+    yield {"op": "subscribe", "applicant": f"other{n}"}
+    towns = [f"town {n} {i}, uk" for i in range(10)]
+    for j in range(10):
+        yield save(f"other{n}", f"s{j}", words=f"astronaut{n} w{j}", locations=towns)
