@@ -6,7 +6,7 @@ import uuid
 
 sys.path.insert(0, str(pathlib.Path(__file__).parent / "support"))
 from client import Client, deliver_all, in_parallel, server
-from filling import add_bakers, fill, many_searches, post_bakers, save
+from filling import WAYS_TO_FILL, add_bakers, fill, many_searches, post_bakers, save
 
 
 def everyone_is_served_after(requests):
@@ -17,6 +17,21 @@ def everyone_is_served_after(requests):
         digests = deliver_all()
         assert sorted(digest["applicant"] for digest in digests) == applicants
         assert all(len(digest["items"]) == 10 for digest in digests)
+
+
+# A restart empties the caches, and searches mustn't take the room that those will need again.
+def searches_leave_room_for_postings_and_gain_none_by_a_restart():
+    settings = {"DATA": "room", "STET_MEMORY": "64M"}
+    with server(**settings):
+        add_bakers(5_000)
+        accepted = fill(many_searches)
+        post_bakers(range(10))
+        assert len(deliver_all()) == 5_000
+        post_bakers(range(10, 5_000))
+        in_parallel("board", range(5_000), lambda board, n: board.expect("ok", "close", id=f"p{n}"))
+
+    with server(**settings):
+        assert fill(many_searches) == accepted
 
 
 def mail_can_be_confirmed_and_stopped_after_a_restart():
@@ -50,5 +65,7 @@ def mail_can_be_confirmed_and_stopped_after_a_restart():
             Client("board").expect("ok", "close", id=f"p{n}")
 
 
-everyone_is_served_after(many_searches)
+for way in WAYS_TO_FILL:
+    everyone_is_served_after(way)
+searches_leave_room_for_postings_and_gain_none_by_a_restart()
 mail_can_be_confirmed_and_stopped_after_a_restart()

@@ -43,3 +43,26 @@ def many_searches(n):
     towns = [f"town {n} {i}, uk" for i in range(10)]
     for j in range(10):
         yield save(f"other{n}", f"s{j}", words=f"astronaut{n} w{j}", locations=towns)
+
+
+def long_ids(n):
+    yield {"op": "subscribe", "applicant": str(n).ljust(128, "a")}
+
+
+# This character grows into four words when it's normalized.
+def searches_that_grow(n):
+    locations = [f"{n} {i} " + "\ufdfa" * 60 for i in range(10)]
+    yield save(f"baker{n:05}", "t" * 128, words="astronaut")
+    yield save(f"baker{n:05}", "t" * 128, locations=locations)
+
+
+def short_postings(n):
+    yield {"op": "post", "id": f"j{n}", "employer": f"e{n}", "title": f"Job {n}", "location": "Ely, UK", "pay": n}
+
+
+def long_postings(n):
+    [posting] = short_postings(n)
+    yield {**posting, "description": " ".join(f"{n:x}z{i:x}" for i in range(1_200))}
+
+
+WAYS_TO_FILL = [many_searches, long_ids, searches_that_grow, short_postings, long_postings]
