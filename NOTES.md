@@ -15,7 +15,7 @@ None.
 6. I miss nothing: a match that doesn't fit waits for a later digest, and a digest is held until
    it's confirmed.
 7. Whatever the server has acknowledged survives a crash or a power failure.
-8. Nobody else's searches can stop my digests.
+8. Nobody else's searches can stop my digests, even by filling the memory.
 9. A location that fitted a posting before an upgrade still fits it.
 10. An upgrade never sends me a vacancy that I've been given, or changes a digest that's held.
 11. A merge never costs me an unrelated job: vacancies become one only by their wording, by their
@@ -106,7 +106,10 @@ None.
   stays one vacancy, and they stay two employers.
 
 ### The server
-- Closing, unsubscribing, removing a search and confirming still work when memory is full.
+- `next`, `retry`, `confirm`, closing, unsubscribing and removing a search still work when memory is
+  full, day after day and after a restart.
+- A search that's replaced by a larger one is refused as a new one is, when memory is full. A request
+  that adds nothing, such as subscribing again, isn't refused to leave room.
 - A request that can't read a row from the disk has its connection closed, with no reply.
 - Applicants, postings and digests are never deleted.
 - A connection is closed after five idle minutes.

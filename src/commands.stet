@@ -1,5 +1,8 @@
 // Carries out the requests, and replies only once their changes are on disk.
 import error
+import runtime
+import system
+import server/config
 import server/rules
 import server/store
 import ./access { Role }
@@ -8,6 +11,7 @@ import ./applicants { DigestId }
 import ./queries
 import ./protocol { problem, Reply, Request }
 import ./rejection { Rejection }
+import ./room
 import ./state { database }
 import ./upgrade
 
@@ -96,9 +100,19 @@ fn change(request: Request) -> Outcome {
     any actions.apply(_, _, _, _) returned outcome { outcome == result }
   }
 
+  allowed = room.allowance(request, runtime.read(:memory_limit) else system.no_limit)
+
+  // A handout may use the store's reserve of memory, but a full disk is no reason to use the
+  // disk's.
+  may_use_reserve = stops_unwanted_mail(request)
+    or (request is :next | :retry(_) and not config.has_memory_for_growth())
+
   database.change(rules.no_caller(), (state, tx) => {
-    if stops_unwanted_mail(request) { tx.allow_when_full() }
-    actions.apply(edit state, request, tx.now, () => tx.new_id())
+    if may_use_reserve { tx.allow_when_full() }
+    before = copy state
+    outcome = actions.apply(edit state, request, tx.now, () => tx.new_id())
+    room.charge(edit state, before, allowed)
+    outcome
   })
 }
 

@@ -53,6 +53,8 @@ pub fn Groups.size_of(self, member: K) -> Int {
   max(@leaders.count_by(it => it.leader, @leader(member)), 1)
 }
 
+pub fn Groups.merged_count(self) -> Int { @leaders.size() }
+
 // Returns up to `limit` of the members that have been merged, in order.
 pub fn Groups.merged_after(self, after: K?, limit: Int) -> List<K> {
   @leaders.all().after(after).limit(limit).keys()

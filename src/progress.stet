@@ -3,8 +3,8 @@ import ./fields { Id }
 import ./postings { PostingNumber }
 
 // The edition of the rules that turn a posting into a listing and fingerprints, and a search into
-// criteria. Add one whenever any of those changes for any input.
-pub const edition = 6
+// criteria, and that count their memory. Add one whenever any of those changes for any input.
+pub const edition = 7
 
 // The tables are gone through in this order, and each case has the last key that's been done.
 pub type Stage =

@@ -5,6 +5,7 @@ pub table Rejection | message: Str {
   no_applicant      | "no applicant has that id"
   too_many_postings | "the board has to close a posting first"
   too_many_searches | "the applicant has to remove a search first"
+  unavailable       | "memory is full, so something has to be removed, or STET_MEMORY raised"
   no_digest         | "no digest has that id"
   confirmed         | "the digest has already been confirmed"
   unsubscribed      | "the applicant has unsubscribed"

@@ -6,6 +6,7 @@ import ./fields { Id }
 import ./outbox { Outbox }
 import ./postings { PostingNumber, Postings }
 import ./progress { Progress, Stage }
+import ./room
 import ./searches { Searches }
 import ./state { database, State }
 import ./truth { Truth }
@@ -82,7 +83,11 @@ pub fn step(edit state: State, now: Moment, limit: Int) {
     :listings(after) => relist(edit state.postings, after, limit)
     :searches(after) => remake_criteria(edit state.searches, after, limit)
     :applicants(after) => wake(edit state.outbox, after, limit, now)
-    :compaction | :done => :done
+    :compaction => {
+      state.row_bytes = room.count_all(state)
+      :done
+    }
+    :done => :done
   }
 
   state.progress = Progress { edition: progress.edition, stage }

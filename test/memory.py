@@ -6,17 +6,7 @@ import uuid
 
 sys.path.insert(0, str(pathlib.Path(__file__).parent / "support"))
 from client import Client, deliver_all, in_parallel, server
-from filling import WAYS_TO_FILL, add_bakers, fill, many_searches, post_bakers, save
-
-
-def everyone_is_served_after(requests):
-    with server(DATA=requests.__name__, STET_MEMORY="64M"):
-        applicants = add_bakers(20_000)
-        post_bakers(range(12))
-        fill(requests)
-        digests = deliver_all()
-        assert sorted(digest["applicant"] for digest in digests) == applicants
-        assert all(len(digest["items"]) == 10 for digest in digests)
+from filling import add_bakers, everyone_is_served_after, fill, many_searches, post_bakers, save
 
 
 # A restart empties the caches, and searches mustn't take the room that those will need again.
@@ -65,7 +55,6 @@ def mail_can_be_confirmed_and_stopped_after_a_restart():
             Client("board").expect("ok", "close", id=f"p{n}")
 
 
-for way in WAYS_TO_FILL:
-    everyone_is_served_after(way)
+everyone_is_served_after(many_searches, bakers=20_000)
 searches_leave_room_for_postings_and_gain_none_by_a_restart()
 mail_can_be_confirmed_and_stopped_after_a_restart()

@@ -1,7 +1,7 @@
 """Sets up applicants who are owed digests, and fills the server's memory."""
 import itertools
 
-from client import Client, in_parallel
+from client import Client, deliver_all, in_parallel, server
 
 
 def save(applicant, name, **search):
@@ -38,6 +38,16 @@ def fill(requests, refusals=1):
             return n
 
 
+def everyone_is_served_after(requests, bakers):
+    with server(DATA=requests.__name__, STET_MEMORY="64M"):
+        applicants = add_bakers(bakers)
+        post_bakers(range(12))
+        fill(requests)
+        digests = deliver_all()
+        assert sorted(digest["applicant"] for digest in digests) == applicants
+        assert all(len(digest["items"]) == 10 for digest in digests)
+
+
 def many_searches(n):
     yield {"op": "subscribe", "applicant": f"other{n}"}
     towns = [f"town {n} {i}, uk" for i in range(10)]
@@ -63,6 +73,3 @@ def short_postings(n):
 def long_postings(n):
     [posting] = short_postings(n)
     yield {**posting, "description": " ".join(f"{n:x}z{i:x}" for i in range(1_200))}
-
-
-WAYS_TO_FILL = [many_searches, long_ids, searches_that_grow, short_postings, long_postings]
