@@ -1,4 +1,5 @@
 // Carries out the requests, and replies only once their changes are on disk.
+import backoff
 import error
 import runtime
 import system
@@ -22,7 +23,13 @@ pub fn respond(role: Role, request: Request) -> Reply {
 
   run(role, request) catch e {
     match e {
-      Rejection(reason) => problem(reason.name, reason.message)
+      Rejection(reason) => {
+        if reason is :unavailable {
+          Log.line("memory is full, so a request to add to it was refused")
+        }
+
+        problem(reason.name, reason.message)
+      }
       error.Error(failure) => {
         Log.line("the store failed: {failure}")
         if failure.cause is :rejected {
@@ -69,8 +76,16 @@ fn run(role: Role, request: Request) -> Reply {
 
 fn change_and_reply(request: Request) -> Reply {
   for name in employers_in(request) { upgrade.finish_for(name) }
+
+  var retries = backoff.Backoff.new(max_attempts: 8, first_delay: 50ms)
   loop {
-    match change(request) {
+    outcome = change(request) catch error.Error(e) {
+      // Memory can be short for a moment, while the store merges its files.
+      if e.cause is :no_memory and is_handout(request) and retries.wait() { continue }
+      fail e
+    }
+
+    match outcome {
       :done => return :ok
       :posted(posted) => return :posted(posted)
       :merged(merged) => return :merged(merged)
@@ -104,8 +119,8 @@ fn change(request: Request) -> Outcome {
 
   // A handout may use the store's reserve of memory, but a full disk is no reason to use the
   // disk's.
-  may_use_reserve = stops_unwanted_mail(request)
-    or (request is :next | :retry(_) and not config.has_memory_for_growth())
+  may_use_reserve =
+    stops_unwanted_mail(request) or (is_handout(request) and not config.has_memory_for_growth())
 
   database.change(rules.no_caller(), (state, tx) => {
     if may_use_reserve { tx.allow_when_full() }
@@ -115,6 +130,8 @@ fn change(request: Request) -> Outcome {
     outcome
   })
 }
+
+fn is_handout(request: Request) -> Bool { request is :next | :retry(_) }
 
 // These mustn't wait for the operator to make room.
 fn stops_unwanted_mail(request: Request) -> Bool {

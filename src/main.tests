@@ -1,5 +1,6 @@
 // These tests run the real main on a simulated network, disk and clock.
 import json
+import runtime
 import tasks
 import time
 import server/scenarios {
@@ -1243,6 +1244,23 @@ test "a digest that can't be saved isn't handed out" {
     expect outcome(send("mailer", next)) == "unavailable"
     set_disk_fault(:ok)
     expect deliver() == ["p1"]
+  })
+}
+
+test "a new digest waits out a short lack of memory, and a held one needs none" {
+  with_server(() => {
+    for applicant in ["ann", "bob"] { add_baker(applicant) }
+    post("p1", "Acme", "Baker")
+    anns = send("mailer", next)
+
+    runtime.simulate_memory_shortage(true)
+    expect send("mailer", about_digest("retry", handout_in(anns).digest)) == anns
+    expect send("mailer", about_digest("confirm", handout_in(anns).digest)) == ok
+    expect outcome(send("mailer", next)) == "unavailable"
+
+    expect write_bytes("mailer", "{next}\n", 1s).bytes().is_empty()
+    runtime.simulate_memory_shortage(false)
+    expect handout_in(write_bytes("mailer", "", 10s).bytes().utf8_lossy()).applicant == "bob"
   })
 }
 
