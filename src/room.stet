@@ -65,7 +65,8 @@ pub fn count_all(state: State) -> Int {
 // total is saved, so a change to any of them needs a new `progress.edition`.
 
 fn for_row(key: Int, contents: Int) -> Int {
-  key * 5 / 4 + 20 + if contents < 1_000 { contents * 3 / 2 } else { contents * 2 }
+  wasted = if contents < 1_000 { contents * contents / 2_000 } else { contents }
+  key * 5 / 4 + contents + wasted + 20
 }
 
 fn for_index_entry(key: Int, index_key: Int) -> Int { (key + index_key) * 5 / 4 + 10 }
