@@ -39,10 +39,9 @@ None.
   part is cut at each of `( ) [ ] / ; | ، 、`, and at `-`, `–` or `—` with a space on each side. A
   search's location is cut only at commas, and each part has to be one of the posting's places.
 - Full-width marks count as the plain ones, in words as well as in places.
-- In telling reposts, employers and places apart, case and spacing don't count. Punctuation counts
-  only between two numbers, so that "Grade 1-2" isn't "Grade 12" and "I/II" isn't "III", or as the
-  `+` or `#` that ends a word. Two single letters in a row are initials, never two numbers. A search's
-  words don't follow that rule, so "VIP" misses "V.I.P.".
+- In telling reposts, employers and places apart, spacing and punctuation count only between two
+  numbers, so that "Grade 1-2" isn't "Grade 12" and "I/II" isn't "III", or around the `+` or `#` that
+  ends a word. Two single letters in a row are initials, never two numbers.
 - "Remote" is a location like any other.
 
 ### Postings and searches

@@ -45,24 +45,43 @@ The digest looks like this, on one line:
 - **A mailer's run shouldn't cross midnight (UTC).** Those confirmed just before it can get another
   digest just after, and those confirmed after it are skipped by the next evening's run.
 - **Very broad searches hold up other writes.** On a full board, a digest for ten searches that
-  match everything takes about a second, and an `unsubscribe` behind 24 of them waited 26 seconds.
+  match everything takes about a second if the postings are short, and 12 to 16 seconds if they're
+  10 KB each. An `unsubscribe` behind four of those waited 49 seconds.
 - **Some searches that match nothing hold up other people's digests.** A search reads the postings
   that its narrowest part lets through: one word, its places or its pay. So 5,000 that ask for more
   than anyone pays take 0.1 seconds in all. But a common word with a common place, or either with a
   pay that many postings meet, stays slow even if no posting has both. Where each part fits 50,000
-  postings, 5,000 such searches take about a minute. For pay, postings from before the search count
-  too. Such an applicant isn't looked at again until a match arrives or they save a search.
+  postings, 5,000 such searches take over a minute. For pay, postings from before the search count
+  too. Such an applicant isn't looked at again until a match arrives, they save a search or the
+  server is upgraded.
+
+### Memory
+`STET_MEMORY` sets the limit, as in `STET_MEMORY=2G`, which is otherwise the machine's memory.
+Applicants, searches and open postings are kept in memory, and may take about a third of it between
+them. The rest is left so that digests go on going out.
+- From a quarter, a new applicant or a new or larger search gets `unavailable`. From a third, a new
+  posting does too. With 64M, there's room for about 100,000 applicants with one short search each,
+  or 80,000 short postings.
+- Closing postings and removing searches make room. Those, `unsubscribe`, `next`, `retry` and
+  `confirm` all work when it's full, also after a restart.
+- Merges take some of that room, but aren't refused to keep it, so a great many could still use it
+  all up.
 
 ### Upgrading
 **Take a backup first,** since an earlier build won't start on the data afterward. The first start
 on an earlier build's data brings every open posting and saved search up to the current rules, and
 merges the vacancies that are one job by those rules, open or closed. Only then does it listen. If
 it crashes, the next start carries on. With 199,000 open postings it took about 20 seconds, and
-later starts took 3, as before. Data from bd8c95d needs none of that, but that build too won't start
-on it once a digest has been built or a pay set.
+later starts took 3, as before.
 
-That start needs some spare memory. If the server was nearly full, it may exit with "memory is
-full". Raise `STET_MEMORY` by half, and start it again.
+**If an earlier build's data takes over a quarter of the memory, raise `STET_MEMORY`.** Those builds
+let it take three quarters. On a server that they filled, the first start may exit with "memory is
+full", and `next` may answer `unavailable`. Give it three times the limit for digests to keep going
+out, and five times for new searches to be accepted.
+
+Every merge still holds. But earlier builds saved only a merged name's spelling, which may not show
+whether it had initials, as "Taxi V.I.P." does, or numbers, as "Phase I/II Trials" does. If such a
+name has never posted, it joins "Taxi VIP" when either is next in a `post` or a `merge_employers`.
 
 ## The protocol
 Each request is a JSON object on one line, with its name in `op`. Each reply is too, with its kind
@@ -112,17 +131,18 @@ a whole number, in one unit that the board chooses.
 
 ## What goes in a digest
 - **Matching.** A search sees the postings that arrive after it's first saved. Each of its words has
-  to be in the title, the employer or the description, in any case, and one of its locations has to
-  fit. With `min_pay`, the posting has to state at least that much.
+  to be in the title, the employer or the description, and one of its locations has to fit. With
+  `min_pay`, the posting has to state at least that much. Case doesn't count, apart from the limits
+  below.
 - **Words.** "children's" and "childrens" find each other, and "children" finds "Children's".
 - **Locations.** A posting's places are the parts of its location between commas, and the pieces
   that brackets, `/ ; | ، 、` and spaced dashes cut those into. A search's location is cut only at
-  commas, and each part has to be one of those places, whatever its case, spacing and punctuation.
-  So "Remote" fits "Remote (UK)" and "Remote - UK", and "UK" fits "Leeds, U.K.".
-- **Reposts.** Postings with the same employer, title and location are one vacancy, whatever their
-  case and spacing. "Sainsbury's" and "Sainsburys" are the same too. So are an employer's postings
-  with exactly the same `reference`, its own code for the job, whatever their wording. A digest
-  shows a reference if it was given.
+  commas, and each part has to be one of those places, compared as a repost's wording is. So
+  "Remote" fits "Remote (UK)" and "Remote - UK", and "UK" fits "Leeds, U.K.".
+- **Reposts.** Postings with the same employer, title and location are one vacancy. Case, spacing
+  and punctuation don't count, apart from the limits below, so "Sainsbury's" is "Sainsburys". An
+  employer's postings with exactly the same `reference`, its own code for the job, are one vacancy
+  too, whatever their wording. A digest shows a reference if it was given.
 - **Initials.** In telling reposts, employers and places apart, two single letters in a row are
   initials, never two numbers. So "V.I.P." is "VIP", and "I/II" isn't "III", but "I/V" is "IV".
 - **Ranking.** First come the postings whose title has all of a matching search's words. Ties go to
@@ -138,14 +158,29 @@ a whole number, in one unit that the board chooses.
 - Accents count, and so does the Turkish dot: "cafe" misses "café", and "izmir" misses "İZMİR".
 - There are no synonyms or plurals: "UK" misses "United Kingdom", and "baker" misses "bakers".
 - Only an apostrophe before a word's last s is left out, so "loreal" misses "L'Oreal".
-- A `#` belongs to the word before it, so "python" misses "#python#remote".
+- A `#` belongs to the word before it, so "python" misses "#python#remote". Likewise, "C#" misses
+  "C#+SQL", and "java" misses "Java+/Spring".
+- An opening quote isn't an apostrophe, so "men's" misses "Men‘s". A zero-width space doesn't end a
+  word. A search's words don't join initials, so "VIP" misses "V.I.P.".
+- A posting's several locations aren't kept apart. "Remote (UK)" misses "Leeds / Remote (UK)", and
+  "Portland, ME" wrongly finds "Portland, OR; Augusta, ME".
+
+**Limits in telling reposts, employers and places apart:**
+- Spacing counts next to `+` and `#`, and so does a space or a mark inside a number. "Store #12"
+  isn't "Store#12", and "£30,000" isn't "£30000", so such a job can come twice.
+- Case counts where capitals lose a dot or an accent, as in Turkish and Greek. "Satış" isn't "SATIŞ",
+  and "Οδηγός" isn't "ΟΔΗΓΟΣ".
+- The kind of mark doesn't count. "Years 1-3" is "Years 1 & 3", and "Driver <3.5t" is "Driver >3.5t",
+  so whoever is given one never gets the other.
+- A repost doesn't replace the earlier postings. If one that pays more is left open, that's sent.
 
 ## Correcting pay
 `set_pay` changes one posting's pay, as often as the board likes. With no `pay`, it states none.
 - The posting is then matched, ranked and shown with that pay. Whoever it now matches is offered it
   at their turn, unless they've been given its vacancy.
 - **A digest that's already built keeps the old pay,** since it may have been sent, and a retry has
-  to be the same. Its applicant isn't sent the correction.
+  to be the same. Its applicant isn't sent the correction. A held digest never lapses, and no request
+  withdraws it.
 - The posting keeps its vacancy and its place in the order of arrival. A closed one stays closed.
 - A `post` that's sent again may have its first pay or its current one, and changes nothing. Any
   other pay is a `conflict`.
@@ -169,7 +204,7 @@ isn't "Acme Ltd", until the board says so.
 
 A merge is one change, so other writes wait for it, and it has to fit in memory. Two employers with
 20,000 jobs each took 0.2 seconds, with `STET_MEMORY=64M`. With 100,000 each, it took 1.4 seconds,
-and worked with 256M but not 128M. One that doesn't fit changes nothing, and its connection is
+and worked with 512M but not 256M. One that doesn't fit changes nothing, and its connection is
 closed with no reply.
 
 ## What's proved, and what's tested
@@ -218,29 +253,33 @@ with it is built, and their *turn* is the time from which `next` may serve them.
 - Only `subscribe` and `unsubscribe` change a subscription, and only `save_search` and
   `remove_search` change a search.
 - A well-formed change from the right role is refused only in the cases in the table of errors. †
+  Which are refused to leave room in memory is only tested.
 - `profile` and `history` are refused only if the applicant is unknown, or `after` isn't theirs.
 - `ok`, `nothing_due` and a digest are answered only after the store has accepted their change.
 
 **Merges go no further than they should.**
 - `merge_vacancies` joins just the two vacancies that it names. `merge_employers` joins no other
-  employers, though it does join the jobs that the two share. Nothing is ever split.
+  employers, though it does join the jobs that the two share. Nothing is ever split. Before a `post`
+  or a `merge_employers`, a name's upgrade may be finished, as under Upgrading.
 - No request or upgrade puts two different jobs in one vacancy, so long as the board's merges are
   right, and no two of an employer's jobs have the same title and location, or the same reference.
+  That takes an earlier build's spelling of a name and the current one to be the same employer.
 
 **An upgrade keeps the records.**
 - It brings every open posting and saved search up to the current rules, and has `next` look at
   every subscriber again.
 - It changes no stored posting, digest, subscription or record of what was given, and no search's
-  text or starting point. It opens and closes nothing, and merges no employers.
+  text or starting point. It opens and closes nothing, and undoes no merge.
+- It joins employers only by joining an earlier spelling to the current one. Finding those
+  spellings, so that a merge still holds for the names that the board gave, is only tested.
 - It never brings a turn forward, or puts one in the future.
 
 **Where the proofs stop.**
 - **That a digest ever goes out isn't proved.** The proofs say nothing about a request that runs out
-  of memory, panics or never ends, or that the store can't save. When memory is full, `next` can
-  answer `unavailable` while digests are due, as in REVIEWS.md.
+  of memory, panics or never ends, or that the store can't save. That enough memory is left for
+  digests rests on an estimate, and is only tested.
 - **Reading text is only tested.** The proofs rely on the program's own code for what a posting or a
-  search says: its words, places and pay, and which names and titles are the same. That code takes
-  "Years 1-3" and "Years 1 & 3" for one title, and "Store #12" and "Store#12" for two.
+  search says: its words, places and pay, and which names and titles are the same.
 - They trust the store library to keep what it accepts, and to discard a change that fails.
 
 **Also only tested:**
@@ -248,14 +287,16 @@ with it is built, and their *turn* is the time from which `next` may serve them.
 - That the code between a connection and the proved rules adds no change or refusal of its own.
 - That the digest is sent as it's stored, and is the same to the byte on a retry.
 - What's in the replies to `post`, `merge_vacancies`, `profile` and `history`.
-- The order in which applicants are served, and the memory that a digest needs.
+- The order in which applicants are served, and the time and memory that a digest needs.
+- That each reply leaves as soon as its request is done.
 - That an upgrade ends before the server listens, and that a location which fitted still does.
 - Surviving races, crashes and a bad disk, so that a merge, say, is never half made.
 
 Most of the claims are on `actions.apply`, `upgrade.step` and `State.rules`, and a † marks those
 that rest on `State.is_valid`. Random histories of all the requests are compared with a plain model,
 in src/handouts.tests. Upgrades are tried on data that earlier builds wrote, in test/old/, and at
-full size by slow/upgrade.py. test/merges.py tries large merges.
+full size by slow/upgrade.py. test/merges.py tries large merges, and test/delays.py slow requests.
+test/memory.py and test/fillers.py fill the memory, and slow/days.py keeps it full for a month.
 
 slow/load.py times a board with 50,000 applicants and 50,000 postings. On four cores, that took
 265 MB, and about 500 postings or confirmed digests a second. Other writes wait while a digest is

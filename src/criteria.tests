@@ -70,6 +70,19 @@ test "a location fits a whole piece of a posting's, however either is punctuated
 test "the limits that README.md gives for locations" {
   expect not fits("Leeds", "Leeds LS1 4AP") and not fits("izmir", "İZMİR")
   expect not fits("Leeds/York", "Leeds") and not fits("Remote (UK)", "Remote, UK")
+  expect not fits("Remote (UK)", "Leeds / Remote (UK)")
+  expect fits("Portland, ME", "Portland, OR; Augusta, ME")
+}
+
+test "the limits that README.md gives for words" {
+  (words, title) = each(
+    ("C#", "C#+SQL"),
+    ("java", "Java+/Spring"),
+    ("men's", "Men‘s"),
+    ("baker", "Head\u{200b}Baker"),
+    ("VIP", "V.I.P."),
+  )
+  expect not is_match(Search { words }, Posting { ..baker, title })
 }
 
 test "a search's words can't be just punctuation, or too many" {

@@ -33,6 +33,18 @@ test "any three initials are the word that they spell, whatever is between them"
   }
 }
 
+test "the limits that README.md gives for telling names apart" {
+  (one, other, are_same) = each(
+    ("Store #12", "Store#12", false),
+    ("£30,000", "£30000", false),
+    ("Satış", "SATIŞ", false),
+    ("Οδηγός", "ΟΔΗΓΟΣ", false),
+    ("Years 1-3", "Years 1 & 3", true),
+    ("Driver <3.5t", "Driver >3.5t", true),
+  )
+  expect (spelling(one) == spelling(other)) == are_same
+}
+
 // These are read as the letters that they show, such as Ⓐ, ㈱ and №. Musical notes are left alone.
 fn shows_letters(c: Char) -> Bool {
   Int(c) is 0x2460..=0x24ff | 0x2e80..=0x2fff | 0x3036 | 0x3192..=0x33ff | 0x1ccd6..=0x1ccef
