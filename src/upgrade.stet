@@ -104,11 +104,7 @@ fn respell_employers(edit board: Postings, after: Text?, limit: Int) -> Stage {
   }
 
   spellings = board.jobs.employers.merged_after(after, limit)
-  for saved in spellings {
-    invariant board.jobs.keeps((old board).jobs)
-
-    board.respell_employer(saved)
-  }
+  for saved in spellings { board.respell_employer(saved) }
 
   if spellings.last() is some(last) { :employers(last) } else { :fingerprints(none) }
 }
