@@ -1,4 +1,6 @@
 # Reviews
+The six bugs below have been fixed. The owner changed nothing for the ten questions, and README.md
+gives them as limits.
 
 ## 2027-01-07, of 7233679
 **Tried, on the built program, with nothing wrong:** 40 random histories of 1,500 requests against a
