@@ -168,6 +168,25 @@ test "the board and the mailers can't make each other's requests" {
   })
 }
 
+test "signing in again is invalid, and changes neither the role nor the order of the replies" {
+  with_server(() => {
+    lines = [
+      about("subscribe", "ann"),
+      `{"op":"sign_in","token":"token-of-the-mailer"}`,
+      next,
+      about("profile", "ann"),
+    ]
+    arrived = write_bytes_until(
+      "board",
+      lines.join("\n") + "\n",
+      10s,
+      reply => reply.bytes().count(c => c == '\n') == lines.size,
+    )
+    expect arrived.bytes().utf8_lossy().lines().map(reply => outcome(reply))
+      == ["ok", "invalid", "forbidden", "profile"]
+  })
+}
+
 // ## The job board
 
 test "a posting can be sent again, but not changed, even after a power failure" {
@@ -444,6 +463,54 @@ test "a search that's replaced keeps its starting point" {
     expect send("mailer", next) == nothing_due
     expect send("board", save_search("ann", "baking", `{"words":"cook"}`)) == ok
     expect deliver() == ["p1"]
+  })
+}
+
+test "a search can be removed twice, and has a new starting point if it's saved again" {
+  with_server(() => {
+    add_applicant("ann", `{"words":"baker"}`)
+    post("p1", "Acme", "Baker")
+    for _ in 0..2 {
+      expect send("board", `{"op":"remove_search","applicant":"ann","name":"s"}`) == ok
+    }
+
+    expect send("board", save_search("ann", "s", `{"words":"baker"}`)) == ok
+    expect send("mailer", next) == nothing_due
+    post("p2", "Acme", "Baker")
+    expect deliver() == ["p2"]
+  })
+}
+
+test "whoever subscribes again gets what was posted meanwhile and is still open, after a kill" {
+  with_server(() => {
+    add_applicant("ann", `{}`)
+    expect send("mailer", next) == nothing_due
+    expect send("board", about("unsubscribe", "ann")) == ok
+    post("p1", "Acme", "Baker")
+    post("p2", "Bolt", "Cook")
+    close("p2")
+    expect send("mailer", next) == nothing_due
+
+    scenarios.kill()
+    start([])
+    reconnect()
+    expect send("board", about("subscribe", "ann")) == ok
+    expect deliver() == ["p1"]
+  })
+}
+
+test "applicants who had nothing to send are served in the order that their matches came" {
+  with_server(() => {
+    add_applicant("ann", `{"words":"baker"}`)
+    add_applicant("zed", `{"words":"cook"}`)
+    expect send("mailer", next) == nothing_due
+    move_clock(1m)
+    post("p1", "Acme", "Cook")
+    move_clock(1m)
+    post("p2", "Acme", "Baker")
+
+    expect_digest("zed", [("p1", none)])
+    expect_digest("ann", [("p2", none)])
   })
 }
 
@@ -870,6 +937,17 @@ test "a posting is matched, ranked and shown with its new pay, or with none, aft
   })
 }
 
+test "a pay of null is no pay, and a pay of 0 meets a minimum of 0" {
+  with_server(() => {
+    add_applicant("ann", `{"min_pay":0}`)
+    post_paying(100, "p1", "Acme", "Baker")
+    expect send("board", `{"op":"set_pay","id":"p1","pay":null}`) == ok
+    expect send("mailer", next) == nothing_due
+    expect send("board", set_pay("p1", 0)) == ok
+    expect_digest("ann", [("p1", 0)])
+  })
+}
+
 test "a change of pay isn't an arrival, so a later search doesn't see the posting" {
   with_ann_and_bob(() => {
     post("p1", "Acme", "Baker")
@@ -993,6 +1071,25 @@ test "a history comes 100 digests at a time" {
     expect first.ids() == List.filled_by(100, i => "p{i + 1}")
     rest = history("ann", after: first.digests[99].digest)
     expect rest.ids() == ["p101"] and not rest.has_more
+  })
+}
+
+test "a history can start after a held digest, and has that only once it's confirmed" {
+  with_server(() => {
+    add_applicant("ann", `{}`)
+    for n, title in ["Baker", "Cook", "Driver"] { post("p{n + 1}", "Acme", title) }
+    expect deliver() == ["p3", "p2"]
+    first = copy history("ann").digests[0].digest
+
+    move_clock(day)
+    second = handout_in(send("mailer", next))
+    expect second.ids() == ["p1"]
+    for after in [first, second.digest] {
+      expect history("ann", after) == History { digests: [], has_more: false }
+    }
+
+    expect send("mailer", about_digest("confirm", second.digest)) == ok
+    expect history("ann", after: first).digests.map(sent => sent.digest) == [second.digest]
   })
 }
 

@@ -24,6 +24,31 @@ def searches_leave_room_for_postings_and_gain_none_by_a_restart():
         assert fill(many_searches) == accepted
 
 
+def only_growth_is_refused_until_room_is_made():
+    def newcomers(n):
+        yield {"op": "subscribe", "applicant": f"new{n}"}
+
+    small = save("ann", "s", words="baker")
+    large = save("ann", "s", words="baker", locations=[f"town {i}, uk" for i in range(10)])
+    with server(DATA="growth", STET_MEMORY="64M"):
+        board = Client("board")
+        board.expect("ok", "subscribe", applicant="ann")
+        board.expect("ok", **small)
+        profile = board.expect("profile", "profile", applicant="ann")
+        fill(many_searches)
+        refused = fill(newcomers)
+        assert board.ask("profile", applicant=f"new{refused}")["code"] == "no_applicant"
+
+        board.expect("ok", "subscribe", applicant="ann")
+        board.expect("ok", **small)
+        assert board.ask(**large)["code"] == "unavailable"
+        assert board.ask("profile", applicant="ann") == profile
+
+        for j in range(10):
+            board.expect("ok", "remove_search", applicant="other0", name=f"s{j}")
+        board.expect("ok", **large)
+
+
 def mail_can_be_confirmed_and_stopped_after_a_restart():
     def newcomers(n):
         applicant = str(uuid.uuid4())
@@ -57,4 +82,5 @@ def mail_can_be_confirmed_and_stopped_after_a_restart():
 
 everyone_is_served_after(many_searches, bakers=20_000)
 searches_leave_room_for_postings_and_gain_none_by_a_restart()
+only_growth_is_refused_until_room_is_made()
 mail_can_be_confirmed_and_stopped_after_a_restart()
