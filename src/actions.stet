@@ -432,7 +432,7 @@ fn merge_employers(edit state: State, employer: Name, other: Name) {
   claim merges_no_more((old state).postings, state.postings, request)
   claim if (old state).has_true_progress() { state.has_true_progress() }
 
-  state.postings.merge_employers(employer, other)
+  state.postings.merge_employers(words.spelling(employer), words.spelling(other))
 }
 
 fn save_search(edit state: State, applicant: Id, name: Id, search: Search, now: Moment) {

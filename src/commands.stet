@@ -12,9 +12,9 @@ import ./applicants { DigestId }
 import ./queries
 import ./protocol { problem, Reply, Request }
 import ./rejection { Rejection }
+import ./respelling
 import ./room
 import ./state { database }
-import ./upgrade
 
 pub fn respond(role: Role, request: Request) -> Reply {
   // No failure is answered as a success.
@@ -70,13 +70,14 @@ fn run(role: Role, request: Request) -> Reply {
         state => queries.history(state, asked.applicant, asked.after),
       )
     )
-    else => change_and_reply(request)
+    else => {
+      respelling.join_names_in(request)  // An earlier build may have merged one, spelled otherwise.
+      change_and_reply(request)
+    }
   }
 }
 
 fn change_and_reply(request: Request) -> Reply {
-  for name in employers_in(request) { upgrade.finish_for(name) }
-
   var retries = backoff.Backoff.new(max_attempts: 8, first_delay: 50ms)
   loop {
     outcome = change(request) catch error.Error(e) {
@@ -93,14 +94,6 @@ fn change_and_reply(request: Request) -> Reply {
       :handout(:nobody_ready) => return :nothing_due
       :handout(:unfinished) => {}
     }
-  }
-}
-
-fn employers_in(request: Request) -> List<Text> {
-  match request {
-    :post(posting) => [posting.employer]
-    :merge_employers(asked) => [asked.employer, asked.other]
-    else => []
   }
 }
 

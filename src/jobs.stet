@@ -1,10 +1,8 @@
 // What's known about which postings are for the same job.
 import server/store
-import ./respelling
 import ./groups { Groups }
 import ./postings { Vacancy }
 import ./truth { Truth }
-import ./words
 
 // What tells one of an employer's jobs from the others: a title and a location, or else a
 // reference.
@@ -140,23 +138,6 @@ pub fn Jobs.merge_employers(edit self, a: Text, b: Text) {
 
   if @employers.leader(a) == @employers.leader(b) { return }
   if @cost_of_moving(a) < @cost_of_moving(b) { @move_employer(a, b) } else { @move_employer(b, a) }
-}
-
-// Returns the spellings by which an earlier build merged this name, unless it has joined them.
-pub fn Jobs.merges_to_carry(self, name: Text) -> List<Text> {
-  respelling.earlier_spellings(name).filter(saved => {
-    @employers.size_of(saved) > 1
-      and @employers.leader(saved) != @employers.leader(words.spelling(name))
-  })
-}
-
-pub fn Jobs.carry_merges(edit self, name: Text) {
-  claim @keeps(old self)
-  claim every truth: Truth {
-    if (old self).agrees_with(truth) and truth.fits_spellings_of(name) { @agrees_with(truth) }
-  }
-
-  for saved in @merges_to_carry(name) { @merge_employers(saved, words.spelling(name)) }
 }
 
 fn Jobs.cost_of_moving(self, employer: Text) -> Int {

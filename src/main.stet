@@ -12,16 +12,17 @@ import server/saved_state
 import server/saved_state_disk
 import ./access
 import ./commands
+import ./respelling
 import ./state { database }
 import ./talk
 import ./upgrade
 
 // Every change to the data is a request or a step of an upgrade, so the claims on `actions.apply`,
-// `upgrade.step` and `upgrade.carry_merges` cover them all.
+// `upgrade.step` and `respelling.join_in_state` cover them all.
 claim never uses saved_state.Database.change except [
   commands.change,
   upgrade.run,
-  upgrade.finish_for,
+  respelling.join_names_in,
 ]
 
 data Options is cli.Cli {

@@ -56,31 +56,8 @@ pub data Listing {
 pub Listing is store.Row {
   version = 2
 
-  fn upgrade(take old: ListingV1) -> Listing {
-    Listing {
-      id: old.id,
-      vacancy: old.vacancy,
-      employer: respelling.earlier_spelling(old.employer.words().map(word => copy word)),
-      pay: old.pay,
-      places: old.places,
-      title_words: old.title_words,
-      words: old.words,
-    }
-  }
+  fn upgrade(take old: respelling.ListingV1) -> Listing { old.into_listing() }
 }
-
-// Its employer is a key, and not a spelling.
-data ListingV1 {
-  id: Id,
-  vacancy: Vacancy,
-  employer: Text,
-  pay: Pay?,
-  places: List<Text>,
-  title_words: WordSet,
-  words: WordSet,
-}
-
-pub ListingV1 is store.Row
 
 // The terms that a search may look for this listing by.
 pub spec fn Listing.has_term(self, term: Term) -> Bool {
@@ -218,13 +195,6 @@ pub spec fn Postings.agrees_with(self, truth: Truth) -> Bool {
   }
 }
 
-// An employer really is the same one under its earlier spelling and its current one.
-pub spec fn Postings.can_be_respelled(self, truth: Truth) -> Bool {
-  truth.ignores_gaps_in_initials() and every id: Id {
-    if @archive.row(id) is some(stored) { truth.fits_spellings_of(stored.posting.employer) }
-  }
-}
-
 // The posting's wording and its reference both describe the job that it's really for.
 pub spec fn Posting.fits(self, truth: Truth, number: PostingNumber) -> Bool {
   if @fingerprints() returns fingerprints {
@@ -240,6 +210,17 @@ pub spec fn Postings.is_current(self, number: PostingNumber) -> Bool {
       and stored.corrected().listing(listing.vacancy) returns _
       and listing == stored.corrected().listing(listing.vacancy)
   }
+}
+
+// The same postings are stored and open, and no vacancy or employer is split.
+pub spec fn Postings.keeps(self, before: Postings) -> Bool {
+  @latest == before.latest
+    and identical(@archive, before.archive)
+    and @jobs.keeps(before.jobs)
+    and every number: PostingNumber {
+      @open.row(number)?.id == before.open.row(number)?.id
+        and @open.row(number)?.vacancy == before.open.row(number)?.vacancy
+    }
 }
 
 pub spec fn Postings.is_open(self, id: Id) -> Bool {
@@ -451,42 +432,29 @@ pub fn Postings.merge_vacancies(edit self, id: Id, other: Id) -> Vacancy {
   @jobs.vacancies.lowest(first.vacancy)
 }
 
-pub fn Postings.merge_employers(edit self, employer: Name, other: Name) {
-  claim @jobs.keeps(old @jobs)
-  claim if (old self).is_valid() { @is_valid() }
-
-  @jobs.merge_employers(words.spelling(employer), words.spelling(other))
-}
-
-// This and the next make an earlier build's merge hold for the current spelling too.
-pub fn Postings.respell_employer(edit self, saved: Text) {
-  claim @jobs.keeps(old @jobs)
-  claim every truth: Truth {
-    if (old self).agrees_with(truth) and truth.ignores_gaps_in_initials() { @agrees_with(truth) }
-  }
-
-  @jobs.merge_employers(saved, respelling.close_initials(saved))
-}
-
-pub fn Postings.carry_merges(edit self, name: Text) {
+// Takes the spellings of the two names.
+pub fn Postings.merge_employers(edit self, a: Text, b: Text) {
   claim @jobs.keeps(old @jobs)
   claim if (old self).is_valid() { @is_valid() }
   claim every truth: Truth {
-    if (old self).agrees_with(truth) and truth.fits_spellings_of(name) { @agrees_with(truth) }
+    if (old self).agrees_with(truth) and truth.are_one_employer(a, b) { @agrees_with(truth) }
   }
 
-  @jobs.carry_merges(name)
+  @jobs.merge_employers(a, b)
 }
 
-// Records a stored posting's fingerprints by the current rules, which may merge its vacancy.
-pub fn Postings.recognize(edit self, id: Id) {
-  claim @is_recognized(id) and @jobs.keeps(old @jobs)
-  claim every truth: Truth {
-    if (old self).agrees_with(truth) and (old self).can_be_respelled(truth) { @agrees_with(truth) }
+// Records a stored posting's fingerprints by the current rules, which may merge its vacancy. The
+// caller passes its row, so that it's read from the disk only once.
+pub fn Postings.recognize(edit self, stored: Archived) {
+  claim @jobs.keeps(old @jobs)
+  claim every id: Id {
+    if @archive.row(id) == some(stored) {
+      @is_recognized(id) and every truth: Truth {
+        if (old self).agrees_with(truth) { @agrees_with(truth) }
+      }
+    }
   }
 
-  stored = @archive.get(id) else return
-  @carry_merges(stored.posting.employer)
   @jobs.record(stored.posting.fingerprints(), stored.vacancy)
 }
 

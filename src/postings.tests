@@ -130,22 +130,6 @@ test "an earlier release's vacancies keep their numbers, unless they're now one 
   }
 }
 
-test "a listing that an earlier release saved has the same employer as a new one" {
-  listing = Posting { ..baker("p1"), employer: "Acme 24-7 S.A." }.listing(Vacancy(1))
-  Listing { id, vacancy, pay, places, title_words, words: all_words, .. } = copy listing
-  saved = ListingV1 {
-    id,
-    vacancy,
-    employer: "acme 24 7 s a",
-    pay,
-    places,
-    title_words,
-    words: all_words,
-  }
-
-  expect Listing.upgrade(saved) == listing
-}
-
 test "closing is final, and closes only that posting" {
   var postings = Postings()
   for id in ["p1", "p2"] { _ = postings.add(baker(id)) }
@@ -220,7 +204,7 @@ test "the store's rules refuse a digest with three from one employer, whatever i
 
   var before = State(), entries = List<Entry>()
   before.outbox.subscribe("ann", Moment.epoch())
-  before.postings.merge_employers("Bolt", "Bolt Group")
+  before.postings.merge_employers(words.spelling("Bolt"), words.spelling("Bolt Group"))
   for n, which in chosen {
     employer: Text = spellings[which][n % 2]
     added = before.postings.add(Posting { ..baker("p{n}"), employer, title: "Job {n}" })

@@ -1,11 +1,13 @@
+import ./postings { Posting }
+
 const scraps: [Str] = ["I", "V", "X", "P", "II", "XIV", "1", "Taxi", "Inc", "Cars"]
 
 test "a name is found from its earlier spelling, which is never read as another name" (
   picks: [u8; 6],
 ) {
   name = picks.map(pick => scraps[Int(pick) % scraps.size]).join(".")
-  (saved, current) = (earlier_spelling(words.split(name)), words.spelling(name))
-  expect saved == current or earlier_spellings(name).has(saved)
+  (saved, current) = (spell_as_edition_5(words.split(name)), words.spelling(name))
+  expect saved == current or possible_aliases(name).has(saved)
 
   // It may keep a gap that has gone, but loses none that the name still has.
   expect close_initials(saved).replace(" ", "") == current.replace(" ", "")
@@ -21,4 +23,21 @@ fn gaps_in(spelling: Str) -> List<Int> {
   }
 
   gaps
+}
+
+test "a listing that an earlier release saved has the same employer as a new one" {
+  baker = Posting { id: "p1", employer: "Acme 24-7 S.A.", title: "Baker", location: "Leeds, UK" }
+  listing = baker.listing(Vacancy(1))
+  Listing { id, vacancy, pay, places, title_words, words: all_words, .. } = copy listing
+  saved = ListingV1 {
+    id,
+    vacancy,
+    employer: "acme 24 7 s a",
+    pay,
+    places,
+    title_words,
+    words: all_words,
+  }
+
+  expect Listing.upgrade(saved) == listing
 }

@@ -1,8 +1,6 @@
 // Only proofs use this, to say that no merge goes further than what the board has said.
-import ./respelling
 import ./jobs { Clue, Fingerprint }
 import ./postings { Vacancy }
-import ./words
 
 // One way that things could really be: which job each posting's number is for, and which job each
 // fingerprint describes. The claims are about every Truth that fits the board's requests.
@@ -19,19 +17,5 @@ pub spec fn Truth.describes(self, fingerprint: Fingerprint, vacancy: Vacancy) ->
 pub spec fn Truth.are_one_employer(self, a: Text, b: Text) -> Bool {
   every clue: Clue {
     @by_fingerprint.get((a, clue)) == @by_fingerprint.get((b, clue))
-  }
-}
-
-// An earlier build's spelling is the same employer with its initials closed up.
-pub spec fn Truth.ignores_gaps_in_initials(self) -> Bool {
-  every saved: Text {
-    if respelling.close_initials(saved) returns current { @are_one_employer(saved, current) }
-  }
-}
-
-// The name is the same employer as an earlier build's spellings of it.
-pub spec fn Truth.fits_spellings_of(self, name: Text) -> Bool {
-  if respelling.earlier_spellings(name) returns spellings and words.spelling(name) returns current {
-    every saved in spellings { @are_one_employer(saved, current) }
   }
 }

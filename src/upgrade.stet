@@ -1,11 +1,13 @@
 // Brings an earlier build's data up to the current rules, before the server answers any request.
 // Each batch is saved along with how far it got, so a start after a crash carries on from there.
+// The one thing that may be left for later is in src/respelling.stet.
 import server/rules
 import ./applicants { keeps_place }
 import ./fields { Id }
 import ./outbox { Outbox }
 import ./postings { PostingNumber, Postings }
 import ./progress { Progress, Stage }
+import ./respelling
 import ./room
 import ./searches { Searches }
 import ./state { database, State }
@@ -30,26 +32,6 @@ pub fn run() {
   }
 }
 
-// An earlier build's spelling doesn't always show whether a name had initials. If such a name was
-// merged and never posted, its upgrade has to wait until a request brings the name itself.
-pub fn finish_for(name: Text) {
-  if database.state().postings.jobs.merges_to_carry(name).is_empty() { return }
-  database.change(rules.no_caller(), (state, _) => carry_merges(edit state, name))
-}
-
-fn carry_merges(edit state: State, name: Text) {
-  claim keeps_postings((old state).postings, state.postings)
-  claim if (old state).is_valid() { state.is_valid() }
-  claim if (old state).has_true_progress() { state.has_true_progress() }
-  claim every truth: Truth {
-    if (old state).postings.agrees_with(truth) and truth.fits_spellings_of(name) {
-      state.postings.agrees_with(truth)
-    }
-  }
-
-  state.postings.carry_merges(name)
-}
-
 fn is_new(state: State) -> Bool {
   state.postings.latest == 0 and state.outbox.applicants.size() == 0
 }
@@ -72,7 +54,7 @@ pub fn step(edit state: State, now: Moment, limit: Int) {
   claim every truth: Truth {
     if succeeds
         and (old state).postings.agrees_with(truth)
-        and (old state).postings.can_be_respelled(truth) {
+        and respelling.can_be_respelled((old state).postings, truth) {
       state.postings.agrees_with(truth)
     }
   }
@@ -95,16 +77,16 @@ pub fn step(edit state: State, now: Moment, limit: Int) {
 
 fn respell_employers(edit board: Postings, after: Text?, limit: Int) -> Stage {
   claim result is :employers(_) | :fingerprints(none)
-  claim keeps_postings(old board, board)
+  claim board.keeps(old board)
   claim if (old board).is_valid() { board.is_valid() }
   claim every truth: Truth {
-    if (old board).agrees_with(truth) and truth.ignores_gaps_in_initials() {
+    if (old board).agrees_with(truth) and respelling.ignores_gaps_in_initials(truth) {
       board.agrees_with(truth)
     }
   }
 
   spellings = board.jobs.employers.merged_after(after, limit)
-  for saved in spellings { board.respell_employer(saved) }
+  for saved in spellings { respelling.join_by_spelling(edit board, saved) }
 
   if spellings.last() is some(last) { :employers(last) } else { :fingerprints(none) }
 }
@@ -120,10 +102,10 @@ fn recognize(edit board: Postings, after: Id?, limit: Int) -> Stage {
     }
   }
 
-  claim keeps_postings(old board, board)
+  claim board.keeps(old board)
   claim if (old board).is_valid() { board.is_valid() }
   claim every truth: Truth {
-    if (old board).agrees_with(truth) and (old board).can_be_respelled(truth) {
+    if (old board).agrees_with(truth) and respelling.can_be_respelled(old board, truth) {
       board.agrees_with(truth)
     }
   }
@@ -133,7 +115,9 @@ fn recognize(edit board: Postings, after: Id?, limit: Int) -> Stage {
     invariant board.jobs.keeps((old board).jobs)
     invariant every i in 0..done { board.is_recognized(ids[i]) }
 
-    board.recognize(id)
+    stored = board.archive.get(id) else panic("its id was just listed")
+    respelling.join_by_name(edit board, stored.posting.employer)
+    board.recognize(stored)
   }
 
   if ids.last() is some(last) { :fingerprints(last) } else { :listings(none) }
@@ -150,7 +134,7 @@ fn relist(edit board: Postings, after: PostingNumber?, limit: Int) -> Stage {
     }
   }
 
-  claim keeps_postings(old board, board)
+  claim board.keeps(old board)
   claim if (old board).is_valid() { identical(board, old board) }
 
   numbers = board.open.all().after(after).limit(limit).keys()
@@ -221,20 +205,9 @@ spec fn has_woken_so_far(state: State) -> Bool {
 }
 
 spec fn keeps_records(before: State, after: State, now: Moment) -> Bool {
-  keeps_postings(before.postings, after.postings)
+  after.postings.keeps(before.postings)
     and keeps_searches(before.searches, after.searches)
     and keeps_outbox(before.outbox, after.outbox, now)
-}
-
-// The same postings are stored and open, and no vacancy or employer is split.
-spec fn keeps_postings(before: Postings, after: Postings) -> Bool {
-  after.latest == before.latest
-    and identical(after.archive, before.archive)
-    and after.jobs.keeps(before.jobs)
-    and every number: PostingNumber {
-      after.open.row(number)?.id == before.open.row(number)?.id
-        and after.open.row(number)?.vacancy == before.open.row(number)?.vacancy
-    }
 }
 
 // Each search keeps its text and its starting point.
