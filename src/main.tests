@@ -3,15 +3,21 @@ import json
 import runtime
 import tasks
 import time
-import server/scenarios {
-  day, move_clock, power_loss, set_disk_fault, start, write_bytes, write_bytes_until,
+import server/scenarios { day, move_clock, set_disk_fault, start, write_bytes, write_bytes_until }
+import ./protocol { History, Reply }
+import ./scenes/support/clients {
+  add_applicant, close, confirm, connect, connect_clients, deliver, expect_digest,
+  expect_nothing_tomorrow, for_bakers, history, post, post_paying, reconnect, restart_after_kill,
+  restart_after_power_loss, send,
 }
-import ./protocol { Handout, History, Reply }
+import ./scenes/support/replies {
+  delivered_ids, handout_in, ids_in, merged, nothing_due, ok, outcome, pays_in, posted,
+}
+import ./scenes/support/requests { paying, with_reference }
 
 with scenarios
 
 const mailers = ["mailer", "another mailer"]
-const ok = `{"reply":"ok"}`
 
 const settings: [Str] = [
   "--listen", "127.0.0.1:8090", "TOKENS=board:token-of-the-board,mailer:token-of-the-mailer",
@@ -24,145 +30,38 @@ fn with_server(scenario: fn()) {
   })
 }
 
-// Opens the named connection, and signs it in.
-fn connect(connection: Str, role: Str) {
-  greeting = json.object().put("op", "sign_in").put("token", "token-of-the-{role}").finish()
-  expect send(connection, greeting) == ok
-}
-
-fn reconnect() {
-  for connection in ["board", "mailer", "another mailer"] { scenarios.close(connection) }
-  connect_clients()
-}
-
-fn connect_clients() {
-  connect("board", "board")
-  connect("mailer", "mailer")
-  connect("another mailer", "mailer")
-}
-
-fn restart_after_power_loss() {
-  power_loss()
-  start([])
-  reconnect()
-}
-
-// Sends a request on the named connection, which stays open. Returns the reply, which is empty if
-// there wasn't one.
-fn send(connection: Str, request: Str) -> Text {
-  write_bytes(connection, "{request}\n", 10s).bytes().utf8_lossy().trim_end()
-}
-
-// Returns an error's code, or else the kind of reply.
-fn outcome(reply: Str) -> Text {
-  message = json.parse(reply) catch _ { return "no reply" }
-  message.at("code").as_text() else message.at("reply").as_text() else panic("not a reply")
-}
-
-fn posting(id: Str, employer: Str, title: Str, location: Str = "Leeds") -> Text {
-  json.object()
-    .put("op", "post")
-    .put("id", id)
-    .put("employer", employer)
-    .put("title", title)
-    .put("location", location)
-    .finish()
-}
-
-fn about(op: Str, applicant: Str) -> Text {
-  json.object().put("op", op).put("applicant", applicant).finish()
-}
-
-fn save_search(applicant: Str, name: Str, search: Str) -> Text {
-  `{"op":"save_search","applicant":"WHO","name":"NAME","search":SEARCH}`
-    .replace("WHO", applicant)
-    .replace("NAME", name)
-    .replace("SEARCH", search)
-}
-
-const next = `{"op":"next"}`
-const nothing_due = `{"reply":"nothing_due"}`
-
-fn about_digest(op: Str, digest: Str) -> Text {
-  json.object().put("op", op).put("digest", digest).finish()
-}
-
-fn add_applicant(applicant: Str, search: Str) {
-  expect send("board", about("subscribe", applicant)) == ok
-  expect send("board", save_search(applicant, "s", search)) == ok
-}
-
-// Subscribes an applicant who has one search, for bakers.
-fn add_baker(applicant: Str) {
-  expect send("board", about("subscribe", applicant)) == ok
-  expect send("board", save_search(applicant, "baking", `{"words":"baker"}`)) == ok
-}
-
-fn post(id: Str, employer: Str, title: Str, location: Str = "Leeds") {
-  expect outcome(send("board", posting(id, employer, title, location))) == "posted"
-}
-
-fn close(id: Str) {
-  expect send("board", json.object().put("op", "close").put("id", id).finish()) == ok
-}
-
-fn handout_in(reply: Str) -> Handout {
-  expect outcome(reply) == "digest"
-  some(:digest(handout)) = json.try_decode<Reply>(reply) else panic("not a digest")
-  handout
-}
-
-fn Handout.ids(self) -> List<Text> { @items.map(item => item.posting.id) }
-
-// Takes the next digest and confirms it. Returns the ids of its postings.
-fn deliver() -> List<Text> {
-  handout = handout_in(send("mailer", next))
-  expect send("mailer", about_digest("confirm", handout.digest)) == ok
-  handout.ids()
-}
-
-fn history(applicant: Str, after: Text? = none) -> History {
-  var request = json.object().put("op", "history").put("applicant", applicant)
-  if after is some(digest) { request = request.put("after", digest) }
-  some(:history(page)) =
-    json.try_decode<Reply>(send("board", request.finish())) else panic("not a history")
-  page
-}
-
-fn History.ids(self) -> List<Text> { @digests.flat_map(digest => digest.postings) }
-
 // ## Signing in
 
 test "a client without a valid token is turned away, and its later lines aren't run" {
   with_server(() => {
-    first: Text = each(
-      `{"op":"sign_in","token":"token-of-a-stranger"}`,
-      `{"op":"sign_in","token":""}`,
-      about("subscribe", "ann"),
-    )
-    reply = write_bytes("stranger", "{first}\n{about("subscribe", "ann")}\n", 1s)
+    first: Text =
+      each(requests.sign_in("token-of-a-stranger"), requests.sign_in(""), requests.subscribe("ann"))
+    reply = write_bytes("stranger", "{first}\n{requests.subscribe("ann")}\n", 1s)
     expect outcome(reply.bytes().utf8_lossy()) == "unauthorized"
     expect reply.is_closed()
-    expect outcome(send("board", about("profile", "ann"))) == "no_applicant"
+    expect outcome(send("board", requests.profile("ann"))) == "no_applicant"
   })
 }
 
 test "the board and the mailers can't make each other's requests" {
   with_server(() => {
-    for request in [next, about_digest("retry", "d"), about_digest("confirm", "d")] {
+    for request in [requests.next, requests.retry("d"), requests.confirm("d")] {
       expect outcome(send("board", request)) == "forbidden"
     }
 
-    for request in ["subscribe", "unsubscribe", "profile", "history"].map(op => about(op, "ann"))
-        + [
-          posting("p1", "Acme", "Baker"),
-          `{"op":"close","id":"p1"}`,
-          set_pay("p1", 32_000),
-          merge_vacancies("p1", "p2"),
-          merge_employers("Acme", "Bolt"),
-          save_search("ann", "any", `{}`),
-          `{"op":"remove_search","applicant":"ann","name":"any"}`,
-        ] {
+    for request in [
+      requests.subscribe("ann"),
+      requests.unsubscribe("ann"),
+      requests.profile("ann"),
+      requests.history("ann"),
+      requests.post("p1", "Acme", "Baker"),
+      requests.close("p1"),
+      requests.set_pay("p1", 32_000),
+      requests.merge_vacancies("p1", "p2"),
+      requests.merge_employers("Acme", "Bolt"),
+      requests.save_search("ann", "any", `{}`),
+      requests.remove_search("ann", "any"),
+    ] {
       expect outcome(send("mailer", request)) == "forbidden"
     }
   })
@@ -171,10 +70,10 @@ test "the board and the mailers can't make each other's requests" {
 test "signing in again is invalid, and changes neither the role nor the order of the replies" {
   with_server(() => {
     lines = [
-      about("subscribe", "ann"),
-      `{"op":"sign_in","token":"token-of-the-mailer"}`,
-      next,
-      about("profile", "ann"),
+      requests.subscribe("ann"),
+      requests.sign_in("token-of-the-mailer"),
+      requests.next,
+      requests.profile("ann"),
     ]
     arrived = write_bytes_until(
       "board",
@@ -191,33 +90,34 @@ test "signing in again is invalid, and changes neither the role nor the order of
 
 test "a posting can be sent again, but not changed, even after a power failure" {
   with_server(() => {
-    expect outcome(send("board", posting("p1", "Acme", "Baker"))) == "posted"
+    expect outcome(send("board", requests.post("p1", "Acme", "Baker"))) == "posted"
     restart_after_power_loss()
-    expect outcome(send("board", posting("p1", "Acme", "Cook"))) == "conflict"
-    expect outcome(send("board", posting("p1", "Acme", "Baker"))) == "posted"
+    expect outcome(send("board", requests.post("p1", "Acme", "Cook"))) == "conflict"
+    expect outcome(send("board", requests.post("p1", "Acme", "Baker"))) == "posted"
   })
 }
 
 test "the board is told of a repost, and can close a posting" {
   with_server(() => {
-    expect send("board", posting("p1", "Acme", "Baker"))
+    expect send("board", requests.post("p1", "Acme", "Baker"))
       == `{"reply":"posted","vacancy":1,"is_repost":false}`
-    expect send("board", `{"op":"close","id":"p1"}`) == ok
-    expect send("board", posting("p2", "ACME", "baker"))
+    expect send("board", requests.close("p1")) == ok
+    expect send("board", requests.post("p2", "ACME", "baker"))
       == `{"reply":"posted","vacancy":1,"is_repost":true}`
-    expect outcome(send("board", `{"op":"close","id":"p3"}`)) == "no_posting"
+    expect outcome(send("board", requests.close("p3"))) == "no_posting"
   })
 }
 
 test "an applicant's searches can be saved, replaced and removed, and outlast unsubscribing" {
   with_server(() => {
-    expect send("board", about("subscribe", "ann")) == ok
-    expect send("board", about("unsubscribe", "ann")) == ok
-    expect send("board", save_search("ann", "any", `{}`)) == ok
-    expect send("board", save_search("ann", "near", `{"words":"cook"}`)) == ok
-    expect send("board", save_search("ann", "near", `{"locations":["Leeds"],"min_pay":5}`)) == ok
-    expect send("board", `{"op":"remove_search","applicant":"ann","name":"any"}`) == ok
-    expect send("board", about("profile", "ann"))
+    expect send("board", requests.subscribe("ann")) == ok
+    expect send("board", requests.unsubscribe("ann")) == ok
+    expect send("board", requests.save_search("ann", "any", `{}`)) == ok
+    expect send("board", requests.save_search("ann", "near", `{"words":"cook"}`)) == ok
+    expect send("board", requests.save_search("ann", "near", `{"locations":["Leeds"],"min_pay":5}`))
+      == ok
+    expect send("board", requests.remove_search("ann", "any")) == ok
+    expect send("board", requests.profile("ann"))
       == `{"reply":"profile","is_subscribed":false,"searches":{"near":{"words":"","locations":["Leeds"],"min_pay":5}}}`
   })
 }
@@ -225,11 +125,11 @@ test "an applicant's searches can be saved, replaced and removed, and outlast un
 test "only subscribing adds an applicant" {
   with_server(() => {
     for request in [
-      save_search("ann", "any", `{}`),
-      `{"op":"remove_search","applicant":"ann","name":"any"}`,
-      about("unsubscribe", "ann"),
-      about("profile", "ann"),
-      about("history", "ann"),
+      requests.save_search("ann", "any", `{}`),
+      requests.remove_search("ann", "any"),
+      requests.unsubscribe("ann"),
+      requests.profile("ann"),
+      requests.history("ann"),
     ] {
       expect outcome(send("board", request)) == "no_applicant"
     }
@@ -239,30 +139,30 @@ test "only subscribing adds an applicant" {
 test "each applicant has room for ten searches" {
   with_server(() => {
     for applicant in ["ann", "anne"] {
-      expect send("board", about("subscribe", applicant)) == ok
+      expect send("board", requests.subscribe(applicant)) == ok
       for n in 0..10 {
-        expect send("board", save_search(applicant, "s{n}", `{}`)) == ok
+        expect send("board", requests.save_search(applicant, "s{n}", `{}`)) == ok
       }
     }
 
-    expect outcome(send("board", save_search("ann", "s10", `{}`))) == "too_many_searches"
-    expect send("board", save_search("ann", "s9", `{"words":"cook"}`)) == ok
+    expect outcome(send("board", requests.save_search("ann", "s10", `{}`))) == "too_many_searches"
+    expect send("board", requests.save_search("ann", "s9", `{"words":"cook"}`)) == ok
   })
 }
 
 test "an invalid request is told why, and the connection stays open" {
   with_server(() => {
-    expect send("board", posting("p 1", "Acme", "Baker"))
+    expect send("board", requests.post("p 1", "Acme", "Baker"))
       == `{"reply":"error","code":"invalid","message":"\"id\": must be 1 to 128 ASCII characters, with no spaces"}`
     for request in [
       `{"op":"dance"}`,
-      set_pay("p 1", 1),
+      requests.set_pay("p 1", 1),
       `{"op":"set_pay","id":"p1","pay":1.5}`,
       `{"op":"set_pay","id":"p1","pay":9223372036854775808}`,
       `{"op":"set_pay","id":"p1","salary":1}`,
-      merge_vacancies("p1", "p 2"),
-      merge_employers("Acme", "???"),
-      merge_employers("a".repeat(201), "Acme"),
+      requests.merge_vacancies("p1", "p 2"),
+      requests.merge_employers("Acme", "???"),
+      requests.merge_employers("a".repeat(201), "Acme"),
       `{"op":"post","id":"p1","employer":"A","title":"???","location":"C"}`,
       `{"op":"post","id":"p1"`,
       `{"op":"post","id":"p1","employer":"A","title":"B"}`,
@@ -272,7 +172,7 @@ test "an invalid request is told why, and the connection stays open" {
       expect outcome(send("board", request)) == "invalid"
     }
 
-    expect outcome(send("board", posting("p1", "Acme", "Baker"))) == "posted"
+    expect outcome(send("board", requests.post("p1", "Acme", "Baker"))) == "posted"
   })
 }
 
@@ -280,21 +180,21 @@ test "a line that isn't an object, or is too long, closes the connection" {
   with_server(() => {
     connect("stranger", "board")
     line: Text = each("HELLO", "\{" + " ".repeat(128 << 10))
-    reply = write_bytes("stranger", "{line}\n{posting("p1", "Acme", "Baker")}\n", 1s)
+    reply = write_bytes("stranger", "{line}\n{requests.post("p1", "Acme", "Baker")}\n", 1s)
     expect outcome(reply.bytes().utf8_lossy()) == "invalid"
     expect reply.is_closed()
-    expect outcome(send("board", posting("p1", "Acme", "Cook"))) == "posted"
+    expect outcome(send("board", requests.post("p1", "Acme", "Cook"))) == "posted"
   })
 }
 
 test "each reply leaves as soon as its request is done, though more were sent with it" {
   with_server(() => {
     applicants = ["ann", "bob", "cy"]
-    for applicant in applicants { add_baker(applicant) }
+    for applicant in applicants { add_applicant(applicant, for_bakers) }
     post("p1", "Acme", "Baker")
 
     set_disk_fault(:slow(1s))
-    var lines = "{next}\n".repeat(applicants.size)
+    var lines = "{requests.next}\n".repeat(applicants.size)
     for applicant in applicants {
       arrived = write_bytes("mailer", replace(edit lines, ""), 10s).bytes().utf8_lossy()
       expect arrived.lines().map(reply => handout_in(reply).applicant) == [applicant]
@@ -307,37 +207,37 @@ test "each reply leaves as soon as its request is done, though more were sent wi
 test "a vacancy comes once, whichever searches match it and however often it's posted" {
   with_server(() => {
     post("old", "Older", "Baker")
-    add_baker("ann")
-    expect send("board", save_search("ann", "local", `{"locations":["Leeds"]}`)) == ok
+    add_applicant("ann", for_bakers)
+    expect send("board", requests.save_search("ann", "local", `{"locations":["Leeds"]}`)) == ok
     post("p1", "Acme", "Baker")
     post("p2", "ACME", "baker")
 
-    handout = handout_in(send("mailer", next))
-    expect handout.applicant == "ann" and handout.ids() == ["p2"]
-    expect handout.items[0].searches == ["baking", "local"]
-    expect send("mailer", about_digest("confirm", handout.digest)) == ok
+    handout = handout_in(send("mailer", requests.next))
+    expect handout.applicant == "ann" and ids_in(handout) == ["p2"]
+    expect handout.items[0].searches == ["local", "s"]
+    confirm(handout.digest)
 
     post("p3", "Acme", "Baker!")
     move_clock(day)
-    expect send("mailer", next) == nothing_due
+    expect send("mailer", requests.next) == nothing_due
   })
 }
 
 test "a repost doesn't come again because its punctuation has changed" {
   with_server(() => {
-    add_baker("ann")
+    add_applicant("ann", for_bakers)
     post("p1", "Sainsbury's", "Baker")
     expect deliver() == ["p1"]
 
     post("p2", "Sainsburys", "Baker")
     move_clock(day)
-    expect send("mailer", next) == nothing_due
+    expect send("mailer", requests.next) == nothing_due
   })
 }
 
 test "an employer gets no more room by changing its punctuation" {
   with_server(() => {
-    add_baker("ann")
+    add_applicant("ann", for_bakers)
     for n, employer in ["Acme S.A.", "Acme SA", "Acme S.A"] { post("p{n}", employer, "Baker {n}") }
     expect deliver() == ["p2", "p1"]
   })
@@ -354,8 +254,8 @@ test "two single letters in a row are initials, and never two numbers" {
       ("Nurse I/II", "Nurse III", false),
       ("Grade 1.2", "Grade 12", false),
     )
-    expect send("board", posting("p1", "Acme", first)) == posted(1, is_repost: false)
-    expect send("board", posting("p2", "Acme", second))
+    expect send("board", requests.post("p1", "Acme", first)) == posted(1, is_repost: false)
+    expect send("board", requests.post("p2", "Acme", second))
       == posted(if are_one { 1 } else { 2 }, are_one)
     expect deliver() == if are_one { ["p2"] } else { ["p2", "p1"] }
   })
@@ -376,10 +276,10 @@ test "an employer or a place is the same with or without stops between its initi
 
 test "overflow waits for the next day, unless it closes first" {
   with_server(() => {
-    add_baker("ann")
+    add_applicant("ann", for_bakers)
     for n in 1..=5 { post("p{n}", "Acme", "Baker {n}") }
     expect deliver() == ["p5", "p4"]
-    expect send("mailer", next) == nothing_due
+    expect send("mailer", requests.next) == nothing_due
 
     close("p2")
     move_clock(day)
@@ -389,67 +289,67 @@ test "overflow waits for the next day, unless it closes first" {
 
 test "a digest that isn't confirmed is retried unchanged, whatever has happened since" {
   with_server(() => {
-    add_baker("ann")
+    add_applicant("ann", for_bakers)
     post("p1", "Acme", "Baker")
-    first = send("mailer", next)
-    expect handout_in(first).ids() == ["p1"]
+    first = send("mailer", requests.next)
+    expect ids_in(handout_in(first)) == ["p1"]
 
     close("p1")
     post("p2", "Bolt", "Baker")
-    expect send("board", `{"op":"remove_search","applicant":"ann","name":"baking"}`) == ok
+    expect send("board", requests.remove_search("ann", "s")) == ok
     move_clock(4m)
-    expect send("mailer", next) == nothing_due
+    expect send("mailer", requests.next) == nothing_due
     move_clock(1m)
-    expect send("mailer", next) == first
+    expect send("mailer", requests.next) == first
 
     restart_after_power_loss()
     move_clock(day * 3)
-    expect send("another mailer", next) == first
+    expect send("another mailer", requests.next) == first
   })
 }
 
 test "unsubscribing stops handouts, and subscribing again resumes them" {
   with_server(() => {
-    add_baker("ann")
+    add_applicant("ann", for_bakers)
     post("p1", "Acme", "Baker")
-    expect send("board", about("unsubscribe", "ann")) == ok
-    expect send("mailer", next) == nothing_due
+    expect send("board", requests.unsubscribe("ann")) == ok
+    expect send("mailer", requests.next) == nothing_due
 
-    expect send("board", about("subscribe", "ann")) == ok
-    first = send("mailer", next)
-    expect send("board", about("unsubscribe", "ann")) == ok
+    expect send("board", requests.subscribe("ann")) == ok
+    first = send("mailer", requests.next)
+    expect send("board", requests.unsubscribe("ann")) == ok
     move_clock(day)
-    expect send("mailer", next) == nothing_due
+    expect send("mailer", requests.next) == nothing_due
 
-    expect send("board", about("subscribe", "ann")) == ok
-    expect send("mailer", next) == first
-    expect handout_in(first).ids() == ["p1"]
+    expect send("board", requests.subscribe("ann")) == ok
+    expect send("mailer", requests.next) == first
+    expect ids_in(handout_in(first)) == ["p1"]
   })
 }
 
 test "a late second confirmation doesn't confirm the next digest" {
   with_server(() => {
-    add_baker("ann")
+    add_applicant("ann", for_bakers)
     for n in 1..=3 { post("p{n}", "Acme", "Baker {n}") }
-    confirmation = about_digest("confirm", handout_in(send("mailer", next)).digest)
+    confirmation = requests.confirm(handout_in(send("mailer", requests.next)).digest)
     expect send("mailer", confirmation) == ok
 
     move_clock(day)
-    second = send("mailer", next)
+    second = send("mailer", requests.next)
     expect send("mailer", confirmation) == ok
     move_clock(5m)
-    expect send("mailer", next) == second
-    expect handout_in(second).ids() == ["p1"]
-    expect outcome(send("mailer", about_digest("confirm", "made-up"))) == "no_digest"
+    expect send("mailer", requests.next) == second
+    expect ids_in(handout_in(second)) == ["p1"]
+    expect outcome(send("mailer", requests.confirm("made-up"))) == "no_digest"
   })
 }
 
 test "an applicant who had nothing to send stays due, and gets a match that comes later that day" {
   with_server(() => {
-    expect send("board", about("subscribe", "ann")) == ok
+    expect send("board", requests.subscribe("ann")) == ok
     search: Text = each(`{}`, `{"words":"head baker"}`, `{"locations":["Leeds"]}`)
-    expect send("board", save_search("ann", "s", search)) == ok
-    expect send("mailer", next) == nothing_due
+    expect send("board", requests.save_search("ann", "s", search)) == ok
+    expect send("mailer", requests.next) == nothing_due
     post("p1", "Acme", "Head Baker")
     expect deliver() == ["p1"]
   })
@@ -458,24 +358,24 @@ test "an applicant who had nothing to send stays due, and gets a match that come
 test "a search that's replaced keeps its starting point" {
   with_server(() => {
     post("old", "Acme", "Head Cook")
-    add_baker("ann")
+    add_applicant("ann", for_bakers)
     post("p1", "Acme", "Cook")
-    expect send("mailer", next) == nothing_due
-    expect send("board", save_search("ann", "baking", `{"words":"cook"}`)) == ok
+    expect send("mailer", requests.next) == nothing_due
+    expect send("board", requests.save_search("ann", "s", `{"words":"cook"}`)) == ok
     expect deliver() == ["p1"]
   })
 }
 
 test "a search can be removed twice, and has a new starting point if it's saved again" {
   with_server(() => {
-    add_applicant("ann", `{"words":"baker"}`)
+    add_applicant("ann", for_bakers)
     post("p1", "Acme", "Baker")
     for _ in 0..2 {
-      expect send("board", `{"op":"remove_search","applicant":"ann","name":"s"}`) == ok
+      expect send("board", requests.remove_search("ann", "s")) == ok
     }
 
-    expect send("board", save_search("ann", "s", `{"words":"baker"}`)) == ok
-    expect send("mailer", next) == nothing_due
+    expect send("board", requests.save_search("ann", "s", for_bakers)) == ok
+    expect send("mailer", requests.next) == nothing_due
     post("p2", "Acme", "Baker")
     expect deliver() == ["p2"]
   })
@@ -484,26 +384,24 @@ test "a search can be removed twice, and has a new starting point if it's saved 
 test "whoever subscribes again gets what was posted meanwhile and is still open, after a kill" {
   with_server(() => {
     add_applicant("ann", `{}`)
-    expect send("mailer", next) == nothing_due
-    expect send("board", about("unsubscribe", "ann")) == ok
+    expect send("mailer", requests.next) == nothing_due
+    expect send("board", requests.unsubscribe("ann")) == ok
     post("p1", "Acme", "Baker")
     post("p2", "Bolt", "Cook")
     close("p2")
-    expect send("mailer", next) == nothing_due
+    expect send("mailer", requests.next) == nothing_due
 
-    scenarios.kill()
-    start([])
-    reconnect()
-    expect send("board", about("subscribe", "ann")) == ok
+    restart_after_kill()
+    expect send("board", requests.subscribe("ann")) == ok
     expect deliver() == ["p1"]
   })
 }
 
 test "applicants who had nothing to send are served in the order that their matches came" {
   with_server(() => {
-    add_applicant("ann", `{"words":"baker"}`)
+    add_applicant("ann", for_bakers)
     add_applicant("zed", `{"words":"cook"}`)
-    expect send("mailer", next) == nothing_due
+    expect send("mailer", requests.next) == nothing_due
     move_clock(1m)
     post("p1", "Acme", "Cook")
     move_clock(1m)
@@ -516,68 +414,68 @@ test "applicants who had nothing to send are served in the order that their matc
 
 test "a mailer gets past more applicants with nothing to send than one change looks at" {
   with_server(() => {
-    idle = List.filled_by(450, n => about("subscribe", "idle-{n}") + "\n").join("")
+    idle = List.filled_by(450, n => requests.subscribe("idle-{n}") + "\n").join("")
     all_ok = "{ok}\n".repeat(450)
     replies = write_bytes_until("board", idle, 10s, reply => reply.bytes().size >= all_ok.size)
     expect replies.bytes() == all_ok
-    add_baker("zoe")
+    add_applicant("zoe", for_bakers)
     post("p1", "Acme", "Baker")
     expect deliver() == ["p1"]
-    expect send("mailer", next) == nothing_due
+    expect send("mailer", requests.next) == nothing_due
   })
 }
 
 test "a mailer can retry its digest at once, which keeps it from the others for longer" {
   with_server(() => {
-    add_baker("ann")
+    add_applicant("ann", for_bakers)
     post("p1", "Acme", "Baker")
-    first = send("mailer", next)
+    first = send("mailer", requests.next)
     move_clock(4m)
-    expect send("mailer", about_digest("retry", handout_in(first).digest)) == first
+    expect send("mailer", requests.retry(handout_in(first).digest)) == first
     move_clock(4m)
-    expect send("another mailer", next) == nothing_due
+    expect send("another mailer", requests.next) == nothing_due
   })
 }
 
 test "after unsubscribing, a digest can be confirmed but not retried" {
   with_server(() => {
-    add_baker("ann")
+    add_applicant("ann", for_bakers)
     post("p1", "Acme", "Baker")
-    id = handout_in(send("mailer", next)).digest
-    expect send("board", about("unsubscribe", "ann")) == ok
-    expect outcome(send("mailer", about_digest("retry", id))) == "unsubscribed"
-    expect send("mailer", about_digest("confirm", id)) == ok
+    id = handout_in(send("mailer", requests.next)).digest
+    expect send("board", requests.unsubscribe("ann")) == ok
+    expect outcome(send("mailer", requests.retry(id))) == "unsubscribed"
+    confirm(id)
 
-    expect send("board", about("subscribe", "ann")) == ok
-    expect outcome(send("mailer", about_digest("retry", id))) == "confirmed"
-    expect outcome(send("mailer", about_digest("retry", "made-up"))) == "no_digest"
+    expect send("board", requests.subscribe("ann")) == ok
+    expect outcome(send("mailer", requests.retry(id))) == "confirmed"
+    expect outcome(send("mailer", requests.retry("made-up"))) == "no_digest"
   })
 }
 
 test "setting the clock back doesn't bring a second digest for a day" {
   with_server(() => {
-    add_baker("ann")
+    add_applicant("ann", for_bakers)
     for n in 1..=3 { post("p{n}", "Acme", "Baker {n}") }
-    first = handout_in(send("mailer", next))
+    first = handout_in(send("mailer", requests.next))
     move_clock(-day)
-    expect send("mailer", about_digest("confirm", first.digest)) == ok
+    confirm(first.digest)
 
     move_clock(day)
-    expect send("mailer", next) == nothing_due
+    expect send("mailer", requests.next) == nothing_due
     move_clock(day)
     expect deliver() == ["p1"]
-    expect history("ann").ids() == ["p3", "p2", "p1"]
+    expect delivered_ids(history("ann")) == ["p3", "p2", "p1"]
   })
 }
 
 test "a digest that's confirmed days late uses up the day of its confirmation" {
   with_server(() => {
-    add_baker("ann")
+    add_applicant("ann", for_bakers)
     for n in 1..=3 { post("p{n}", "Acme", "Baker {n}") }
-    expect handout_in(send("mailer", next)).ids() == ["p3", "p2"]
+    expect ids_in(handout_in(send("mailer", requests.next))) == ["p3", "p2"]
     move_clock(day * 400)
     expect deliver() == ["p3", "p2"]
-    expect send("mailer", next) == nothing_due
+    expect send("mailer", requests.next) == nothing_due
     move_clock(day)
     expect deliver() == ["p1"]
   })
@@ -585,20 +483,19 @@ test "a digest that's confirmed days late uses up the day of its confirmation" {
 
 test "after a clock that ran ahead is put right, whoever was served, woken or added waits for it" {
   with_server(() => {
-    add_baker("served")
-    expect send("board", about("subscribe", "woken")) == ok
-    expect send("board", save_search("woken", "cooking", `{"words":"cook"}`)) == ok
-    expect send("mailer", next) == nothing_due
+    add_applicant("served", for_bakers)
+    add_applicant("woken", `{"words":"cook"}`)
+    expect send("mailer", requests.next) == nothing_due
 
     move_clock(day * 30)
     post("p1", "Acme", "Baker")
     expect deliver() == ["p1"]
-    add_baker("added")
+    add_applicant("added", for_bakers)
     post("p2", "Bolt", "Baker and Cook")
 
     move_clock(-day * 30)
     move_clock(day * 29)
-    expect send("mailer", next) == nothing_due
+    expect send("mailer", requests.next) == nothing_due
     move_clock(day * 2)
     for _ in 0..3 { expect deliver() == ["p2"] }
   })
@@ -606,12 +503,12 @@ test "after a clock that ran ahead is put right, whoever was served, woken or ad
 
 test "after a power failure, a repost is still known, and a new match still wakes its applicant" {
   with_server(() => {
-    add_baker("ann")
+    add_applicant("ann", for_bakers)
     post("p1", "Acme", "Baker")
     expect deliver() == ["p1"]
     close("p1")
     move_clock(day)
-    expect send("mailer", next) == nothing_due
+    expect send("mailer", requests.next) == nothing_due
 
     restart_after_power_loss()
     post("p2", "ACME", "Baker")
@@ -632,7 +529,7 @@ test "a location finds the ways of writing it" {
     ]
     (search, expected) = cases[each(0..cases.size)]
     add_applicant("ann", search)
-    expect send("mailer", next) == nothing_due
+    expect send("mailer", requests.next) == nothing_due
     for n, location in [
       "Remote (UK)",
       "Remote - UK",
@@ -651,13 +548,13 @@ test "sharing a place doesn't make a repost" {
   with_server(() => {
     add_applicant("ann", `{"locations":["Remote"]}`)
     for n, location in ["Remote (UK)", "Remote - UK", "Remote"] {
-      reply = send("board", posting("p{n + 1}", "Acme", "Baker", location))
+      reply = send("board", requests.post("p{n + 1}", "Acme", "Baker", location))
       expect json.try_decode<Reply>(reply) is some(:posted(posted)) and posted.is_repost == (n == 1)
     }
 
     expect deliver() == ["p3", "p2"]
     move_clock(day)
-    expect send("mailer", next) == nothing_due
+    expect send("mailer", requests.next) == nothing_due
   })
 }
 
@@ -670,7 +567,7 @@ test "a search finds children's and childrens by either, and is shown as it was 
     ]
     (words, expected) = cases[each(0..cases.size)]
     add_applicant("ann", json.object().put("words", words).finish())
-    expect send("mailer", next) == nothing_due
+    expect send("mailer", requests.next) == nothing_due
     for n, title in [
       "Children's Nurse", "CHILDREN’S NURSE", "Childrens Nurse", "Nurse for Children",
     ] {
@@ -678,7 +575,7 @@ test "a search finds children's and childrens by either, and is shown as it was 
     }
 
     expect deliver() == expected
-    expect send("board", about("profile", "ann")).contains("\"words\":\"{words}\"")
+    expect send("board", requests.profile("ann")).contains("\"words\":\"{words}\"")
   })
 }
 
@@ -698,46 +595,19 @@ test "a title with children's ranks as one with childrens" {
 
 // ## Merges
 
-fn merge_vacancies(id: Str, other: Str) -> Text {
-  json.object().put("op", "merge_vacancies").put("id", id).put("other", other).finish()
-}
-
-fn merge_employers(employer: Str, other: Str) -> Text {
-  json.object().put("op", "merge_employers").put("employer", employer).put("other", other).finish()
-}
-
-fn merged(vacancy: Int) -> Text {
-  json.object().put("reply", "merged").put("vacancy", vacancy).finish()
-}
-
-fn posted(vacancy: Int, is_repost: Bool) -> Text {
-  json.object().put("reply", "posted").put("vacancy", vacancy).put("is_repost", is_repost).finish()
-}
-
-fn paying(pay: Int, request: Str) -> Text { request.trim_suffix("}") + `,"pay":` + "{pay}}" }
-
-fn with_reference(reference: Str, request: Str) -> Text {
-  request.trim_suffix("}") + `,"reference":"` + reference + `"}`
-}
-
-fn expect_nothing_tomorrow() {
-  move_clock(day)
-  expect send("mailer", next) == nothing_due
-}
-
 test "an employer's postings with one reference are one vacancy, whatever their wording" {
   with_server(() => {
     add_applicant("ann", `{}`)
-    first = posting("p1", "Acme", "Senior Baker")
+    first = requests.post("p1", "Acme", "Senior Baker")
     expect send("board", with_reference("R1", first)) == posted(1, is_repost: false)
-    handout = handout_in(send("mailer", next))
-    expect handout.ids() == ["p1"] and handout.items[0].posting.reference == "R1"
-    expect send("mailer", about_digest("confirm", handout.digest)) == ok
+    handout = handout_in(send("mailer", requests.next))
+    expect ids_in(handout) == ["p1"] and handout.items[0].posting.reference == "R1"
+    confirm(handout.digest)
 
     for (reference, request, reply) in [
-      ("R1", posting("p2", "Acme", "URGENT: Sr. Baker", "York"), posted(1, is_repost: true)),
-      ("R1", posting("p3", "Bolt", "Cook"), posted(3, is_repost: false)),
-      ("r1", posting("p4", "Acme", "Driver"), posted(4, is_repost: false)),
+      ("R1", requests.post("p2", "Acme", "URGENT: Sr. Baker", "York"), posted(1, is_repost: true)),
+      ("R1", requests.post("p3", "Bolt", "Cook"), posted(3, is_repost: false)),
+      ("r1", requests.post("p4", "Acme", "Driver"), posted(4, is_repost: false)),
     ] {
       expect send("board", with_reference(reference, request)) == reply
     }
@@ -761,7 +631,7 @@ test "a posting with one vacancy's reference and another's wording merges them" 
       ("p1", "Baker", "R1", posted(1, is_repost: false)),
       ("p4", "Pastry Chef", "R2", posted(1, is_repost: true)),
     ] {
-      expect send("board", with_reference(reference, posting(id, "Acme", title))) == reply
+      expect send("board", with_reference(reference, requests.post(id, "Acme", title))) == reply
     }
 
     expect deliver() == ["p4"]
@@ -776,19 +646,19 @@ test "merged vacancies are one, with the lowest number, for whoever was given an
     close("p1")
 
     add_applicant("bob", `{}`)
-    expect send("board", paying(30_000, posting("p2", "Hays", "Bakery Operative")))
+    expect send("board", paying(30_000, requests.post("p2", "Hays", "Bakery Operative")))
       == posted(2, is_repost: false)
     post("p3", "Reed", "Night Baker")
-    expect send("board", merge_vacancies("p3", "p2")) == merged(2)
+    expect send("board", requests.merge_vacancies("p3", "p2")) == merged(2)
     for (id, other) in [("p3", "p1"), ("p3", "p1"), ("p2", "p2")] {
-      expect send("board", merge_vacancies(id, other)) == merged(1)
+      expect send("board", requests.merge_vacancies(id, other)) == merged(1)
     }
 
-    expect send("board", posting("p4", "Reed", "Night Baker")) == posted(1, is_repost: true)
-    expect deliver() == ["p2"] and history("bob").ids() == ["p2"]
+    expect send("board", requests.post("p4", "Reed", "Night Baker")) == posted(1, is_repost: true)
+    expect deliver() == ["p2"] and delivered_ids(history("bob")) == ["p2"]
     expect_nothing_tomorrow()
     for (id, other) in [("p1", "p9"), ("p9", "p1"), ("p9", "p9")] {
-      expect outcome(send("board", merge_vacancies(id, other))) == "no_posting"
+      expect outcome(send("board", requests.merge_vacancies(id, other))) == "no_posting"
     }
   })
 }
@@ -800,15 +670,15 @@ test "a held digest counts in a merge and stays as it is, though it now shows a 
     close("p1")
     post("p2", "Bolt", "Cook")
     post("p3", "Cole", "Chef")
-    held = send("mailer", next)
-    expect send("board", merge_vacancies("p2", "p3")) == merged(2)
-    expect send("board", merge_vacancies("p3", "p1")) == merged(1)
+    held = send("mailer", requests.next)
+    expect send("board", requests.merge_vacancies("p2", "p3")) == merged(2)
+    expect send("board", requests.merge_vacancies("p3", "p1")) == merged(1)
     post("p4", "Acme", "Baker")
 
     restart_after_power_loss()
-    expect send("mailer", about_digest("retry", handout_in(held).digest)) == held
-    expect send("mailer", about_digest("confirm", handout_in(held).digest)) == ok
-    expect history("ann").ids() == ["p3", "p2"]
+    expect send("mailer", requests.retry(handout_in(held).digest)) == held
+    confirm(handout_in(held).digest)
+    expect delivered_ids(history("ann")) == ["p3", "p2"]
     expect_nothing_tomorrow()
   })
 }
@@ -819,15 +689,15 @@ test "a vacancy with two employers takes a place from just the one whose posting
     (agency_pay, other, expected) = cases[each(0..cases.size)]
     add_applicant("ann", `{}`)
     for request in [
-      paying(50, posting("p1", "Acme", "Baker")),
-      paying(40, posting("p2", "Acme", "Cook")),
-      paying(30, posting("p3", "Acme", "Driver")),
-      paying(agency_pay, posting("p4", "Hays", "Chef")),
+      paying(50, requests.post("p1", "Acme", "Baker")),
+      paying(40, requests.post("p2", "Acme", "Cook")),
+      paying(30, requests.post("p3", "Acme", "Driver")),
+      paying(agency_pay, requests.post("p4", "Hays", "Chef")),
     ] {
       expect outcome(send("board", request)) == "posted"
     }
 
-    expect send("board", merge_vacancies("p4", "p{other}")) == merged(other)
+    expect send("board", requests.merge_vacancies("p4", "p{other}")) == merged(other)
     expect deliver() == expected
     expect_nothing_tomorrow()
   })
@@ -847,21 +717,21 @@ test "a merged employer's names share its places and its reposts, but not their 
       ("Acme", "acme limited"),
       ("Acme Group", "Acme"),
     ] {
-      expect send("board", merge_employers(employer, other)) == ok
+      expect send("board", requests.merge_employers(employer, other)) == ok
     }
 
     // Bob is served first, since he has been due for longer.
     move_clock(day)
     expect deliver() == ["p4", "p3"]
-    handout = handout_in(send("mailer", next))
-    expect handout.applicant == "ann" and handout.ids() == ["p5", "p4"]
+    handout = handout_in(send("mailer", requests.next))
+    expect handout.applicant == "ann" and ids_in(handout) == ["p5", "p4"]
     expect handout.items.map(item => item.posting.employer) == ["Acme", "Acme Limited"]
-    expect send("mailer", about_digest("confirm", handout.digest)) == ok
+    confirm(handout.digest)
 
     move_clock(day)
     expect deliver() == ["p3"]
-    expect deliver() == ["p2"] and history("bob").ids() == ["p4", "p3", "p2"]
-    expect send("board", posting("p6", "Acme Group", "Baker")) == posted(1, is_repost: true)
+    expect deliver() == ["p2"] and delivered_ids(history("bob")) == ["p4", "p3", "p2"]
+    expect send("board", requests.post("p6", "Acme Group", "Baker")) == posted(1, is_repost: true)
     expect_nothing_tomorrow()
   })
 }
@@ -870,24 +740,15 @@ test "merging what's already one saves nothing, so it works on a full disk" {
   with_server(() => {
     post("p1", "Acme", "Baker")
     post("p2", "Acme Ltd", "Baker")
-    expect send("board", merge_employers("Acme", "Acme Ltd")) == ok
+    expect send("board", requests.merge_employers("Acme", "Acme Ltd")) == ok
     set_disk_fault(:full)
-    expect send("board", merge_employers("Acme Ltd", "ACME")) == ok
-    expect send("board", merge_employers("Bolt", "Bolt")) == ok
-    expect send("board", merge_vacancies("p2", "p1")) == merged(1)
+    expect send("board", requests.merge_employers("Acme Ltd", "ACME")) == ok
+    expect send("board", requests.merge_employers("Bolt", "Bolt")) == ok
+    expect send("board", requests.merge_vacancies("p2", "p1")) == merged(1)
   })
 }
 
 // ## Changes of pay
-
-fn set_pay(id: Str, pay: Int?) -> Text {
-  request = json.object().put("op", "set_pay").put("id", id).finish()
-  if pay is some(amount) { paying(amount, request) } else { request }
-}
-
-fn post_paying(pay: Int, id: Str, employer: Str, title: Str) {
-  expect outcome(send("board", paying(pay, posting(id, employer, title)))) == "posted"
-}
 
 // Ann wants anything, and Bob at least 30000.
 fn with_ann_and_bob(scenario: fn()) {
@@ -898,24 +759,13 @@ fn with_ann_and_bob(scenario: fn()) {
   })
 }
 
-fn Handout.pays(self) -> List<(Text, Int?)> {
-  @items.map(item => (item.posting.id, item.posting.pay))
-}
-
-// Takes the next digest, checks its applicant and its postings' ids and pay, and confirms it.
-fn expect_digest(applicant: Str, pays: List<(Text, Int?)>) {
-  handout = handout_in(send("mailer", next))
-  expect handout.applicant == applicant and handout.pays() == pays
-  expect send("mailer", about_digest("confirm", handout.digest)) == ok
-}
-
 test "a corrected pay reaches whoever it now matches, and nobody who was given the posting" {
   with_ann_and_bob(() => {
     post_paying(3_200, "p1", "Acme", "Baker")
     expect_digest("ann", [("p1", 3_200)])
-    expect send("mailer", next) == nothing_due
+    expect send("mailer", requests.next) == nothing_due
 
-    for _ in 0..2 { expect send("board", set_pay("p1", 32_000)) == ok }
+    for _ in 0..2 { expect send("board", requests.set_pay("p1", 32_000)) == ok }
     expect_digest("bob", [("p1", 32_000)])
     expect_nothing_tomorrow()
   })
@@ -926,12 +776,10 @@ test "a posting is matched, ranked and shown with its new pay, or with none, aft
     post_paying(40_000, "p1", "Acme", "Baker")
     post_paying(35_000, "p2", "Bolt", "Cook")
     post_paying(50_000, "p3", "Cole", "Chef")
-    expect send("board", set_pay("p1", 35_000)) == ok
-    expect send("board", set_pay("p3", none)) == ok
+    expect send("board", requests.set_pay("p1", 35_000)) == ok
+    expect send("board", requests.set_pay("p3", none)) == ok
 
-    scenarios.kill()
-    start([])
-    reconnect()
+    restart_after_kill()
     expect_digest("ann", [("p2", 35_000), ("p1", 35_000), ("p3", none)])
     expect_digest("bob", [("p2", 35_000), ("p1", 35_000)])
   })
@@ -942,8 +790,8 @@ test "a pay of null is no pay, and a pay of 0 meets a minimum of 0" {
     add_applicant("ann", `{"min_pay":0}`)
     post_paying(100, "p1", "Acme", "Baker")
     expect send("board", `{"op":"set_pay","id":"p1","pay":null}`) == ok
-    expect send("mailer", next) == nothing_due
-    expect send("board", set_pay("p1", 0)) == ok
+    expect send("mailer", requests.next) == nothing_due
+    expect send("board", requests.set_pay("p1", 0)) == ok
     expect_digest("ann", [("p1", 0)])
   })
 }
@@ -952,23 +800,23 @@ test "a change of pay isn't an arrival, so a later search doesn't see the postin
   with_ann_and_bob(() => {
     post("p1", "Acme", "Baker")
     add_applicant("cy", `{}`)
-    expect send("board", set_pay("p1", 30_000)) == ok
+    expect send("board", requests.set_pay("p1", 30_000)) == ok
     for applicant in ["ann", "bob"] { expect_digest(applicant, [("p1", 30_000)]) }
-    expect send("mailer", next) == nothing_due
-    expect send("board", posting("p2", "Bolt", "Cook")) == posted(2, is_repost: false)
+    expect send("mailer", requests.next) == nothing_due
+    expect send("board", requests.post("p2", "Bolt", "Cook")) == posted(2, is_repost: false)
   })
 }
 
 test "a posting can be sent again with its first pay or its current one, which changes nothing" {
   with_ann_and_bob(() => {
-    baker = posting("p1", "Acme", "Baker")
+    baker = requests.post("p1", "Acme", "Baker")
     post_paying(100, "p1", "Acme", "Baker")
-    for pay in [200, 300] { expect send("board", set_pay("p1", pay)) == ok }
+    for pay in [200, 300] { expect send("board", requests.set_pay("p1", pay)) == ok }
     for pay in [300, 100] {
       expect send("board", paying(pay, baker)) == posted(1, is_repost: false)
     }
 
-    for request in [paying(200, baker), baker, paying(300, posting("p1", "Acme", "Cook"))] {
+    for request in [paying(200, baker), baker, paying(300, requests.post("p1", "Acme", "Cook"))] {
       expect outcome(send("board", request)) == "conflict"
     }
 
@@ -980,14 +828,14 @@ test "a closed posting's pay can be set, and it stays closed" {
   with_ann_and_bob(() => {
     post_paying(3_200, "p1", "Acme", "Baker")
     close("p1")
-    expect send("board", set_pay("p1", 32_000)) == ok
-    expect send("mailer", next) == nothing_due
+    expect send("board", requests.set_pay("p1", 32_000)) == ok
+    expect send("mailer", requests.next) == nothing_due
     post_paying(32_000, "p1", "Acme", "Baker")
-    expect send("mailer", next) == nothing_due
+    expect send("mailer", requests.next) == nothing_due
 
-    expect outcome(send("board", set_pay("p9", 32_000))) == "no_posting"
-    expect outcome(send("board", set_pay("p1", -1))) == "invalid"
-    expect outcome(send("mailer", set_pay("p1", 32_000))) == "forbidden"
+    expect outcome(send("board", requests.set_pay("p9", 32_000))) == "no_posting"
+    expect outcome(send("board", requests.set_pay("p1", -1))) == "invalid"
+    expect outcome(send("mailer", requests.set_pay("p1", 32_000))) == "forbidden"
   })
 }
 
@@ -995,11 +843,11 @@ test "a vacancy's other postings keep their own pay, and a raise doesn't send it
   with_ann_and_bob(() => {
     post_paying(31_000, "p1", "Acme", "Baker")
     post_paying(33_000, "p2", "Hays", "Bakery Operative")
-    expect send("board", merge_vacancies("p2", "p1")) == merged(1)
-    expect send("board", set_pay("p2", 29_000)) == ok
+    expect send("board", requests.merge_vacancies("p2", "p1")) == merged(1)
+    expect send("board", requests.set_pay("p2", 29_000)) == ok
     for applicant in ["ann", "bob"] { expect_digest(applicant, [("p1", 31_000)]) }
 
-    expect send("board", set_pay("p2", 40_000)) == ok
+    expect send("board", requests.set_pay("p2", 40_000)) == ok
     expect_nothing_tomorrow()
   })
 }
@@ -1007,18 +855,18 @@ test "a vacancy's other postings keep their own pay, and a raise doesn't send it
 test "a held digest keeps the pay that it was built with, even if the posting no longer matches" {
   with_ann_and_bob(() => {
     post("p1", "Acme", "Baker")
-    anns = send("mailer", next)
-    expect send("board", set_pay("p1", 32_000)) == ok
-    bobs = send("mailer", next)
-    expect handout_in(anns).pays() == [("p1", none)]
-    expect handout_in(bobs).pays() == [("p1", 32_000)]
+    anns = send("mailer", requests.next)
+    expect send("board", requests.set_pay("p1", 32_000)) == ok
+    bobs = send("mailer", requests.next)
+    expect pays_in(handout_in(anns)) == [("p1", none)]
+    expect pays_in(handout_in(bobs)) == [("p1", 32_000)]
 
-    expect send("board", set_pay("p1", 100)) == ok
+    expect send("board", requests.set_pay("p1", 100)) == ok
     restart_after_power_loss()
     move_clock(5m)
     for held in [anns, bobs] {
-      expect send("mailer", next) == held
-      expect send("mailer", about_digest("retry", handout_in(held).digest)) == held
+      expect send("mailer", requests.next) == held
+      expect send("mailer", requests.retry(handout_in(held).digest)) == held
     }
   })
 }
@@ -1027,16 +875,16 @@ test "repeating a pay or a posting saves nothing, so it works on a full disk" {
   with_ann_and_bob(() => {
     post_paying(100, "p1", "Acme", "Baker")
     post_paying(100, "p2", "Bolt", "Cook")
-    expect send("board", set_pay("p2", none)) == ok
+    expect send("board", requests.set_pay("p2", none)) == ok
     expect_digest("ann", [("p1", 100), ("p2", none)])
     expect_nothing_tomorrow()
 
     set_disk_fault(:full)
-    expect send("board", set_pay("p1", 100)) == ok
-    expect send("board", set_pay("p2", none)) == ok
+    expect send("board", requests.set_pay("p1", 100)) == ok
+    expect send("board", requests.set_pay("p2", none)) == ok
     post("p2", "Bolt", "Cook")
     post_paying(100, "p2", "Bolt", "Cook")
-    expect outcome(send("board", set_pay("p1", 200))) == "unavailable"
+    expect outcome(send("board", requests.set_pay("p1", 200))) == "unavailable"
   })
 }
 
@@ -1044,22 +892,22 @@ test "repeating a pay or a posting saves nothing, so it works on a full disk" {
 
 test "an applicant's history has just their own confirmed digests" {
   with_server(() => {
-    add_baker("ann")
-    add_baker("anne")
+    add_applicant("ann", for_bakers)
+    add_applicant("anne", for_bakers)
     post("p1", "Acme", "Baker")
     post("p2", "Bolt", "Baker")
     expect deliver() == ["p2", "p1"]
-    expect handout_in(send("mailer", next)).applicant == "anne"
+    expect handout_in(send("mailer", requests.next)).applicant == "anne"
     close("p1")
 
-    expect history("ann").ids() == ["p2", "p1"]
+    expect delivered_ids(history("ann")) == ["p2", "p1"]
     expect history("anne") == History { digests: [], has_more: false }
   })
 }
 
 test "a history comes 100 digests at a time" {
   with_server(() => {
-    add_baker("ann")
+    add_applicant("ann", for_bakers)
     for n in 1..=101 {
       post("p{n}", "Acme", "Baker {n}")
       expect deliver() == ["p{n}"]
@@ -1068,9 +916,9 @@ test "a history comes 100 digests at a time" {
     }
 
     first = history("ann")
-    expect first.ids() == List.filled_by(100, i => "p{i + 1}")
+    expect delivered_ids(first) == List.filled_by(100, i => "p{i + 1}")
     rest = history("ann", after: first.digests[99].digest)
-    expect rest.ids() == ["p101"] and not rest.has_more
+    expect delivered_ids(rest) == ["p101"] and not rest.has_more
   })
 }
 
@@ -1082,27 +930,26 @@ test "a history can start after a held digest, and has that only once it's confi
     first = copy history("ann").digests[0].digest
 
     move_clock(day)
-    second = handout_in(send("mailer", next))
-    expect second.ids() == ["p1"]
+    second = handout_in(send("mailer", requests.next))
+    expect ids_in(second) == ["p1"]
     for after in [first, second.digest] {
       expect history("ann", after) == History { digests: [], has_more: false }
     }
 
-    expect send("mailer", about_digest("confirm", second.digest)) == ok
+    confirm(second.digest)
     expect history("ann", after: first).digests.map(sent => sent.digest) == [second.digest]
   })
 }
 
 test "a history can't start after a digest that isn't the applicant's" {
   with_server(() => {
-    add_baker("ann")
-    add_baker("bob")
+    add_applicant("ann", for_bakers)
+    add_applicant("bob", for_bakers)
     post("p1", "Acme", "Baker")
     expect deliver() == ["p1"]
-    bobs = handout_in(send("mailer", next)).digest
+    bobs = handout_in(send("mailer", requests.next)).digest
     for after in ["made-up", "0", bobs] {
-      request = json.object().put("op", "history").put("applicant", "ann").put("after", after)
-      expect outcome(send("board", request.finish())) == "no_digest"
+      expect outcome(send("board", requests.history("ann", after))) == "no_digest"
     }
   })
 }
@@ -1111,73 +958,76 @@ test "a history can't start after a digest that isn't the applicant's" {
 
 test "two mailers that call at once get different applicants' digests" {
   with_server(() => {
-    for applicant in ["ann", "bob"] { add_baker(applicant) }
+    for applicant in ["ann", "bob"] { add_applicant(applicant, for_bakers) }
     post("p1", "Acme", "Baker")
-    replies = simulate(only: [], () => tasks.map(mailers, mailer => send(mailer, next)))
+    replies = simulate(only: [], () => tasks.map(mailers, mailer => send(mailer, requests.next)))
     expect replies.map(reply => handout_in(reply).applicant).sorted() == ["ann", "bob"]
   })
 }
 
 test "when two mailers race each other and a close, just one digest is built" {
   with_server(() => {
-    add_baker("ann")
+    add_applicant("ann", for_bakers)
     post("p1", "Acme", "Baker")
     post("p2", "Bolt", "Baker")
     (replies, _) = simulate(
       only: [],
-      () => tasks.all(() => tasks.map(mailers, mailer => send(mailer, next)), () => close("p2")),
+      () => tasks.all(
+        () => tasks.map(mailers, mailer => send(mailer, requests.next)),
+        () => close("p2"),
+      ),
     )
 
     expect replies.count(reply => reply == nothing_due) == 1
     reply = replies.first_where(reply => reply != nothing_due) else panic("no digest")
-    expect handout_in(reply).ids()[..] is ["p2", "p1"] | ["p1"]
+    expect ids_in(handout_in(reply))[..] is ["p2", "p1"] | ["p1"]
     move_clock(5m)
-    expect send("mailer", next) == reply
+    expect send("mailer", requests.next) == reply
   })
 }
 
 test "a posting that arrives while a mailer finds nothing isn't missed" {
   with_server(() => {
-    add_baker("ann")
+    add_applicant("ann", for_bakers)
     (first, _) = simulate(
       only: [],
-      () => tasks.all(() => send("mailer", next), () => post("p1", "Acme", "Baker")),
+      () => tasks.all(() => send("mailer", requests.next), () => post("p1", "Acme", "Baker")),
     )
-    second = send("mailer", next)
-    expect handout_in(if first == nothing_due { second } else { first }).ids() == ["p1"]
+    second = send("mailer", requests.next)
+    expect ids_in(handout_in(if first == nothing_due { second } else { first })) == ["p1"]
   })
 }
 
 test "an unsubscribe that races a confirmation isn't undone" {
   with_server(() => {
-    add_baker("ann")
+    add_applicant("ann", for_bakers)
     for n in 1..=3 { post("p{n}", "Acme", "Baker {n}") }
-    id = handout_in(send("mailer", next)).digest
+    id = handout_in(send("mailer", requests.next)).digest
     replies = simulate(
       only: [],
       () => tasks.all(
-        () => send("mailer", about_digest("confirm", id)),
-        () => send("board", about("unsubscribe", "ann")),
+        () => send("mailer", requests.confirm(id)),
+        () => send("board", requests.unsubscribe("ann")),
       ),
     )
 
     expect replies.0 == ok and replies.1 == ok
     move_clock(day)
-    expect send("mailer", next) == nothing_due
+    expect send("mailer", requests.next) == nothing_due
   })
 }
 
 test "a merge that races a mailer and a repost either comes before the digest or leaves it whole" {
   with_server(() => {
-    add_baker("ann")
+    add_applicant("ann", for_bakers)
     post("p1", "Acme", "Baker")
     post("p2", "Hays", "Night Baker")
     connect("another board", "board")
     (merge, repost, given) = simulate(
       only: [],
       () => tasks.all(
-        () => send("board", merge_vacancies("p1", "p2")),
-        () => send("another board", posting("p3", "Acme", "Baker")),
+        () => send("board", requests.merge_vacancies("p1", "p2")),
+        () => send("another board", requests.post("p3", "Acme", "Baker")),
         () => deliver(),
       ),
     )
@@ -1196,16 +1046,16 @@ test "a raise that races a mailer and a resent posting is delivered once, and is
     (first, raise, resent) = simulate(
       only: [],
       () => tasks.all(
-        () => send("mailer", next),
-        () => send("board", set_pay("p1", 32_000)),
-        () => send("another board", paying(3_200, posting("p1", "Acme", "Baker"))),
+        () => send("mailer", requests.next),
+        () => send("board", requests.set_pay("p1", 32_000)),
+        () => send("another board", paying(3_200, requests.post("p1", "Acme", "Baker"))),
       ),
     )
 
     expect raise == ok and resent == posted(1, is_repost: false)
-    handout = handout_in(if first == nothing_due { send("mailer", next) } else { first })
-    expect handout.pays() == [("p1", 32_000)]
-    expect send("mailer", about_digest("confirm", handout.digest)) == ok
+    handout = handout_in(if first == nothing_due { send("mailer", requests.next) } else { first })
+    expect pays_in(handout) == [("p1", 32_000)]
+    confirm(handout.digest)
     expect_nothing_tomorrow()
   })
 }
@@ -1216,16 +1066,16 @@ test "a raise that races a mailer and a resent posting is delivered once, and is
 
 test "whatever fails during a handout, the retry is the same digest, and nothing is lost" {
   with_server(() => {
-    add_baker("ann")
+    add_applicant("ann", for_bakers)
     for n in 1..=3 { post("p{n}", "Acme", "Baker {n}") }
-    first = simulate(() => send("mailer", next))
+    first = simulate(() => send("mailer", requests.next))
 
     reconnect()
     move_clock(5m)
-    second = send("mailer", next)
+    second = send("mailer", requests.next)
     if outcome(first) == "digest" { expect second == first }
-    expect handout_in(second).ids() == ["p3", "p2"]
-    expect send("mailer", about_digest("confirm", handout_in(second).digest)) == ok
+    expect ids_in(handout_in(second)) == ["p3", "p2"]
+    confirm(handout_in(second).digest)
 
     restart_after_power_loss()
     move_clock(day)
@@ -1235,43 +1085,43 @@ test "whatever fails during a handout, the retry is the same digest, and nothing
 
 test "whatever fails during a confirmation, the digest is either remembered or retried" {
   with_server(() => {
-    add_baker("ann")
+    add_applicant("ann", for_bakers)
     post("p1", "Acme", "Baker")
-    first = send("mailer", next)
-    reply = simulate(() => send("mailer", about_digest("confirm", handout_in(first).digest)))
+    first = send("mailer", requests.next)
+    reply = simulate(() => send("mailer", requests.confirm(handout_in(first).digest)))
 
     reconnect()
     scenarios.wait(10s)  // A confirmation that lost its connection may still be on its way to disk.
     move_clock(day)
-    was_saved = history("ann").ids() == ["p1"]
+    was_saved = delivered_ids(history("ann")) == ["p1"]
     if reply == ok { expect was_saved }
     if outcome(reply) == "unavailable" { expect not was_saved }
-    expect send("mailer", next) == if was_saved { nothing_due } else { first }
+    expect send("mailer", requests.next) == if was_saved { nothing_due } else { first }
   })
 }
 
 test "whatever fails, a close or an unsubscribe that was acknowledged holds" {
   with_server(() => {
-    add_baker("ann")
+    add_applicant("ann", for_bakers)
     post("p1", "Acme", "Baker")
-    request: Text = each(about("unsubscribe", "ann"), `{"op":"close","id":"p1"}`)
+    request: Text = each(requests.unsubscribe("ann"), requests.close("p1"))
     reply = simulate(() => send("board", request))
 
     reconnect()
     if reply != ok { expect send("board", request) == ok }
     restart_after_power_loss()
-    expect send("mailer", next) == nothing_due
+    expect send("mailer", requests.next) == nothing_due
   })
 }
 
 test "whatever fails, a request that was acknowledged brings its digest" {
   with_server(() => {
-    add_baker("ann")
+    add_applicant("ann", for_bakers)
     post("p1", "Acme", "Cook")
-    expect send("mailer", next) == nothing_due
+    expect send("mailer", requests.next) == nothing_due
     (request, expected) = each(
-      (posting("p2", "Acme", "Baker"), "p2"),
-      (save_search("ann", "baking", `{"words":"cook"}`), "p1"),
+      (requests.post("p2", "Acme", "Baker"), "p2"),
+      (requests.save_search("ann", "s", `{"words":"cook"}`), "p1"),
     )
     reply = simulate(() => send("board", request))
 
@@ -1288,16 +1138,16 @@ test "whatever fails, a request that was acknowledged brings its digest" {
 test "whatever fails, a merge happens wholly or not at all" {
   with_server(() => {
     adverts = [
-      with_reference("R1", posting("p1", "Acme", "Baker")),
-      posting("p2", "Acme", "Cook"),
-      with_reference("R1", posting("p3", "Acme Ltd", "Head Baker")),
-      posting("p4", "Acme Ltd", "Cook"),
+      with_reference("R1", requests.post("p1", "Acme", "Baker")),
+      requests.post("p2", "Acme", "Cook"),
+      with_reference("R1", requests.post("p3", "Acme Ltd", "Head Baker")),
+      requests.post("p4", "Acme Ltd", "Cook"),
     ]
     for request in adverts { expect outcome(send("board", request)) == "posted" }
 
     (merge, whole) = each(
-      (merge_employers("Acme", "Acme Ltd"), [1, 2, 1, 2]),
-      (merge_vacancies("p4", "p1"), [1, 2, 3, 1]),
+      (requests.merge_employers("Acme", "Acme Ltd"), [1, 2, 1, 2]),
+      (requests.merge_vacancies("p4", "p1"), [1, 2, 3, 1]),
     )
     reply = simulate(() => send("board", merge))
 
@@ -1320,25 +1170,26 @@ test "whatever fails, a change of pay and the match that it brings are saved tog
   with_server(() => {
     add_applicant("bob", `{"min_pay":30000}`)
     post_paying(3_200, "p1", "Acme", "Baker")
-    expect send("mailer", next) == nothing_due
-    reply = simulate(() => send("board", set_pay("p1", 32_000)))
+    expect send("mailer", requests.next) == nothing_due
+    reply = simulate(() => send("board", requests.set_pay("p1", 32_000)))
 
     scenarios.wait(10s)  // A change that lost its connection may still be on its way to disk.
     restart_after_power_loss()
-    was_saved = outcome(send("board", paying(32_000, posting("p1", "Acme", "Baker")))) == "posted"
+    was_saved =
+      outcome(send("board", paying(32_000, requests.post("p1", "Acme", "Baker")))) == "posted"
     if reply == ok { expect was_saved }
     if outcome(reply) == "unavailable" { expect not was_saved }
     if was_saved { expect_digest("bob", [("p1", 32_000)]) }
-    expect send("mailer", next) == nothing_due
+    expect send("mailer", requests.next) == nothing_due
   })
 }
 
 test "a digest that can't be saved isn't handed out" {
   with_server(() => {
-    add_baker("ann")
+    add_applicant("ann", for_bakers)
     post("p1", "Acme", "Baker")
     set_disk_fault(:full)
-    expect outcome(send("mailer", next)) == "unavailable"
+    expect outcome(send("mailer", requests.next)) == "unavailable"
     set_disk_fault(:ok)
     expect deliver() == ["p1"]
   })
@@ -1346,16 +1197,16 @@ test "a digest that can't be saved isn't handed out" {
 
 test "a new digest waits out a short lack of memory, and a held one needs none" {
   with_server(() => {
-    for applicant in ["ann", "bob"] { add_baker(applicant) }
+    for applicant in ["ann", "bob"] { add_applicant(applicant, for_bakers) }
     post("p1", "Acme", "Baker")
-    anns = send("mailer", next)
+    anns = send("mailer", requests.next)
 
     runtime.simulate_memory_shortage(true)
-    expect send("mailer", about_digest("retry", handout_in(anns).digest)) == anns
-    expect send("mailer", about_digest("confirm", handout_in(anns).digest)) == ok
-    expect outcome(send("mailer", next)) == "unavailable"
+    expect send("mailer", requests.retry(handout_in(anns).digest)) == anns
+    confirm(handout_in(anns).digest)
+    expect outcome(send("mailer", requests.next)) == "unavailable"
 
-    expect write_bytes("mailer", "{next}\n", 1s).bytes().is_empty()
+    expect write_bytes("mailer", "{requests.next}\n", 1s).bytes().is_empty()
     runtime.simulate_memory_shortage(false)
     expect handout_in(write_bytes("mailer", "", 10s).bytes().utf8_lossy()).applicant == "bob"
   })
@@ -1401,6 +1252,20 @@ fn with_upgraded_server(name: Str, scenario: fn()) {
   })
 }
 
+// Runs many times, with a crash, a power loss or a bad disk at each step of the first start.
+fn with_interrupted_upgrade(name: Str, scenario: fn()) {
+  with_old_data(name, () => {
+    simulate(() => start_and_wait())
+
+    // A crash starts it again. If it can't save or listen, it exits, and the operator does.
+    scenarios.wait(10s)
+    if not scenarios.program_is_running() { start_and_wait() }
+
+    connect_clients()
+    scenario()
+  })
+}
+
 test "an employer gets no more room because an earlier build saved some of its postings" {
   with_upgraded_server("bolt", () => {
     post("p3", "Bolt™", "Driver")
@@ -1417,14 +1282,14 @@ test "an employer gets no more room from an old vacancy that it shares with anot
     move_clock(day)
     expect deliver() == ["p2"]
     move_clock(day)
-    expect send("mailer", next) == nothing_due
+    expect send("mailer", requests.next) == nothing_due
   })
 }
 
 test "a held digest stays as it is, even if the earlier build broke the limit in it" {
   with_upgraded_server("held_four", () => {
-    expect handout_in(old_handout()).ids() == ["p4", "p3", "p2", "p1"]
-    expect send("mailer", next) == old_handout()
+    expect ids_in(handout_in(old_handout())) == ["p4", "p3", "p2", "p1"]
+    expect send("mailer", requests.next) == old_handout()
     move_clock(5m)
     expect deliver() == ["p4", "p3", "p2", "p1"]
     move_clock(day)
@@ -1434,20 +1299,13 @@ test "a held digest stays as it is, even if the earlier build broke the limit in
 
 test "whatever fails during an upgrade, a match that's gained is offered, and nothing else is" {
   set_time_limit(120s)
-  with_old_data("java", () => {
-    simulate(() => start_and_wait())
-
-    // A crash starts it again. If it can't save or listen, it exits, and the operator does.
-    scenarios.wait(10s)
-    if not scenarios.program_is_running() { start_and_wait() }
-
-    connect_clients()
+  with_interrupted_upgrade("java", () => {
     expect history("ann").digests.map(sent => sent.digest) == [handout_in(old_handout()).digest]
-    handout = handout_in(send("mailer", next))
-    expect handout.applicant == "bob" and handout.ids() == ["p1"]
-    expect send("board", posting("p3", "Bolt™", "Java™ Developer"))
+    handout = handout_in(send("mailer", requests.next))
+    expect handout.applicant == "bob" and ids_in(handout) == ["p1"]
+    expect send("board", requests.post("p3", "Bolt™", "Java™ Developer"))
       == `{"reply":"posted","vacancy":2,"is_repost":true}`
-    expect send("mailer", next) == nothing_due
+    expect send("mailer", requests.next) == nothing_due
   })
 }
 
@@ -1455,17 +1313,17 @@ test "an upgrade offers the open postings that a location gains, from the search
   with_upgraded_server("remote", () => {
     expect deliver() == ["p1"]
     move_clock(day)
-    expect send("mailer", next) == nothing_due
+    expect send("mailer", requests.next) == nothing_due
   })
 }
 
 test "an old search for a place of two words finds old postings and new, past the first batch" {
   with_upgraded_server("crowd", () => {
-    handout = handout_in(send("mailer", next))
-    expect handout.applicant == "zoe" and handout.ids() == ["gained", "fitted"]
-    expect send("mailer", about_digest("confirm", handout.digest)) == ok
+    handout = handout_in(send("mailer", requests.next))
+    expect handout.applicant == "zoe" and ids_in(handout) == ["gained", "fitted"]
+    confirm(handout.digest)
     move_clock(day)
-    expect send("mailer", next) == nothing_due
+    expect send("mailer", requests.next) == nothing_due
     post("new", "Cogs", "Baker", "New York")
     expect deliver() == ["new"]
   })
@@ -1474,10 +1332,10 @@ test "an old search for a place of two words finds old postings and new, past th
 test "an upgrade keeps a held digest to the byte, and then offers what the search's words gain" {
   with_upgraded_server("childrens", () => {
     held = handout_in(old_handout())
-    expect held.ids() == ["p1"]
-    expect send("mailer", about_digest("retry", held.digest)) == old_handout()
-    expect send("mailer", about_digest("confirm", held.digest)) == ok
-    expect send("mailer", next) == nothing_due
+    expect ids_in(held) == ["p1"]
+    expect send("mailer", requests.retry(held.digest)) == old_handout()
+    confirm(held.digest)
+    expect send("mailer", requests.next) == nothing_due
     move_clock(day)
     expect deliver() == ["p3", "p2"]
   })
@@ -1485,54 +1343,49 @@ test "an upgrade keeps a held digest to the byte, and then offers what the searc
 
 test "old postings that are one job by today's rules become one vacancy, even if they're closed" {
   with_upgraded_server(each("sainsburys", "sainsburys_upgraded"), () => {
-    expect send("mailer", next) == nothing_due
-    expect send("board", posting("p3", "Sainsburys", "Baker")) == posted(1, is_repost: true)
-    expect send("board", posting("p4", "Sainsburys", "Cook")) == posted(2, is_repost: true)
+    expect send("mailer", requests.next) == nothing_due
+    expect send("board", requests.post("p3", "Sainsburys", "Baker")) == posted(1, is_repost: true)
+    expect send("board", requests.post("p4", "Sainsburys", "Cook")) == posted(2, is_repost: true)
     expect_nothing_tomorrow()
   })
 }
 
 test "whatever fails during an upgrade, old vacancies are merged before a request is answered" {
   set_time_limit(120s)
-  with_old_data("sainsburys", () => {
-    simulate(() => start_and_wait())
-    scenarios.wait(10s)
-    if not scenarios.program_is_running() { start_and_wait() }
-
-    connect_clients()
-    expect send("mailer", next) == nothing_due
-    expect send("board", posting("p3", "Sainsburys", "Baker")) == posted(1, is_repost: true)
-    expect send("board", posting("p4", "Sainsburys", "Cook")) == posted(2, is_repost: true)
+  with_interrupted_upgrade("sainsburys", () => {
+    expect send("mailer", requests.next) == nothing_due
+    expect send("board", requests.post("p3", "Sainsburys", "Baker")) == posted(1, is_repost: true)
+    expect send("board", requests.post("p4", "Sainsburys", "Cook")) == posted(2, is_repost: true)
   })
 }
 
 test "an employer that an earlier build saved can be merged, closed postings and all" {
   with_upgraded_server("sainsburys", () => {
     post("p4", "JS plc", "Cook")
-    expect send("board", merge_employers("JS plc", "Sainsbury's")) == ok
-    expect send("board", posting("p4", "JS plc", "Cook")) == posted(2, is_repost: true)
-    expect send("mailer", next) == nothing_due
+    expect send("board", requests.merge_employers("JS plc", "Sainsbury's")) == ok
+    expect send("board", requests.post("p4", "JS plc", "Cook")) == posted(2, is_repost: true)
+    expect send("mailer", requests.next) == nothing_due
   })
 }
 
 test "an old vacancy isn't split, and a repost of either of its postings belongs to it" {
   with_upgraded_server("split_vacancy", () => {
     for (id, employer) in [("p4", "Bolt ™"), ("p5", "Bolt"), ("p6", "BoltTM")] {
-      expect send("board", posting(id, employer, "Baker")) == posted(1, is_repost: true)
+      expect send("board", requests.post(id, employer, "Baker")) == posted(1, is_repost: true)
     }
 
     // Only the earlier build's rules would make this a repost of "Bolt ™" Cook.
-    expect send("board", posting("p7", "Bolt (TM)", "Cook")) == posted(7, is_repost: false)
+    expect send("board", requests.post("p7", "Bolt (TM)", "Cook")) == posted(7, is_repost: false)
   })
 }
 
 test "an earlier build's held digest shows the pay that it showed then, even once that's changed" {
   with_upgraded_server("underpaid", () => {
     expect handout_in(old_handout()).items[0].posting.pay == 3_200
-    expect send("mailer", next) == old_handout()
+    expect send("mailer", requests.next) == old_handout()
 
-    expect send("board", set_pay("p1", 32_000)) == ok
-    expect send("mailer", about_digest("retry", handout_in(old_handout()).digest)) == old_handout()
+    expect send("board", requests.set_pay("p1", 32_000)) == ok
+    expect send("mailer", requests.retry(handout_in(old_handout()).digest)) == old_handout()
     expect_digest("bob", [("p1", 32_000)])
   })
 }
@@ -1540,12 +1393,12 @@ test "an earlier build's held digest shows the pay that it showed then, even onc
 test "an upgrade reads initials in what's stored, and keeps a merge of names that hadn't posted" {
   with_upgraded_server("vip", () => {
     held = handout_in(old_handout())
-    expect send("mailer", about_digest("retry", held.digest)) == old_handout()
-    expect send("board", posting("p2", "Acme", "VIP Host")) == posted(1, is_repost: true)
+    expect send("mailer", requests.retry(held.digest)) == old_handout()
+    expect send("board", requests.post("p2", "Acme", "VIP Host")) == posted(1, is_repost: true)
     post("p3", "V.I.P. Cars", "Driver")
     post("p4", "VIP Cars", "Clerk")
     post("p5", "Bolt", "Cook")
-    expect send("mailer", about_digest("confirm", held.digest)) == ok
+    confirm(held.digest)
 
     move_clock(day)
     expect deliver() == ["p5", "p4"]
@@ -1557,14 +1410,9 @@ test "an upgrade reads initials in what's stored, and keeps a merge of names tha
 
 test "whatever fails during an upgrade, merges hold for the stored postings, and chain" {
   set_time_limit(120s)
-  with_old_data("merged_initials", () => {
-    simulate(() => start_and_wait())
-    scenarios.wait(10s)
-    if not scenarios.program_is_running() { start_and_wait() }
-
-    connect_clients()
+  with_interrupted_upgrade("merged_initials", () => {
     expect deliver() == ["p5", "p4", "p2"]
-    expect send("board", posting("p6", "Echo", "Cook")) == posted(3, is_repost: true)
+    expect send("board", requests.post("p6", "Echo", "Cook")) == posted(3, is_repost: true)
   })
 }
 
@@ -1583,10 +1431,12 @@ test "an earlier build's merge holds for the name that the board gave, and for n
       ("XIT III/II Ltd", 4, false),
     )
     is_merged_again = each(false, true)
-    if is_merged_again { expect send("board", merge_employers("Flux", name)) == ok }
+    if is_merged_again {
+      expect send("board", requests.merge_employers("Flux", name)) == ok
+    }
 
     post("p6", "Partner {partner}", "Baker")
-    expect send("board", posting("p7", if is_merged_again { "Flux" } else { name }, "Baker"))
+    expect send("board", requests.post("p7", if is_merged_again { "Flux" } else { name }, "Baker"))
       == posted(if are_one { 6 } else { 7 }, are_one)
   })
 }
@@ -1597,6 +1447,6 @@ test "a later start saves nothing, so it works on a full disk" {
     set_disk_fault(:full)
     start([])
     reconnect()
-    expect outcome(send("board", about("profile", "ann"))) == "profile"
+    expect outcome(send("board", requests.profile("ann"))) == "profile"
   })
 }
