@@ -4,7 +4,6 @@
 import random
 import tasks
 import time
-import server/saved_state
 import ./actions
 import ./criteria { Search }
 import ./fields { Id }
@@ -14,7 +13,7 @@ import ./protocol {
   TwoPostings,
 }
 import ./queries
-import ./state { State }
+import ./state { change_by_the_rules, State }
 
 // Some of these ids begin with others, since rows are looked up by the start of their keys.
 const people: List<Text> = ["an", "ann", "anne", "bob", "cy"]
@@ -165,15 +164,13 @@ fn pick<T: Copy + Owned>(edit rng: random.Rng, choices: [T]) -> T {
   choices[rng.below(choices.size)]
 }
 
-// Does what the store does with a change: it edits a draft, and keeps that if the rules allow it.
 fn World.ask(edit self, request: Request) -> actions.Outcome {
-  new_id = @model.digests.size.zero_pad(4)
-  var draft = copy @state, tx = saved_state.fake_tx("", @now)
-  outcome = actions.apply(edit draft, request, @now, () => copy new_id)
-  saved_state.run_rules(@state, draft, edit tx)
-  expect tx.broken_rule is none
-  @state = draft
-  outcome
+  (now, new_id) = (@now, @model.digests.size.zero_pad(4))
+  change_by_the_rules(
+    edit @state,
+    now,
+    draft => actions.apply(edit draft, request, now, () => copy new_id),
+  )
 }
 
 fn World.tell(edit self, request: Request) { expect @ask(request) is :done }

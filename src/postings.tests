@@ -1,9 +1,22 @@
-import server/saved_state
-import ./outbox { Entry }
 import ./state { State }
-import ./upgrade
 
-fn baker(id: Id) -> Posting {
+// Only this module may edit its tables. These four let other modules' tests put in rows that are
+// stale, or that break the rules.
+pub fn raw_latest(edit state: State) -> edit PostingNumber { state.postings.latest }
+
+pub fn raw_archive(edit state: State) -> edit store.Table<Id, Archived, store.OnDisk> {
+  state.postings.archive
+}
+
+pub fn raw_listings(
+  edit state: State,
+) -> edit store.Table<PostingNumber, Listing, store.InMemory, ListingIndexes> {
+  state.postings.open
+}
+
+pub fn raw_jobs(edit state: State) -> edit Jobs { state.postings.jobs }
+
+pub fn baker(id: Id) -> Posting {
   Posting { id, employer: "Acme Ltd", title: "Baker", location: "Leeds, UK" }
 }
 
@@ -81,55 +94,6 @@ test "a reference is never taken for a wording" {
   expect postings.add(Posting { ..baker("p2"), title: "Cook", reference }).vacancy == Vacancy(2)
 }
 
-// Runs a whole upgrade, and checks the store's rules after each batch.
-fn run_upgrade(edit state: State, limit: Int) {
-  while state.progress.next_stage() is not :done {
-    var after = copy state, tx = saved_state.fake_tx("", Moment.epoch())
-    upgrade.step(edit after, Moment.epoch(), limit)
-    saved_state.run_rules(state, after, edit tx)
-    expect tx.broken_rule is none
-    state = after
-  }
-}
-
-test "an earlier release's vacancies keep their numbers, unless they're now one job" {
-  var state = State()
-  saved = [
-    ("Sainsbury's", 1),
-    ("Sainsburys", 2),
-    ("Bolt™", 3),
-    ("Cogs", 4),
-    ("CogsTM", 5),
-    ("Cogs ™", 6),
-    ("Cogs (TM)", 6),
-  ]
-  for (employer, vacancy) in saved {
-    state.postings.latest += 1
-    posting = Posting { ..baker("old{9 - state.postings.latest}"), employer }
-    state.postings.archive.insert(posting.id, Archived {
-      number: state.postings.latest,
-      vacancy: Vacancy(vacancy),
-      posting,
-    })
-  }
-
-  run_upgrade(edit state, each(1, 2, 7))
-  reposts = [
-    ("Sainsbury's", 1),
-    ("Sainsburys", 1),
-    ("Sains-burys", 1),
-    ("Bolt™", 3),
-    ("Bolt", 3),
-    ("Cogs", 4),
-    ("CogsTM", 4),
-    ("BoltTM", 15),
-  ]
-  for n, (employer, vacancy) in reposts {
-    added = state.postings.add(Posting { ..baker("p{n}"), employer })
-    expect state.postings.jobs.vacancies.lowest(added.vacancy) == Vacancy(vacancy)
-  }
-}
-
 test "closing is final, and closes only that posting" {
   var postings = Postings()
   for id in ["p1", "p2"] { _ = postings.add(baker(id)) }
@@ -146,126 +110,4 @@ test "only open postings count toward the quota, and a retry is let through" {
   expect postings.add(baker("p3"), max_open: 2) fails :too_many_postings
   postings.close("p1")
   expect postings.add(baker("p3"), max_open: 2).number == 3
-}
-
-test "the store's rules refuse to reopen or rewrite a posting" {
-  var before = State()
-  first = before.postings.add(baker("p1"))
-  before.postings.close("p1")
-
-  var after = copy before, tx = saved_state.fake_tx("", Moment.epoch())
-  if each(true, false) {
-    after.postings.open.put(first.number, first.posting.listing(first.vacancy))
-  } else {
-    after.postings.archive.put("p1", Archived {
-      ..first,
-      posting: Posting { ..first.posting, pay: 1 },
-    })
-  }
-
-  saved_state.run_rules(before, after, edit tx)
-  expect tx.broken_rule is not none
-}
-
-test "the store's rules refuse to remove a posting, or to renumber one as its pay changes" {
-  var before = State()
-  raised = Archived { ..before.postings.add(baker("p1")), pay: :set_to(1) }
-
-  var after = copy before, tx = saved_state.fake_tx("", Moment.epoch())
-  match each(0..3) {
-    0 => after.postings.archive.remove("p1")
-    1 => after.postings.archive.put("p1", Archived { ..raised, number: 2 })
-    else => after.postings.archive.put("p1", Archived { ..raised, vacancy: Vacancy(2) })
-  }
-
-  saved_state.run_rules(before, after, edit tx)
-  expect tx.broken_rule.map(failure => "{failure}")
-    == "a posting is never removed, and only its pay changes"
-}
-
-test "the store's rules refuse to forget or renumber a vacancy" {
-  var before = State()
-  _ = before.postings.add(baker("p1"))
-
-  var after = copy before, tx = saved_state.fake_tx("", Moment.epoch())
-  after.postings.jobs = Jobs()
-  if each(true, false) {
-    after.postings.jobs.record(baker("p1").fingerprints(), Vacancy(2))
-  }
-
-  saved_state.run_rules(before, after, edit tx)
-  expect tx.broken_rule.map(failure => "{failure}")
-    == "a vacancy's number is never changed or forgotten"
-}
-
-test "the store's rules refuse a digest with three from one employer, whatever its listings say" {
-  spellings = [["Bolt™", each("BOLT", "Bolt Group")], ["McDonald´s", "McDonalds"]]
-  chosen = List.filled_by(4, _ => each(0, 1))
-
-  var before = State(), entries = List<Entry>()
-  before.outbox.subscribe("ann", Moment.epoch())
-  before.postings.merge_employers(words.spelling("Bolt"), words.spelling("Bolt Group"))
-  for n, which in chosen {
-    employer: Text = spellings[which][n % 2]
-    added = before.postings.add(Posting { ..baker("p{n}"), employer, title: "Job {n}" })
-    _ = before.postings.open.update(added.number, listing => { listing.employer = "stale {n}" })
-    entries.push(Entry {
-      posting: "p{n}",
-      number: added.number,
-      vacancy: added.vacancy,
-      searches: [],
-    })
-  }
-
-  var after = copy before, tx = saved_state.fake_tx("", Moment.epoch())
-  after.outbox.hold("new", "ann", entries, Moment.epoch())
-  saved_state.run_rules(before, after, edit tx)
-  if chosen.sum() == 2 {
-    expect tx.broken_rule is none
-  } else {
-    expect tx.broken_rule.map(failure => "{failure}")
-      == "a new digest has at most two postings from one employer"
-  }
-}
-
-test "an upgrade makes every open listing again, in batches of any size, and keeps the rules" {
-  limit = each(1..=6)
-  var state = State()
-  for n in 1..=6 {
-    _ = state.postings.add(Posting { ..baker("p{n}"), title: "Job {n % 4}" })
-  }
-
-  state.postings.close("p3")
-  current = state.postings.open.all().to_list()
-  for (number, _) in current {
-    _ = state.postings.open.update(number, listing => {
-      listing.employer = "stale"
-      listing.places = ["stale"]
-      listing.words = WordSet("stale")
-      listing.title_words = WordSet("stale")
-    })
-  }
-
-  run_upgrade(edit state, limit)
-  expect state.postings.open.all().to_list() == current
-  expect state.postings.look_up(:with_term("stale"), after: 0).count() == 0
-}
-
-test "an upgrade keeps a pay that was changed" {
-  var state = State()
-  _ = state.postings.add(Posting { ..baker("p1"), pay: 3_200 })
-  pay: Pay? = each(none, some(32_000))
-  _ = state.postings.set_pay("p1", pay)
-  run_upgrade(edit state, 1)
-  expect state.postings.open.get(1) is some(listing) and listing.pay == pay
-}
-
-test "the store's rules refuse to give an open listing another posting or vacancy" {
-  var before = State()
-  _ = before.postings.add(baker("p1"))
-
-  var after = copy before, tx = saved_state.fake_tx("", Moment.epoch())
-  after.postings.open.put(1, each(baker("p2").listing(Vacancy(1)), baker("p1").listing(Vacancy(2))))
-  saved_state.run_rules(before, after, edit tx)
-  expect tx.broken_rule is not none
 }

@@ -1,5 +1,5 @@
 import ./actions
-import ./upgrade
+import ./upgrade { run_upgrade }
 import ./criteria { Search }
 import ./postings { Posting }
 import ./protocol {
@@ -49,6 +49,6 @@ test "an upgrade counts the rows that an earlier build saved" {
     _ = actions.apply(edit state, request_from(kind, 0, 0), Moment.epoch(), () => "d")
   }
 
-  while state.progress.next_stage() is not :done { upgrade.step(edit state, Moment.epoch(), 1) }
+  run_upgrade(edit state, 1)
   expect state.row_bytes == count_all(state) and state.row_bytes > 0
 }

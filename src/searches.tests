@@ -1,5 +1,5 @@
 import ./state { State }
-import ./upgrade
+import ./upgrade { run_upgrade }
 
 test "searches that an earlier release saved have their criteria made again, in any size of batch" {
   limit = each(1..=5)
@@ -13,7 +13,7 @@ test "searches that an earlier release saved have their criteria made again, in 
     state.searches.saved.put(key, row)
   }
 
-  while state.progress.next_stage() is not :done { upgrade.step(edit state, Moment.epoch(), limit) }
+  run_upgrade(edit state, limit)
   criteria = Criteria { words: ["java"], locations: [["newyork"]], min_pay: none }
   expect state.searches.saved.all().to_list()
     == keys.map(key => (key, SavedSearch { search, criteria, after: 7 }))
