@@ -1,19 +1,14 @@
 // Carries out the requests, and replies only once their changes are on disk.
-import backoff
 import error
-import runtime
-import system
-import server/config
 import server/rules
 import server/store
 import ./access { Role }
 import ./actions { Outcome }
-import ./applicants { DigestId }
+import ./memory
 import ./queries
 import ./protocol { problem, Reply, Request }
 import ./rejection { Rejection }
 import ./respelling
-import ./room
 import ./state { database }
 
 pub fn respond(role: Role, request: Request) -> Reply {
@@ -77,28 +72,35 @@ fn run(role: Role, request: Request) -> Reply {
   }
 }
 
+// A `next` may take several changes, and any other request takes one.
 fn change_and_reply(request: Request) -> Reply {
-  var retries = backoff.Backoff.new(max_attempts: 8, first_delay: 50ms)
+  var patience = memory.Patience(request)
   loop {
-    outcome = change(request) catch error.Error(e) {
-      // Memory can be short for a moment, while the store merges its files.
-      if e.cause is :no_memory and is_handout(request) and retries.wait() { continue }
-      fail e
-    }
-
-    match outcome {
-      :done => return :ok
-      :posted(posted) => return :posted(posted)
-      :merged(merged) => return :merged(merged)
-      :handout(:handed_out(id)) => return reply_with_digest(id)
-      :handout(:nobody_ready) => return :nothing_due
-      :handout(:unfinished) => {}
-    }
+    outcome = change_patiently(request, edit patience)
+    if reply_for(outcome) is some(reply) { return reply }
   }
 }
 
-fn reply_with_digest(id: DigestId) -> Reply {
-  :digest(store.read_state(database.state(), state => queries.handout(state, id)))
+// Returns none if the request is unfinished.
+fn reply_for(outcome: Outcome) -> Reply? {
+  match outcome {
+    :done => :ok
+    :posted(posted) => :posted(posted)
+    :merged(merged) => :merged(merged)
+    :handout(:handed_out(id)) =>
+      :digest(store.read_state(database.state(), state => queries.handout(state, id)))
+    :handout(:nobody_ready) => :nothing_due
+    :handout(:unfinished) => none
+  }
+}
+
+fn change_patiently(request: Request, edit patience: memory.Patience) -> Outcome {
+  loop {
+    return change(request) catch error.Error(e) {
+      if patience.wait_out(e) { continue }
+      fail e
+    }
+  }
 }
 
 // Applies a request to a draft of the State, which is discarded if it fails.
@@ -108,25 +110,13 @@ fn change(request: Request) -> Outcome {
     any actions.apply(_, _, _, _) returned outcome { outcome == result }
   }
 
-  allowed = room.allowance(request, runtime.read(:memory_limit) else system.no_limit)
-
-  // A handout may use the store's reserve of memory, but a full disk is no reason to use the
-  // disk's.
-  may_use_reserve =
-    stops_unwanted_mail(request) or (is_handout(request) and not config.has_memory_for_growth())
-
+  allowed = memory.allowance(request, memory.limit())
+  may_use_reserve = memory.may_use_reserve(request)
   database.change(rules.no_caller(), (state, tx) => {
     if may_use_reserve { tx.allow_when_full() }
     before = copy state
     outcome = actions.apply(edit state, request, tx.now, () => tx.new_id())
-    room.charge(edit state, before, allowed)
+    memory.charge(edit state, before, allowed)
     outcome
   })
-}
-
-fn is_handout(request: Request) -> Bool { request is :next | :retry(_) }
-
-// These mustn't wait for the operator to make room.
-fn stops_unwanted_mail(request: Request) -> Bool {
-  request is :close(_) | :unsubscribe(_) | :remove_search(_) | :confirm(_)
 }

@@ -13,7 +13,7 @@ pub type State {
   pub searches: Searches = Searches(),
   pub outbox: Outbox = Outbox(),
   pub progress: Progress = Progress {},
-  pub row_bytes: Int = 0,  // about how much memory the rows take, as src/room.stet counts it
+  pub row_bytes: Int = 0,  // about how much memory the rows take, as src/memory.stet counts it
 }
 
 pub State is store.Tables

@@ -8,7 +8,7 @@ import ./outbox { Outbox }
 import ./postings { PostingNumber, Postings }
 import ./progress { Progress, Stage }
 import ./respelling
-import ./room
+import ./memory
 import ./searches { Searches }
 import ./state { database, State }
 import ./truth { Truth }
@@ -66,7 +66,7 @@ pub fn step(edit state: State, now: Moment, limit: Int) {
     :searches(after) => remake_criteria(edit state.searches, after, limit)
     :applicants(after) => wake(edit state.outbox, after, limit, now)
     :compaction => {
-      state.row_bytes = room.count_all(state)
+      state.row_bytes = memory.count_all(state)
       :done
     }
     :done => :done
