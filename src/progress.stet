@@ -1,4 +1,5 @@
 // How far the stored data has been brought up to this build's rules. src/upgrade.stet does that.
+import server/store
 import ./fields { Id }
 import ./postings { PostingNumber }
 
@@ -13,8 +14,10 @@ pub type Stage =
   | listings(PostingNumber?)
   | searches((Id, Id)?)
   | applicants(Id?)
-  | compaction
+  | compact_and_count  // The log is rewritten, and the memory that the rows take is counted.
   | done
+
+pub Stage is store.Row { compact_and_count as "compaction" }
 
 // The defaults are for the builds that didn't record this.
 pub data Progress { edition: Int = 0, stage: Stage = :done }
@@ -23,7 +26,7 @@ pub spec fn Stage.is_past_posting(self, id: Id) -> Bool {
   match self {
     :employers(_) => false
     :fingerprints(after) => after is some(last) and id <= last
-    :listings(_) | :searches(_) | :applicants(_) | :compaction | :done => true
+    :listings(_) | :searches(_) | :applicants(_) | :compact_and_count | :done => true
   }
 }
 
@@ -31,7 +34,7 @@ pub spec fn Stage.is_past_listing(self, number: PostingNumber) -> Bool {
   match self {
     :employers(_) | :fingerprints(_) => false
     :listings(after) => after is some(last) and number <= last
-    :searches(_) | :applicants(_) | :compaction | :done => true
+    :searches(_) | :applicants(_) | :compact_and_count | :done => true
   }
 }
 
@@ -39,7 +42,7 @@ pub spec fn Stage.is_past_search(self, key: (Id, Id)) -> Bool {
   match self {
     :employers(_) | :fingerprints(_) | :listings(_) => false
     :searches(after) => after is some(last) and key <= last
-    :applicants(_) | :compaction | :done => true
+    :applicants(_) | :compact_and_count | :done => true
   }
 }
 
@@ -47,7 +50,7 @@ pub spec fn Stage.is_past_applicant(self, id: Id) -> Bool {
   match self {
     :employers(_) | :fingerprints(_) | :listings(_) | :searches(_) => false
     :applicants(after) => after is some(last) and id <= last
-    :compaction | :done => true
+    :compact_and_count | :done => true
   }
 }
 

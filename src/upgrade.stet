@@ -20,7 +20,7 @@ pub fn run() {
   loop {
     stage = database.state().progress.next_stage()
     if stage is :done { return }
-    if stage is :compaction and not is_new(database.state()) { compact() }
+    if stage is :compact_and_count and not is_new(database.state()) { compact() }
 
     database.change(rules.no_caller(), (state, tx) => {
       tx.allow_when_full()  // That's enough for a full store, unless many of its rows grow.
@@ -65,10 +65,7 @@ pub fn step(edit state: State, now: Moment, limit: Int) {
     :listings(after) => relist(edit state.postings, after, limit)
     :searches(after) => remake_criteria(edit state.searches, after, limit)
     :applicants(after) => wake(edit state.outbox, after, limit, now)
-    :compaction => {
-      state.row_bytes = memory.count_all(state)
-      :done
-    }
+    :compact_and_count => count_memory(edit state)
     :done => :done
   }
 
@@ -181,7 +178,7 @@ fn remake_criteria(edit searches: Searches, after: (Id, Id)?, limit: Int) -> Sta
 fn wake(edit outbox: Outbox, after: Id?, limit: Int, now: Moment) -> Stage {
   proved require limit > 0
 
-  claim succeeds and result is :applicants(_) | :compaction
+  claim succeeds and result is :applicants(_) | :compact_and_count
   claim every id: Id {
     if succeeds and outbox.is_caught_up(id) {
       (old outbox).is_caught_up(id)
@@ -194,7 +191,13 @@ fn wake(edit outbox: Outbox, after: Id?, limit: Int, now: Moment) -> Stage {
 
   ids = outbox.applicants.all().after(after).limit(limit).keys()
   for id in ids { outbox.wake(id, now) }
-  if ids.last() is some(last) { :applicants(last) } else { :compaction }
+  if ids.last() is some(last) { :applicants(last) } else { :compact_and_count }
+}
+
+// An earlier build may have kept no count, and the stages above change rows without charging them.
+fn count_memory(edit state: State) -> Stage {
+  state.row_bytes = memory.count_all(state)
+  :done
 }
 
 // So nobody is set aside when the upgrade ends.
