@@ -314,13 +314,13 @@ spec fn are_owed(state: State, applicant: Id, entries: [Entry]) -> Bool {
       every number: PostingNumber {
         if state.is_owed(applicant, name, number)
             and state.postings.open.row(number) is some(listing) {
-          has_no_room(state, entries, listing)
+          is_crowded_out(state, entries, listing)
         }
       }
     }
 }
 
-spec fn has_no_room(state: State, entries: [Entry], listing: Listing) -> Bool {
+spec fn is_crowded_out(state: State, entries: [Entry], listing: Listing) -> Bool {
   opaque
   entries.size == 10
     or any entry in entries { state.postings.are_one(entry.vacancy, listing.vacancy) }
@@ -375,12 +375,12 @@ fn entries_for(state: State, applicant: Id, edit looked_at: Int) -> List<Entry> 
 
   prove every listing: Listing {
     if state.postings.is_valid()
-        and ranking.has_no_room(
+        and ranking.crowd_out(
           picks,
           known.vacancies.leader_of(listing.vacancy),
           known.employers.leader_of(listing.employer),
         ) {
-      has_no_room(state, entries, listing)
+      is_crowded_out(state, entries, listing)
     }
   }
 
@@ -396,7 +396,7 @@ fn picks_for(state: State, applicant: Id, edit looked_at: Int) -> List<Match> {
       every number: PostingNumber {
         if state.is_owed(applicant, name, number)
             and state.postings.open.row(number) is some(listing) {
-          ranking.has_no_room(
+          ranking.crowd_out(
             result,
             state.postings.jobs.vacancies.leader_of(listing.vacancy),
             state.postings.jobs.employers.leader_of(listing.employer),

@@ -6,14 +6,14 @@ import ./jobs { Jobs }
 import ./postings { Listing, PostingNumber, Vacancy }
 
 // How many matches may be chosen.
-data Room { total: Int, per_vacancy: Int, per_employer: Int }
+data Quota { total: Int, per_vacancy: Int, per_employer: Int }
 
-const in_digest = Room { total: 10, per_vacancy: 1, per_employer: 2 }
+const in_digest = Quota { total: 10, per_vacancy: 1, per_employer: 2 }
 
 // A match that doesn't fit in this can't get into the digest, whatever else is offered. Nine picks
 // take nine vacancies and fill at most four and a half employers, so they shut out at most 4 of a
 // vacancy's matches, 9 of an employer's, and 9 * 5 + 4.5 * 10 in all.
-const in_shortlist = Room { total: 91, per_vacancy: 5, per_employer: 10 }
+const in_shortlist = Quota { total: 91, per_vacancy: 5, per_employer: 10 }
 
 // A shortlist is cut back when it gets this long.
 const max_contenders = 150
@@ -51,10 +51,10 @@ fn Match.rank(self) -> Rank { (@is_in_title, @searches.size, @pay else -1, @numb
 
 // The matches so far that could still get into the digest, so it takes the same memory however many
 // there are. The best ten wouldn't do: if one gives way to another employer's posting for the same
-// vacancy, its own employer has room again for a match that had been left out.
+// vacancy, its own employer can have a match that had been left out.
 pub type Shortlist {
   contenders: List<Match> = [],
-  to_beat: Rank? = none,  // the worst rank that was kept, when there was last no room for more
+  to_beat: Rank? = none,  // the worst rank that was kept, when the shortlist was last full
   pub readonly offered: ProofOnly<List<Match>> = proof_only([]),
 }
   claim every contender in @contenders { @offered.has(contender) }
@@ -109,36 +109,36 @@ pub fn Shortlist.picks(self) -> List<Match> {
   picks
 }
 
-// Goes down the ranking, and takes each match that there's still room for.
-fn choose(take matches: List<Match>, room: Room) -> List<Match> {
-  proved require room.total >= 0 and room.per_vacancy >= 0 and room.per_employer >= 0
+// Goes down the ranking, and takes each match that the quota still allows.
+fn choose(take matches: List<Match>, quota: Quota) -> List<Match> {
+  proved require quota.total >= 0 and quota.per_vacancy >= 0 and quota.per_employer >= 0
 
-  claim room.holds(result) and is_best_first(result)
+  claim quota.holds(result) and is_best_first(result)
   claim every pick in result { (old matches).has(pick) }
-  claim room.covers_all(result, old matches)
+  claim quota.covers_all(result, old matches)
 
   matches.sort_with((a, b) => a.rank() > b.rank())
 
   var chosen = List<Match>(), by_employer = Map<Text, Int>()
   spec ranked = matches
   for done, candidate in take matches {
-    invariant room.holds(chosen) and is_best_first(chosen)
+    invariant quota.holds(chosen) and is_best_first(chosen)
     invariant every pick in chosen {
       any i in 0..done { ranked[i] == pick }
     }
 
-    invariant every i in 0..done { room.covers(chosen, ranked[i]) }
+    invariant every i in 0..done { quota.covers(chosen, ranked[i]) }
     invariant every employer: Text {
       (by_employer.get(employer) else 0) == from_employer(chosen, employer)
     }
 
     prove ahead_of(candidate, chosen) == chosen
-    if chosen.size >= room.total { continue }
-    if (by_employer.get(candidate.employer) else 0) >= room.per_employer { continue }
-    if not room.admits_to_vacancy(candidate, chosen) { continue }
+    if chosen.size >= quota.total { continue }
+    if (by_employer.get(candidate.employer) else 0) >= quota.per_employer { continue }
+    if not quota.admits_to_vacancy(candidate, chosen) { continue }
 
-    prove every i in 0..=done { room.covers(chosen + [candidate], ranked[i]) } by {
-      stays_covered(room, chosen, candidate, ranked[i])
+    prove every i in 0..=done { quota.covers(chosen + [candidate], ranked[i]) } by {
+      stays_covered(quota, chosen, candidate, ranked[i])
     }
 
     by_employer.increment(candidate.employer)
@@ -149,7 +149,7 @@ fn choose(take matches: List<Match>, room: Room) -> List<Match> {
 }
 
 // Of an employer's postings for one vacancy, only the best is ever worth having.
-fn Room.admits_to_vacancy(self, candidate: Match, chosen: [Match]) -> Bool {
+fn Quota.admits_to_vacancy(self, candidate: Match, chosen: [Match]) -> Bool {
   claim result
     == (for_vacancy(chosen, candidate.vacancy) < @per_vacancy
       and twins(chosen, candidate.vacancy, candidate.employer) == 0)
@@ -162,7 +162,7 @@ fn Match.is_twin_of(self, other: Match) -> Bool {
   @vacancy == other.vacancy and @employer == other.employer
 }
 
-spec fn Room.holds(self, chosen: [Match]) -> Bool {
+spec fn Quota.holds(self, chosen: [Match]) -> Bool {
   chosen.size <= @total
     and every vacancy: Vacancy { for_vacancy(chosen, vacancy) <= @per_vacancy }
     and every employer: Text { from_employer(chosen, employer) <= @per_employer }
@@ -171,19 +171,19 @@ spec fn Room.holds(self, chosen: [Match]) -> Bool {
     }
 }
 
-spec fn Room.shuts_out(self, chosen: [Match], candidate: Match) -> Bool {
+spec fn Quota.shuts_out(self, chosen: [Match], candidate: Match) -> Bool {
   chosen.size >= @total
     or for_vacancy(chosen, candidate.vacancy) >= @per_vacancy
     or from_employer(chosen, candidate.employer) >= @per_employer
     or any other in chosen { other.is_twin_of(candidate) }
 }
 
-// The match was chosen, or ones that rank at least as high left no room for it.
-spec fn Room.covers(self, chosen: [Match], candidate: Match) -> Bool {
+// The match was chosen, or ones that rank at least as high shut it out.
+spec fn Quota.covers(self, chosen: [Match], candidate: Match) -> Bool {
   @shuts_out(ahead_of(candidate, chosen), candidate)
 }
 
-spec fn Room.covers_all(self, chosen: [Match], matches: [Match]) -> Bool {
+spec fn Quota.covers_all(self, chosen: [Match], matches: [Match]) -> Bool {
   every candidate in matches { @covers(chosen, candidate) }
 }
 
@@ -263,7 +263,8 @@ spec fn outranks_at_employer(pick: Match, candidate: Match) -> Bool {
   pick.employer == candidate.employer and pick.rank() >= candidate.rank()
 }
 
-pub spec fn has_no_room(picks: [Match], vacancy: Vacancy, employer: Text) -> Bool {
+// A digest with these picks can take no further posting for this vacancy from this employer.
+pub spec fn crowd_out(picks: [Match], vacancy: Vacancy, employer: Text) -> Bool {
   picks.size == 10 or has_two_from(picks, employer) or any pick in picks { pick.vacancy == vacancy }
 }
 

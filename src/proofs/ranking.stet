@@ -1,7 +1,7 @@
 // Why a match that doesn't fit in the shortlist can't get into the digest.
 part of ranking
 
-// Picks that have no room for any of the contenders have none for this match either.
+// Picks that shut out all of the contenders shut out this match too.
 spec fn stand_in_for(contenders: [Match], candidate: Match) -> Bool {
   every picks: List<Match> {
     if in_digest.covers_all(picks, contenders) { in_digest.covers(picks, candidate) }
@@ -134,8 +134,8 @@ proof fn count_shared_employers(rivals: [Match], taken: [Match], most: Int) {
   }
 }
 
-proof fn stays_covered(room: Room, chosen: [Match], added: Match, other: Match) {
-  claim if room.covers(chosen, other) or other == added { room.covers(chosen + [added], other) }
+proof fn stays_covered(quota: Quota, chosen: [Match], added: Match, other: Match) {
+  claim if quota.covers(chosen, other) or other == added { quota.covers(chosen + [added], other) }
 
   prove ahead_of(other, chosen + [added])
     == if added.rank() >= other.rank() {
