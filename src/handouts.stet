@@ -224,7 +224,7 @@ fn find_turn(state: State, now: Moment, edit caught_up: List<Id>) -> Turn? {
   }
 
   claim if succeeds and state.is_upgraded() and result is some(:build(_, entries)) {
-    no_three_share_an_employer(state.postings, entries) and are_current(state.postings, entries)
+    no_three_share_an_employer(state.postings, entries) and show_latest_pay(state.postings, entries)
   }
 
   var looked_at = 0
@@ -291,10 +291,11 @@ pub spec fn is_held_or_limited(before: State, after: State, id: DigestId) -> Boo
 // A digest that's handed out was already stored, or else shows the pay that each posting has now.
 pub spec fn is_held_or_current(before: State, after: State, id: DigestId) -> Bool {
   after.outbox.digests.row(id) is some(digest)
-    and (before.outbox.digests.row(id) is not none or are_current(before.postings, digest.entries))
+    and (before.outbox.digests.row(id) is not none
+      or show_latest_pay(before.postings, digest.entries))
 }
 
-spec fn are_current(board: Postings, entries: [Entry]) -> Bool {
+spec fn show_latest_pay(board: Postings, entries: [Entry]) -> Bool {
   every entry in entries {
     board.archive.row(entry.posting) is some(stored)
       and entry.pay == :set_to(stored.corrected().pay)
@@ -351,14 +352,14 @@ fn entries_for(state: State, applicant: Id, edit looked_at: Int) -> List<Entry> 
   }
 
   claim if state.is_upgraded() { no_three_share_an_employer(state.postings, result) }
-  claim if state.is_upgraded() { are_current(state.postings, result) }
+  claim if state.is_upgraded() { show_latest_pay(state.postings, result) }
 
   picks = picks_for(state, applicant, edit looked_at)
   entries = picks.map(pick => entry_for(pick))
-  proof ranking.no_three_share_an_employer(picks)
+  proof ranking.at_most_two_means_no_three(picks)
   prove if state.postings.is_valid() or state.is_upgraded() {
     every i in 0..picks.size {
-      state.postings.employer_of(entries[i].posting) == some(picks[i].employer)
+      state.postings.employer_of(entries[i].posting) == some(picks[i].employer_leader)
     }
   }
 
@@ -368,7 +369,7 @@ fn entries_for(state: State, applicant: Id, edit looked_at: Int) -> List<Entry> 
 
   spec known = state.postings.jobs
   prove every vacancy: Vacancy {
-    if any pick in picks { pick.vacancy == known.vacancies.leader_of(vacancy) } {
+    if any pick in picks { pick.vacancy_leader == known.vacancies.leader_of(vacancy) } {
       any entry in entries { state.postings.are_one(entry.vacancy, vacancy) }
     }
   }
@@ -413,7 +414,7 @@ fn entry_for(pick: Match) -> Entry {
   Entry {
     posting: pick.id,
     number: pick.number,
-    vacancy: pick.stored_vacancy,
+    vacancy: pick.vacancy,
     searches: pick.searches,
     pay: :set_to(pick.pay),
   }

@@ -125,9 +125,9 @@ fn match_for(
 ) -> Match {
   claim result.number == number
     and result.id == listing.id
-    and result.stored_vacancy == listing.vacancy
-    and result.vacancy == known.vacancies.leader_of(listing.vacancy)
-    and result.employer == known.employers.leader_of(listing.employer)
+    and result.vacancy == listing.vacancy
+    and result.vacancy_leader == known.vacancies.leader_of(listing.vacancy)
+    and result.employer_leader == known.employers.leader_of(listing.employer)
     and result.pay == listing.pay
   claim every name: Id {
     result.searches.has(name) == any i in 0..searches.size {
@@ -149,9 +149,9 @@ fn match_for(
 pub spec fn is_unsent(state: State, applicant: Id, found: Match) -> Bool {
   state.postings.open.row(found.number) is some(listing)
     and listing.id == found.id
-    and listing.vacancy == found.stored_vacancy
-    and state.postings.jobs.vacancies.leader_of(listing.vacancy) == found.vacancy
-    and state.postings.jobs.employers.leader_of(listing.employer) == found.employer
+    and listing.vacancy == found.vacancy
+    and state.postings.jobs.vacancies.leader_of(listing.vacancy) == found.vacancy_leader
+    and state.postings.jobs.employers.leader_of(listing.employer) == found.employer_leader
     and listing.pay == found.pay
     and not found.searches.is_empty()
     and every name: Id {

@@ -203,7 +203,7 @@ pub spec fn Posting.fits(self, truth: Truth, number: PostingNumber) -> Bool {
 }
 
 // The posting isn't open, or its listing is what the current rules make of it.
-pub spec fn Postings.is_current(self, number: PostingNumber) -> Bool {
+pub spec fn Postings.has_fresh_listing(self, number: PostingNumber) -> Bool {
   if @open.row(number) is some(listing) {
     @archive.row(listing.id) is some(stored)
       and stored.number == number
@@ -229,10 +229,10 @@ pub spec fn Postings.is_open(self, id: Id) -> Bool {
 
 pub spec fn Postings.are_one(self, a: Vacancy, b: Vacancy) -> Bool { @jobs.vacancies.are_one(a, b) }
 
-// The employer's name that the posting came under.
+// The spelling of the employer's name that the posting came under.
 pub spec fn Postings.name_on(self, id: Id) -> Text? {
   stored = @archive.row(id) else return none
-  stored.posting.employer_key()
+  stored.posting.employer_spelling()
 }
 
 // This is the same for all of an employer's names.
@@ -241,8 +241,8 @@ pub spec fn Postings.employer_of(self, id: Id) -> Text? {
   @jobs.employers.leader_of(name)
 }
 
-// To a proof, this is none if working out the key runs out of memory.
-pub fn Posting.employer_key(self) -> Text? { words.spelling(@employer) }
+// To a proof, this is none if working out the spelling runs out of memory.
+pub fn Posting.employer_spelling(self) -> Text? { words.spelling(@employer) }
 
 // They're for one job, whatever has been merged.
 pub spec fn is_same_job(a: Posting, b: Posting) -> Bool {
@@ -350,7 +350,7 @@ pub fn Postings.add(edit self, posting: Posting, max_open: Int = max_open_postin
 
   claim if succeeds and (old self).is_valid() { @is_valid() }
   claim every number: PostingNumber {
-    if succeeds and (old self).is_current(number) { @is_current(number) }
+    if succeeds and (old self).has_fresh_listing(number) { @has_fresh_listing(number) }
   }
 
   claim @jobs.keeps(old @jobs) and identical(@jobs.employers, old @jobs.employers)
@@ -396,7 +396,7 @@ pub fn Postings.set_pay(edit self, id: Id, pay: Pay?) -> Listing? {
   claim succeeds == ((old @archive).row(id) is not none)
   claim if (old self).is_valid() { @is_valid() }
   claim every number: PostingNumber {
-    if (old self).is_current(number) { @is_current(number) }
+    if (old self).has_fresh_listing(number) { @has_fresh_listing(number) }
   }
 
   claim every number: PostingNumber {
@@ -460,7 +460,7 @@ pub fn Postings.recognize(edit self, stored: Archived) {
 
 // Makes an open posting's listing again, by the current rules and with its current pay.
 pub fn Postings.relist(edit self, number: PostingNumber) {
-  claim @is_current(number)
+  claim @has_fresh_listing(number)
   claim @open.differs_only_at(old @open, number)
   claim @open.row(number)?.id == (old @open).row(number)?.id
   claim @open.row(number)?.vacancy == (old @open).row(number)?.vacancy

@@ -65,8 +65,8 @@ pub fn handout(state: State, id: DigestId) -> Handout {
     1 <= items.size <= 10 and every k in 0..items.size {
       every j in 0..k {
         every i in 0..j {
-          items[i].posting.employer_key() != items[k].posting.employer_key()
-            or items[j].posting.employer_key() != items[k].posting.employer_key()
+          items[i].posting.employer_spelling() != items[k].posting.employer_spelling()
+            or items[j].posting.employer_spelling() != items[k].posting.employer_spelling()
         }
       }
     }

@@ -22,9 +22,9 @@ const max_contenders = 150
 pub data Match {
   number: PostingNumber,
   id: Id,
-  stored_vacancy: Vacancy,
-  vacancy: Vacancy,  // the leader of its group, so that merged ones are equal
-  employer: Text,    // likewise
+  vacancy: Vacancy,         // as its listing has it
+  vacancy_leader: Vacancy,  // the same for all of the vacancies that have been merged with it
+  employer_leader: Text,    // the same for all of its employer's names
   pay: Pay?,
   searches: List<Id>,
   is_in_title: Bool,  // whether the title alone has the words of one of those searches
@@ -35,9 +35,9 @@ pub fn Match.new(number: PostingNumber, listing: Listing, known: Jobs) -> Match 
   Match {
     number,
     id: listing.id,
-    stored_vacancy: listing.vacancy,
-    vacancy: known.vacancies.leader(listing.vacancy),
-    employer: known.employers.leader(listing.employer),
+    vacancy: listing.vacancy,
+    vacancy_leader: known.vacancies.leader(listing.vacancy),
+    employer_leader: known.employers.leader(listing.employer),
     pay: listing.pay,
     searches: [],
     is_in_title: false,
@@ -134,14 +134,14 @@ fn choose(take matches: List<Match>, quota: Quota) -> List<Match> {
 
     prove ahead_of(candidate, chosen) == chosen
     if chosen.size >= quota.total { continue }
-    if (by_employer.get(candidate.employer) else 0) >= quota.per_employer { continue }
+    if (by_employer.get(candidate.employer_leader) else 0) >= quota.per_employer { continue }
     if not quota.admits_to_vacancy(candidate, chosen) { continue }
 
     prove every i in 0..=done { quota.covers(chosen + [candidate], ranked[i]) } by {
       stays_covered(quota, chosen, candidate, ranked[i])
     }
 
-    by_employer.increment(candidate.employer)
+    by_employer.increment(candidate.employer_leader)
     chosen.push(candidate)
   }
 
@@ -151,15 +151,15 @@ fn choose(take matches: List<Match>, quota: Quota) -> List<Match> {
 // Of an employer's postings for one vacancy, only the best is ever worth having.
 fn Quota.admits_to_vacancy(self, candidate: Match, chosen: [Match]) -> Bool {
   claim result
-    == (for_vacancy(chosen, candidate.vacancy) < @per_vacancy
-      and twins(chosen, candidate.vacancy, candidate.employer) == 0)
+    == (for_vacancy(chosen, candidate.vacancy_leader) < @per_vacancy
+      and twins(chosen, candidate.vacancy_leader, candidate.employer_leader) == 0)
 
-  rivals = chosen.count(other => other.vacancy == candidate.vacancy)
+  rivals = chosen.count(other => other.vacancy_leader == candidate.vacancy_leader)
   rivals < @per_vacancy and (rivals == 0 or not chosen.any(other => other.is_twin_of(candidate)))
 }
 
 fn Match.is_twin_of(self, other: Match) -> Bool {
-  @vacancy == other.vacancy and @employer == other.employer
+  @vacancy_leader == other.vacancy_leader and @employer_leader == other.employer_leader
 }
 
 spec fn Quota.holds(self, chosen: [Match]) -> Bool {
@@ -173,8 +173,8 @@ spec fn Quota.holds(self, chosen: [Match]) -> Bool {
 
 spec fn Quota.shuts_out(self, chosen: [Match], candidate: Match) -> Bool {
   chosen.size >= @total
-    or for_vacancy(chosen, candidate.vacancy) >= @per_vacancy
-    or from_employer(chosen, candidate.employer) >= @per_employer
+    or for_vacancy(chosen, candidate.vacancy_leader) >= @per_vacancy
+    or from_employer(chosen, candidate.employer_leader) >= @per_employer
     or any other in chosen { other.is_twin_of(candidate) }
 }
 
@@ -192,20 +192,20 @@ spec fn ahead_of(candidate: Match, matches: [Match]) -> [Match] {
 }
 
 spec fn for_vacancy(matches: [Match], vacancy: Vacancy) -> Int {
-  matches.count(other => other.vacancy == vacancy)
+  matches.count(other => other.vacancy_leader == vacancy)
 }
 
 spec fn from_employer(matches: [Match], employer: Text) -> Int {
-  matches.count(other => other.employer == employer)
+  matches.count(other => other.employer_leader == employer)
 }
 
 spec fn twins(matches: [Match], vacancy: Vacancy, employer: Text) -> Int {
-  matches.count(other => other.vacancy == vacancy and other.employer == employer)
+  matches.count(other => other.vacancy_leader == vacancy and other.employer_leader == employer)
 }
 
 pub spec fn are_different_vacancies(picks: [Match]) -> Bool {
   every j in 0..picks.size {
-    every i in 0..j { picks[i].vacancy != picks[j].vacancy }
+    every i in 0..j { picks[i].vacancy_leader != picks[j].vacancy_leader }
   }
 }
 
@@ -216,30 +216,32 @@ spec fn is_best_first(picks: [Match]) -> Bool {
 }
 
 pub spec fn has_at_most_two_per_employer(picks: [Match]) -> Bool {
-  every pick in picks { picks.count(other => other.employer == pick.employer) <= 2 }
+  every pick in picks {
+    picks.count(other => other.employer_leader == pick.employer_leader) <= 2
+  }
 }
 
-pub proof fn no_three_share_an_employer(picks: [Match]) {
+pub proof fn at_most_two_means_no_three(picks: [Match]) {
   claim every k in 0..picks.size {
     every j in 0..k {
       every i in 0..j {
         not has_at_most_two_per_employer(picks)
-          or picks[i].employer != picks[k].employer
-          or picks[j].employer != picks[k].employer
+          or picks[i].employer_leader != picks[k].employer_leader
+          or picks[j].employer_leader != picks[k].employer_leader
       }
     }
   } by {
-    three_are_counted(picks, i, j, k, picks[k].employer)
+    three_are_counted(picks, i, j, k, picks[k].employer_leader)
   }
 }
 
 proof fn three_are_counted(picks: [Match], i: Int, j: Int, k: Int, employer: Text) {
   require 0 <= i < j < k < picks.size
 
-  claim if picks[i].employer == employer
-      and picks[j].employer == employer
-      and picks[k].employer == employer {
-    picks.count(other => other.employer == employer) >= 3
+  claim if picks[i].employer_leader == employer
+      and picks[j].employer_leader == employer
+      and picks[k].employer_leader == employer {
+    picks.count(other => other.employer_leader == employer) >= 3
   }
 }
 
@@ -247,11 +249,11 @@ proof fn three_are_counted(picks: [Match], i: Int, j: Int, k: Int, employer: Tex
 // its employer, or ten in all.
 spec fn is_covered(candidate: Match, picks: [Match]) -> Bool {
   any pick in picks {
-    pick.vacancy == candidate.vacancy and pick.rank() >= candidate.rank()
+    pick.vacancy_leader == candidate.vacancy_leader and pick.rank() >= candidate.rank()
   }
     or any a in picks {
       any b in picks {
-        a.vacancy != b.vacancy
+        a.vacancy_leader != b.vacancy_leader
           and outranks_at_employer(a, candidate)
           and outranks_at_employer(b, candidate)
       }
@@ -260,18 +262,20 @@ spec fn is_covered(candidate: Match, picks: [Match]) -> Bool {
 }
 
 spec fn outranks_at_employer(pick: Match, candidate: Match) -> Bool {
-  pick.employer == candidate.employer and pick.rank() >= candidate.rank()
+  pick.employer_leader == candidate.employer_leader and pick.rank() >= candidate.rank()
 }
 
 // A digest with these picks can take no further posting for this vacancy from this employer.
 pub spec fn crowd_out(picks: [Match], vacancy: Vacancy, employer: Text) -> Bool {
-  picks.size == 10 or has_two_from(picks, employer) or any pick in picks { pick.vacancy == vacancy }
+  picks.size == 10
+    or has_two_from(picks, employer)
+    or any pick in picks { pick.vacancy_leader == vacancy }
 }
 
 pub spec fn has_two_from(picks: [Match], employer: Text) -> Bool {
   any j in 0..picks.size {
     any i in 0..j {
-      picks[i].employer == employer and picks[j].employer == employer
+      picks[i].employer_leader == employer and picks[j].employer_leader == employer
     }
   }
 }

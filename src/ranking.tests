@@ -5,9 +5,9 @@ fn plain(number: Int) -> Match {
   Match {
     number,
     id: "p{number}",
-    stored_vacancy: Vacancy(number),
     vacancy: Vacancy(number),
-    employer: "e{number}",
+    vacancy_leader: Vacancy(number),
+    employer_leader: "e{number}",
     pay: none,
     searches: ["a"],
     is_in_title: false,
@@ -33,22 +33,22 @@ test "the title counts most, then the number of searches, the pay and the newer 
 }
 
 test "an employer's third match gives way to a worse one" {
-  from_acme = List.filled_by(3, i => Match { ..plain(i + 2), employer: "acme" })
+  from_acme = List.filled_by(3, i => Match { ..plain(i + 2), employer_leader: "acme" })
   expect chosen(from_acme + [plain(1)]) == [4, 3, 1]
 }
 
 test "a repost takes none of its employer's room" {
   from_acme = [(1, 1), (2, 2), (3, 2)].map(((number, vacancy)) => Match {
     ..plain(number),
-    employer: "acme",
-    vacancy: Vacancy(vacancy),
+    employer_leader: "acme",
+    vacancy_leader: Vacancy(vacancy),
   })
 
   expect chosen(from_acme) == [3, 1]
 }
 
 test "a vacancy with two employers comes once, and counts for the employer of the one that's sent" {
-  bolts = [3, 5].map(number => Match { ..plain(number), employer: "bolt" })
+  bolts = [3, 5].map(number => Match { ..plain(number), employer_leader: "bolt" })
   cases: List<(Int, Int, List<Int>)> = [
     (1, 6, [6, 5]),
     (1, 4, [5, 4]),
@@ -57,7 +57,7 @@ test "a vacancy with two employers comes once, and counts for the employer of th
   ]
   for (from_acme, from_bolt, expected) in cases {
     shared = [(from_acme, "acme"), (from_bolt, "bolt")].map(((number, employer)) => {
-      Match { ..plain(number), employer, vacancy: Vacancy(9) }
+      Match { ..plain(number), employer_leader: employer, vacancy_leader: Vacancy(9) }
     })
 
     expect chosen(bolts + shared) == expected
@@ -70,7 +70,7 @@ test "a digest has the ten best" {
 }
 
 fn advert(number: Int, vacancy: Int, employer: Int) -> Match {
-  Match { ..plain(number), vacancy: Vacancy(vacancy), employer: "e{employer}" }
+  Match { ..plain(number), vacancy_leader: Vacancy(vacancy), employer_leader: "e{employer}" }
 }
 
 test "an employer gets its place back if another's posting is sent for the vacancy" {
@@ -108,8 +108,8 @@ test "the picks are what going down the whole ranking gives, in any order of off
   var expected = List<Match>()
   for next in matches.sorted_by(found => (found.pay else 0, found.number)).reversed() {
     if expected.size < 10
-        and not expected.any(pick => pick.vacancy == next.vacancy)
-        and expected.count(pick => pick.employer == next.employer) < 2 {
+        and not expected.any(pick => pick.vacancy_leader == next.vacancy_leader)
+        and expected.count(pick => pick.employer_leader == next.employer_leader) < 2 {
       expected.push(next)
     }
   }

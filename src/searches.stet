@@ -70,7 +70,7 @@ pub spec fn Searches.is_valid(self) -> Bool {
 }
 
 // There's no such search, or its criteria are what the current rules make of it.
-pub spec fn Searches.is_current(self, key: Key) -> Bool {
+pub spec fn Searches.has_fresh_criteria(self, key: Key) -> Bool {
   if @saved.row(key) is some(saved) {
     saved.search.criteria() returns _ and saved.criteria == saved.search.criteria()
   }
@@ -84,7 +84,7 @@ pub fn Searches.save(edit self, applicant: Id, name: Id, search: Search, latest:
     key == (applicant, name) or @saved.row(key) == (old @saved).row(key)
   }
 
-  claim if succeeds { @is_current((applicant, name)) }
+  claim if succeeds { @has_fresh_criteria((applicant, name)) }
   claim if succeeds {
     @saved.row((applicant, name)) is some(saved)
       and saved.search == search
@@ -108,7 +108,7 @@ pub fn Searches.remove(edit self, applicant: Id, name: Id) { @saved.remove((appl
 
 // Makes a search's criteria again, by the current rules.
 pub fn Searches.remake_criteria(edit self, key: Key) {
-  claim @is_current(key)
+  claim @has_fresh_criteria(key)
   claim @saved.differs_only_at(old @saved, key)
   claim @saved.row(key)?.search == (old @saved).row(key)?.search
   claim @saved.row(key)?.after == (old @saved).row(key)?.after

@@ -145,10 +145,10 @@ pub spec fn State.has_true_progress(self) -> Bool {
     if stage.is_past_posting(id) { @postings.is_recognized(id) }
   }
     and every number: PostingNumber {
-      if stage.is_past_listing(number) { @postings.is_current(number) }
+      if stage.is_past_listing(number) { @postings.has_fresh_listing(number) }
     }
     and every key: (Id, Id) {
-      if stage.is_past_search(key) { @searches.is_current(key) }
+      if stage.is_past_search(key) { @searches.has_fresh_criteria(key) }
     }
 }
 
@@ -333,7 +333,7 @@ fn limits_employers(digest: Digest, board: Postings) -> Bool {
   claim if no_three_share_an_employer(board, digest.entries) { result }
 
   employers = digest.entries.map(entry => {
-    name = board.archive.get(entry.posting)?.posting.employer_key()
+    name = board.archive.get(entry.posting)?.posting.employer_spelling()
     name.map(spelling => board.jobs.employers.leader(spelling))
   })
 

@@ -126,8 +126,9 @@ fn relist(edit board: Postings, after: PostingNumber?, limit: Int) -> Stage {
   claim result is :listings(_) | :searches(none)
   claim every number: PostingNumber {
     if result.is_past_listing(number) {
-      board.is_current(number)
-        or (Stage.listings(after).is_past_listing(number) and not (old board).is_current(number))
+      board.has_fresh_listing(number)
+        or (Stage.listings(after).is_past_listing(number)
+          and not (old board).has_fresh_listing(number))
     }
   }
 
@@ -136,9 +137,9 @@ fn relist(edit board: Postings, after: PostingNumber?, limit: Int) -> Stage {
 
   numbers = board.open.all().after(after).limit(limit).keys()
   for done, number in numbers {
-    invariant every i in 0..done { board.is_current(numbers[i]) }
+    invariant every i in 0..done { board.has_fresh_listing(numbers[i]) }
     invariant every other: PostingNumber {
-      if (old board).is_current(other) { board.is_current(other) }
+      if (old board).has_fresh_listing(other) { board.has_fresh_listing(other) }
     }
 
     board.relist(number)
@@ -153,8 +154,9 @@ fn remake_criteria(edit searches: Searches, after: (Id, Id)?, limit: Int) -> Sta
   claim result is :searches(_) | :applicants(none)
   claim every key: (Id, Id) {
     if result.is_past_search(key) {
-      searches.is_current(key)
-        or (Stage.searches(after).is_past_search(key) and not (old searches).is_current(key))
+      searches.has_fresh_criteria(key)
+        or (Stage.searches(after).is_past_search(key)
+          and not (old searches).has_fresh_criteria(key))
     }
   }
 
@@ -163,9 +165,9 @@ fn remake_criteria(edit searches: Searches, after: (Id, Id)?, limit: Int) -> Sta
 
   keys = searches.saved.all().after(after).limit(limit).keys()
   for done, key in keys {
-    invariant every i in 0..done { searches.is_current(keys[i]) }
+    invariant every i in 0..done { searches.has_fresh_criteria(keys[i]) }
     invariant every other: (Id, Id) {
-      if (old searches).is_current(other) { searches.is_current(other) }
+      if (old searches).has_fresh_criteria(other) { searches.has_fresh_criteria(other) }
     }
 
     searches.remake_criteria(key)

@@ -52,10 +52,10 @@ proof fn more_are_ahead(picks: [Match], better: Match, worse: Match) {
   require better.rank() >= worse.rank()
 
   claim ahead_of(better, picks).size <= ahead_of(worse, picks).size
-  claim for_vacancy(ahead_of(better, picks), better.vacancy)
-    <= for_vacancy(ahead_of(worse, picks), better.vacancy)
-  claim from_employer(ahead_of(better, picks), better.employer)
-    <= from_employer(ahead_of(worse, picks), better.employer)
+  claim for_vacancy(ahead_of(better, picks), better.vacancy_leader)
+    <= for_vacancy(ahead_of(worse, picks), better.vacancy_leader)
+  claim from_employer(ahead_of(better, picks), better.employer_leader)
+    <= from_employer(ahead_of(worse, picks), better.employer_leader)
 }
 
 // Each was shut out by two picks from an employer of its own.
@@ -63,15 +63,15 @@ proof fn few_for_one_vacancy(rivals: [Match], taken: [Match], candidate: Match) 
   require in_shortlist.holds(rivals), not in_digest.shuts_out(taken, candidate)
   require every rival in rivals { in_digest.shuts_out(taken, rival) }
 
-  claim 2 * for_vacancy(rivals, candidate.vacancy) <= taken.size
+  claim 2 * for_vacancy(rivals, candidate.vacancy_leader) <= taken.size
 
-  alike = rivals.filter(rival => rival.vacancy == candidate.vacancy)
+  alike = rivals.filter(rival => rival.vacancy_leader == candidate.vacancy_leader)
   prove every employer: Text {
-    from_employer(alike, employer) == twins(rivals, candidate.vacancy, employer)
+    from_employer(alike, employer) == twins(rivals, candidate.vacancy_leader, employer)
   }
 
   count_shared_employers(alike, taken, 1)
-  prove every rival in alike { from_employer(taken, rival.employer) >= 2 }
+  prove every rival in alike { from_employer(taken, rival.employer_leader) >= 2 }
 }
 
 // Each was shut out by a pick for a vacancy of its own.
@@ -79,15 +79,15 @@ proof fn few_from_one_employer(rivals: [Match], taken: [Match], candidate: Match
   require in_shortlist.holds(rivals), not in_digest.shuts_out(taken, candidate)
   require every rival in rivals { in_digest.shuts_out(taken, rival) }
 
-  claim from_employer(rivals, candidate.employer) <= taken.size
+  claim from_employer(rivals, candidate.employer_leader) <= taken.size
 
-  alike = rivals.filter(rival => rival.employer == candidate.employer)
+  alike = rivals.filter(rival => rival.employer_leader == candidate.employer_leader)
   prove every vacancy: Vacancy {
-    for_vacancy(alike, vacancy) == twins(rivals, vacancy, candidate.employer)
+    for_vacancy(alike, vacancy) == twins(rivals, vacancy, candidate.employer_leader)
   }
 
   count_shared_vacancies(alike, taken, 1)
-  prove every rival in alike { for_vacancy(taken, rival.vacancy) >= 1 }
+  prove every rival in alike { for_vacancy(taken, rival.vacancy_leader) >= 1 }
 }
 
 proof fn few_in_all(rivals: [Match], taken: [Match]) {
@@ -100,7 +100,8 @@ proof fn few_in_all(rivals: [Match], taken: [Match]) {
   count_shared_employers(rivals, taken, 10)
 
   prove 2 * rivals.size <= rivals.sum(
-    rival => 2 * for_vacancy(taken, rival.vacancy) + from_employer(taken, rival.employer)
+    rival => 2 * for_vacancy(taken, rival.vacancy_leader)
+      + from_employer(taken, rival.employer_leader)
   )
 }
 
@@ -108,29 +109,30 @@ proof fn few_in_all(rivals: [Match], taken: [Match]) {
 proof fn count_shared_vacancies(rivals: [Match], taken: [Match], most: Int) {
   require every vacancy: Vacancy { for_vacancy(rivals, vacancy) <= most }
 
-  claim rivals.sum(rival => for_vacancy(taken, rival.vacancy)) <= most * taken.size
+  claim rivals.sum(rival => for_vacancy(taken, rival.vacancy_leader)) <= most * taken.size
 
   if taken.last() is some(last) {
     rest = taken[..taken.size - 1]
     count_shared_vacancies(rivals, rest, most)
 
-    prove rivals.sum(rival => for_vacancy(taken, rival.vacancy))
-      == rivals.sum(rival => for_vacancy(rest, rival.vacancy)) + for_vacancy(rivals, last.vacancy)
+    prove rivals.sum(rival => for_vacancy(taken, rival.vacancy_leader))
+      == rivals.sum(rival => for_vacancy(rest, rival.vacancy_leader))
+        + for_vacancy(rivals, last.vacancy_leader)
   }
 }
 
 proof fn count_shared_employers(rivals: [Match], taken: [Match], most: Int) {
   require every employer: Text { from_employer(rivals, employer) <= most }
 
-  claim rivals.sum(rival => from_employer(taken, rival.employer)) <= most * taken.size
+  claim rivals.sum(rival => from_employer(taken, rival.employer_leader)) <= most * taken.size
 
   if taken.last() is some(last) {
     rest = taken[..taken.size - 1]
     count_shared_employers(rivals, rest, most)
 
-    prove rivals.sum(rival => from_employer(taken, rival.employer))
-      == rivals.sum(rival => from_employer(rest, rival.employer))
-        + from_employer(rivals, last.employer)
+    prove rivals.sum(rival => from_employer(taken, rival.employer_leader))
+      == rivals.sum(rival => from_employer(rest, rival.employer_leader))
+        + from_employer(rivals, last.employer_leader)
   }
 }
 
@@ -151,5 +153,7 @@ proof fn digest_covers_plainly(picks: [Match], candidate: Match) {
   claim is_covered(candidate, picks)
 
   ahead = ahead_of(candidate, picks)
-  prove if from_employer(ahead, candidate.employer) >= 2 { has_two_from(ahead, candidate.employer) }
+  prove if from_employer(ahead, candidate.employer_leader) >= 2 {
+    has_two_from(ahead, candidate.employer_leader)
+  }
 }
