@@ -10,7 +10,7 @@ import ./protocol {
   ForDigest, Merged, Posted, Request, SaveSearch, SetPay, TwoEmployers, TwoPostings,
 }
 import ./queries
-import ./state { State }
+import ./state { no_three_share_an_employer, State }
 import ./truth { Truth }
 import ./words { Name }
 
@@ -34,7 +34,7 @@ pub fn apply(
     changes_turns_as_asked(old state, state, request, result, now)
   }
 
-  // These six hold on an earlier build's data too.
+  // These four hold on an earlier build's data too.
   claim if succeeds {
     changes_pay_as_asked((old state).postings, state.postings, request)
   }
@@ -47,19 +47,22 @@ pub fn apply(
     merges_no_more((old state).postings, state.postings, request)
   }
 
-  claim if succeeds and result is :handout(:handed_out(id)) {
-    handouts.is_held_or_new(old state, state, id)
-  }
-
   claim if succeeds and (old state).has_true_progress() { state.has_true_progress() }
-  claim if succeeds and (old state).is_upgraded() and result is :handout(:handed_out(id)) {
-    handouts.is_held_or_limited(old state, state, id)
-      and handouts.is_held_or_current(old state, state, id)
-  }
 
-  // A new digest has just what its applicant's own searches match.
-  claim if succeeds and (old state).is_valid() and result is :handout(:handed_out(id)) {
-    handouts.is_held_or_owed(old state, state, id)
+  // A new digest repeats nothing, on any data. Once that's upgraded, the digest also keeps the
+  // limit for an employer and shows the latest pay. In a valid store, it has just what its
+  // applicant's own searches match.
+  claim if succeeds
+      and result is :handout(:handed_out(id))
+      and handouts.new_digest(old state, state, id) is some(digest) {
+    handouts.are_fit_to_send(old state, digest.applicant, digest.entries)
+      and if (old state).is_upgraded() {
+        no_three_share_an_employer((old state).postings, digest.entries)
+          and handouts.show_latest_pay((old state).postings, digest.entries)
+      }
+      and if (old state).is_valid() {
+        handouts.are_owed(old state, digest.applicant, digest.entries)
+      }
   }
 
   // A mailer hears that nothing is due only if no subscriber whose turn has come is owed anything.

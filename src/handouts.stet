@@ -2,7 +2,7 @@
 import ./applicants { DigestId, keeps_place }
 import ./fields { Id }
 import ./matching
-import ./outbox { Entry }
+import ./outbox { Digest, Entry }
 import ./postings { Listing, PostingNumber, Postings, Vacancy }
 import ./ranking { Match }
 import ./state { are_varied, no_three_share_an_employer, State }
@@ -30,15 +30,17 @@ pub fn hand_out_next(edit state: State, now: Moment, new_id: fn() -> DigestId) -
   claim if succeeds and (old state).is_valid() { state.is_valid() }
   claim if (old state).is_valid() { succeeds }
   claim if succeeds and result is :nobody_ready { state.outbox.has_nobody_ready(now) }
-  claim if succeeds and (old state).is_valid() and result is :handed_out(id) {
-    is_held_or_owed(old state, state, id)
+  claim if succeeds
+      and result is :handed_out(id)
+      and new_digest(old state, state, id) is some(digest) {
+    are_fit_to_send(old state, digest.applicant, digest.entries)
+      and if (old state).is_valid() { are_owed(old state, digest.applicant, digest.entries) }
+      and if (old state).is_upgraded() {
+        no_three_share_an_employer((old state).postings, digest.entries)
+          and show_latest_pay((old state).postings, digest.entries)
+      }
   }
 
-  claim if succeeds and (old state).is_upgraded() and result is :handed_out(id) {
-    is_held_or_limited(old state, state, id) and is_held_or_current(old state, state, id)
-  }
-
-  claim if succeeds and result is :handed_out(id) { is_held_or_new(old state, state, id) }
   claim every id: DigestId {
     if succeeds and result != :handed_out(id) {
       state.outbox.digests.row(id) == (old state).outbox.digests.row(id)
@@ -242,7 +244,7 @@ fn find_turn(state: State, now: Moment, edit caught_up: List<Id>) -> Turn? {
 }
 
 // Each posting is open, and is for a vacancy that the applicant hasn't been given, here or earlier.
-spec fn are_fit_to_send(state: State, applicant: Id, entries: [Entry]) -> Bool {
+pub spec fn are_fit_to_send(state: State, applicant: Id, entries: [Entry]) -> Bool {
   every entry in entries {
     is_open_and_new(state, applicant, entry.number, entry.posting, entry.vacancy)
   }
@@ -266,36 +268,13 @@ spec fn is_open_and_new(
     and not state.was_given(applicant, vacancy)
 }
 
-// A digest that's handed out was already stored, or else has what its applicant was owed.
-pub spec fn is_held_or_owed(before: State, after: State, id: DigestId) -> Bool {
-  after.outbox.digests.row(id) is some(digest)
-    and (before.outbox.digests.row(id) is not none
-      or are_owed(before, digest.applicant, digest.entries))
+// The digest with this id, if it was built between the two states and not just retried.
+pub spec fn new_digest(before: State, after: State, id: DigestId) -> Digest? {
+  if before.outbox.digests.row(id) is none { after.outbox.digests.row(id) } else { none }
 }
 
-// A digest that's handed out was already stored, or else has no vacancy twice, and no part of one
-// that its applicant had been given.
-pub spec fn is_held_or_new(before: State, after: State, id: DigestId) -> Bool {
-  after.outbox.digests.row(id) is some(digest)
-    and (before.outbox.digests.row(id) is not none
-      or are_fit_to_send(before, digest.applicant, digest.entries))
-}
-
-// A digest that's handed out was already stored, or else has at most two from one employer.
-pub spec fn is_held_or_limited(before: State, after: State, id: DigestId) -> Bool {
-  after.outbox.digests.row(id) is some(digest)
-    and (before.outbox.digests.row(id) is not none
-      or no_three_share_an_employer(before.postings, digest.entries))
-}
-
-// A digest that's handed out was already stored, or else shows the pay that each posting has now.
-pub spec fn is_held_or_current(before: State, after: State, id: DigestId) -> Bool {
-  after.outbox.digests.row(id) is some(digest)
-    and (before.outbox.digests.row(id) is not none
-      or show_latest_pay(before.postings, digest.entries))
-}
-
-spec fn show_latest_pay(board: Postings, entries: [Entry]) -> Bool {
+// Each entry has the pay that its posting has now.
+pub spec fn show_latest_pay(board: Postings, entries: [Entry]) -> Bool {
   every entry in entries {
     board.archive.row(entry.posting) is some(stored)
       and entry.pay == :set_to(stored.corrected().pay)
@@ -304,7 +283,7 @@ spec fn show_latest_pay(board: Postings, entries: [Entry]) -> Bool {
 
 // Each entry names just the applicant's searches that match it, and there's at least one. A match
 // is left out only if there are ten entries, two from its employer or one for its vacancy.
-spec fn are_owed(state: State, applicant: Id, entries: [Entry]) -> Bool {
+pub spec fn are_owed(state: State, applicant: Id, entries: [Entry]) -> Bool {
   opaque
   every entry in entries {
     not entry.searches.is_empty() and every name: Id {

@@ -164,15 +164,23 @@ spec fn Postings.has_valid_archive(self) -> Bool {
   }
 }
 
-// An open listing is what its stored posting makes.
+// Each listing is fresh, and has the vacancy that its posting was stored with.
 spec fn Postings.has_valid_listings(self) -> Bool {
   every number: PostingNumber {
-    if @open.row(number) is some(listing) {
-      @archive.row(listing.id) is some(stored)
-        and stored.number == number
-        and stored.corrected().listing(stored.vacancy) returns _
-        and listing == stored.corrected().listing(stored.vacancy)
-    }
+    @has_fresh_listing(number)
+      and if @open.row(number) is some(listing) {
+        @archive.row(listing.id)?.vacancy == some(listing.vacancy)
+      }
+  }
+}
+
+// The posting isn't open, or its listing is what the current rules make of it.
+pub spec fn Postings.has_fresh_listing(self, number: PostingNumber) -> Bool {
+  if @open.row(number) is some(listing) {
+    @archive.row(listing.id) is some(stored)
+      and stored.number == number
+      and stored.corrected().listing(listing.vacancy) returns _
+      and listing == stored.corrected().listing(listing.vacancy)
   }
 }
 
@@ -199,16 +207,6 @@ pub spec fn Postings.agrees_with(self, truth: Truth) -> Bool {
 pub spec fn Posting.fits(self, truth: Truth, number: PostingNumber) -> Bool {
   if @fingerprints() returns fingerprints {
     every fingerprint in fingerprints { truth.describes(fingerprint, Vacancy(number)) }
-  }
-}
-
-// The posting isn't open, or its listing is what the current rules make of it.
-pub spec fn Postings.has_fresh_listing(self, number: PostingNumber) -> Bool {
-  if @open.row(number) is some(listing) {
-    @archive.row(listing.id) is some(stored)
-      and stored.number == number
-      and stored.corrected().listing(listing.vacancy) returns _
-      and listing == stored.corrected().listing(listing.vacancy)
   }
 }
 

@@ -57,12 +57,11 @@ pub Searches is store.Tables
 
 pub fn Searches.new() -> Searches { Searches {} }
 
-// Each search's criteria are what its text makes, and can be looked up in an index.
+// Each search's criteria are fresh, and can be looked up in an index.
 pub spec fn Searches.is_valid(self) -> Bool {
   every key: Key {
     if @saved.row(key) is some(saved) {
-      saved.search.criteria() returns _
-        and saved.criteria == saved.search.criteria()
+      @has_fresh_criteria(key)
         and saved.criteria.is_valid()
         and saved.criteria.ways_to_find() returns _
     }
