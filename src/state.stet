@@ -1,4 +1,6 @@
-// The stored data, and the rules that every change to it has to follow.
+// The stored data, and what always holds of it.
+part store_rules
+
 import server/saved_state
 import server/store
 import ./applicants { Applicant, DigestId }
@@ -159,203 +161,4 @@ pub proof fn any_old_data_has_true_progress(state: State) {
 // Every open posting and saved search follows the current rules.
 pub spec fn State.is_upgraded(self) -> Bool {
   @has_true_progress() and @progress.next_stage() is :done
-}
-
-pub State is saved_state.Stored {
-  // This runs after every change, and nothing is saved if a rule is broken.
-  fn rules(before: State, after: State, edit tx: saved_state.Tx) {
-    postings_are_fixed = after.postings.archive.all_changes(
-      before.postings.archive,
-      (_, was, now) => if was is some(earlier) {
-        now is some(later) and later == Archived { ..earlier, pay: later.pay }
-      } else {
-        true
-      },
-    )
-    kept_postings_are_fixed =
-      tx.keeps_rule("a posting is never removed, and only its pay changes", postings_are_fixed)
-    proved require kept_postings_are_fixed
-
-    vacancies_are_fixed = keeps_vacancies(before.postings, after.postings)
-    kept_vacancies_are_fixed =
-      tx.keeps_rule("a vacancy's number is never changed or forgotten", vacancies_are_fixed)
-    proved require kept_vacancies_are_fixed
-
-    only_new_postings_open = after.postings.latest >= before.postings.latest
-      and after.postings.open.all_changes(
-        before.postings.open,
-        (number, was, listing) => listing is none
-          or before.postings.latest < number <= after.postings.latest
-          or (was?.id == listing?.id and was?.vacancy == listing?.vacancy),
-      )
-    kept_only_new_postings_open =
-      tx.keeps_rule("a closed posting never opens again", only_new_postings_open)
-    proved require kept_only_new_postings_open
-
-    nothing_is_forgotten = after.outbox.given.all_old_rows(before.outbox.given, _ => false)
-    kept_nothing_is_forgotten =
-      tx.keeps_rule("a vacancy that was given is never forgotten", nothing_is_forgotten)
-    proved require kept_nothing_is_forgotten
-
-    digests_are_fixed = after.outbox.digests.all_changes(
-      before.outbox.digests,
-      (_, was, now) => if was is some(earlier) {
-        now is some(later) and is_confirmation(earlier, later)
-      } else {
-        true
-      },
-    )
-    kept_digests_are_fixed =
-      tx.keeps_rule("a digest is never changed, except to confirm it", digests_are_fixed)
-    proved require kept_digests_are_fixed
-
-    postings_are_open =
-      all_new_digests(before, after, (_, digest) => has_only_open_postings(digest, before))
-    kept_postings_are_open = tx.keeps_rule("a new digest has only open postings", postings_are_open)
-    proved require kept_postings_are_open
-
-    vacancies_are_new = all_new_digests(
-      before,
-      after,
-      (id, digest) => has_only_new_vacancies(id, digest, before, after),
-    )
-    kept_vacancies_are_new =
-      tx.keeps_rule("an applicant is given each vacancy once", vacancies_are_new)
-    proved require kept_vacancies_are_new
-
-    employers_are_limited =
-      all_new_digests(before, after, (_, digest) => limits_employers(digest, before.postings))
-    tx.guard_rule("a new digest has at most two postings from one employer", employers_are_limited)
-
-    now: Moment = tx.now
-    applicants_are_due =
-      all_new_digests(before, after, (_, digest) => is_for_due_applicant(digest, before, now))
-    kept_applicants_are_due =
-      tx.keeps_rule("a new digest is for a subscriber who is due", applicants_are_due)
-    proved require kept_applicants_are_due
-
-    digests_stay_held = after.outbox.applicants.all_changes(
-      before.outbox.applicants,
-      (_, was, row) => {
-        if was?.phase is some(:holding(id)) {
-          row?.phase == some(:holding(id)) or after.outbox.digests.get(id)?.confirmed is not none
-        } else {
-          true
-        }
-      },
-    )
-    tx.guard_rule("a digest is held until it's confirmed", digests_stay_held)
-
-    turns_are_kept = after.outbox.applicants.all_changes(
-      before.outbox.applicants,
-      (_, was, row) => {
-        if was is some(earlier) {
-          row is some(later) and keeps_turn(earlier, later, now)
-        } else {
-          true
-        }
-      },
-    )
-    tx.guard_rule("an applicant's next digest never comes early", turns_are_kept)
-
-    // Only the tests that break rules on purpose skip these.
-    if not tx.skips_proof {
-      proved require if before.is_valid() { after.is_valid() }
-      proved require if before.is_valid() { digests_stay_held }
-      proved require if before.is_valid() { turns_are_kept }
-      proved require if before.has_true_progress() { after.has_true_progress() }
-      proved require if before.is_upgraded() { after.is_upgraded() and employers_are_limited }
-    }
-  }
-}
-
-fn keeps_vacancies(before: Postings, after: Postings) -> Bool {
-  after.jobs.fingerprints.all_old_rows(before.jobs.fingerprints, _ => false)
-}
-
-fn all_new_digests(before: State, after: State, rule: fn(DigestId, Digest) -> Bool) -> Bool {
-  after.outbox.digests.all_changes(before.outbox.digests, (id, was, now) => {
-    if was is none and now is some(digest) { rule(id, digest) } else { true }
-  })
-}
-
-fn is_confirmation(earlier: Digest, later: Digest) -> Bool {
-  earlier.confirmed is none and later == Digest { ..earlier, confirmed: later.confirmed }
-}
-
-fn has_only_open_postings(digest: Digest, before: State) -> Bool {
-  digest.entries.all(entry => {
-    before.postings.open.get(entry.number) is some(listing)
-      and listing.id == entry.posting
-      and listing.vacancy == entry.vacancy
-  })
-}
-
-fn has_only_new_vacancies(id: DigestId, digest: Digest, before: State, after: State) -> Bool {
-  digest.entries.all(entry => {
-    key = (digest.applicant, entry.vacancy)
-    not before.outbox.given.has(key) and after.outbox.given.get(key) == some(id)
-  })
-    and has_no_vacancy_twice(digest, before.postings)
-    and has_no_given_part(digest, before)
-}
-
-fn has_no_vacancy_twice(digest: Digest, board: Postings) -> Bool {
-  claim if every j in 0..digest.entries.size {
-    every i in 0..j {
-      not board.are_one(digest.entries[i].vacancy, digest.entries[j].vacancy)
-    }
-  } {
-    result
-  }
-
-  leaders = digest.entries.map(entry => board.jobs.vacancies.leader(entry.vacancy))
-  every j in 0..leaders.size {
-    every i in 0..j { leaders[i] != leaders[j] }
-  }
-}
-
-// Only a digest with a merged vacancy needs all of its applicant's history to be read again.
-fn has_no_given_part(digest: Digest, before: State) -> Bool {
-  claim if every entry in digest.entries { not before.was_given(digest.applicant, entry.vacancy) } {
-    result
-  }
-
-  merged = before.postings.jobs.vacancies
-  if digest.entries.all(entry => merged.size_of(entry.vacancy) == 1) { return true }
-
-  given = before.outbox.vacancies_given_to(digest.applicant, merged)
-  digest.entries.all(entry => not given.has(merged.leader(entry.vacancy)))
-}
-
-// This goes by the postings and merges that the board sent, and not by any build's listings.
-fn limits_employers(digest: Digest, board: Postings) -> Bool {
-  claim if no_three_share_an_employer(board, digest.entries) { result }
-
-  employers = digest.entries.map(entry => {
-    name = board.archive.get(entry.posting)?.posting.employer_spelling()
-    name.map(spelling => board.jobs.employers.leader(spelling))
-  })
-
-  prove every i, entry in digest.entries { employers[i] == board.employer_of(entry.posting) }
-
-  every k in 0..employers.size {
-    every j in 0..k {
-      every i in 0..j { employers[i] != employers[k] or employers[j] != employers[k] }
-    }
-  }
-}
-
-fn is_for_due_applicant(digest: Digest, before: State, now: Moment) -> Bool {
-  before.outbox.applicants.get(digest.applicant) is some(applicant)
-    and applicant.is_subscribed
-    and applicant.phase is :waiting
-    and applicant.ready_at <= now
-}
-
-// While a digest is held, `ready_at` is when it's retried. Afterward, it has to be on a later day.
-fn keeps_turn(earlier: Applicant, later: Applicant, now: Moment) -> Bool {
-  if later.phase is :holding(_) { return true }
-  if earlier.phase is not :holding(_) { return later.ready_at >= earlier.ready_at }
-  later.ready_at.ms().floor_div(86_400_000) > now.ms().floor_div(86_400_000)
 }

@@ -69,7 +69,7 @@ test "the store's rules refuse to give an open listing another posting or vacanc
     == "a closed posting never opens again"
 }
 
-test "the store's rules refuse to forget or renumber a vacancy" {
+test "the store's rules refuse to forget a fingerprint, or to give it another vacancy" {
   var before = State()
   _ = before.postings.add(baker("p1"))
   fingerprints = before.postings.jobs.fingerprints.all().keys()
@@ -77,7 +77,7 @@ test "the store's rules refuse to forget or renumber a vacancy" {
   var jobs = Jobs()
   if each(true, false) { jobs.record(fingerprints, Vacancy(2)) }
   expect rule_broken_by(before, state => { raw_jobs(edit state) = copy jobs })
-    == "a vacancy's number is never changed or forgotten"
+    == "a fingerprint is never changed or forgotten"
 }
 
 // ## Digests and turns
