@@ -211,7 +211,7 @@ spec fn merges_as_asked(before: Postings, after: Postings, request: Request) -> 
 // So long as the board is right, no two different jobs are ever taken for one.
 spec fn merges_no_more(before: Postings, after: Postings, request: Request) -> Bool {
   every truth: Truth {
-    if before.agrees_with(truth) and is_true(request, truth, after) { after.agrees_with(truth) }
+    if truth.fits_board(before) and is_true(request, truth, after) { truth.fits_board(after) }
   }
 }
 
@@ -219,7 +219,7 @@ spec fn merges_no_more(before: Postings, after: Postings, request: Request) -> B
 spec fn is_true(request: Request, truth: Truth, board: Postings) -> Bool {
   match request {
     :post(posting) =>
-      board.archive.row(posting.id) is some(stored) and posting.fits(truth, stored.number)
+      board.archive.row(posting.id) is some(stored) and truth.fits_posting(posting, stored.number)
     :merge_vacancies(asked) => board.archive.row(asked.id) is some(first)
       and board.archive.row(asked.other) is some(second)
       and truth.are_one_job(Vacancy(first.number), Vacancy(second.number))

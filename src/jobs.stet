@@ -49,15 +49,6 @@ spec fn Jobs.keeps_rows(self, before: Jobs) -> Bool {
   }
 }
 
-// Whatever is taken for one job really is one.
-pub spec fn Jobs.agrees_with(self, truth: Truth) -> Bool {
-  every vacancy: Vacancy { truth.are_one_job(vacancy, @vacancies.leader_of(vacancy)) }
-    and every name: Text { truth.are_one_employer(name, @employers.leader_of(name)) }
-    and every key: Fingerprint {
-      if @fingerprints.row(key) is some(vacancy) { truth.describes(key, vacancy) }
-    }
-}
-
 fn Jobs.key(self, fingerprint: Fingerprint) -> Fingerprint {
   (@employers.leader(fingerprint.0), fingerprint.1)
 }
@@ -84,9 +75,9 @@ pub fn Jobs.record(edit self, fingerprints: [Fingerprint], vacancy: Vacancy) {
   }
 
   claim every truth: Truth {
-    if (old self).agrees_with(truth)
+    if truth.fits_jobs(old self)
         and every fingerprint in fingerprints { truth.describes(fingerprint, vacancy) } {
-      @agrees_with(truth)
+      truth.fits_jobs(self)
     }
   }
 
@@ -102,9 +93,7 @@ fn Jobs.record_one(edit self, fingerprint: Fingerprint, vacancy: Vacancy) {
   claim @keeps(old self) and identical(@employers, old @employers) and @knows(fingerprint, vacancy)
   claim if (old self).knows(fingerprint, vacancy) { identical(self, old self) }
   claim every truth: Truth {
-    if (old self).agrees_with(truth) and truth.describes(fingerprint, vacancy) {
-      @agrees_with(truth)
-    }
+    if truth.fits_jobs(old self) and truth.describes(fingerprint, vacancy) { truth.fits_jobs(self) }
   }
 
   key = @key(fingerprint)
@@ -118,7 +107,7 @@ pub fn Jobs.merge_vacancies(edit self, a: Vacancy, b: Vacancy) {
   claim @keeps(old self) and @vacancies.joins(old @vacancies, a, b)
   claim if (old @vacancies).are_one(a, b) { identical(self, old self) }
   claim every truth: Truth {
-    if (old self).agrees_with(truth) and truth.are_one_job(a, b) { @agrees_with(truth) }
+    if truth.fits_jobs(old self) and truth.are_one_job(a, b) { truth.fits_jobs(self) }
   }
 
   if @vacancies.size_of(a) < @vacancies.size_of(b) {
@@ -133,7 +122,7 @@ pub fn Jobs.merge_employers(edit self, a: Text, b: Text) {
   claim @keeps(old self) and @employers.joins(old @employers, a, b)
   claim if (old @employers).are_one(a, b) { identical(self, old self) }
   claim every truth: Truth {
-    if (old self).agrees_with(truth) and truth.are_one_employer(a, b) { @agrees_with(truth) }
+    if truth.fits_jobs(old self) and truth.are_one_employer(a, b) { truth.fits_jobs(self) }
   }
 
   if @employers.leader(a) == @employers.leader(b) { return }
@@ -147,8 +136,8 @@ fn Jobs.cost_of_moving(self, employer: Text) -> Int {
 fn Jobs.move_employer(edit self, moving: Text, staying: Text) {
   claim @keeps(old self) and @employers.joins(old @employers, moving, staying)
   claim every truth: Truth {
-    if (old self).agrees_with(truth) and truth.are_one_employer(moving, staying) {
-      @agrees_with(truth)
+    if truth.fits_jobs(old self) and truth.are_one_employer(moving, staying) {
+      truth.fits_jobs(self)
     }
   }
 
@@ -167,8 +156,8 @@ fn Jobs.move_employer(edit self, moving: Text, staying: Text) {
       and @keeps_rows(old self)
     invariant every i in 0..done { @knows((staying, rows[i].0.1), rows[i].1) }
     invariant every truth: Truth {
-      if (old self).agrees_with(truth) and truth.are_one_employer(moving, staying) {
-        @agrees_with(truth)
+      if truth.fits_jobs(old self) and truth.are_one_employer(moving, staying) {
+        truth.fits_jobs(self)
       }
     }
 

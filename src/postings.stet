@@ -193,23 +193,6 @@ pub spec fn Postings.is_recognized(self, id: Id) -> Bool {
   }
 }
 
-// Each posting really is for the job of its vacancy, and whatever is taken for one job is one.
-pub spec fn Postings.agrees_with(self, truth: Truth) -> Bool {
-  @jobs.agrees_with(truth) and every id: Id {
-    if @archive.row(id) is some(stored) {
-      truth.are_one_job(stored.vacancy, Vacancy(stored.number))
-        and stored.posting.fits(truth, stored.number)
-    }
-  }
-}
-
-// The posting's wording and its reference both describe the job that it's really for.
-pub spec fn Posting.fits(self, truth: Truth, number: PostingNumber) -> Bool {
-  if @fingerprints() returns fingerprints {
-    every fingerprint in fingerprints { truth.describes(fingerprint, Vacancy(number)) }
-  }
-}
-
 // The same postings are stored and open, and no vacancy or employer is split.
 pub spec fn Postings.keeps(self, before: Postings) -> Bool {
   @latest == before.latest
@@ -254,7 +237,7 @@ pub spec fn Postings.are_same_job(self, a: Id, b: Id) -> Bool {
 }
 
 // They have the same title and location, or the same reference.
-spec fn are_alike(a: Posting, b: Posting) -> Bool {
+pub spec fn are_alike(a: Posting, b: Posting) -> Bool {
   (words.spelling(a.title) == words.spelling(b.title)
       and words.spelling(a.location) == words.spelling(b.location))
     or (a.reference is not none and a.reference == b.reference)
@@ -276,32 +259,9 @@ pub proof fn reposts_share_a_vacancy(postings: Postings, a: Id, b: Id) {
   }
 }
 
-// So fitting a Truth asks no more of two postings than the rules for reposts do.
-pub proof fn fingerprints_tell_jobs_apart(a: Posting, b: Posting) {
-  claim if a.fingerprints() returns first and b.fingerprints() returns second {
-    every (employer, clue) in first {
-      employer == words.spelling(a.employer)
-        and every other in second { other.1 != clue or are_alike(a, b) }
-    }
-  }
-}
-
-// Postings have one vacancy only if they really are for one job.
-pub proof fn no_job_hides_another(postings: Postings, truth: Truth, a: Id, b: Id) {
-  require postings.agrees_with(truth)
-
-  claim if postings.archive.row(a) is some(first)
-      and postings.archive.row(b) is some(second)
-      and postings.are_one(first.vacancy, second.vacancy) {
-    truth.are_one_job(Vacancy(first.number), Vacancy(second.number))
-  }
-}
-
-pub proof fn new_postings_agree_with_any_truth(truth: Truth) { claim Postings().agrees_with(truth) }
-
 // ## Postings
 
-fn Posting.fingerprints(self) -> List<Fingerprint> {
+pub fn Posting.fingerprints(self) -> List<Fingerprint> {
   employer = words.spelling(@employer)
   wording = Clue { title: words.spelling(@title), location: words.spelling(@location) }
   reference = @reference else return [(employer, wording)]
@@ -357,8 +317,8 @@ pub fn Postings.add(edit self, posting: Posting, max_open: Int = max_open_postin
   }
 
   claim every truth: Truth {
-    if succeeds and (old self).agrees_with(truth) and posting.fits(truth, result.number) {
-      @agrees_with(truth)
+    if succeeds and truth.fits_board(old self) and truth.fits_posting(posting, result.number) {
+      truth.fits_board(self)
     }
   }
 
@@ -435,7 +395,7 @@ pub fn Postings.merge_employers(edit self, a: Text, b: Text) {
   claim @jobs.keeps(old @jobs)
   claim if (old self).is_valid() { @is_valid() }
   claim every truth: Truth {
-    if (old self).agrees_with(truth) and truth.are_one_employer(a, b) { @agrees_with(truth) }
+    if truth.fits_board(old self) and truth.are_one_employer(a, b) { truth.fits_board(self) }
   }
 
   @jobs.merge_employers(a, b)
@@ -448,7 +408,7 @@ pub fn Postings.recognize(edit self, stored: Archived) {
   claim every id: Id {
     if @archive.row(id) == some(stored) {
       @is_recognized(id) and every truth: Truth {
-        if (old self).agrees_with(truth) { @agrees_with(truth) }
+        if truth.fits_board(old self) { truth.fits_board(self) }
       }
     }
   }

@@ -21,9 +21,7 @@ pub fn join_by_spelling(edit board: Postings, saved: Text) {
   claim board.keeps(old board)
   claim if (old board).is_valid() { board.is_valid() }
   claim every truth: Truth {
-    if (old board).agrees_with(truth) and ignores_gaps_in_initials(truth) {
-      board.agrees_with(truth)
-    }
+    if truth.fits_board(old board) and ignores_gaps_in_initials(truth) { truth.fits_board(board) }
   }
 
   board.merge_employers(saved, close_initials(saved))
@@ -33,7 +31,7 @@ pub fn join_by_name(edit board: Postings, name: Text) {
   claim board.keeps(old board)
   claim if (old board).is_valid() { board.is_valid() }
   claim every truth: Truth {
-    if (old board).agrees_with(truth) and fits_aliases_of(truth, name) { board.agrees_with(truth) }
+    if truth.fits_board(old board) and fits_aliases_of(truth, name) { truth.fits_board(board) }
   }
 
   for saved in unjoined_aliases(board, name) { board.merge_employers(saved, words.spelling(name)) }
@@ -71,8 +69,8 @@ fn join_in_state(edit state: State, name: Text) {
   claim if (old state).is_valid() { state.is_valid() }
   claim if (old state).has_true_progress() { state.has_true_progress() }
   claim every truth: Truth {
-    if (old state).postings.agrees_with(truth) and fits_aliases_of(truth, name) {
-      state.postings.agrees_with(truth)
+    if truth.fits_board((old state).postings) and fits_aliases_of(truth, name) {
+      truth.fits_board(state.postings)
     }
   }
 

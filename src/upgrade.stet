@@ -53,9 +53,9 @@ pub fn step(edit state: State, now: Moment, limit: Int) {
   claim if (old state).progress.next_stage() is :done { state.progress.next_stage() is :done }
   claim every truth: Truth {
     if succeeds
-        and (old state).postings.agrees_with(truth)
+        and truth.fits_board((old state).postings)
         and respelling.can_be_respelled((old state).postings, truth) {
-      state.postings.agrees_with(truth)
+      truth.fits_board(state.postings)
     }
   }
 
@@ -77,8 +77,8 @@ fn respell_employers(edit board: Postings, after: Text?, limit: Int) -> Stage {
   claim board.keeps(old board)
   claim if (old board).is_valid() { board.is_valid() }
   claim every truth: Truth {
-    if (old board).agrees_with(truth) and respelling.ignores_gaps_in_initials(truth) {
-      board.agrees_with(truth)
+    if truth.fits_board(old board) and respelling.ignores_gaps_in_initials(truth) {
+      truth.fits_board(board)
     }
   }
 
@@ -102,8 +102,8 @@ fn recognize(edit board: Postings, after: Id?, limit: Int) -> Stage {
   claim board.keeps(old board)
   claim if (old board).is_valid() { board.is_valid() }
   claim every truth: Truth {
-    if (old board).agrees_with(truth) and respelling.can_be_respelled(old board, truth) {
-      board.agrees_with(truth)
+    if truth.fits_board(old board) and respelling.can_be_respelled(old board, truth) {
+      truth.fits_board(board)
     }
   }
 
