@@ -4,8 +4,10 @@ import ./applicants { day, DigestId, keeps_place }
 import ./criteria { Search }
 import ./fields { Id, Pay }
 import ./handouts
+import ./listing { Listing }
 import ./outbox { Entry }
-import ./postings { Archived, Listing, Posting, Postings, Vacancy }
+import ./posting { Archived, Posting, Vacancy }
+import ./postings { Postings }
 import ./protocol {
   ForDigest, Merged, Posted, Request, SaveSearch, SetPay, TwoEmployers, TwoPostings,
 }

@@ -1,7 +1,9 @@
 // What a search asks for, and which postings meet it.
 import json { Json }
 import ./fields { Pay }
-import ./postings { Listing, Lookup, PostingNumber, Postings }
+import ./listing { Listing, Lookup }
+import ./posting { PostingNumber }
+import ./postings { Postings }
 import ./terms { Term }
 import ./words { Name }
 

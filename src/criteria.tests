@@ -1,4 +1,4 @@
-import ./postings { Posting, Vacancy }
+import ./posting { Posting, Vacancy }
 
 const baker = Posting {
   id: "baker",

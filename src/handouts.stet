@@ -1,9 +1,11 @@
 // Finds the next digest for a mailer, and builds it if it's new.
 import ./applicants { DigestId, keeps_place }
 import ./fields { Id }
+import ./listing { Listing }
 import ./matching
 import ./outbox { Digest, Entry }
-import ./postings { Listing, PostingNumber, Postings, Vacancy }
+import ./posting { PostingNumber, Vacancy }
+import ./postings { Postings }
 import ./ranking { Match }
 import ./state { are_varied, no_three_share_an_employer, State }
 

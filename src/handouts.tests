@@ -1,6 +1,6 @@
 import tasks
 import ./criteria { Search }
-import ./postings { Posting }
+import ./posting { Posting }
 
 // A request that runs out of memory changes nothing. So if an applicant's digest could need much,
 // they'd stay at the head of the queue, and nobody behind them would be served.

@@ -1,7 +1,7 @@
 // What's known about which postings are for the same job.
 import server/store
 import ./groups { Groups }
-import ./postings { Vacancy }
+import ./posting { Vacancy }
 import ./truth { Truth }
 
 // What tells one of an employer's jobs from the others: a title and a location, or else a

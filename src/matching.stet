@@ -1,7 +1,8 @@
 // Finds the open postings that an applicant's searches match.
 import ./fields { Id }
 import ./jobs { Jobs }
-import ./postings { Listing, PostingNumber, Vacancy }
+import ./listing { Listing }
+import ./posting { PostingNumber, Vacancy }
 import ./ranking { Match, Shortlist }
 import ./searches { SavedSearch }
 import ./state { State }

@@ -1,5 +1,6 @@
 import ./criteria { Search }
-import ./postings { Posting, Postings }
+import ./posting { Posting }
+import ./postings { Postings }
 
 const baker = Posting {
   id: "baker",

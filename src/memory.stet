@@ -8,7 +8,7 @@ import runtime
 import system
 import server/config
 import ./fields { Id }
-import ./postings { Listing }
+import ./listing { Listing }
 import ./protocol { Request }
 import ./rejection { Rejection }
 import ./searches { SavedSearch }

@@ -1,10 +1,10 @@
 import ./actions
-import ./upgrade { run_upgrade }
 import ./criteria { Search }
-import ./postings { Posting }
+import ./posting { Posting }
 import ./protocol {
   ForApplicant, ForPosting, ForSearch, SaveSearch, SetPay, TwoEmployers, TwoPostings,
 }
+import ./upgrade { run_upgrade }
 
 fn request_from(kind: u8, which: u8, size: u8) -> Request {
   (id, other) = ("id{which % 3}", "id{size % 3}")

@@ -7,7 +7,7 @@ import time
 import ./actions
 import ./criteria { Search }
 import ./fields { Id }
-import ./postings { Posting }
+import ./posting { Posting }
 import ./protocol {
   ForApplicant, ForDigest, ForPosting, ForSearch, Item, Request, SaveSearch, SetPay, TwoEmployers,
   TwoPostings,

@@ -3,7 +3,7 @@ import server/store
 import ./applicants { Applicant, day, DigestId }
 import ./fields { Id }
 import ./groups { Groups }
-import ./postings { PostingNumber, StatedPay, Vacancy }
+import ./posting { PostingNumber, StatedPay, Vacancy }
 import ./rejection { Rejection }
 
 // One posting in a digest, with the names of the searches that matched it.

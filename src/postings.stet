@@ -1,135 +1,16 @@
-// The job postings. A posting is never removed, and only its pay can change, so a digest just has
-// to keep its id and its pay.
-import json { Json }
+// The stored postings. A posting is never removed, and only its pay can change, so a digest just
+// has to keep its id and its pay.
 import server/store
-import ./respelling
-import ./fields { Description, Id, Link, Pay }
-import ./jobs { Clue, Fingerprint, Jobs }
+import ./fields { Id, Pay }
+import ./jobs { Jobs }
+import ./listing { Listing, ListingIndexes, Lookup }
+import ./posting { Archived, are_alike, is_same_job, Posting, PostingNumber, Vacancy }
 import ./rejection { Rejection }
-import ./terms { Term }
 import ./truth { Truth }
-import ./words { Name, WordSet }
+import ./words
 
 // A broad search is compared with every open posting, so this bounds the work of one digest.
 const max_open_postings = 200_000
-
-// A posting as the board sends it.
-pub data Posting is Json {
-  id: Id,
-  employer: Name,
-  title: Name,
-  location: Name,
-  pay: Pay? = none,
-  description: Description = "",
-  link: Link = "",
-  reference: Id? = none,  // the employer's own code for the job
-}
-
-// Postings are numbered from 1, in the order that they arrive.
-pub type PostingNumber = Int
-
-// A posting and its reposts advertise one vacancy, which has the number of the first. A merge
-// doesn't rewrite the numbers that are stored, so compare them through `Jobs.vacancies`.
-pub type Vacancy = distinct Int
-
-// The pay to show a posting with. All that earlier builds saved is read as `as_posted`.
-pub type StatedPay = as_posted | set_to(Pay?)
-
-pub data Archived {
-  number: PostingNumber,
-  vacancy: Vacancy,
-  posting: Posting,  // as it was first sent
-  pay: StatedPay = :as_posted,
-}
-
-// What matching and ranking need to know about an open posting.
-pub data Listing {
-  id: Id,
-  vacancy: Vacancy,
-  employer: Text,
-  pay: Pay?,
-  places: List<Text>,
-  title_words: WordSet,
-  words: WordSet,  // those of the title, the employer and the description
-}
-
-pub Listing is store.Row {
-  version = 2
-
-  fn upgrade(take old: respelling.ListingV1) -> Listing { old.into_listing() }
-}
-
-// The terms that a search may look for this listing by.
-pub spec fn Listing.has_term(self, term: Term) -> Bool {
-  term == terms.anything
-    or any word: Text {
-      words.is_word(word) and @words.holds(word) and terms.is_for_word(term, word)
-    }
-    or any place in @places { terms.is_for_place(term, place) }
-}
-
-pub fn Listing.terms(self) -> Set<Term> {
-  claim every term: Term {
-    if @has_term(term) { result.has(term) }
-  }
-
-  var found = Set.of([terms.anything])
-  listed = @words.list()
-  for done, word in listed {
-    invariant found.has(terms.anything)
-    invariant every i in 0..done {
-      every term: Term {
-        if terms.is_for_word(term, listed[i]) { found.has(term) }
-      }
-    }
-
-    found.add(terms.for_word(word))
-  }
-
-  spec for_words = found
-  for done, place in @places {
-    invariant every term: Term {
-      if for_words.has(term) { found.has(term) }
-    }
-
-    invariant every i in 0..done {
-      every term: Term {
-        if terms.is_for_place(term, @places[i]) { found.has(term) }
-      }
-    }
-
-    found.add(terms.for_place(place))
-  }
-
-  found
-}
-
-// Some of the open listings, which an index can find without looking at the others.
-pub type Lookup = with_term(Term) | paying_at_least(Pay)
-
-pub spec fn Lookup.finds(self, listing: Listing) -> Bool {
-  match self {
-    :with_term(term) => listing.has_term(term)
-    :paying_at_least(least) => listing.pay is some(pay) and pay >= least
-  }
-}
-
-data ListingIndexes { term: store.Index<Term>, pay: store.Index<Int> }
-
-ListingIndexes is store.Indexes<PostingNumber, Listing> {
-  fn add_keys(edit self, _number: PostingNumber, listing: Listing) {
-    claim every term: Term {
-      if listing.has_term(term) { @term.has(term) }
-    }
-
-    claim every pay: Int {
-      @pay.has(pay) == ((old @pay).has(pay) or listing.pay == some(pay))
-    }
-
-    for term in listing.terms() { @term.add(term) }
-    if listing.pay is some(pay) { @pay.add(pay) }
-  }
-}
 
 pub type Postings {
   pub readonly latest: PostingNumber = 0,
@@ -222,25 +103,10 @@ pub spec fn Postings.employer_of(self, id: Id) -> Text? {
   @jobs.employers.leader_of(name)
 }
 
-// To a proof, this is none if working out the spelling runs out of memory.
-pub fn Posting.employer_spelling(self) -> Text? { words.spelling(@employer) }
-
-// They're for one job, whatever has been merged.
-pub spec fn is_same_job(a: Posting, b: Posting) -> Bool {
-  words.spelling(a.employer) == words.spelling(b.employer) and are_alike(a, b)
-}
-
 pub spec fn Postings.are_same_job(self, a: Id, b: Id) -> Bool {
   @archive.row(a) is some(first)
     and @archive.row(b) is some(second)
     and is_same_job(first.posting, second.posting)
-}
-
-// They have the same title and location, or the same reference.
-pub spec fn are_alike(a: Posting, b: Posting) -> Bool {
-  (words.spelling(a.title) == words.spelling(b.title)
-      and words.spelling(a.location) == words.spelling(b.location))
-    or (a.reference is not none and a.reference == b.reference)
 }
 
 // An employer's postings that are alike have one vacancy, under any of its names, and however long
@@ -259,42 +125,7 @@ pub proof fn reposts_share_a_vacancy(postings: Postings, a: Id, b: Id) {
   }
 }
 
-// ## Postings
-
-pub fn Posting.fingerprints(self) -> List<Fingerprint> {
-  employer = words.spelling(@employer)
-  wording = Clue { title: words.spelling(@title), location: words.spelling(@location) }
-  reference = @reference else return [(employer, wording)]
-  [(employer, wording), (employer, Clue { reference })]
-}
-
-pub fn Posting.stating(self, pay: StatedPay) -> Posting {
-  match pay {
-    :as_posted => self
-    :set_to(amount) => Posting { ..self, pay: amount }
-  }
-}
-
-// Returns the posting with the pay that it has now.
-pub fn Archived.corrected(self) -> Posting { @posting.stating(@pay) }
-
-pub fn Posting.listing(self, vacancy: Vacancy) -> Listing {
-  Listing {
-    id: @id,
-    vacancy,
-    employer: words.spelling(@employer),
-    pay: @pay,
-    places: words.places(@location),
-    title_words: WordSet(@title),
-    words: WordSet("{@title} {@employer} {@description}"),
-  }
-}
-
-// They differ in nothing but pay, and that's the first pay or the current one.
-pub spec fn Archived.is_repeated_by(self, posting: Posting) -> Bool {
-  Posting { ..posting, pay: @posting.pay } == @posting
-    and (posting.pay == @posting.pay or posting.pay == @corrected().pay)
-}
+// ## Changes
 
 // Sending the same posting again changes nothing, so the board can retry. That doesn't reopen it,
 // or undo a change of pay.
@@ -432,6 +263,8 @@ pub fn Postings.relist(edit self, number: PostingNumber) {
   listing = stored.corrected().listing(was.vacancy)
   if listing != was { @open.put(number, listing) }
 }
+
+// ## Lookups
 
 // Returns the open listings that a lookup finds, from after this posting. A lookup by pay has the
 // earlier ones too.

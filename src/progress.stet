@@ -1,7 +1,7 @@
 // How far the stored data has been brought up to this build's rules. src/upgrade.stet does that.
 import server/store
 import ./fields { Id }
-import ./postings { PostingNumber }
+import ./posting { PostingNumber }
 
 // The edition of the rules that turn a posting into a listing and fingerprints, and a search into
 // criteria, and that count their memory. Add one whenever any of those changes for any input.

@@ -3,7 +3,7 @@ import json { Json }
 import ./applicants { DigestId }
 import ./criteria { Search }
 import ./fields { Id, Pay }
-import ./postings { Posting, Vacancy }
+import ./posting { Posting, Vacancy }
 import ./words { Name }
 
 // ## Requests

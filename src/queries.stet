@@ -2,7 +2,7 @@
 import ./applicants { DigestId }
 import ./fields { Id }
 import ./outbox { Entry }
-import ./postings { Posting }
+import ./posting { Posting }
 import ./protocol { Delivered, Handout, History, Item, Profile }
 import ./rejection { Rejection }
 import ./state { State }

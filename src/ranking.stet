@@ -3,7 +3,8 @@ part proofs/ranking
 
 import ./fields { Id, Pay }
 import ./jobs { Jobs }
-import ./postings { Listing, PostingNumber, Vacancy }
+import ./listing { Listing }
+import ./posting { PostingNumber, Vacancy }
 
 // How many matches may be chosen.
 data Quota { total: Int, per_vacancy: Int, per_employer: Int }

@@ -9,7 +9,9 @@
 import server/rules
 import server/store
 import ./fields { Id, Pay }
-import ./postings { Listing, Postings, Vacancy }
+import ./listing { Listing }
+import ./posting { Vacancy }
+import ./postings { Postings }
 import ./protocol { Request }
 import ./state { database, State }
 import ./truth { Truth }

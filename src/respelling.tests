@@ -1,4 +1,4 @@
-import ./postings { Posting }
+import ./posting { Posting }
 
 const scraps: [Str] = ["I", "V", "X", "P", "II", "XIV", "1", "Taxi", "Inc", "Cars"]
 

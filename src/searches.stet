@@ -2,9 +2,10 @@
 import server/store
 import ./criteria { Criteria, Search }
 import ./fields { Id }
-import ./postings { Listing, PostingNumber }
-import ./terms { Term }
+import ./listing { Listing }
+import ./posting { PostingNumber }
 import ./rejection { Rejection }
+import ./terms { Term }
 
 const max_searches = 10  // for each applicant
 

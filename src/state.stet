@@ -6,7 +6,8 @@ import server/store
 import ./applicants { Applicant, DigestId }
 import ./fields { Id }
 import ./outbox { Digest, Entry, Outbox }
-import ./postings { Archived, PostingNumber, Postings, Vacancy }
+import ./posting { Archived, is_same_job, PostingNumber, Vacancy }
+import ./postings { Postings }
 import ./progress { Progress }
 import ./searches { Searches }
 
@@ -133,7 +134,7 @@ pub proof fn no_job_comes_twice(state: State, a: DigestId, i: Size, b: DigestId,
       and j < second.entries.size {
     state.postings.archive.row(first.entries[i].posting) is some(x)
       and state.postings.archive.row(second.entries[j].posting) is some(y)
-      and not postings.is_same_job(x.posting, y.posting)
+      and not is_same_job(x.posting, y.posting)
   }
 }
 

@@ -2,7 +2,8 @@
 import time
 import ./jobs { Jobs }
 import ./outbox { raw_applicants, raw_digests, raw_given }
-import ./postings { baker, Posting, raw_archive, raw_jobs, raw_listings }
+import ./posting { Posting }
+import ./postings { baker, raw_archive, raw_jobs, raw_listings }
 import ./rejection { Rejection }
 import ./words
 

@@ -1,8 +1,9 @@
 // Only proofs use this, to say that no merge goes further than what the board has said.
+import ./fields { Id }
 import ./jobs { Clue, Fingerprint, Jobs }
-import ./postings { are_alike, Posting, PostingNumber, Postings, Vacancy }
+import ./posting { are_alike, Posting, PostingNumber, Vacancy }
+import ./postings { Postings }
 import ./words
-import ./fields
 
 // One way that things could really be: which job each posting's number is for, and which job each
 // fingerprint describes. The claims are about every Truth that fits the board's requests.
@@ -40,7 +41,7 @@ pub spec fn Truth.fits_posting(self, posting: Posting, number: PostingNumber) ->
 
 // Each posting really is for the job of its vacancy, and whatever is taken for one job is one.
 pub spec fn Truth.fits_board(self, board: Postings) -> Bool {
-  @fits_jobs(board.jobs) and every id: fields.Id {
+  @fits_jobs(board.jobs) and every id: Id {
     if board.archive.row(id) is some(stored) {
       @are_one_job(stored.vacancy, Vacancy(stored.number))
         and @fits_posting(stored.posting, stored.number)
@@ -61,7 +62,7 @@ pub proof fn fingerprints_tell_jobs_apart(a: Posting, b: Posting) {
 }
 
 // Postings have one vacancy only if they really are for one job.
-pub proof fn no_job_hides_another(postings: Postings, truth: Truth, a: fields.Id, b: fields.Id) {
+pub proof fn no_job_hides_another(postings: Postings, truth: Truth, a: Id, b: Id) {
   require truth.fits_board(postings)
 
   claim if postings.archive.row(a) is some(first)

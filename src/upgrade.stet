@@ -4,11 +4,12 @@
 import server/rules
 import ./applicants { keeps_place }
 import ./fields { Id }
+import ./memory
 import ./outbox { Outbox }
-import ./postings { PostingNumber, Postings }
+import ./posting { PostingNumber }
+import ./postings { Postings }
 import ./progress { Progress, Stage }
 import ./respelling
-import ./memory
 import ./searches { Searches }
 import ./state { database, State }
 import ./truth { Truth }

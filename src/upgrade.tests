@@ -1,6 +1,7 @@
 // These make up stale rows. src/scenes/upgrades.tests has data that earlier builds really saved.
 import ./fields { Pay }
-import ./postings { Archived, baker, Posting, raw_archive, raw_latest, raw_listings, Vacancy }
+import ./posting { Archived, Posting, Vacancy }
+import ./postings { baker, raw_archive, raw_latest, raw_listings }
 import ./state { change_by_the_rules }
 import ./words { WordSet }
 
