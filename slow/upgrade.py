@@ -15,13 +15,13 @@ import sys
 import time
 
 sys.path.insert(0, str(pathlib.Path(__file__).parent.parent / "test" / "support"))
+from board import join, post, random_description
 from client import COMMAND, ENVIRONMENT, Client, deliver_all, in_parallel, server
+from measuring import peak_megabytes
 
 OLD, NEW = sys.argv[1], COMMAND[0]
 APPLICANTS = int(sys.argv[2]) if len(sys.argv) > 2 else 10_000
 POSTINGS = int(sys.argv[3]) if len(sys.argv) > 3 else 199_000
-VOCABULARY = [f"word{n}" for n in range(20_000)]
-WEIGHTS = list(itertools.accumulate(1 / (n + 1) for n in range(len(VOCABULARY))))
 
 
 @contextlib.contextmanager
@@ -29,16 +29,12 @@ def started(program, what, **settings):
     COMMAND[0] = program
     start = time.monotonic()
     with server(**settings) as process:
-        status = pathlib.Path(f"/proc/{process.pid}/status").read_text()
-        peak = next(line.split()[1] for line in status.splitlines() if line.startswith("VmHWM"))
-        print(f"{what}: {time.monotonic() - start:.2f} s, {int(peak) >> 10} MB", flush=True)
+        print(f"{what}: {time.monotonic() - start:.2f} s, {peak_megabytes(process)} MB", flush=True)
         yield
 
 
-def join(board, n):
-    board.expect("ok", "subscribe", applicant=f"a{n}")
-    search = {"words": f"trade{n % 200}", "locations": [f"New Town{n % 7}"]}
-    board.expect("ok", "save_search", applicant=f"a{n}", name="s", search=search)
+def add_applicant(board, n):
+    join(board, f"a{n}", words=f"trade{n % 200}", locations=[f"New Town{n % 7}"])
 
 
 # The upgrade has to change each of these listings.
@@ -47,14 +43,14 @@ def posting(n, word_count=50):
     return {
         "id": f"p{n}", "employer": f"Firm{rng.randrange(2_000)}™", "title": f"trade{n % 200}™",
         "location": f"New Town{n % 7}, UK (Hybrid)",
-        "description": " ".join(rng.choices(VOCABULARY, cum_weights=WEIGHTS, k=word_count)),
+        "description": random_description(rng, word_count),
     }
 
 
 def large_board():
     with started(OLD, "the old build, with no data"):
-        in_parallel("board", range(APPLICANTS), join)
-        in_parallel("board", range(POSTINGS), lambda b, n: b.expect("posted", "post", **posting(n)))
+        in_parallel("board", range(APPLICANTS), add_applicant)
+        in_parallel("board", range(POSTINGS), lambda b, n: post(b, **posting(n)))
         Client("mailer").expect("nothing_due", "next")
     start = time.monotonic()
     with started(OLD, "the old build, again"):
@@ -79,7 +75,7 @@ def full_memory():
     small = {"DATA": "full", "STET_MEMORY": "64M"}
     with started(OLD, "the old build, with little memory", **small):
         board = Client("board")
-        join(board, 0)
+        add_applicant(board, 0)
         for n in itertools.count():
             reply = board.ask("post", **posting(n, word_count=1_000))
             if reply["reply"] != "posted":

@@ -6,16 +6,8 @@ import sys
 import time
 
 sys.path.insert(0, str(pathlib.Path(__file__).parent / "support"))
-from client import Client, deliver_all, in_parallel, server
-
-
-def join(board, applicant, name="s", **search):
-    board.expect("ok", "subscribe", applicant=applicant)
-    board.expect("ok", "save_search", applicant=applicant, name=name, search=search)
-
-
-def post(board, id, employer, title, **more):
-    board.expect("posted", "post", id=id, employer=employer, title=title, location="Leeds", **more)
+from board import join, post
+from client import Client, deliver_all, in_parallel, posting_ids, server
 
 
 def digests_that_are_asked_for_together_come_one_by_one():
@@ -45,7 +37,7 @@ def expect_soon(postings_by_applicant):
     digests = deliver_all()
     took = time.monotonic() - start
     print(f"{len(digests)} digests: {took:.2f} s")
-    sent = {d["applicant"]: [item["posting"]["id"] for item in d["items"]] for d in digests}
+    sent = {d["applicant"]: posting_ids(d) for d in digests}
     assert sent == postings_by_applicant
     assert took < 5 + len(digests) / 100
 

@@ -5,35 +5,22 @@ usage: merges.py [JOBS]
 
 Each employer posts JOBS jobs, so 100000 fills the board.
 """
-import contextlib
 import pathlib
 import sys
-import time
 
 sys.path.insert(0, str(pathlib.Path(__file__).parent / "support"))
+from board import LONG_WORD, MANY_WORDS, join, post
 from client import Client, deliver_all, in_parallel, server
+from measuring import timed
 
 JOBS = int(sys.argv[1]) if len(sys.argv) > 1 else 20_000
 CHAIN = JOBS // 4
 
 
-@contextlib.contextmanager
-def timed(what):
-    start = time.monotonic()
-    yield
-    print(f"{what}: {time.monotonic() - start:.2f} s", flush=True)
-
-
 def board_with_ann():
     board = Client("board")
-    board.expect("ok", "subscribe", applicant="ann")
-    board.expect("ok", "save_search", applicant="ann", name="s", search={})
+    join(board, "ann")
     return board
-
-
-def post(board, employer, title, **fields):
-    job = {"id": title.replace(" ", "-"), "employer": employer, "title": title, "location": "Leeds"}
-    return board.expect("posted", "post", **{**job, **fields})["vacancy"]
 
 
 def titles_for_ann():
@@ -46,13 +33,13 @@ def two_large_employers_stay_merged_after_a_kill():
         board = board_with_ann()
         for employer, word in [("Acme Ltd", "Job"), ("Acme Limited", "Role")]:
             for n in range(1, JOBS + 1):
-                post(board, employer, f"{word} {n}", reference=f"R{n}")
+                post(board, f"{word}-{n}", employer, f"{word} {n}", reference=f"R{n}")
         with timed(f"merging two employers with {JOBS} jobs each"):
             board.expect("ok", "merge_employers", employer="Acme Ltd", other="Acme Limited")
 
     with server(DATA="large"):
         for n in [1, JOBS]:
-            assert post(Client("board"), "Acme Limited", f"Role {n}", reference=f"R{n}") == n
+            assert post(Client("board"), f"Role-{n}", "Acme Limited", f"Role {n}", reference=f"R{n}") == n
         with timed("a digest of them"):
             assert titles_for_ann() == [f"Role {JOBS}", f"Role {JOBS - 1}"]
 
@@ -60,8 +47,8 @@ def two_large_employers_stay_merged_after_a_kill():
 # Each of Bolt's postings has the wording of one of Acme's, and the reference of the next.
 def one_merge_of_employers_chains_all_of_their_vacancies():
     def post_both(board, n):
-        post(board, "Acme", f"Job {n}", reference=f"R{n}")
-        return post(board, "Bolt", f"Job {n}", id=f"b{n}", reference=f"R{n + 1}")
+        post(board, f"Job-{n}", "Acme", f"Job {n}", reference=f"R{n}")
+        return post(board, f"b{n}", "Bolt", f"Job {n}", reference=f"R{n + 1}")
 
     with server(DATA="zigzag"):
         board = board_with_ann()
@@ -77,24 +64,23 @@ def merges_chain_from_the_last_to_the_first():
     with server(DATA="chain"):
         board = board_with_ann()
         for n in range(1, CHAIN + 1):
-            post(board, f"Firm {n:06}", f"Job {n}")
+            post(board, f"Job-{n}", f"Firm {n:06}", f"Job {n}")
         with timed(f"{CHAIN - 1} merges of each kind"):
             for n in range(CHAIN - 1, 0, -1):
                 a, b = (n, n + 1) if n % 2 else (n + 1, n)
                 assert board.ask("merge_vacancies", id=f"Job-{a}", other=f"Job-{b}")["vacancy"] == n
                 board.expect("ok", "merge_employers", employer=f"Firm {a:06}", other=f"Firm {b:06}")
-        assert post(board, "Firm 000001", f"Job {CHAIN}", id="again") == 1
+        assert post(board, "again", "Firm 000001", f"Job {CHAIN}") == 1
         assert titles_for_ann() == [f"Job {CHAIN}"]
 
 
-# These two characters grow the most when they're normalized.
 def longest_names_merge():
-    first, second, long = "a" + "\ufdfa" * 66, "b" + "\u3316" * 66, "c" + "\ufdfa" * 66
+    first, second, long = "a" + MANY_WORDS * 66, "b" + LONG_WORD * 66, "c" + MANY_WORDS * 66
     job = {"location": long, "reference": "r" * 128}
     with server(DATA="long"):
         board = board_with_ann()
         for n, employer in enumerate([first, second, long], 1):
-            assert post(board, employer, long, id=str(n) * 128, **job) == n
+            assert post(board, str(n) * 128, employer, long, **job) == n
         board.expect("ok", "merge_employers", employer=first, other=second)
         assert board.ask("merge_vacancies", id="3" * 128, other="2" * 128)["vacancy"] == 1
         assert titles_for_ann() == [long]

@@ -5,15 +5,15 @@ import subprocess
 import sys
 
 sys.path.insert(0, str(pathlib.Path(__file__).parent / "support"))
-from client import COMMAND, ENVIRONMENT, Client, deliver_all, in_parallel, server
+from board import ALL_DIFFERENT_WORDS, LONG_WORD, MANY_WORDS, join, post, save_search
+from client import COMMAND, ENVIRONMENT, Client, deliver_all, in_parallel, posting_ids, server
 
-# Control characters take the most room in JSON, and these two grow the most when they're
-# normalized: the first into four words, and the second into part of one long word.
-ESCAPED, MANY_WORDS, LONG_WORD = "\x01", "\ufdfa", "\u3316"
+# Control characters take the most room in JSON.
+ESCAPED = "\x01"
 
 
 def largest_posting(n):
-    descriptions = [ESCAPED * 10_000, LONG_WORD * 3_333, " ".join(f"{i:03x}" for i in range(2_500))]
+    descriptions = [ESCAPED * 10_000, LONG_WORD * 3_333, ALL_DIFFERENT_WORDS]
     return {
         "id": str(n).rjust(128, "p"),
         "employer": f"{n:02}" + MANY_WORDS * 66,
@@ -33,9 +33,9 @@ def largest_digest_outlasts_a_kill():
         board = Client("board")
         board.expect("ok", "subscribe", applicant=applicant)
         for n in range(10):
-            board.expect("ok", "save_search", applicant=applicant, name=str(n) * 128, search=search)
+            save_search(board, applicant, str(n) * 128, **search)
         for posting in postings:
-            board.expect("posted", "post", **posting)
+            post(board, **posting)
         digest = Client("mailer").expect("digest", "next")
         assert [item["posting"] for item in digest["items"]] == postings[:0:-1]
 
@@ -50,17 +50,13 @@ def largest_digest_outlasts_a_kill():
 
 
 def raising_the_largest_postings_wakes_everyone():
-    def join(board, applicant):
-        board.expect("ok", "subscribe", applicant=applicant)
-        board.expect("ok", "save_search", applicant=applicant, name="s", search={"min_pay": 1})
-
     applicants = [f"applicant-{n:03}" for n in range(300)]
     postings = [largest_posting(n) for n in range(3)]
     with server(DATA="raised"):
-        in_parallel("board", applicants, join)
+        in_parallel("board", applicants, lambda board, who: join(board, who, min_pay=1))
         board = Client("board")
         for posting in postings:
-            board.expect("posted", "post", **{**posting, "pay": 0})
+            post(board, **{**posting, "pay": 0})
         Client("mailer").expect("nothing_due", "next")
         for posting in postings:
             board.expect("ok", "set_pay", id=posting["id"], pay=posting["pay"])
@@ -70,7 +66,7 @@ def raising_the_largest_postings_wakes_everyone():
         assert sorted(digest["applicant"] for digest in digests) == applicants
         assert all([item["posting"] for item in d["items"]] == postings[::-1] for d in digests)
         for posting in postings:
-            Client("board").expect("posted", "post", **posting)
+            post(Client("board"), **posting)
 
 
 def most_apostrophes_and_pieces():
@@ -78,44 +74,35 @@ def most_apostrophes_and_pieces():
     descriptions = ["a's " * 2_500, "a" + "'s" * 4_999, "a" + "\u00ad" * 4_998 + "'s", "'" * 10_000]
     with server(DATA="pieces"):
         board = Client("board")
-        board.expect("ok", "subscribe", applicant="ann")
-        search = {"words": "A’s", "locations": [",".join(reversed(pieces))]}
-        board.expect("ok", "save_search", applicant="ann", name="s", search=search)
+        join(board, "ann", words="A’s", locations=[",".join(reversed(pieces))])
         for n, description in enumerate(descriptions):
-            job = {"employer": f"e{n}", "title": "Baker", "location": "/".join(pieces)}
-            board.expect("posted", "post", id=f"p{n}", description=description, **job)
+            post(board, f"p{n}", f"e{n}", "Baker", "/".join(pieces), description=description)
         [digest] = deliver_all()
-        assert [item["posting"]["id"] for item in digest["items"]] == ["p2", "p1", "p0"]
+        assert posting_ids(digest) == ["p2", "p1", "p0"]
 
 
 def racing_mailers_deliver_each_digest_once():
-    def join(board, applicant):
-        board.expect("ok", "subscribe", applicant=applicant)
-        board.expect("ok", "save_search", applicant=applicant, name="s", search={"words": "baker"})
-
     applicants = [f"applicant-{n:03}" for n in range(300)]
     with server():
-        in_parallel("board", applicants, join)
+        in_parallel("board", applicants, lambda board, who: join(board, who, words="baker"))
         board = Client("board")
         for n in range(3):
-            board.expect("posted", "post", id=f"p{n}", employer="Acme", title="Baker", location="Ely")
+            post(board, f"p{n}", "Acme", "Baker", "Ely")
         digests = deliver_all()
         assert sorted(digest["applicant"] for digest in digests) == applicants
-        assert all([item["posting"]["id"] for item in d["items"]] == ["p2"] for d in digests)
+        assert all(posting_ids(d) == ["p2"] for d in digests)
 
 
 def unwanted_mail_can_be_stopped_when_memory_is_full():
     job = {"employer": "Acme", "title": "Baker", "location": "Ely"}
     with server(DATA="full", STET_MEMORY="64M"):
         board, mailer = Client("board"), Client("mailer")
-        board.expect("ok", "subscribe", applicant="ann")
-        board.expect("ok", "save_search", applicant="ann", name="s", search={})
-        board.expect("posted", "post", id="first", **job)
+        join(board, "ann")
+        post(board, id="first", **job)
         digest = mailer.expect("digest", "next")["digest"]
 
-        description = " ".join(f"{i:03x}" for i in range(2_500))
         for n in range(10_000):
-            reply = board.ask("post", id=f"p{n}", description=description, **job)
+            reply = board.ask("post", id=f"p{n}", description=ALL_DIFFERENT_WORDS, **job)
             if reply["reply"] != "posted":
                 break
         assert reply.get("code") == "unavailable", reply
@@ -127,17 +114,14 @@ def unwanted_mail_can_be_stopped_when_memory_is_full():
 
 
 def broad_searches_dont_stop_other_applicants_digests():
-    def post(board, n):
-        board.expect("posted", "post", id=f"p{n}", employer=f"e{n}", title=f"t{n}", location="Ely")
-
     with server(DATA="broad", STET_MEMORY="64M"):
         board = Client("board")
         for applicant in ["ann", "bob"]:
             board.expect("ok", "subscribe", applicant=applicant)
         for n in range(10):
-            board.expect("ok", "save_search", applicant="ann", name=str(n) * 128, search={})
-        board.expect("ok", "save_search", applicant="bob", name="s", search={"words": "t1"})
-        in_parallel("board", range(30_000), post)
+            save_search(board, "ann", str(n) * 128)
+        save_search(board, "bob", words="t1")
+        in_parallel("board", range(30_000), lambda b, n: post(b, f"p{n}", f"e{n}", f"t{n}", "Ely"))
 
         sizes = {digest["applicant"]: len(digest["items"]) for digest in deliver_all()}
         assert sizes == {"ann": 10, "bob": 1}

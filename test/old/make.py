@@ -16,6 +16,7 @@ HERE = pathlib.Path(__file__).resolve().parent
 os.environ["PROGRAM"] = ""
 sys.path.insert(0, str(HERE.parent / "support"))
 import client
+from board import join, post
 
 
 @contextlib.contextmanager
@@ -25,15 +26,6 @@ def build(commit):
         yield client.Client("board"), client.Client("mailer")
         process.terminate()
         assert process.wait() == 0
-
-
-def join(board, applicant, **search):
-    board.expect("ok", "subscribe", applicant=applicant)
-    board.expect("ok", "save_search", applicant=applicant, name="s", search=search)
-
-
-def post(board, id, employer, title, location="Leeds", **more):
-    board.expect("posted", "post", id=id, employer=employer, title=title, location=location, **more)
 
 
 def hand_out(mailer):

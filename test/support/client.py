@@ -62,3 +62,7 @@ def deliver_all(mailers=8):
         return digests
 
     return sum(in_parallel("mailer", range(mailers), drain, mailers), [])
+
+
+def posting_ids(digest):
+    return [item["posting"]["id"] for item in digest["items"]]

@@ -1,6 +1,7 @@
 """Sets up applicants who are owed digests, and fills the server's memory."""
 import itertools
 
+from board import MANY_WORDS, join, post
 from client import Client, deliver_all, in_parallel, server
 
 
@@ -9,19 +10,15 @@ def save(applicant, name, **search):
 
 
 def add_bakers(count):
-    def join(board, applicant):
-        board.expect("ok", "subscribe", applicant=applicant)
-        board.expect("ok", **save(applicant, "s", words="baker"))
-
     applicants = [f"baker{n:05}" for n in range(count)]
-    in_parallel("board", applicants, join)
+    in_parallel("board", applicants, lambda board, who: join(board, who, words="baker"))
     return applicants
 
 
 def post_bakers(numbers):
     board = Client("board")
     for n in numbers:
-        board.expect("posted", "post", id=f"p{n}", employer=f"e{n}", title="Baker", location="Leeds")
+        post(board, f"p{n}", f"e{n}", "Baker")
 
 
 def fill(requests, refusals=1):
@@ -59,9 +56,8 @@ def long_ids(n):
     yield {"op": "subscribe", "applicant": str(n).ljust(128, "a")}
 
 
-# This character grows into four words when it's normalized.
 def searches_that_grow(n):
-    locations = [f"{n} {i} " + "\ufdfa" * 60 for i in range(10)]
+    locations = [f"{n} {i} " + MANY_WORDS * 60 for i in range(10)]
     yield save(f"baker{n:05}", "t" * 128, words="astronaut")
     yield save(f"baker{n:05}", "t" * 128, locations=locations)
 
