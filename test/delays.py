@@ -6,7 +6,7 @@ import sys
 import time
 
 sys.path.insert(0, str(pathlib.Path(__file__).parent / "support"))
-from board import join, post
+from board import join, post, save_search
 from client import Client, deliver_all, in_parallel, posting_ids, server
 
 
@@ -67,5 +67,20 @@ def searches_for_too_much_pay_hold_up_nobody():
         expect_soon({applicant: ["p7"] for applicant in picky})
 
 
+def broad_searches_dont_stop_other_applicants_digests():
+    with server(DATA="broad", STET_MEMORY="64M"):
+        board = Client("board")
+        for applicant in ["ann", "bob"]:
+            board.expect("ok", "subscribe", applicant=applicant)
+        for n in range(10):
+            save_search(board, "ann", str(n) * 128)
+        save_search(board, "bob", words="t1")
+        in_parallel("board", range(30_000), lambda b, n: post(b, f"p{n}", f"e{n}", f"t{n}", "Ely"))
+
+        sizes = {digest["applicant"]: len(digest["items"]) for digest in deliver_all()}
+        assert sizes == {"ann": 10, "bob": 1}
+
+
 digests_that_are_asked_for_together_come_one_by_one()
 searches_for_too_much_pay_hold_up_nobody()
+broad_searches_dont_stop_other_applicants_digests()

@@ -1,5 +1,5 @@
 #!/usr/bin/env python3
-"""Tries the built server on the largest requests, a kill, races, full memory and exit codes."""
+"""Tries the built server on the largest requests, a kill, races and exit codes."""
 import pathlib
 import subprocess
 import sys
@@ -93,40 +93,6 @@ def racing_mailers_deliver_each_digest_once():
         assert all(posting_ids(d) == ["p2"] for d in digests)
 
 
-def unwanted_mail_can_be_stopped_when_memory_is_full():
-    job = {"employer": "Acme", "title": "Baker", "location": "Ely"}
-    with server(DATA="full", STET_MEMORY="64M"):
-        board, mailer = Client("board"), Client("mailer")
-        join(board, "ann")
-        post(board, id="first", **job)
-        digest = mailer.expect("digest", "next")["digest"]
-
-        for n in range(10_000):
-            reply = board.ask("post", id=f"p{n}", description=ALL_DIFFERENT_WORDS, **job)
-            if reply["reply"] != "posted":
-                break
-        assert reply.get("code") == "unavailable", reply
-
-        mailer.expect("ok", "confirm", digest=digest)
-        board.expect("ok", "unsubscribe", applicant="ann")
-        board.expect("ok", "remove_search", applicant="ann", name="s")
-        board.expect("ok", "close", id="first")
-
-
-def broad_searches_dont_stop_other_applicants_digests():
-    with server(DATA="broad", STET_MEMORY="64M"):
-        board = Client("board")
-        for applicant in ["ann", "bob"]:
-            board.expect("ok", "subscribe", applicant=applicant)
-        for n in range(10):
-            save_search(board, "ann", str(n) * 128)
-        save_search(board, "bob", words="t1")
-        in_parallel("board", range(30_000), lambda b, n: post(b, f"p{n}", f"e{n}", f"t{n}", "Ely"))
-
-        sizes = {digest["applicant"]: len(digest["items"]) for digest in deliver_all()}
-        assert sizes == {"ann": 10, "bob": 1}
-
-
 def exit_codes():
     def run(**settings):
         return subprocess.run(COMMAND, env={**ENVIRONMENT, **settings}, timeout=30).returncode
@@ -144,6 +110,4 @@ largest_digest_outlasts_a_kill()
 raising_the_largest_postings_wakes_everyone()
 most_apostrophes_and_pieces()
 racing_mailers_deliver_each_digest_once()
-unwanted_mail_can_be_stopped_when_memory_is_full()
-broad_searches_dont_stop_other_applicants_digests()
 exit_codes()

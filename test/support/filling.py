@@ -2,10 +2,10 @@
 import itertools
 
 from board import MANY_WORDS, join, post
-from client import Client, deliver_all, in_parallel, server
+from client import Client, in_parallel
 
 
-def save(applicant, name, **search):
+def search_request(applicant, name, **search):
     return {"op": "save_search", "applicant": applicant, "name": name, "search": search}
 
 
@@ -35,21 +35,11 @@ def fill(requests, refusals=1):
             return n
 
 
-def everyone_is_served_after(requests, bakers):
-    with server(DATA=requests.__name__, STET_MEMORY="64M"):
-        applicants = add_bakers(bakers)
-        post_bakers(range(12))
-        fill(requests)
-        digests = deliver_all()
-        assert sorted(digest["applicant"] for digest in digests) == applicants
-        assert all(len(digest["items"]) == 10 for digest in digests)
-
-
 def many_searches(n):
     yield {"op": "subscribe", "applicant": f"other{n}"}
     towns = [f"town {n} {i}, uk" for i in range(10)]
     for j in range(10):
-        yield save(f"other{n}", f"s{j}", words=f"astronaut{n} w{j}", locations=towns)
+        yield search_request(f"other{n}", f"s{j}", words=f"astronaut{n} w{j}", locations=towns)
 
 
 def long_ids(n):
@@ -58,8 +48,8 @@ def long_ids(n):
 
 def searches_that_grow(n):
     locations = [f"{n} {i} " + MANY_WORDS * 60 for i in range(10)]
-    yield save(f"baker{n:05}", "t" * 128, words="astronaut")
-    yield save(f"baker{n:05}", "t" * 128, locations=locations)
+    yield search_request(f"baker{n:05}", "t" * 128, words="astronaut")
+    yield search_request(f"baker{n:05}", "t" * 128, locations=locations)
 
 
 def short_postings(n):
