@@ -47,7 +47,9 @@ These are in an applicant's words.
 ### Digests
 - No digest is empty. An applicant with nothing to send stays due, and is offered to the next mailer
   that calls after a match arrives.
-- `next` serves whoever has been ready longest.
+- `next` serves whoever has been ready longest. While a digest is held, its applicant gets no other.
+- By rule 3, a digest that was built before a merge may show one job twice, or one employer three
+  times.
 - If an applicant unsubscribes while a digest is held, it can still be confirmed. If they subscribe
   again before that, the same digest is retried, however old it is.
 - Unsubscribing keeps an applicant's searches and history. If they subscribe again, they can be sent
