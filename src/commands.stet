@@ -66,7 +66,8 @@ fn run(role: Role, request: Request) -> Reply {
       )
     )
     else => {
-      respelling.join_names_in(request)  // An earlier build may have merged one, spelled otherwise.
+      // An earlier build may have merged this request's employer under another spelling.
+      respelling.join_names_in(request)
       change_and_reply(request)
     }
   }

@@ -61,6 +61,10 @@ test "a search by location looks only there, and finds a posting once" {
   expect search_once(board, search).1 == 2
 }
 
+fn count_matches(board: Postings, search: Search, after: PostingNumber) -> Int {
+  board.open.all().after(after).values().count(listing => search.criteria().matches(listing))
+}
+
 test "a search looks at no more postings than any one of its conditions lets through" (
   drawn: [(Bool, Bool, u8?); 12],
   wanted: (Bool, Bool, u8?),
@@ -91,8 +95,4 @@ test "a search looks at no more postings than any one of its conditions lets thr
 
   // Those that pay enough aren't in order of arrival, so the earlier ones count too.
   expect looked_at <= count_matches(board, Search { min_pay: search.min_pay }, after: 0)
-}
-
-fn count_matches(board: Postings, search: Search, after: PostingNumber) -> Int {
-  board.open.all().after(after).values().count(listing => search.criteria().matches(listing))
 }

@@ -2,6 +2,16 @@ import ./posting { Posting }
 
 const scraps: [Str] = ["I", "V", "X", "P", "II", "XIV", "1", "Taxi", "Inc", "Cars"]
 
+// Returns how many letters and digits come before each space.
+fn gaps_in(spelling: Str) -> List<Int> {
+  var gaps = List<Int>()
+  for at, c in spelling.bytes {
+    if c == ' ' { gaps.push(at - gaps.size) }
+  }
+
+  gaps
+}
+
 test "a name is found from its earlier spelling, which is never read as another name" (
   picks: [u8; 6],
 ) {
@@ -13,16 +23,6 @@ test "a name is found from its earlier spelling, which is never read as another 
   expect close_initials(saved).replace(" ", "") == current.replace(" ", "")
   expect gaps_in(current).all(gap => gaps_in(close_initials(saved)).has(gap))
   expect close_initials(current) == current
-}
-
-// Returns how many letters and digits come before each space.
-fn gaps_in(spelling: Str) -> List<Int> {
-  var gaps = List<Int>()
-  for at, c in spelling.bytes {
-    if c == ' ' { gaps.push(at - gaps.size) }
-  }
-
-  gaps
 }
 
 test "a listing that an earlier release saved has the same employer as a new one" {
